@@ -1,0 +1,28 @@
+// The routes by which a planner describes the quay.
+import error
+import server/http { Request, Response }
+import server/verbs { Verbs }
+import ./access { Planner }
+import ./quay { Quay }
+import ./state { database }
+
+pub fn add_routes(edit router: http.Router<Text>) {
+  router.read("GET /quay", show)
+
+  // allow(mass-assignment): a planner is meant to set every field of the quay.
+  router.write("PUT /quay", describe)
+}
+
+fn show(_: Planner) -> Quay { error.found(database.state().quay) }
+
+fn describe(planner: Planner, request: Request, quay: Quay) -> Response {
+  error.check(
+    quay.has_room_for_cranes(),
+    "the cranes don't fit on the rail",
+    code: "rail_too_short",
+  )
+  database.write(request, planner, (state, _) => {
+    state.quay = quay
+    http.json_of(200, quay)
+  })
+}
