@@ -1,11 +1,15 @@
-// Signing up, and logging in and out.
+// Signing up, logging in and out, and letting people in.
+import json { Json }
 import server/http { Anyone, NoLimit, Request, Response, SignedIn }
 import server/members
 import server/verbs { Verbs }
+import ./access { Planner, Role }
 import ./state { database }
 
 pub fn add_routes(edit router: http.Router<Text>) {
   router.write("POST /logout", log_out)
+  router.read("GET /members", list)
+  router.write("PUT /members/:id/role", set_role)
 
   // These hash a password, so they get a longer time limit.
   router.with(members.slow, group => {
@@ -25,4 +29,29 @@ fn log_in(_: Anyone<NoLimit>, request: Request) -> Response {
 
 fn log_out(caller: SignedIn<Text>, request: Request) -> Response {
   members.log_out(request, caller, database)
+}
+
+data MemberView { id: Text, name: Text, role: Role }
+data MemberPage is Json { members: List<MemberView>, next: Text? }
+data Paging is http.Query { from: Text = "" }
+
+fn list(_: Planner, paging: Paging) -> MemberPage {
+  page = database.members().list(paging.from, 200)
+  views = page.items.map(member => MemberView {
+    id: member.id,
+    name: member.name,
+    role: Role.all[member.role],
+  })
+
+  MemberPage { members: views, next: page.next }
+}
+
+data NewRole is Json { role: Role }
+
+// The library refuses to change another planner's role, or the caller's own.
+fn set_role(planner: Planner, request: Request, id: Str, new: NewRole) -> Response {
+  database.write(request, planner, (_, tx) => {
+    members.set_role(edit tx, id, Int(new.role), members.as_staff(planner), database)
+    http.empty(204)
+  })
 }

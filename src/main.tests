@@ -1,6 +1,6 @@
 // These tests run the real server on a simulated network, disk and clock.
 import json
-import server/scenarios { TestClient, anonymous, as_user, kill, start }
+import server/scenarios { Reply, TestClient, anonymous, as_user, kill, start }
 import ./quay { Quay, Section }
 import ./samples { sample_quay }
 
@@ -16,6 +16,58 @@ fn enter(path: Str, name: Str) -> TestClient {
 
 fn planner() -> TestClient { enter("/login", "pat") }
 
+fn set_role(by: TestClient, name: Str, role: Str) -> Reply {
+  listed = json.parse(planner().get("/members").body)
+  for member in listed.at("members").items() {
+    if member.at("name").text() == name {
+      return by.put(
+        "/members/{member.at("id").text()}/role",
+        json.object().put("role", role).finish(),
+      )
+    }
+  }
+
+  panic("nobody has that name")
+}
+
+fn agent(name: Str) -> TestClient {
+  client = enter("/join", name)
+  expect set_role(planner(), name, "agent").status() == 204
+  client
+}
+
+fn open_quay() {
+  expect planner().put("/quay", json.encode(sample_quay())).status() == 200
+}
+
+// ## Accounts
+
+test "someone who joins can do nothing until a planner lets them in" {
+  with_server(() => {
+    open_quay()
+    ann = enter("/join", "ann")
+    expect ann.get("/quay").status() == 403
+    expect set_role(ann, "ann", "agent").status() == 403
+
+    expect set_role(planner(), "ann", "agent").status() == 204
+    expect ann.get("/quay").status() == 200
+    expect ann.get("/members").status() == 403
+
+    expect set_role(planner(), "ann", "pending").status() == 204
+    expect ann.get("/quay").status() == 403
+  })
+}
+
+test "a planner can appoint another, but can't demote one" {
+  with_server(() => {
+    quinn = enter("/join", "quinn")
+    expect set_role(planner(), "quinn", "planner").status() == 204
+    expect quinn.get("/members").text_at("members.1.role") == "planner"
+    expect set_role(quinn, "pat", "agent").status() == 403
+    expect quinn.put("/members/nobody/role", `{"role":"agent"}`).status() == 404
+  })
+}
+
 // ## The quay
 
 test "only a planner describes the quay, and it survives a crash" {
@@ -23,7 +75,7 @@ test "only a planner describes the quay, and it survives a crash" {
     (pat, body) = (planner(), json.encode(sample_quay()))
     expect pat.get("/quay").status() == 404
     expect anonymous().put("/quay", body).status() == 401
-    expect enter("/join", "ann").put("/quay", body).status() == 403
+    expect agent("ann").put("/quay", body).status() == 403
     expect pat.put("/quay", body).status() == 200
 
     kill()

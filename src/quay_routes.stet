@@ -2,7 +2,7 @@
 import error
 import server/http { Request, Response }
 import server/verbs { Verbs }
-import ./access { Planner }
+import ./access { Agent, Planner }
 import ./quay { Quay }
 import ./state { database }
 
@@ -13,7 +13,7 @@ pub fn add_routes(edit router: http.Router<Text>) {
   router.write("PUT /quay", describe)
 }
 
-fn show(_: Planner) -> Quay { error.found(database.state().quay) }
+fn show(_: Agent) -> Quay { error.found(database.state().quay) }
 
 fn describe(planner: Planner, request: Request, quay: Quay) -> Response {
   error.check(
