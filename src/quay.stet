@@ -32,3 +32,14 @@ pub data Quay is Json {
 pub fn Quay.length_m(self) -> Length { @sections[@sections.size - 1].to_m }
 
 pub fn Quay.has_room_for_cranes(self) -> Bool { (@cranes - 1) * @crane_spacing_m <= @length_m() }
+
+// The depth of the shallowest water along a stretch of the quay.
+pub fn Quay.least_depth(self, from_m: Int, to_m: Int) -> Centimeters {
+  var least: Centimeters = 10_000
+  for i, section in @sections {
+    starts = if i == 0 { 0 } else { @sections[i - 1].to_m }
+    if starts < to_m and from_m < section.to_m { least = min(least, section.depth_cm) }
+  }
+
+  least
+}

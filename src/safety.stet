@@ -1,0 +1,47 @@
+// What makes a set of stays safe. Whatever plans a stay only proposes it, and these tests decide.
+import ./quay { Quay }
+import ./stay { crane_hours, Gang, Stay }
+
+// Whether a stay would be safe if it had the quay to itself.
+pub fn is_sound(quay: Quay, stay: Stay) -> Bool {
+  stay.to_m() <= quay.length_m()
+    and quay.least_depth(stay.from_m, stay.to_m()) >= stay.ship.depth_cm + quay.under_keel_cm
+    and crane_hours(stay.gangs) * quay.moves_per_crane_hour >= stay.ship.moves
+    and stay.gangs.all(gang => if gang is some(cranes) {
+      can_reach(quay, stay, cranes)
+    } else {
+      true
+    })
+}
+
+// The gang has to fit over its ship, and leave room on the rail for the cranes on each side of it.
+fn can_reach(quay: Quay, stay: Stay, gang: Gang) -> Bool {
+  gang.last <= quay.cranes
+    and fit(quay, gang.first, gang.last, stay.from_m, stay.to_m())
+    and fit(quay, 1, gang.last, 0, stay.to_m())
+    and fit(quay, gang.first, quay.cranes, stay.from_m, quay.length_m())
+}
+
+// Whether the cranes from `first` to `last` can all stand between two places.
+fn fit(quay: Quay, first: Int, last: Int, from_m: Int, to_m: Int) -> Bool {
+  (last - first) * quay.crane_spacing_m <= to_m - from_m
+}
+
+pub fn are_compatible(quay: Quay, a: Stay, b: Stay) -> Bool {
+  if a.departs() <= b.berths or b.departs() <= a.berths { return true }
+  if a.from_m < b.from_m { can_lie_in_order(quay, a, b) } else { can_lie_in_order(quay, b, a) }
+}
+
+// `left` is the one that's nearer to the quay's start.
+fn can_lie_in_order(quay: Quay, left: Stay, right: Stay) -> Bool {
+  left.to_m() + quay.clearance_m <= right.from_m
+    and every hour in left.berths..left.departs() { cranes_are_in_order(quay, left, right, hour) }
+}
+
+// Any idle cranes between the two gangs need room on the rail too.
+fn cranes_are_in_order(quay: Quay, left: Stay, right: Stay, hour: Int) -> Bool {
+  on_left = left.gang_at(hour) else return true
+  on_right = right.gang_at(hour) else return true
+  on_left.last < on_right.first
+    and fit(quay, on_left.first, on_right.last, left.from_m, right.to_m())
+}
