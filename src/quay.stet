@@ -35,6 +35,12 @@ pub fn Quay.has_room_for_cranes(self) -> Bool { (@cranes - 1) * @crane_spacing_m
 
 // The depth of the shallowest water along a stretch of the quay.
 pub fn Quay.least_depth(self, from_m: Int, to_m: Int) -> Centimeters {
+  claim every i, section in @sections {
+    if (i == 0 or @sections[i - 1].to_m < to_m) and from_m < section.to_m and to_m > 0 {
+      result <= section.depth_cm
+    }
+  }
+
   var least: Centimeters = 10_000
   for i, section in @sections {
     starts = if i == 0 { 0 } else { @sections[i - 1].to_m }
