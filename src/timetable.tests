@@ -1,0 +1,27 @@
+import ./samples { sample_quay, stay_of }
+
+fn free_beside(stays: [Stay], hour: Int, from_m: Int, to_m: Int) -> FreeCranes? {
+  var timetable = Timetable(sample_quay(), 0)
+  for stay in stays { timetable.add(stay) }
+  free_cranes(sample_quay(), timetable.gaps(hour), from_m, to_m)
+}
+
+test "on an empty quay, a ship can have the cranes that reach it" {
+  expect free_beside([], 0, 0, 200) == FreeCranes { first: 1, last: 5, most: 5 }
+  expect free_beside([], 0, 400, 600) == FreeCranes { first: 1, last: 12, most: 5 }
+  expect free_beside([], 0, 900, 1_000) == FreeCranes { first: 10, last: 12, most: 3 }
+  expect free_beside([], 0, 901, 1_001) is none
+}
+
+test "neighbors leave only the space and the cranes between them" {
+  stays = [stay_of(700, 300, 0, [(8, 12), (6, 12)]), stay_of(0, 300, -1, [(1, 1), (1, 5), (1, 5)])]
+  expect free_beside(stays, 0, 320, 680) == FreeCranes { first: 6, last: 7, most: 2 }
+  expect free_beside(stays, 1, 320, 680)?.most == 0
+  expect free_beside(stays, 0, 319, 600) is none and free_beside(stays, 0, 400, 681) is none
+  expect free_beside(stays, 2, 0, 1_000)?.most == 12
+}
+
+test "a crane can't pass a gang to reach a ship, even with an idle ship between them" {
+  stays = [stay_of(300, 100, 0, [(7, 9)]), stay_of(420, 50, 0, [(0, 0)])]
+  expect free_beside(stays, 0, 490, 520) == FreeCranes { first: 10, last: 11, most: 1 }
+}
