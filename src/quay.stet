@@ -49,3 +49,14 @@ pub fn Quay.least_depth(self, from_m: Int, to_m: Int) -> Centimeters {
 
   least
 }
+
+// The depth at each meter of a stretch, added up.
+pub fn Quay.total_depth(self, from_m: Int, to_m: Int) -> Int {
+  var total = 0, starts = 0
+  for section in @sections {
+    total += max(min(section.to_m, to_m) - max(starts, from_m), 0) * section.depth_cm
+    starts = section.to_m
+  }
+
+  total
+}

@@ -21,3 +21,41 @@ pub fn stay_of(from_m: Int, length_m: Int, berths: Int, cranes: [(Int, Int)]) ->
     cranes.map(((first, last)) => if first == 0 { none } else { some(Gang { first, last }) })
   Stay { ship: Ship { length_m, depth_cm: 1_000, moves: 1 }, from_m, berths, gangs }
 }
+
+// ## Generated values
+// These are tiny, so that ships crowd each other and a test can try every place and every gang.
+
+type Small = Int where 1 <= it <= 3
+type Several = Int where 1 <= it <= 6
+type Dozen = Int where 1 <= it <= 12
+
+pub data SmallQuay {
+  sections: [(Several, Small); 3],  // each one's extra length, and its depth
+  clearance_m: Small,
+  cranes: Several,
+  crane_spacing_m: Small,
+  rate: Small,
+}
+
+pub fn SmallQuay.quay(self) -> Quay {
+  var sections = List<Section>(), to_m = 0
+  for (extra_m, depth) in @sections {
+    to_m += 4 + extra_m
+    sections.push(Section { to_m, depth_cm: depth + 2 })
+  }
+
+  Quay {
+    sections,
+    clearance_m: @clearance_m,
+    under_keel_cm: 1,
+    cranes: @cranes,
+    crane_spacing_m: @crane_spacing_m,
+    moves_per_crane_hour: @rate,
+  }
+}
+
+pub data Call { length_m: Dozen, depth_cm: Small, moves: Dozen, ready: Several }
+
+pub fn Call.ship(self) -> Ship {
+  Ship { length_m: @length_m, depth_cm: @depth_cm, moves: @moves }
+}

@@ -1,0 +1,90 @@
+// Chooses a ship's place and its cranes, using only what the booked ships leave free.
+import ./quay { Meters, Quay }
+import ./stay { crane_hours, Gang, Gangs, Hour, Ship, Stay }
+import ./timetable { free_cranes, FreeCranes, Timetable }
+
+// Every place where the ship would be along the quay, in deep enough water.
+pub fn places_for(quay: Quay, ship: Ship) -> List<Meters> {
+  var places = List<Meters>()
+  for from_m in 0..=quay.length_m() - ship.length_m {
+    depth = quay.least_depth(from_m, from_m + ship.length_m)
+    if depth >= ship.depth_cm + quay.under_keel_cm { places.push(from_m) }
+  }
+
+  places
+}
+
+fn crane_hours_needed(quay: Quay, ship: Ship) -> Int {
+  ship.moves.ceil_div(quay.moves_per_crane_hour)
+}
+
+// How far the ship would have got at one place, since that was last taken by another ship.
+data Attempt { from_m: Meters, berths: Hour, crane_hours: Int = 0 }
+
+// Returns the stay that leaves soonest, for a ship that's ready when the timetable starts. A tie
+// goes to the earlier berthing, then to the shallower water, which saves the deep water for deep
+// ships, and then to the place that's nearer the quay's start.
+pub fn soonest_stay(timetable: Timetable, ship: Ship, places: [Meters]) -> Stay? {
+  quay = timetable.quay
+  needed = crane_hours_needed(quay, ship)
+  var attempts = places.map(from_m => Attempt { from_m, berths: timetable.starts })
+  for hour in timetable.starts..timetable.ends() {
+    gaps = timetable.gaps(hour)
+    for edit attempt in attempts {
+      free = free_cranes(quay, gaps, attempt.from_m, attempt.from_m + ship.length_m)
+      attempt.crane_hours = if free is some(cranes) { attempt.crane_hours + cranes.most } else { 0 }
+
+      // The ship waits at anchor until it has both the place and a crane.
+      if attempt.crane_hours == 0 { attempt.berths = hour + 1 }
+    }
+
+    finished = attempts.filter(attempt => attempt.crane_hours >= needed)
+    best = finished.min_by(attempt => {
+      (
+        attempt.berths,
+        quay.total_depth(attempt.from_m, attempt.from_m + ship.length_m),
+        attempt.from_m,
+      )
+    })
+
+    if best is some(Attempt { from_m, berths, .. }) {
+      return finish_stay(timetable, ship, from_m, berths, [])
+        else panic("the attempt just finished")
+    }
+  }
+
+  none
+}
+
+// Follows the gangs that a ship already has with all the cranes that it can use, until its moves
+// are covered. Returns none if another ship needs the place before then, or time runs out.
+pub fn finish_stay(
+  timetable: Timetable,
+  ship: Ship,
+  from_m: Meters,
+  berths: Hour,
+  so_far: [Gang?],
+) -> Stay? {
+  quay = timetable.quay
+  to_m = from_m + ship.length_m
+  var gangs = copy so_far, needed = crane_hours_needed(quay, ship) - crane_hours(so_far)
+  while needed > 0 {
+    hour = berths + gangs.size
+    if hour >= timetable.ends() { return none }
+
+    free = try free_cranes(quay, timetable.gaps(hour), from_m, to_m)
+    size = min(free.most, needed)
+    gangs.push(if size == 0 { none } else { choose_gang(quay, free, size, (from_m + to_m) / 2) })
+    needed -= size
+  }
+
+  Stay { ship, from_m, berths, gangs: try Gangs.of(gangs) }
+}
+
+// Prefers the cranes that would be nearest if all were spread evenly along the rail. Taking the
+// lowest numbers would leave none for later ships on that side.
+fn choose_gang(quay: Quay, free: FreeCranes, size: Int, middle_m: Int) -> Gang {
+  nearest = middle_m * quay.cranes / quay.length_m() + 1
+  first = (nearest - size / 2).clamp(free.first, free.last - size + 1)
+  Gang { first, last: first + size - 1 }
+}

@@ -1,0 +1,106 @@
+import ./quay { Section }
+import ./safety { are_compatible, is_sound }
+import ./samples { Call, sample_quay, SmallQuay, stay_of }
+
+fn plan(quay: Quay, booked: [Stay], ship: Ship, ready: Hour) -> Stay? {
+  var timetable = Timetable(quay, ready)
+  for stay in booked { timetable.add(stay) }
+  soonest_stay(timetable, ship, places_for(quay, ship))
+}
+
+fn ship_of(length_m: Int, depth_cm: Int, moves: Int) -> Ship { Ship { length_m, depth_cm, moves } }
+
+fn sizes(stay: Stay) -> List<Int> { stay.gangs.map(gang => gang?.size() else 0) }
+
+test "a ship alone gets every crane that fits, and only what it needs in its last hour" {
+  stay = plan(sample_quay(), [], ship_of(200, 1_000, 331), 5) else panic("no stay")
+  expect stay.from_m == 0 and stay.berths == 5 and sizes(stay) == [5, 5, 2]
+}
+
+test "deep water is kept for the ships that need it" {
+  quay = Quay {
+    ..sample_quay(),
+    sections: [Section { to_m: 600, depth_cm: 1_800 }, Section { to_m: 1_000, depth_cm: 1_200 }],
+  }
+
+  expect plan(quay, [], ship_of(200, 1_101, 30), 0)?.from_m == 0
+  expect plan(quay, [], ship_of(200, 1_100, 30), 0)?.from_m == 600
+  expect places_for(quay, ship_of(601, 1_101, 30)).is_empty()
+  expect places_for(quay, ship_of(1_001, 100, 30)).is_empty()
+}
+
+test "a stay is longer when a neighbor has most of the cranes" {
+  neighbor = stay_of(0, 500, 0, [(1, 10), (1, 10), (1, 10)])
+  stay = plan(sample_quay(), [neighbor], ship_of(300, 1_000, 390), 0) else panic("no stay")
+  expect stay.from_m == 520 and sizes(stay) == [2, 2, 2, 7]
+}
+
+test "a ship waits at anchor for its first crane, but lies idle once it has berthed" {
+  neighbor = stay_of(0, 600, 0, [(1, 12), (1, 10), (1, 12), (1, 10)])
+  stay = plan(sample_quay(), [neighbor], ship_of(300, 1_000, 120), 0) else panic("no stay")
+  expect stay.berths == 1 and sizes(stay) == [2, 0, 2]
+}
+
+test "a ship uses a hole between two bookings only if it can finish there" {
+  booked = [stay_of(0, 1_000, 0, [(1, 1)]), stay_of(0, 1_000, 3, [(1, 1)])]
+  expect plan(sample_quay(), booked, ship_of(200, 1_000, 300), 0)?.berths == 1
+  expect plan(sample_quay(), booked, ship_of(200, 1_000, 301), 0)?.berths == 4
+}
+
+test "a ship has to be able to leave within 30 days" {
+  expect plan(sample_quay(), [], ship_of(40, 1_000, 720 * 30), 0)?.departs() == 720
+  expect plan(sample_quay(), [], ship_of(40, 1_000, 720 * 30 + 1), 0) is none
+}
+
+// The most cranes that the safety tests would allow at a place for one hour, found by trying every
+// gang. It's none if the ship couldn't even lie idle there.
+fn most_cranes_allowed(quay: Quay, booked: [Stay], ship: Ship, from_m: Int, hour: Int) -> Int? {
+  var trial = Stay { ship: Ship { ..ship, moves: 1 }, from_m, berths: hour, gangs: [none] }
+  if not booked.all(other => are_compatible(quay, trial, other)) { return none }
+
+  var most = 0
+  for first in 1..=quay.cranes {
+    for last in first..=quay.cranes {
+      trial.gangs[0] = Gang { first, last }
+      if is_sound(quay, trial) and booked.all(other => are_compatible(quay, trial, other)) {
+        most = max(most, last - first + 1)
+      }
+    }
+  }
+
+  most
+}
+
+// The soonest departure that's safe, up to `latest`.
+fn soonest_by_brute_force(quay: Quay, booked: [Stay], ship: Ship, ready: Int, latest: Int) -> Int? {
+  var departures = List<Int>()
+  for from_m in 0..quay.length_m() {
+    var moves = 0
+    for hour in ready..latest {
+      cranes = most_cranes_allowed(quay, booked, ship, from_m, hour)
+      moves = if cranes is some(count) { moves + count * quay.moves_per_crane_hour } else { 0 }
+      if moves >= ship.moves { departures.push(hour + 1) }
+    }
+  }
+
+  departures.min()
+}
+
+test "every stay is safe, and no safe stay would leave sooner" (
+  small: SmallQuay,
+  calls: [Call; 6],
+) {
+  quay = small.quay()
+  var booked = List<Stay>()
+  for call in calls {
+    planned = plan(quay, booked, call.ship(), call.ready)
+    latest = planned?.departs() else (booked.map(stay => stay.departs()).max() else 0) + 20
+    expect planned?.departs()
+      == soonest_by_brute_force(quay, booked, call.ship(), call.ready, latest)
+
+    stay = planned else continue
+    expect stay.ship == call.ship() and stay.berths >= call.ready
+    expect is_sound(quay, stay) and booked.all(other => are_compatible(quay, stay, other))
+    booked.push(stay)
+  }
+}
