@@ -14,3 +14,12 @@ expect Int(Role.agent) == agent_role and Int(Role.planner) == planner_role
 
 pub type Agent = verbs.HasRole<Text, agent_role>
 pub type Planner = http.Staff<Text>
+
+// Who is asking. Only this module can make one, so a handler can't ask as someone else.
+pub check Viewer { pub readonly id: Text, pub readonly role: Int }
+
+pub fn as_agent(agent: Agent) -> Viewer { Viewer { id: agent.caller.id, role: agent.caller.role } }
+
+pub fn Viewer.is_planner(self) -> Bool { @role >= planner_role }
+
+pub fn Viewer.may_manage(self, agent_id: Str) -> Bool { @is_planner() or agent_id == @id }

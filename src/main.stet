@@ -10,11 +10,13 @@ import server/members
 import server/saved_state
 import ./access
 import ./accounts
+import ./bookings
 import ./quay_routes
 import ./state { database }
 
 fn add_routes(edit router: http.Router<Text>) {
   accounts.add_routes(edit router)
+  bookings.add_routes(edit router)
   quay_routes.add_routes(edit router)
   router.health("/healthz", () => true)
 }

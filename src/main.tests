@@ -1,6 +1,7 @@
 // These tests run the real server on a simulated network, disk and clock.
 import json
-import server/scenarios { Reply, TestClient, anonymous, as_user, kill, start }
+import tasks
+import server/scenarios { Reply, TestClient, anonymous, as_user, kill, start, wait }
 import ./quay { Quay, Section }
 import ./samples { sample_quay }
 
@@ -73,7 +74,7 @@ test "a planner can appoint another, but can't demote one" {
 test "only a planner describes the quay, and it survives a crash" {
   with_server(() => {
     (pat, body) = (planner(), json.encode(sample_quay()))
-    expect pat.get("/quay").status() == 404
+    expect pat.get("/quay").text_at("error") == "no_quay"
     expect anonymous().put("/quay", body).status() == 401
     expect agent("ann").put("/quay", body).status() == 403
     expect pat.put("/quay", body).status() == 200
@@ -94,5 +95,76 @@ test "a quay that makes no sense is refused" {
     expect pat.put("/quay", json.encode(Quay { ..sample_quay(), cranes: 21 })).status() == 200
     too_many = pat.put("/quay", json.encode(Quay { ..sample_quay(), cranes: 22 }))
     expect too_many.status() == 400 and too_many.text_at("error") == "rail_too_short"
+  })
+}
+
+// ## Booking
+
+// A scene starts just after 17:00 on 1 March 2027, in Singapore.
+fn tomorrow(clock: Str) -> Text { "2027-03-02T{clock}:00+08:00" }
+
+fn book(client: TestClient, arrives: Str, length_m: Int, depth_cm: Int, moves: Int) -> Reply {
+  body = json.object()
+    .put("ship", "{client.name} star")
+    .put("arrives", arrives)
+    .put("length_m", length_m)
+    .put("depth_cm", depth_cm)
+    .put("moves", moves)
+  client.post("/bookings", body.finish())
+}
+
+fn path_of(booked: Reply) -> Text { "/bookings/{booked.text_at("id")}" }
+
+test "a booking has a place, cranes for each hour and the departure that follows from them" {
+  with_server(() => {
+    open_quay()
+    ann = agent("ann")
+    first = book(ann, "2027-03-01T23:20:00Z", 400, 1_500, 1_000)
+    expect first.status() == 201
+    expect first.text_at("arrives") == tomorrow("07:20")
+      and first.text_at("berths") == tomorrow("08:00")
+    expect first.int_at("from_m") == 400 and first.int_at("to_m") == 800
+    expect first.json_at("hours.0.cranes") == "[4,5,6,7,8,9,10,11,12]"
+    expect first.int_at("crane_hours") == 34 and first.text_at("departs") == tomorrow("12:00")
+    expect ann.get(path_of(first)).body == first.body
+
+    // Alone, this ship would have seven cranes and leave at 10:00.
+    second = book(agent("bo"), tomorrow("08:00"), 300, 900, 360)
+    expect second.json_at("hours.0.cranes") == "[1,2,3]"
+      and second.text_at("departs") == tomorrow("12:00")
+    expect ann.get(path_of(second)).status() == 404
+    expect planner().get(path_of(second)).body == second.body
+  })
+}
+
+test "a request that can't be met says why" {
+  with_server(() => {
+    ann = agent("ann")
+    expect book(ann, tomorrow("08:00"), 200, 900, 10).text_at("error") == "no_quay"
+    open_quay()
+    expect book(ann, tomorrow("08:00"), 200, 1_701, 10).text_at("error") == "does_not_fit"
+    expect book(ann, tomorrow("08:00"), 601, 1_101, 10).text_at("error") == "does_not_fit"
+    expect book(ann, tomorrow("08:00"), 200, 900, 1_000_000).text_at("error") == "no_room"
+    expect book(ann, tomorrow("08:00"), 200, 900, 0).text_at("field") == "moves"
+    expect book(ann, "2027-03-02T08:00:00", 200, 900, 10).text_at("field") == "arrives"
+    expect book(ann, "9999-12-31T23:00:00Z", 200, 900, 10).text_at("error") == "too_far_ahead"
+
+    wait(30m)
+    expect book(ann, "2027-03-01T17:00:00+08:00", 200, 900, 10).text_at("error") == "in_the_past"
+    just_arrived = book(ann, "2027-03-01T17:10:00+08:00", 200, 900, 10)
+    expect just_arrived.text_at("berths") == "2027-03-01T18:00:00+08:00"
+  })
+}
+
+test "agents who ask for the only deep berth at once get it one after another" {
+  with_server(() => {
+    open_quay()
+    agents = [agent("ann"), agent("bo"), agent("cy")]
+    replies = simulate(
+      only: [],
+      () => tasks.map_index(3, i => book(agents[i], tomorrow("08:00"), 600, 1_500, 360)),
+    )
+    expect replies.map(reply => reply.text_at("berths")).sorted()
+      == [tomorrow("08:00"), tomorrow("09:00"), tomorrow("10:00")]
   })
 }

@@ -13,7 +13,7 @@ pub fn add_routes(edit router: http.Router<Text>) {
   router.write("PUT /quay", describe)
 }
 
-fn show(_: Agent) -> Quay { error.found(database.state().quay) }
+fn show(_: Agent) -> Quay { database.state().current_quay() }
 
 fn describe(planner: Planner, request: Request, quay: Quay) -> Response {
   error.check(
@@ -22,7 +22,7 @@ fn describe(planner: Planner, request: Request, quay: Quay) -> Response {
     code: "rail_too_short",
   )
   database.write(request, planner, (state, _) => {
-    state.quay = quay
+    state.set_quay(quay)
     http.json_of(200, quay)
   })
 }

@@ -1,22 +1,108 @@
 // The stored data, and the rules that every change to it has to pass.
+import error
 import server/saved_state { Tx }
 import server/store
-import ./access
+import ./access { Viewer }
 import ./quay { Quay }
+import ./safety { are_compatible, is_sound }
+import ./stay { Hour, longest_visit, Stay }
+import ./timetable { Timetable }
 
-// There's no quay until a planner describes it.
-pub type State { pub quay: Quay? = none }
+pub type ShipName = Text
+  where not it.is_blank() and it.char_count() <= 100, "must have 1 to 100 characters"
+
+pub data Booking { agent_id: Text, ship_name: ShipName, arrives: Moment, stay: Stay }
+
+data BookingIndexes { departure: store.Index<Int> }
+
+BookingIndexes is store.Indexes<Text, Booking> {
+  fn add_keys(edit self, _id: Text, booking: Booking) { @departure.add(booking.stay.departs()) }
+}
+
+pub type State {
+  quay: Quay? = none,  // There's none until a planner describes it.
+
+  // This is private, so that a handler can only get a whole booking for a viewer who may see it.
+  bookings: store.Table<Text, Booking, store.InMemory, BookingIndexes> = store.Table(),
+}
+
 pub State is store.Tables
 
 pub const database = saved_state.Database<State>.new()
+
+// ## Reading
+
+pub fn State.current_quay(self) -> Quay {
+  @quay else fail error.conflict("a planner has to describe the quay first", code: "no_quay")
+}
+
+// Someone else's booking gets 404, as if it didn't exist.
+pub fn State.booking(self, viewer: Viewer, id: Str) -> Booking {
+  claim if succeeds {
+    result.agent_id == viewer.id or viewer.role >= access.planner_role
+  }
+
+  booking = error.found(@bookings.get(id))
+  if not viewer.may_manage(booking.agent_id) { fail error.not_found() }
+  booking
+}
+
+// The stays that are in port for any of the hours from `first` until `end`, by their booking's id.
+pub fn State.stays_during(self, first: Int, end: Int) -> List<(Text, Stay)> {
+  rows = @bookings.all_by(it => it.departure).after(first).before(end + longest_visit).to_list()
+  rows
+    .filter(((_, booking)) => booking.stay.berths < end)
+    .map(((id, booking)) => (id, booking.stay))
+}
+
+pub fn State.timetable(self, starts: Hour) -> Timetable {
+  var timetable = Timetable(@current_quay(), starts)
+  for (_, stay) in @stays_during(starts, timetable.ends()) { timetable.add(stay) }
+  timetable
+}
+
+// ## Changing
+
+pub fn State.set_quay(edit self, take quay: Quay) {
+  if @bookings.size() > 0 {
+    fail error.conflict("ships are already booked", code: "quay_in_use")
+  }
+
+  @quay = quay
+}
+
+pub fn State.add_booking(edit self, id: Str, take booking: Booking) {
+  @bookings.insert(id, booking)
+}
+
+// ## Rules
 
 pub State is saved_state.Stored {
   keeps_members = true
 
   fn rules(before: State, after: State, edit tx: Tx) {
     // A new field won't compile until it's listed here.
-    State { quay } = after
+    State { quay, bookings } = after
     is_planner = tx.role >= access.planner_role
     tx.guard_rule("only a planner changes the quay", is_planner or quay == before.quay)
+
+    only_own = bookings.all_changes(before.bookings, (_, was, now) => {
+      (was is none or was?.agent_id == tx.user_id) and (now is none or now?.agent_id == tx.user_id)
+    })
+
+    tx.guard_rule("an agent changes only their own bookings", is_planner or only_own)
+
+    are_safe = bookings.all_changes(before.bookings, (id, _, now) => {
+      if now is some(booking) { after.has_room_for(id, booking.stay) } else { true }
+    })
+
+    tx.guard_rule("every stay is safe", are_safe)
   }
+}
+
+fn State.has_room_for(self, id: Str, stay: Stay) -> Bool {
+  quay = @quay else return false
+  others = @stays_during(stay.berths, stay.departs())
+  is_sound(quay, stay)
+    and others.all(((other_id, other)) => other_id == id or are_compatible(quay, stay, other))
 }

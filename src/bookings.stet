@@ -1,0 +1,67 @@
+// The routes by which agents book their ships.
+import error
+import json { Json }
+import time
+import server/http { Created, Reply, Request, Response }
+import server/verbs { Verbs }
+import ./access { Agent }
+import ./hours
+import ./planning
+import ./quay { Centimeters, Length }
+import ./state { Booking, database, ShipName, State }
+import ./stay { Hour, Moves, Ship, Stay }
+import ./views { booking_view, BookingView }
+
+const furthest_ahead = 366 * 24h
+
+pub fn add_routes(edit router: http.Router<Text>) {
+  router.write("POST /bookings", book)
+  router.read("GET /bookings/:id", show)
+}
+
+data NewBooking is Json {
+  ship: ShipName,
+  arrives: time.Timestamp,
+  length_m: Length,
+  depth_cm: Centimeters,
+  moves: Moves,
+}
+
+// The stay is planned inside the change, so two requests can't be given the same space.
+fn book(agent: Agent, request: Request, new: NewBooking) -> Response {
+  ship = Ship { length_m: new.length_m, depth_cm: new.depth_cm, moves: new.moves }
+  arrives = new.arrives.moment()
+  database.write(request, agent.caller, (state, tx) => {
+    stay = plan(state, ship, ready_hour(arrives, tx.now))
+    booking = Booking { agent_id: tx.user_id, ship_name: new.ship, arrives, stay }
+    id = tx.new_id()
+    state.add_booking(id, booking)
+    Created(booking_view(id, booking)).respond()
+  })
+}
+
+// The first hour in which a ship could berth.
+pub fn ready_hour(arrives: Moment, now: Moment) -> Hour {
+  ready = hours.next_from(arrives)
+  error.check(ready >= hours.next_from(now), "that arrival is in the past", code: "in_the_past")
+  error.check(
+    arrives <= now + furthest_ahead,
+    "that arrival is over a year away",
+    code: "too_far_ahead",
+  )
+  ready
+}
+
+fn plan(state: State, ship: Ship, ready: Hour) -> Stay {
+  places = planning.places_for(state.current_quay(), ship)
+  if places.is_empty() {
+    fail error.conflict("no part of the quay is long and deep enough", code: "does_not_fit")
+  }
+
+  planning.soonest_stay(state.timetable(ready), ship, places)
+    else fail error.conflict("the ship couldn't finish within 30 days of arriving", code: "no_room")
+}
+
+fn show(agent: Agent, id: Str) -> BookingView {
+  booking_view(id, database.state().booking(access.as_agent(agent), id))
+}
