@@ -4,7 +4,7 @@ import json { Json }
 import time
 import server/http { Created, Reply, Request, Response }
 import server/verbs { Verbs }
-import ./access { Agent }
+import ./access { Agent, Viewer }
 import ./hours
 import ./planning
 import ./quay { Centimeters, Length }
@@ -13,10 +13,13 @@ import ./stay { Hour, Moves, Ship, Stay }
 import ./views { booking_view, BookingView }
 
 const furthest_ahead = 366 * 24h
+const most_open_bookings = 2_000  // for each agent
 
 pub fn add_routes(edit router: http.Router<Text>) {
   router.write("POST /bookings", book)
   router.read("GET /bookings/:id", show)
+  router.read("GET /bookings", list)
+  router.write("DELETE /bookings/:id", cancel)
 }
 
 data NewBooking is Json {
@@ -32,6 +35,13 @@ fn book(agent: Agent, request: Request, new: NewBooking) -> Response {
   ship = Ship { length_m: new.length_m, depth_cm: new.depth_cm, moves: new.moves }
   arrives = new.arrives.moment()
   database.write(request, agent.caller, (state, tx) => {
+    if state.open_bookings(tx.user_id, hours.containing(tx.now)) >= most_open_bookings {
+      fail error.conflict(
+        "you already have {most_open_bookings} open bookings",
+        code: "too_many_bookings",
+      )
+    }
+
     stay = plan(state, ship, ready_hour(arrives, tx.now))
     booking = Booking { agent_id: tx.user_id, ship_name: new.ship, arrives, stay }
     id = tx.new_id()
@@ -64,4 +74,41 @@ fn plan(state: State, ship: Ship, ready: Hour) -> Stay {
 
 fn show(agent: Agent, id: Str) -> BookingView {
   booking_view(id, database.state().booking(access.as_agent(agent), id))
+}
+
+data Wanted is http.Query { departs_after: time.Timestamp? = none, from: Text = "" }
+data BookingPage is Json { bookings: List<BookingView>, next: Text? }
+
+fn list(agent: Agent, request: Request, wanted: Wanted) -> BookingPage {
+  after = hours.containing(wanted.departs_after?.moment() else Clock.now())
+  database.read(request, state => {
+    page = state.booking_page(access.as_agent(agent), after, wanted.from)
+    BookingPage {
+      bookings: page.items.map(((id, booking)) => views.summary(id, booking)),
+      next: page.next,
+    }
+  })
+}
+
+fn cancel(agent: Agent, request: Request, id: Str) -> Response {
+  database.write(request, agent.caller, (state, tx) => {
+    viewer = access.as_agent(agent)
+    check_can_cancel(viewer, state.booking(viewer, id).stay, tx.now)
+    state.remove_booking(id)
+    http.empty(204)
+  })
+}
+
+// Once its stay has begun, a ship may be lying there, so only a planner can free its place.
+fn check_can_cancel(viewer: Viewer, stay: Stay, now: Moment) {
+  check_not_departed(stay, now)
+  if hours.containing(now) >= stay.berths and not viewer.is_planner() {
+    fail error.conflict("the stay has begun, so only a planner can cancel it", code: "berthed")
+  }
+}
+
+pub fn check_not_departed(stay: Stay, now: Moment) {
+  if hours.containing(now) >= stay.departs() {
+    fail error.conflict("the stay is over", code: "departed")
+  }
 }

@@ -1,6 +1,8 @@
 // These tests run the real server on a simulated network, disk and clock.
 import json
 import tasks
+import server/access_test { Customer }
+import server/request_search
 import server/scenarios { Reply, TestClient, anonymous, as_user, kill, start, wait }
 import ./quay { Quay, Section }
 import ./samples { sample_quay }
@@ -167,4 +169,107 @@ test "agents who ask for the only deep berth at once get it one after another" {
     expect replies.map(reply => reply.text_at("berths")).sorted()
       == [tomorrow("08:00"), tomorrow("09:00"), tomorrow("10:00")]
   })
+}
+
+// ## Listing and canceling
+
+test "agents list their own bookings in the order that they leave, and a planner lists all" {
+  with_server(() => {
+    open_quay()
+    (ann, bo) = (agent("ann"), agent("bo"))
+    later = book(ann, tomorrow("12:00"), 200, 900, 10)
+    _ = book(bo, tomorrow("10:00"), 200, 900, 10)
+    _ = book(ann, tomorrow("08:00"), 200, 900, 10)
+    expect ann.get("/bookings").int_at("bookings.size") == 2
+    expect ann.get("/bookings").text_at("bookings.1.id") == later.text_at("id")
+    expect planner().get("/bookings").text_at("bookings.1.ship") == "bo star"
+
+    wait(16h)  // The first ship has just left.
+    expect ann.get("/bookings").int_at("bookings.size") == 1
+    expect ann.get("/bookings?departs_after=2027-01-01T00:00:00Z").int_at("bookings.size") == 2
+  })
+}
+
+test "a long list comes in pages" {
+  with_server(() => {
+    open_quay()
+    ann = agent("ann")
+    for _ in 0..101 {
+      expect book(ann, tomorrow("08:00"), 200, 900, 10).status() == 201
+    }
+
+    for client in [ann, planner()] {
+      first = client.get("/bookings")
+      expect first.int_at("bookings.size") == 100
+      expect client.get("/bookings?from={first.text_at("next")}").int_at("bookings.size") == 1
+    }
+  })
+}
+
+test "canceling frees the place, and gets harder once the stay has begun" {
+  with_server(() => {
+    open_quay()
+    ann = agent("ann")
+    first = book(ann, tomorrow("08:00"), 600, 1_500, 720)
+    expect agent("bo").delete(path_of(first)).status() == 404
+    expect ann.delete(path_of(first)).status() == 204
+
+    second = book(ann, tomorrow("08:00"), 600, 1_500, 720)
+    third = book(ann, tomorrow("08:00"), 600, 1_500, 720)
+    expect second.text_at("berths") == tomorrow("08:00")
+
+    wait(15h)
+    expect ann.delete(path_of(second)).text_at("error") == "berthed"
+    expect planner().delete(path_of(second)).status() == 204
+    wait(4h)
+    expect planner().delete(path_of(third)).text_at("error") == "departed"
+  })
+}
+
+// ## Failures and strangers
+
+fn book_with_key(client: TestClient, i: Int) -> Reply {
+  book(client.with_header("idempotency-key", "key-{i}"), tomorrow("08:00"), 200, 900, 100)
+}
+
+test "whatever fails, a confirmed booking is kept and a retry doesn't book twice" {
+  with_server(() => {
+    open_quay()
+    ann = agent("ann")
+    replies = simulate(() => tasks.map_index(3, i => book_with_key(ann, i)))
+    for reply in replies {
+      if reply.end is :status(201) { expect ann.get(path_of(reply)).body == reply.body }
+    }
+
+    retries = tasks.map_index(3, i => book_with_key(ann, i))
+    expect retries.all(reply => reply.status() == 201)
+    expect ann.get("/bookings").int_at("bookings.size") == 3
+  })
+}
+
+fn with_open_quay(scene: fn()) {
+  with_server(() => {
+    open_quay()
+    scene()
+  })
+}
+
+fn set_up_agent(name: Str) -> Customer {
+  (owner, spare) = (agent(name), enter("/login", name))
+  expect book(owner, tomorrow("08:00"), 300, 900, 900).status() == 201
+  Customer {
+    people: [owner],
+    staff: [planner()],
+    staff_only: ["/members/*", "PUT /quay"],
+    leavers: [(spare, spare.new_request("POST", "/logout", ""))],
+  }
+}
+
+test "each route keeps agents apart" {
+  set_time_limit(5m)
+  access_test.run(with_open_quay, set_up_agent)
+}
+
+test "no sequence of requests breaks a rule or gets a 500" (seed: request_search.Seed) {
+  request_search.run(with_open_quay, seed, set_up_agent)
 }

@@ -13,10 +13,13 @@ pub type ShipName = Text
 
 pub data Booking { agent_id: Text, ship_name: ShipName, arrives: Moment, stay: Stay }
 
-data BookingIndexes { departure: store.Index<Int> }
+data BookingIndexes { departure: store.Index<Int>, agent: store.Index<(Text, Int)> }
 
 BookingIndexes is store.Indexes<Text, Booking> {
-  fn add_keys(edit self, _id: Text, booking: Booking) { @departure.add(booking.stay.departs()) }
+  fn add_keys(edit self, _id: Text, booking: Booking) {
+    @departure.add(booking.stay.departs())
+    @agent.add((booking.agent_id, booking.stay.departs()))
+  }
 }
 
 pub type State {
@@ -32,6 +35,8 @@ pub const database = saved_state.Database<State>.new()
 
 // ## Reading
 
+const page_size = 100
+
 pub fn State.current_quay(self) -> Quay {
   @quay else fail error.conflict("a planner has to describe the quay first", code: "no_quay")
 }
@@ -45,6 +50,36 @@ pub fn State.booking(self, viewer: Viewer, id: Str) -> Booking {
   booking = error.found(@bookings.get(id))
   if not viewer.may_manage(booking.agent_id) { fail error.not_found() }
   booking
+}
+
+// One page of the viewer's bookings that leave after an hour, in the order that they leave.
+pub fn State.booking_page(
+  self,
+  viewer: Viewer,
+  after: Hour,
+  cursor: Str,
+) -> store.Page<(Text, Booking)> {
+  claim every (_, booking) in result.items {
+    booking.agent_id == viewer.id or viewer.role >= access.planner_role
+  }
+
+  if viewer.is_planner() {
+    return @bookings
+      .all_by(it => it.departure)
+      .after(after)
+      .page(cursor, page_size, (id, booking) => (id, booking))
+  }
+
+  own = @bookings.all_by(it => it.agent).under(viewer.id).after((viewer.id, after))
+  own.page(cursor, page_size, (id, booking) => if viewer.may_manage(booking.agent_id) {
+    (id, booking)
+  } else {
+    none
+  })
+}
+
+pub fn State.open_bookings(self, agent_id: Str, now: Hour) -> Size {
+  @bookings.all_by(it => it.agent).under(agent_id).after((agent_id, now)).count()
 }
 
 // The stays that are in port for any of the hours from `first` until `end`, by their booking's id.
@@ -74,6 +109,8 @@ pub fn State.set_quay(edit self, take quay: Quay) {
 pub fn State.add_booking(edit self, id: Str, take booking: Booking) {
   @bookings.insert(id, booking)
 }
+
+pub fn State.remove_booking(edit self, id: Str) { @bookings.remove(id) }
 
 // ## Rules
 

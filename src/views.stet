@@ -21,10 +21,18 @@ pub data BookingView is Json {
   from_m: Int,
   to_m: Int,
   crane_hours: Int,
-  hours: List<HourView>,
+  hours: List<HourView>? = none,  // A summary leaves these out.
 }
 
 pub fn booking_view(id: Str, booking: Booking) -> BookingView {
+  stay = booking.stay
+  BookingView {
+    ..summary(id, booking),
+    hours: List.filled_by(stay.gangs.size, i => hour_view(stay, stay.berths + i)),
+  }
+}
+
+pub fn summary(id: Str, booking: Booking) -> BookingView {
   stay = booking.stay
   BookingView {
     id,
@@ -39,7 +47,6 @@ pub fn booking_view(id: Str, booking: Booking) -> BookingView {
     from_m: stay.from_m,
     to_m: stay.to_m(),
     crane_hours: crane_hours(stay.gangs),
-    hours: List.filled_by(stay.gangs.size, i => hour_view(stay, stay.berths + i)),
   }
 }
 

@@ -1,0 +1,46 @@
+// These tests break each rule in `State.rules` on purpose. The routes never do, so nothing else
+// would notice if a rule were weakened or removed.
+import ./samples { sample_quay, stay_of }
+
+fn booking_of(agent_id: Str, stay: Stay) -> Booking {
+  Booking { agent_id, ship_name: "star", arrives: Moment.epoch(), stay }
+}
+
+// Returns whether the rules allow an edit, when Ann has the quay's first 200 m and first crane for
+// as long as a stay can be. Pat is a planner.
+fn is_allowed(user_id: Str, make_edit: fn(edit State)) -> Bool {
+  var before = State { quay: sample_quay() }
+  before.add_booking("a", booking_of("ann", stay_of(0, 200, 10, List.filled(720, (1, 1)))))
+  role = if user_id == "pat" { access.planner_role } else { access.agent_role }
+  var after = copy before, tx = saved_state.fake_tx(user_id, Moment.epoch(), role)
+  make_edit(edit after)
+  saved_state.run_rules(before, after, edit tx)
+  tx.broken_rule is none
+}
+
+fn bo_may_book(stay: Stay) -> Bool {
+  is_allowed("bo", state => state.add_booking("b", booking_of("bo", stay)))
+}
+
+test "only a planner changes the quay" {
+  wider = Quay { ..sample_quay(), clearance_m: 30 }
+  expect is_allowed("pat", state => state.quay = wider)
+  expect not is_allowed("ann", state => state.quay = wider)
+}
+
+test "an agent changes only their own bookings" {
+  expect is_allowed("ann", state => state.remove_booking("a"))
+  expect is_allowed("pat", state => state.remove_booking("a"))
+  expect not is_allowed("bo", state => state.remove_booking("a"))
+
+  stay = stay_of(0, 200, 0, [(1, 1)])
+  expect not is_allowed("bo", state => state.add_booking("b", booking_of("ann", stay)))
+}
+
+test "a stay that isn't safe can't be saved" {
+  expect bo_may_book(stay_of(220, 200, 10, [(2, 2)]))
+  expect not bo_may_book(stay_of(219, 200, 10, [(2, 2)]))
+  expect not bo_may_book(stay_of(220, 200, 729, [(1, 1)]))
+  expect bo_may_book(stay_of(0, 200, 730, [(1, 1)]))
+  expect not bo_may_book(stay_of(900, 200, 0, [(12, 12)]))
+}
