@@ -42,7 +42,7 @@ fn book(agent: Agent, request: Request, new: NewBooking) -> Response {
       )
     }
 
-    stay = plan(state, ship, ready_hour(arrives, tx.now))
+    stay = plan(state, ship, ready_hour(state, arrives, tx.now))
     booking = Booking { agent_id: tx.user_id, ship_name: new.ship, arrives, stay }
     id = tx.new_id()
     state.add_booking(id, booking)
@@ -51,9 +51,15 @@ fn book(agent: Agent, request: Request, new: NewBooking) -> Response {
 }
 
 // The first hour in which a ship could berth.
-pub fn ready_hour(arrives: Moment, now: Moment) -> Hour {
+pub fn ready_hour(state: State, arrives: Moment, now: Moment) -> Hour {
   ready = hours.next_from(arrives)
-  error.check(ready >= hours.next_from(now), "that arrival is in the past", code: "in_the_past")
+
+  // If the clock was set back, the hours before `quay_since` are still over.
+  error.check(
+    ready >= max(hours.next_from(now), state.quay_since),
+    "that arrival is in the past",
+    code: "in_the_past",
+  )
   error.check(
     arrives <= now + furthest_ahead,
     "that arrival is over a year away",

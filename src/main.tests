@@ -226,6 +226,43 @@ test "canceling frees the place, and gets harder once the stay has begun" {
   })
 }
 
+// ## Changing the quay
+
+test "the quay can't change in a way that endangers a ship, until that ship has left" {
+  with_server(() => {
+    open_quay()
+    (pat, ann) = (planner(), agent("ann"))
+    deep = book(ann, tomorrow("08:00"), 290, 1_700, 180)
+    expect book(ann, tomorrow("08:00"), 290, 1_700, 30).int_at("from_m") == 710
+
+    quay = sample_quay()
+    harmful = [
+      Quay { ..quay, under_keel_cm: 101 },
+      Quay { ..quay, clearance_m: 21 },
+      Quay { ..quay, moves_per_crane_hour: 29 },
+      Quay { ..quay, cranes: 10 },
+      Quay { ..quay, crane_spacing_m: 60 },
+      Quay { ..quay, sections: [Section { to_m: 999, depth_cm: 1_800 }] },
+    ]
+
+    for changed in harmful {
+      expect pat.put("/quay", json.encode(changed)).text_at("error") == "quay_in_use"
+    }
+
+    expect json.decode<Quay>(pat.get("/quay").body) == quay
+    expect pat.put("/quay", json.encode(Quay { ..quay, cranes: 13 })).status() == 200
+
+    wait(15h)  // The ships are in port.
+    expect pat.put("/quay", json.encode(harmful[0])).status() == 409
+    wait(1h)
+    for changed in harmful {
+      expect pat.put("/quay", json.encode(changed)).status() == 200
+    }
+
+    expect ann.get(path_of(deep)).body == deep.body
+  })
+}
+
 // ## Failures and strangers
 
 fn book_with_key(client: TestClient, i: Int) -> Reply {

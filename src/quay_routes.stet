@@ -3,6 +3,7 @@ import error
 import server/http { Request, Response }
 import server/verbs { Verbs }
 import ./access { Agent, Planner }
+import ./hours
 import ./quay { Quay }
 import ./state { database }
 
@@ -21,8 +22,8 @@ fn describe(planner: Planner, request: Request, quay: Quay) -> Response {
     "the cranes don't fit on the rail",
     code: "rail_too_short",
   )
-  database.write(request, planner, (state, _) => {
-    state.set_quay(quay)
+  database.write(request, planner, (state, tx) => {
+    state.set_quay(quay, hours.containing(tx.now))
     http.json_of(200, quay)
   })
 }

@@ -45,3 +45,17 @@ fn cranes_are_in_order(quay: Quay, left: Stay, right: Stay, hour: Int) -> Bool {
   on_left.last < on_right.first
     and fit(quay, on_left.first, on_right.last, left.from_m, right.to_m())
 }
+
+// Returns a stay that's unsafe, alone or beside another, or none if they're all safe.
+pub fn find_unsafe(quay: Quay, stays: [Stay]) -> Stay? {
+  by_berthing = stays.sorted_by(stay => stay.berths)
+  for i, stay in by_berthing {
+    if not is_sound(quay, stay) { return stay }
+    for later in by_berthing[i + 1..] {
+      if later.berths >= stay.departs() { break }
+      if not are_compatible(quay, stay, later) { return later }
+    }
+  }
+
+  none
+}

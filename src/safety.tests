@@ -59,3 +59,10 @@ test "idle cranes between two ships need room" {
   expect agree(left, stay_of(420, 100, 0, [(7, 7)]))
   expect not agree(left, stay_of(420, 100, 0, [(8, 8)]))
 }
+
+test "a clash is found among stays in any order" {
+  long = stay_of(0, 200, 0, [(1, 1), (1, 1), (1, 1)])
+  (beside, clashing) = (stay_of(400, 200, 1, [(5, 5)]), stay_of(100, 200, 2, [(2, 2)]))
+  expect find_unsafe(sample_quay(), [clashing, beside, long]) == clashing
+  expect find_unsafe(sample_quay(), [clashing, beside]) is none
+}

@@ -3,6 +3,7 @@ import error
 import server/saved_state { Tx }
 import server/store
 import ./access { Viewer }
+import ./hours
 import ./quay { Quay }
 import ./safety { are_compatible, is_sound }
 import ./stay { Hour, longest_visit, Stay }
@@ -24,6 +25,10 @@ BookingIndexes is store.Indexes<Text, Booking> {
 
 pub type State {
   quay: Quay? = none,  // There's none until a planner describes it.
+
+  // The hour in which the quay was last described. Stays that had ended by then are history, and
+  // needn't suit the quay as it is now.
+  pub readonly quay_since: Hour = 0,
 
   // This is private, so that a handler can only get a whole booking for a viewer who may see it.
   bookings: store.Table<Text, Booking, store.InMemory, BookingIndexes> = store.Table(),
@@ -83,8 +88,10 @@ pub fn State.open_bookings(self, agent_id: Str, now: Hour) -> Size {
 }
 
 // The stays that are in port for any of the hours from `first` until `end`, by their booking's id.
+// Those that are history are left out.
 pub fn State.stays_during(self, first: Int, end: Int) -> List<(Text, Stay)> {
-  rows = @bookings.all_by(it => it.departure).after(first).before(end + longest_visit).to_list()
+  leaving = @bookings.all_by(it => it.departure).after(max(first, @quay_since))
+  rows = leaving.before(end + longest_visit).to_list()
   rows
     .filter(((_, booking)) => booking.stay.berths < end)
     .map(((id, booking)) => (id, booking.stay))
@@ -98,12 +105,17 @@ pub fn State.timetable(self, starts: Hour) -> Timetable {
 
 // ## Changing
 
-pub fn State.set_quay(edit self, take quay: Quay) {
-  if @bookings.size() > 0 {
-    fail error.conflict("ships are already booked", code: "quay_in_use")
-  }
-
+// Fails if a stay that hasn't ended would no longer be safe.
+pub fn State.set_quay(edit self, take quay: Quay, now: Hour) {
   @quay = quay
+  @quay_since = now
+  if @find_unsafe_stay() is some(stay) {
+    berths = hours.start(stay.berths)
+    fail error.conflict(
+      "the ship that berths at {stay.from_m} m at {berths} would no longer be safe",
+      code: "quay_in_use",
+    )
+  }
 }
 
 pub fn State.add_booking(edit self, id: Str, take booking: Booking) {
@@ -119,9 +131,10 @@ pub State is saved_state.Stored {
 
   fn rules(before: State, after: State, edit tx: Tx) {
     // A new field won't compile until it's listed here.
-    State { quay, bookings } = after
+    State { quay, quay_since, bookings } = after
     is_planner = tx.role >= access.planner_role
-    tx.guard_rule("only a planner changes the quay", is_planner or quay == before.quay)
+    is_same_quay = quay == before.quay and quay_since == before.quay_since
+    tx.guard_rule("only a planner changes the quay", is_planner or is_same_quay)
 
     only_own = bookings.all_changes(before.bookings, (_, was, now) => {
       (was is none or was?.agent_id == tx.user_id) and (now is none or now?.agent_id == tx.user_id)
@@ -129,9 +142,13 @@ pub State is saved_state.Stored {
 
     tx.guard_rule("an agent changes only their own bookings", is_planner or only_own)
 
-    are_safe = bookings.all_changes(before.bookings, (id, _, now) => {
-      if now is some(booking) { after.has_room_for(id, booking.stay) } else { true }
-    })
+    are_safe = if is_same_quay {
+      bookings.all_changes(before.bookings, (id, _, now) => {
+        if now is some(booking) { after.has_room_for(id, booking.stay) } else { true }
+      })
+    } else {
+      quay is not none and after.find_unsafe_stay() is none
+    }
 
     tx.guard_rule("every stay is safe", are_safe)
   }
@@ -142,4 +159,11 @@ fn State.has_room_for(self, id: Str, stay: Stay) -> Bool {
   others = @stays_during(stay.berths, stay.departs())
   is_sound(quay, stay)
     and others.all(((other_id, other)) => other_id == id or are_compatible(quay, stay, other))
+}
+
+// Looks at every stay that isn't history.
+fn State.find_unsafe_stay(self) -> Stay? {
+  quay = try @quay
+  rows = @bookings.all_by(it => it.departure).after(@quay_since).values()
+  safety.find_unsafe(quay, rows.map(booking => booking.stay))
 }

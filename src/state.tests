@@ -44,3 +44,8 @@ test "a stay that isn't safe can't be saved" {
   expect bo_may_book(stay_of(0, 200, 730, [(1, 1)]))
   expect not bo_may_book(stay_of(900, 200, 0, [(12, 12)]))
 }
+
+test "a quay that doesn't suit the booked ships can't be saved" {
+  expect not is_allowed("pat", state => state.quay = Quay { ..sample_quay(), under_keel_cm: 201 })
+  expect not is_allowed("pat", state => state.quay = none)
+}
