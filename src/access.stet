@@ -20,6 +20,8 @@ pub check Viewer { pub readonly id: Text, pub readonly role: Int }
 
 pub fn as_agent(agent: Agent) -> Viewer { Viewer { id: agent.caller.id, role: agent.caller.role } }
 
+pub fn as_planner(planner: Planner) -> Viewer { Viewer { id: planner.id, role: planner.role } }
+
 pub fn Viewer.is_planner(self) -> Bool { @role >= planner_role }
 
 pub fn Viewer.may_manage(self, agent_id: Str) -> Bool { @is_planner() or agent_id == @id }

@@ -226,6 +226,28 @@ test "canceling frees the place, and gets harder once the stay has begun" {
   })
 }
 
+// ## The plan
+
+test "a planner sees where each ship and crane is in an hour" {
+  with_server(() => {
+    open_quay()
+    (pat, ann) = (planner(), agent("ann"))
+    deep = book(ann, tomorrow("08:00"), 400, 1_500, 270)
+    feeder = book(ann, tomorrow("08:00"), 100, 900, 60)
+
+    plan = pat.get("/quay/plan?at=2027-03-02T08:59:00%2B08:00")
+    expect plan.text_at("starts") == tomorrow("08:00")
+    expect plan.text_at("ships.0.id") == feeder.text_at("id")
+    expect plan.text_at("cranes.0.booking_id") == feeder.text_at("id")
+    expect plan.json_at("cranes.2") == `{"crane":3,"at_m":100}`
+    expect plan.text_at("cranes.11.booking_id") == deep.text_at("id")
+      and plan.int_at("cranes.11.at_m") == 800
+
+    expect pat.get("/quay/plan?at=2027-03-02T01:00:00Z").int_at("ships.size") == 0
+    expect pat.get("/quay/plan?at=2027-01-01T00:00:00Z").text_at("error") == "in_the_past"
+  })
+}
+
 // ## Changing the quay
 
 test "the quay can't change in a way that endangers a ship, until that ship has left" {
@@ -297,7 +319,7 @@ fn set_up_agent(name: Str) -> Customer {
   Customer {
     people: [owner],
     staff: [planner()],
-    staff_only: ["/members/*", "PUT /quay"],
+    staff_only: ["/members/*", "PUT /quay", "/quay/plan"],
     leavers: [(spare, spare.new_request("POST", "/logout", ""))],
   }
 }
