@@ -11,12 +11,14 @@ import server/saved_state
 import ./access
 import ./accounts
 import ./bookings
+import ./delays
 import ./quay_routes
 import ./state { database }
 
 fn add_routes(edit router: http.Router<Text>) {
   accounts.add_routes(edit router)
   bookings.add_routes(edit router)
+  delays.add_routes(edit router)
   quay_routes.add_routes(edit router)
   router.health("/healthz", () => true)
 }

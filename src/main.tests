@@ -226,6 +226,73 @@ test "canceling frees the place, and gets harder once the stay has begun" {
   })
 }
 
+// ## Late ships
+
+fn options_for(booked: Reply, clock: Str) -> Reply {
+  planner().get("{path_of(booked)}/options?arrives={tomorrow(clock).percent_encode()}")
+}
+
+fn choose(booked: Reply, clock: Str, options: Reply, index: Int) -> Reply {
+  choice = json.object()
+    .put("arrives", tomorrow(clock))
+    .put("option", options.text_at("options.{index}.id"))
+  planner().post("{path_of(booked)}/reschedule", choice.finish())
+}
+
+test "a planner compares waiting with moving, and nothing changes until they choose" {
+  with_server(() => {
+    open_quay()
+    ann = agent("ann")
+    late = book(ann, tomorrow("08:00"), 200, 900, 300)
+    successor = book(agent("bo"), tomorrow("10:00"), 200, 900, 600)
+    options = options_for(late, "09:00")
+    expect options.text_at("options.0.kind") == "wait"
+      and options.int_at("options.0.late_ship.hours_late") == 6
+    expect options.text_at("options.1.kind") == "move"
+      and options.int_at("options.1.late_ship.hours_late") == 1
+    expect ann.get(path_of(late)).body == late.body
+
+    moved = choose(late, "09:00", options, 1)
+    expect moved.text_at("arrives") == tomorrow("09:00")
+      and moved.text_at("departs") == tomorrow("11:00")
+    expect moved.int_at("from_m") == options.int_at("options.1.late_ship.from_m")
+    expect ann.get(path_of(late)).body == moved.body
+    expect planner().get(path_of(successor)).body == successor.body
+
+    wait(18h)
+    expect options_for(late, "12:00").text_at("error") == "departed"
+  })
+}
+
+test "an option is refused once it would no longer do what it showed" {
+  with_server(() => {
+    open_quay()
+    ann = agent("ann")
+    late = book(ann, tomorrow("08:00"), 600, 1_500, 360)
+    options = options_for(late, "12:00")
+    expect choose(late, "11:30", options, 0).text_at("error") == "stale_option"
+
+    rival = book(ann, tomorrow("12:00"), 600, 1_500, 360)
+    expect choose(late, "12:00", options, 0).text_at("error") == "stale_option"
+    expect ann.delete(path_of(rival)).status() == 204
+    expect choose(late, "12:00", options, 0).status() == 200
+  })
+}
+
+test "two late ships that are offered the same hour can't both take it" {
+  with_server(() => {
+    open_quay()
+    ann = agent("ann")
+    ships = List.filled_by(2, _ => book(ann, tomorrow("08:00"), 600, 1_500, 360))
+    offers = ships.map(ship => options_for(ship, "12:00"))
+    statuses = simulate(
+      only: [],
+      () => tasks.map_index(2, i => choose(ships[i], "12:00", offers[i], 0).status()),
+    )
+    expect statuses.sorted() == [200, 409]
+  })
+}
+
 // ## The plan
 
 test "a planner sees where each ship and crane is in an hour" {
@@ -315,11 +382,14 @@ fn with_open_quay(scene: fn()) {
 
 fn set_up_agent(name: Str) -> Customer {
   (owner, spare) = (agent(name), enter("/login", name))
-  expect book(owner, tomorrow("08:00"), 300, 900, 900).status() == 201
+  booked = book(owner, tomorrow("08:00"), 300, 900, 900)
+  expect choose(booked, "10:00", options_for(booked, "10:00"), 0).status() == 200
   Customer {
     people: [owner],
     staff: [planner()],
-    staff_only: ["/members/*", "PUT /quay", "/quay/plan"],
+    staff_only: [
+      "/members/*", "PUT /quay", "/quay/plan", "/bookings/:id/options", "/bookings/:id/reschedule",
+    ],
     leavers: [(spare, spare.new_request("POST", "/logout", ""))],
   }
 }

@@ -122,6 +122,10 @@ pub fn State.add_booking(edit self, id: Str, take booking: Booking) {
   @bookings.insert(id, booking)
 }
 
+pub fn State.replace_booking(edit self, id: Str, take booking: Booking) {
+  @bookings.put(id, booking)
+}
+
 pub fn State.remove_booking(edit self, id: Str) { @bookings.remove(id) }
 
 // ## Rules

@@ -1,0 +1,102 @@
+// The routes by which a planner compares the options for a late ship, and takes one.
+import codec
+import error
+import json { Json }
+import sha256
+import time
+import server/http { Request, Response }
+import server/verbs { Verbs }
+import ./access { Planner }
+import ./bookings { check_not_departed, ready_hour }
+import ./hours
+import ./remedies { Delay, Kind, Remedy }
+import ./state { Booking, database, State }
+import ./stay { longest_visit, Stay }
+import ./views
+
+pub fn add_routes(edit router: http.Router<Text>) {
+  router.read("GET /bookings/:id/options", compare)
+  router.write("POST /bookings/:id/reschedule", reschedule)
+}
+
+fn remedies_for(
+  state: State,
+  id: Str,
+  booking: Booking,
+  arrives: Moment,
+  now: Moment,
+) -> List<Remedy> {
+  check_not_departed(booking.stay, now)
+  ready = ready_hour(state, arrives, now)
+  others =
+    state.stays_during(ready, ready + longest_visit).filter(((other_id, _)) => other_id != id)
+  Delay { quay: state.current_quay(), booked: booking.stay, ready, others }.remedies()
+}
+
+// Options aren't stored. Each is named by a hash of all that it would change, so a planner either
+// gets just what they were shown, or is refused.
+fn option_id(booking: Booking, arrives: Moment, remedy: Remedy) -> Text {
+  codec.hex(sha256.sha256("{booking} {arrives} {remedy}")[..16])
+}
+
+// What an option would do to one ship. `hours_late` compares its departure with the booked one.
+data Outcome {
+  id: Text,
+  ship: Text,
+  from_m: Int,
+  berths: Text,
+  departs: Text,
+  hours_late: Int,
+  cranes_per_hour: List<Int>,
+}
+
+fn outcome(id: Str, booking: Booking, stay: Stay) -> Outcome {
+  Outcome {
+    id,
+    ship: booking.ship_name,
+    from_m: stay.from_m,
+    berths: hours.local_start(stay.berths),
+    departs: hours.local_start(stay.departs()),
+    hours_late: stay.departs() - booking.stay.departs(),
+    cranes_per_hour: stay.gangs.map(gang => gang?.size() else 0),
+  }
+}
+
+data OptionView { id: Text, kind: Kind, late_ship: Outcome }
+data Options is Json { options: List<OptionView> }
+data NewArrival is http.Query { arrives: time.Timestamp }
+
+fn compare(planner: Planner, request: Request, id: Str, new: NewArrival) -> Options {
+  (arrives, now) = (new.arrives.moment(), Clock.now())
+  database.read(request, state => {
+    viewer = access.as_planner(planner)
+    booking = state.booking(viewer, id)
+    options = remedies_for(state, id, booking, arrives, now).map(remedy => OptionView {
+      id: option_id(booking, arrives, remedy),
+      kind: remedy.kind,
+      late_ship: outcome(id, booking, remedy.stay),
+    })
+
+    Options { options }
+  })
+}
+
+data Choice is Json { arrives: time.Timestamp, option: Text }
+
+fn reschedule(planner: Planner, request: Request, id: Str, choice: Choice) -> Response {
+  arrives = choice.arrives.moment()
+  database.write(request, planner, (state, tx) => {
+    viewer = access.as_planner(planner)
+    booking = state.booking(viewer, id)
+    offered = remedies_for(state, id, booking, arrives, tx.now)
+    remedy = offered.first_where(offer => option_id(booking, arrives, offer) == choice.option)
+      else fail error.conflict(
+        "that option is no longer on offer, so compare again",
+        code: "stale_option",
+      )
+
+    rescheduled = Booking { ..booking, arrives, stay: remedy.stay }
+    state.replace_booking(id, rescheduled)
+    http.json_of(200, views.booking_view(id, rescheduled))
+  })
+}
