@@ -62,7 +62,7 @@ fn outcome(id: Str, booking: Booking, stay: Stay) -> Outcome {
   }
 }
 
-data OptionView { id: Text, kind: Kind, late_ship: Outcome }
+data OptionView { id: Text, kind: Kind, late_ship: Outcome, lender: Outcome? }
 data Options is Json { options: List<OptionView> }
 data NewArrival is http.Query { arrives: time.Timestamp }
 
@@ -75,6 +75,9 @@ fn compare(planner: Planner, request: Request, id: Str, new: NewArrival) -> Opti
       id: option_id(booking, arrives, remedy),
       kind: remedy.kind,
       late_ship: outcome(id, booking, remedy.stay),
+      lender: remedy.lender.map(
+        ((lender_id, stay)) => outcome(lender_id, state.booking(viewer, lender_id), stay)
+      ),
     })
 
     Options { options }
@@ -94,6 +97,10 @@ fn reschedule(planner: Planner, request: Request, id: Str, choice: Choice) -> Re
         "that option is no longer on offer, so compare again",
         code: "stale_option",
       )
+
+    if remedy.lender is some((lender_id, stay)) {
+      state.replace_booking(lender_id, Booking { ..state.booking(viewer, lender_id), stay })
+    }
 
     rescheduled = Booking { ..booking, arrives, stay: remedy.stay }
     state.replace_booking(id, rescheduled)

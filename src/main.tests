@@ -264,6 +264,29 @@ test "a planner compares waiting with moving, and nothing changes until they cho
   })
 }
 
+test "a late ship borrows from a neighbor that's already being worked" {
+  with_server(() => {
+    open_quay()
+    (ann, bo) = (agent("ann"), agent("bo"))
+    late = book(ann, tomorrow("06:00"), 300, 900, 360)
+    neighbor = book(bo, tomorrow("08:00"), 450, 1_500, 3_000)
+    expect neighbor.text_at("departs") == tomorrow("18:00")
+
+    options = options_for(late, "10:00")
+    expect options.json_at("options.0.late_ship.cranes_per_hour") == "[2,2,2,2,2,2]"
+    expect options.text_at("options.2.kind") == "borrow"
+    expect options.json_at("options.2.late_ship.cranes_per_hour") == "[6,6]"
+    expect options.text_at("options.2.lender.id") == neighbor.text_at("id")
+    expect options.json_at("options.2.lender.cranes_per_hour") == "[10,10,6,6,10,10,10,10,10,10,8]"
+    expect options.int_at("options.2.lender.hours_late") == 1
+
+    expect choose(late, "10:00", options, 2).text_at("departs") == tomorrow("12:00")
+    lent = bo.get(path_of(neighbor))
+    expect lent.text_at("departs") == tomorrow("19:00") and lent.int_at("crane_hours") == 100
+    expect lent.json_at("hours.1") == neighbor.json_at("hours.1")
+  })
+}
+
 test "an option is refused once it would no longer do what it showed" {
   with_server(() => {
     open_quay()

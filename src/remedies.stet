@@ -1,5 +1,6 @@
 // What a planner can do about a late ship.
 import json { Json }
+import ./borrowing { find_loans }
 import ./planning { places_for, soonest_stay }
 import ./quay { Quay }
 import ./stay { Hour, Stay }
@@ -8,13 +9,14 @@ import ./timetable { Timetable }
 // `others` are the stays in the `longest_visit` hours from `ready`, apart from the late ship's own.
 pub data Delay { quay: Quay, booked: Stay, ready: Hour, others: List<(Text, Stay)> }
 
-pub type Kind = wait | move
+pub type Kind = wait | move | borrow
 pub Kind is Json
 
-pub data Remedy { kind: Kind, stay: Stay }
+// The late ship's new stay. To borrow, there's also the lender's id and its new stay.
+pub data Remedy { kind: Kind, stay: Stay, lender: (Text, Stay)? = none }
 
 // Waiting keeps the ship's place, and moving takes the best of the other places. Neither changes
-// any other ship's stay. One that isn't possible is left out.
+// any other ship's stay. Borrowing has to beat waiting. Whatever isn't possible is left out.
 pub fn Delay.remedies(self) -> List<Remedy> {
   var timetable = Timetable(@quay, @ready)
   for (_, stay) in @others { timetable.add(stay) }
@@ -26,6 +28,10 @@ pub fn Delay.remedies(self) -> List<Remedy> {
   elsewhere = places_for(@quay, @booked.ship).filter(from_m => from_m != @booked.from_m)
   if soonest_stay(timetable, @booked.ship, elsewhere) is some(stay) {
     found.push(Remedy { kind: :move, stay })
+  }
+
+  for loan in find_loans(timetable, @booked, @others, waiting?.departs() else timetable.ends()) {
+    found.push(Remedy { kind: :borrow, stay: loan.borrower, lender: (loan.lender_id, loan.lender) })
   }
 
   found

@@ -1,5 +1,7 @@
-import ./samples { sample_quay, stay_of }
-import ./stay { crane_hours }
+import random
+import ./safety { are_compatible, is_sound }
+import ./samples { Call, sample_quay, SmallQuay, stay_of }
+import ./stay { Ship, crane_hours }
 
 // A stay whose moves need all of its crane hours.
 fn busy(from_m: Int, length_m: Int, berths: Int, cranes: [(Int, Int)]) -> Stay {
@@ -23,4 +25,120 @@ test "a late ship can wait for its place, or move to one that's free" {
 
 test "a ship that fits in only one place can't move" {
   expect remedies_for(busy(0, 1_000, 0, [(1, 12)]), 1, []).map(remedy => remedy.kind) == [:wait]
+}
+
+// For each loan, the hours at which the late ship and its lender would leave.
+fn loans_for(booked: Stay, ready: Hour, others: [Stay]) -> List<(Int, Int)> {
+  remedies_for(booked, ready, others).filter_map(remedy => {
+    (_, lender) = try remedy.lender
+    (remedy.stay.departs(), lender.departs())
+  })
+}
+
+// It has ten of the twelve cranes until hour 10, and is too short to catch up with more.
+fn big_neighbor() -> Stay { busy(0, 450, 0, List.filled(10, (1, 10))) }
+
+test "borrowing from either side trades the late ship's time against its neighbor's" {
+  // Waiting, with two cranes, would take until hour 8.
+  on_right = busy(700, 300, -2, [(7, 12), (7, 12)])
+  expect loans_for(on_right, 2, [big_neighbor()]) == [(4, 11)]
+
+  on_left = busy(0, 300, -2, [(1, 6), (1, 6)])
+  expect loans_for(on_left, 2, [busy(550, 450, 0, List.filled(10, (3, 12)))]) == [(4, 11)]
+}
+
+test "a planner can choose between a larger loan and one that costs the neighbor less" {
+  late = busy(700, 300, -4, List.filled(4, (6, 12)))
+  neighbor = busy(0, 450, 0, List.filled(20, (1, 10)))
+  expect loans_for(late, 0, [neighbor]) == [(4, 22), (10, 21)]
+}
+
+test "a neighbor doesn't lend if its place is needed before it could finish" {
+  successor = busy(0, 450, 10, [(1, 1)])
+  expect loans_for(busy(700, 300, -2, [(7, 12), (7, 12)]), 2, [big_neighbor(), successor])
+    .is_empty()
+}
+
+test "there's no loan when it wouldn't beat waiting" {
+  expect loans_for(busy(700, 300, -2, [(11, 12)]), 2, [big_neighbor()]).is_empty()
+}
+
+fn expect_safe(quay: Quay, stays: [Stay]) {
+  for i, stay in stays {
+    expect is_sound(quay, stay) and stays[..i].all(other => are_compatible(quay, stay, other))
+  }
+}
+
+// Makes one ship late, and checks every remedy. It then takes the last, which is a loan if there's
+// one, and returns whether there was.
+fn delay_one(quay: Quay, edit booked: Map<Text, Stay>, id: Str, ready: Hour) -> Bool {
+  late = copy booked.get(id) else return false
+  others =
+    booked.map((other_id, stay) => (other_id, stay)).filter(((other_id, _)) => other_id != id)
+  found = Delay { quay, booked: late, ready, others }.remedies()
+  before = copy booked
+  for remedy in found {
+    expect remedy.stay.ship == late.ship and remedy.stay.berths >= ready
+    expect (remedy.stay.from_m != late.from_m) == (remedy.kind == :move)
+    expect (remedy.lender is not none) == (remedy.kind == :borrow)
+
+    booked = before
+    booked[id] = remedy.stay
+    if remedy.lender is some((lender_id, now)) {
+      was = before.get(lender_id) else panic("the lender isn't booked")
+      expect now.ship == was.ship and now.from_m == was.from_m and now.berths == was.berths
+      for hour in was.berths..ready { expect now.gang_at(hour) == was.gang_at(hour) }
+      expect found[0].kind == :wait and remedy.stay.departs() < found[0].stay.departs()
+      booked[lender_id] = now
+    }
+
+    expect_safe(quay, booked.values())
+  }
+
+  found.last()?.kind == :borrow
+}
+
+fn book_all(quay: Quay, calls: [Call]) -> Map<Text, Stay> {
+  var booked = Map<Text, Stay>()
+  for i, call in calls {
+    var timetable = Timetable(quay, call.ready)
+    for _, stay in booked { timetable.add(stay) }
+    booked["{i}"] =
+      soonest_stay(timetable, call.ship(), places_for(quay, call.ship())) else continue
+  }
+
+  booked
+}
+
+test "every remedy is safe, and touches only what it says" (small: SmallQuay, calls: [Call; 6]) {
+  var booked = book_all(small.quay(), calls)
+  for i, call in calls {
+    _ = delay_one(small.quay(), edit booked, "{i}", call.ready + call.depth_cm)
+  }
+}
+
+test "so is every remedy in a busy week of full-size ships, many of which are loans" {
+  var rng = random.new(1), loans = 0
+  for _ in 0..10 {
+    var booked = Map<Text, Stay>()
+    for i in 0..30 {
+      ship = Ship {
+        length_m: 100 + rng.below(300),
+        depth_cm: 800 + rng.below(800),
+        moves: 200 + rng.below(2_500),
+      }
+
+      var timetable = Timetable(sample_quay(), rng.below(168))
+      for _, stay in booked { timetable.add(stay) }
+      booked["{i}"] =
+        soonest_stay(timetable, ship, places_for(sample_quay(), ship)) else panic("no stay")
+    }
+
+    for i in 0..30 {
+      ready = (booked.get("{i}")?.berths else panic("not booked")) + 1 + rng.below(12)
+      if delay_one(sample_quay(), edit booked, "{i}", ready) { loans += 1 }
+    }
+  }
+
+  expect loans >= 20
 }

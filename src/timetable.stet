@@ -30,6 +30,13 @@ pub fn Timetable.add(edit self, stay: Stay) {
   }
 }
 
+// Takes out a stay that was added.
+pub fn Timetable.remove(edit self, stay: Stay) {
+  for hour in max(stay.berths, @starts)..min(stay.departs(), @ends()) {
+    @hours[hour - @starts].retain(occupant => occupant.from_m != stay.from_m)
+  }
+}
+
 // How the cranes on one side of a gap limit those in it. `crane` is the nearest number that's
 // free. Cranes can't close up past their spacing, so crane n also has to stay on the gap's side
 // of n * spacing + `offset_m`.

@@ -1,0 +1,118 @@
+// Speeds up a late ship, at its booked place, with cranes from one neighbor. The neighbor stays
+// longer to make up its crane hours, and no third ship is touched.
+import ./planning { finish_stay, soonest_stay }
+import ./stay { Gang, Stay }
+import ./timetable { free_cranes, Timetable }
+
+// Every size of loan is tried with each neighbor, so this bounds the work.
+const most_neighbors_tried = 8
+
+// The two ships' stays after a loan, and how much later it makes the lender leave.
+pub data Loan { borrower: Stay, lender_id: Text, lender: Stay, lender_delay: Int }
+
+// Returns loans that get the ship away before the hour `to_beat`, soonest first. One is left out
+// if another is as good for both ships. The timetable has to hold just the `others`.
+pub fn find_loans(
+  timetable: Timetable,
+  booked: Stay,
+  others: [(Text, Stay)],
+  to_beat: Int,
+) -> List<Loan> {
+  var loans = List<Loan>(), rest = copy timetable
+  for (lender_id, lender) in neighbors(timetable, booked, others, to_beat) {
+    rest.remove(lender)
+    largest_gang =
+      lender.gangs.map(gang => gang?.size() else 0).max() else panic("a stay has an hour")
+    for count in 1..largest_gang {
+      borrower = borrow(edit rest, booked, lender, count) else continue
+      if borrower.departs() >= to_beat { continue }
+
+      made_up = make_up_for(edit rest, lender, borrower) else continue
+      loans.push(Loan {
+        borrower,
+        lender_id,
+        lender: made_up,
+        lender_delay: made_up.departs() - lender.departs(),
+      })
+    }
+
+    rest.add(lender)
+  }
+
+  best_trade_offs(loans)
+}
+
+// The ships whose cranes are next to those that the late ship could have, for the most hours.
+fn neighbors(
+  timetable: Timetable,
+  booked: Stay,
+  others: [(Text, Stay)],
+  end: Int,
+) -> List<(Text, Stay)> {
+  free_by_hour = List.filled_by(end - timetable.starts, i => {
+    free_cranes(timetable.quay, timetable.gaps(timetable.starts + i), booked.from_m, booked.to_m())
+  })
+
+  var found = List<(Int, (Text, Stay))>()
+  for (id, other) in others {
+    var hours = 0
+    for hour in max(other.berths, timetable.starts)..min(other.departs(), end) {
+      free = free_by_hour[hour - timetable.starts] else continue
+      gang = other.gang_at(hour) else continue
+      is_next = if other.from_m < booked.from_m {
+        gang.last + 1 == free.first
+      } else {
+        gang.first - 1 == free.last
+      }
+
+      if is_next and gang.size() > 1 { hours += 1 }
+    }
+
+    if hours > 0 { found.push((hours, (id, other))) }
+  }
+
+  found.sort_by(((hours, _)) => -hours)
+  found.first_items(most_neighbors_tried).map(((_, neighbor)) => neighbor)
+}
+
+// The late ship's stay, if the lender gives up `count` cranes on the side that faces it. The lender
+// always keeps one. `rest` holds every ship but those two, and is left as it was.
+fn borrow(edit rest: Timetable, booked: Stay, lender: Stay, count: Int) -> Stay? {
+  var reduced = copy lender
+  for i in 0..reduced.gangs.size {
+    Gang { first, last } = lender.gangs[i] else continue
+    reduced.gangs[i] = if lender.from_m < booked.from_m {
+      Gang { first, last: max(last - count, first) }
+    } else {
+      Gang { first: min(first + count, last), last }
+    }
+  }
+
+  rest.add(reduced)
+  stay = soonest_stay(rest, booked.ship, [booked.from_m])
+  rest.remove(reduced)
+  stay
+}
+
+// The lender's stay, when it takes whatever cranes are free from the hour that the borrower berths.
+// Returns none if its place is needed before it could finish.
+fn make_up_for(edit rest: Timetable, lender: Stay, borrower: Stay) -> Stay? {
+  if lender.departs() <= borrower.berths { return none }
+
+  unchanged = lender.gangs[..max(borrower.berths - lender.berths, 0)]
+  rest.add(borrower)
+  stay = finish_stay(rest, lender.ship, lender.from_m, lender.berths, unchanged)
+  rest.remove(borrower)
+  stay
+}
+
+fn best_trade_offs(take loans: List<Loan>) -> List<Loan> {
+  loans.sort_by(loan => (loan.borrower.departs(), loan.lender_delay))
+  var best = List<Loan>()
+  for loan in take loans {
+    if best.last() is some(sooner) and sooner.lender_delay <= loan.lender_delay { continue }
+    best.push(loan)
+  }
+
+  best
+}
