@@ -13,21 +13,21 @@ pub data Loan { borrower: Stay, lender_id: Text, lender: Stay, lender_delay: Int
 // Returns loans that get the ship away before the hour `to_beat`, soonest first. One is left out
 // if another is as good for both ships. The timetable has to hold just the `others`.
 pub fn find_loans(
-  timetable: Timetable,
+  take timetable: Timetable,
   booked: Stay,
   others: [(Text, Stay)],
   to_beat: Int,
 ) -> List<Loan> {
-  var loans = List<Loan>(), rest = copy timetable
+  var loans = List<Loan>()
   for (lender_id, lender) in neighbors(timetable, booked, others, to_beat) {
-    rest.remove(lender)
+    timetable.remove(lender)
     largest_gang =
       lender.gangs.map(gang => gang?.size() else 0).max() else panic("a stay has an hour")
     for count in 1..largest_gang {
-      borrower = borrow(edit rest, booked, lender, count) else continue
+      borrower = borrow(edit timetable, booked, lender, count) else continue
       if borrower.departs() >= to_beat { continue }
 
-      made_up = make_up_for(edit rest, lender, borrower) else continue
+      made_up = make_up_for(edit timetable, lender, borrower) else continue
       loans.push(Loan {
         borrower,
         lender_id,
@@ -36,7 +36,7 @@ pub fn find_loans(
       })
     }
 
-    rest.add(lender)
+    timetable.add(lender)
   }
 
   best_trade_offs(loans)

@@ -30,7 +30,8 @@ pub fn Delay.remedies(self) -> List<Remedy> {
     found.push(Remedy { kind: :move, stay })
   }
 
-  for loan in find_loans(timetable, @booked, @others, waiting?.departs() else timetable.ends()) {
+  to_beat = waiting?.departs() else timetable.ends()
+  for loan in find_loans(timetable, @booked, @others, to_beat) {
     found.push(Remedy { kind: :borrow, stay: loan.borrower, lender: (loan.lender_id, loan.lender) })
   }
 
