@@ -1,21 +1,105 @@
-// Runs the built server, for what a simulation can't show: real sockets and files. It starts in an
-// empty folder, with the program's path in PROGRAM and its address in URL.
+// Runs the built server at the largest sizes, on real sockets and files. A request that took too
+// long would be stopped by the server's own CPU limit, and fail here. It starts in an empty folder,
+// with the program's path in PROGRAM and its address in URL.
 import exec
+import json { Json }
 import settings
+import time
 import web
+import ../src/quay { CraneRate, Quay, Section }
+
+data Joined is Json { token: Text }
+data Booked is Json { id: Text, berths: Text, departs: Text }
+data Offer is Json { id: Text, kind: Text }
+data Offers is Json { options: List<Offer> }
+
+const password = "a long password"
 
 // Starts the server, and waits until it says that it's ready.
 fn start() -> exec.Child {
   program = settings.program("PROGRAM") else panic("PROGRAM isn't set")
-  options = exec.Start { output: :pipe, error: :inherit, overrides: exec.any_environment() }
+  options = exec.Start {
+    output: :pipe,
+    error: :inherit,
+    overrides: exec.any_environment(),
+    settings: [
+      exec.EnvVar { name: "PLANNER_NAME", value: "pat" },
+      exec.EnvVar { name: "PLANNER_PASSWORD", value: password },
+    ],
+  }
+
   :started(server) = exec.start(program, options) else panic("the server didn't start")
   if Exec.stream(server, :output)?.next() is none { panic("the server didn't start") }
   server
 }
 
+// The longest quay, with the most sections and cranes. Each section is deeper than the last.
+fn describe_quay(api: web.Client, moves_per_crane_hour: CraneRate) {
+  quay = Quay {
+    sections: List.filled_by(100, i => Section { to_m: 50 * (i + 1), depth_cm: 1_000 + i }),
+    clearance_m: 1,
+    under_keel_cm: 0,
+    cranes: 100,
+    crane_spacing_m: 1,
+    moves_per_crane_hour,
+  }
+
+  _ = api.request("/quay", web.Request { method: "PUT", body: :json(json.encode(quay)) })
+}
+
+fn new_booking(arrives: Moment, length_m: Int, depth_cm: Int, moves: Int) -> Text {
+  ship = json.object().put("ship", "star").put("arrives", time.format(arrives))
+  ship.put("length_m", length_m).put("depth_cm", depth_cm).put("moves", moves).finish()
+}
+
+fn book(api: web.Client, arrives: Moment, length_m: Int, depth_cm: Int, moves: Int) -> Booked {
+  api.post_json<Booked>("/bookings", new_booking(arrives, length_m, depth_cm, moves))
+}
+
+// Asks for the smallest booking there is.
+fn expect_refusal(api: web.Client, arrives: Moment, code: Str) {
+  call = web.Request { method: "POST", body: :json(new_booking(arrives, 1, 0, 1)) }
+  :response(reply) = api.send("/bookings", call) else panic("there was no reply")
+  if reply.status != 409 or not reply.body.contains(code) { panic("it wasn't refused as expected") }
+}
+
+// The late ship tries every size of loan from a neighbor that has all 100 cranes for 25 days.
+fn borrow_from_a_giant(api: web.Client, first: Moment) -> Booked {
+  late = book(api, first, 100, 0, 10_000)
+  arrives = first + 100h
+  _ = book(api, arrives, 4_000, 1_010, 60_000)
+
+  offers = api.get_json<Offers>("/bookings/{late.id}/options?arrives={time.format(arrives)}")
+  loan = offers.options.first_where(offer => offer.kind == "borrow") else panic("there's no loan")
+  choice = json.object().put("arrives", time.format(arrives)).put("option", loan.id)
+  api.post_json<Booked>("/bookings/{late.id}/reschedule", choice.finish())
+}
+
+// 50 ships hold every crane for 30 days, so another searches every place and hour in vain.
+fn fill_the_quay(api: web.Client, first: Moment) {
+  for _ in 0..50 { _ = book(api, first, 1, 0, 2 * 720) }
+  expect_refusal(api, first, "no_room")
+}
+
 fn main() {
   url = settings.url("URL") else panic("URL isn't set")
-  var server = start()
-  _ = web.Client { site: web.site(url) }.request("/healthz", web.Request {})
+  var api = web.Client { site: web.site(url) }, server = start()
+  login = json.object().put("name", "pat").put("password", password).finish()
+  api.auth = web.bearer_from_secret(api.post_json<Joined>("/login", login).token, url)
+  describe_quay(api, 1)
+
+  tomorrow = Clock.now().round_up(1h) + 24h
+  borrower = borrow_from_a_giant(api, tomorrow)
+  fill_the_quay(api, tomorrow + 60 * 24h)
+
+  // With those 52, this reaches the quota.
+  quiet = tomorrow + 100 * 24h
+  for i in 0..1_948 { _ = book(api, quiet + (i / 20) * 1h, 1, 0, 10) }
+  expect_refusal(api, quiet, "too_many_bookings")
+  describe_quay(api, 2)
+
+  _ = exec.stop(server, :kill, 0s)
+  server = start()
+  if api.get_json<Booked>("/bookings/{borrower.id}") != borrower { panic("a booking is lost") }
   if exec.stop(server, :term, 10s) is not :exited(0) { panic("the server didn't stop cleanly") }
 }
