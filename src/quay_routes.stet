@@ -51,7 +51,6 @@ fn show_plan(planner: Planner, request: Request, when: When) -> Plan {
     )
 
     in_port = state.stays_during(hour, hour + 1).sorted_by(((_, stay)) => stay.from_m)
-    stays = in_port.map(((_, stay)) => stay)
     cranes = List.filled_by(quay.cranes, i => {
       crane = i + 1
       worked = in_port.first_where(
@@ -59,7 +58,7 @@ fn show_plan(planner: Planner, request: Request, when: When) -> Plan {
       )
       CraneView {
         crane,
-        at_m: rail.crane_position(quay, stays, hour, crane),
+        at_m: rail.crane_position(quay, in_port, hour, crane),
         booking_id: worked?.0,
       }
     })

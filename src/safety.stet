@@ -46,16 +46,46 @@ fn cranes_are_in_order(quay: Quay, left: Stay, right: Stay, hour: Int) -> Bool {
     and fit(quay, on_left.first, on_right.last, left.from_m, right.to_m())
 }
 
-// Returns a stay that's unsafe, alone or beside another, or none if they're all safe.
-pub fn find_unsafe(quay: Quay, stays: [Stay]) -> Stay? {
-  by_berthing = stays.sorted_by(stay => stay.berths)
-  for i, stay in by_berthing {
-    if not is_sound(quay, stay) { return stay }
-    for later in by_berthing[i + 1..] {
-      if later.berths >= stay.departs() { break }
-      if not are_compatible(quay, stay, later) { return later }
+// Each stay comes with its booking's id.
+pub spec fn are_all_safe(quay: Quay, stays: [(Text, Stay)]) -> Bool {
+  every (id, stay) in stays {
+    is_sound(quay, stay) and every (other_id, other) in stays {
+      (id == other_id and stay == other) or are_compatible(quay, stay, other)
     }
+  }
+}
+
+// Returns a stay that's unsafe, alone or beside another, or none if they're all safe.
+pub fn find_unsafe(quay: Quay, stays: [(Text, Stay)]) -> Stay? {
+  claim if result is none { are_all_safe(quay, stays) }
+
+  by_berthing = stays.sorted_by(((_, stay)) => stay.berths)
+  for i, (_, stay) in by_berthing {
+    if not is_sound(quay, stay) { return stay }
+    if first_clash(quay, stay, by_berthing[i + 1..]) is some(other) { return other }
   }
 
   none
+}
+
+// `later` has to be in order of berthing.
+fn first_clash(quay: Quay, stay: Stay, later: [(Text, Stay)]) -> Stay? {
+  proved require every i in 0..later.size, j in i..later.size {
+    later[i].1.berths <= later[j].1.berths
+  }
+
+  claim if result is none {
+    every (_, other) in later { are_compatible(quay, stay, other) }
+  }
+
+  for (_, other) in later {
+    if other.berths >= stay.departs() { break }
+    if not are_compatible(quay, stay, other) { return other }
+  }
+
+  none
+}
+
+pub proof fn compatibility_is_mutual(quay: Quay, a: Stay, b: Stay) {
+  claim are_compatible(quay, a, b) == are_compatible(quay, b, a)
 }

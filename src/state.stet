@@ -168,6 +168,6 @@ fn State.has_room_for(self, id: Str, stay: Stay) -> Bool {
 // Looks at every stay that isn't history.
 fn State.find_unsafe_stay(self) -> Stay? {
   quay = try @quay
-  rows = @bookings.all_by(it => it.departure).after(@quay_since).values()
-  safety.find_unsafe(quay, rows.map(booking => booking.stay))
+  rows = @bookings.all_by(it => it.departure).after(@quay_since).to_list()
+  safety.find_unsafe(quay, rows.map(((id, booking)) => (id, booking.stay)))
 }
