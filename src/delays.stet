@@ -98,12 +98,14 @@ fn reschedule(planner: Planner, request: Request, id: Str, choice: Choice) -> Re
         code: "stale_option",
       )
 
+    // The late ship's old stay goes first, since the lender's new one may use its cranes.
+    state.remove_booking(id)
     if remedy.lender is some((lender_id, stay)) {
-      state.replace_booking(lender_id, Booking { ..state.booking(viewer, lender_id), stay })
+      state.put_booking(lender_id, Booking { ..state.booking(viewer, lender_id), stay })
     }
 
     rescheduled = Booking { ..booking, arrives, stay: remedy.stay }
-    state.replace_booking(id, rescheduled)
+    state.put_booking(id, rescheduled)
     http.json_of(200, views.booking_view(id, rescheduled))
   })
 }

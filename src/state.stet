@@ -90,6 +90,12 @@ pub fn State.open_bookings(self, agent_id: Str, now: Hour) -> Size {
 // The stays that are in port for any of the hours from `first` until `end`, by their booking's id.
 // Those that are history are left out.
 pub fn State.stays_during(self, first: Int, end: Int) -> List<(Text, Stay)> {
+  claim every id: Text {
+    if @current_stay(id) is some(stay) and first < stay.departs() and stay.berths < end {
+      result.has((id, stay))
+    }
+  }
+
   leaving = @bookings.all_by(it => it.departure).after(max(first, @quay_since))
   rows = leaving.before(end + longest_visit).to_list()
   rows
@@ -107,6 +113,8 @@ pub fn State.timetable(self, starts: Hour) -> Timetable {
 
 // Fails if a stay that hasn't ended would no longer be safe.
 pub fn State.set_quay(edit self, take quay: Quay, now: Hour) {
+  claim if succeeds { @is_safe() }
+
   @quay = quay
   @quay_since = now
   if @find_unsafe_stay() is some(stay) {
@@ -118,15 +126,20 @@ pub fn State.set_quay(edit self, take quay: Quay, now: Hour) {
   }
 }
 
-pub fn State.add_booking(edit self, id: Str, take booking: Booking) {
-  @bookings.insert(id, booking)
-}
+// Adds a booking or replaces one. Planning isn't proved, so this checks every stay that it's given.
+// One that's unsafe is a bug, and gets 500.
+pub fn State.put_booking(edit self, id: Str, take booking: Booking) {
+  claim if (old self).is_safe() { @is_safe() }
 
-pub fn State.replace_booking(edit self, id: Str, take booking: Booking) {
+  if not @has_room_for(id, booking.stay) { fail error.other("an unsafe stay was planned") }
   @bookings.put(id, booking)
 }
 
-pub fn State.remove_booking(edit self, id: Str) { @bookings.remove(id) }
+pub fn State.remove_booking(edit self, id: Str) {
+  claim if (old self).is_safe() { @is_safe() }
+
+  @bookings.remove(id)
+}
 
 // ## Rules
 
@@ -146,19 +159,46 @@ pub State is saved_state.Stored {
 
     tx.guard_rule("an agent changes only their own bookings", is_planner or only_own)
 
-    are_safe = if is_same_quay {
-      bookings.all_changes(before.bookings, (id, _, now) => {
-        if now is some(booking) { after.has_room_for(id, booking.stay) } else { true }
-      })
-    } else {
-      quay is not none and after.find_unsafe_stay() is none
+    // `set_quay` and `put_booking` test this, and the proof shows that no route gets around them.
+    if not tx.skips_proof {
+      proved require if before.is_safe() { after.is_safe() }
     }
-
-    tx.guard_rule("every stay is safe", are_safe)
   }
 }
 
+// The booking's stay, unless it's history.
+spec fn State.current_stay(self, id: Str) -> Stay? {
+  if @bookings.row(id) is some(booking) and booking.stay.departs() > @quay_since {
+    booking.stay
+  } else {
+    none
+  }
+}
+
+// Every stay suits the quay, and every other stay.
+spec fn State.is_safe(self) -> Bool {
+  every id: Text {
+    if @current_stay(id) is some(stay) {
+      @quay is some(quay) and is_sound(quay, stay) and every other_id: Text {
+        if other_id != id and @current_stay(other_id) is some(other) {
+          are_compatible(quay, stay, other)
+        }
+      }
+    }
+  }
+}
+
+pub proof fn new_state_is_safe() { claim State {}.is_safe() }
+
 fn State.has_room_for(self, id: Str, stay: Stay) -> Bool {
+  claim if result {
+    @quay is some(current) and is_sound(current, stay) and every other_id: Text {
+      if other_id != id and @current_stay(other_id) is some(other) {
+        are_compatible(current, stay, other) and are_compatible(current, other, stay)
+      }
+    }
+  }
+
   quay = @quay else return false
   others = @stays_during(stay.berths, stay.departs())
   is_sound(quay, stay)
@@ -167,6 +207,8 @@ fn State.has_room_for(self, id: Str, stay: Stay) -> Bool {
 
 // Looks at every stay that isn't history.
 fn State.find_unsafe_stay(self) -> Stay? {
+  claim if result is none and @quay is not none { @is_safe() }
+
   quay = try @quay
   rows = @bookings.all_by(it => it.departure).after(@quay_since).to_list()
   safety.find_unsafe(quay, rows.map(((id, booking)) => (id, booking.stay)))

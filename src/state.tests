@@ -1,16 +1,21 @@
-// These tests break each rule in `State.rules` on purpose. The routes never do, so nothing else
-// would notice if a rule were weakened or removed.
+// These tests break each rule about the stored data on purpose. The routes never do, so nothing
+// else would notice if a rule were weakened or removed.
 import ./samples { sample_quay, stay_of }
 
 fn booking_of(agent_id: Str, stay: Stay) -> Booking {
   Booking { agent_id, ship_name: "star", arrives: Moment.epoch(), stay }
 }
 
-// Returns whether the rules allow an edit, when Ann has the quay's first 200 m and first crane for
-// as long as a stay can be. Pat is a planner.
+// Ann has the quay's first 200 m and its first crane, for as long as a stay can be.
+fn with_ann_booked() -> State {
+  var state = State { quay: sample_quay() }
+  state.put_booking("a", booking_of("ann", stay_of(0, 200, 10, List.filled(720, (1, 1)))))
+  state
+}
+
+// Returns whether the rules allow an edit. Pat is a planner.
 fn is_allowed(user_id: Str, make_edit: fn(edit State)) -> Bool {
-  var before = State { quay: sample_quay() }
-  before.add_booking("a", booking_of("ann", stay_of(0, 200, 10, List.filled(720, (1, 1)))))
+  before = with_ann_booked()
   role = if user_id == "pat" { access.planner_role } else { access.agent_role }
   var after = copy before, tx = saved_state.fake_tx(user_id, Moment.epoch(), role)
   make_edit(edit after)
@@ -19,7 +24,12 @@ fn is_allowed(user_id: Str, make_edit: fn(edit State)) -> Bool {
 }
 
 fn bo_may_book(stay: Stay) -> Bool {
-  is_allowed("bo", state => state.add_booking("b", booking_of("bo", stay)))
+  var state = with_ann_booked()
+  state.put_booking("b", booking_of("bo", stay)) catch error.Error { status: 500, .. } {
+    return false
+  }
+
+  true
 }
 
 test "only a planner changes the quay" {
@@ -34,7 +44,7 @@ test "an agent changes only their own bookings" {
   expect not is_allowed("bo", state => state.remove_booking("a"))
 
   stay = stay_of(0, 200, 0, [(1, 1)])
-  expect not is_allowed("bo", state => state.add_booking("b", booking_of("ann", stay)))
+  expect not is_allowed("bo", state => state.put_booking("b", booking_of("ann", stay)))
 }
 
 test "a stay that isn't safe can't be saved" {
@@ -46,6 +56,8 @@ test "a stay that isn't safe can't be saved" {
 }
 
 test "a quay that doesn't suit the booked ships can't be saved" {
-  expect not is_allowed("pat", state => state.quay = Quay { ..sample_quay(), under_keel_cm: 201 })
-  expect not is_allowed("pat", state => state.quay = none)
+  var state = with_ann_booked()
+  shallow = Quay { ..sample_quay(), under_keel_cm: 201 }
+  expect state.set_quay(shallow, 729) fails error.Error { status: 409, .. }
+  state.set_quay(shallow, 730)
 }
