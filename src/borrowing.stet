@@ -97,6 +97,16 @@ fn borrow(edit rest: Timetable, booked: Stay, lender: Stay, count: Int) -> Stay?
 // The lender's stay, when it takes whatever cranes are free from the hour that the borrower berths.
 // Returns none if its place is needed before it could finish.
 fn make_up_for(edit rest: Timetable, lender: Stay, borrower: Stay) -> Stay? {
+  // The lender keeps its place, its berthing time, and its cranes until the borrower is alongside.
+  claim if result is some(stay) {
+    stay.ship == lender.ship
+      and stay.from_m == lender.from_m
+      and stay.berths == lender.berths
+      and every hour in lender.berths..borrower.berths {
+        stay.gang_at(hour) == lender.gang_at(hour)
+      }
+  }
+
   if lender.departs() <= borrower.berths { return none }
 
   unchanged = lender.gangs[..max(borrower.berths - lender.berths, 0)]

@@ -25,6 +25,8 @@ data Attempt { from_m: Meters, berths: Hour, crane_hours: Int = 0 }
 // goes to the earlier berthing, then to the shallower water, which saves the deep water for deep
 // ships, and then to the place that's nearer the quay's start.
 pub fn soonest_stay(timetable: Timetable, ship: Ship, places: [Meters]) -> Stay? {
+  claim if result is some(stay) { stay.ship == ship and stay.berths >= timetable.starts }
+
   quay = timetable.quay
   needed = crane_hours_needed(quay, ship)
   var attempts = places.map(from_m => Attempt { from_m, berths: timetable.starts })
@@ -65,6 +67,14 @@ pub fn finish_stay(
   berths: Hour,
   so_far: [Gang?],
 ) -> Stay? {
+  claim if result is some(stay) {
+    stay.ship == ship
+      and stay.from_m == from_m
+      and stay.berths == berths
+      and stay.gangs.size >= so_far.size
+      and every i, gang in so_far { stay.gangs[i] == gang }
+  }
+
   quay = timetable.quay
   to_m = from_m + ship.length_m
   var gangs = copy so_far, needed = crane_hours_needed(quay, ship) - crane_hours(so_far)
