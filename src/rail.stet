@@ -30,10 +30,6 @@ pub proof fn cranes_never_pass(quay: Quay, stays: [(Text, Stay)], hour: Hour, cr
     crane_position(quay, stays, hour, crane) + quay.crane_spacing_m
       <= crane_position(quay, stays, hour, crane + 1)
   }
-
-  prove every (_, stay) in stays { held_back_to(quay, stay, hour, crane) <= quay.length_m() } by {
-    leaves_room_on_rail(quay, stay, hour, crane)
-  }
 }
 
 // And each crane that's booked for a ship stands over that ship.
@@ -50,17 +46,9 @@ pub proof fn cranes_reach_their_ships(
 
   claim ship.from_m <= crane_position(quay, stays, hour, crane) <= ship.to_m()
 
-  prove is_sound(quay, ship)
-  prove (crane - 1) * quay.crane_spacing_m <= ship.to_m()
   prove every (_, other) in stays { held_back_to(quay, other, hour, crane) <= ship.to_m() } by {
     lets_crane_reach(quay, other, ship, hour, crane)
   }
-}
-
-proof fn leaves_room_on_rail(quay: Quay, stay: Stay, hour: Hour, crane: Crane) {
-  require is_sound(quay, stay), crane <= quay.cranes
-
-  claim held_back_to(quay, stay, hour, crane) <= quay.length_m()
 }
 
 proof fn lets_crane_reach(quay: Quay, other: Stay, ship: Stay, hour: Hour, crane: Crane) {
