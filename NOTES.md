@@ -14,3 +14,32 @@
 5. Nobody else's ship changes my booking, unless a planner borrows my cranes. Even then I keep my place, my berthing time and the hours that have begun.
 6. No other agent can see or change my bookings.
 7. A booking that was confirmed is never lost.
+
+## Other rules
+**Time**
+- The quay is planned in whole hours. A ship can berth at the first full hour from its arrival, and another can take its place in the hour that it leaves.
+- An arrival is refused if that first hour has already begun, or if it's more than 366 days away.
+- A ship is refused if it couldn't leave within 30 days of that hour.
+
+**Places and cranes**
+- Bookings are first come, first served. A booked ship doesn't gain cranes or leave sooner when a neighbor cancels.
+- Among stays that leave equally soon, the earlier berthing wins, then the shallower water, and then the place nearer the quay's start.
+- The clearance applies between ships, and not at the quay's ends.
+- A ship takes every free crane that fits over it, and in its last hour only as many as it needs. All cranes work at the same rate.
+- Cranes keep their spacing even when idle, so a crane can't serve a ship unless those on each side of it have room on the rail.
+- A ship waits at anchor until it has a crane. Once berthed, it may lie idle for some hours.
+
+**Late ships**
+- The new arrival may also be earlier than the booked one, so that a wrong estimate can be corrected. A stay whose departure time has passed can't be rescheduled or canceled.
+- `wait` keeps the ship's place, and `move` takes the best of the other places, even if that is no better or only a meter away. An option that isn't possible is left out, so the list can be empty.
+- `borrow` keeps the place too, and is offered only if it beats waiting. One neighbor gives up a fixed number of cranes while the late ship is alongside, keeps at least one, and has to finish before its own place is needed.
+- Up to eight neighbors are tried as lenders. A loan is left out if another is as good for both ships.
+
+**The quay and accounts**
+- A change to the quay is refused if a stay that hasn't ended would become unsafe. Stays that have ended are kept as they were, but the plan can't be shown for hours before the change.
+- An agent can cancel until the stay begins, and a planner until it ends. A canceled booking is deleted.
+- A planner can't change another planner's role. An agent who's set back to `pending` keeps their bookings, which a planner can cancel.
+
+**Sizes**
+- A quay has up to 5,000 m, 100 sections, 100 cranes and 100 m of depth, and a crane makes up to 1,000 moves an hour.
+- A ship has 1 to 1,000,000 moves, and a name of up to 100 characters. An account has up to 2,000 bookings that haven't ended.

@@ -1,3 +1,66 @@
 # Quay Space and Cranes
 
-An HTTP service that books ships along a continuous quay, and assigns their cranes hour by hour.
+An HTTP service that books ships along a continuous quay. An agent gives a ship's arrival time, length, depth and container moves. The service picks the place and the hourly cranes that let it leave soonest, using only what the ships already booked leave free. When a ship is late, a planner compares waiting, moving and borrowing a neighbor's cranes.
+
+## Running it
+
+    stet build
+    PLANNER_NAME=pat PLANNER_PASSWORD='a long password' tmp/main
+
+Those two settings add the first planner. It listens on `HOST` and `PORT` (127.0.0.1:8080), and keeps its data in the folder `DATA` (data/). In another shell, describe the quay and book two ships:
+
+    api() { curl -sS -H "Authorization: Bearer $token" -H 'Content-Type: application/json' "127.0.0.1:8080$@"; }
+    first() { grep -o "\"$1\":\"[^\"]*" | head -n 1 | cut -d '"' -f 4; }
+    day=$(date -d '+2 days' +%F)
+
+    token=$(curl -sS 127.0.0.1:8080/login -d 'name=pat&password=a+long+password' | first token)
+    api /quay -X PUT -d '{"sections": [{"to_m": 400, "depth_cm": 1200}, {"to_m": 1000, "depth_cm": 1800}],
+      "clearance_m": 20, "under_keel_cm": 100, "cranes": 12, "crane_spacing_m": 50, "moves_per_crane_hour": 30}'
+
+    late=$(api /bookings -d '{"ship": "Kestrel", "arrives": "'$day'T06:00:00+08:00", "length_m": 300, "depth_cm": 900, "moves": 360}' | first id)
+    api /bookings -d '{"ship": "Meridian", "arrives": "'$day'T08:00:00+08:00", "length_m": 450, "depth_cm": 1500, "moves": 3000}'
+
+Kestrel will be four hours late. Compare the options, and take the last one. It borrows four cranes, so Kestrel leaves four hours sooner than by waiting, and Meridian one hour later.
+
+    api "/bookings/$late/options?arrives=${day}T10:00:00%2B08:00"
+    option=$(api "/bookings/$late/options?arrives=${day}T10:00:00%2B08:00" | grep -o '"id":"[^"]*","kind":"borrow"' | first id)
+    api /bookings/$late/reschedule -d '{"arrives": "'$day'T10:00:00+08:00", "option": "'$option'"}'
+    api "/quay/plan?at=${day}T10:00:00%2B08:00"
+
+## Routes
+
+| Route | Who | What it does |
+|-|-|-|
+| `POST /join`, `/login` | anyone | Takes a `name` and `password`, and gives a bearer `token`. `POST /logout` ends it. Whoever joins is `pending`. |
+| `GET /members` | planner | Lists the accounts. |
+| `PUT /members/:id/role` | planner | Sets a `role`: `pending`, `agent` or `planner`. A planner can do all that an agent can. |
+| `GET /quay`, `PUT /quay` | agent, planner | Shows or describes the quay. Each section runs from the end of the one before. |
+| `GET /quay/plan?at=` | planner | Shows where each ship and crane is in an hour, by default this one. |
+| `POST /bookings` | agent | Books a ship. Send an `Idempotency-Key` header to make a retry safe. |
+| `GET /bookings?departs_after=` | agent | Lists your bookings, or all for a planner. By default, those that haven't left. |
+| `GET`, `DELETE /bookings/:id` | its agent, planner | Shows a booking with its cranes for each hour, or cancels it. |
+| `GET /bookings/:id/options?arrives=` | planner | Lists the `wait`, `move` and `borrow` options for a new arrival, and changes nothing. |
+| `POST /bookings/:id/reschedule` | planner | Takes an `option` by its id, with the same `arrives`. It's refused if that option has changed. |
+
+Times are RFC 3339 with an offset, and come back in Singapore time. A list with more pages has a `next`, to send as `?from=`. An error is `{"error": CODE, "message": …}`. NOTES.md has the finer rules and the limits.
+
+## What's proved, checked and tested
+
+The search for a stay isn't proved. **Each stay is checked as it's saved,** and so is each change to the quay. It's **proved** that no route gets around those checks, and that they're enough for every stay that hadn't ended when the quay was last described:
+
+- Ships in port together never overlap or lose their clearance.
+- Every meter of a ship is along the quay, with its depth and the under-keel margin beneath it.
+- No crane works two ships in an hour, and the cranes on different ships are in rail order.
+- A ship's booked cranes exist, and their hours cover its moves.
+
+It's also proved that in such a schedule all the cranes, idle ones too, have places on the rail that are in order and properly spaced, with each working crane over its ship. That needs a rail that's long enough for its cranes, which is checked when the quay is described. And it's proved that looking up or listing bookings gives an agent only their own. These proofs trust the store's library.
+
+**Checked on every change:** only a planner changes the quay or someone else's booking.
+
+**Only tested:**
+
+- A new booking leaves as soon as any safe stay could. That's compared with a brute-force search on small quays.
+- Each option for a late ship is safe, and changes only the ships that it shows. A lender keeps its place, its berthing time and the hours that have begun. (That's proved of the function that plans the lender's stay, but not of the code around it.)
+- Replies show what was saved, and roles keep people out of the other routes.
+- Confirmed bookings survive crashes, power cuts and a full disk, and requests that race don't get the same space.
+- The largest quay, the longest stays and a full quota work in the built program.
