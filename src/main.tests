@@ -43,6 +43,13 @@ fn open_quay() {
   expect planner().put("/quay", json.encode(sample_quay())).status() == 200
 }
 
+fn with_open_quay(scene: fn()) {
+  with_server(() => {
+    open_quay()
+    scene()
+  })
+}
+
 // ## Accounts
 
 test "someone who joins can do nothing until a planner lets them in" {
@@ -375,6 +382,15 @@ test "the quay can't change in a way that endangers a ship, until that ship has 
   })
 }
 
+test "a refused quay change names the ship in its way, in Singapore time" {
+  with_open_quay(() => {
+    _ = book(agent("ann"), tomorrow("09:00"), 290, 1_700, 180)
+    refused = planner().put("/quay", json.encode(Quay { ..sample_quay(), under_keel_cm: 101 }))
+    expect refused.text_at("message")
+      == `the ship that berths at 400 m at "2027-03-02T09:00:00+08:00" would no longer be safe`
+  })
+}
+
 // ## Failures and strangers
 
 fn book_with_key(client: TestClient, i: Int) -> Reply {
@@ -393,13 +409,6 @@ test "whatever fails, a confirmed booking is kept and a retry doesn't book twice
     retries = tasks.map_index(3, i => book_with_key(ann, i))
     expect retries.all(reply => reply.status() == 201)
     expect ann.get("/bookings").int_at("bookings.size") == 3
-  })
-}
-
-fn with_open_quay(scene: fn()) {
-  with_server(() => {
-    open_quay()
-    scene()
   })
 }
 

@@ -118,7 +118,8 @@ pub fn State.set_quay(edit self, take quay: Quay, now: Hour) {
   @quay = quay
   @quay_since = now
   if @find_unsafe_stay() is some(stay) {
-    berths = hours.start(stay.berths)
+    // A Moment would be shown in UTC. This text is made from a number, so it's safe to log.
+    berths = error.any_text("{hours.local_start(stay.berths)}")
     fail error.conflict(
       "the ship that berths at {stay.from_m} m at {berths} would no longer be safe",
       code: "quay_in_use",
