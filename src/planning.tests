@@ -29,6 +29,16 @@ test "deep water is kept for the ships that need it" {
   expect places_for(quay, ship_of(1_001, 100, 30)).is_empty()
 }
 
+test "of two stays that leave together, the one that berths earlier wins, even in deeper water" {
+  // The shallow water is taken for the first hour, by a ship that leaves just two cranes free.
+  neighbor = stay_of(0, 450, 0, [(1, 10)])
+  stay = plan(sample_quay(), [neighbor], ship_of(200, 1_000, 150), 0) else panic("no stay")
+  expect stay.from_m == 470 and stay.berths == 0 and sizes(stay) == [2, 3]
+
+  later = plan(sample_quay(), [neighbor], ship_of(200, 1_000, 150), 1) else panic("no stay")
+  expect later.from_m == 0 and later.departs() == stay.departs()
+}
+
 test "a stay is longer when a neighbor has most of the cranes" {
   neighbor = stay_of(0, 500, 0, [(1, 10), (1, 10), (1, 10)])
   stay = plan(sample_quay(), [neighbor], ship_of(300, 1_000, 390), 0) else panic("no stay")
@@ -71,22 +81,64 @@ fn most_cranes_allowed(quay: Quay, booked: [Stay], ship: Ship, from_m: Int, hour
   most
 }
 
-// The soonest departure that's safe, up to `latest`.
-fn soonest_by_brute_force(quay: Quay, booked: [Stay], ship: Ship, ready: Int, latest: Int) -> Int? {
-  var departures = List<Int>()
+// A stay without its cranes' numbers, which NOTES.md leaves open.
+data Outline { from_m: Int, berths: Int, sizes: List<Int> }
+
+// The stay of a ship that berths at one place and hour, and takes all the cranes that it can use.
+// `allowed` has the most cranes for each hour from then on.
+fn sizes_until_done(quay: Quay, ship: Ship, allowed: [Int?]) -> List<Int>? {
+  var taken = List<Int>()
+  for most in allowed {
+    var size = 0
+    while size < (try most) and (taken.sum() + size) * quay.moves_per_crane_hour < ship.moves {
+      size += 1
+    }
+
+    if taken.is_empty() and size == 0 { return none }  // It would wait at anchor.
+    taken.push(size)
+    if taken.sum() * quay.moves_per_crane_hour >= ship.moves { return taken }
+  }
+
+  none
+}
+
+fn water_under(quay: Quay, ship: Ship, from_m: Int) -> Int {
+  depths = List.filled_by(ship.length_m, i => {
+    quay.sections.first_where(section => from_m + i < section.to_m)?.depth_cm
+      else panic("it's past the quay's end")
+  })
+
+  depths.sum()
+}
+
+// Tries every place and berthing hour for a stay that leaves by `latest`, and ranks those that are
+// safe as NOTES.md says.
+fn best_by_brute_force(
+  quay: Quay,
+  booked: [Stay],
+  ship: Ship,
+  ready: Int,
+  latest: Int,
+) -> Outline? {
+  var possible = List<Outline>()
   for from_m in 0..quay.length_m() {
-    var moves = 0
-    for hour in ready..latest {
-      cranes = most_cranes_allowed(quay, booked, ship, from_m, hour)
-      moves = if cranes is some(count) { moves + count * quay.moves_per_crane_hour } else { 0 }
-      if moves >= ship.moves { departures.push(hour + 1) }
+    allowed = List.filled_by(
+      latest - ready,
+      i => most_cranes_allowed(quay, booked, ship, from_m, ready + i),
+    )
+
+    for waited in 0..allowed.size {
+      taken = sizes_until_done(quay, ship, allowed[waited..]) else continue
+      possible.push(Outline { from_m, berths: ready + waited, sizes: taken })
     }
   }
 
-  departures.min()
+  possible.min_by(it => {
+    (it.berths + it.sizes.size, it.berths, water_under(quay, ship, it.from_m), it.from_m)
+  })
 }
 
-test "every stay is safe, and no safe stay would leave sooner" (
+test "every stay is safe, and no safe stay would leave sooner or win a tie" (
   small: SmallQuay,
   calls: [Call; 6],
 ) {
@@ -95,8 +147,8 @@ test "every stay is safe, and no safe stay would leave sooner" (
   for call in calls {
     planned = plan(quay, booked, call.ship(), call.ready)
     latest = planned?.departs() else (booked.map(stay => stay.departs()).max() else 0) + 20
-    expect planned?.departs()
-      == soonest_by_brute_force(quay, booked, call.ship(), call.ready, latest)
+    expect planned.map(it => Outline { from_m: it.from_m, berths: it.berths, sizes: sizes(it) })
+      == best_by_brute_force(quay, booked, call.ship(), call.ready, latest)
 
     stay = planned else continue
     expect stay.ship == call.ship() and stay.berths >= call.ready
