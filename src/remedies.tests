@@ -59,6 +59,41 @@ test "a neighbor doesn't lend if its place is needed before it could finish" {
     .is_empty()
 }
 
+// Names each lender once, though it may offer loans of several sizes.
+fn lenders_for(booked: Stay, others: [Stay]) -> List<Text> {
+  Set.of(remedies_for(booked, 0, others).filter_map(remedy => remedy.lender?.0)).keys()
+}
+
+test "a ship between two others can borrow from whichever is able to lend" {
+  late = busy(400, 200, -2, [(5, 9), (5, 9)])
+  (left, right) =
+    (busy(0, 250, 0, List.filled(12, (1, 6))), busy(800, 200, 0, List.filled(12, (8, 12))))
+  expect lenders_for(late, [left, right, busy(800, 200, 12, [(12, 12)])]) == ["0"]
+  expect lenders_for(late, [left, right, busy(0, 250, 12, [(1, 1)])]) == ["1"]
+}
+
+// Ships follow each other at one place, so only the last has time to make up for a loan. It's also
+// beside the late ship for the fewest hours.
+fn lenders_in_a_queue_of(ships: Int) -> List<Text> {
+  queue = List.filled_by(ships, i => {
+    busy(0, 450, 3 * i, List.filled(if i == ships - 1 { 2 } else { 3 }, (1, 10)))
+  })
+
+  lenders_for(busy(700, 300, -99, List.filled(3 * ships - 1, (11, 12))), queue)
+}
+
+test "the eight neighbors that are beside a ship for longest are tried as lenders" {
+  expect lenders_in_a_queue_of(8) == ["7"]
+  expect lenders_in_a_queue_of(9).is_empty()
+}
+
+test "a ship that couldn't finish by waiting can still borrow" {
+  neighbor = busy(0, 600, 0, List.filled(3, (1, 12)))
+  successor = busy(700, 300, 2, List.filled(720, (12, 12)))
+  found = remedies_for(busy(700, 300, -1, [(9, 12)]), 0, [neighbor, successor])
+  expect found.filter(remedy => remedy.kind != :move).map(remedy => remedy.kind) == [:borrow]
+}
+
 test "there's no loan when it wouldn't beat waiting" {
   expect loans_for(busy(700, 300, -2, [(11, 12)]), 2, [big_neighbor()]).is_empty()
 }
@@ -66,6 +101,19 @@ test "there's no loan when it wouldn't beat waiting" {
 fn expect_safe(quay: Quay, stays: [Stay]) {
   for i, stay in stays {
     expect is_sound(quay, stay) and stays[..i].all(other => are_compatible(quay, stay, other))
+  }
+}
+
+// No loan is as good as another for both ships.
+fn expect_no_needless_loan(found: [Remedy], booked: Map<Text, Stay>) {
+  costs = found.filter_map(remedy => {
+    (id, lent) = try remedy.lender
+    was = booked.get(id) else panic("the lender isn't booked")
+    (remedy.stay.departs(), lent.departs() - was.departs())
+  })
+
+  for (departs, delay) in costs {
+    expect costs.count(other => other.0 <= departs and other.1 <= delay) == 1
   }
 }
 
@@ -88,6 +136,10 @@ fn delay_one(quay: Quay, edit booked: Map<Text, Stay>, id: Str, ready: Hour) -> 
       was = before.get(lender_id) else panic("the lender isn't booked")
       expect now.ship == was.ship and now.from_m == was.from_m and now.berths == was.berths
       for hour in was.berths..ready { expect now.gang_at(hour) == was.gang_at(hour) }
+      for hour in was.berths..min(was.departs(), now.departs()) {
+        if was.gang_at(hour) is not none { expect now.gang_at(hour) is not none }
+      }
+
       expect found[0].kind == :wait and remedy.stay.departs() < found[0].stay.departs()
       booked[lender_id] = now
     }
@@ -95,6 +147,7 @@ fn delay_one(quay: Quay, edit booked: Map<Text, Stay>, id: Str, ready: Hour) -> 
     expect_safe(quay, booked.values())
   }
 
+  expect_no_needless_loan(found, before)
   found.last()?.kind == :borrow
 }
 
