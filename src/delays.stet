@@ -6,7 +6,7 @@ import sha256
 import time
 import server/http { Request, Response }
 import server/verbs { Verbs }
-import ./access { Planner }
+import ./access { Planner, Viewer }
 import ./bookings { check_not_departed, ready_hour }
 import ./hours
 import ./remedies { Delay, Kind, Remedy }
@@ -33,10 +33,11 @@ fn remedies_for(
   Delay { quay: state.current_quay(), booked: booking.stay, ready, others }.remedies()
 }
 
-// Options aren't stored. Each is named by a hash of all that it would change, so a planner either
-// gets just what they were shown, or is refused.
-fn option_id(booking: Booking, arrives: Moment, remedy: Remedy) -> Text {
-  codec.hex(sha256.sha256("{booking} {arrives} {remedy}")[..16])
+// Options aren't stored. Each is named by a hash of all that it would change, both as it is now and
+// as it would be, so a planner either gets just what they were shown, or is refused.
+fn option_id(state: State, viewer: Viewer, late: Booking, arrives: Moment, remedy: Remedy) -> Text {
+  lender = remedy.lender.map(((id, _)) => "{state.booking(viewer, id)}") else ""
+  codec.hex(sha256.sha256("{late} {lender} {arrives} {remedy}")[..16])
 }
 
 // What an option would do to one ship. `hours_late` compares its departure with the booked one.
@@ -72,7 +73,7 @@ fn compare(planner: Planner, request: Request, id: Str, new: NewArrival) -> Opti
     viewer = access.as_planner(planner)
     booking = state.booking(viewer, id)
     options = remedies_for(state, id, booking, arrives, now).map(remedy => OptionView {
-      id: option_id(booking, arrives, remedy),
+      id: option_id(state, viewer, booking, arrives, remedy),
       kind: remedy.kind,
       late_ship: outcome(id, booking, remedy.stay),
       lender: remedy.lender.map(
@@ -92,7 +93,9 @@ fn reschedule(planner: Planner, request: Request, id: Str, choice: Choice) -> Re
     viewer = access.as_planner(planner)
     booking = state.booking(viewer, id)
     offered = remedies_for(state, id, booking, arrives, tx.now)
-    remedy = offered.first_where(offer => option_id(booking, arrives, offer) == choice.option)
+    remedy = offered.first_where(
+      offer => option_id(state, viewer, booking, arrives, offer) == choice.option
+    )
       else fail error.conflict(
         "that option is no longer on offer, so compare again",
         code: "stale_option",

@@ -323,6 +323,49 @@ test "two late ships that are offered the same hour can't both take it" {
   })
 }
 
+test "a loan is refused once it would cost the lender more than it showed" {
+  with_open_quay(() => {
+    (ann, bo) = (agent("ann"), agent("bo"))
+    late = book(ann, tomorrow("06:00"), 300, 900, 360)
+    neighbor = book(bo, tomorrow("08:00"), 450, 1_500, 3_000)
+    shown = options_for(late, "10:00")
+
+    // This ship takes two cranes from the hour in which the lender would make up for the loan.
+    rival = book(ann, tomorrow("18:00"), 200, 900, 150)
+    now = options_for(late, "10:00")
+    expect now.json_at("options.2.late_ship") == shown.json_at("options.2.late_ship")
+    expect shown.int_at("options.2.lender.hours_late") == 1
+      and now.int_at("options.2.lender.hours_late") == 2
+    expect choose(late, "10:00", shown, 2).text_at("error") == "stale_option"
+    expect bo.get(path_of(neighbor)).body == neighbor.body
+
+    expect ann.delete(path_of(rival)).status() == 204
+    expect choose(late, "10:00", shown, 2).status() == 200
+  })
+}
+
+test "a loan is refused once the lender's own booking has changed, even if it would end the same" {
+  with_open_quay(() => {
+    (ann, bo) = (agent("ann"), agent("bo"))
+    late = book(ann, tomorrow("06:00"), 300, 900, 360)
+    rival = book(ann, tomorrow("14:00"), 200, 900, 600)
+    neighbor = book(bo, tomorrow("08:00"), 450, 1_500, 3_000)
+    expect ann.delete(path_of(rival)).status() == 204
+    shown = options_for(late, "10:00")
+
+    // With the rival gone, the lender can be booked to leave sooner. The same loan then delays it.
+    expect choose(neighbor, "08:00", options_for(neighbor, "08:00"), 0).status() == 200
+    now = options_for(late, "10:00")
+    expect now.json_at("options.2.late_ship") == shown.json_at("options.2.late_ship")
+    expect now.json_at("options.2.lender.cranes_per_hour")
+      == shown.json_at("options.2.lender.cranes_per_hour")
+    expect shown.int_at("options.2.lender.hours_late") == -1
+      and now.int_at("options.2.lender.hours_late") == 1
+    expect choose(late, "10:00", shown, 2).text_at("error") == "stale_option"
+    expect choose(late, "10:00", now, 2).status() == 200
+  })
+}
+
 // ## The plan
 
 test "a planner sees where each ship and crane is in an hour" {
