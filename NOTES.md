@@ -20,6 +20,7 @@
 - The quay is planned in whole hours. A ship can berth at the first full hour from its arrival, and another can take its place in the hour that it leaves.
 - An arrival is refused if that first hour has already begun, or if it's more than 366 days away.
 - A ship is refused if it couldn't leave within 30 days of that hour.
+- If the clock is set back, the hours before the quay was last described still count as over. So if it was described by a clock that ran fast, describe it again once the clock is right, which checks the booked ships anew.
 
 **Places and cranes**
 - Bookings are first come, first served. A booked ship doesn't gain cranes or leave sooner when a neighbor cancels.

@@ -53,10 +53,8 @@ fn book(agent: Agent, request: Request, new: NewBooking) -> Response {
 // The first hour in which a ship could berth.
 pub fn ready_hour(state: State, arrives: Moment, now: Moment) -> Hour {
   ready = hours.next_from(arrives)
-
-  // If the clock was set back, the hours before `quay_since` are still over.
   error.check(
-    ready >= max(hours.next_from(now), state.quay_since),
+    ready >= state.first_open_hour(now),
     "that arrival is in the past",
     code: "in_the_past",
   )
@@ -99,22 +97,20 @@ fn list(agent: Agent, request: Request, wanted: Wanted) -> BookingPage {
 fn cancel(agent: Agent, request: Request, id: Str) -> Response {
   database.write(request, agent.caller, (state, tx) => {
     viewer = access.as_agent(agent)
-    check_can_cancel(viewer, state.booking(viewer, id).stay, tx.now)
+    check_can_cancel(viewer, state.booking(viewer, id).stay, state.current_hour(tx.now))
     state.remove_booking(id)
     http.empty(204)
   })
 }
 
 // Once its stay has begun, a ship may be lying there, so only a planner can free its place.
-fn check_can_cancel(viewer: Viewer, stay: Stay, now: Moment) {
+fn check_can_cancel(viewer: Viewer, stay: Stay, now: Hour) {
   check_not_departed(stay, now)
-  if hours.containing(now) >= stay.berths and not viewer.is_planner() {
+  if now >= stay.berths and not viewer.is_planner() {
     fail error.conflict("the stay has begun, so only a planner can cancel it", code: "berthed")
   }
 }
 
-pub fn check_not_departed(stay: Stay, now: Moment) {
-  if hours.containing(now) >= stay.departs() {
-    fail error.conflict("the stay is over", code: "departed")
-  }
+pub fn check_not_departed(stay: Stay, now: Hour) {
+  if now >= stay.departs() { fail error.conflict("the stay is over", code: "departed") }
 }

@@ -26,7 +26,7 @@ fn remedies_for(
   arrives: Moment,
   now: Moment,
 ) -> List<Remedy> {
-  check_not_departed(booking.stay, now)
+  check_not_departed(booking.stay, state.current_hour(now))
   ready = ready_hour(state, arrives, now)
   others =
     state.stays_during(ready, ready + longest_visit).filter(((other_id, _)) => other_id != id)

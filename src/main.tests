@@ -3,7 +3,7 @@ import json
 import tasks
 import server/access_test { Customer }
 import server/request_search
-import server/scenarios { Reply, TestClient, anonymous, as_user, kill, start, wait }
+import server/scenarios { Reply, TestClient, anonymous, as_user, kill, move_clock, start, wait }
 import ./quay { Quay, Section }
 import ./samples { sample_quay }
 
@@ -431,6 +431,41 @@ test "a refused quay change names the ship in its way, in Singapore time" {
     refused = planner().put("/quay", json.encode(Quay { ..sample_quay(), under_keel_cm: 101 }))
     expect refused.text_at("message")
       == `the ship that berths at 400 m at "2027-03-02T09:00:00+08:00" would no longer be safe`
+  })
+}
+
+// ## A clock that's wrong
+
+test "a stay that had ended when the quay changed is still over if the clock is set back" {
+  with_open_quay(() => {
+    (pat, ann) = (planner(), agent("ann"))
+    deep = book(ann, tomorrow("08:00"), 200, 1_700, 10)
+    wait(20h)  // It's 13:00.
+    expect pat.put("/quay", json.encode(Quay { ..sample_quay(), under_keel_cm: 200 })).status()
+      == 200
+
+    // Its place is too shallow now, so waiting for it mustn't be offered.
+    move_clock(-10h)
+    expect options_for(deep, "20:00").text_at("error") == "departed"
+    expect ann.delete(path_of(deep)).text_at("error") == "departed"
+    expect book(ann, tomorrow("12:00"), 200, 900, 10).text_at("error") == "in_the_past"
+    expect book(ann, tomorrow("13:00"), 200, 900, 10).status() == 201
+  })
+}
+
+test "after a quay change by a fast clock, describing the quay again checks the ships anew" {
+  with_open_quay(() => {
+    (pat, ann) = (planner(), agent("ann"))
+    deep = book(ann, tomorrow("08:00"), 200, 1_700, 10)
+    shallow = json.encode(Quay { ..sample_quay(), under_keel_cm: 200 })
+    move_clock(48h)
+    expect pat.put("/quay", shallow).status() == 200
+
+    move_clock(-48h)
+    expect book(ann, tomorrow("08:00"), 600, 1_500, 10).text_at("error") == "in_the_past"
+    expect pat.put("/quay", shallow).text_at("error") == "quay_in_use"
+    open_quay()
+    expect book(ann, tomorrow("08:00"), 600, 1_500, 10).text_at("berths") == deep.text_at("departs")
   })
 }
 

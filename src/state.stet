@@ -46,6 +46,13 @@ pub fn State.current_quay(self) -> Quay {
   @quay else fail error.conflict("a planner has to describe the quay first", code: "no_quay")
 }
 
+// The hour that's under way. If the clock was set back, the hours before `quay_since` are still
+// over.
+pub fn State.current_hour(self, now: Moment) -> Hour { max(hours.containing(now), @quay_since) }
+
+// The first hour that hasn't begun, and so can still be planned.
+pub fn State.first_open_hour(self, now: Moment) -> Hour { max(hours.next_from(now), @quay_since) }
+
 // Someone else's booking gets 404, as if it didn't exist.
 pub fn State.booking(self, viewer: Viewer, id: Str) -> Booking {
   claim if succeeds {
