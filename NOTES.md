@@ -11,7 +11,7 @@
 2. Every ship lies along the quay, in water that's deep enough for its whole length.
 3. Cranes keep their order along the rail, and none works two ships in the same hour.
 4. The crane hours booked for a ship cover all its container moves.
-5. Nobody else's ship changes my booking, unless a planner borrows my cranes. Even then I keep my place, my berthing time and the hours that have begun.
+5. Nobody else's ship changes my booking, unless a planner borrows my cranes. Even then I keep my place, my berthing time and the hours that have begun, and I get back every crane hour.
 6. No other agent can see or change my bookings.
 7. A booking that was confirmed is never lost.
 

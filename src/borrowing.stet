@@ -1,7 +1,7 @@
 // Speeds up a late ship, at its booked place, with cranes from one neighbor. The neighbor stays
 // longer to make up its crane hours, and no third ship is touched.
 import ./planning { finish_stay, soonest_stay }
-import ./stay { Gang, Stay }
+import ./stay { crane_hours, Gang, Stay }
 import ./timetable { free_cranes, Timetable }
 
 // Every size of loan is tried with each neighbor, so this bounds the work.
@@ -98,10 +98,12 @@ fn borrow(edit rest: Timetable, booked: Stay, lender: Stay, count: Int) -> Stay?
 // Returns none if its place is needed before it could finish.
 fn make_up_for(edit rest: Timetable, lender: Stay, borrower: Stay) -> Stay? {
   // The lender keeps its place, its berthing time, and its cranes until the borrower is alongside.
+  // It gets back every crane hour.
   claim if result is some(stay) {
     stay.ship == lender.ship
       and stay.from_m == lender.from_m
       and stay.berths == lender.berths
+      and crane_hours(stay.gangs) >= crane_hours(lender.gangs)
       and every hour in lender.berths..borrower.berths {
         stay.gang_at(hour) == lender.gang_at(hour)
       }
@@ -110,8 +112,11 @@ fn make_up_for(edit rest: Timetable, lender: Stay, borrower: Stay) -> Stay? {
   if lender.departs() <= borrower.berths { return none }
 
   unchanged = lender.gangs[..max(borrower.berths - lender.berths, 0)]
+
+  // This isn't worked out from its moves, since it may have been worked at a slower rate so far.
+  owed = crane_hours(lender.gangs)
   rest.add(borrower)
-  stay = finish_stay(rest, lender.ship, lender.from_m, lender.berths, unchanged)
+  stay = finish_stay(rest, lender.ship, lender.from_m, lender.berths, unchanged, owed)
   rest.remove(borrower)
   stay
 }

@@ -294,6 +294,23 @@ test "a late ship borrows from a neighbor that's already being worked" {
   })
 }
 
+test "a lender gets back every crane hour, even if the cranes have become faster" {
+  with_open_quay(() => {
+    (ann, bo) = (agent("ann"), agent("bo"))
+    late = book(ann, tomorrow("20:00"), 300, 900, 720)
+    neighbor = book(bo, tomorrow("08:00"), 450, 1_500, 3_000)
+
+    // By 13:00 the lender has had 50 crane hours, which made only half of its moves.
+    wait(19h + 30m)
+    faster = Quay { ..sample_quay(), moves_per_crane_hour: 60 }
+    expect planner().put("/quay", json.encode(faster)).status() == 200
+    options = options_for(late, "13:00")
+    expect options.text_at("options.2.kind") == "borrow"
+    expect choose(late, "13:00", options, 2).status() == 200
+    expect bo.get(path_of(neighbor)).int_at("crane_hours") == 100
+  })
+}
+
 test "an option is refused once it would no longer do what it showed" {
   with_server(() => {
     open_quay()

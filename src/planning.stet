@@ -50,7 +50,7 @@ pub fn soonest_stay(timetable: Timetable, ship: Ship, places: [Meters]) -> Stay?
     })
 
     if best is some(Attempt { from_m, berths, .. }) {
-      return finish_stay(timetable, ship, from_m, berths, [])
+      return finish_stay(timetable, ship, from_m, berths, [], needed)
         else panic("the attempt just finished")
     }
   }
@@ -58,26 +58,28 @@ pub fn soonest_stay(timetable: Timetable, ship: Ship, places: [Meters]) -> Stay?
   none
 }
 
-// Follows the gangs that a ship already has with all the cranes that it can use, until its moves
-// are covered. Returns none if another ship needs the place before then, or time runs out.
+// Follows the gangs that a ship already has with all the cranes that it can use, until it has
+// `total` crane hours. Returns none if another ship needs the place before then, or time runs out.
 pub fn finish_stay(
   timetable: Timetable,
   ship: Ship,
   from_m: Meters,
   berths: Hour,
   so_far: [Gang?],
+  total: Int,
 ) -> Stay? {
   claim if result is some(stay) {
     stay.ship == ship
       and stay.from_m == from_m
       and stay.berths == berths
+      and crane_hours(stay.gangs) >= total
       and stay.gangs.size >= so_far.size
       and every i, gang in so_far { stay.gangs[i] == gang }
   }
 
   quay = timetable.quay
   to_m = from_m + ship.length_m
-  var gangs = copy so_far, needed = crane_hours_needed(quay, ship) - crane_hours(so_far)
+  var gangs = copy so_far, needed = total - crane_hours(so_far)
   while needed > 0 {
     hour = berths + gangs.size
     if hour >= timetable.ends() { return none }

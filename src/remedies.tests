@@ -135,6 +135,7 @@ fn delay_one(quay: Quay, edit booked: Map<Text, Stay>, id: Str, ready: Hour) -> 
     if remedy.lender is some((lender_id, now)) {
       was = before.get(lender_id) else panic("the lender isn't booked")
       expect now.ship == was.ship and now.from_m == was.from_m and now.berths == was.berths
+      expect crane_hours(now.gangs) == crane_hours(was.gangs)
       for hour in was.berths..ready { expect now.gang_at(hour) == was.gang_at(hour) }
       for hour in was.berths..min(was.departs(), now.departs()) {
         if was.gang_at(hour) is not none { expect now.gang_at(hour) is not none }
