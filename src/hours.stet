@@ -5,10 +5,18 @@ import ./stay { Hour }
 // Singapore has no daylight saving, and its hours begin with UTC's.
 const singapore_offset_minutes = 480
 
-pub fn containing(moment: Moment) -> Hour { moment.micros().floor_div(3_600_000_000) }
+pub fn containing(moment: Moment) -> Hour {
+  claim result * 3_600_000_000 <= moment.micros() < (result + 1) * 3_600_000_000
+
+  moment.micros().floor_div(3_600_000_000)
+}
 
 // The first hour that hasn't begun before this moment.
-pub fn next_from(moment: Moment) -> Hour { moment.micros().ceil_div(3_600_000_000) }
+pub fn next_from(moment: Moment) -> Hour {
+  claim (result - 1) * 3_600_000_000 < moment.micros() <= result * 3_600_000_000
+
+  moment.micros().ceil_div(3_600_000_000)
+}
 
 pub fn start(hour: Int) -> Moment { Moment.from_seconds(hour * 3_600) }
 

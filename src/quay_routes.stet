@@ -22,11 +22,6 @@ pub fn add_routes(edit router: http.Router<Text>) {
 fn show(_: Agent) -> Quay { database.state().current_quay() }
 
 fn describe(planner: Planner, request: Request, quay: Quay) -> Response {
-  error.check(
-    quay.has_room_for_cranes(),
-    "the cranes don't fit on the rail",
-    code: "rail_too_short",
-  )
   database.write(request, planner, (state, tx) => {
     state.set_quay(quay, hours.containing(tx.now))
     http.json_of(200, quay)

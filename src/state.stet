@@ -118,10 +118,15 @@ pub fn State.timetable(self, starts: Hour) -> Timetable {
 
 // ## Changing
 
-// Fails if a stay that hasn't ended would no longer be safe.
+// Fails if the cranes don't fit, or a stay that hasn't ended would no longer be safe.
 pub fn State.set_quay(edit self, take quay: Quay, now: Hour) {
   claim if succeeds { @is_safe() }
 
+  error.check(
+    quay.has_room_for_cranes(),
+    "the cranes don't fit on the rail",
+    code: "rail_too_short",
+  )
   @quay = quay
   @quay_since = now
   if @find_unsafe_stay() is some(stay) {
@@ -161,6 +166,19 @@ pub State is saved_state.Stored {
     is_same_quay = quay == before.quay and quay_since == before.quay_since
     tx.guard_rule("only a planner changes the quay", is_planner or is_same_quay)
 
+    // A later hour would make history of stays that are still to come, and nothing checks those.
+    is_dated_now = tx.keeps_rule(
+      "a quay is described as of the present hour",
+      is_same_quay or quay_since == hours.containing(tx.now),
+    )
+    proved require is_dated_now
+
+    spares_bookings = tx.keeps_rule(
+      "describing the quay changes no booking",
+      is_same_quay or bookings.all_changes(before.bookings, (_, _, _) => false),
+    )
+    proved require spares_bookings
+
     only_own = bookings.all_changes(before.bookings, (_, was, now) => {
       (was is none or was?.agent_id == tx.user_id) and (now is none or now?.agent_id == tx.user_id)
     })
@@ -183,9 +201,9 @@ spec fn State.current_stay(self, id: Str) -> Stay? {
   }
 }
 
-// Every stay suits the quay, and every other stay.
+// The cranes fit on the rail, and every stay suits the quay and every other stay.
 spec fn State.is_safe(self) -> Bool {
-  every id: Text {
+  (if @quay is some(quay) { quay.has_room_for_cranes() }) and every id: Text {
     if @current_stay(id) is some(stay) {
       @quay is some(quay) and is_sound(quay, stay) and every other_id: Text {
         if other_id != id and @current_stay(other_id) is some(other) {
@@ -215,7 +233,9 @@ fn State.has_room_for(self, id: Str, stay: Stay) -> Bool {
 
 // Looks at every stay that isn't history.
 fn State.find_unsafe_stay(self) -> Stay? {
-  claim if result is none and @quay is not none { @is_safe() }
+  claim if result is none and @quay is some(current) and current.has_room_for_cranes() {
+    @is_safe()
+  }
 
   quay = try @quay
   rows = @bookings.all_by(it => it.departure).after(@quay_since).to_list()

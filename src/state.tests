@@ -13,14 +13,19 @@ fn with_ann_booked() -> State {
   state
 }
 
-// Returns whether the rules allow an edit. Pat is a planner.
-fn is_allowed(user_id: Str, make_edit: fn(edit State)) -> Bool {
+// The first rule that an edit breaks, if any, when it's made halfway through an hour. Pat is a
+// planner.
+fn rule_broken_by(user_id: Str, hour: Int, make_edit: fn(edit State)) -> Text? {
   before = with_ann_booked()
   role = if user_id == "pat" { access.planner_role } else { access.agent_role }
-  var after = copy before, tx = saved_state.fake_tx(user_id, Moment.epoch(), role)
+  var after = copy before, tx = saved_state.fake_tx(user_id, hours.start(hour) + 30m, role)
   make_edit(edit after)
   saved_state.run_rules(before, after, edit tx)
-  tx.broken_rule is none
+  tx.broken_rule.map(broken => "{broken.text()}")
+}
+
+fn is_allowed(user_id: Str, make_edit: fn(edit State)) -> Bool {
+  rule_broken_by(user_id, 0, make_edit) is none
 }
 
 fn bo_may_book(stay: Stay) -> Bool {
@@ -36,6 +41,23 @@ test "only a planner changes the quay" {
   wider = Quay { ..sample_quay(), clearance_m: 30 }
   expect is_allowed("pat", state => state.quay = wider)
   expect not is_allowed("ann", state => state.quay = wider)
+}
+
+test "a quay is described as of the present hour" {
+  rule = "a quay is described as of the present hour"
+  expect rule_broken_by("pat", 5, state => state.set_quay(sample_quay(), 5)) is none
+  expect rule_broken_by("pat", 5, state => state.set_quay(sample_quay(), each(4, 6, 730))) == rule
+  expect rule_broken_by("pat", 5, state => state.quay = Quay { ..sample_quay(), cranes: 13 })
+    == rule
+}
+
+test "describing the quay changes no booking" {
+  broken = rule_broken_by("pat", 5, state => {
+    state.remove_booking("a")
+    state.set_quay(Quay { ..sample_quay(), under_keel_cm: 201 }, 5)
+  })
+
+  expect broken == "describing the quay changes no booking"
 }
 
 test "an agent changes only their own bookings" {
@@ -60,4 +82,13 @@ test "a quay that doesn't suit the booked ships can't be saved" {
   shallow = Quay { ..sample_quay(), under_keel_cm: 201 }
   expect state.set_quay(shallow, 729) fails error.Error { status: 409, .. }
   state.set_quay(shallow, 730)
+}
+
+test "a quay whose cranes don't fit on its rail can't be saved" {
+  var state = State {}
+  state.set_quay(Quay { ..sample_quay(), cranes: 21 }, 0)
+  expect state.set_quay(Quay { ..sample_quay(), cranes: 22 }, 0) fails error.Error {
+    status: 400,
+    ..,
+  }
 }
