@@ -3,6 +3,7 @@ import error
 import server/saved_state { Tx }
 import server/store
 import ./access { Viewer }
+import ./changes { berths_after_arriving, keeps_agent_and_ship, only_lends }
 import ./hours
 import ./quay { Quay }
 import ./safety { are_compatible, is_sound }
@@ -184,6 +185,53 @@ pub State is saved_state.Stored {
     })
 
     tx.guard_rule("an agent changes only their own bookings", is_planner or only_own)
+
+    (current, first_open) = (before.current_hour(tx.now), before.first_open_hour(tx.now))
+    only_cancels_ahead = bookings.all_changes(before.bookings, (_, was, now) => {
+      if was is some(booking) { now is none and booking.stay.berths > current } else { true }
+    })
+
+    tx.guard_rule(
+      "only a planner reschedules a booking, or cancels one that has begun",
+      is_planner or only_cancels_ahead,
+    )
+
+    // The rest bind planners too.
+    none_ended = bookings.all_old_rows(before.bookings, booking => booking.stay.departs() > current)
+    tx.guard_rule("a stay that has ended never changes", none_ended)
+
+    same_ships = bookings.all_changes(before.bookings, (_, was, now) => {
+      if was is some(a) and now is some(b) { keeps_agent_and_ship(a, b) } else { true }
+    })
+
+    tx.guard_rule("a booking keeps its agent and its ship", same_ships)
+
+    none_early = bookings.all_changes(before.bookings, (_, _, now) => {
+      if now is some(booking) { berths_after_arriving(booking) } else { true }
+    })
+
+    tx.guard_rule("no ship berths before it arrives", none_early)
+
+    only_ahead = bookings.all_changes(before.bookings, (_, was, now) => {
+      booking = now else return true
+      booking.stay.berths >= first_open
+        or (was is some(lender) and only_lends(lender, booking, first_open))
+    })
+
+    tx.guard_rule("no hour that has begun is planned", only_ahead)
+
+    // A rule can't see which ship a request is about, so it asks that of any two, one only lends.
+    only_loans = bookings.all_changes(before.bookings, (id, was, now) => {
+      bookings.all_changes(before.bookings, (other_id, other_was, other_now) => {
+        id == other_id or match (was, now, other_was, other_now) {
+          (some(a), some(new_a), some(b), some(new_b)) =>
+            only_lends(a, new_a, first_open) or only_lends(b, new_b, first_open)
+          else => false
+        }
+      })
+    })
+
+    tx.guard_rule("one ship changes another's booking only by borrowing its cranes", only_loans)
 
     // `set_quay` and `put_booking` test this, and the proof shows that no route gets around them.
     if not tx.skips_proof {

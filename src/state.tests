@@ -1,6 +1,7 @@
 // These tests break each rule about the stored data on purpose. The routes never do, so nothing
 // else would notice if a rule were weakened or removed.
 import ./samples { sample_quay, stay_of }
+import ./stay { Gang }
 
 fn booking_of(agent_id: Str, stay: Stay) -> Booking {
   Booking { agent_id, ship_name: "star", arrives: Moment.epoch(), stay }
@@ -15,13 +16,16 @@ fn with_ann_booked() -> State {
 
 // The first rule that an edit breaks, if any, when it's made halfway through an hour. Pat is a
 // planner.
-fn rule_broken_by(user_id: Str, hour: Int, make_edit: fn(edit State)) -> Text? {
-  before = with_ann_booked()
+fn rule_broken_in(before: State, user_id: Str, hour: Int, make_edit: fn(edit State)) -> Text? {
   role = if user_id == "pat" { access.planner_role } else { access.agent_role }
   var after = copy before, tx = saved_state.fake_tx(user_id, hours.start(hour) + 30m, role)
   make_edit(edit after)
   saved_state.run_rules(before, after, edit tx)
   tx.broken_rule.map(broken => "{broken.text()}")
+}
+
+fn rule_broken_by(user_id: Str, hour: Int, make_edit: fn(edit State)) -> Text? {
+  rule_broken_in(with_ann_booked(), user_id, hour, make_edit)
 }
 
 fn is_allowed(user_id: Str, make_edit: fn(edit State)) -> Bool {
@@ -65,8 +69,102 @@ test "an agent changes only their own bookings" {
   expect is_allowed("pat", state => state.remove_booking("a"))
   expect not is_allowed("bo", state => state.remove_booking("a"))
 
-  stay = stay_of(0, 200, 0, [(1, 1)])
+  stay = stay_of(0, 200, 1, [(1, 1)])
+  expect is_allowed("bo", state => state.put_booking("b", booking_of("bo", stay)))
   expect not is_allowed("bo", state => state.put_booking("b", booking_of("ann", stay)))
+}
+
+fn State.change(edit self, id: Str, make_edit: fn(edit Booking)) {
+  expect @bookings.update(id, make_edit)
+}
+
+test "only a planner reschedules a booking, or cancels one that has begun" {
+  rule = "only a planner reschedules a booking, or cancels one that has begun"
+  expect rule_broken_by("ann", 9, state => state.remove_booking("a")) is none
+  expect rule_broken_by("ann", 10, state => state.remove_booking("a")) == rule
+  expect rule_broken_by("pat", 10, state => state.remove_booking("a")) is none
+  expect rule_broken_by("ann", 0, state => state.change("a", it => it.stay.berths = 11)) == rule
+  expect rule_broken_by("pat", 0, state => state.change("a", it => it.stay.berths = 11)) is none
+}
+
+test "a stay that has ended never changes" {
+  rule = "a stay that has ended never changes"
+  expect rule_broken_by("pat", 729, state => state.remove_booking("a")) is none
+  expect rule_broken_by("pat", 730, state => state.remove_booking("a")) == rule
+  expect rule_broken_by("pat", 730, state => state.change("a", it => it.stay.berths = 800)) == rule
+
+  // The clock has been set back since the quay was described.
+  described_later = State { ..with_ann_booked(), quay_since: 730 }
+  expect rule_broken_in(described_later, "pat", 0, state => state.remove_booking("a")) == rule
+}
+
+fn rule_broken_by_editing(make_edit: fn(edit Booking)) -> Text? {
+  rule_broken_by("pat", 5, state => state.change("a", make_edit))
+}
+
+test "a booking keeps its agent and its ship" {
+  rule = "a booking keeps its agent and its ship"
+  expect rule_broken_by_editing(it => it.agent_id = "bo") == rule
+  expect rule_broken_by_editing(it => it.ship_name = "comet") == rule
+  expect rule_broken_by_editing(it => it.stay.ship.depth_cm = 999) == rule
+  expect rule_broken_by_editing(it => it.stay.from_m = 1) is none
+}
+
+test "no ship berths before it arrives" {
+  expect rule_broken_by_editing(it => it.arrives = hours.start(10)) is none
+  expect rule_broken_by_editing(it => it.arrives = hours.start(10) + 1us)
+    == "no ship berths before it arrives"
+}
+
+test "no hour that has begun is planned" {
+  rule = "no hour that has begun is planned"
+  expect rule_broken_by_editing(it => it.stay.berths = 6) is none
+  expect rule_broken_by_editing(it => it.stay.berths = 5) == rule
+  expect rule_broken_by("pat", 11, state => state.change("a", it => it.stay.gangs[2] = Gang {
+    first: 1,
+    last: 2,
+  })) is none
+
+  expect rule_broken_by("pat", 12, state => state.change("a", it => it.stay.gangs[2] = Gang {
+    first: 1,
+    last: 2,
+  })) == rule
+
+  // This stay would be history from the start, so nothing would compare it with its neighbors.
+  described_later = State { ..with_ann_booked(), quay_since: 730 }
+  clashing = booking_of("bo", stay_of(0, 200, 729, [(1, 1)]))
+  expect rule_broken_in(described_later, "bo", 0, state => state.put_booking("b", clashing)) == rule
+}
+
+// At half past hour 5, a planner moves Ann's ship and makes another edit. Bo's berths in hour 20.
+fn rule_broken_beside_a_move(make_edit: fn(edit State)) -> Text? {
+  var before = with_ann_booked()
+  before.put_booking("b", booking_of("bo", stay_of(400, 200, 20, [(5, 6), (5, 6)])))
+  rule_broken_in(before, "pat", 5, state => {
+    state.change("a", it => it.stay.from_m = 1)
+    make_edit(edit state)
+  })
+}
+
+fn rule_broken_by_giving_bo(stay: Stay) -> Text? {
+  rule_broken_beside_a_move(state => state.change("b", it => it.stay = stay))
+}
+
+test "one ship changes another's booking only by borrowing its cranes" {
+  rule = "one ship changes another's booking only by borrowing its cranes"
+  expect rule_broken_by_giving_bo(stay_of(400, 200, 20, [(6, 6), (5, 6), (5, 5)])) is none
+  expect rule_broken_by_giving_bo(stay_of(400, 200, 20, [(6, 6), (5, 6)])) == rule
+  expect rule_broken_by_giving_bo(stay_of(401, 200, 20, [(5, 6), (5, 6)])) == rule
+  expect rule_broken_by_giving_bo(stay_of(400, 200, 21, [(5, 6), (5, 6)])) == rule
+  expect rule_broken_beside_a_move(state => state.change("b", it => it.arrives += 1h)) == rule
+  expect rule_broken_beside_a_move(state => state.remove_booking("b")) == rule
+
+  replaced = rule_broken_by("pat", 5, state => {
+    state.remove_booking("a")
+    state.put_booking("b", booking_of("pat", stay_of(0, 200, 10, [(1, 1)])))
+  })
+
+  expect replaced == rule
 }
 
 test "a stay that isn't safe can't be saved" {

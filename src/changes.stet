@@ -1,0 +1,26 @@
+// What a change may do to a booking. `State.rules` asks these about every change, whatever made it.
+import ./state { Booking }
+import ./stay { crane_hours, Hour, Stay }
+
+// This doesn't use `hours.next_from`, which the routes do.
+pub fn berths_after_arriving(booking: Booking) -> Bool {
+  booking.arrives.micros() <= booking.stay.berths * 3_600_000_000
+}
+
+pub fn keeps_agent_and_ship(was: Booking, now: Booking) -> Bool {
+  now.agent_id == was.agent_id and now.ship_name == was.ship_name and now.stay.ship == was.stay.ship
+}
+
+// Whether no more happened to a booking than may happen to a lender's.
+pub fn only_lends(was: Booking, now: Booking, first_open: Hour) -> Bool {
+  now == Booking { ..was, stay: now.stay } and only_defers_cranes(was.stay, now.stay, first_open)
+}
+
+// The ship keeps its place, its berthing time, the hours that have begun and its crane hours.
+pub fn only_defers_cranes(was: Stay, now: Stay, first_open: Hour) -> Bool {
+  now.ship == was.ship
+    and now.from_m == was.from_m
+    and now.berths == was.berths
+    and crane_hours(now.gangs) >= crane_hours(was.gangs)
+    and every hour in was.berths..first_open { now.gang_at(hour) == was.gang_at(hour) }
+}
