@@ -1,4 +1,7 @@
-// The stored data, and the rules that every change to it has to pass.
+// The stored data, and the ways to read and change it. rules.stet has what every change has to
+// pass.
+part rules
+
 import error
 import server/saved_state { Tx }
 import server/store
@@ -154,115 +157,6 @@ pub fn State.remove_booking(edit self, id: Str) {
 
   @bookings.remove(id)
 }
-
-// ## Rules
-
-pub State is saved_state.Stored {
-  keeps_members = true
-
-  fn rules(before: State, after: State, edit tx: Tx) {
-    // A new field won't compile until it's listed here.
-    State { quay, quay_since, bookings } = after
-    is_planner = tx.role >= access.planner_role
-    is_same_quay = quay == before.quay and quay_since == before.quay_since
-    tx.guard_rule("only a planner changes the quay", is_planner or is_same_quay)
-
-    // A later hour would make history of stays that are still to come, and nothing checks those.
-    is_dated_now = tx.keeps_rule(
-      "a quay is described as of the present hour",
-      is_same_quay or quay_since == hours.containing(tx.now),
-    )
-    proved require is_dated_now
-
-    spares_bookings = tx.keeps_rule(
-      "describing the quay changes no booking",
-      is_same_quay or bookings.all_changes(before.bookings, (_, _, _) => false),
-    )
-    proved require spares_bookings
-
-    only_own = bookings.all_changes(before.bookings, (_, was, now) => {
-      (was is none or was?.agent_id == tx.user_id) and (now is none or now?.agent_id == tx.user_id)
-    })
-
-    tx.guard_rule("an agent changes only their own bookings", is_planner or only_own)
-
-    (current, first_open) = (before.current_hour(tx.now), before.first_open_hour(tx.now))
-    only_cancels_ahead = bookings.all_changes(before.bookings, (_, was, now) => {
-      if was is some(booking) { now is none and booking.stay.berths > current } else { true }
-    })
-
-    tx.guard_rule(
-      "only a planner reschedules a booking, or cancels one that has begun",
-      is_planner or only_cancels_ahead,
-    )
-
-    // The rest bind planners too.
-    none_ended = bookings.all_old_rows(before.bookings, booking => booking.stay.departs() > current)
-    tx.guard_rule("a stay that has ended never changes", none_ended)
-
-    same_ships = bookings.all_changes(before.bookings, (_, was, now) => {
-      if was is some(a) and now is some(b) { keeps_agent_and_ship(a, b) } else { true }
-    })
-
-    tx.guard_rule("a booking keeps its agent and its ship", same_ships)
-
-    none_early = bookings.all_changes(before.bookings, (_, _, now) => {
-      if now is some(booking) { berths_after_arriving(booking) } else { true }
-    })
-
-    tx.guard_rule("no ship berths before it arrives", none_early)
-
-    only_ahead = bookings.all_changes(before.bookings, (_, was, now) => {
-      booking = now else return true
-      booking.stay.berths >= first_open
-        or (was is some(lender) and only_lends(lender, booking, first_open))
-    })
-
-    tx.guard_rule("no hour that has begun is planned", only_ahead)
-
-    // A rule can't see which ship a request is about, so it asks that of any two, one only lends.
-    only_loans = bookings.all_changes(before.bookings, (id, was, now) => {
-      bookings.all_changes(before.bookings, (other_id, other_was, other_now) => {
-        id == other_id or match (was, now, other_was, other_now) {
-          (some(a), some(new_a), some(b), some(new_b)) =>
-            only_lends(a, new_a, first_open) or only_lends(b, new_b, first_open)
-          else => false
-        }
-      })
-    })
-
-    tx.guard_rule("one ship changes another's booking only by borrowing its cranes", only_loans)
-
-    // `set_quay` and `put_booking` test this, and the proof shows that no route gets around them.
-    if not tx.skips_proof {
-      proved require if before.is_safe() { after.is_safe() }
-    }
-  }
-}
-
-// The booking's stay, unless it's history.
-spec fn State.current_stay(self, id: Str) -> Stay? {
-  if @bookings.row(id) is some(booking) and booking.stay.departs() > @quay_since {
-    booking.stay
-  } else {
-    none
-  }
-}
-
-// The cranes fit on the rail, and every stay suits the quay and every other stay.
-spec fn State.is_safe(self) -> Bool {
-  (if @quay is some(quay) { quay.has_room_for_cranes() }) and every id: Text {
-    if @current_stay(id) is some(stay) {
-      @quay is some(quay) and is_sound(quay, stay) and every other_id: Text {
-        if other_id != id and @current_stay(other_id) is some(other) {
-          are_compatible(quay, stay, other)
-        }
-      }
-    }
-  }
-}
-
-pub proof fn new_state_is_safe() { claim State {}.is_safe() }
 
 fn State.has_room_for(self, id: Str, stay: Stay) -> Bool {
   claim if result {
