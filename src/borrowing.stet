@@ -1,7 +1,8 @@
 // Speeds up a late ship, at its booked place, with cranes from one neighbor. The neighbor stays
 // longer to make up its crane hours, and no third ship is touched.
+import ./changes { only_defers_cranes }
 import ./planning { finish_stay, soonest_stay }
-import ./stay { crane_hours, Gang, Stay }
+import ./stay { crane_hours, Gang, Hour, Stay }
 import ./timetable { free_cranes, Timetable }
 
 // Every size of loan is tried with each neighbor, so this bounds the work.
@@ -9,6 +10,18 @@ const most_neighbors_tried = 8
 
 // The two ships' stays after a loan, and how much later it makes the lender leave.
 pub data Loan { borrower: Stay, lender_id: Text, lender: Stay, lender_delay: Int }
+
+// Whether `lent` is what one of the `others`, which hasn't left by `ready`, may be asked to accept.
+pub spec fn is_fair_to_lender(
+  others: [(Text, Stay)],
+  ready: Hour,
+  lender_id: Str,
+  lent: Stay,
+) -> Bool {
+  any (id, was) in others {
+    id == lender_id and was.departs() > ready and only_defers_cranes(was, lent, ready)
+  }
+}
 
 // Returns loans that get the ship away before the hour `to_beat`, soonest first. One is left out
 // if another is as good for both ships. The timetable has to hold just the `others`.
@@ -18,6 +31,12 @@ pub fn find_loans(
   others: [(Text, Stay)],
   to_beat: Int,
 ) -> List<Loan> {
+  claim every loan in result {
+    loan.borrower.ship == booked.ship
+      and loan.borrower.berths >= (old timetable).starts
+      and is_fair_to_lender(others, (old timetable).starts, loan.lender_id, loan.lender)
+  }
+
   var loans = List<Loan>()
   for (lender_id, lender) in neighbors(timetable, booked, others, to_beat) {
     timetable.remove(lender)
@@ -49,6 +68,8 @@ fn neighbors(
   others: [(Text, Stay)],
   end: Int,
 ) -> List<(Text, Stay)> {
+  claim every neighbor in result { others.has(neighbor) }
+
   free_by_hour = List.filled_by(end - timetable.starts, i => {
     free_cranes(timetable.quay, timetable.gaps(timetable.starts + i), booked.from_m, booked.to_m())
   })
@@ -78,6 +99,10 @@ fn neighbors(
 // The late ship's stay, if the lender gives up `count` cranes on the side that faces it. The lender
 // always keeps one. `rest` holds every ship but those two, and is left as it was.
 fn borrow(edit rest: Timetable, booked: Stay, lender: Stay, count: Int) -> Stay? {
+  claim if result is some(stay) {
+    stay.ship == booked.ship and stay.berths >= (old rest).starts
+  }
+
   var reduced = copy lender
   for i in 0..reduced.gangs.size {
     Gang { first, last } = lender.gangs[i] else continue
@@ -100,7 +125,8 @@ fn make_up_for(edit rest: Timetable, lender: Stay, borrower: Stay) -> Stay? {
   // The lender keeps its place, its berthing time, and its cranes until the borrower is alongside.
   // It gets back every crane hour.
   claim if result is some(stay) {
-    stay.ship == lender.ship
+    lender.departs() > borrower.berths
+      and stay.ship == lender.ship
       and stay.from_m == lender.from_m
       and stay.berths == lender.berths
       and crane_hours(stay.gangs) >= crane_hours(lender.gangs)
@@ -122,6 +148,8 @@ fn make_up_for(edit rest: Timetable, lender: Stay, borrower: Stay) -> Stay? {
 }
 
 fn best_trade_offs(take loans: List<Loan>) -> List<Loan> {
+  claim every loan in result { (old loans).has(loan) }
+
   loans.sort_by(loan => (loan.borrower.departs(), loan.lender_delay))
   var best = List<Loan>()
   for loan in take loans {

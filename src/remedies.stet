@@ -1,6 +1,6 @@
 // What a planner can do about a late ship.
 import json { Json }
-import ./borrowing { find_loans }
+import ./borrowing { find_loans, is_fair_to_lender }
 import ./planning { places_for, soonest_stay }
 import ./quay { Quay }
 import ./stay { Hour, Stay }
@@ -18,6 +18,14 @@ pub data Remedy { kind: Kind, stay: Stay, lender: (Text, Stay)? = none }
 // Waiting keeps the ship's place, and moving takes the best of the other places. Neither changes
 // any other ship's stay. Borrowing has to beat waiting. Whatever isn't possible is left out.
 pub fn Delay.remedies(self) -> List<Remedy> {
+  claim every remedy in result {
+    remedy.stay.ship == @booked.ship
+      and remedy.stay.berths >= @ready
+      and if remedy.lender is some((id, lent)) {
+        remedy.kind == :borrow and is_fair_to_lender(@others, @ready, id, lent)
+      }
+  }
+
   var timetable = Timetable(@quay, @ready)
   for (_, stay) in @others { timetable.add(stay) }
 
