@@ -45,7 +45,7 @@ fn book(agent: Agent, request: Request, new: NewBooking) -> Response {
     stay = plan(state, ship, ready_hour(state, arrives, tx.now))
     booking = Booking { agent_id: tx.user_id, ship_name: new.ship, arrives, stay }
     id = tx.new_id()
-    state.put_booking(id, booking)
+    state.add_booking(id, booking)
     Created(booking_view(id, booking)).respond()
   })
 }

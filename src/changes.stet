@@ -3,8 +3,8 @@ import ./state { Booking }
 import ./stay { crane_hours, Hour, Stay }
 
 // This doesn't use `hours.next_from`, which the routes do.
-pub fn berths_after_arriving(booking: Booking) -> Bool {
-  booking.arrives.micros() <= booking.stay.berths * 3_600_000_000
+pub fn berths_after_arriving(arrives: Moment, berths: Hour) -> Bool {
+  arrives.micros() <= berths * 3_600_000_000
 }
 
 pub fn keeps_agent_and_ship(was: Booking, now: Booking) -> Bool {

@@ -8,6 +8,7 @@ import server/http { Request, Response }
 import server/verbs { Verbs }
 import ./access { Planner, Viewer }
 import ./bookings { check_not_departed, ready_hour }
+import ./changes { only_defers_cranes, only_lends }
 import ./hours
 import ./remedies { Delay, Kind, Remedy }
 import ./state { Booking, database, State }
@@ -26,6 +27,19 @@ fn remedies_for(
   arrives: Moment,
   now: Moment,
 ) -> List<Remedy> {
+  claim if succeeds {
+    every remedy in result {
+      remedy.stay.ship == booking.stay.ship
+        and remedy.stay.berths >= max(hours.next_from(arrives), state.first_open_hour(now))
+        and if remedy.lender is some((lender_id, lent)) {
+          lender_id != id
+            and state.saved(lender_id) is some(lender)
+            and lender.stay.departs() > state.first_open_hour(now)
+            and only_defers_cranes(lender.stay, lent, state.first_open_hour(now))
+        }
+    }
+  }
+
   check_not_departed(booking.stay, state.current_hour(now))
   ready = ready_hour(state, arrives, now)
   others =
@@ -91,24 +105,47 @@ fn reschedule(planner: Planner, request: Request, id: Str, choice: Choice) -> Re
   arrives = choice.arrives.moment()
   database.write(request, planner, (state, tx) => {
     viewer = access.as_planner(planner)
-    booking = state.booking(viewer, id)
-    offered = remedies_for(state, id, booking, arrives, tx.now)
-    remedy = offered.first_where(
-      offer => option_id(state, viewer, booking, arrives, offer) == choice.option
-    )
-      else fail error.conflict(
-        "that option is no longer on offer, so compare again",
-        code: "stale_option",
-      )
-
-    // The late ship's old stay goes first, since the lender's new one may use its cranes.
-    state.remove_booking(id)
-    if remedy.lender is some((lender_id, stay)) {
-      state.put_booking(lender_id, Booking { ..state.booking(viewer, lender_id), stay })
-    }
-
-    rescheduled = Booking { ..booking, arrives, stay: remedy.stay }
-    state.put_booking(id, rescheduled)
+    rescheduled = take_option(edit state, viewer, id, arrives, choice.option, tx.now)
     http.json_of(200, views.booking_view(id, rescheduled))
   })
+}
+
+// Returns the late ship's new booking.
+fn take_option(
+  edit state: State,
+  viewer: Viewer,
+  id: Str,
+  arrives: Moment,
+  option: Str,
+  now: Moment,
+) -> Booking {
+  claim if succeeds { state.saved(id) == result and result.arrives == arrives }
+
+  // No other booking is lost, or changes by more than a loan of its cranes.
+  claim if succeeds {
+    every other_id: Text {
+      if other_id != id and (old state).saved(other_id) is some(was) {
+        state.saved(other_id) is some(kept)
+          and (kept == was or only_lends(was, kept, (old state).first_open_hour(now)))
+      }
+    }
+  }
+
+  booking = state.booking(viewer, id)
+  offered = remedies_for(state, id, booking, arrives, now)
+  remedy = offered.first_where(offer => option_id(state, viewer, booking, arrives, offer) == option)
+    else fail error.conflict(
+      "that option is no longer on offer, so compare again",
+      code: "stale_option",
+    )
+
+  // The late ship's old stay goes first, since the lender's new one may use its cranes.
+  state.remove_booking(id)
+  if remedy.lender is some((lender_id, stay)) {
+    state.put_booking(lender_id, Booking { ..state.booking(viewer, lender_id), stay })
+  }
+
+  rescheduled = Booking { ..booking, arrives, stay: remedy.stay }
+  state.put_booking(id, rescheduled)
+  rescheduled
 }

@@ -15,6 +15,10 @@ import ./delays
 import ./quay_routes
 import ./state { database }
 
+// Only canceling removes a booking. `take_option` claims that it puts back the one that it takes
+// out.
+claim never uses state.State.remove_booking except [bookings.cancel, delays.take_option]
+
 fn add_routes(edit router: http.Router<Text>) {
   accounts.add_routes(edit router)
   bookings.add_routes(edit router)

@@ -26,8 +26,8 @@ pub State is saved_state.Stored {
     )
     proved require spares_bookings
 
-    guard_each_booking(before, after, edit tx)
-    guard_other_ships(before, after, edit tx)
+    keep_each_booking(before, after, edit tx)
+    keep_other_ships(before, after, edit tx)
 
     // `set_quay` and `put_booking` test this, and the proof shows that no route gets around them.
     if not tx.skips_proof {
@@ -54,23 +54,28 @@ fn guard_agents_change(before: State, after: State, edit tx: Tx) {
   )
 }
 
-fn guard_each_booking(before: State, after: State, edit tx: Tx) {
+inline fn keep_each_booking(before: State, after: State, edit tx: Tx) {
   bookings = after.bookings
   (current, first_open) = (before.current_hour(tx.now), before.first_open_hour(tx.now))
   none_ended = bookings.all_old_rows(before.bookings, booking => booking.stay.departs() > current)
-  tx.guard_rule("a stay that has ended never changes", none_ended)
+  kept_none_ended = tx.keeps_rule("a stay that has ended never changes", none_ended)
+  proved require kept_none_ended
 
   same_ships = bookings.all_changes(before.bookings, (_, was, now) => {
     if was is some(a) and now is some(b) { keeps_agent_and_ship(a, b) } else { true }
   })
 
-  tx.guard_rule("a booking keeps its agent and its ship", same_ships)
+  kept_same_ships = tx.keeps_rule("a booking keeps its agent and its ship", same_ships)
+  proved require kept_same_ships
 
-  none_early = bookings.all_changes(before.bookings, (_, _, now) => {
-    if now is some(booking) { berths_after_arriving(booking) } else { true }
-  })
+  none_early = bookings.all_new_values(
+    before.bookings,
+    booking => (booking.arrives, booking.stay.berths),
+    ((arrives, berths)) => berths_after_arriving(arrives, berths),
+  )
 
-  tx.guard_rule("no ship berths before it arrives", none_early)
+  kept_none_early = tx.keeps_rule("no ship berths before it arrives", none_early)
+  proved require kept_none_early
 
   only_ahead = bookings.all_changes(before.bookings, (_, was, now) => {
     booking = now else return true
@@ -78,11 +83,12 @@ fn guard_each_booking(before: State, after: State, edit tx: Tx) {
       or (was is some(lender) and only_lends(lender, booking, first_open))
   })
 
-  tx.guard_rule("no hour that has begun is planned", only_ahead)
+  kept_only_ahead = tx.keeps_rule("no hour that has begun is planned", only_ahead)
+  proved require kept_only_ahead
 }
 
 // A rule can't see which ship a request is about. So of any two that change, one may only lend.
-fn guard_other_ships(before: State, after: State, edit tx: Tx) {
+inline fn keep_other_ships(before: State, after: State, edit tx: Tx) {
   (bookings, first_open) = (after.bookings, before.first_open_hour(tx.now))
   only_loans = bookings.all_changes(before.bookings, (id, was, now) => {
     bookings.all_changes(before.bookings, (other_id, other_was, other_now) => {
@@ -94,7 +100,9 @@ fn guard_other_ships(before: State, after: State, edit tx: Tx) {
     })
   })
 
-  tx.guard_rule("one ship changes another's booking only by borrowing its cranes", only_loans)
+  kept_only_loans =
+    tx.keeps_rule("one ship changes another's booking only by borrowing its cranes", only_loans)
+  proved require kept_only_loans
 }
 
 // The booking's stay, unless it's history.

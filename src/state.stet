@@ -98,9 +98,16 @@ pub fn State.open_bookings(self, agent_id: Str, now: Hour) -> Size {
   @bookings.all_by(it => it.agent).under(agent_id).after((agent_id, now)).count()
 }
 
+// For claims about any booking, whoever it belongs to.
+pub spec fn State.saved(self, id: Str) -> Booking? { @bookings.row(id) }
+
 // The stays that are in port for any of the hours from `first` until `end`, by their booking's id.
 // Those that are history are left out.
 pub fn State.stays_during(self, first: Int, end: Int) -> List<(Text, Stay)> {
+  claim every (id, stay) in result {
+    @current_stay(id) == stay and first < stay.departs() and stay.berths < end
+  }
+
   claim every id: Text {
     if @current_stay(id) is some(stay) and first < stay.departs() and stay.berths < end {
       result.has((id, stay))
@@ -109,6 +116,8 @@ pub fn State.stays_during(self, first: Int, end: Int) -> List<(Text, Stay)> {
 
   leaving = @bookings.all_by(it => it.departure).after(max(first, @quay_since))
   rows = leaving.before(end + longest_visit).to_list()
+  prove every (id, booking) in rows { @bookings.row(id) == booking }
+  prove every (_, booking) in rows { booking.stay.departs() > max(first, @quay_since) }
   rows
     .filter(((_, booking)) => booking.stay.berths < end)
     .map(((id, booking)) => (id, booking.stay))
@@ -141,6 +150,12 @@ pub fn State.set_quay(edit self, take quay: Quay, now: Hour) {
       code: "quay_in_use",
     )
   }
+}
+
+// Adds a booking under an id that has just been made.
+pub fn State.add_booking(edit self, id: Str, take booking: Booking) {
+  if @bookings.has(id) { panic("a new id is in use") }
+  @put_booking(id, booking)
 }
 
 // Adds a booking or replaces one. Planning isn't proved, so this checks every stay that it's given.
