@@ -4,11 +4,13 @@ import json { Json }
 import time
 import server/http { Request, Response }
 import server/verbs { Verbs }
-import ./access { Agent, Planner }
+import ./access { Agent, Planner, Viewer }
 import ./hours
+import ./promises { works }
 import ./quay { Quay }
-import ./rail
-import ./state { database }
+import ./rail { are_in_rail_order, PlacedCrane }
+import ./state { database, State }
+import ./stay { Hour }
 import ./views { BookingView }
 
 pub fn add_routes(edit router: http.Router<Text>) {
@@ -30,36 +32,44 @@ fn describe(planner: Planner, request: Request, quay: Quay) -> Response {
 
 data When is http.Query { at: time.Timestamp? = none }
 
-// An idle crane has no booking.
-data CraneView { crane: Int, at_m: Int, booking_id: Text? }
-data Plan is Json { starts: Text, ships: List<BookingView>, cranes: List<CraneView> }
+data Plan is Json { starts: Text, ships: List<BookingView>, cranes: List<PlacedCrane> }
 
-// The ships and cranes in one hour, in order along the quay.
 fn show_plan(planner: Planner, request: Request, when: When) -> Plan {
   hour = hours.containing(when.at?.moment() else Clock.now())
-  database.read(request, state => {
-    quay = state.current_quay()
-    error.check(
-      hour >= state.quay_since,
-      "the quay has been described anew since then",
-      code: "in_the_past",
-    )
+  database.read(request, state => plan_for(state, access.as_planner(planner), hour))
+}
 
-    in_port = state.stays_during(hour, hour + 1).sorted_by(((_, stay)) => stay.from_m)
-    cranes = List.filled_by(quay.cranes, i => {
-      crane = i + 1
-      worked = in_port.first_where(
-        ((_, stay)) => stay.gang_at(hour) is some(gang) and gang.first <= crane <= gang.last
-      )
-      CraneView {
-        crane,
-        at_m: rail.crane_position(quay, in_port, hour, crane),
-        booking_id: worked?.0,
+// The ships and cranes in one hour, in order along the quay.
+fn plan_for(state: State, viewer: Viewer, hour: Hour) -> Plan {
+  // rules.stet proves that the saved state is always safe.
+  claim if state.is_safe() and succeeds {
+    state.quay is some(quay) and are_in_rail_order(quay, result.cranes)
+  }
+
+  // A crane is shown as working a ship just if it's booked for that ship, and then stands over it.
+  claim if state.is_safe() and succeeds {
+    every placed in result.cranes {
+      every id: Text {
+        if state.saved(id) is some(booking) and works(booking.stay, hour, placed.crane) {
+          placed.booking_id == id and booking.stay.from_m <= placed.at_m <= booking.stay.to_m()
+        } else {
+          placed.booking_id != id
+        }
       }
-    })
+    }
+  }
 
-    viewer = access.as_planner(planner)
-    ships = in_port.map(((id, _)) => views.summary(id, state.booking(viewer, id)))
-    Plan { starts: hours.local_start(hour), ships, cranes }
-  })
+  quay = state.current_quay()
+  error.check(
+    hour >= state.quay_since,
+    "the quay has been described anew since then",
+    code: "in_the_past",
+  )
+
+  in_port = state.in_port(hour)
+  Plan {
+    starts: hours.local_start(hour),
+    ships: in_port.map(((id, _)) => views.summary(id, state.booking(viewer, id))),
+    cranes: rail.place_cranes(quay, in_port, hour),
+  }
 }

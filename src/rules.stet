@@ -115,7 +115,7 @@ spec fn State.current_stay(self, id: Str) -> Stay? {
 }
 
 // The cranes fit on the rail, and every stay suits the quay and every other stay.
-spec fn State.is_safe(self) -> Bool {
+pub spec fn State.is_safe(self) -> Bool {
   (if @quay is some(quay) { quay.has_room_for_cranes() }) and every id: Text {
     if @current_stay(id) is some(stay) {
       @quay is some(quay) and is_sound(quay, stay) and every other_id: Text {

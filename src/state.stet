@@ -28,7 +28,7 @@ BookingIndexes is store.Indexes<Text, Booking> {
 }
 
 pub type State {
-  quay: Quay? = none,  // There's none until a planner describes it.
+  pub readonly quay: Quay? = none,  // There's none until a planner describes it.
 
   // The hour in which the quay was last described. Stays that had ended by then are history, and
   // needn't suit the quay as it is now.
@@ -121,6 +121,19 @@ pub fn State.stays_during(self, first: Int, end: Int) -> List<(Text, Stay)> {
   rows
     .filter(((_, booking)) => booking.stay.berths < end)
     .map(((id, booking)) => (id, booking.stay))
+}
+
+// The stays in one hour, in order along the quay.
+pub fn State.in_port(self, hour: Hour) -> List<(Text, Stay)> {
+  claim if @is_safe() and @quay is some(quay) { safety.are_all_safe(quay, result) }
+  claim every (id, stay) in result { @saved(id)?.stay == stay }
+  claim every id: Text {
+    if hour >= @quay_since and @saved(id) is some(booking) and booking.stay.is_in_port(hour) {
+      result.has((id, booking.stay))
+    }
+  }
+
+  @stays_during(hour, hour + 1).sorted_by(((_, stay)) => stay.from_m)
 }
 
 pub fn State.timetable(self, starts: Hour) -> Timetable {
