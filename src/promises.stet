@@ -2,6 +2,7 @@
 // meter, one hour and one crane at a time, and use none of the helpers that those tests do.
 import ./quay { Quay }
 import ./safety { are_compatible, is_sound }
+import ./state { State }
 import ./stay { Stay }
 
 // Whether the ship is alongside the meter that starts at `meter`.
@@ -55,4 +56,38 @@ pub proof fn moves_are_covered(quay: Quay, stay: Stay) {
     } else {
       0
     })
+}
+
+// Two ships are never at one meter in the same hour, and their cranes are never out of order. This
+// doesn't depend on the quay, so it goes on holding for stays that are history.
+pub spec fn never_meet(a: Stay, b: Stay) -> Bool {
+  every hour: Int {
+    if is_there(a, hour) and is_there(b, hour) {
+      lies_before(a, b, hour) or lies_before(b, a, hour)
+    }
+  }
+}
+
+spec fn lies_before(a: Stay, b: Stay, hour: Int) -> Bool {
+  a.from_m + a.ship.length_m <= b.from_m and every on_a: Int, on_b: Int {
+    if works(a, hour, on_a) and works(b, hour, on_b) { on_a < on_b }
+  }
+}
+
+pub proof fn compatible_stays_never_meet(quay: Quay, a: Stay, b: Stay) {
+  claim if are_compatible(quay, a, b) { never_meet(a, b) }
+}
+
+// The saved state gives the lemmas above what they require, for any bookings and any hour since the
+// quay was last described.
+pub proof fn saved_stays_are_safe(state: State, id: Str, other_id: Str, hour: Int) {
+  require state.is_safe(), hour >= state.quay_since
+
+  claim if state.saved(id) is some(a) and is_there(a.stay, hour) {
+    state.quay is some(quay)
+      and is_sound(quay, a.stay)
+      and if other_id != id and state.saved(other_id) is some(b) and is_there(b.stay, hour) {
+        are_compatible(quay, a.stay, b.stay)
+      }
+  }
 }

@@ -32,6 +32,9 @@ pub State is saved_state.Stored {
     // `set_quay` and `put_booking` test this, and the proof shows that no route gets around them.
     if not tx.skips_proof {
       proved require if before.is_safe() { after.is_safe() }
+      proved require if before.is_safe() and before.keeps_ships_apart() {
+        after.keeps_ships_apart()
+      }
     }
   }
 }
@@ -127,4 +130,19 @@ pub spec fn State.is_safe(self) -> Bool {
   }
 }
 
-pub proof fn new_state_is_safe() { claim State {}.is_safe() }
+// Unlike `is_safe`, this covers the stays that are history too.
+spec fn State.keeps_ships_apart(self) -> Bool {
+  every id: Text, other_id: Text {
+    if id != other_id and @saved(id) is some(a) and @saved(other_id) is some(b) {
+      never_meet(a.stay, b.stay)
+    }
+  }
+}
+
+pub proof fn new_state_is_safe() { claim State {}.is_safe() and State {}.keeps_ships_apart() }
+
+// Whether saving this stay would leave the hours before `quay_since` as they are.
+spec fn State.spares_history(self, id: Str, stay: Stay) -> Bool {
+  stay.berths >= @quay_since
+    or (@current_stay(id) is some(was) and only_defers_cranes(was, stay, @quay_since))
+}

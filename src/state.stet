@@ -6,8 +6,9 @@ import error
 import server/saved_state { Tx }
 import server/store
 import ./access { Viewer }
-import ./changes { berths_after_arriving, keeps_agent_and_ship, only_lends }
+import ./changes { berths_after_arriving, keeps_agent_and_ship, only_defers_cranes, only_lends }
 import ./hours
+import ./promises { never_meet }
 import ./quay { Quay }
 import ./safety { are_compatible, is_sound }
 import ./stay { Hour, longest_visit, Stay }
@@ -175,6 +176,9 @@ pub fn State.add_booking(edit self, id: Str, take booking: Booking) {
 // One that's unsafe is a bug, and gets 500.
 pub fn State.put_booking(edit self, id: Str, take booking: Booking) {
   claim if (old self).is_safe() { @is_safe() }
+  claim if (old self).keeps_ships_apart() and (old self).spares_history(id, (old booking).stay) {
+    @keeps_ships_apart()
+  }
 
   if not @has_room_for(id, booking.stay) { fail error.other("an unsafe stay was planned") }
   @bookings.put(id, booking)
