@@ -4,6 +4,7 @@ import tasks
 import server/access_test { Customer }
 import server/request_search
 import server/scenarios { Reply, TestClient, anonymous, as_user, kill, move_clock, start, wait }
+import server/two_worlds
 import ./quay { Quay, Section }
 import ./samples { sample_quay }
 
@@ -519,6 +520,50 @@ fn set_up_agent(name: Str) -> Customer {
     ],
     leavers: [(spare, spare.new_request("POST", "/logout", ""))],
   }
+}
+
+test "an agent can't tell that another has booked, except by asking for the same hours" {
+  two_worlds.run(
+    with_open_quay,
+    worlds => {
+      (ann, bo) = (agent("ann"), agent("bo"))
+      _ = book(bo, tomorrow("08:00"), 200, 900, 10)
+      _ = worlds.secretly(
+        owner: ann,
+        outsiders: [bo, anonymous()],
+        () => book(ann, tomorrow("12:00"), 600, 1_500, 360),
+      )
+
+      _ = book(bo, tomorrow("13:00"), 600, 1_500, 360)
+      worlds.also_get(["/bookings?departs_after=2027-01-01T00:00:00Z"])
+    },
+    except: ["POST /bookings"],
+  )
+}
+
+test "asking for the same hours shows only the space and cranes that are taken" {
+  two_worlds.run(with_open_quay, worlds => {
+    (ann, bo, cy) = (agent("ann"), agent("bo"), agent("cy"))
+    _ = worlds.secretly_either(
+      owner: planner(),
+      outsiders: [bo, anonymous()],
+      () => book(ann, tomorrow("12:00"), 600, 1_500, 360),
+      () => book(cy, tomorrow("11:20"), 600, 1_700, 331),
+    )
+
+    expect book(bo, tomorrow("12:00"), 600, 1_500, 360).text_at("berths") == tomorrow("13:00")
+  })
+}
+
+test "a cursor from a planner's list shows an agent nothing of the others" {
+  with_open_quay(() => {
+    (ann, bo) = (agent("ann"), agent("bo"))
+    for _ in 0..101 { _ = book(ann, tomorrow("08:00"), 200, 900, 10) }
+    for client in [ann, planner()] {
+      page = bo.get("/bookings?from={client.get("/bookings").text_at("next")}")
+      expect page.body == `{"bookings":[]}`
+    }
+  })
 }
 
 test "each route keeps agents apart" {

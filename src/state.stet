@@ -1,6 +1,6 @@
 // The stored data, and the ways to read and change it. rules.stet has what every change has to
 // pass.
-part rules
+part privacy, rules
 
 import error
 import server/saved_state { Tx }
@@ -62,6 +62,11 @@ pub fn State.first_open_hour(self, now: Moment) -> Hour { max(hours.next_from(no
 pub fn State.booking(self, viewer: Viewer, id: Str) -> Booking {
   claim if succeeds {
     result.agent_id == viewer.id or viewer.role >= access.planner_role
+  }
+
+  claim if @saved(id) is some(saved)
+      and (saved.agent_id == viewer.id or viewer.role >= access.planner_role) {
+    succeeds and result == saved
   }
 
   booking = error.found(@bookings.get(id))
