@@ -1,11 +1,15 @@
 // These tests run the real server on a simulated network, disk and clock.
 import json
 import tasks
+import time
 import server/access_test { Customer }
 import server/request_search
-import server/scenarios { Reply, TestClient, anonymous, as_user, kill, move_clock, start, wait }
+import server/scenarios {
+  Reply, TestClient, anonymous, as_user, kill, move_clock, power_loss, start, wait,
+}
 import server/two_worlds
-import ./quay { Quay, Section }
+import ./observer { Seen, SeenOptions }
+import ./quay { CraneRate, Quay, Section }
 import ./samples { sample_quay }
 
 with scenarios
@@ -484,6 +488,118 @@ test "after a quay change by a fast clock, describing the quay again checks the 
     expect pat.put("/quay", shallow).text_at("error") == "quay_in_use"
     open_quay()
     expect book(ann, tomorrow("08:00"), 600, 1_500, 10).text_at("berths") == deep.text_at("departs")
+  })
+}
+
+// ## Any mix of requests
+
+table Class | length_m: Int | depth_cm: Int | moves: Int {
+  feeder    | 200           | 900           | 360
+  regional  | 300           | 900           | 900
+  liner     | 450           | 1_500         | 3_000
+}
+
+type Few = Int where 0 <= it <= 7
+
+// A booking is named by its place in the list, and an option is counted from the last.
+type Action =
+  | book(class: Class, hours_ahead: Few)
+  | cancel(booking: Few)
+  | delay(booking: Few, hours_ahead: Few, option: Few)
+  | set_rate(is_fast: Bool)
+  | pass(hours: Few)
+  | crash
+
+// `booked` is what the server should hold, in the order that it was booked.
+data Terminal { pat: TestClient, ann: TestClient, quay: Quay, booked: List<Seen> = [] }
+
+fn Terminal.fetch(self, id: Str) -> Seen { json.decode<Seen>(@pat.get("/bookings/{id}").body) }
+
+fn Terminal.open(self) -> List<Seen> {
+  now = Clock.now()
+  @booked.filter(booking => booking.departs > now)
+}
+
+fn Terminal.book(edit self, class: Class, arrives: Moment) {
+  reply = book(@ann, time.format(arrives), class.length_m, class.depth_cm, class.moves)
+  expect reply.status() == 201
+  new = json.decode<Seen>(reply.body)
+  expect (new.length_m, new.depth_cm, new.moves, new.arrives)
+    == (class.length_m, class.depth_cm, class.moves, arrives)
+  @booked.push(new)
+}
+
+fn Terminal.cancel(edit self, at: Int) {
+  is_ahead = @booked[at].berths > Clock.now()
+  expect @ann.delete("/bookings/{@booked[at].id}").status() == if is_ahead { 204 } else { 409 }
+  if is_ahead { @booked.remove(at) }
+}
+
+fn Terminal.delay(edit self, at: Int, arrives: Moment, from_last: Int) {
+  (late, taken_at) = (@booked[at], Clock.now())
+  reply = @pat.get("/bookings/{late.id}/options?arrives={time.format(arrives)}")
+  expect reply.status() == if late.departs > taken_at { 200 } else { 409 }
+  if late.departs <= taken_at { return }
+
+  options = json.decode<SeenOptions>(reply.body).options.reversed()
+  option = options[from_last % options.size]
+  choice = json.object().put("arrives", time.format(arrives)).put("option", option.id)
+  now = json.decode<Seen>(@pat.post("/bookings/{late.id}/reschedule", choice.finish()).body)
+  expect now.arrives == arrives and (now.from_m != late.from_m) == (option.kind == "move")
+  observer.expect_as_shown(option.late_ship, late, now)
+  @booked[at] = now
+
+  shown = option.lender else return
+  lender_at = @booked.find_where(booking => booking.id == shown.id) else panic("no such lender")
+  lent = @fetch(shown.id)
+  observer.expect_as_shown(shown, @booked[lender_at], lent)
+  observer.expect_only_lent(@booked[lender_at], lent, taken_at)
+  @booked[lender_at] = lent
+}
+
+fn Terminal.set_rate(edit self, rate: CraneRate) {
+  quay = Quay { ..@quay, moves_per_crane_hour: rate }
+  is_enough = @open().all(booking => booking.crane_hours * rate >= booking.moves)
+  expect @pat.put("/quay", json.encode(quay)).status() == if is_enough { 200 } else { 409 }
+  if is_enough { @quay = quay }
+}
+
+fn Terminal.act(edit self, action: Action) {
+  soon = Clock.now().round_up(1h) - 10m
+  match action {
+    :book(class, hours) => @book(class, soon + hours * 1h)
+    :cancel(n) => if @booked.size > 0 { @cancel(n % @booked.size) }
+    :delay(n, hours, option) => if @booked.size > 0 {
+      @delay(n % @booked.size, soon + hours * 1h, option)
+    }
+    :set_rate(is_fast) => @set_rate(if is_fast { 45 } else { 30 })
+    :pass(hours) => wait(hours * 1h)
+    :crash => {
+      power_loss()
+      start([])
+    }
+  }
+
+  listed = @pat.get("/bookings?departs_after=2027-01-01T00:00:00Z")
+  expect listed.int_at("bookings.size") == @booked.size
+  for booking in @booked { expect @fetch(booking.id) == booking }
+  observer.expect_safe(@quay, @open())
+}
+
+test "after any mix of requests, the schedule is safe and has changed only as the replies said" (
+  actions: [Action; 12],
+) {
+  with_open_quay(() => {
+    var terminal = Terminal { pat: planner(), ann: agent("ann"), quay: sample_quay() }
+
+    // Loans are rare in a random schedule, so this starts with one.
+    opening: List<Action> = [:book(:feeder, 0), :book(:liner, 3), :pass(2)]
+    for action in opening { terminal.act(action) }
+    lender = copy terminal.booked[1]
+    terminal.act(:delay(0, 3, 0))
+    expect terminal.booked[1] != lender
+
+    for action in actions { terminal.act(action) }
   })
 }
 

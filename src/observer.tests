@@ -1,0 +1,98 @@
+// Judges a schedule as a client sees it, from the replies alone. It's written from SPEC.md and
+// NOTES.md, and calls none of the server's code.
+import json { Json }
+import ./quay { Quay }
+
+pub data SeenHour { starts: Moment, cranes: List<Int> }
+
+pub data Seen is Json {
+  id: Text,
+  agent_id: Text,
+  ship: Text,
+  length_m: Int,
+  depth_cm: Int,
+  moves: Int,
+  arrives: Moment,
+  berths: Moment,
+  departs: Moment,
+  from_m: Int,
+  to_m: Int,
+  crane_hours: Int,
+  hours: List<SeenHour>,
+}
+
+pub data SeenOutcome {
+  id: Text,
+  ship: Text,
+  from_m: Int,
+  berths: Moment,
+  departs: Moment,
+  hours_late: Int,
+  cranes_per_hour: List<Int>,
+}
+
+pub data SeenOption { id: Text, kind: Text, late_ship: SeenOutcome, lender: SeenOutcome? }
+pub data SeenOptions is Json { options: List<SeenOption> }
+
+// Rules 1 to 4, for the bookings that haven't ended.
+pub fn expect_safe(quay: Quay, open: [Seen]) {
+  for i, booking in open {
+    expect_sound(quay, booking)
+    for other in open[..i] {
+      if other.from_m < booking.from_m {
+        expect_in_order(quay, other, booking)
+      } else {
+        expect_in_order(quay, booking, other)
+      }
+    }
+  }
+}
+
+fn expect_sound(quay: Quay, booking: Seen) {
+  expect booking.arrives <= booking.berths and booking.to_m == booking.from_m + booking.length_m
+  for meter in booking.from_m..booking.to_m {
+    depth_cm = quay.sections.first_where(section => meter < section.to_m)?.depth_cm
+    expect depth_cm is some(water) and water >= booking.depth_cm + quay.under_keel_cm
+  }
+
+  for i, hour in booking.hours {
+    expect hour.starts == booking.berths + i * 1h
+    expect hour.cranes.all(crane => 1 <= crane <= quay.cranes)
+  }
+
+  expect booking.departs == booking.berths + booking.hours.size * 1h
+  expect booking.crane_hours == booking.hours.sum(hour => hour.cranes.size)
+  expect booking.crane_hours * quay.moves_per_crane_hour >= booking.moves
+}
+
+fn expect_in_order(quay: Quay, left: Seen, right: Seen) {
+  for hour in left.hours {
+    beside = right.hours.first_where(other => other.starts == hour.starts) else continue
+    expect left.to_m + quay.clearance_m <= right.from_m
+    expect hour.cranes.all(crane => beside.cranes.all(other => crane < other))
+  }
+}
+
+// A booking became just what an option showed.
+pub fn expect_as_shown(shown: SeenOutcome, was: Seen, now: Seen) {
+  expect now == Seen {
+    ..was,
+    ship: shown.ship,
+    from_m: shown.from_m,
+    to_m: shown.from_m + was.length_m,
+    berths: shown.berths,
+    departs: shown.departs,
+    arrives: now.arrives,
+    crane_hours: now.crane_hours,
+    hours: now.hours,
+  }
+
+  expect now.hours.map(hour => hour.cranes.size) == shown.cranes_per_hour
+  expect now.departs == was.departs + shown.hours_late * 1h
+}
+
+// Rule 5, for a loan that was taken at the time `at`.
+pub fn expect_only_lent(was: Seen, now: Seen, at: Moment) {
+  expect now == Seen { ..was, departs: now.departs, hours: now.hours }
+  expect now.hours.filter(hour => hour.starts < at) == was.hours.filter(hour => hour.starts < at)
+}
