@@ -638,6 +638,60 @@ fn set_up_agent(name: Str) -> Customer {
   }
 }
 
+// A ship that's late until 10:00, a neighbor that can lend to it, and the request for that loan.
+fn offer_a_loan(ann: TestClient) -> (Reply, Reply, Text) {
+  late = book(ann, tomorrow("06:00"), 300, 900, 360)
+  neighbor = book(ann, tomorrow("08:00"), 450, 1_500, 3_000)
+  option = options_for(late, "10:00").text_at("options.2.id")
+  (late, neighbor, json.object().put("arrives", tomorrow("10:00")).put("option", option).finish())
+}
+
+test "whatever fails, a loan changes both ships or neither" {
+  with_open_quay(() => {
+    (pat, ann) = (planner(), agent("ann"))
+    (late, neighbor, choice) = offer_a_loan(ann)
+    reply = simulate(() => pat.post("{path_of(late)}/reschedule", choice))
+    departures = [late, neighbor].map(booked => ann.get(path_of(booked)).text_at("departs"))
+    is_taken = departures == [tomorrow("12:00"), tomorrow("19:00")]
+    expect is_taken or departures == [late.text_at("departs"), neighbor.text_at("departs")]
+    if reply.end is :status(200) { expect is_taken }
+  })
+}
+
+test "a lender that cancels while its cranes are being borrowed stays canceled" {
+  with_open_quay(() => {
+    (pat, ann) = (planner(), agent("ann"))
+    (late, neighbor, choice) = offer_a_loan(ann)
+    replies = simulate(only: [], () => tasks.map_index(2, i => if i == 0 {
+      ann.delete(path_of(neighbor))
+    } else {
+      pat.post("{path_of(late)}/reschedule", choice)
+    }))
+
+    expect replies[0].status() == 204 and ann.get(path_of(neighbor)).status() == 404
+    if replies[1].status() == 200 {
+      expect ann.get(path_of(late)).body == replies[1].body
+    } else {
+      expect replies[1].text_at("error") == "stale_option"
+      expect ann.get(path_of(late)).body == late.body
+    }
+  })
+}
+
+test "of a deep ship and a shallower quay that are asked for at once, just one is accepted" {
+  with_open_quay(() => {
+    (pat, ann) = (planner(), agent("ann"))
+    shallow = json.encode(Quay { ..sample_quay(), under_keel_cm: 101 })
+    statuses = simulate(only: [], () => tasks.map_index(2, i => if i == 0 {
+      book(ann, tomorrow("08:00"), 200, 1_700, 10).status()
+    } else {
+      pat.put("/quay", shallow).status()
+    }))
+
+    expect statuses == [201, 409] or statuses == [409, 200]
+  })
+}
+
 test "an agent can't tell that another has booked, except by asking for the same hours" {
   two_worlds.run(
     with_open_quay,
