@@ -151,6 +151,28 @@ test "a booking has a place, cranes for each hour and the departure that follows
   })
 }
 
+test "an hour in which a ship lies idle shows no cranes" {
+  with_open_quay(() => {
+    ann = agent("ann")
+    _ = book(ann, tomorrow("09:00"), 600, 1_500, 360)
+    idle = book(ann, tomorrow("08:00"), 300, 900, 420)
+    expect idle.int_at("hours.size") == 3 and idle.json_at("hours.1.cranes") == "[]"
+  })
+}
+
+test "a long stay is planned around a booking that's weeks away" {
+  with_open_quay(() => {
+    ann = agent("ann")
+    _ = book(ann, "2027-03-31T08:00:00+08:00", 600, 1_500, 360)
+
+    // It needs 700 hours, and the other ship's is the 697th from 08:00 tomorrow.
+    expect book(ann, tomorrow("08:00"), 600, 1_500, 700 * 360).text_at("error") == "no_room"
+    long = book(ann, tomorrow("00:00"), 600, 1_500, 700 * 360)
+    expect options_for(long, "04:00").int_at("options.size") == 1
+    expect options_for(long, "05:00").int_at("options.size") == 0
+  })
+}
+
 test "a request that can't be met says why" {
   with_server(() => {
     ann = agent("ann")
@@ -162,6 +184,9 @@ test "a request that can't be met says why" {
     expect book(ann, tomorrow("08:00"), 200, 900, 0).text_at("field") == "moves"
     expect book(ann, "2027-03-02T08:00:00", 200, 900, 10).text_at("field") == "arrives"
     expect book(ann, "9999-12-31T23:00:00Z", 200, 900, 10).text_at("error") == "too_far_ahead"
+
+    expect book(ann, "2028-03-01T17:01:00+08:00", 200, 900, 10).text_at("error") == "too_far_ahead"
+    expect book(ann, "2028-03-01T17:00:00+08:00", 200, 900, 10).status() == 201
 
     wait(30m)
     expect book(ann, "2027-03-01T17:00:00+08:00", 200, 900, 10).text_at("error") == "in_the_past"
@@ -198,6 +223,7 @@ test "agents list their own bookings in the order that they leave, and a planner
 
     wait(16h)  // The first ship has just left.
     expect ann.get("/bookings").int_at("bookings.size") == 1
+    expect planner().get("/bookings").int_at("bookings.size") == 2
     expect ann.get("/bookings?departs_after=2027-01-01T00:00:00Z").int_at("bookings.size") == 2
   })
 }

@@ -117,13 +117,24 @@ fn expect_no_needless_loan(found: [Remedy], booked: Map<Text, Stay>) {
   }
 }
 
+// Between them, waiting and moving do as well as booking the ship afresh would.
+fn expect_best_place_offered(delay: Delay, found: [Remedy]) {
+  var timetable = Timetable(delay.quay, delay.ready)
+  for (_, stay) in delay.others { timetable.add(stay) }
+  ship = delay.booked.ship
+  afresh = soonest_stay(timetable, ship, places_for(delay.quay, ship)) else panic("no stay")
+  expect found.any(remedy => remedy.lender is none and remedy.stay == afresh)
+}
+
 // Makes one ship late, and checks every remedy. It then takes the last, which is a loan if there's
 // one, and returns whether there was.
 fn delay_one(quay: Quay, edit booked: Map<Text, Stay>, id: Str, ready: Hour) -> Bool {
   late = copy booked.get(id) else return false
   others =
     booked.map((other_id, stay) => (other_id, stay)).filter(((other_id, _)) => other_id != id)
-  found = Delay { quay, booked: late, ready, others }.remedies()
+  delay = Delay { quay, booked: late, ready, others }
+  found = delay.remedies()
+  expect_best_place_offered(delay, found)
   before = copy booked
   for remedy in found {
     expect remedy.stay.ship == late.ship and remedy.stay.berths >= ready

@@ -167,6 +167,13 @@ test "one ship changes another's booking only by borrowing its cranes" {
   expect replaced == rule
 }
 
+test "a quota counts only the agent's own bookings that haven't ended" {
+  var state = with_ann_booked()
+  state.put_booking("b", booking_of("bo", stay_of(400, 200, 20, [(5, 6)])))
+  expect state.open_bookings("ann", 0) == 1 and state.open_bookings("cy", 0) == 0
+  expect state.open_bookings("ann", 729) == 1 and state.open_bookings("ann", 730) == 0
+}
+
 test "a stay that isn't safe can't be saved" {
   expect bo_may_book(stay_of(220, 200, 10, [(2, 2)]))
   expect not bo_may_book(stay_of(219, 200, 10, [(2, 2)]))
