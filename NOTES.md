@@ -4,6 +4,7 @@
 - **Who confirms that a ship has really berthed or left?** The spec has no such step, so the service knows only what's booked. It trusts a planner who reports a ship late after its booked berthing time, and it can't record a ship that overstays.
 - **Are there tides?** The spec gives none, so each part of the quay has one depth. Enter the depth at the lowest tide.
 - **Does a crane lose time when it travels?** It's taken to change ships on the hour at no cost, so the crane rate should allow for that.
+- **Does a new crane rate apply to hours that have been worked?** One rate is stored. A lower one is refused unless every open stay's hours, past ones too, cover its moves at that rate. A higher one takes no crane hours from a ship, not even a lender, until that ship is itself rescheduled.
 - **Does a neighbor have to agree to lend cranes?** Here the planner decides alone, and the neighbor's agent isn't notified. They see the later departure when they next read their booking.
 
 ## Rules that must always hold
@@ -13,7 +14,10 @@
 4. The crane hours booked for a ship cover all its container moves.
 5. Nobody else's ship changes my booking, unless a planner borrows my cranes. Even then I keep my place, my berthing time and the hours that have begun, and I get back every crane hour.
 6. No other agent can see or change my bookings.
-7. A booking that was confirmed is never lost.
+7. A booking that was confirmed is never lost. It keeps its agent and its ship, and never changes once its stay has ended.
+8. No ship is booked to berth before it arrives, or in an hour that has begun.
+9. Describing the quay changes no booking, and takes effect from the present hour. Its cranes always fit on its rail.
+10. A planner who takes an option gets what it showed, for both ships, or is refused.
 
 ## Other rules
 **Time**
@@ -38,6 +42,7 @@
 
 **The quay and accounts**
 - A change to the quay is refused if a stay that hasn't ended would become unsafe. Stays that have ended are kept as they were, but the plan can't be shown for hours before the change.
+- An agent can tell from the stay that they're given which space and cranes are taken, but not by whom.
 - An agent can cancel until the stay begins, and a planner until it ends. A canceled booking is deleted.
 - A planner can't change another planner's role. An agent who's set back to `pending` keeps their bookings, which a planner can cancel.
 

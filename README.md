@@ -46,21 +46,38 @@ Times are RFC 3339 with an offset, and come back in Singapore time. A list with 
 
 ## What's proved, checked and tested
 
-The search for a stay isn't proved. **Each stay is checked as it's saved,** and so is each change to the quay. It's **proved** that no route gets around those checks, and that they're enough for every stay that hadn't ended when the quay was last described:
+The proofs trust the store's library and the machine's clock. Those about the whole schedule start from an empty store, and show that every change keeps them true. They'd also hold if every request were refused, so that valid ones are accepted is only tested.
+
+**The schedule.** The search for a stay isn't proved. **Each stay is checked as it's saved,** and so is each change to the quay. It's **proved** that no route gets around those checks, and that they're enough for every stay that hadn't ended when the quay was last described:
 
 - Ships in port together never overlap or lose their clearance.
 - Every meter of a ship is along the quay, with its depth and the under-keel margin beneath it.
 - No crane works two ships in an hour, and the cranes on different ships are in rail order.
-- A ship's booked cranes exist, and their hours cover its moves.
+- A ship's booked cranes exist, and their hours cover its moves at the quay's present rate.
 
-It's also proved that in such a schedule all the cranes, idle ones too, have places on the rail that are in order and properly spaced, with each working crane over its ship. That needs a rail that's long enough for its cranes, which is checked when the quay is described. And it's proved that looking up or listing bookings gives an agent only their own. These proofs trust the store's library.
+Older stays aren't held to the new quay. For those too it's proved that ships never overlap and that their cranes are in order.
 
-**Checked on every change:** only a planner changes the quay or someone else's booking.
+**The plan.** It's **proved** that `GET /quay/plan` places every crane on the rail, idle ones too, in order and properly spaced. A crane names the booking that it works in that hour and no other, and stands over that ship. The plan's list of ships, and the JSON, are only tested.
+
+**Changes.** These are checked on every change, and it's **proved** that no route breaks them, even for a planner:
+
+- A ship is never booked to berth before it arrives, or in an hour that has begun.
+- A booking keeps its agent and its ship, and is never changed or removed once its stay has ended.
+- If two bookings change together, one of them only lends cranes. It keeps its arrival, its place, its berthing time and the hours that have begun, and has no fewer crane hours.
+- Describing the quay changes no booking, and takes effect from the present hour.
+
+Those rules can't see which ship a request named. So it's also proved that taking an option saves the late ship with its new arrival, and that every other booking is kept, either as it was or as a lender. Only that and canceling can call the function that removes a booking. That canceling removes the right one is only tested.
+
+**Privacy.** It's **proved** that looking up or listing bookings gives an agent only their own, and that nobody else's booking makes any difference to a lookup, even one that's refused. That trusts the handlers to pass the real caller. That a list's pages and the other replies give away no more than which space and cranes are taken is only tested, by comparing runs with and without another agent's booking.
+
+**Checked on every change, but not proved:** only a planner changes the quay or someone else's booking, reschedules a ship, or cancels a stay that has begun.
 
 **Only tested:**
 
-- A new booking leaves as soon as any safe stay could. That's compared with a brute-force search on small quays.
-- Each option for a late ship is safe, and changes only the ships that it shows. A lender keeps its place, its berthing time and the hours that have begun. (That's proved of the function that plans the lender's stay, but not of the code around it.)
-- Replies show what was saved, and roles keep people out of the other routes.
-- Confirmed bookings survive crashes, power cuts and a full disk, and requests that race don't get the same space.
+- A new booking leaves as soon as any safe stay could, and ties go as NOTES.md says. That's compared with a brute-force search on small quays.
+- Which options a late ship gets, and that each is safe before it's taken. Taking one does just what it showed to both ships, or is refused.
+- Replies show what was saved. After random mixes of requests, a separate observer checks rules 1 to 5 of NOTES.md from the replies alone.
+- Roles keep people out of the other routes.
+- Confirmed bookings survive crashes, power cuts and a full disk, and a loan changes both ships or neither.
+- Requests that race don't get the same space, slip past a change to the quay, or bring back a canceled lender.
 - The largest quay, the longest stays and a full quota work in the built program.
