@@ -615,6 +615,7 @@ fn Terminal.act(edit self, action: Action) {
 test "after any mix of requests, the schedule is safe and has changed only as the replies said" (
   actions: [Action; 12],
 ) {
+  set_time_limit(2m)
   with_open_quay(() => {
     var terminal = Terminal { pat: planner(), ann: agent("ann"), quay: sample_quay() }
 

@@ -53,10 +53,18 @@ pub fn State.current_quay(self) -> Quay {
 
 // The hour that's under way. If the clock was set back, the hours before `quay_since` are still
 // over.
-pub fn State.current_hour(self, now: Moment) -> Hour { max(hours.containing(now), @quay_since) }
+pub fn State.current_hour(self, now: Moment) -> Hour {
+  claim now.micros() < (result + 1) * 3_600_000_000 and result >= @quay_since
+
+  max(hours.containing(now), @quay_since)
+}
 
 // The first hour that hasn't begun, and so can still be planned.
-pub fn State.first_open_hour(self, now: Moment) -> Hour { max(hours.next_from(now), @quay_since) }
+pub fn State.first_open_hour(self, now: Moment) -> Hour {
+  claim now.micros() <= result * 3_600_000_000 and result >= @quay_since
+
+  max(hours.next_from(now), @quay_since)
+}
 
 // Someone else's booking gets 404, as if it didn't exist.
 pub fn State.booking(self, viewer: Viewer, id: Str) -> Booking {
