@@ -325,6 +325,20 @@ test "a late ship borrows from a neighbor that's already being worked" {
   })
 }
 
+test "a lender keeps a crane while it stays on to make up for the loan" {
+  with_open_quay(() => {
+    _ = book(agent("bo"), tomorrow("08:00"), 150, 900, 1_440)  // It has four cranes until 20:00.
+    late = book(agent("ann"), tomorrow("08:00"), 550, 900, 1_650)
+
+    // The late ship is long enough to use all twelve cranes.
+    options = options_for(late, "18:00")
+    expect options.json_at("options.2.lender.cranes_per_hour")
+      == "[4,4,4,4,4,4,4,4,4,4,1,1,1,1,1,3]"
+    expect options.json_at("options.2.late_ship.cranes_per_hour") == "[11,11,11,11,11]"
+    expect choose(late, "18:00", options, 2).status() == 200
+  })
+}
+
 test "a lender gets back every crane hour, even if the cranes have become faster" {
   with_open_quay(() => {
     (ann, bo) = (agent("ann"), agent("bo"))
