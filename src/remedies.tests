@@ -1,7 +1,7 @@
 import random
 import ./safety { are_compatible, is_sound }
 import ./samples { Call, sample_quay, SmallQuay, stay_of }
-import ./stay { Ship, crane_hours }
+import ./stay { Gang, Ship, crane_hours }
 
 // A stay whose moves need all of its crane hours.
 fn busy(from_m: Int, length_m: Int, berths: Int, cranes: [(Int, Int)]) -> Stay {
@@ -104,6 +104,24 @@ fn expect_safe(quay: Quay, stays: [Stay]) {
   }
 }
 
+// A loan never makes its lender lie idle. It only does so in an hour that was booked that way, or
+// when no crane could work it even if the late ship weren't there.
+fn expect_keeps_a_crane(quay: Quay, was: Stay, now: Stay, third_ships: [Stay]) {
+  for hour in now.berths..now.departs() {
+    if now.gang_at(hour) is not none { continue }
+
+    expect was.gang_at(hour) is none
+    if was.is_in_port(hour) { continue }
+
+    for crane in 1..=quay.cranes {
+      gangs: List<Gang?> = [Gang { first: crane, last: crane }]
+      trial = Stay { ship: Ship { ..now.ship, moves: 1 }, from_m: now.from_m, berths: hour, gangs }
+      expect not is_sound(quay, trial)
+        or third_ships.any(other => not are_compatible(quay, trial, other))
+    }
+  }
+}
+
 // No loan is as good as another for both ships.
 fn expect_no_needless_loan(found: [Remedy], booked: Map<Text, Stay>) {
   costs = found.filter_map(remedy => {
@@ -148,9 +166,8 @@ fn delay_one(quay: Quay, edit booked: Map<Text, Stay>, id: Str, ready: Hour) -> 
       expect now.ship == was.ship and now.from_m == was.from_m and now.berths == was.berths
       expect crane_hours(now.gangs) == crane_hours(was.gangs)
       for hour in was.berths..ready { expect now.gang_at(hour) == was.gang_at(hour) }
-      for hour in was.berths..min(was.departs(), now.departs()) {
-        if was.gang_at(hour) is not none { expect now.gang_at(hour) is not none }
-      }
+      third_ships = others.filter(((other_id, _)) => other_id != lender_id).map(other => other.1)
+      expect_keeps_a_crane(quay, was, now, third_ships)
 
       expect found[0].kind == :wait and remedy.stay.departs() < found[0].stay.departs()
       booked[lender_id] = now
