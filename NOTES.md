@@ -37,7 +37,8 @@
 **Late ships**
 - The new arrival may also be earlier than the booked one, so that a wrong estimate can be corrected. A stay whose departure time has passed can't be rescheduled or canceled.
 - `wait` keeps the ship's place, and `move` takes the best of the other places, even if that is no better or only a meter away. An option that isn't possible is left out, so the list can be empty.
-- `borrow` keeps the place too, and is offered only if it beats waiting. One neighbor gives up a fixed number of cranes while the late ship is alongside, keeps at least one, and has to finish before its own place is needed.
+- `borrow` keeps the place too, and is offered only if it beats waiting. One neighbor gives up a fixed number of cranes in its booked hours, while the late ship is alongside. It then stays on to make them up, and has to finish before its own place is needed.
+- A lender keeps at least one crane until it has finished, unless the hour was booked as idle or third ships leave it none.
 - Up to eight neighbors are tried as lenders. A loan is left out if another is as good for both ships.
 
 **The quay and accounts**

@@ -2,7 +2,7 @@
 // longer to make up its crane hours, and no third ship is touched.
 import ./changes { only_defers_cranes }
 import ./planning { finish_stay, soonest_stay }
-import ./stay { crane_hours, Gang, Hour, Stay }
+import ./stay { crane_hours, Gang, Gangs, Hour, Stay }
 import ./timetable { free_cranes, Timetable }
 
 // Every size of loan is tried with each neighbor, so this bounds the work.
@@ -43,10 +43,9 @@ pub fn find_loans(
     largest_gang =
       lender.gangs.map(gang => gang?.size() else 0).max() else panic("a stay has an hour")
     for count in 1..largest_gang {
-      borrower = borrow(edit timetable, booked, lender, count) else continue
+      (borrower, made_up) = borrow(edit timetable, booked, lender, count) else continue
       if borrower.departs() >= to_beat { continue }
 
-      made_up = make_up_for(edit timetable, lender, borrower) else continue
       loans.push(Loan {
         borrower,
         lender_id,
@@ -96,13 +95,43 @@ fn neighbors(
   found.first_items(most_neighbors_tried).map(((_, neighbor)) => neighbor)
 }
 
-// The late ship's stay, if the lender gives up `count` cranes on the side that faces it. The lender
-// always keeps one. `rest` holds every ship but those two, and is left as it was.
-fn borrow(edit rest: Timetable, booked: Stay, lender: Stay, count: Int) -> Stay? {
-  claim if result is some(stay) {
-    stay.ship == booked.ship and stay.berths >= (old rest).starts
+// The late ship's stay and the lender's, if the lender gives up `count` cranes. It always keeps
+// one. `rest` holds every ship but those two, and is left as it was.
+fn borrow(edit rest: Timetable, booked: Stay, lender: Stay, count: Int) -> (Stay, Stay)? {
+  claim if result is some((borrower, made_up)) {
+    borrower.ship == booked.ship
+      and borrower.berths >= (old rest).starts
+      and lender.departs() > borrower.berths
+      and only_defers_cranes(lender, made_up, borrower.berths)
   }
 
+  reduced = give_up_cranes(lender, booked, count)
+  rest.add(reduced)
+  soonest = soonest_stay(rest, booked.ship, [booked.from_m])
+  rest.remove(reduced)
+
+  planned = try soonest
+  if make_up_for(edit rest, lender, planned) is some(made_up)
+      and not gangs_from(made_up, lender.departs()).has(none) {
+    return (planned, made_up)
+  }
+
+  // The late ship may have taken the cranes that the lender needs after its booked departure. So
+  // it's planned again, with one of them held back.
+  lent = crane_hours(gangs_from(lender, planned.berths))
+    - crane_hours(gangs_from(reduced, planned.berths))
+  held = try overtime(rest, booked, lender, lent)
+  for stay in [reduced, held] { rest.add(stay) }
+  slower =
+    finish_stay(rest, booked.ship, booked.from_m, planned.berths, [], crane_hours(planned.gangs))
+  for stay in [reduced, held] { rest.remove(stay) }
+
+  borrower = try slower
+  (borrower, try make_up_for(edit rest, lender, borrower))
+}
+
+// The lender's booked hours, with up to `count` fewer cranes on the side that faces the late ship.
+fn give_up_cranes(lender: Stay, booked: Stay, count: Int) -> Stay {
   var reduced = copy lender
   for i in 0..reduced.gangs.size {
     Gang { first, last } = lender.gangs[i] else continue
@@ -113,10 +142,27 @@ fn borrow(edit rest: Timetable, booked: Stay, lender: Stay, count: Int) -> Stay?
     }
   }
 
-  rest.add(reduced)
-  stay = soonest_stay(rest, booked.ship, [booked.from_m])
-  rest.remove(reduced)
-  stay
+  reduced
+}
+
+fn gangs_from(stay: Stay, hour: Int) -> [Gang?] {
+  stay.gangs.last_items(max(stay.departs() - hour, 0))
+}
+
+// The hours after its booked departure in which a lender would make up `lent` crane hours with one
+// crane, the furthest from the late ship. They stop short if its place is needed.
+fn overtime(rest: Timetable, booked: Stay, lender: Stay, lent: Int) -> Stay? {
+  var gangs = List<Gang?>(), owed = lent
+  for hour in lender.departs()..rest.ends() {
+    if owed == 0 { break }
+
+    free = free_cranes(rest.quay, rest.gaps(hour), lender.from_m, lender.to_m()) else break
+    crane = if lender.from_m < booked.from_m { free.first } else { free.last }
+    gangs.push(if free.most == 0 { none } else { Gang { first: crane, last: crane } })
+    owed -= min(free.most, 1)
+  }
+
+  Stay { ..lender, berths: lender.departs(), gangs: try Gangs.of(gangs) }
 }
 
 // The lender's stay, when it takes whatever cranes are free from the hour that the borrower berths.
