@@ -94,6 +94,13 @@ test "a ship that couldn't finish by waiting can still borrow" {
   expect found.filter(remedy => remedy.kind != :move).map(remedy => remedy.kind) == [:borrow]
 }
 
+test "a loan is offered if the late ship would leave just 30 days after it's ready" {
+  // Its place is taken until hour 718. Waiting would then give it eight crane hours of the ten.
+  predecessor = busy(700, 300, 0, List.filled(718, (12, 12)))
+  late = busy(700, 300, -2, [(8, 12), (8, 12)])
+  expect loans_for(late, 0, [predecessor, busy(0, 500, 718, [(1, 11)])]) == [(720, 720)]
+}
+
 test "there's no loan when it wouldn't beat waiting" {
   expect loans_for(busy(700, 300, -2, [(11, 12)]), 2, [big_neighbor()]).is_empty()
 }
