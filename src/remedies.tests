@@ -151,12 +151,15 @@ fn expect_best_place_offered(delay: Delay, found: [Remedy]) {
   expect found.any(remedy => remedy.lender is none and remedy.stay == afresh)
 }
 
+fn others_than(id: Str, booked: Map<Text, Stay>) -> List<(Text, Stay)> {
+  booked.map((other_id, stay) => (other_id, stay)).filter(((other_id, _)) => other_id != id)
+}
+
 // Makes one ship late, and checks every remedy. It then takes the last, which is a loan if there's
 // one, and returns whether there was.
 fn delay_one(quay: Quay, edit booked: Map<Text, Stay>, id: Str, ready: Hour) -> Bool {
   late = copy booked.get(id) else return false
-  others =
-    booked.map((other_id, stay) => (other_id, stay)).filter(((other_id, _)) => other_id != id)
+  others = others_than(id, booked)
   delay = Delay { quay, booked: late, ready, others }
   found = delay.remedies()
   expect_best_place_offered(delay, found)
@@ -206,23 +209,29 @@ test "every remedy is safe, and touches only what it says" (small: SmallQuay, ca
   }
 }
 
+// Full-size ships, which are ready in the first `hours` from hour 0.
+fn book_at_random(edit rng: random.Rng, ships: Int, hours: Int) -> Map<Text, Stay> {
+  var booked = Map<Text, Stay>()
+  for i in 0..ships {
+    ship = Ship {
+      length_m: 100 + rng.below(300),
+      depth_cm: 800 + rng.below(800),
+      moves: 200 + rng.below(2_500),
+    }
+
+    var timetable = Timetable(sample_quay(), rng.below(hours))
+    for _, stay in booked { timetable.add(stay) }
+    booked["{i}"] =
+      soonest_stay(timetable, ship, places_for(sample_quay(), ship)) else panic("no stay")
+  }
+
+  booked
+}
+
 test "so is every remedy in a busy week of full-size ships, many of which are loans" {
   var rng = random.new(1), loans = 0
   for _ in 0..10 {
-    var booked = Map<Text, Stay>()
-    for i in 0..30 {
-      ship = Ship {
-        length_m: 100 + rng.below(300),
-        depth_cm: 800 + rng.below(800),
-        moves: 200 + rng.below(2_500),
-      }
-
-      var timetable = Timetable(sample_quay(), rng.below(168))
-      for _, stay in booked { timetable.add(stay) }
-      booked["{i}"] =
-        soonest_stay(timetable, ship, places_for(sample_quay(), ship)) else panic("no stay")
-    }
-
+    var booked = book_at_random(edit rng, 30, 168)
     for i in 0..30 {
       ready = (booked.get("{i}")?.berths else panic("not booked")) + 1 + rng.below(12)
       if delay_one(sample_quay(), edit booked, "{i}", ready) { loans += 1 }
@@ -230,4 +239,24 @@ test "so is every remedy in a busy week of full-size ships, many of which are lo
   }
 
   expect loans >= 20
+}
+
+// Closes the whole quay until hour 0, and has the ship ready so early that the remedy only just
+// fits.
+fn expect_offered_at_the_limit(delay: Delay, remedy: Remedy) {
+  ready = max(remedy.stay.departs(), remedy.lender?.1.departs() else 0) - 720
+  closed = stay_of(0, delay.quay.length_m(), ready, List.filled(-ready, (0, 0)))
+  offered = Delay { ..delay, ready, others: delay.others + [("closed", closed)] }.remedies()
+  expect offered.any(it => it.kind == remedy.kind and it.stay.departs() <= remedy.stay.departs())
+}
+
+test "every remedy is still offered if it ends just 30 days after the ship is ready" {
+  var rng = random.new(1)
+  for _ in 0..20 {
+    booked = book_at_random(edit rng, 5, 12)
+    for id, late in booked {
+      delay = Delay { quay: sample_quay(), booked: late, ready: 0, others: others_than(id, booked) }
+      for remedy in delay.remedies() { expect_offered_at_the_limit(delay, remedy) }
+    }
+  }
 }
