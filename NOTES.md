@@ -39,6 +39,7 @@
 - `wait` keeps the ship's place, and `move` takes the best of the other places, even if that is no better or only a meter away. An option that isn't possible is left out, so the list can be empty.
 - `borrow` keeps the place too, and is offered only if it beats waiting. One neighbor gives up a fixed number of cranes in its booked hours, while the late ship is alongside. It then stays on to make them up, and has to finish before its own place is needed.
 - A lender keeps at least one crane until it has finished, unless the hour was booked as idle or third ships leave it none.
+- A loan is offered only if both ships would leave within 30 days of the late ship's first hour.
 - Up to eight neighbors are tried as lenders. A loan is left out if another is as good for both ships.
 
 **The quay and accounts**

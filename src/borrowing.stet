@@ -23,13 +23,14 @@ pub spec fn is_fair_to_lender(
   }
 }
 
-// Returns loans that get the ship away before the hour `to_beat`, soonest first. One is left out
-// if another is as good for both ships. The timetable has to hold just the `others`.
+// Returns loans that get the ship away before the hour `to_beat`, if there is one, soonest first.
+// One is left out if another is as good for both ships. The timetable has to hold just the
+// `others`.
 pub fn find_loans(
   take timetable: Timetable,
   booked: Stay,
   others: [(Text, Stay)],
-  to_beat: Int,
+  to_beat: Int?,
 ) -> List<Loan> {
   claim every loan in result {
     loan.borrower.ship == booked.ship
@@ -38,13 +39,13 @@ pub fn find_loans(
   }
 
   var loans = List<Loan>()
-  for (lender_id, lender) in neighbors(timetable, booked, others, to_beat) {
+  for (lender_id, lender) in neighbors(timetable, booked, others, to_beat else timetable.ends()) {
     timetable.remove(lender)
     largest_gang =
       lender.gangs.map(gang => gang?.size() else 0).max() else panic("a stay has an hour")
     for count in 1..largest_gang {
       (borrower, made_up) = borrow(edit timetable, booked, lender, count) else continue
-      if borrower.departs() >= to_beat { continue }
+      if to_beat is some(hour) and borrower.departs() >= hour { continue }
 
       loans.push(Loan {
         borrower,

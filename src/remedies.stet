@@ -38,8 +38,7 @@ pub fn Delay.remedies(self) -> List<Remedy> {
     found.push(Remedy { kind: :move, stay })
   }
 
-  to_beat = waiting?.departs() else timetable.ends()
-  for loan in find_loans(timetable, @booked, @others, to_beat) {
+  for loan in find_loans(timetable, @booked, @others, waiting?.departs()) {
     found.push(Remedy { kind: :borrow, stay: loan.borrower, lender: (loan.lender_id, loan.lender) })
   }
 
