@@ -1,4 +1,6 @@
 import random
+import tasks
+import ./quay { Section }
 import ./safety { are_compatible, is_sound }
 import ./samples { Call, sample_quay, SmallQuay, stay_of }
 import ./stay { Gang, Ship, crane_hours }
@@ -259,4 +261,39 @@ test "every remedy is still offered if it ends just 30 days after the ship is re
       for remedy in delay.remedies() { expect_offered_at_the_limit(delay, remedy) }
     }
   }
+}
+
+// ## A crowded quay
+
+// The longest quay, with the most cranes and the smallest margins.
+fn largest_quay() -> Quay {
+  Quay {
+    sections: [Section { to_m: 5_000, depth_cm: 1_000 }],
+    clearance_m: 1,
+    under_keel_cm: 0,
+    cranes: 100,
+    crane_spacing_m: 1,
+    moves_per_crane_hour: 30,
+  }
+}
+
+// Eight neighbors in turn have all 100 cranes, so there are 792 loans to try. The `crowd` are tiny
+// ships that lie idle for the whole month.
+fn crowded_delay(crowd: Int) -> Delay {
+  lenders = List.filled_by(8, i => busy(101, 500, 85 * i, List.filled(80, (1, 100))))
+  idle = List.filled_by(crowd, i => stay_of(2_000 + 2 * i, 1, 0, List.filled(720, (0, 0))))
+  others = lenders + idle
+  Delay {
+    quay: largest_quay(),
+    booked: busy(0, 100, -30, List.filled(30, (1, 100))),
+    ready: 0,
+    others: List.filled_by(others.size, i => ("{i}", others[i])),
+  }
+}
+
+// Taking an option repeats this search inside a change, which the server stops after a second.
+test "a late ship's options are found quickly among 1,000 other ships" {
+  delay = crowded_delay(1_000)
+  found = tasks.isolated(limits: tasks.Limits { cpu: :total(1s) }, () => delay.remedies())
+  expect found.map(remedy => remedy.kind) == [:wait, :move, :borrow]
 }
