@@ -277,12 +277,22 @@ fn largest_quay() -> Quay {
   }
 }
 
-// Eight neighbors in turn have all 100 cranes, so there are 792 loans to try. The `crowd` are tiny
-// ships that lie idle for the whole month.
-fn crowded_delay(crowd: Int) -> Delay {
-  lenders = List.filled_by(8, i => busy(101, 500, 85 * i, List.filled(80, (1, 100))))
-  idle = List.filled_by(crowd, i => stay_of(2_000 + 2 * i, 1, 0, List.filled(720, (0, 0))))
-  others = lenders + idle
+// Eight neighbors in turn begin with all 100 cranes, so there are 792 loans to try. The `crowd` are
+// tiny ships that stay all month, and the first `working` of them have a crane when there is one.
+fn crowded_delay(crowd: Int, working: Int) -> Delay {
+  gangs = List.filled_by(80, hour => (1, if hour == 0 { 100 } else { 100 - working }))
+  lenders = List.filled_by(8, i => busy(101, 500, 85 * i, gangs))
+  tiny = List.filled_by(crowd, i => {
+    cranes = List.filled_by(720, hour => if i < working and hour % 85 != 0 {
+      (100 - i, 100 - i)
+    } else {
+      (0, 0)
+    })
+
+    stay_of(4_999 - 2 * i, 1, 0, cranes)
+  })
+
+  others = lenders + tiny
   Delay {
     quay: largest_quay(),
     booked: busy(0, 100, -30, List.filled(30, (1, 100))),
@@ -293,7 +303,14 @@ fn crowded_delay(crowd: Int) -> Delay {
 
 // Taking an option repeats this search inside a change, which the server stops after a second.
 test "a late ship's options are found quickly among 1,000 other ships" {
-  delay = crowded_delay(1_000)
+  delay = crowded_delay(1_000, working: 0)
   found = tasks.isolated(limits: tasks.Limits { cpu: :total(1s) }, () => delay.remedies())
+  expect found.map(remedy => remedy.kind) == [:wait, :move, :borrow]
+}
+
+// A test counts CPU time in steps, which here comes to about twice what the built program takes.
+test "and among any crowd, up to a whole quota of ships that are idle or at work" {
+  delay = crowded_delay(each(100, 1_000, 2_000), working: each(0, 50))
+  found = tasks.isolated(limits: tasks.Limits { cpu: :total(2s) }, () => delay.remedies())
   expect found.map(remedy => remedy.kind) == [:wait, :move, :borrow]
 }
