@@ -41,12 +41,13 @@ pub fn find_loans(
   var loans = List<Loan>()
   for (lender_id, lender) in neighbors(timetable, booked, others, to_beat else timetable.ends()) {
     timetable.remove(lender)
+    var rest = timetable.around([booked.from_m, lender.from_m])
+    timetable.add(lender)
+
     largest_gang =
       lender.gangs.map(gang => gang?.size() else 0).max() else panic("a stay has an hour")
     for count in 1..largest_gang {
-      (borrower, made_up) = borrow(edit timetable, booked, lender, count) else continue
-      if to_beat is some(hour) and borrower.departs() >= hour { continue }
-
+      (borrower, made_up) = borrow(edit rest, booked, lender, count, to_beat) else continue
       loans.push(Loan {
         borrower,
         lender_id,
@@ -54,8 +55,6 @@ pub fn find_loans(
         lender_delay: made_up.departs() - lender.departs(),
       })
     }
-
-    timetable.add(lender)
   }
 
   best_trade_offs(loans)
@@ -98,7 +97,13 @@ fn neighbors(
 
 // The late ship's stay and the lender's, if the lender gives up `count` cranes. It always keeps
 // one. `rest` holds every ship but those two, and is left as it was.
-fn borrow(edit rest: Timetable, booked: Stay, lender: Stay, count: Int) -> (Stay, Stay)? {
+fn borrow(
+  edit rest: Timetable,
+  booked: Stay,
+  lender: Stay,
+  count: Int,
+  to_beat: Int?,
+) -> (Stay, Stay)? {
   claim if result is some((borrower, made_up)) {
     borrower.ship == booked.ship
       and borrower.berths >= (old rest).starts
@@ -111,7 +116,7 @@ fn borrow(edit rest: Timetable, booked: Stay, lender: Stay, count: Int) -> (Stay
   soonest = soonest_stay(rest, booked.ship, [booked.from_m])
   rest.remove(reduced)
 
-  planned = try soonest
+  planned = try if_sooner(soonest, to_beat)
   if make_up_for(edit rest, lender, planned) is some(made_up)
       and not gangs_from(made_up, lender.departs()).has(none) {
     return (planned, made_up)
@@ -127,8 +132,15 @@ fn borrow(edit rest: Timetable, booked: Stay, lender: Stay, count: Int) -> (Stay
     finish_stay(rest, booked.ship, booked.from_m, planned.berths, [], crane_hours(planned.gangs))
   for stay in [reduced, held] { rest.remove(stay) }
 
-  borrower = try slower
+  borrower = try if_sooner(slower, to_beat)
   (borrower, try make_up_for(edit rest, lender, borrower))
+}
+
+fn if_sooner(take stay: Stay?, to_beat: Int?) -> Stay? {
+  claim result is none or result == old stay
+
+  if stay is some(found) and to_beat is some(hour) and found.departs() >= hour { return none }
+  stay
 }
 
 // The lender's booked hours, with up to `count` fewer cranes on the side that faces the late ship.

@@ -3,9 +3,7 @@ import ./safety { are_compatible, is_sound }
 import ./samples { Call, sample_quay, SmallQuay, stay_of }
 
 fn plan(quay: Quay, booked: [Stay], ship: Ship, ready: Hour) -> Stay? {
-  var timetable = Timetable(quay, ready)
-  for stay in booked { timetable.add(stay) }
-  soonest_stay(timetable, ship, places_for(quay, ship))
+  soonest_stay(Timetable(quay, ready, booked), ship, places_for(quay, ship))
 }
 
 fn ship_of(length_m: Int, depth_cm: Int, moves: Int) -> Ship { Ship { length_m, depth_cm, moves } }

@@ -26,9 +26,7 @@ pub fn Delay.remedies(self) -> List<Remedy> {
       }
   }
 
-  var timetable = Timetable(@quay, @ready)
-  for (_, stay) in @others { timetable.add(stay) }
-
+  timetable = Timetable(@quay, @ready, @others.map(((_, stay)) => stay))
   var found = List<Remedy>()
   waiting = soonest_stay(timetable, @booked.ship, [@booked.from_m])
   if waiting is some(stay) { found.push(Remedy { kind: :wait, stay }) }

@@ -146,8 +146,7 @@ fn expect_no_needless_loan(found: [Remedy], booked: Map<Text, Stay>) {
 
 // Between them, waiting and moving do as well as booking the ship afresh would.
 fn expect_best_place_offered(delay: Delay, found: [Remedy]) {
-  var timetable = Timetable(delay.quay, delay.ready)
-  for (_, stay) in delay.others { timetable.add(stay) }
+  timetable = Timetable(delay.quay, delay.ready, delay.others.map(other => other.1))
   ship = delay.booked.ship
   afresh = soonest_stay(timetable, ship, places_for(delay.quay, ship)) else panic("no stay")
   expect found.any(remedy => remedy.lender is none and remedy.stay == afresh)
@@ -195,8 +194,7 @@ fn delay_one(quay: Quay, edit booked: Map<Text, Stay>, id: Str, ready: Hour) -> 
 fn book_all(quay: Quay, calls: [Call]) -> Map<Text, Stay> {
   var booked = Map<Text, Stay>()
   for i, call in calls {
-    var timetable = Timetable(quay, call.ready)
-    for _, stay in booked { timetable.add(stay) }
+    timetable = Timetable(quay, call.ready, booked.values())
     booked["{i}"] =
       soonest_stay(timetable, call.ship(), places_for(quay, call.ship())) else continue
   }
@@ -221,8 +219,7 @@ fn book_at_random(edit rng: random.Rng, ships: Int, hours: Int) -> Map<Text, Sta
       moves: 200 + rng.below(2_500),
     }
 
-    var timetable = Timetable(sample_quay(), rng.below(hours))
-    for _, stay in booked { timetable.add(stay) }
+    timetable = Timetable(sample_quay(), rng.below(hours), booked.values())
     booked["{i}"] =
       soonest_stay(timetable, ship, places_for(sample_quay(), ship)) else panic("no stay")
   }

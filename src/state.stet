@@ -151,9 +151,8 @@ pub fn State.in_port(self, hour: Hour) -> List<(Text, Stay)> {
 }
 
 pub fn State.timetable(self, starts: Hour) -> Timetable {
-  var timetable = Timetable(@current_quay(), starts)
-  for (_, stay) in @stays_during(starts, timetable.ends()) { timetable.add(stay) }
-  timetable
+  stays = @stays_during(starts, starts + longest_visit).map(((_, stay)) => stay)
+  Timetable(@current_quay(), starts, stays)
 }
 
 // ## Changing

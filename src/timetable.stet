@@ -12,8 +12,14 @@ pub type Timetable {
   hours: List<List<Occupant>>,
 }
 
-pub fn Timetable.new(quay: Quay, starts: Hour) -> Timetable {
-  Timetable { quay, starts, hours: List.filled(longest_visit, List<Occupant>()) }
+pub fn Timetable.new(quay: Quay, starts: Hour, take stays: List<Stay>) -> Timetable {
+  claim result.starts == starts
+
+  // In this order, adding a ship doesn't have to shift the others.
+  stays.sort_by(stay => stay.from_m)
+  var timetable = Timetable { quay, starts, hours: List.filled(longest_visit, List<Occupant>()) }
+  for stay in stays { timetable.add(stay) }
+  timetable
 }
 
 pub fn Timetable.ends(self) -> Int { @starts + @hours.size }
@@ -35,6 +41,39 @@ pub fn Timetable.remove(edit self, stay: Stay) {
   for hour in max(stay.berths, @starts)..min(stay.departs(), @ends()) {
     @hours[hour - @starts].retain(occupant => occupant.from_m != stay.from_m)
   }
+}
+
+// A copy with only the few ships in each hour that limit a ship at one of these places. It leaves
+// the same room and cranes there, however many ships are in port, but is wrong anywhere else.
+pub fn Timetable.around(self, places: [Int]) -> Timetable {
+  claim result.starts == @starts
+
+  hours = @hours.map(occupants => limiting(occupants, places, @quay.crane_spacing_m))
+  Timetable { quay: @quay, starts: @starts, hours }
+}
+
+// On each side of each place: the nearest ship, the nearest with cranes, and the one whose cranes
+// push the others furthest along the rail. `gaps` gets its limits from just those.
+fn limiting(occupants: [Occupant], places: [Int], spacing: Int) -> List<Occupant> {
+  working = occupants.filter_map(ship => (ship, try ship.gang))
+  var kept = List<Occupant>()
+  for from_m in places {
+    at = occupants.partition_point(ship => ship.from_m < from_m)
+    split = working.partition_point(((ship, _)) => ship.from_m < from_m)
+    (left, right) = (working[..split], working[split..])
+    found: List<Occupant?> = [
+      occupants.get(at - 1),
+      left.last()?.0,
+      left.max_by(((ship, gang)) => ship.from_m - gang.first * spacing)?.0,
+      occupants.get(at),
+      right.first()?.0,
+      right.min_by(((ship, gang)) => ship.to_m - gang.last * spacing)?.0,
+    ]
+
+    for ship in found { kept.push_unique(ship else continue) }
+  }
+
+  kept.sorted_by(ship => ship.from_m)
 }
 
 // How the cranes on one side of a gap limit those in it. `crane` is the nearest number that's

@@ -1,8 +1,8 @@
+import random
 import ./samples { sample_quay, stay_of }
 
 fn free_beside(stays: [Stay], hour: Int, from_m: Int, to_m: Int) -> FreeCranes? {
-  var timetable = Timetable(sample_quay(), 0)
-  for stay in stays { timetable.add(stay) }
+  timetable = Timetable(sample_quay(), 0, stays)
   free_cranes(sample_quay(), timetable.gaps(hour), from_m, to_m)
 }
 
@@ -24,4 +24,29 @@ test "neighbors leave only the space and the cranes between them" {
 test "a crane can't pass a gang to reach a ship, even with an idle ship between them" {
   stays = [stay_of(300, 100, 0, [(7, 9)]), stay_of(420, 50, 0, [(0, 0)])]
   expect free_beside(stays, 0, 490, 520) == FreeCranes { first: 10, last: 11, most: 1 }
+}
+
+test "a copy around some places leaves the same room and cranes at each of them" {
+  var rng = random.new(1)
+  for _ in 0..200 {
+    // The ships are small, and their cranes far apart, so that distant ones limit a place too.
+    var stays = List<Stay>(), from_m = 0, crane = 1
+    while from_m < 900 {
+      (length_m, size) = (10 + rng.below(90), rng.below(3))
+      gang = if size == 0 { (0, 0) } else { (crane, crane + size - 1) }
+      if rng.below(3) > 0 { stays.push(stay_of(from_m, length_m, 0, [gang])) }
+      from_m += length_m + 20
+      crane += size
+    }
+
+    whole = Timetable(sample_quay(), 0, stays)
+    places: List<Int> = [rng.below(1_000), rng.below(1_000)]
+    (all_gaps, few_gaps) = (whole.gaps(0), whole.around(places).gaps(0))
+    for place in places {
+      for to_m in place + 1..=1_000 {
+        expect free_cranes(sample_quay(), few_gaps, place, to_m)
+          == free_cranes(sample_quay(), all_gaps, place, to_m)
+      }
+    }
+  }
 }
