@@ -675,6 +675,7 @@ fn set_up_agent(name: Str) -> Customer {
     staff_only: [
       "/members/*", "PUT /quay", "/quay/plan", "/bookings/:id/options", "/bookings/:id/reschedule",
     ],
+    refused: [(enter("/join", "{name}-pending"), "/* except /join /login /logout /healthz")],
     leavers: [(spare, spare.new_request("POST", "/logout", ""))],
   }
 }
