@@ -1,11 +1,17 @@
 # Notes
 
 ## Open questions
-- **Who confirms that a ship has really berthed or left?** The spec has no such step, so the service knows only what's booked. It trusts a planner who reports a ship late after its booked berthing time, and it can't record a ship that overstays.
+- **Who confirms that a ship has really berthed or left?** The spec has no such step, so the service knows only what's booked. It trusts a planner who reschedules or cancels a stay that has begun: the hours so far are forgotten, and the place goes to the next ship that asks. It can't record a ship that overstays. A step that confirms berthing and leaving would close both gaps.
+- **Should a ship that has missed its whole stay still get options?** Once its booked departure has passed, it counts as having left, and its agent has to book again. For a short call, an hour's delay is enough. Allowing it would mean changing stays that have ended (rule 7).
+- **How does a planner lose access?** Today they can't. Nobody can demote a planner or change a password, so one who leaves, or was appointed by mistake, keeps full control. The alternative is a role above planner.
+- **What should happen when a crane breaks down or the water silts up?** The change is refused while any booking in the next year depends on the old quay, and new ships are still booked on the old one meanwhile. The planner has to cancel or reschedule those ships one at a time, and can't say where they go. The alternative is to accept the change and replan them.
+- **Should one agent be able to take the whole quay?** The only limit is 2,000 open bookings, so a dozen huge ones close it for a year, until a planner cancels them. Ships may also be 1 m long, and thousands of those in port together could make a change too slow to be saved. The alternative is a quota of crane hours, and a least length.
+- **Should `move` mean a different berth?** It's the best other place, which is often a meter or two from the booked one and no better than waiting. It could instead need a place clear of the old one, or one that the planner names.
 - **Are there tides?** The spec gives none, so each part of the quay has one depth. Enter the depth at the lowest tide.
 - **Does a crane lose time when it travels?** It's taken to change ships on the hour at no cost, so the crane rate should allow for that.
 - **Does a new crane rate apply to hours that have been worked?** One rate is stored. A lower one is refused unless every open stay's hours, past ones too, cover its moves at that rate. A higher one takes no crane hours from a ship, not even a lender, until that ship is itself rescheduled.
-- **Does a neighbor have to agree to lend cranes?** Here the planner decides alone, and the neighbor's agent isn't notified. They see the later departure when they next read their booking.
+- **Does a neighbor have to agree to lend cranes?** Here the planner decides alone, and the neighbor's agent isn't notified. They see the later departure when they next read their booking. A loan may cost the lender many more hours than it saves the late ship.
+- **Can the machine's clock be trusted?** If it runs fast, ships that are still to come count as gone, so a change to the quay isn't checked against them. After it's set back, booking ids count up until it catches up, which lets an agent estimate how many others have booked.
 
 ## Rules that must always hold
 1. Ships in port together never overlap or lose their clearance.

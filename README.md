@@ -66,6 +66,8 @@ Older stays aren't held to the new quay. For those too it's proved that ships ne
 - If two bookings change together, one of them only lends cranes. It keeps its arrival, its place, its berthing time and the hours that have begun, and has no fewer crane hours.
 - Describing the quay changes no booking, and takes effect from the present hour.
 
+They don't limit how late a lender leaves. Nor do they stop a planner from rescheduling or canceling a stay that's under way, which frees its place whether or not the ship is there.
+
 Those rules can't see which ship a request named. So it's also proved that taking an option saves the late ship with its new arrival, and that every other booking is kept, either as it was or as a lender. Only that and canceling can call the function that removes a booking. That canceling removes the right one is only tested.
 
 **Privacy.** It's **proved** that looking up or listing bookings gives an agent only their own, and that nobody else's booking makes any difference to a lookup, even one that's refused. That trusts the handlers to pass the real caller. That a list's pages and the other replies give away no more than which space and cranes are taken is only tested, by comparing runs with and without another agent's booking.
@@ -75,9 +77,9 @@ Those rules can't see which ship a request named. So it's also proved that takin
 **Only tested:**
 
 - A new booking leaves as soon as any safe stay could, and ties go as NOTES.md says. That's compared with a brute-force search on small quays.
-- Which options a late ship gets, and that each is safe before it's taken. Taking one does just what it showed to both ships, or is refused.
+- Which options a late ship gets, that each is safe before it's taken, and that a lender keeps a crane until it has finished. Taking one does just what it showed to both ships, or is refused.
 - Replies show what was saved. After random mixes of requests, a separate observer checks rules 1 to 5 of NOTES.md from the replies alone.
-- Roles keep people out of the other routes.
+- Roles keep people out of the other routes, and someone who's `pending` out of all but signing in and out.
 - Confirmed bookings survive crashes, power cuts and a full disk, and a loan changes both ships or neither.
 - Requests that race don't get the same space, slip past a change to the quay, or bring back a canceled lender.
-- The largest quay, the longest stays and a full quota work in the built program.
+- The largest quay, the longest stays and a full quota work in the built program. Options are found in time among 2,000 ships in port.
