@@ -95,8 +95,9 @@ fn neighbors(
   found.first_items(most_neighbors_tried).map(((_, neighbor)) => neighbor)
 }
 
-// The late ship's stay and the lender's, if the lender gives up `count` cranes. It always keeps
-// one. `rest` holds every ship but those two, and is left as it was.
+// The late ship's stay and the lender's, if the lender gives up `count` cranes but always keeps
+// one. Returns none unless the late ship leaves before `to_beat`. `rest` holds the other ships that
+// limit those two, and is left as it was.
 fn borrow(
   edit rest: Timetable,
   booked: Stay,
