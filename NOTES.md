@@ -1,17 +1,8 @@
 # Notes
 
 ## Open questions
-- **Who confirms that a ship has really berthed or left?** The spec has no such step, so the service knows only what's booked. It trusts a planner who reschedules or cancels a stay that has begun: the hours so far are forgotten, and the place goes to the next ship that asks. It can't record a ship that overstays. A step that confirms berthing and leaving would close both gaps.
-- **Should a ship that has missed its whole stay still get options?** Once its booked departure has passed, it counts as having left, and its agent has to book again. For a short call, an hour's delay is enough. Allowing it would mean changing stays that have ended (rule 7).
-- **How does a planner lose access?** Today they can't. Nobody can demote a planner or change a password, so one who leaves, or was appointed by mistake, keeps full control. The alternative is a role above planner.
-- **What should happen when a crane breaks down or the water silts up?** The change is refused while any booking in the next year depends on the old quay, and new ships are still booked on the old one meanwhile. The planner has to cancel or reschedule those ships one at a time, and can't say where they go. The alternative is to accept the change and replan them.
-- **Should one agent be able to take the whole quay?** The only limit is 2,000 open bookings, so a dozen huge ones close it for a year, until a planner cancels them. Ships may also be 1 m long, and thousands of those in port together could make a change too slow to be saved. The alternative is a quota of crane hours, and a least length.
-- **Should `move` mean a different berth?** It's the best other place, which is often a meter or two from the booked one and no better than waiting. It could instead need a place clear of the old one, or one that the planner names.
-- **Are there tides?** The spec gives none, so each part of the quay has one depth. Enter the depth at the lowest tide.
-- **Does a crane lose time when it travels?** It's taken to change ships on the hour at no cost, so the crane rate should allow for that.
-- **Does a new crane rate apply to hours that have been worked?** One rate is stored. A lower one is refused unless every open stay's hours, past ones too, cover its moves at that rate. A higher one takes no crane hours from a ship, not even a lender, until that ship is itself rescheduled.
-- **Does a neighbor have to agree to lend cranes?** Here the planner decides alone, and the neighbor's agent isn't notified. They see the later departure when they next read their booking. A loan may cost the lender many more hours than it saves the late ship.
-- **Can the machine's clock be trusted?** If it runs fast, ships that are still to come count as gone, so a change to the quay isn't checked against them. After it's set back, booking ids count up until it catches up, which lets an agent estimate how many others have booked.
+- **How does an admin lose access?** No request can change an admin's role, so one who leaves keeps full control, unless they hand over their password to be changed. The settings can add a second admin, but not remove the first. The alternative is a setting that sets one back at start.
+- **How does someone who has lost their password get back in?** Changing it needs the old one, so whoever has a leaked password can change it first. The owner then has to join under a new name and have the old account set to `pending`, and its bookings stay with it. The alternative is a reset by an admin.
 
 ## Rules that must always hold
 1. Ships in port together never overlap or lose their clearance.
@@ -24,16 +15,21 @@
 8. No ship is booked to berth before it arrives, or in an hour that has begun.
 9. Describing the quay changes no booking, and takes effect from the present hour. Its cranes always fit on its rail.
 10. A planner who takes an option gets what it showed, for both ships, or is refused.
+11. No request makes an admin or changes an admin's role.
+12. Someone who has been set back has none of a planner's powers from their next request, even with an old token or after a restart.
+13. Once a password is changed, neither the old one nor an earlier token gets in, even after a restart.
+14. Changing a role or a password changes no booking.
 
 ## Other rules
 **Time**
 - The quay is planned in whole hours. A ship can berth at the first full hour from its arrival, and another can take its place in the hour that it leaves.
 - An arrival is refused if that first hour has already begun, or if it's more than 366 days away.
 - A ship is refused if it couldn't leave within 30 days of that hour.
-- If the clock is set back, the hours before the quay was last described still count as over. So if it was described by a clock that ran fast, describe it again once the clock is right, which checks the booked ships anew.
+- The machine's clock is trusted. If it's set back, the hours before the quay was last described still count as over. So if it was described by a clock that ran fast, describe it again once the clock is right, which checks the booked ships anew.
 
 **Places and cranes**
 - Bookings are first come, first served. A booked ship doesn't gain cranes or leave sooner when a neighbor cancels.
+- There are no tides, so each part of the quay has one depth. Cranes lose no time in travel.
 - Among stays that leave equally soon, the earlier berthing wins, then the shallower water, and then the place nearer the quay's start.
 - The clearance applies between ships, and not at the quay's ends.
 - A ship takes every free crane that fits over it, and in its last hour only as many as it needs. All cranes work at the same rate.
@@ -41,19 +37,29 @@
 - A ship waits at anchor until it has a crane. Once berthed, it may lie idle for some hours.
 
 **Late ships**
-- The new arrival may also be earlier than the booked one, so that a wrong estimate can be corrected. A stay whose departure time has passed can't be rescheduled or canceled.
-- `wait` keeps the ship's place, and `move` takes the best of the other places, even if that is no better or only a meter away. An option that isn't possible is left out, so the list can be empty.
+- Nobody confirms berthing or leaving. A planner who reschedules or cancels a stay that has begun is saying that the ship isn't there, so its hours so far are forgotten and its place is freed.
+- The new arrival may also be earlier than the booked one, so that a wrong estimate can be corrected.
+- A stay whose departure time has passed can't be rescheduled or canceled. A ship that has missed its whole stay is booked again, and the planner can compare options for the new booking.
+- `wait` keeps the ship's place. An option that isn't possible is left out, so the list can be empty.
+- `move` takes the best of the other places that count, with the usual ties. A place counts if the ship would leave sooner there than by waiting, if there's no `wait`, or if it shares no meter with the booked place. Their ends may touch.
 - `borrow` keeps the place too, and is offered only if it beats waiting. One neighbor gives up a fixed number of cranes in its booked hours, while the late ship is alongside. It then stays on to make them up, and has to finish before its own place is needed.
+- The planner alone decides on a loan, and nobody is notified.
 - A lender keeps at least one crane until it has finished, unless the hour was booked as idle or third ships leave it none.
 - A loan is offered only if both ships would leave within 30 days of the late ship's first hour.
 - Up to eight neighbors are tried as lenders. A loan is left out if another is as good for both ships.
 
 **The quay and accounts**
-- A change to the quay is refused if a stay that hasn't ended would become unsafe. Stays that have ended are kept as they were, but the plan can't be shown for hours before the change.
+- A change to the quay is refused while a booking depends on the old one: that is, if a stay that hasn't ended would become unsafe. The message has the id of one such booking. Of two that would clash, it's the one that berths later, or either if they berth together.
+- Stays that have ended are kept as they were, but the plan can't be shown for hours before a change to the quay.
+- There's one crane rate, which also applies to the hours that an open stay has already had. A higher one takes no crane hours from a ship until that ship is itself rescheduled.
 - An agent can tell from the stay that they're given which space and cranes are taken, but not by whom.
 - An agent can cancel until the stay begins, and a planner until it ends. A canceled booking is deleted.
-- A planner can't change another planner's role. An agent who's set back to `pending` keeps their bookings, which a planner can cancel.
+- An admin can do all that a planner can, and only an admin can change a planner's role.
+- Whoever is set back keeps their bookings, which a planner can cancel. Anyone whom they let in or appointed keeps their role.
+- The settings add an admin or a planner only under a name that's new. They never change an existing account's role or password.
+- Anyone who's signed in can change their password, which ends all of that account's earlier tokens. A wrong old password gets 403, a new one that joining would refuse gets 400, and neither changes anything.
 
 **Sizes**
 - A quay has up to 5,000 m, 100 sections, 100 cranes and 100 m of depth, and a crane makes up to 1,000 moves an hour.
 - A ship has 1 to 1,000,000 moves, and a name of up to 100 characters. An account has up to 2,000 bookings that haven't ended.
+- Agents are let in by a planner and trusted, so there's no further quota and no least length.
