@@ -5,9 +5,10 @@ An HTTP service that books ships along a continuous quay. An agent gives a ship'
 ## Running it
 
     stet build
-    PLANNER_NAME=pat PLANNER_PASSWORD='a long password' tmp/main
+    ADMIN_NAME=ada ADMIN_PASSWORD='another long password' \
+      PLANNER_NAME=pat PLANNER_PASSWORD='a long password' tmp/main
 
-Those two settings add the first planner. It listens on `HOST` and `PORT` (127.0.0.1:8080), and keeps its data in the folder `DATA` (data/). In another shell, describe the quay and book two ships:
+Those settings add an admin and the first planner, and either pair can be left out. Each needs a name that no account has, or else the log says that it wasn't added. The server listens on `HOST` and `PORT` (127.0.0.1:8080), and keeps its data in the folder `DATA` (data/). In another shell, describe the quay and book two ships:
 
     api() { curl -sS -H "Authorization: Bearer $token" -H 'Content-Type: application/json' "127.0.0.1:8080$@"; }
     first() { grep -o "\"$1\":\"[^\"]*" | head -n 1 | cut -d '"' -f 4; }
@@ -33,7 +34,7 @@ Kestrel will be four hours late. Compare the options, and take the last one. It 
 |-|-|-|
 | `POST /join`, `/login` | anyone | Takes a `name` and `password`, and gives a bearer `token`. `POST /logout` ends it. Whoever joins is `pending`. |
 | `GET /members` | planner | Lists the accounts. |
-| `PUT /members/:id/role` | planner | Sets a `role`: `pending`, `agent` or `planner`. A planner can do all that an agent can. |
+| `PUT /members/:id/role` | planner | Sets a `role`: `pending`, `agent` or `planner`. A planner can do all that an agent can, and an `admin` all that a planner can. Only an admin can set a planner back, and no request makes or changes an admin. |
 | `GET /quay`, `PUT /quay` | agent, planner | Shows or describes the quay. Each section runs from the end of the one before. |
 | `GET /quay/plan?at=` | planner | Shows where each ship and crane is in an hour, by default this one. |
 | `POST /bookings` | agent | Books a ship. Send an `Idempotency-Key` header to make a retry safe. |

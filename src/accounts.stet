@@ -1,4 +1,5 @@
 // Signing up, logging in and out, and letting people in.
+import error
 import json { Json }
 import server/http { Anyone, NoLimit, Request, Response, SignedIn }
 import server/members
@@ -48,8 +49,13 @@ fn list(_: Planner, paging: Paging) -> MemberPage {
 
 data NewRole is Json { role: Role }
 
-// The library refuses to change another planner's role, or the caller's own.
+// The library only changes a role that's below the caller's. So it takes an admin to set a planner
+// back, and nobody can change an admin. But it would let an admin make another.
 fn set_role(planner: Planner, request: Request, id: Str, new: NewRole) -> Response {
+  if new.role == :admin {
+    fail error.forbidden("only the server's settings can add an admin", code: "outranked")
+  }
+
   database.write(request, planner, (_, tx) => {
     members.set_role(edit tx, id, Int(new.role), members.as_staff(planner), database)
     http.empty(204)

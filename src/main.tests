@@ -1,5 +1,5 @@
 // These tests run the real server on a simulated network, disk and clock.
-import json
+import json { Json }
 import tasks
 import time
 import server/access_test { Customer }
@@ -8,14 +8,18 @@ import server/scenarios {
   Reply, TestClient, anonymous, as_user, kill, move_clock, power_loss, start, wait,
 }
 import server/two_worlds
+import ./access { Role }
 import ./observer { Seen, SeenOptions }
 import ./quay { CraneRate, Quay, Section }
 import ./samples { sample_quay }
 
 with scenarios
 
+const planner_settings: List<Text> = ["PLANNER_NAME=pat", "PLANNER_PASSWORD=pat password"]
+const admin_settings: List<Text> = ["ADMIN_NAME=ada", "ADMIN_PASSWORD=ada password"]
+
 fn with_server(scene: fn()) {
-  scenarios.run(main, settings: ["PLANNER_NAME=pat", "PLANNER_PASSWORD=pat password"], scene)
+  scenarios.run(main, settings: planner_settings + admin_settings, scene)
 }
 
 fn enter(path: Str, name: Str) -> TestClient {
@@ -24,25 +28,31 @@ fn enter(path: Str, name: Str) -> TestClient {
 
 fn planner() -> TestClient { enter("/login", "pat") }
 
-fn set_role(by: TestClient, name: Str, role: Str) -> Reply {
-  listed = json.parse(planner().get("/members").body)
-  for member in listed.at("members").items() {
-    if member.at("name").text() == name {
-      return by.put(
-        "/members/{member.at("id").text()}/role",
-        json.object().put("role", role).finish(),
-      )
-    }
-  }
+fn admin() -> TestClient { enter("/login", "ada") }
 
-  panic("nobody has that name")
+data Account { id: Text, name: Text, role: Text }
+data Accounts is Json { members: List<Account> }
+
+fn account(name: Str, seen_by: TestClient) -> Account {
+  listed = json.decode<Accounts>(seen_by.get("/members").body)
+  listed.members.first_where(member => member.name == name) else panic("nobody has that name")
 }
 
-fn agent(name: Str) -> TestClient {
+fn put_role(by: TestClient, id: Str, role: Str) -> Reply {
+  by.put("/members/{id}/role", json.object().put("role", role).finish())
+}
+
+fn set_role(by: TestClient, name: Str, role: Str) -> Reply {
+  put_role(by, account(name, planner()).id, role)
+}
+
+fn join_as(name: Str, role: Str) -> TestClient {
   client = enter("/join", name)
-  expect set_role(planner(), name, "agent").status() == 204
+  expect set_role(planner(), name, role).status() == 204
   client
 }
+
+fn agent(name: Str) -> TestClient { join_as(name, "agent") }
 
 fn open_quay() {
   expect planner().put("/quay", json.encode(sample_quay())).status() == 200
@@ -77,9 +87,96 @@ test "a planner can appoint another, but can't demote one" {
   with_server(() => {
     quinn = enter("/join", "quinn")
     expect set_role(planner(), "quinn", "planner").status() == 204
-    expect quinn.get("/members").text_at("members.1.role") == "planner"
+    expect account("quinn", quinn).role == "planner"
     expect set_role(quinn, "pat", "agent").status() == 403
     expect quinn.put("/members/nobody/role", `{"role":"agent"}`).status() == 404
+  })
+}
+
+// ## Admins
+
+test "an admin sets a planner back, who keeps their token and their booking" {
+  with_open_quay(() => {
+    sam = join_as("sam", "planner")
+    booked = book(sam, tomorrow("06:00"), 300, 900, 360)
+    expect set_role(planner(), "sam", "agent").status() == 403
+    expect set_role(admin(), "sam", "agent").status() == 204
+
+    expect sam.put("/quay", json.encode(sample_quay())).status() == 403
+    expect sam.get("{path_of(booked)}/options?arrives=2027-03-02T02:00:00Z").status() == 403
+    expect sam.get(path_of(booked)).body == booked.body
+  })
+}
+
+test "an admin can do what a planner can" {
+  with_server(() => {
+    ada = admin()
+    expect account("ada", ada).role == "admin"
+    expect ada.put("/quay", json.encode(sample_quay())).status() == 200
+
+    own = book(ada, tomorrow("06:00"), 300, 900, 360)
+    other = book(agent("ann"), tomorrow("20:00"), 300, 900, 360)
+    expect ada.get("/bookings").int_at("bookings.size") == 2
+    expect ada.get("/quay/plan?at=2027-03-02T12:00:00Z").text_at("ships.0.ship") == "ann star"
+    for booked in [own, other] {
+      options = ada.get("{path_of(booked)}/options?arrives=2027-03-02T02:00:00Z")
+      choice = json.object()
+        .put("arrives", tomorrow("10:00"))
+        .put("option", options.text_at("options.0.id"))
+      expect ada.post("{path_of(booked)}/reschedule", choice.finish()).text_at("arrives")
+        == tomorrow("10:00")
+    }
+
+    wait(19h)  // Ann's ship berthed at 12:00, after the admin's own.
+    expect ada.delete(path_of(other)).status() == 204
+  })
+}
+
+// Who may give which role to whom. Nobody may change their own.
+table may_set_role(by: Role, was: Role, now: Role) -> Bool {
+  _        | _                  | :admin => false
+  _        | :admin             | _      => false
+  :admin   | _                  | _      => true
+  :planner | :pending or :agent | _      => true
+  _        | _                  | _      => false
+}
+
+// Only the settings can add an admin.
+fn someone_with(role: Role, name: Str) -> TestClient {
+  if role != :admin { return join_as(name, role.name) }
+
+  start(["ADMIN_NAME={name}", "ADMIN_PASSWORD={name} password"])
+  enter("/login", name)
+}
+
+test "each role can set just the roles that it should, and no request makes or changes an admin" {
+  (by, was) = (each(Role.all), each(Role.all))
+  with_server(() => {
+    (caller, _) = (someone_with(by, "cy"), someone_with(was, "bo"))
+    ada = admin()
+    (cy, bo) = (account("cy", ada), account("bo", ada))
+    for now in Role.all {
+      expect put_role(caller, cy.id, now.name).status() == 403
+
+      is_allowed = may_set_role(by, was, now)
+      expect put_role(caller, bo.id, now.name).status() == if is_allowed { 204 } else { 403 }
+      expect account("bo", ada).role == if is_allowed { now.name } else { was.name }
+      expect account("cy", ada).role == by.name
+      if is_allowed { expect put_role(ada, bo.id, was.name).status() == 204 }
+    }
+  })
+}
+
+test "an admin can be added to existing data, but not by promoting whoever has that name" {
+  scenarios.run(main, settings: planner_settings, () => {
+    (ann, _) = (agent("ann"), enter("/join", "bo"))
+    before = planner().get("/members").body
+    start(["ADMIN_NAME={each("pat", "ann", "bo")}", "ADMIN_PASSWORD=another password"])
+    expect planner().get("/members").body == before and ann.get("/members").status() == 403
+
+    start(admin_settings)
+    expect ["pat", "ann", "bo", "ada"].map(name => account(name, admin()).role)
+      == ["planner", "agent", "pending", "admin"]
   })
 }
 
@@ -671,7 +768,7 @@ fn set_up_agent(name: Str) -> Customer {
   expect choose(booked, "10:00", options_for(booked, "10:00"), 0).status() == 200
   Customer {
     people: [owner],
-    staff: [planner()],
+    staff: [planner(), admin()],
     staff_only: [
       "/members/*", "PUT /quay", "/quay/plan", "/bookings/:id/options", "/bookings/:id/reschedule",
     ],
