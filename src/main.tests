@@ -180,6 +180,80 @@ test "an admin can be added to existing data, but not by promoting whoever has t
   })
 }
 
+fn all_bookings(client: TestClient) -> List<Text> {
+  listed = json.parse(client.get("/bookings").body)
+  listed.at("bookings").items().map(item => client.get("/bookings/{item.at("id").text()}").body)
+}
+
+test "someone who's set back has none of a planner's powers, even after a restart" {
+  (role, restarts) = (each("agent", "pending"), each(false, true))
+  with_open_quay(() => {
+    // The settings name Pat as a planner at every start.
+    (pat, ada, quay) = (planner(), admin(), json.encode(sample_quay()))
+    (late, neighbor, choice) = offer_a_loan(agent("ann"))
+    own = book(pat, "2027-03-01T18:00:00+08:00", 200, 900, 600)
+    keyed = pat.with_header("idempotency-key", "quay")
+    expect keyed.put("/quay", quay).status() == 200
+    wait(1h)  // Pat's own stay has begun.
+
+    before = all_bookings(ada)
+    expect set_role(ada, "pat", role).status() == 204
+    if restarts {
+      power_loss()
+      start([])
+    }
+
+    for client in [pat, keyed, enter("/login", "pat")] {
+      refused = [
+        client.put("/quay", quay),
+        client.get("/quay/plan"),
+        client.get("/members"),
+        put_role(client, account("ann", ada).id, "planner"),
+        put_role(client, account("pat", ada).id, "planner"),
+        client.get("{path_of(late)}/options?arrives=2027-03-02T02:00:00Z"),
+        client.post("{path_of(late)}/reschedule", choice),
+      ]
+
+      expect refused.all(reply => reply.status() == 403)
+    }
+
+    as_agent = [pat.get(path_of(neighbor)), pat.delete(path_of(neighbor)), pat.delete(path_of(own))]
+    expect as_agent.map(reply => reply.status())
+      == if role == "agent" { [404, 404, 409] } else { [403, 403, 403] }
+    if role == "agent" { expect all_bookings(pat) == [own.body] }
+    expect all_bookings(ada) == before
+  })
+}
+
+test "a planner who acts while being set back changes nothing once that's confirmed" {
+  with_open_quay(() => {
+    (pat, ada) = (planner(), admin())
+    (booked, pat_id) = (book(agent("ann"), tomorrow("08:00"), 200, 900, 10), account("pat", ada).id)
+    replies = simulate(only: [], () => tasks.map_index(2, i => if i == 0 {
+      pat.delete(path_of(booked))
+    } else {
+      expect put_role(ada, pat_id, "agent").status() == 204
+      ada.get(path_of(booked))
+    }))
+
+    // Pat is refused with 403 if the role changed during the request, and 404 if before it.
+    (canceled, seen) = (replies[0].status(), replies[1].status())
+    expect (canceled, seen) is (204, 404) | (403, 200) | (404, 200)
+    expect ada.get(path_of(booked)).status() == seen
+  })
+}
+
+test "whatever fails, a planner who was confirmed to be set back stays so" {
+  with_server(() => {
+    (pat, ada) = (planner(), admin())
+    pat_id = account("pat", ada).id
+    reply = simulate(() => put_role(ada, pat_id, "agent"))
+    role = account("pat", ada).role
+    expect (role, pat.get("/members").status()) is ("planner", 200) | ("agent", 403)
+    if reply.end is :status(204) { expect role == "agent" }
+  })
+}
+
 // ## The quay
 
 test "only a planner describes the quay, and it survives a crash" {
