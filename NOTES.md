@@ -57,7 +57,8 @@
 - An admin can do all that a planner can, and only an admin can change a planner's role.
 - Whoever is set back keeps their bookings, which a planner can cancel. Anyone whom they let in or appointed keeps their role.
 - The settings add an admin or a planner only under a name that's new. They never change an existing account's role or password.
-- Anyone who's signed in can change their password, which ends all of that account's earlier tokens. A wrong old password gets 403, a new one that joining would refuse gets 400, and neither changes anything.
+- Anyone who's signed in can change their password, which ends all of that account's earlier tokens. A wrong old password gets 403, a new one that joining would refuse gets 400, and neither changes anything. The new one may be the same as the old, which just ends the tokens.
+- After ten wrong old passwords, an account gets one try every 30 seconds, whichever of its tokens is used. One that comes sooner waits or gets 429.
 
 **Sizes**
 - A quay has up to 5,000 m, 100 sections, 100 cranes and 100 m of depth, and a crane makes up to 1,000 moves an hour.

@@ -33,6 +33,7 @@ Kestrel will be four hours late. Compare the options, and take the last one. It 
 | Route | Who | What it does |
 |-|-|-|
 | `POST /join`, `/login` | anyone | Takes a `name` and `password`, and gives a bearer `token`. `POST /logout` ends it. Whoever joins is `pending`. |
+| `POST /password` | anyone signed in | Takes an `old_password` and a `new_password`, and gives a new `token`. The account's earlier tokens stop working. |
 | `GET /members` | planner | Lists the accounts. |
 | `PUT /members/:id/role` | planner | Sets a `role`: `pending`, `agent` or `planner`. A planner can do all that an agent can, and an `admin` all that a planner can. Only an admin can set a planner back, and no request makes or changes an admin. |
 | `GET /quay`, `PUT /quay` | agent, planner | Shows or describes the quay. Each section runs from the end of the one before. |
@@ -80,7 +81,7 @@ Those rules can't see which ship a request named. So it's also proved that takin
 - A new booking leaves as soon as any safe stay could, and ties go as NOTES.md says. That's compared with a brute-force search on small quays.
 - Which options a late ship gets, that each is safe before it's taken, and that a lender keeps a crane until it has finished. Taking one does just what it showed to both ships, or is refused.
 - Replies show what was saved. After random mixes of requests, a separate observer checks rules 1 to 5 of NOTES.md from the replies alone.
-- Roles keep people out of the other routes, and someone who's `pending` out of all but signing in and out.
+- Roles keep people out of the other routes, and someone who's `pending` out of all but signing in and out and changing their password.
 - Confirmed bookings survive crashes, power cuts and a full disk, and a loan changes both ships or neither.
 - Requests that race don't get the same space, slip past a change to the quay, or bring back a canceled lender.
 - The largest quay, the longest stays and a full quota work in the built program. Options are found in time among 2,000 ships in port.
