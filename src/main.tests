@@ -9,6 +9,7 @@ import server/scenarios {
 }
 import server/two_worlds
 import ./access { Role }
+import ./hours
 import ./observer { Seen, SeenOptions }
 import ./quay { CraneRate, Quay, Section }
 import ./samples { sample_quay }
@@ -619,6 +620,60 @@ test "a planner compares waiting with moving, and nothing changes until they cho
   })
 }
 
+// Each option's kind, and the late ship's place, hours and cranes.
+fn outlines(options: Reply) -> List<Text> {
+  json.decode<SeenOptions>(options.body).options.map(option => {
+    ship = option.late_ship
+    (berths, departs) =
+      (hours.local_time(ship.berths)[11..16], hours.local_time(ship.departs)[11..16])
+    "{option.kind} at {ship.from_m} m, {berths} to {departs}, {ship.cranes_per_hour}"
+  })
+}
+
+test "a move that's no sooner than waiting is to another berth" {
+  with_open_quay(() => {
+    late = book(agent("ann"), tomorrow("06:00"), 300, 900, 360)
+    expect late.int_at("from_m") == 0
+    expect outlines(options_for(late, "10:00"))
+      == ["wait at 0 m, 10:00 to 12:00, [7, 5]", "move at 300 m, 10:00 to 12:00, [7, 5]"]
+  })
+}
+
+test "a move to another berth is offered and can be taken, even if it's slower than waiting" {
+  with_open_quay(() => {
+    ann = agent("ann")
+    late = book(ann, tomorrow("06:00"), 300, 900, 360)
+    neighbor = book(ann, tomorrow("08:00"), 450, 1_500, 3_000)
+    options = options_for(late, "10:00")
+    expect outlines(options) == [
+      "wait at 0 m, 10:00 to 16:00, [2, 2, 2, 2, 2, 2]",
+      "move at 300 m, 18:00 to 20:00, [7, 5]",
+      "borrow at 0 m, 10:00 to 12:00, [6, 6]",
+    ]
+
+    expect choose(late, "10:00", options, 1).status() == 200
+    observer.expect_as_shown(
+      json.decode<SeenOptions>(options.body).options[1].late_ship,
+      json.decode<Seen>(late.body),
+      json.decode<Seen>(ann.get(path_of(late)).body),
+    )
+    expect ann.get(path_of(neighbor)).body == neighbor.body
+  })
+}
+
+test "a ship that's too long for another berth can move only if it would leave sooner" {
+  with_open_quay(() => {
+    ann = agent("ann")
+    late = book(ann, tomorrow("06:00"), 600, 900, 360)
+    expect outlines(options_for(late, "10:00")) == ["wait at 0 m, 10:00 to 11:00, [12]"]
+
+    successor = book(ann, tomorrow("08:00"), 100, 900, 900)
+    expect successor.int_at("from_m") == 0 and successor.text_at("departs") == tomorrow("18:00")
+    expect outlines(options_for(late, "10:00"))
+      == ["wait at 0 m, 18:00 to 19:00, [12]", "move at 120 m, 10:00 to 12:00, [9, 3]"]
+  })
+}
+
 test "a late ship borrows from a neighbor that's already being worked" {
   with_server(() => {
     open_quay()
@@ -647,12 +702,13 @@ test "a lender keeps a crane while it stays on to make up for the loan" {
     _ = book(agent("bo"), tomorrow("08:00"), 150, 900, 1_440)  // It has four cranes until 20:00.
     late = book(agent("ann"), tomorrow("08:00"), 550, 900, 1_650)
 
-    // The late ship is long enough to use all twelve cranes.
+    // The late ship is long enough to use all twelve cranes, and too long for another berth.
     options = options_for(late, "18:00")
-    expect options.json_at("options.2.lender.cranes_per_hour")
+    expect options.int_at("options.size") == 2
+    expect options.json_at("options.1.lender.cranes_per_hour")
       == "[4,4,4,4,4,4,4,4,4,4,1,1,1,1,1,3]"
-    expect options.json_at("options.2.late_ship.cranes_per_hour") == "[11,11,11,11,11]"
-    expect choose(late, "18:00", options, 2).status() == 200
+    expect options.json_at("options.1.late_ship.cranes_per_hour") == "[11,11,11,11,11]"
+    expect choose(late, "18:00", options, 1).status() == 200
   })
 }
 

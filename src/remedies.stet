@@ -15,7 +15,7 @@ pub Kind is Json
 // The late ship's new stay. To borrow, there's also the lender's id and its new stay.
 pub data Remedy { kind: Kind, stay: Stay, lender: (Text, Stay)? = none }
 
-// Waiting keeps the ship's place, and moving takes the best of the other places. Neither changes
+// Waiting keeps the ship's place, and moving takes the best other one that counts. Neither changes
 // any other ship's stay. Borrowing has to beat waiting. Whatever isn't possible is left out.
 pub fn Delay.remedies(self) -> List<Remedy> {
   claim every remedy in result {
@@ -31,8 +31,7 @@ pub fn Delay.remedies(self) -> List<Remedy> {
   waiting = soonest_stay(timetable, @booked.ship, [@booked.from_m])
   if waiting is some(stay) { found.push(Remedy { kind: :wait, stay }) }
 
-  elsewhere = places_for(@quay, @booked.ship).filter(from_m => from_m != @booked.from_m)
-  if soonest_stay(timetable, @booked.ship, elsewhere) is some(stay) {
+  if best_move(timetable, @booked, waiting?.departs()) is some(stay) {
     found.push(Remedy { kind: :move, stay })
   }
 
@@ -41,4 +40,20 @@ pub fn Delay.remedies(self) -> List<Remedy> {
   }
 
   found
+}
+
+// Another place counts if the ship would leave it before the hour `to_beat`, or there's no such
+// hour, or it shares no meter with the booked place.
+fn best_move(timetable: Timetable, booked: Stay, to_beat: Int?) -> Stay? {
+  elsewhere = places_for(timetable.quay, booked.ship).filter(from_m => from_m != booked.from_m)
+  best = try soonest_stay(timetable, booked.ship, elsewhere)
+  is_sooner = if to_beat is some(hour) { best.departs() < hour } else { true }
+  if is_sooner or is_clear_of(booked, best.from_m) { return best }
+
+  // If the best place doesn't beat waiting then none does, so only the clear ones count.
+  soonest_stay(timetable, booked.ship, elsewhere.filter(from_m => is_clear_of(booked, from_m)))
+}
+
+fn is_clear_of(booked: Stay, from_m: Int) -> Bool {
+  (from_m - booked.from_m).abs() >= booked.ship.length_m
 }

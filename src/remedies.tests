@@ -29,6 +29,30 @@ test "a ship that fits in only one place can't move" {
   expect remedies_for(busy(0, 1_000, 0, [(1, 12)]), 1, []).map(remedy => remedy.kind) == [:wait]
 }
 
+// Where the ship would lie if it moved, and the hour at which it would leave.
+fn move_for(booked: Stay, ready: Hour, others: [Stay]) -> (Int, Int)? {
+  moving = try remedies_for(booked, ready, others).first_where(remedy => remedy.kind == :move)
+  (moving.stay.from_m, moving.stay.departs())
+}
+
+test "a move that's no sooner than waiting shares no meter with the booked place, on either side" {
+  expect move_for(busy(0, 500, 0, [(1, 1)]), 1, []) == (500, 2)
+  expect move_for(busy(500, 500, 0, [(12, 12)]), 1, []) == (0, 2)
+  expect move_for(busy(each(1, 499), 500, 0, [(6, 6)]), 1, []) is none
+}
+
+test "a move may overlap the booked place if it leaves sooner, but not if it only berths sooner" {
+  late = busy(0, 600, -1, [(1, 12)])
+  expect move_for(late, 0, [busy(0, 100, 0, [(1, 1), (1, 1)])]) == (120, 2)
+  expect move_for(late, 0, [busy(0, 100, 0, [(1, 1)])]) is none
+}
+
+test "a ship that can't wait may move by a single meter" {
+  squatter = busy(0, 100, 0, List.filled(720, (1, 1)))
+  found = remedies_for(busy(119, 600, -1, [(6, 6)]), 0, [squatter])
+  expect found.map(remedy => (remedy.kind, remedy.stay.from_m)) == [(:move, 120)]
+}
+
 // For each loan, the hours at which the late ship and its lender would leave.
 fn loans_for(booked: Stay, ready: Hour, others: [Stay]) -> List<(Int, Int)> {
   remedies_for(booked, ready, others).filter_map(remedy => {
@@ -144,12 +168,32 @@ fn expect_no_needless_loan(found: [Remedy], booked: Map<Text, Stay>) {
   }
 }
 
-// Between them, waiting and moving do as well as booking the ship afresh would.
+// Plans the ship at each place alone, and picks the move from those as NOTES.md says.
+fn move_by_trying_each_place(delay: Delay, timetable: Timetable) -> Stay? {
+  (booked, ship) = (delay.booked, delay.booked.ship)
+  stays = places_for(delay.quay, ship).filter_map(from_m => soonest_stay(timetable, ship, [from_m]))
+  waiting = stays.first_where(stay => stay.from_m == booked.from_m)
+  counted = stays.filter(stay => {
+    shared_m = min(stay.to_m(), booked.to_m()) - max(stay.from_m, booked.from_m)
+    stay.from_m != booked.from_m and match waiting {
+      some(wait) => stay.departs() < wait.departs() or shared_m <= 0
+      none => true
+    }
+  })
+
+  counted.min_by(stay => {
+    (stay.departs(), stay.berths, delay.quay.total_depth(stay.from_m, stay.to_m()), stay.from_m)
+  })
+}
+
+// Between them, waiting and moving get the ship away as soon as booking it afresh would.
 fn expect_best_place_offered(delay: Delay, found: [Remedy]) {
   timetable = Timetable(delay.quay, delay.ready, delay.others.map(other => other.1))
   ship = delay.booked.ship
   afresh = soonest_stay(timetable, ship, places_for(delay.quay, ship)) else panic("no stay")
-  expect found.any(remedy => remedy.lender is none and remedy.stay == afresh)
+  expect found.any(remedy => remedy.lender is none and remedy.stay.departs() == afresh.departs())
+  expect found.first_where(remedy => remedy.kind == :move)?.stay
+    == move_by_trying_each_place(delay, timetable)
 }
 
 fn others_than(id: Str, booked: Map<Text, Stay>) -> List<(Text, Stay)> {
@@ -310,4 +354,13 @@ test "and among any crowd, up to a whole quota of ships that are idle or at work
   delay = crowded_delay(each(100, 1_000, 2_000), working: each(0, 50))
   found = tasks.isolated(limits: tasks.Limits { cpu: :total(2s) }, () => delay.remedies())
   expect found.map(remedy => remedy.kind) == [:wait, :move, :borrow]
+}
+
+// A meter along is no sooner than waiting, so a month of every other place is searched twice.
+test "and when the best place doesn't count for a move" {
+  crowd = crowded_delay(2_000, working: 0).others[8..]
+  booked = busy(0, 2, -1, List.filled(720, (1, 3)))
+  delay = Delay { quay: largest_quay(), booked, ready: 0, others: crowd }
+  found = tasks.isolated(limits: tasks.Limits { cpu: :total(2s) }, () => delay.remedies())
+  expect found.map(remedy => (remedy.kind, remedy.stay.from_m)) == [(:wait, 0), (:move, 2)]
 }

@@ -9,7 +9,7 @@ import web
 import ../src/quay { CraneRate, Quay, Section }
 
 data Joined is Json { token: Text }
-data Booked is Json { id: Text, berths: Text, departs: Text }
+data Booked is Json { id: Text, from_m: Int, berths: Text, departs: Text }
 data Offer is Json { id: Text, kind: Text }
 data Offers is Json { options: List<Offer> }
 
@@ -63,16 +63,26 @@ fn expect_refusal(api: web.Client, arrives: Moment, code: Str) {
   if reply.status != 409 or not reply.body.contains(code) { panic("it wasn't refused as expected") }
 }
 
+fn take_option(api: web.Client, late: Booked, arrives: Moment, kind: Str) -> Booked {
+  offers = api.get_json<Offers>("/bookings/{late.id}/options?arrives={time.format(arrives)}")
+  option = offers.options.first_where(offer => offer.kind == kind) else panic("it isn't offered")
+  choice = json.object().put("arrives", time.format(arrives)).put("option", option.id)
+  api.post_json<Booked>("/bookings/{late.id}/reschedule", choice.finish())
+}
+
 // The late ship tries every size of loan from a neighbor that has all 100 cranes for 25 days.
 fn borrow_from_a_giant(api: web.Client, first: Moment) -> Booked {
   late = book(api, first, 100, 0, 10_000)
   arrives = first + 100h
   _ = book(api, arrives, 4_000, 1_010, 60_000)
 
-  offers = api.get_json<Offers>("/bookings/{late.id}/options?arrives={time.format(arrives)}")
-  loan = offers.options.first_where(offer => offer.kind == "borrow") else panic("there's no loan")
-  choice = json.object().put("arrives", time.format(arrives)).put("option", loan.id)
-  api.post_json<Booked>("/bookings/{late.id}/reschedule", choice.finish())
+  take_option(api, late, arrives, "borrow")
+}
+
+// A meter along is no sooner than waiting, so 30 days of every other place are searched twice.
+fn move_a_slow_ship(api: web.Client, first: Moment) {
+  moved = take_option(api, book(api, first, 2, 0, 3 * 720), first + 1h, "move")
+  if moved.from_m != 2 { panic("it didn't move to the next berth") }
 }
 
 // 50 ships hold every crane for 30 days, so another searches every place and hour in vain.
@@ -91,10 +101,11 @@ fn main() {
   tomorrow = Clock.now().round_up(1h) + 24h
   borrower = borrow_from_a_giant(api, tomorrow)
   fill_the_quay(api, tomorrow + 60 * 24h)
+  move_a_slow_ship(api, tomorrow + 200 * 24h)
 
-  // With those 52, this reaches the quota.
+  // With those 53, this reaches the quota.
   quiet = tomorrow + 100 * 24h
-  for i in 0..1_948 { _ = book(api, quiet + (i / 20) * 1h, 1, 0, 10) }
+  for i in 0..1_947 { _ = book(api, quiet + (i / 20) * 1h, 1, 0, 10) }
   expect_refusal(api, quiet, "too_many_bookings")
   describe_quay(api, 2)
 
