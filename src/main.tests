@@ -862,10 +862,41 @@ test "the quay can't change in a way that endangers a ship, until that ship has 
 
 test "a refused quay change names the ship in its way, in Singapore time" {
   with_open_quay(() => {
-    _ = book(agent("ann"), tomorrow("09:00"), 290, 1_700, 180)
+    id = book(agent("ann"), tomorrow("09:00"), 290, 1_700, 180).text_at("id")
     refused = planner().put("/quay", json.encode(Quay { ..sample_quay(), under_keel_cm: 101 }))
     expect refused.text_at("message")
       == `the ship that berths at 400 m at "2027-03-02T09:00:00+08:00" would no longer be safe`
+        + " (booking {id})"
+  })
+}
+
+test "a refused quay change gives the id of the booking in its way, and changes nothing" {
+  with_open_quay(() => {
+    deep = book(agent("ann"), tomorrow("06:00"), 450, 1_500, 3_000)
+    refused = planner().put("/quay", json.encode(Quay { ..sample_quay(), under_keel_cm: 400 }))
+    expect refused.status() == 409 and refused.text_at("error") == "quay_in_use"
+    expect refused.text_at("message").contains(deep.text_at("id"))
+    expect json.decode<Quay>(planner().get("/quay").body) == sample_quay()
+  })
+}
+
+test "canceling just the bookings that are named lets a quay change through" {
+  with_open_quay(() => {
+    (pat, ann) = (planner(), agent("ann"))
+    harmless = book(ann, tomorrow("02:00"), 200, 900, 30)
+    too_deep = book(ann, tomorrow("20:00"), 200, 1_700, 30)
+    too_close = book(ann, tomorrow("09:00"), 200, 900, 30)
+    beside = book(ann, tomorrow("08:00"), 150, 900, 600)
+    expect beside.int_at("from_m") == too_close.int_at("to_m") + 20
+
+    stricter = json.encode(Quay { ..sample_quay(), clearance_m: 21, under_keel_cm: 101 })
+    for in_the_way in [too_close, too_deep] {
+      expect pat.put("/quay", stricter).text_at("message").contains(in_the_way.text_at("id"))
+      expect pat.delete(path_of(in_the_way)).status() == 204
+    }
+
+    expect pat.put("/quay", stricter).status() == 200
+    expect all_bookings(ann) == [harmless.body, beside.body]
   })
 }
 

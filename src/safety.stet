@@ -55,13 +55,13 @@ pub spec fn are_all_safe(quay: Quay, stays: [(Text, Stay)]) -> Bool {
   }
 }
 
-// Returns a stay that's unsafe, alone or beside another, or none if they're all safe.
-pub fn find_unsafe(quay: Quay, stays: [(Text, Stay)]) -> Stay? {
+// Returns a stay that's unsafe, alone or beside another, with its id, or none if they're all safe.
+pub fn find_unsafe(quay: Quay, stays: [(Text, Stay)]) -> (Text, Stay)? {
   claim if result is none { are_all_safe(quay, stays) }
 
   by_berthing = stays.sorted_by(((_, stay)) => stay.berths)
-  for i, (_, stay) in by_berthing {
-    if not is_sound(quay, stay) { return stay }
+  for i, (id, stay) in by_berthing {
+    if not is_sound(quay, stay) { return (id, stay) }
     if first_clash(quay, stay, by_berthing[i + 1..]) is some(other) { return other }
   }
 
@@ -69,7 +69,7 @@ pub fn find_unsafe(quay: Quay, stays: [(Text, Stay)]) -> Stay? {
 }
 
 // `later` has to be in order of berthing.
-fn first_clash(quay: Quay, stay: Stay, later: [(Text, Stay)]) -> Stay? {
+fn first_clash(quay: Quay, stay: Stay, later: [(Text, Stay)]) -> (Text, Stay)? {
   proved require every i in 0..later.size, j in i..later.size {
     later[i].1.berths <= later[j].1.berths
   }
@@ -78,9 +78,9 @@ fn first_clash(quay: Quay, stay: Stay, later: [(Text, Stay)]) -> Stay? {
     every (_, other) in later { are_compatible(quay, stay, other) }
   }
 
-  for (_, other) in later {
+  for (id, other) in later {
     if other.berths >= stay.departs() { break }
-    if not are_compatible(quay, stay, other) { return other }
+    if not are_compatible(quay, stay, other) { return (id, other) }
   }
 
   none

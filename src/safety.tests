@@ -63,6 +63,7 @@ test "idle cranes between two ships need room" {
 test "a clash is found among stays in any order" {
   long = stay_of(0, 200, 0, [(1, 1), (1, 1), (1, 1)])
   (beside, clashing) = (stay_of(400, 200, 1, [(5, 5)]), stay_of(100, 200, 2, [(2, 2)]))
-  expect find_unsafe(sample_quay(), [("c", clashing), ("b", beside), ("a", long)]) == clashing
+  expect find_unsafe(sample_quay(), [("c", clashing), ("b", beside), ("a", long)])
+    == ("c", clashing)
   expect find_unsafe(sample_quay(), [("c", clashing), ("b", beside)]) is none
 }

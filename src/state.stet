@@ -168,11 +168,12 @@ pub fn State.set_quay(edit self, take quay: Quay, now: Hour) {
   )
   @quay = quay
   @quay_since = now
-  if @find_unsafe_stay() is some(stay) {
-    // A Moment would be shown in UTC. This text is made from a number, so it's safe to log.
+  if @find_unsafe_stay() is some((id, stay)) {
+    // A Moment would be shown in UTC. The server made both of these texts, so they're safe to log.
     berths = error.any_text("{hours.local_start(stay.berths)}")
+    booking = error.any_text("booking {id}")
     fail error.conflict(
-      "the ship that berths at {stay.from_m} m at {berths} would no longer be safe",
+      "the ship that berths at {stay.from_m} m at {berths} would no longer be safe ({booking})",
       code: "quay_in_use",
     )
   }
@@ -218,7 +219,7 @@ fn State.has_room_for(self, id: Str, stay: Stay) -> Bool {
 }
 
 // Looks at every stay that isn't history.
-fn State.find_unsafe_stay(self) -> Stay? {
+fn State.find_unsafe_stay(self) -> (Text, Stay)? {
   claim if result is none and @quay is some(current) and current.has_room_for_cranes() {
     @is_safe()
   }
