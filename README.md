@@ -72,16 +72,23 @@ They don't limit how late a lender leaves. Nor do they stop a planner from resch
 
 Those rules can't see which ship a request named. So it's also proved that taking an option saves the late ship with its new arrival, and that every other booking is kept, either as it was or as a lender. Only that and canceling can call the function that removes a booking. That canceling removes the right one is only tested.
 
+**Options.** It's **proved** that a `move` is never to the booked place, and that if it doesn't leave sooner than the `wait` beside it, it shares no meter with that place. That it's the best such place, and is offered whenever there's one, is only tested.
+
+**Accounts.** It's **proved** that no route sets anyone's role to `admin`. The compiler checks that only booking, rescheduling and canceling can call the functions that save or remove a booking, so changing a role or a password changes none. The rest is up to the library that keeps the accounts, and is only tested.
+
 **Privacy.** It's **proved** that looking up or listing bookings gives an agent only their own, and that nobody else's booking makes any difference to a lookup, even one that's refused. That trusts the handlers to pass the real caller. That a list's pages and the other replies give away no more than which space and cranes are taken is only tested, by comparing runs with and without another agent's booking.
 
-**Checked on every change, but not proved:** only a planner changes the quay or someone else's booking, reschedules a ship, or cancels a stay that has begun.
+**Checked on every change, but not proved:** only a planner or an admin changes the quay or someone else's booking, reschedules a ship, or cancels a stay that has begun.
 
 **Only tested:**
 
 - A new booking leaves as soon as any safe stay could, and ties go as NOTES.md says. That's compared with a brute-force search on small quays.
+- `move` is the best place that counts. That's compared with planning the ship at each place in turn.
 - Which options a late ship gets, that each is safe before it's taken, and that a lender keeps a crane until it has finished. Taking one does just what it showed to both ships, or is refused.
 - Replies show what was saved. After random mixes of requests, a separate observer checks rules 1 to 5 of NOTES.md from the replies alone.
 - Roles keep people out of the other routes, and someone who's `pending` out of all but signing in and out and changing their password.
+- Only an admin sets a planner back, and nobody changes an admin's role. Someone who's set back loses a planner's powers at once, and a changed password ends the old one and its tokens. Both hold through restarts, races and faults.
+- A refused change to the quay gives the id of a booking that's in its way.
 - Confirmed bookings survive crashes, power cuts and a full disk, and a loan changes both ships or neither.
 - Requests that race don't get the same space, slip past a change to the quay, or bring back a canceled lender.
 - The largest quay, the longest stays and a full quota work in the built program. Options are found in time among 2,000 ships in port.

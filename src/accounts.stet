@@ -63,11 +63,11 @@ data NewRole is Json { role: Role }
 // The library only changes a role that's below the caller's. So it takes an admin to set a planner
 // back, and nobody can change an admin. But it would let an admin make another.
 fn set_role(planner: Planner, request: Request, id: Str, new: NewRole) -> Response {
-  if new.role == :admin {
-    fail error.forbidden("only the server's settings can add an admin", code: "outranked")
-  }
-
   database.write(request, planner, (_, tx) => {
+    if new.role == :admin {
+      fail error.forbidden("only the server's settings can add an admin", code: "outranked")
+    }
+
     members.set_role(edit tx, id, Int(new.role), members.as_staff(planner), database)
     http.empty(204)
   })

@@ -19,6 +19,12 @@ import ./state { database }
 // out.
 claim never uses state.State.remove_booking except [bookings.cancel, delays.take_option]
 
+// Only booking and rescheduling save one. So changing a role or a password changes no booking.
+claim never uses state.State.put_booking except [bookings.book, delays.take_option]
+
+// No request makes an admin.
+claim before members.set_role(_, _, role, _, _) { role < access.admin_role }
+
 fn add_routes(edit router: http.Router<Text>) {
   accounts.add_routes(edit router)
   bookings.add_routes(edit router)

@@ -26,6 +26,7 @@ data Attempt { from_m: Meters, berths: Hour, crane_hours: Int = 0 }
 // ships, and then to the place that's nearer the quay's start.
 pub fn soonest_stay(timetable: Timetable, ship: Ship, places: [Meters]) -> Stay? {
   claim if result is some(stay) { stay.ship == ship and stay.berths >= timetable.starts }
+  claim if result is some(stay) { places.has(stay.from_m) }
 
   quay = timetable.quay
   needed = crane_hours_needed(quay, ship)

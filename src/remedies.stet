@@ -26,6 +26,17 @@ pub fn Delay.remedies(self) -> List<Remedy> {
       }
   }
 
+  // A move is never just waiting, a little further along.
+  claim every moving in result {
+    if moving.kind == :move {
+      moving.stay.from_m != @booked.from_m and every waiting in result {
+        if waiting.kind == :wait and moving.stay.departs() >= waiting.stay.departs() {
+          moving.stay.to_m() <= @booked.from_m or @booked.to_m() <= moving.stay.from_m
+        }
+      }
+    }
+  }
+
   timetable = Timetable(@quay, @ready, @others.map(((_, stay)) => stay))
   var found = List<Remedy>()
   waiting = soonest_stay(timetable, @booked.ship, [@booked.from_m])

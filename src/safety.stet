@@ -58,6 +58,7 @@ pub spec fn are_all_safe(quay: Quay, stays: [(Text, Stay)]) -> Bool {
 // Returns a stay that's unsafe, alone or beside another, with its id, or none if they're all safe.
 pub fn find_unsafe(quay: Quay, stays: [(Text, Stay)]) -> (Text, Stay)? {
   claim if result is none { are_all_safe(quay, stays) }
+  claim if result is some(found) { stays.has(found) }
 
   by_berthing = stays.sorted_by(((_, stay)) => stay.berths)
   for i, (id, stay) in by_berthing {
@@ -74,6 +75,7 @@ fn first_clash(quay: Quay, stay: Stay, later: [(Text, Stay)]) -> (Text, Stay)? {
     later[i].1.berths <= later[j].1.berths
   }
 
+  claim if result is some(found) { later.has(found) }
   claim if result is none {
     every (_, other) in later { are_compatible(quay, stay, other) }
   }
