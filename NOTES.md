@@ -58,6 +58,7 @@
 - Whoever is set back keeps their bookings, which a planner can cancel. Anyone whom they let in or appointed keeps their role.
 - The settings add an admin or a planner only under a name that's new. They never change an existing account's role or password.
 - Anyone who's signed in can change their password, which ends all of that account's earlier tokens. A wrong old password gets 403, a new one that joining would refuse gets 400, and neither changes anything. The new one may be the same as the old, which just ends the tokens.
+- A password has at least 8 characters and at most 4,096 bytes, and can't be a common one or the account's name.
 - After ten wrong old passwords, an account gets one try every 30 seconds, whichever of its tokens is used. One that comes sooner waits or gets 429.
 
 **Sizes**

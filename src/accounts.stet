@@ -1,6 +1,7 @@
 // Signing up, logging in and out, changing a password, and letting people in.
 import error
 import json { Json }
+import unicode
 import server/account
 import server/http { Anyone, NoLimit, Request, Response, SignedIn }
 import server/members
@@ -38,9 +39,33 @@ fn log_out(caller: SignedIn<Text>, request: Request) -> Response {
 fn change_password(caller: SignedIn<Text>, request: Request) -> Response {
   old_password = account.password_in(request, "old_password")
   new_password = account.password_in(request, "new_password")
+  if is_new_password_own_name(caller, request) {
+    fail error.bad_request(
+      "the password can't be the name that you sign in with",
+      code: "bad_password",
+    )
+  }
+
   members.new_password(request, caller, old_password, new_password, database, (_, member) => {
     member.to_response()
   })
+}
+
+// Joining refuses this too, but `members.new_password` doesn't. A Password can't be compared, so
+// the field is read again as text. That fails if it has a NUL, which a password may have but no
+// name does.
+fn is_new_password_own_name(caller: SignedIn<Text>, request: Request) -> Bool {
+  typed = account.text_in(request, "new_password") catch error.Error { status: 400, .. } {
+    return false
+  }
+
+  loose_spelling(typed) == loose_spelling(error.found(database.members().get(caller.id)).name)
+}
+
+// Joining compares them like this. Unlike `unicode.name_key`, it takes Turkish ı and İ for i.
+fn loose_spelling(text: Str) -> Text {
+  folded = unicode.fold_simple(unicode.nfc(unicode.trim(text)))
+  folded.replace("ß", "ss").replace("ı", "i").replace("İ", "i")
 }
 
 data MemberView { id: Text, name: Text, role: Role }

@@ -257,9 +257,11 @@ test "whatever fails, a planner who was confirmed to be set back stays so" {
 
 // ## Passwords
 
-fn log_in(name: Str, password: Str) -> Reply {
-  anonymous().post("/login", json.object().put("name", name).put("password", password).finish())
+fn send_password(path: Str, name: Str, password: Str) -> Reply {
+  anonymous().post(path, json.object().put("name", name).put("password", password).finish())
 }
+
+fn log_in(name: Str, password: Str) -> Reply { send_password("/login", name, password) }
 
 fn change_password(client: TestClient, was: Str, now: Str) -> Reply {
   client.post("/password", json.object().put("old_password", was).put("new_password", now).finish())
@@ -321,13 +323,35 @@ test "a new password is refused just if joining would refuse it" {
     ("é".repeat(8), 200),
     ("long".repeat(1_024), 200),
     ("long".repeat(1_024) + "!", 400),
+    ("has a \u{0} in it", 200),
+    ("élodie-weiß", 400),
+    (" ÉLODIE-WEISS\u{a0}", 400),
+    ("e\u{301}lodie-weiß", 400),
+    ("élodıe-weİß", 400),
+    ("elodie-weiß", 200),
+    ("élodie-weiß!", 200),
   )
 
+  name = "Élodie-Weiß"
   with_server(() => {
-    joining = json.object().put("name", "bo").put("password", password).finish()
-    expect anonymous().post("/join", joining).status() == status
-    expect change_password(planner(), "pat password", password).status() == status
-    expect log_in("pat", if status == 200 { password } else { "pat password" }).status() == 200
+    joined = send_password("/join", name, password)
+    expect joined.status() == status
+
+    // Either way, she now has an account whose password is another.
+    holder = holder_of(
+      if status == 200 {
+        change_password(holder_of(joined), password, "first secret")
+      } else {
+        send_password("/join", name, "first secret")
+      }
+    )
+
+    changed = change_password(holder, "first secret", password)
+    expect changed.status() == status
+    expect log_in(name, if status == 200 { password } else { "first secret" }).status() == 200
+    if status == 400 {
+      expect changed.body == joined.body and holder.post("/logout", "").status() == 204
+    }
   })
 }
 
