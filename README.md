@@ -8,7 +8,7 @@ An HTTP service that books ships along a continuous quay. An agent gives a ship'
     ADMIN_NAME=ada ADMIN_PASSWORD='another long password' \
       PLANNER_NAME=pat PLANNER_PASSWORD='a long password' tmp/main
 
-Those settings add an admin and the first planner, and either pair can be left out. Each needs a name that no account has, or else the log says that it wasn't added. The server listens on `HOST` and `PORT` (127.0.0.1:8080), and keeps its data in the folder `DATA` (data/). In another shell, describe the quay and book two ships:
+Those settings add an admin and the first planner, and either pair can be left out. Each is added once, and needs a name that nobody else has taken. The server listens on `HOST` and `PORT` (127.0.0.1:8080), and keeps its data in the folder `DATA` (data/). In another shell, describe the quay and book two ships:
 
     api() { curl -sS -H "Authorization: Bearer $token" -H 'Content-Type: application/json' "127.0.0.1:8080$@"; }
     first() { grep -o "\"$1\":\"[^\"]*" | head -n 1 | cut -d '"' -f 4; }
