@@ -1,24 +1,25 @@
 # Notes
 
 ## Open questions
-- **How does an admin lose access?** No request can change an admin's role, so one who leaves keeps full control, unless they hand over their password to be changed. The settings can add a second admin, but not remove the first. The alternative is a setting that sets one back at start.
-- **How does someone who has lost their password get back in?** Changing it needs the old one, so whoever has a leaked password can change it first. The owner then has to join under a new name and have the old account set to `pending`, and its bookings stay with it. The alternative is a reset by an admin.
+None.
 
 ## Rules that must always hold
 1. Ships in port together never overlap or lose their clearance.
 2. Every ship lies along the quay, in water that's deep enough for its whole length.
 3. Cranes keep their order along the rail, and none works two ships in the same hour.
 4. The crane hours booked for a ship cover all its container moves.
-5. Nobody else's ship changes my booking, unless a planner borrows my cranes. Even then I keep my place, my berthing time and the hours that have begun, and I get back every crane hour.
+5. Nobody else's ship changes my booking, unless a planner borrows my cranes or pushes my ship back. If I lend, I keep my place, my berthing time, my promise and the hours that have begun, and I get back every crane hour. If I'm pushed, I keep my arrival, my place and my promise, never berth sooner, and still get cranes for all my moves. A ship whose stay has begun is never pushed.
 6. No other agent can see or change my bookings.
 7. A booking that was confirmed is never lost. It keeps its agent and its ship, and never changes once its stay has ended.
 8. No ship is booked to berth before it arrives, or in an hour that has begun.
 9. Describing the quay changes no booking, and takes effect from the present hour. Its cranes always fit on its rail.
-10. A planner who takes an option gets what it showed, for both ships, or is refused.
+10. A planner who takes an option gets what it showed, for every ship in it, or is refused. All of them change or none does, even in a crash.
 11. No request makes an admin or changes an admin's role.
 12. Someone who has been set back has none of a planner's powers from their next request, even with an old token or after a restart.
 13. Once a password is changed, neither the old one nor an earlier token gets in, even after a restart.
 14. Changing a role or a password changes no booking.
+15. No push leaves a pushed ship departing more than 24 hours after its promise, however often it has been pushed or has lent cranes.
+16. Nobody else's ship changes a firm booking.
 
 ## Other rules
 **Time**
@@ -46,18 +47,35 @@
 - The planner alone decides on a loan, and nobody is notified.
 - A lender keeps at least one crane until it has finished, unless the hour was booked as idle or third ships leave it none.
 - A loan is offered only if both ships would leave within 30 days of the late ship's first hour.
-- Up to eight neighbors are tried as lenders. A loan is left out if another is as good for both ships.
+- Up to eight neighbors that aren't firm are tried as lenders. A loan is left out if another is as good for both ships.
+
+**Pushing**
+- One ship follows another if it's booked to berth later, their places are too close for both to be in port, and it isn't firm.
+- `push` keeps the late ship's place, and plans it as for `wait`, as if its followers weren't there. Each follower that would then be in port with it is pushed, and its old stay is forgotten.
+- Pushed ships are planned one at a time, by booked berthing and then nearest the quay's start. Each keeps its place and is ready at its booked berthing, from which its 30 days count. It's planned as for `wait`, around the ships already planned, as if its own followers weren't there, so it may push them in turn. No other ship changes, not even its cranes.
+- A pushed ship takes the cranes that are free now, so it may leave as soon as it was booked to, or sooner.
+- `push` is listed last, and only if the late ship leaves sooner than by waiting, or there's no `wait`. It's left out if a ship can't be planned, if it would push more than 20 ships, or if it would break a promise. No other option has `pushed`.
+- An agent isn't told which ship pushed theirs.
+
+**Promises and firm bookings**
+- A booking's promise is the departure that it got when booked, or when last rescheduled as the late ship. One that was saved before there were promises is promised the departure that it had then.
+- A loan may make its lender leave any time after its promise. Rule 15 can then keep that ship from being pushed at all.
+- A booking isn't firm until a planner says so. They can set or clear that until its stay has ended, which changes nothing else about it.
+- A firm ship can still be canceled, or rescheduled by any option, and then stays firm.
+- Setting or clearing `firm` counts as a change to that ship, so an option that shows it goes stale, even if it's the late ship.
 
 **The quay and accounts**
 - A change to the quay is refused while a booking depends on the old one: that is, if a stay that hasn't ended would become unsafe. The message has the id of one such booking. Of two that would clash, it's the one that berths later, or either if they berth together.
 - Stays that have ended are kept as they were, but the plan can't be shown for hours before a change to the quay.
-- There's one crane rate, which also applies to the hours that an open stay has already had. A higher one takes no crane hours from a ship until that ship is itself rescheduled.
+- There's one crane rate, which also applies to the hours that an open stay has already had. A higher one takes no crane hours from a ship until that ship is itself rescheduled or pushed.
 - An agent can tell from the stay that they're given which space and cranes are taken, but not by whom.
 - An agent can cancel until the stay begins, and a planner until it ends. A canceled booking is deleted.
 - An admin can do all that a planner can, and only an admin can change a planner's role.
+- An admin is never removed. One who leaves keeps full control, unless they hand over their password to be changed.
 - Whoever is set back keeps their bookings, which a planner can cancel. Anyone whom they let in or appointed keeps their role.
 - The settings add an admin or a planner only under a name that's new. They never change an existing account's role or password.
 - Anyone who's signed in can change their password, which ends all of that account's earlier tokens. A wrong old password gets 403, a new one that joining would refuse gets 400, and neither changes anything. The new one may be the same as the old, which just ends the tokens.
+- There's no password reset, so whoever has a leaked password can change it first. Its owner then has to join under a new name and have the old account set to `pending`, and its bookings stay with it.
 - A password has at least 8 characters and at most 4,096 bytes, and can't be a common one or the account's name.
 - After ten wrong old passwords, an account gets one try every 30 seconds, whichever of its tokens is used. One that comes sooner waits or gets 429.
 
