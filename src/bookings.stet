@@ -43,7 +43,14 @@ fn book(agent: Agent, request: Request, new: NewBooking) -> Response {
     }
 
     stay = plan(state, ship, ready_hour(state, arrives, tx.now))
-    booking = Booking { agent_id: tx.user_id, ship_name: new.ship, arrives, stay }
+    booking = Booking {
+      agent_id: tx.user_id,
+      ship_name: new.ship,
+      arrives,
+      stay,
+      promised_departs: stay.departs(),
+    }
+
     id = tx.new_id()
     state.add_booking(id, booking)
     Created(booking_view(id, booking)).respond()

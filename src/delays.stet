@@ -145,7 +145,13 @@ fn take_option(
     state.put_booking(lender_id, Booking { ..state.booking(viewer, lender_id), stay })
   }
 
-  rescheduled = Booking { ..booking, arrives, stay: remedy.stay }
+  rescheduled = Booking {
+    ..booking,
+    arrives,
+    stay: remedy.stay,
+    promised_departs: remedy.stay.departs(),
+  }
+
   state.put_booking(id, rescheduled)
   rescheduled
 }

@@ -721,6 +721,21 @@ test "a late ship borrows from a neighbor that's already being worked" {
   })
 }
 
+test "a ship is promised the departure that it's booked or rescheduled for, even if it then lends" {
+  with_open_quay(() => {
+    ann = agent("ann")
+    (late, neighbor, choice) = offer_a_loan(ann)
+    expect late.text_at("promised_departs") == tomorrow("08:00")
+    expect planner().post("{path_of(late)}/reschedule", choice).text_at("promised_departs")
+      == tomorrow("12:00")
+
+    lent = ann.get(path_of(neighbor))
+    expect lent.text_at("departs") == tomorrow("19:00")
+      and lent.text_at("promised_departs") == tomorrow("18:00")
+    expect ann.get("/bookings").text_at("bookings.1.promised_departs") == tomorrow("18:00")
+  })
+}
+
 test "a lender keeps a crane while it stays on to make up for the loan" {
   with_open_quay(() => {
     _ = book(agent("bo"), tomorrow("08:00"), 150, 900, 1_440)  // It has four cranes until 20:00.
@@ -994,6 +1009,7 @@ fn Terminal.book(edit self, class: Class, arrives: Moment) {
   new = json.decode<Seen>(reply.body)
   expect (new.length_m, new.depth_cm, new.moves, new.arrives)
     == (class.length_m, class.depth_cm, class.moves, arrives)
+  expect new.promised_departs == new.departs
   @booked.push(new)
 }
 
@@ -1014,6 +1030,7 @@ fn Terminal.delay(edit self, at: Int, arrives: Moment, from_last: Int) {
   choice = json.object().put("arrives", time.format(arrives)).put("option", option.id)
   now = json.decode<Seen>(@pat.post("/bookings/{late.id}/reschedule", choice.finish()).body)
   expect now.arrives == arrives and (now.from_m != late.from_m) == (option.kind == "move")
+  expect now.promised_departs == now.departs
   observer.expect_as_shown(option.late_ship, late, now)
   @booked[at] = now
 

@@ -15,6 +15,7 @@ pub data Seen is Json {
   arrives: Moment,
   berths: Moment,
   departs: Moment,
+  promised_departs: Moment,
   from_m: Int,
   to_m: Int,
   crane_hours: Int,
@@ -83,6 +84,7 @@ pub fn expect_as_shown(shown: SeenOutcome, was: Seen, now: Seen) {
     berths: shown.berths,
     departs: shown.departs,
     arrives: now.arrives,
+    promised_departs: now.promised_departs,
     crane_hours: now.crane_hours,
     hours: now.hours,
   }

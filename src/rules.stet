@@ -80,6 +80,15 @@ inline fn keep_each_booking(before: State, after: State, edit tx: Tx) {
   kept_none_early = tx.keeps_rule("no ship berths before it arrives", none_early)
   proved require kept_none_early
 
+  true_promises = bookings.all_changes(before.bookings, (_, was, now) => {
+    booking = now else return true
+    was?.promised_departs == booking.promised_departs
+      or booking.promised_departs == booking.stay.departs()
+  })
+
+  kept_true_promises = tx.keeps_rule("a new promise is the booked departure", true_promises)
+  proved require kept_true_promises
+
   only_ahead = bookings.all_changes(before.bookings, (_, was, now) => {
     booking = now else return true
     booking.stay.berths >= first_open

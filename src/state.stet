@@ -17,7 +17,28 @@ import ./timetable { Timetable }
 pub type ShipName = Text
   where not it.is_blank() and it.char_count() <= 100, "must have 1 to 100 characters"
 
-pub data Booking { agent_id: Text, ship_name: ShipName, arrives: Moment, stay: Stay }
+pub data Booking {
+  agent_id: Text,
+  ship_name: ShipName,
+  arrives: Moment,
+  stay: Stay,
+
+  // The hour of the departure that it got when booked, or when last rescheduled as the late ship.
+  promised_departs: Int,
+}
+
+pub Booking is store.Row {
+  version = 2
+
+  fn upgrade(take old: BookingV1) -> Booking {
+    BookingV1 { agent_id, ship_name, arrives, stay } = old
+    Booking { agent_id, ship_name, arrives, stay, promised_departs: stay.departs() }
+  }
+}
+
+// A booking that was saved before there were promises.
+data BookingV1 { agent_id: Text, ship_name: ShipName, arrives: Moment, stay: Stay }
+pub BookingV1 is store.Row
 
 data BookingIndexes { departure: store.Index<Int>, agent: store.Index<(Text, Int)> }
 

@@ -4,7 +4,13 @@ import ./samples { sample_quay, stay_of }
 import ./stay { Gang }
 
 fn booking_of(agent_id: Str, stay: Stay) -> Booking {
-  Booking { agent_id, ship_name: "star", arrives: Moment.epoch(), stay }
+  Booking {
+    agent_id,
+    ship_name: "star",
+    arrives: Moment.epoch(),
+    stay,
+    promised_departs: stay.departs(),
+  }
 }
 
 // Ann has the quay's first 200 m and its first crane, for as long as a stay can be.
@@ -114,6 +120,26 @@ test "no ship berths before it arrives" {
   expect rule_broken_by_editing(it => it.arrives = hours.start(10)) is none
   expect rule_broken_by_editing(it => it.arrives = hours.start(10) + 1us)
     == "no ship berths before it arrives"
+}
+
+test "a new promise is the booked departure" {
+  rule = "a new promise is the booked departure"
+  expect rule_broken_by_editing(it => it.promised_departs = each(729, 731)) == rule
+  expect rule_broken_by_editing(it => it.stay.berths = 11) is none
+  expect rule_broken_by_editing(it => {
+    it.stay.berths = 11
+    it.promised_departs = 731
+  }) is none
+
+  generous = Booking { ..booking_of("bo", stay_of(0, 200, 1, [(1, 1)])), promised_departs: 3 }
+  expect rule_broken_by("bo", 0, state => state.put_booking("b", generous)) == rule
+}
+
+test "a booking from before there were promises is promised its departure" (saved: BookingV1) {
+  booking = Booking.upgrade(saved)
+  expect booking.promised_departs == saved.stay.berths + saved.stay.gangs.size
+  expect (booking.agent_id, booking.ship_name, booking.arrives, booking.stay)
+    == (saved.agent_id, saved.ship_name, saved.arrives, saved.stay)
 }
 
 test "no hour that has begun is planned" {

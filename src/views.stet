@@ -18,6 +18,7 @@ pub data BookingView is Json {
   arrives: Text,
   berths: Text,
   departs: Text,
+  promised_departs: Text,
   from_m: Int,
   to_m: Int,
   crane_hours: Int,
@@ -44,6 +45,7 @@ pub fn summary(id: Str, booking: Booking) -> BookingView {
     arrives: hours.local_time(booking.arrives),
     berths: hours.local_start(stay.berths),
     departs: hours.local_start(stay.departs()),
+    promised_departs: hours.local_start(booking.promised_departs),
     from_m: stay.from_m,
     to_m: stay.to_m(),
     crane_hours: crane_hours(stay.gangs),
