@@ -1,10 +1,10 @@
-// The routes by which agents book their ships.
+// The routes by which agents book their ships, and a planner makes a booking firm.
 import error
 import json { Json }
 import time
 import server/http { Created, Reply, Request, Response }
 import server/verbs { Verbs }
-import ./access { Agent, Viewer }
+import ./access { Agent, Planner, Viewer }
 import ./hours
 import ./planning
 import ./quay { Centimeters, Length }
@@ -20,6 +20,7 @@ pub fn add_routes(edit router: http.Router<Text>) {
   router.read("GET /bookings/:id", show)
   router.read("GET /bookings", list)
   router.write("DELETE /bookings/:id", cancel)
+  router.write("PUT /bookings/:id/firm", set_firm)
 }
 
 data NewBooking is Json {
@@ -116,6 +117,17 @@ fn check_can_cancel(viewer: Viewer, stay: Stay, now: Hour) {
   if now >= stay.berths and not viewer.is_planner() {
     fail error.conflict("the stay has begun, so only a planner can cancel it", code: "berthed")
   }
+}
+
+data Firmness is Json { firm: Bool }
+
+fn set_firm(planner: Planner, request: Request, id: Str, wanted: Firmness) -> Response {
+  database.write(request, planner, (state, tx) => {
+    viewer = access.as_planner(planner)
+    check_not_departed(state.booking(viewer, id).stay, state.current_hour(tx.now))
+    state.set_firm(id, wanted.firm)
+    http.json_of(200, booking_view(id, state.booking(viewer, id)))
+  })
 }
 
 pub fn check_not_departed(stay: Stay, now: Hour) {

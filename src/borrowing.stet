@@ -25,21 +25,24 @@ pub spec fn is_fair_to_lender(
 
 // Returns loans that get the ship away before the hour `to_beat`, if there is one, soonest first.
 // One is left out if another is as good for both ships. The timetable has to hold just the
-// `others`.
+// `others`, and `firm` has the ids of those that mustn't lend.
 pub fn find_loans(
   take timetable: Timetable,
   booked: Stay,
   others: [(Text, Stay)],
+  firm: Set<Text>,
   to_beat: Int?,
 ) -> List<Loan> {
   claim every loan in result {
     loan.borrower.ship == booked.ship
       and loan.borrower.berths >= (old timetable).starts
+      and not firm.has(loan.lender_id)
       and is_fair_to_lender(others, (old timetable).starts, loan.lender_id, loan.lender)
   }
 
   var loans = List<Loan>()
-  for (lender_id, lender) in neighbors(timetable, booked, others, to_beat else timetable.ends()) {
+  end = to_beat else timetable.ends()
+  for (lender_id, lender) in neighbors(timetable, booked, others, firm, end) {
     timetable.remove(lender)
     var rest = timetable.around([booked.from_m, lender.from_m])
     timetable.add(lender)
@@ -61,13 +64,15 @@ pub fn find_loans(
 }
 
 // The ships whose cranes are next to those that the late ship could have, for the most hours.
+// Firm ones don't count.
 fn neighbors(
   timetable: Timetable,
   booked: Stay,
   others: [(Text, Stay)],
+  firm: Set<Text>,
   end: Int,
 ) -> List<(Text, Stay)> {
-  claim every neighbor in result { others.has(neighbor) }
+  claim every neighbor in result { others.has(neighbor) and not firm.has(neighbor.0) }
 
   free_by_hour = List.filled_by(end - timetable.starts, i => {
     free_cranes(timetable.quay, timetable.gaps(timetable.starts + i), booked.from_m, booked.to_m())
@@ -75,6 +80,8 @@ fn neighbors(
 
   var found = List<(Int, (Text, Stay))>()
   for (id, other) in others {
+    if firm.has(id) { continue }
+
     var hours = 0
     for hour in max(other.berths, timetable.starts)..min(other.departs(), end) {
       free = free_by_hour[hour - timetable.starts] else continue

@@ -13,7 +13,9 @@ pub fn keeps_agent_and_ship(was: Booking, now: Booking) -> Bool {
 
 // Whether no more happened to a booking than may happen to a lender's.
 pub fn only_lends(was: Booking, now: Booking, first_open: Hour) -> Bool {
-  now == Booking { ..was, stay: now.stay } and only_defers_cranes(was.stay, now.stay, first_open)
+  not was.firm
+    and now == Booking { ..was, stay: now.stay }
+    and only_defers_cranes(was.stay, now.stay, first_open)
 }
 
 // The ship keeps its place, its berthing time, the hours that have begun and its crane hours.

@@ -34,6 +34,7 @@ fn remedies_for(
         and if remedy.lender is some((lender_id, lent)) {
           lender_id != id
             and state.saved(lender_id) is some(lender)
+            and not lender.firm
             and lender.stay.departs() > state.first_open_hour(now)
             and only_defers_cranes(lender.stay, lent, state.first_open_hour(now))
         }
@@ -44,7 +45,8 @@ fn remedies_for(
   ready = ready_hour(state, arrives, now)
   others =
     state.stays_during(ready, ready + longest_visit).filter(((other_id, _)) => other_id != id)
-  Delay { quay: state.current_quay(), booked: booking.stay, ready, others }.remedies()
+  firm = Set.of(others.map(((other_id, _)) => other_id).filter(other_id => state.is_firm(other_id)))
+  Delay { quay: state.current_quay(), booked: booking.stay, ready, others, firm }.remedies()
 }
 
 // Options aren't stored. Each is named by a hash of all that it would change, both as it is now and

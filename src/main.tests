@@ -213,6 +213,7 @@ test "someone who's set back has none of a planner's powers, even after a restar
         put_role(client, account("pat", ada).id, "planner"),
         client.get("{path_of(late)}/options?arrives=2027-03-02T02:00:00Z"),
         client.post("{path_of(late)}/reschedule", choice),
+        set_firm(client, own, true),
       ]
 
       expect refused.all(reply => reply.status() == 403)
@@ -840,6 +841,76 @@ test "a loan is refused once the lender's own booking has changed, even if it wo
   })
 }
 
+// ## Firm bookings
+
+fn set_firm(by: TestClient, booked: Reply, firm: Bool) -> Reply {
+  by.put("{path_of(booked)}/firm", json.object().put("firm", firm).finish())
+}
+
+fn kinds(options: Reply) -> List<Text> {
+  json.decode<SeenOptions>(options.body).options.map(option => option.kind)
+}
+
+test "a firm ship doesn't lend until a planner clears that" {
+  with_open_quay(() => {
+    (pat, ann) = (planner(), agent("ann"))
+    (late, neighbor, choice) = offer_a_loan(ann)
+    expect neighbor.json_at("firm") == "false" and set_firm(ann, neighbor, true).status() == 403
+
+    firm = set_firm(pat, neighbor, true)
+    expect firm.status() == 200
+      and json.decode<Seen>(firm.body) == Seen { ..json.decode<Seen>(neighbor.body), firm: true }
+    expect kinds(options_for(late, "10:00")) == ["wait", "move"]
+    expect pat.post("{path_of(late)}/reschedule", choice).text_at("error") == "stale_option"
+
+    kill()
+    start([])
+    expect kinds(options_for(late, "10:00")) == ["wait", "move"]
+    expect ann.get(path_of(neighbor)).body == firm.body
+    expect ann.get("/bookings").json_at("bookings.1.firm") == "true"
+
+    expect set_firm(pat, neighbor, false).body == neighbor.body
+    options = options_for(late, "10:00")
+    expect kinds(options) == ["wait", "move", "borrow"]
+    expect choose(late, "10:00", options, 2).status() == 200
+    lent = ann.get(path_of(neighbor))
+    expect lent.text_at("departs") == tomorrow("19:00")
+      and lent.text_at("promised_departs") == tomorrow("18:00")
+  })
+}
+
+test "a booking can be made firm until its stay has ended" {
+  with_open_quay(() => {
+    (pat, ann) = (planner(), agent("ann"))
+    booked = book(ann, tomorrow("06:00"), 300, 900, 360)
+    expect pat.put("/bookings/nothing/firm", `{"firm":true}`).status() == 404
+    expect pat.put("{path_of(booked)}/firm", each(`{}`, `{"firm":null}`, `{"firm":"yes"}`)).status()
+      == 400
+
+    wait(14h)  // It's in its last hour.
+    firm = set_firm(admin(), booked, true)
+    expect firm.json_at("firm") == "true" and set_firm(pat, booked, true).body == firm.body
+
+    wait(1h)
+    for wanted in [true, false] {
+      refused = set_firm(pat, booked, wanted)
+      expect refused.status() == 409 and refused.text_at("error") == "departed"
+    }
+
+    expect ann.get(path_of(booked)).body == firm.body
+  })
+}
+
+test "a firm ship can be rescheduled by any option, stays firm, and can be canceled" {
+  with_open_quay(() => {
+    ann = agent("ann")
+    (late, _, _) = offer_a_loan(ann)
+    expect set_firm(planner(), late, true).status() == 200
+    expect choose(late, "10:00", options_for(late, "10:00"), each(0..3)).json_at("firm") == "true"
+    expect ann.delete(path_of(late)).status() == 204
+  })
+}
+
 // ## The plan
 
 test "a planner sees where each ship and crane is in an hour" {
@@ -989,6 +1060,7 @@ type Action =
   | book(class: Class, hours_ahead: Few)
   | cancel(booking: Few)
   | delay(booking: Few, hours_ahead: Few, option: Few)
+  | set_firm(booking: Few, firm: Bool)
   | set_rate(is_fast: Bool)
   | pass(hours: Few)
   | crash
@@ -1009,7 +1081,7 @@ fn Terminal.book(edit self, class: Class, arrives: Moment) {
   new = json.decode<Seen>(reply.body)
   expect (new.length_m, new.depth_cm, new.moves, new.arrives)
     == (class.length_m, class.depth_cm, class.moves, arrives)
-  expect new.promised_departs == new.departs
+  expect new.promised_departs == new.departs and not new.firm
   @booked.push(new)
 }
 
@@ -1042,6 +1114,13 @@ fn Terminal.delay(edit self, at: Int, arrives: Moment, from_last: Int) {
   @booked[lender_at] = lent
 }
 
+fn Terminal.set_firm(edit self, at: Int, firm: Bool) {
+  is_open = @booked[at].departs > Clock.now()
+  reply = @pat.put("/bookings/{@booked[at].id}/firm", json.object().put("firm", firm).finish())
+  expect reply.status() == if is_open { 200 } else { 409 }
+  if is_open { @booked[at].firm = firm }
+}
+
 fn Terminal.set_rate(edit self, rate: CraneRate) {
   quay = Quay { ..@quay, moves_per_crane_hour: rate }
   is_enough = @open().all(booking => booking.crane_hours * rate >= booking.moves)
@@ -1057,6 +1136,7 @@ fn Terminal.act(edit self, action: Action) {
     :delay(n, hours, option) => if @booked.size > 0 {
       @delay(n % @booked.size, soon + hours * 1h, option)
     }
+    :set_firm(n, firm) => if @booked.size > 0 { @set_firm(n % @booked.size, firm) }
     :set_rate(is_fast) => @set_rate(if is_fast { 45 } else { 30 })
     :pass(hours) => wait(hours * 1h)
     :crash => {
@@ -1116,11 +1196,13 @@ fn set_up_agent(name: Str) -> Customer {
   spare = enter("/login", name)
   booked = book(owner, tomorrow("08:00"), 300, 900, 900)
   expect choose(booked, "10:00", options_for(booked, "10:00"), 0).status() == 200
+  expect set_firm(planner(), booked, true).status() == 200
   Customer {
     people: [owner],
     staff: [planner(), admin()],
     staff_only: [
       "/members/*", "PUT /quay", "/quay/plan", "/bookings/:id/options", "/bookings/:id/reschedule",
+      "/bookings/:id/firm",
     ],
     refused: [
       (enter("/join", "{name}-pending"), "/* except /join /login /logout /password /healthz"),

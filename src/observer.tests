@@ -16,6 +16,7 @@ pub data Seen is Json {
   berths: Moment,
   departs: Moment,
   promised_departs: Moment,
+  firm: Bool,
   from_m: Int,
   to_m: Int,
   crane_hours: Int,
@@ -93,8 +94,8 @@ pub fn expect_as_shown(shown: SeenOutcome, was: Seen, now: Seen) {
   expect now.departs == was.departs + shown.hours_late * 1h
 }
 
-// Rule 5, for a loan that was taken at the time `at`.
+// Rules 5 and 16, for a loan that was taken at the time `at`.
 pub fn expect_only_lent(was: Seen, now: Seen, at: Moment) {
-  expect now == Seen { ..was, departs: now.departs, hours: now.hours }
+  expect not was.firm and now == Seen { ..was, departs: now.departs, hours: now.hours }
   expect now.hours.filter(hour => hour.starts < at) == was.hours.filter(hour => hour.starts < at)
 }

@@ -7,7 +7,14 @@ import ./stay { Hour, Stay }
 import ./timetable { Timetable }
 
 // `others` are the stays in the `longest_visit` hours from `ready`, apart from the late ship's own.
-pub data Delay { quay: Quay, booked: Stay, ready: Hour, others: List<(Text, Stay)> }
+// `firm` has the ids of those that mustn't lend.
+pub data Delay {
+  quay: Quay,
+  booked: Stay,
+  ready: Hour,
+  others: List<(Text, Stay)>,
+  firm: Set<Text> = Set(),
+}
 
 pub type Kind = wait | move | borrow
 pub Kind is Json
@@ -22,7 +29,9 @@ pub fn Delay.remedies(self) -> List<Remedy> {
     remedy.stay.ship == @booked.ship
       and remedy.stay.berths >= @ready
       and if remedy.lender is some((id, lent)) {
-        remedy.kind == :borrow and is_fair_to_lender(@others, @ready, id, lent)
+        remedy.kind == :borrow
+          and not @firm.has(id)
+          and is_fair_to_lender(@others, @ready, id, lent)
       }
   }
 
@@ -46,7 +55,7 @@ pub fn Delay.remedies(self) -> List<Remedy> {
     found.push(Remedy { kind: :move, stay })
   }
 
-  for loan in find_loans(timetable, @booked, @others, waiting?.departs()) {
+  for loan in find_loans(timetable, @booked, @others, @firm, waiting?.departs()) {
     found.push(Remedy { kind: :borrow, stay: loan.borrower, lender: (loan.lender_id, loan.lender) })
   }
 

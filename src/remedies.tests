@@ -12,9 +12,10 @@ fn busy(from_m: Int, length_m: Int, berths: Int, cranes: [(Int, Int)]) -> Stay {
   stay
 }
 
-fn remedies_for(booked: Stay, ready: Hour, others: [Stay]) -> List<Remedy> {
+// The others' ids are their positions.
+fn remedies_for(booked: Stay, ready: Hour, others: [Stay], firm: [Text] = []) -> List<Remedy> {
   named = List.filled_by(others.size, i => ("{i}", others[i]))
-  Delay { quay: sample_quay(), booked, ready, others: named }.remedies()
+  Delay { quay: sample_quay(), booked, ready, others: named, firm: Set.of(firm) }.remedies()
 }
 
 test "a late ship can wait for its place, or move to one that's free" {
@@ -86,8 +87,8 @@ test "a neighbor doesn't lend if its place is needed before it could finish" {
 }
 
 // Names each lender once, though it may offer loans of several sizes.
-fn lenders_for(booked: Stay, others: [Stay]) -> List<Text> {
-  Set.of(remedies_for(booked, 0, others).filter_map(remedy => remedy.lender?.0)).keys()
+fn lenders_for(booked: Stay, others: [Stay], firm: [Text] = []) -> List<Text> {
+  Set.of(remedies_for(booked, 0, others, firm).filter_map(remedy => remedy.lender?.0)).keys()
 }
 
 test "a ship between two others can borrow from whichever is able to lend" {
@@ -100,17 +101,22 @@ test "a ship between two others can borrow from whichever is able to lend" {
 
 // Ships follow each other at one place, so only the last has time to make up for a loan. It's also
 // beside the late ship for the fewest hours.
-fn lenders_in_a_queue_of(ships: Int) -> List<Text> {
+fn lenders_in_a_queue_of(ships: Int, firm: [Text] = []) -> List<Text> {
   queue = List.filled_by(ships, i => {
     busy(0, 450, 3 * i, List.filled(if i == ships - 1 { 2 } else { 3 }, (1, 10)))
   })
 
-  lenders_for(busy(700, 300, -99, List.filled(3 * ships - 1, (11, 12))), queue)
+  lenders_for(busy(700, 300, -99, List.filled(3 * ships - 1, (11, 12))), queue, firm)
 }
 
 test "the eight neighbors that are beside a ship for longest are tried as lenders" {
   expect lenders_in_a_queue_of(8) == ["7"]
   expect lenders_in_a_queue_of(9).is_empty()
+}
+
+test "a firm ship doesn't lend, and isn't among the eight" {
+  expect lenders_in_a_queue_of(8, firm: ["7"]).is_empty()
+  expect lenders_in_a_queue_of(9, firm: ["0"]) == ["8"]
 }
 
 test "a ship that couldn't finish by waiting can still borrow" {

@@ -55,6 +55,9 @@ fn guard_agents_change(before: State, after: State, edit tx: Tx) {
     "only a planner reschedules a booking, or cancels one that has begun",
     only_cancels_ahead,
   )
+
+  none_firm = bookings.all_changes(before.bookings, (_, _, now) => now?.firm != true)
+  tx.guard_rule("only a planner makes a booking firm", none_firm)
 }
 
 inline fn keep_each_booking(before: State, after: State, edit tx: Tx) {
@@ -92,6 +95,7 @@ inline fn keep_each_booking(before: State, after: State, edit tx: Tx) {
   only_ahead = bookings.all_changes(before.bookings, (_, was, now) => {
     booking = now else return true
     booking.stay.berths >= first_open
+      or was?.stay == booking.stay
       or (was is some(lender) and only_lends(lender, booking, first_open))
   })
 

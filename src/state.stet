@@ -25,6 +25,7 @@ pub data Booking {
 
   // The hour of the departure that it got when booked, or when last rescheduled as the late ship.
   promised_departs: Int,
+  firm: Bool = false,  // No other ship may change a firm booking.
 }
 
 pub Booking is store.Row {
@@ -171,6 +172,12 @@ pub fn State.in_port(self, hour: Hour) -> List<(Text, Stay)> {
   @stays_during(hour, hour + 1).sorted_by(((_, stay)) => stay.from_m)
 }
 
+pub fn State.is_firm(self, id: Str) -> Bool {
+  claim result == (@saved(id)?.firm == true)
+
+  @bookings.read(id, booking => booking.firm) == true
+}
+
 pub fn State.timetable(self, starts: Hour) -> Timetable {
   stays = @stays_during(starts, starts + longest_visit).map(((_, stay)) => stay)
   Timetable(@current_quay(), starts, stays)
@@ -222,6 +229,13 @@ pub fn State.remove_booking(edit self, id: Str) {
   claim if (old self).is_safe() { @is_safe() }
 
   @bookings.remove(id)
+}
+
+pub fn State.set_firm(edit self, id: Str, firm: Bool) {
+  claim @bookings.differs_only_at(old @bookings, id)
+  claim if (old self).saved(id) is some(was) { @saved(id) == Booking { ..was, firm } }
+
+  if not @bookings.update(id, booking => booking.firm = firm) { panic("there's no such booking") }
 }
 
 fn State.has_room_for(self, id: Str, stay: Stay) -> Bool {

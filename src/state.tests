@@ -93,6 +93,21 @@ test "only a planner reschedules a booking, or cancels one that has begun" {
   expect rule_broken_by("pat", 0, state => state.change("a", it => it.stay.berths = 11)) is none
 }
 
+test "only a planner makes a booking firm, or clears that" {
+  expect rule_broken_by("pat", each(0, 10, 729), state => state.set_firm("a", true)) is none
+  expect rule_broken_by("pat", 730, state => state.set_firm("a", true)) is not none
+  expect not is_allowed("ann", state => state.set_firm("a", true))
+
+  born_firm = Booking { ..booking_of("bo", stay_of(0, 200, 1, [(1, 1)])), firm: true }
+  expect rule_broken_by("bo", 0, state => state.put_booking("b", born_firm))
+    == "only a planner makes a booking firm"
+
+  var firm = with_ann_booked()
+  firm.set_firm("a", true)
+  expect rule_broken_in(firm, "ann", 0, state => state.set_firm("a", false)) is not none
+  expect rule_broken_in(firm, "ann", 0, state => state.remove_booking("a")) is none
+}
+
 test "a stay that has ended never changes" {
   rule = "a stay that has ended never changes"
   expect rule_broken_by("pat", 729, state => state.remove_booking("a")) is none
@@ -135,9 +150,11 @@ test "a new promise is the booked departure" {
   expect rule_broken_by("bo", 0, state => state.put_booking("b", generous)) == rule
 }
 
-test "a booking from before there were promises is promised its departure" (saved: BookingV1) {
+test "a booking from before there were promises is promised its departure, and isn't firm" (
+  saved: BookingV1,
+) {
   booking = Booking.upgrade(saved)
-  expect booking.promised_departs == saved.stay.berths + saved.stay.gangs.size
+  expect booking.promised_departs == saved.stay.berths + saved.stay.gangs.size and not booking.firm
   expect (booking.agent_id, booking.ship_name, booking.arrives, booking.stay)
     == (saved.agent_id, saved.ship_name, saved.arrives, saved.stay)
 }
@@ -163,22 +180,25 @@ test "no hour that has begun is planned" {
 }
 
 // At half past hour 5, a planner moves Ann's ship and makes another edit. Bo's berths in hour 20.
-fn rule_broken_beside_a_move(make_edit: fn(edit State)) -> Text? {
+fn rule_broken_beside_a_move(is_firm: Bool = false, make_edit: fn(edit State)) -> Text? {
   var before = with_ann_booked()
   before.put_booking("b", booking_of("bo", stay_of(400, 200, 20, [(5, 6), (5, 6)])))
+  before.set_firm("b", is_firm)
   rule_broken_in(before, "pat", 5, state => {
     state.change("a", it => it.stay.from_m = 1)
     make_edit(edit state)
   })
 }
 
-fn rule_broken_by_giving_bo(stay: Stay) -> Text? {
-  rule_broken_beside_a_move(state => state.change("b", it => it.stay = stay))
+fn rule_broken_by_giving_bo(stay: Stay, is_firm: Bool = false) -> Text? {
+  rule_broken_beside_a_move(is_firm, state => state.change("b", it => it.stay = stay))
 }
 
 test "one ship changes another's booking only by borrowing its cranes" {
   rule = "one ship changes another's booking only by borrowing its cranes"
   expect rule_broken_by_giving_bo(stay_of(400, 200, 20, [(6, 6), (5, 6), (5, 5)])) is none
+  expect rule_broken_by_giving_bo(stay_of(400, 200, 20, [(6, 6), (5, 6), (5, 5)]), is_firm: true)
+    == rule
   expect rule_broken_by_giving_bo(stay_of(400, 200, 20, [(6, 6), (5, 6)])) == rule
   expect rule_broken_by_giving_bo(stay_of(401, 200, 20, [(5, 6), (5, 6)])) == rule
   expect rule_broken_by_giving_bo(stay_of(400, 200, 21, [(5, 6), (5, 6)])) == rule

@@ -19,6 +19,7 @@ pub data BookingView is Json {
   berths: Text,
   departs: Text,
   promised_departs: Text,
+  firm: Bool,
   from_m: Int,
   to_m: Int,
   crane_hours: Int,
@@ -46,6 +47,7 @@ pub fn summary(id: Str, booking: Booking) -> BookingView {
     berths: hours.local_start(stay.berths),
     departs: hours.local_start(stay.departs()),
     promised_departs: hours.local_start(booking.promised_departs),
+    firm: booking.firm,
     from_m: stay.from_m,
     to_m: stay.to_m(),
     crane_hours: crane_hours(stay.gangs),
