@@ -178,6 +178,12 @@ pub fn State.is_firm(self, id: Str) -> Bool {
   @bookings.read(id, booking => booking.firm) == true
 }
 
+pub fn State.promised_departs(self, id: Str) -> Int {
+  claim @saved(id)?.promised_departs == result
+
+  @bookings.read(id, booking => booking.promised_departs) else panic("there's no such booking")
+}
+
 pub fn State.timetable(self, starts: Hour) -> Timetable {
   stays = @stays_during(starts, starts + longest_visit).map(((_, stay)) => stay)
   Timetable(@current_quay(), starts, stays)

@@ -3,7 +3,7 @@
 import ./samples { sample_quay, stay_of }
 import ./stay { Gang }
 
-fn booking_of(agent_id: Str, stay: Stay) -> Booking {
+pub fn booking_of(agent_id: Str, stay: Stay) -> Booking {
   Booking {
     agent_id,
     ship_name: "star",
@@ -11,6 +11,13 @@ fn booking_of(agent_id: Str, stay: Stay) -> Booking {
     stay,
     promised_departs: stay.departs(),
   }
+}
+
+// For other modules' tests. This doesn't check that the stays are safe.
+pub fn state_with(quay: Quay, bookings: Map<Text, Booking>) -> State {
+  var state = State { quay }
+  for id, booking in bookings { state.bookings.put(id, booking) }
+  state
 }
 
 // Ann has the quay's first 200 m and its first crane, for as long as a stay can be.
