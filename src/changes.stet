@@ -18,6 +18,17 @@ pub fn only_lends(was: Booking, now: Booking, first_open: Hour) -> Bool {
     and only_defers_cranes(was.stay, now.stay, first_open)
 }
 
+// Whether no more happened to a booking than a push may do, when the hour `current` is under way.
+pub fn only_pushed(was: Booking, now: Booking, current: Hour) -> Bool {
+  not was.firm
+    and was.stay.berths > current
+    and now == Booking { ..was, stay: now.stay }
+    and now.stay.ship == was.stay.ship
+    and now.stay.from_m == was.stay.from_m
+    and now.stay.berths >= was.stay.berths
+    and now.stay.departs() - 24 <= was.promised_departs
+}
+
 // The ship keeps its place, its berthing time, the hours that have begun and its crane hours.
 pub fn only_defers_cranes(was: Stay, now: Stay, first_open: Hour) -> Bool {
   now.ship == was.ship

@@ -8,8 +8,9 @@ import server/http { Request, Response }
 import server/verbs { Verbs }
 import ./access { Planner, Viewer }
 import ./bookings { check_not_departed, ready_hour }
-import ./changes { only_defers_cranes, only_lends }
+import ./changes { only_defers_cranes, only_lends, only_pushed }
 import ./hours
+import ./pushing { find_push }
 import ./remedies { Delay, Kind, Remedy }
 import ./state { Booking, database, State }
 import ./stay { longest_visit, Stay }
@@ -46,14 +47,23 @@ fn remedies_for(
   others =
     state.stays_during(ready, ready + longest_visit).filter(((other_id, _)) => other_id != id)
   firm = Set.of(others.map(((other_id, _)) => other_id).filter(other_id => state.is_firm(other_id)))
-  Delay { quay: state.current_quay(), booked: booking.stay, ready, others, firm }.remedies()
+  quay = state.current_quay()
+  var found = Delay { quay, booked: booking.stay, ready, others, firm }.remedies()
+
+  to_beat = found.first_where(remedy => remedy.kind == :wait)?.stay.departs()
+  if find_push(state, quay, id, booking.stay, ready, to_beat) is some(push) {
+    found.push(Remedy { kind: :push, stay: push.stay, pushed: push.pushed })
+  }
+
+  found
 }
 
 // Options aren't stored. Each is named by a hash of all that it would change, both as it is now and
 // as it would be, so a planner either gets just what they were shown, or is refused.
 fn option_id(state: State, viewer: Viewer, late: Booking, arrives: Moment, remedy: Remedy) -> Text {
   lender = remedy.lender.map(((id, _)) => "{state.booking(viewer, id)}") else ""
-  codec.hex(sha256.sha256("{late} {lender} {arrives} {remedy}")[..16])
+  pushed = remedy.pushed.map((id, _) => state.booking(viewer, id))
+  codec.hex(sha256.sha256("{late} {lender} {pushed} {arrives} {remedy}")[..16])
 }
 
 // What an option would do to one ship. `hours_late` compares its departure with the booked one.
@@ -79,7 +89,14 @@ fn outcome(id: Str, booking: Booking, stay: Stay) -> Outcome {
   }
 }
 
-data OptionView { id: Text, kind: Kind, late_ship: Outcome, lender: Outcome? }
+data OptionView {
+  id: Text,
+  kind: Kind,
+  late_ship: Outcome,
+  lender: Outcome?,
+  pushed: List<Outcome>?,
+}
+
 data Options is Json { options: List<OptionView> }
 data NewArrival is http.Query { arrives: time.Timestamp }
 
@@ -95,6 +112,13 @@ fn compare(planner: Planner, request: Request, id: Str, new: NewArrival) -> Opti
       lender: remedy.lender.map(
         ((lender_id, stay)) => outcome(lender_id, state.booking(viewer, lender_id), stay)
       ),
+      pushed: if remedy.kind == :push {
+        remedy.pushed.map(
+          (pushed_id, stay) => outcome(pushed_id, state.booking(viewer, pushed_id), stay)
+        )
+      } else {
+        none
+      },
     })
 
     Options { options }
@@ -123,12 +147,14 @@ fn take_option(
 ) -> Booking {
   claim if succeeds { state.saved(id) == result and result.arrives == arrives }
 
-  // No other booking is lost, or changes by more than a loan of its cranes.
+  // No other booking is lost, or changes by more than a loan of its cranes or a push.
   claim if succeeds {
     every other_id: Text {
       if other_id != id and (old state).saved(other_id) is some(was) {
         state.saved(other_id) is some(kept)
-          and (kept == was or only_lends(was, kept, (old state).first_open_hour(now)))
+          and (kept == was
+            or only_lends(was, kept, (old state).first_open_hour(now))
+            or only_pushed(was, kept, (old state).current_hour(now)))
       }
     }
   }
@@ -141,8 +167,14 @@ fn take_option(
       code: "stale_option",
     )
 
-  // The late ship's old stay goes first, since the lender's new one may use its cranes.
+  pushed = remedy.pushed.map(
+    (pushed_id, stay) => (pushed_id, Booking { ..state.booking(viewer, pushed_id), stay })
+  )
+
+  // The old stays go first, since the new ones may use their space and cranes.
   state.remove_booking(id)
+  for (pushed_id, _) in pushed { state.remove_booking(pushed_id) }
+  for (pushed_id, held_back) in pushed { state.put_booking(pushed_id, held_back) }
   if remedy.lender is some((lender_id, stay)) {
     state.put_booking(lender_id, Booking { ..state.booking(viewer, lender_id), stay })
   }

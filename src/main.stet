@@ -15,7 +15,7 @@ import ./delays
 import ./quay_routes
 import ./state { database }
 
-// Only canceling removes a booking. `take_option` claims that it puts back the one that it takes
+// Only canceling removes a booking. `take_option` claims that it puts back those that it takes
 // out.
 claim never uses state.State.remove_booking except [bookings.cancel, delays.take_option]
 

@@ -10,7 +10,7 @@ import server/scenarios {
 import server/two_worlds
 import ./access { Role }
 import ./hours
-import ./observer { Seen, SeenOptions }
+import ./observer { Seen, SeenOption, SeenOptions }
 import ./quay { CraneRate, Quay, Section }
 import ./samples { sample_quay }
 
@@ -512,7 +512,7 @@ test "a long stay is planned around a booking that's weeks away" {
     expect book(ann, tomorrow("08:00"), 600, 1_500, 700 * 360).text_at("error") == "no_room"
     long = book(ann, tomorrow("00:00"), 600, 1_500, 700 * 360)
     expect options_for(long, "04:00").int_at("options.size") == 1
-    expect options_for(long, "05:00").int_at("options.size") == 0
+    expect kinds(options_for(long, "05:00")) == ["push"]
   })
 }
 
@@ -609,9 +609,11 @@ test "canceling frees the place, and gets harder once the stay has begun" {
 
 // ## Late ships
 
-fn options_for(booked: Reply, clock: Str) -> Reply {
-  planner().get("{path_of(booked)}/options?arrives={tomorrow(clock).percent_encode()}")
+fn options_at(booked: Reply, arrives: Str) -> Reply {
+  planner().get("{path_of(booked)}/options?arrives={arrives.percent_encode()}")
 }
+
+fn options_for(booked: Reply, clock: Str) -> Reply { options_at(booked, tomorrow(clock)) }
 
 fn choose(booked: Reply, clock: Str, options: Reply, index: Int) -> Reply {
   choice = json.object()
@@ -694,8 +696,11 @@ test "a ship that's too long for another berth can move only if it would leave s
 
     successor = book(ann, tomorrow("08:00"), 100, 900, 900)
     expect successor.int_at("from_m") == 0 and successor.text_at("departs") == tomorrow("18:00")
-    expect outlines(options_for(late, "10:00"))
-      == ["wait at 0 m, 18:00 to 19:00, [12]", "move at 120 m, 10:00 to 12:00, [9, 3]"]
+    expect outlines(options_for(late, "10:00")) == [
+      "wait at 0 m, 18:00 to 19:00, [12]",
+      "move at 120 m, 10:00 to 12:00, [9, 3]",
+      "push at 0 m, 10:00 to 11:00, [12]",
+    ]
   })
 }
 
@@ -911,6 +916,194 @@ test "a firm ship can be rescheduled by any option, stays firm, and can be cance
   })
 }
 
+// ## Pushing
+
+// It's 600 m long, so it lies at 0 m with all twelve cranes, which make 360 moves an hour.
+fn book_liner(client: TestClient, clock: Str, moves: Int) -> Reply {
+  book(client, tomorrow(clock), 600, 900, moves)
+}
+
+// They lie at one place, from 06:00 to 08:00, 08:00 to 18:00, 18:00 to 20:00 and 22:00 to 23:00.
+fn book_four_liners(client: TestClient) -> (Reply, Reply, Reply, Reply) {
+  (
+    book_liner(client, "06:00", 720),
+    book_liner(client, "08:00", 3_600),
+    book_liner(client, "18:00", 720),
+    book_liner(client, "22:00", 360),
+  )
+}
+
+fn day_after(clock: Str) -> Text { "2027-03-03T{clock}:00+08:00" }
+
+fn push_in(options: Reply) -> SeenOption {
+  last = json.decode<SeenOptions>(options.body).options.last() else panic("there's no option")
+  expect last.kind == "push"
+  last
+}
+
+// The request that takes the push that's on offer now.
+fn push_request(booked: Reply, arrives: Str) -> Text {
+  json.object()
+    .put("arrives", arrives)
+    .put("option", push_in(options_at(booked, arrives)).id)
+    .finish()
+}
+
+fn reschedule(booked: Reply, choice: Str) -> Reply {
+  planner().post("{path_of(booked)}/reschedule", choice)
+}
+
+// Each pushed ship's id, berthing and departure.
+fn pushed_in(options: Reply) -> List<(Text, Text, Text)> {
+  pushed = push_in(options).pushed else panic("a push lists its ships")
+  pushed.map(ship => (ship.id, hours.local_time(ship.berths), hours.local_time(ship.departs)))
+}
+
+fn id_of(booked: Reply) -> Text { booked.text_at("id") }
+
+fn times_of(booked: Reply) -> (Text, Text) {
+  now = planner().get(path_of(booked))
+  (now.text_at("berths"), now.text_at("departs"))
+}
+
+test "a late ship pushes back the next, whose agent sees only their own booking change" {
+  with_open_quay(() => {
+    (ann, bob) = (agent("ann"), agent("bob"))
+    (a, b) = (book_liner(ann, "06:00", 720), book_liner(bob, "08:00", 3_600))
+    expect kinds(options_for(a, "18:00")) == ["wait"]
+
+    options = options_for(a, "07:00")
+    expect outlines(options)
+      == ["wait at 0 m, 18:00 to 20:00, [12, 12]", "push at 0 m, 07:00 to 09:00, [12, 12]"]
+    expect pushed_in(options) == [(id_of(b), tomorrow("09:00"), tomorrow("19:00"))]
+    expect options.int_at("options.1.pushed.0.hours_late") == 1
+    expect not options.json_at("options.0").contains("pushed")
+    expect bob.get(path_of(b)).body == b.body
+    expect choose(a, "07:00", options, 1).status() == 200
+
+    kill()
+    start([])
+    expect ann.get(path_of(a)).text_at("promised_departs") == tomorrow("09:00")
+    pushed = bob.get(path_of(b))
+    expect ["arrives", "departs", "promised_departs"].map(field => pushed.text_at(field))
+      == [tomorrow("08:00"), tomorrow("19:00"), tomorrow("18:00")]
+    expect bob.get(path_of(a)).status() == 404
+    for reply in [pushed, bob.get("/bookings")] {
+      expect not reply.contains(id_of(a)) and not reply.contains("ann star")
+    }
+  })
+}
+
+test "a pushed ship pushes the next in turn, and the option is stale once that one is canceled" {
+  with_open_quay(() => {
+    ann = agent("ann")
+    (a, b, c, d) = book_four_liners(ann)
+    options = options_for(a, "08:00")
+    expect outlines(options)
+      == ["wait at 0 m, 20:00 to 22:00, [12, 12]", "push at 0 m, 08:00 to 10:00, [12, 12]"]
+    expect pushed_in(options) == [
+      (id_of(b), tomorrow("10:00"), tomorrow("20:00")),
+      (id_of(c), tomorrow("20:00"), tomorrow("22:00")),
+    ]
+
+    expect ann.delete(path_of(c)).status() == 204
+    refused = choose(a, "08:00", options, 1)
+    expect refused.status() == 409 and refused.text_at("error") == "stale_option"
+    expect all_bookings(ann) == [a.body, b.body, d.body]
+  })
+}
+
+test "a push goes around a firm ship" {
+  with_open_quay(() => {
+    pat = planner()
+    (a, b, c, d) = book_four_liners(agent("ann"))
+    expect set_firm(pat, c, true).status() == 200
+    options = options_for(a, "08:00")
+    expect outlines(options).last() == "push at 0 m, 08:00 to 10:00, [12, 12]"
+    expect pushed_in(options) == [
+      (id_of(b), tomorrow("20:00"), day_after("06:00")),
+      (id_of(d), day_after("06:00"), day_after("07:00")),
+    ]
+
+    expect set_firm(pat, c, false).status() == 200 and set_firm(pat, b, true).status() == 200
+    expect choose(a, "08:00", options, 1).text_at("error") == "stale_option"
+    now = options_for(a, "08:00")
+    expect outlines(now).last() == "push at 0 m, 18:00 to 20:00, [12, 12]"
+    expect pushed_in(now) == [(id_of(c), tomorrow("20:00"), tomorrow("22:00"))]
+  })
+}
+
+test "however often a ship is pushed, it leaves within 24 hours of its promise" {
+  with_open_quay(() => {
+    ann = agent("ann")
+    (a, b) = (book_liner(ann, "06:00", 720), book_liner(ann, "08:00", 3_600))
+    expect reschedule(a, push_request(a, tomorrow("17:00"))).status() == 200
+    expect times_of(b) == (tomorrow("19:00"), day_after("05:00"))
+    expect reschedule(a, push_request(a, day_after("04:00"))).status() == 200
+    expect times_of(b) == (day_after("06:00"), day_after("16:00"))
+
+    expect pushed_in(options_at(a, day_after("06:00")))
+      == [(id_of(b), day_after("08:00"), day_after("18:00"))]
+    expect outlines(options_at(a, day_after("07:00"))) == ["wait at 0 m, 16:00 to 18:00, [12, 12]"]
+  })
+}
+
+test "pushed ships that berth together are planned from the quay's start" {
+  with_open_quay(() => {
+    ann = agent("ann")
+    a = book_liner(ann, "06:00", 720)
+    feeders = List.filled_by(2, _ => book(ann, tomorrow("08:00"), 200, 900, 600))
+    expect feeders.map(feeder => (feeder.int_at("from_m"), feeder.text_at("departs")))
+      == [(0, tomorrow("12:00")), (250, tomorrow("12:00"))]
+
+    options = options_for(a, "07:00")
+    expect outlines(options).first() == "wait at 0 m, 12:00 to 14:00, [12, 12]"
+    expect outlines(options).last() == "push at 0 m, 07:00 to 09:00, [12, 12]"
+    expect pushed_in(options)
+      == feeders.map(feeder => (id_of(feeder), tomorrow("09:00"), tomorrow("13:00")))
+    expect push_in(options).pushed?.map(ship => ship.cranes_per_hour)
+      == [[5, 5, 5, 5], [5, 5, 5, 5]]
+  })
+}
+
+test "a push is listed after the other options, and leaves a neighbor's cranes alone" {
+  with_open_quay(() => {
+    ann = agent("ann")
+    (late, neighbor, _) = offer_a_loan(ann)
+    third = book(ann, tomorrow("08:00"), 200, 900, 300)
+    expect third.int_at("from_m") == 0 and third.text_at("departs") == tomorrow("13:00")
+
+    options = options_for(late, "10:00")
+    expect outlines(options) == [
+      "wait at 0 m, 13:00 to 19:00, [2, 2, 2, 2, 2, 2]",
+      "move at 300 m, 18:00 to 20:00, [7, 5]",
+      "borrow at 0 m, 13:00 to 15:00, [6, 6]",
+      "push at 0 m, 10:00 to 16:00, [2, 2, 2, 2, 2, 2]",
+    ]
+
+    expect pushed_in(options) == [(id_of(third), tomorrow("16:00"), tomorrow("20:00"))]
+    expect options.json_at("options.3.pushed.0.cranes_per_hour") == "[2,2,5,1]"
+    expect choose(late, "10:00", options, 3).status() == 200
+    expect times_of(third) == (tomorrow("16:00"), tomorrow("20:00"))
+    expect ann.get(path_of(neighbor)).body == neighbor.body
+  })
+}
+
+test "20 ships can be pushed, but not 21" {
+  with_open_quay(() => {
+    ann = agent("ann")
+    clock = List.filled_by(23, hour => "{hour.zero_pad(2)}:00")
+    ships = List.filled_by(21, i => book_liner(ann, clock[i], 360))
+    expect pushed_in(options_for(ships[0], "01:00")) == List.filled_by(
+      20,
+      i => (id_of(ships[i + 1]), tomorrow(clock[i + 2]), tomorrow(clock[i + 3])),
+    )
+
+    _ = book_liner(ann, "21:00", 360)
+    expect outlines(options_for(ships[0], "01:00")) == ["wait at 0 m, 22:00 to 23:00, [12]"]
+  })
+}
+
 // ## The plan
 
 test "a planner sees where each ship and crane is in an hour" {
@@ -1106,6 +1299,15 @@ fn Terminal.delay(edit self, at: Int, arrives: Moment, from_last: Int) {
   observer.expect_as_shown(option.late_ship, late, now)
   @booked[at] = now
 
+  expect (option.pushed is not none) == (option.kind == "push")
+  for outcome in option.pushed else [] {
+    pushed_at = @booked.find_where(booking => booking.id == outcome.id) else panic("no such ship")
+    pushed = @fetch(outcome.id)
+    observer.expect_as_shown(outcome, @booked[pushed_at], pushed)
+    observer.expect_only_pushed(@booked[pushed_at], pushed, taken_at)
+    @booked[pushed_at] = pushed
+  }
+
   shown = option.lender else return
   lender_at = @booked.find_where(booking => booking.id == shown.id) else panic("no such lender")
   lent = @fetch(shown.id)
@@ -1158,12 +1360,17 @@ test "after any mix of requests, the schedule is safe and has changed only as th
   with_open_quay(() => {
     var terminal = Terminal { pat: planner(), ann: agent("ann"), quay: sample_quay() }
 
-    // Loans are rare in a random schedule, so this starts with one.
+    // Loans and pushes are rare in a random schedule, so this starts with one of each.
     opening: List<Action> = [:book(:feeder, 0), :book(:liner, 3), :pass(2)]
     for action in opening { terminal.act(action) }
     lender = copy terminal.booked[1]
     terminal.act(:delay(0, 3, 0))
     expect terminal.booked[1] != lender
+
+    terminal.act(:book(:feeder, 5))
+    follower = copy terminal.booked[2]
+    terminal.act(:delay(0, 5, 0))
+    expect terminal.booked[2].berths > follower.berths
 
     for action in actions { terminal.act(action) }
   })

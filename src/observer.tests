@@ -33,7 +33,14 @@ pub data SeenOutcome {
   cranes_per_hour: List<Int>,
 }
 
-pub data SeenOption { id: Text, kind: Text, late_ship: SeenOutcome, lender: SeenOutcome? }
+pub data SeenOption {
+  id: Text,
+  kind: Text,
+  late_ship: SeenOutcome,
+  lender: SeenOutcome?,
+  pushed: List<SeenOutcome>?,
+}
+
 pub data SeenOptions is Json { options: List<SeenOption> }
 
 // Rules 1 to 4, for the bookings that haven't ended.
@@ -98,4 +105,18 @@ pub fn expect_as_shown(shown: SeenOutcome, was: Seen, now: Seen) {
 pub fn expect_only_lent(was: Seen, now: Seen, at: Moment) {
   expect not was.firm and now == Seen { ..was, departs: now.departs, hours: now.hours }
   expect now.hours.filter(hour => hour.starts < at) == was.hours.filter(hour => hour.starts < at)
+}
+
+// Rules 5, 15 and 16, for a push that was taken at the time `at`.
+pub fn expect_only_pushed(was: Seen, now: Seen, at: Moment) {
+  expect now == Seen {
+    ..was,
+    berths: now.berths,
+    departs: now.departs,
+    crane_hours: now.crane_hours,
+    hours: now.hours,
+  }
+
+  expect not was.firm and at < was.berths <= now.berths
+  expect now.departs <= was.promised_departs + 24h
 }

@@ -16,14 +16,21 @@ pub data Delay {
   firm: Set<Text> = Set(),
 }
 
-pub type Kind = wait | move | borrow
+pub type Kind = wait | move | borrow | push
 pub Kind is Json
 
-// The late ship's new stay. To borrow, there's also the lender's id and its new stay.
-pub data Remedy { kind: Kind, stay: Stay, lender: (Text, Stay)? = none }
+// The late ship's new stay. To borrow, there's also the lender's id and its new stay, and to push,
+// those of the pushed ships.
+pub data Remedy {
+  kind: Kind,
+  stay: Stay,
+  lender: (Text, Stay)? = none,
+  pushed: Map<Text, Stay> = Map(),
+}
 
 // Waiting keeps the ship's place, and moving takes the best other one that counts. Neither changes
-// any other ship's stay. Borrowing has to beat waiting. Whatever isn't possible is left out.
+// any other ship's stay. Borrowing has to beat waiting. Whatever isn't possible is left out. A push
+// can reach far beyond the `others`, so pushing.stet finds that.
 pub fn Delay.remedies(self) -> List<Remedy> {
   claim every remedy in result {
     remedy.stay.ship == @booked.ship

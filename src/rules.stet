@@ -103,22 +103,26 @@ inline fn keep_each_booking(before: State, after: State, edit tx: Tx) {
   proved require kept_only_ahead
 }
 
-// A rule can't see which ship a request is about. So of any two that change, one may only lend.
+// A rule can't see which ship a request is about. So of any two that change, one may only lend or
+// be pushed.
 inline fn keep_other_ships(before: State, after: State, edit tx: Tx) {
-  (bookings, first_open) = (after.bookings, before.first_open_hour(tx.now))
-  only_loans = bookings.all_changes(before.bookings, (id, was, now) => {
+  bookings = after.bookings
+  (current, first_open) = (before.current_hour(tx.now), before.first_open_hour(tx.now))
+  only_gives_way = bookings.all_changes(before.bookings, (id, was, now) => {
     bookings.all_changes(before.bookings, (other_id, other_was, other_now) => {
       id == other_id or match (was, now, other_was, other_now) {
-        (some(a), some(new_a), some(b), some(new_b)) =>
-          only_lends(a, new_a, first_open) or only_lends(b, new_b, first_open)
+        (some(a), some(new_a), some(b), some(new_b)) => only_lends(a, new_a, first_open)
+          or only_lends(b, new_b, first_open)
+          or only_pushed(a, new_a, current)
+          or only_pushed(b, new_b, current)
         else => false
       }
     })
   })
 
-  kept_only_loans =
-    tx.keeps_rule("one ship changes another's booking only by borrowing its cranes", only_loans)
-  proved require kept_only_loans
+  kept_only_gives_way =
+    tx.keeps_rule("one ship changes another's booking only by a loan or a push", only_gives_way)
+  proved require kept_only_gives_way
 }
 
 // The booking's stay, unless it's history.

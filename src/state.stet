@@ -6,7 +6,9 @@ import error
 import server/saved_state { Tx }
 import server/store
 import ./access { Viewer }
-import ./changes { berths_after_arriving, keeps_agent_and_ship, only_defers_cranes, only_lends }
+import ./changes {
+  berths_after_arriving, keeps_agent_and_ship, only_defers_cranes, only_lends, only_pushed,
+}
 import ./hours
 import ./promises { never_meet }
 import ./quay { Quay }

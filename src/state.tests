@@ -201,14 +201,18 @@ fn rule_broken_by_giving_bo(stay: Stay, is_firm: Bool = false) -> Text? {
   rule_broken_beside_a_move(is_firm, state => state.change("b", it => it.stay = stay))
 }
 
-test "one ship changes another's booking only by borrowing its cranes" {
-  rule = "one ship changes another's booking only by borrowing its cranes"
+test "one ship changes another's booking only by a loan or a push" {
+  rule = "one ship changes another's booking only by a loan or a push"
   expect rule_broken_by_giving_bo(stay_of(400, 200, 20, [(6, 6), (5, 6), (5, 5)])) is none
   expect rule_broken_by_giving_bo(stay_of(400, 200, 20, [(6, 6), (5, 6), (5, 5)]), is_firm: true)
     == rule
-  expect rule_broken_by_giving_bo(stay_of(400, 200, 20, [(6, 6), (5, 6)])) == rule
+
+  // It would leave too late for a push, so this has to be a loan, and it's a crane hour short.
+  idle = List.filled(30, (0, 0))
+  expect rule_broken_by_giving_bo(stay_of(400, 200, 20, idle + [(5, 6), (5, 6)])) is none
+  expect rule_broken_by_giving_bo(stay_of(400, 200, 20, idle + [(6, 6), (5, 6)])) == rule
+
   expect rule_broken_by_giving_bo(stay_of(401, 200, 20, [(5, 6), (5, 6)])) == rule
-  expect rule_broken_by_giving_bo(stay_of(400, 200, 21, [(5, 6), (5, 6)])) == rule
   expect rule_broken_beside_a_move(state => state.change("b", it => it.arrives += 1h)) == rule
   expect rule_broken_beside_a_move(state => state.remove_booking("b")) == rule
 
@@ -218,6 +222,41 @@ test "one ship changes another's booking only by borrowing its cranes" {
   })
 
   expect replaced == rule
+}
+
+test "a pushed ship keeps its place and its promise, never berths sooner, and isn't firm" {
+  rule = "one ship changes another's booking only by a loan or a push"
+  cranes = [(5, 6), (5, 6)]
+  expect rule_broken_by_giving_bo(stay_of(400, 200, each(21, 44), cranes)) is none
+  expect rule_broken_by_giving_bo(stay_of(400, 200, each(19, 45), cranes)) == rule
+  expect rule_broken_by_giving_bo(stay_of(401, 200, 21, cranes)) == rule
+  expect rule_broken_by_giving_bo(stay_of(400, 200, 21, cranes), is_firm: true) == rule
+
+  promised_anew = rule_broken_beside_a_move(state => state.change("b", it => {
+    it.stay.berths = 21
+    it.promised_departs = 23
+  }))
+
+  expect promised_anew == rule
+}
+
+// As above, but in any hour, and Ann's ship is rescheduled to berth in hour 30.
+fn rule_broken_by_giving_bo_in(hour: Int, stay: Stay) -> Text? {
+  var before = with_ann_booked()
+  before.put_booking("b", booking_of("bo", stay_of(400, 200, 20, [(5, 6), (5, 6)])))
+  rule_broken_in(before, "pat", hour, state => {
+    state.change("a", it => it.stay.berths = 30)
+    state.change("b", it => it.stay = stay)
+  })
+}
+
+test "a ship whose stay has begun can only lend, and gets back every crane hour" {
+  rule = "one ship changes another's booking only by a loan or a push"
+  later = stay_of(400, 200, 21, [(5, 6), (5, 6)])
+  expect rule_broken_by_giving_bo_in(19, later) is none
+  expect rule_broken_by_giving_bo_in(20, later) == rule
+  expect rule_broken_by_giving_bo_in(20, stay_of(400, 200, 20, [(5, 6), (6, 6), (6, 6)])) is none
+  expect rule_broken_by_giving_bo_in(20, stay_of(400, 200, 20, [(5, 6), (6, 6)])) is not none
 }
 
 test "a quota counts only the agent's own bookings that haven't ended" {
