@@ -1089,6 +1089,77 @@ test "a push is listed after the other options, and leaves a neighbor's cranes a
   })
 }
 
+test "a push is refused once a pushed ship's own booking has changed, even if it would end the same" {
+  with_open_quay(() => {
+    (a, b, _, _) = book_four_liners(agent("ann"))
+    shown = options_for(a, "08:00")
+
+    // It still berths at 08:00.
+    expect choose(b, "07:30", options_for(b, "07:30"), 0).status() == 200
+    expect pushed_in(options_for(a, "08:00")) == pushed_in(shown)
+    expect choose(a, "08:00", shown, 1).text_at("error") == "stale_option"
+  })
+}
+
+test "a push is refused once it would push one more ship, but not for a booking elsewhere" {
+  with_open_quay(() => {
+    ann = agent("ann")
+    (a, _, _, _) = book_four_liners(ann)
+    choice = push_request(a, tomorrow("08:00"))
+    rival = book_liner(ann, "20:00", 360)
+    expect reschedule(a, choice).text_at("error") == "stale_option"
+
+    expect ann.delete(path_of(rival)).status() == 204
+    _ = book_liner(ann, "23:00", 360)
+    expect reschedule(a, choice).status() == 200
+    expect reschedule(a, choice).text_at("error") == "stale_option"
+  })
+}
+
+test "the hours that a loan has cost a ship count against its promise" {
+  with_open_quay(() => {
+    ann = agent("ann")
+    (late, lender, choice) = offer_a_loan(ann)
+    expect reschedule(late, choice).status() == 200
+
+    // The lender takes ten hours. It was promised 18:00, and now leaves at 19:00.
+    ahead = book(ann, "2027-03-01T18:00:00+08:00", 450, 1_500, 300 * 14)
+    expect times_of(ahead).1 == tomorrow("08:00")
+    expect reschedule(ahead, push_request(ahead, tomorrow("18:00"))).status() == 200
+    expect times_of(lender) == (day_after("08:00"), day_after("18:00"))
+    expect kinds(options_for(ahead, "19:00")) == ["wait"]
+  })
+}
+
+test "a ship that's in port can push, and a firm one stays firm" {
+  with_open_quay(() => {
+    (a, b, _, _) = book_four_liners(agent("ann"))
+    expect set_firm(planner(), a, true).status() == 200
+    wait(14h + 30m)  // It's 07:30.
+    choice = push_request(a, tomorrow("08:00"))
+    is_over = each(false, true)
+    if is_over { wait(30m) }
+
+    reply = reschedule(a, choice)
+    if is_over {
+      expect reply.text_at("error") == "departed" and planner().get(path_of(b)).body == b.body
+    } else {
+      expect reply.json_at("firm") == "true"
+        and times_of(b) == (tomorrow("10:00"), tomorrow("20:00"))
+    }
+  })
+}
+
+test "a pushed ship gets the crane hours that its moves need at the present rate" {
+  with_open_quay(() => {
+    (a, b, _, _) = book_four_liners(agent("ann"))
+    faster = Quay { ..sample_quay(), moves_per_crane_hour: 60 }
+    expect planner().put("/quay", json.encode(faster)).status() == 200
+    expect reschedule(a, push_request(a, tomorrow("08:00"))).status() == 200
+    expect times_of(b) == (tomorrow("09:00"), tomorrow("14:00"))
+  })
+}
+
 test "20 ships can be pushed, but not 21" {
   with_open_quay(() => {
     ann = agent("ann")
@@ -1455,6 +1526,61 @@ test "a lender that cancels while its cranes are being borrowed stays canceled" 
       expect replies[1].text_at("error") == "stale_option"
       expect ann.get(path_of(late)).body == late.body
     }
+  })
+}
+
+test "whatever fails, a push changes all of its ships or none" {
+  with_open_quay(() => {
+    (pat, ann) = (planner(), agent("ann"))
+    (a, b, c, d) = book_four_liners(ann)
+    choice = push_request(a, tomorrow("08:00"))
+    reply = simulate(() => pat.post("{path_of(a)}/reschedule", choice))
+    if all_bookings(ann) == [a.body, b.body, c.body, d.body] {
+      expect reply.end is not :status(200)
+    } else {
+      expect [a, b, c, d].map(booked => times_of(booked).1)
+        == ["10:00", "20:00", "22:00", "23:00"].map(clock => tomorrow(clock))
+    }
+  })
+}
+
+test "a ship that's made firm or canceled during a push is either pushed first or left alone" {
+  cancels = each(false, true)
+  with_open_quay(() => {
+    (pat, ada, ann) = (planner(), admin(), agent("ann"))
+    (a, b, c, _) = book_four_liners(ann)
+    choice = push_request(a, tomorrow("08:00"))
+    replies = simulate(only: [], () => tasks.map_index(2, i => if i == 0 {
+      pat.post("{path_of(a)}/reschedule", choice)
+    } else if cancels {
+      ann.delete(path_of(c))
+    } else {
+      set_firm(ada, c, true)
+    }))
+
+    is_taken = replies[0].status() == 200
+    expect is_taken or replies[0].text_at("error") == "stale_option"
+    expect times_of(b).0 == tomorrow(if is_taken { "10:00" } else { "08:00" })
+    if cancels {
+      expect replies[1].status() == 204 and ann.get(path_of(c)).status() == 404
+    } else {
+      expect ann.get(path_of(c)).body == replies[1].body
+      expect times_of(c).0 == tomorrow(if is_taken { "20:00" } else { "18:00" })
+    }
+  })
+}
+
+test "of two pushes of the same ship at once, just one is taken" {
+  with_open_quay(() => {
+    pat = planner()
+    (a, b, c, _) = book_four_liners(agent("ann"))
+    requests = [(a, push_request(a, tomorrow("08:00"))), (b, push_request(b, tomorrow("09:00")))]
+    statuses = simulate(only: [], () => tasks.map_index(2, i => {
+      pat.post("{path_of(requests[i].0)}/reschedule", requests[i].1).status()
+    }))
+
+    expect statuses.sorted() == [200, 409]
+    expect times_of(c).0 == tomorrow(if statuses[0] == 200 { "20:00" } else { "19:00" })
   })
 }
 
