@@ -3,7 +3,7 @@ import ./planning { soonest_stay }
 import ./quay { Quay }
 import ./state { State }
 import ./stay { Hour, longest_visit, Stay }
-import ./timetable { Timetable }
+import ./timetable { are_too_close, Timetable }
 
 const most_ships_pushed = 20
 const most_hours_past_promise = 24
@@ -61,7 +61,8 @@ fn Draft.plan(edit self, state: State, booked: Stay, ready: Hour) -> Stay? {
     }
   }
 
-  stay = try soonest_stay(Timetable(@quay, ready, others), booked.ship, [booked.from_m])
+  timetable = Timetable.at_place(@quay, ready, others, booked)
+  stay = try soonest_stay(timetable, booked.ship, [booked.from_m])
   for (id, follower) in take followers {
     if follower.berths < stay.departs() and stay.berths < follower.departs() {
       @forgotten.add(id)
@@ -76,7 +77,5 @@ fn Draft.plan(edit self, state: State, booked: Stay, ready: Hour) -> Stay? {
 // Whether `other` is too close for both to be in port, and is booked to berth later. It can then
 // only berth once the first has left, so its stay can't have begun.
 fn comes_after(quay: Quay, other: Stay, first: Stay) -> Bool {
-  other.berths >= first.departs()
-    and other.from_m < first.to_m() + quay.clearance_m
-    and first.from_m < other.to_m() + quay.clearance_m
+  other.berths >= first.departs() and are_too_close(quay, other, first)
 }

@@ -1,7 +1,8 @@
 import random
+import tasks
 import ./planning { places_for }
 import ./safety { find_unsafe }
-import ./samples { Call, sample_quay, SmallQuay, stay_of }
+import ./samples { Call, largest_quay, sample_quay, SmallQuay, stay_of }
 import ./state { Booking, booking_of, state_with }
 import ./stay { Ship }
 
@@ -15,10 +16,13 @@ fn steady(from_m: Int, length_m: Int, berths: Int, hours: Int, cranes: (Int, Int
 // It has all twelve cranes.
 fn liner(berths: Int, hours: Int) -> Booking { steady(0, 600, berths, hours, (1, 12)) }
 
+fn numbered(bookings: [Booking]) -> Map<Text, Booking> {
+  Map.of_pairs(List.filled_by(bookings.size, i => ("{i}", bookings[i])))
+}
+
 // The hours at which the first ship and those that it pushes would berth and leave.
 fn hours_after_push(bookings: [Booking], ready: Hour) -> List<(Int, Int)>? {
-  named = Map.of_pairs(List.filled_by(bookings.size, i => ("{i}", bookings[i])))
-  state = state_with(sample_quay(), named)
+  state = state_with(sample_quay(), numbered(bookings))
   push = try find_push(state, sample_quay(), "0", bookings[0].stay, ready, none)
   ([copy push.stay] + push.pushed.values()).map(stay => (Int(stay.berths), stay.departs()))
 }
@@ -176,4 +180,31 @@ test "so is each in a busy week of full-size ships, where all of the outcomes ar
   }
 
   expect Outcome.all.all(outcome => outcomes[outcome] >= 10)
+}
+
+// ## A crowded quay
+
+// 2,000 tiny ships lie idle from 200 m on, for a month from hour 30.
+fn expect_pushed_quickly(late: Booking, followers: [Booking]) {
+  crowd = List.filled_by(2_000, i => {
+    booking_of("bo", stay_of(200 + 2 * i, 1, 30, List.filled(720, (0, 0))))
+  })
+
+  state = state_with(largest_quay(), numbered([copy late] + followers + crowd))
+  found = tasks.isolated(limits: tasks.Limits { cpu: :total(1s) }, () => {
+    find_push(state, largest_quay(), "0", late.stay, 1, none)
+  })
+
+  expect found?.pushed.size == 20
+}
+
+// Taking a push repeats this search inside a change, which the server stops after a second.
+test "20 long stays are pushed quickly beside 2,000 other ships" {
+  side_by_side = List.filled_by(20, i => steady(5 * i, 4, 1, 700, (5 * i + 1, 5 * i + 5)))
+  expect_pushed_quickly(steady(0, 100, 0, 1, (1, 100)), side_by_side)
+}
+
+test "and so are 20 short ones, before 2,000 ships take their place" {
+  in_turn = List.filled_by(21, hour => steady(0, 5_000, hour, 1, (1, 100)))
+  expect_pushed_quickly(in_turn[0], in_turn[1..])
 }

@@ -1,8 +1,7 @@
 import random
 import tasks
-import ./quay { Section }
 import ./safety { are_compatible, is_sound }
-import ./samples { Call, sample_quay, SmallQuay, stay_of }
+import ./samples { Call, largest_quay, sample_quay, SmallQuay, stay_of }
 import ./stay { Gang, Ship, crane_hours }
 
 // A stay whose moves need all of its crane hours.
@@ -311,18 +310,6 @@ test "every remedy is still offered if it ends just 30 days after the ship is re
 }
 
 // ## A crowded quay
-
-// The longest quay, with the most cranes and the smallest margins.
-fn largest_quay() -> Quay {
-  Quay {
-    sections: [Section { to_m: 5_000, depth_cm: 1_000 }],
-    clearance_m: 1,
-    under_keel_cm: 0,
-    cranes: 100,
-    crane_spacing_m: 1,
-    moves_per_crane_hour: 30,
-  }
-}
 
 // Eight neighbors in turn begin with all 100 cranes, so there are 792 loans to try. The `crowd` are
 // tiny ships that stay all month, and the first `working` of them have a crane when there is one.

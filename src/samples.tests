@@ -14,6 +14,18 @@ pub fn sample_quay() -> Quay {
   }
 }
 
+// The longest quay, with the most cranes and the smallest margins.
+pub fn largest_quay() -> Quay {
+  Quay {
+    sections: [Section { to_m: 5_000, depth_cm: 1_000 }],
+    clearance_m: 1,
+    under_keel_cm: 0,
+    cranes: 100,
+    crane_spacing_m: 1,
+    moves_per_crane_hour: 30,
+  }
+}
+
 // A stay of a 10 m deep ship that has just one move, with the first and last crane of each hour.
 // (0, 0) is an idle hour.
 pub fn stay_of(from_m: Int, length_m: Int, berths: Int, cranes: [(Int, Int)]) -> Stay {

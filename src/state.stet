@@ -156,9 +156,14 @@ pub fn State.stays_during(self, first: Int, end: Int) -> List<(Text, Stay)> {
   rows = leaving.before(end + longest_visit).to_list()
   prove every (id, booking) in rows { @bookings.row(id) == booking }
   prove every (_, booking) in rows { booking.stay.departs() > max(first, @quay_since) }
-  rows
-    .filter(((_, booking)) => booking.stay.berths < end)
-    .map(((id, booking)) => (id, booking.stay))
+
+  // This doesn't copy the rows again, since a push asks twice for each of its ships.
+  var stays = List<(Text, Stay)>()
+  for (id, booking) in take rows {
+    if booking.stay.berths < end { stays.push((id, booking.stay)) }
+  }
+
+  stays
 }
 
 // The stays in one hour, in order along the quay.

@@ -22,6 +22,38 @@ pub fn Timetable.new(quay: Quay, starts: Hour, take stays: List<Stay>) -> Timeta
   timetable
 }
 
+// Leaves out the ships that don't limit one at the place of `booked`, so at most one in each hour
+// is idle. It has the same room and cranes there, but is wrong anywhere else.
+pub fn Timetable.at_place(
+  quay: Quay,
+  starts: Hour,
+  take stays: List<Stay>,
+  booked: Stay,
+) -> Timetable {
+  claim result.starts == starts
+
+  stays.sort_by(stay => stay.from_m)
+  var hours = List.filled(longest_visit, List<Occupant>())
+  var is_taken = List.filled(longest_visit, false)
+  for stay in stays {
+    is_in_the_way = are_too_close(quay, stay, booked)
+    for hour in max(stay.berths, starts)..min(stay.departs(), starts + longest_visit) {
+      (at, gang) = (hour - starts, stay.gang_at(hour))
+      if is_taken[at] or (gang is none and not is_in_the_way) { continue }
+
+      hours[at].push(Occupant { from_m: stay.from_m, to_m: stay.to_m(), gang })
+      is_taken[at] = is_in_the_way
+    }
+  }
+
+  Timetable { quay, starts, hours }
+}
+
+// Whether two ships' places keep them from being in port together.
+pub fn are_too_close(quay: Quay, a: Stay, b: Stay) -> Bool {
+  a.from_m < b.to_m() + quay.clearance_m and b.from_m < a.to_m() + quay.clearance_m
+}
+
 pub fn Timetable.ends(self) -> Int { @starts + @hours.size }
 
 pub fn Timetable.add(edit self, stay: Stay) {

@@ -85,6 +85,17 @@ fn move_a_slow_ship(api: web.Client, first: Moment) {
   if moved.from_m != 2 { panic("it didn't move to the next berth") }
 }
 
+// Each of 20 ships has five cranes for nearly 30 days, and the late ship is in the way of them all.
+fn push_twenty_long_stays(api: web.Client, first: Moment) -> Booked {
+  late = book(api, first, 100, 0, 100)
+  followers = List.filled_by(20, _ => book(api, first + 1h, 4, 0, 5 * 719))
+  if take_option(api, late, first + 1h, "push").berths != late.departs { panic("it had to wait") }
+
+  pushed = followers.map(follower => api.get_json<Booked>("/bookings/{follower.id}"))
+  if pushed.any(ship => time.parse(ship.berths) != first + 2h) { panic("a ship wasn't pushed") }
+  pushed[19]
+}
+
 // 50 ships hold every crane for 30 days, so another searches every place and hour in vain.
 fn fill_the_quay(api: web.Client, first: Moment) {
   for _ in 0..50 { _ = book(api, first, 1, 0, 2 * 720) }
@@ -102,15 +113,19 @@ fn main() {
   borrower = borrow_from_a_giant(api, tomorrow)
   fill_the_quay(api, tomorrow + 60 * 24h)
   move_a_slow_ship(api, tomorrow + 200 * 24h)
+  pushed = push_twenty_long_stays(api, tomorrow + 250 * 24h)
 
-  // With those 53, this reaches the quota.
+  // With those 74, this reaches the quota.
   quiet = tomorrow + 100 * 24h
-  for i in 0..1_947 { _ = book(api, quiet + (i / 20) * 1h, 1, 0, 10) }
+  for i in 0..1_926 { _ = book(api, quiet + (i / 20) * 1h, 1, 0, 10) }
   expect_refusal(api, quiet, "too_many_bookings")
   describe_quay(api, 2)
 
   _ = exec.stop(server, :kill, 0s)
   server = start()
-  if api.get_json<Booked>("/bookings/{borrower.id}") != borrower { panic("a booking is lost") }
+  for kept in [borrower, pushed] {
+    if api.get_json<Booked>("/bookings/{kept.id}") != kept { panic("a booking is lost") }
+  }
+
   if exec.stop(server, :term, 10s) is not :exited(0) { panic("the server didn't stop cleanly") }
 }
