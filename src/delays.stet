@@ -8,9 +8,9 @@ import server/http { Request, Response }
 import server/verbs { Verbs }
 import ./access { Planner, Viewer }
 import ./bookings { check_not_departed, ready_hour }
-import ./changes { only_defers_cranes, only_lends, only_pushed }
+import ./changes { berths_after_arriving, only_defers_cranes, only_lends, only_pushed }
 import ./hours
-import ./pushing { find_push }
+import ./pushing { find_push, may_be_pushed_to }
 import ./remedies { Delay, Kind, Remedy }
 import ./state { Booking, database, State }
 import ./stay { longest_visit, Stay }
@@ -38,6 +38,17 @@ fn remedies_for(
             and not lender.firm
             and lender.stay.departs() > state.first_open_hour(now)
             and only_defers_cranes(lender.stay, lent, state.first_open_hour(now))
+        }
+    }
+  }
+
+  claim if succeeds {
+    every remedy in result {
+      (if remedy.lender is not none { remedy.kind == :borrow })
+        and every pushed_id, stay in remedy.pushed {
+          remedy.kind == :push
+            and pushed_id != id
+            and may_be_pushed_to(state, pushed_id, stay, state.current_hour(now))
         }
     }
   }
@@ -131,12 +142,12 @@ fn reschedule(planner: Planner, request: Request, id: Str, choice: Choice) -> Re
   arrives = choice.arrives.moment()
   database.write(request, planner, (state, tx) => {
     viewer = access.as_planner(planner)
-    rescheduled = take_option(edit state, viewer, id, arrives, choice.option, tx.now)
-    http.json_of(200, views.booking_view(id, rescheduled))
+    _ = take_option(edit state, viewer, id, arrives, choice.option, tx.now)
+    http.json_of(200, views.booking_view(id, state.booking(viewer, id)))
   })
 }
 
-// Returns the late ship's new booking.
+// Returns the remedy that the option stood for.
 fn take_option(
   edit state: State,
   viewer: Viewer,
@@ -144,20 +155,57 @@ fn take_option(
   arrives: Moment,
   option: Str,
   now: Moment,
-) -> Booking {
-  claim if succeeds { state.saved(id) == result and result.arrives == arrives }
+) -> Remedy {
+  claim if succeeds {
+    (old state).saved(id) is some(was)
+      and state.saved(id)
+        == Booking { ..was, arrives, stay: result.stay, promised_departs: result.stay.departs() }
+  }
 
-  // No other booking is lost, or changes by more than a loan of its cranes or a push.
+  // Each other ship in the option gets the stay that it names, and no other booking changes.
+  claim if succeeds {
+    every other_id: Text {
+      if other_id != id {
+        if result.stay_for(other_id) is some(stay) {
+          (old state).saved(other_id) is some(was)
+            and state.saved(other_id) == Booking { ..was, stay }
+        } else {
+          state.saved(other_id) == (old state).saved(other_id)
+        }
+      }
+    }
+  }
+
+  // No other booking is lost, or changes by more than that kind of option may change it.
   claim if succeeds {
     every other_id: Text {
       if other_id != id and (old state).saved(other_id) is some(was) {
         state.saved(other_id) is some(kept)
           and (kept == was
-            or only_lends(was, kept, (old state).first_open_hour(now))
-            or only_pushed(was, kept, (old state).current_hour(now)))
+            or (result.kind == :borrow and only_lends(was, kept, (old state).first_open_hour(now)))
+            or (result.kind == :push and only_pushed(was, kept, (old state).current_hour(now))))
       }
     }
   }
+
+  // What an agent relies on. This calls none of the tests in changes.stet.
+  claim if succeeds {
+    every other_id: Text {
+      if other_id != id
+          and (old state).saved(other_id) is some(was)
+          and state.saved(other_id) is some(kept)
+          and kept != was {
+        not was.firm
+          and kept.promised_departs == was.promised_departs
+          and if result.kind == :push {
+            now.micros() < was.stay.berths * 3_600_000_000
+              and kept.stay.berths + kept.stay.gangs.size <= was.promised_departs + 24
+          }
+      }
+    }
+  }
+
+  claim if succeeds and (old state).keeps_ships_apart() { state.keeps_ships_apart() }
 
   booking = state.booking(viewer, id)
   offered = remedies_for(state, id, booking, arrives, now)
@@ -167,14 +215,12 @@ fn take_option(
       code: "stale_option",
     )
 
-  pushed = remedy.pushed.map(
-    (pushed_id, stay) => (pushed_id, Booking { ..state.booking(viewer, pushed_id), stay })
-  )
+  pushed = with_new_stays(state, viewer, remedy.pushed)
+  prove every _, held_back in pushed { held_back.stay.berths >= state.quay_since }
 
-  // The old stays go first, since the new ones may use their space and cranes.
+  // The late ship's old stay goes first, since the others' new ones may use its space and cranes.
   state.remove_booking(id)
-  for (pushed_id, _) in pushed { state.remove_booking(pushed_id) }
-  for (pushed_id, held_back) in pushed { state.put_booking(pushed_id, held_back) }
+  state.replace_bookings(pushed)
   if remedy.lender is some((lender_id, stay)) {
     state.put_booking(lender_id, Booking { ..state.booking(viewer, lender_id), stay })
   }
@@ -187,5 +233,34 @@ fn take_option(
   }
 
   state.put_booking(id, rescheduled)
-  rescheduled
+  remedy
+}
+
+// The saved bookings with these ids, as they'd be with these stays.
+fn with_new_stays(state: State, viewer: Viewer, stays: Map<Text, Stay>) -> Map<Text, Booking> {
+  claim if succeeds {
+    every id: Text {
+      if stays.get(id) is some(stay) {
+        state.saved(id) is some(was)
+          and berths_after_arriving(was.arrives, was.stay.berths)
+          and result.get(id) == Booking { ..was, stay }
+      } else {
+        not result.has(id)
+      }
+    }
+  }
+
+  var changed = Map<Text, Booking>()
+  for id, stay in stays {
+    was = state.booking(viewer, id)
+
+    // The rules never let such a booking be saved, but their proof starts from any rows at all.
+    if not berths_after_arriving(was.arrives, was.stay.berths) {
+      panic("a saved ship berths before it arrives")
+    }
+
+    changed[id] = Booking { ..was, stay }
+  }
+
+  changed
 }

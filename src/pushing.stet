@@ -1,7 +1,8 @@
 // Lets a late ship keep its turn at its booked place, by holding back the ships that follow it.
+import ./changes { only_pushed }
 import ./planning { soonest_stay }
 import ./quay { Quay }
-import ./state { State }
+import ./state { Booking, State }
 import ./stay { Hour, longest_visit, Stay }
 import ./timetable { are_too_close, Timetable }
 
@@ -11,6 +12,11 @@ const most_hours_past_promise = 24
 // The late ship's new stay, and the pushed ships' by their ids, in the order that they were
 // planned.
 pub data Push { stay: Stay, pushed: Map<Text, Stay> }
+
+// Whether a saved booking may be given this stay by a push, when the hour `current` is under way.
+pub spec fn may_be_pushed_to(state: State, id: Str, stay: Stay, current: Hour) -> Bool {
+  state.saved(id) is some(was) and only_pushed(was, Booking { ..was, stay }, current)
+}
 
 // Returns none unless the late ship leaves before the hour `to_beat`, if there is one. It's also
 // none if a ship can't be planned, too many would be pushed, or a promise would be broken.
@@ -22,12 +28,34 @@ pub fn find_push(
   ready: Hour,
   to_beat: Int?,
 ) -> Push? {
+  claim if result is some(push) {
+    push.stay.ship == booked.ship
+      and push.stay.from_m == booked.from_m
+      and push.stay.berths >= ready
+      and (if to_beat is some(hour) { push.stay.departs() < hour })
+      and push.pushed.size <= 20
+  }
+
+  // The push is fair at any time until the late ship's booked stay ends.
+  claim if result is some(push) {
+    every id, stay in push.pushed {
+      id != late_id and every current: Hour {
+        if current < booked.departs() { may_be_pushed_to(state, id, stay, current) }
+      }
+    }
+  }
+
   var draft = Draft { quay, forgotten: Set.of([copy late_id]) }
   late = try draft.plan(state, booked, ready)
   if to_beat is some(hour) and late.departs() >= hour { return none }
 
   var pushed = Map<Text, Stay>()
   while draft.unplanned.find_min_by(((_, stay)) => (stay.berths, stay.from_m)) is some(next) {
+    invariant draft.forgotten.has(late_id)
+    invariant every (id, was) in draft.unplanned {
+      id != late_id and is_movable(state, id, was) and was.berths >= booked.departs()
+    }
+
     if pushed.size + draft.unplanned.size > most_ships_pushed { return none }
 
     (id, was) = draft.unplanned.remove(next)
@@ -37,6 +65,10 @@ pub fn find_push(
   }
 
   Push { stay: late, pushed }
+}
+
+spec fn is_movable(state: State, id: Str, booked: Stay) -> Bool {
+  state.saved(id) is some(booking) and booking.stay == booked and not booking.firm
 }
 
 // How a push that's being worked out differs from the saved schedule.
@@ -50,8 +82,29 @@ type Draft {
 // Plans a ship at its booked place as if its followers weren't there, and pushes those that would
 // then be in port with it.
 fn Draft.plan(edit self, state: State, booked: Stay, ready: Hour) -> Stay? {
+  claim if result is some(stay) {
+    stay.ship == booked.ship and stay.from_m == booked.from_m and stay.berths >= ready
+  }
+
+  claim every id: Text {
+    if (old @forgotten).has(id) { @forgotten.has(id) }
+  }
+
+  claim every (id, was) in @unplanned {
+    (old @unplanned).has((id, was))
+      or (not (old @forgotten).has(id)
+        and is_movable(state, id, was)
+        and was.berths >= booked.departs())
+  }
+
   var followers = List<(Text, Stay)>(), others = copy @planned
   for (id, other) in take state.stays_during(ready, ready + longest_visit) {
+    invariant every (follower_id, follower) in followers {
+      not @forgotten.has(follower_id)
+        and is_movable(state, follower_id, follower)
+        and follower.berths >= booked.departs()
+    }
+
     if @forgotten.has(id) { continue }
 
     if comes_after(@quay, other, booked) and not state.is_firm(id) {
@@ -63,13 +116,11 @@ fn Draft.plan(edit self, state: State, booked: Stay, ready: Hour) -> Stay? {
 
   timetable = Timetable.at_place(@quay, ready, others, booked)
   stay = try soonest_stay(timetable, booked.ship, [booked.from_m])
-  for (id, follower) in take followers {
-    if follower.berths < stay.departs() and stay.berths < follower.departs() {
-      @forgotten.add(id)
-      @unplanned.push((id, follower))
-    }
-  }
-
+  followers.retain(
+    ((_, follower)) => follower.berths < stay.departs() and stay.berths < follower.departs()
+  )
+  for (id, _) in followers { @forgotten.add(id) }
+  @unplanned.append(followers)
   @planned.push(stay)
   stay
 }

@@ -28,6 +28,11 @@ pub data Remedy {
   pushed: Map<Text, Stay> = Map(),
 }
 
+// The new stay of another ship than the late one, if this changes it.
+pub spec fn Remedy.stay_for(self, id: Str) -> Stay? {
+  if @lender is some((lender_id, lent)) and lender_id == id { lent } else { @pushed.get(id) }
+}
+
 // Waiting keeps the ship's place, and moving takes the best other one that counts. Neither changes
 // any other ship's stay. Borrowing has to beat waiting. Whatever isn't possible is left out. A push
 // can reach far beyond the `others`, so pushing.stet finds that.
@@ -35,6 +40,8 @@ pub fn Delay.remedies(self) -> List<Remedy> {
   claim every remedy in result {
     remedy.stay.ship == @booked.ship
       and remedy.stay.berths >= @ready
+      and remedy.pushed.is_empty()
+      and remedy.kind != :push
       and if remedy.lender is some((id, lent)) {
         remedy.kind == :borrow
           and not @firm.has(id)

@@ -148,7 +148,7 @@ pub spec fn State.is_safe(self) -> Bool {
 }
 
 // Unlike `is_safe`, this covers the stays that are history too.
-spec fn State.keeps_ships_apart(self) -> Bool {
+pub spec fn State.keeps_ships_apart(self) -> Bool {
   every id: Text, other_id: Text {
     if id != other_id and @saved(id) is some(a) and @saved(other_id) is some(b) {
       never_meet(a.stay, b.stay)

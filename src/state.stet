@@ -159,7 +159,16 @@ pub fn State.stays_during(self, first: Int, end: Int) -> List<(Text, Stay)> {
 
   // This doesn't copy the rows again, since a push asks twice for each of its ships.
   var stays = List<(Text, Stay)>()
-  for (id, booking) in take rows {
+  spec all_rows = rows
+  for at, (id, booking) in take rows {
+    invariant every (kept_id, stay) in stays {
+      @current_stay(kept_id) == stay and first < stay.departs() and stay.berths < end
+    }
+
+    invariant every (seen_id, seen) in all_rows[..at] {
+      if seen.stay.berths < end { stays.has((seen_id, seen.stay)) }
+    }
+
     if booking.stay.berths < end { stays.push((id, booking.stay)) }
   }
 
@@ -240,8 +249,27 @@ pub fn State.put_booking(edit self, id: Str, take booking: Booking) {
 
 pub fn State.remove_booking(edit self, id: Str) {
   claim if (old self).is_safe() { @is_safe() }
+  claim if (old self).keeps_ships_apart() { @keeps_ships_apart() }
 
   @bookings.remove(id)
+}
+
+// All of the old stays go first, since one's new stay may use another's space and cranes.
+pub fn State.replace_bookings(edit self, changed: Map<Text, Booking>) {
+  claim if (old self).is_safe() { @is_safe() }
+  claim if (old self).keeps_ships_apart()
+      and every _, booking in changed { booking.stay.berths >= @quay_since } {
+    @keeps_ships_apart()
+  }
+
+  claim if succeeds {
+    every id: Text {
+      @saved(id) == if changed.has(id) { changed.get(id) } else { (old self).saved(id) }
+    }
+  }
+
+  for id, _ in changed { @remove_booking(id) }
+  for id, booking in changed { @put_booking(id, booking) }
 }
 
 pub fn State.set_firm(edit self, id: Str, firm: Bool) {
