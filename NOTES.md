@@ -1,16 +1,16 @@
 # Notes
 
 ## Open questions
-None.
+- **What should happen if a higher count would keep a ship at its place after another is booked to berth there, or within the clearance?** The ticket says that it stays on until it's done, and that no other booking changes. Both can't hold without breaking rule 1, so the correction is refused with 409 `no_room`, and the booking keeps its old count. A planner can first reschedule one of the two ships, or the agent can cancel and book again. Should a planner be offered a move or a push for the new count instead?
 
 ## Rules that must always hold
 1. Ships in port together never overlap or lose their clearance.
 2. Every ship lies along the quay, in water that's deep enough for its whole length.
 3. Cranes keep their order along the rail, and none works two ships in the same hour.
-4. The crane hours booked for a ship cover all its container moves.
+4. The crane hours booked for a ship cover all its container moves, as last corrected.
 5. Nobody else's ship changes my booking, unless a planner borrows my cranes or pushes my ship back. If I lend, I keep my place, my berthing time, my promise and the hours that have begun, and I get back every crane hour. If I'm pushed, I keep my arrival, my place and my promise, never berth sooner, and still get cranes for all my moves. A ship whose stay has begun is never pushed.
 6. No other agent can see or change my bookings.
-7. A booking that was confirmed is never lost. It keeps its agent and its ship, and never changes once its stay has ended.
+7. A booking that was confirmed is never lost. It keeps its agent and its ship's name and size, and never changes once its stay has ended.
 8. No ship is booked to berth before it arrives, or in an hour that has begun.
 9. Describing the quay changes no booking, and takes effect from the present hour. Its cranes always fit on its rail.
 10. A planner who takes an option gets what it showed, for every ship in it, or is refused. All of them change or none does, even in a crash.
@@ -20,6 +20,8 @@ None.
 14. Changing a role or a password changes no booking.
 15. No push leaves a pushed ship departing more than 24 hours after its promise, however often it has been pushed or has lent cranes.
 16. Nobody else's ship changes a firm booking.
+17. Correcting a count of moves changes no other booking, and nothing else ever changes a count.
+18. A count is only corrected before its stay begins. The booking keeps its arrival, its place, its berthing time and `firm`, and its promise shifts by as many hours as its departure.
 
 ## Other rules
 **Time**
@@ -36,6 +38,12 @@ None.
 - A ship takes every free crane that fits over it, and in its last hour only as many as it needs. All cranes work at the same rate.
 - Cranes keep their spacing even when idle, so a crane can't serve a ship unless those on each side of it have room on the rail.
 - A ship waits at anchor until it has a crane. Once berthed, it may lie idle for some hours.
+
+**Correcting a count**
+- The ship's cranes are all planned again from its berthing time, at the present rate and with those that are free now. So it may leave sooner even with more moves, and never leaves later with fewer.
+- Its 30 days count from its berthing, and not from its arrival.
+- Sending the count that it already has plans nothing again. Once the stay has begun, that's refused like any other count.
+- Any other count makes an option that shows the ship stale. If a later correction puts the booking back just as it was, that option can be taken again.
 
 **Late ships**
 - Nobody confirms berthing or leaving. A planner who reschedules or cancels a stay that has begun is saying that the ship isn't there, so its hours so far are forgotten and its place is freed.
@@ -58,7 +66,8 @@ None.
 - An agent isn't told which ship pushed theirs.
 
 **Promises and firm bookings**
-- A booking's promise is the departure that it got when booked, or when last rescheduled as the late ship. One that was saved before there were promises is promised the departure that it had then.
+- A booking's promise is the departure that it got when booked, or when last rescheduled as the late ship, shifted by any corrections since. One that was saved before there were promises is promised the departure that it had then.
+- The hours that a ship has lost to a push or a loan still count after a correction, even if that wins them back. So a promise can be earlier than the ship's berthing, or even its arrival.
 - A loan may make its lender leave any time after its promise. Rule 15 can then keep that ship from being pushed at all.
 - A booking isn't firm until a planner says so. They can set or clear that until its stay has ended, which changes nothing else about it.
 - A firm ship can still be canceled, or rescheduled by any option, and then stays firm.
@@ -67,7 +76,7 @@ None.
 **The quay and accounts**
 - A change to the quay is refused while a booking depends on the old one: that is, if a stay that hasn't ended would become unsafe. The message has the id of one such booking. Of two that would clash, it's the one that berths later, or either if they berth together.
 - Stays that have ended are kept as they were, but the plan can't be shown for hours before a change to the quay.
-- There's one crane rate, which also applies to the hours that an open stay has already had. A higher one takes no crane hours from a ship until that ship is itself rescheduled or pushed.
+- There's one crane rate, which also applies to the hours that an open stay has already had. A higher one takes no crane hours from a ship until that ship is itself rescheduled, pushed or given another count.
 - An agent can tell from the stay that they're given which space and cranes are taken, but not by whom.
 - An agent can cancel until the stay begins, and a planner until it ends. A canceled booking is deleted.
 - An admin can do all that a planner can, and only an admin can change a planner's role.
