@@ -1,6 +1,6 @@
 // Chooses a ship's place and its cranes, using only what the booked ships leave free.
 import ./quay { Meters, Quay }
-import ./stay { crane_hours, Gang, Gangs, Hour, Ship, Stay }
+import ./stay { crane_hours, Gang, Gangs, Hour, Moves, Ship, Stay }
 import ./timetable { free_cranes, FreeCranes, Timetable }
 
 // Every place where the ship would be along the quay, in deep enough water.
@@ -57,6 +57,15 @@ pub fn soonest_stay(timetable: Timetable, ship: Ship, places: [Meters]) -> Stay?
   }
 
   none
+}
+
+// Plans a booked ship's cranes again for a count of moves, at its place and from its berthing time.
+// `others` are the stays in the `longest_visit` hours from then, apart from its own. Returns none
+// if one of them needs the place before it's done, or time runs out.
+pub fn stay_with_moves(quay: Quay, booked: Stay, moves: Moves, take others: List<Stay>) -> Stay? {
+  ship = Ship { ..booked.ship, moves }
+  timetable = Timetable.at_place(quay, booked.berths, others, booked)
+  finish_stay(timetable, ship, booked.from_m, booked.berths, [], crane_hours_needed(quay, ship))
 }
 
 // Follows the gangs that a ship already has with all the cranes that it can use, until it has

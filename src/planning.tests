@@ -154,3 +154,69 @@ test "every stay is safe, and no safe stay would leave sooner or win a tie" (
     booked.push(stay)
   }
 }
+
+// ## Correcting a count
+
+test "a corrected ship keeps its berthing time, even if it has no crane then" {
+  booked = stay_of(0, 300, 5, [(0, 0), (1, 2)])
+  neighbor = stay_of(400, 600, 5, [(1, 12), (3, 12)])
+  stay = stay_with_moves(sample_quay(), booked, 300, [neighbor]) else panic("no stay")
+  expect stay.berths == 5 and sizes(stay) == [0, 2, 7, 1]
+}
+
+test "a corrected ship has to finish before its place or its clearance is needed" {
+  (quay, booked) = (sample_quay(), stay_of(0, 300, 5, [(1, 1)]))
+  next = stay_of(each(0, 319), 200, 7, [(6, 6)])
+  expect stay_with_moves(quay, booked, 420, [next])?.departs() == 7
+  expect stay_with_moves(quay, booked, 421, [next]) is none
+  expect stay_with_moves(quay, booked, 421, [stay_of(320, 200, 7, [(6, 6)])])?.departs() == 8
+}
+
+test "a corrected ship has to be able to leave within 30 days of berthing" {
+  booked = stay_of(0, 40, 5, [(1, 1)])
+  expect stay_with_moves(sample_quay(), booked, 720 * 30, [])?.departs() == 725
+  expect stay_with_moves(sample_quay(), booked, 720 * 30 + 1, []) is none
+}
+
+// The ticket's words: from its berthing time, the ship takes every crane that it safely can, and in
+// its last hour only as many as it needs.
+fn corrected_sizes(quay: Quay, others: [Stay], booked: Stay, moves: Int) -> List<Int>? {
+  var taken = List<Int>()
+  while taken.sum() * quay.moves_per_crane_hour < moves {
+    hour = booked.berths + taken.size
+    var size = try most_cranes_allowed(quay, others, booked.ship, booked.from_m, hour)
+    while (taken.sum() + size - 1) * quay.moves_per_crane_hour >= moves { size -= 1 }
+    taken.push(size)
+  }
+
+  taken
+}
+
+type Count = Int where 1 <= it <= 24
+
+test "a corrected stay is safe, has every crane that it could, and is no later for fewer moves" (
+  small: SmallQuay,
+  calls: [(Call, Count); 6],
+) {
+  quay = small.quay()
+  var booked = List<(Stay, Count)>()
+  for (call, moves) in calls {
+    stay = plan(quay, booked.map(it => it.0), call.ship(), call.ready) else continue
+    booked.push((stay, moves))
+  }
+
+  for at in 0..booked.size {
+    (was, moves) = copy booked[at]
+    others = (booked[..at] + booked[at + 1..]).map(it => it.0)
+    corrected = stay_with_moves(quay, was, moves, others)
+    expect corrected.map(stay => sizes(stay)) == corrected_sizes(quay, others, was, moves)
+    if moves <= was.ship.moves {
+      expect corrected is some(stay) and stay.departs() <= was.departs()
+    }
+
+    now = corrected else continue
+    expect now == Stay { ..was, ship: Ship { ..was.ship, moves }, gangs: now.gangs }
+    expect is_sound(quay, now) and others.all(other => are_compatible(quay, now, other))
+    booked[at].0 = now
+  }
+}
