@@ -1,6 +1,6 @@
 // What a change may do to a booking. `State.rules` asks these about every change, whatever made it.
 import ./state { Booking }
-import ./stay { crane_hours, Hour, Stay }
+import ./stay { crane_hours, Hour, Ship, Stay }
 
 // This doesn't use `hours.next_from`, which the routes do.
 pub fn berths_after_arriving(arrives: Moment, berths: Hour) -> Bool {
@@ -9,6 +9,17 @@ pub fn berths_after_arriving(arrives: Moment, berths: Hour) -> Bool {
 
 pub fn keeps_agent_and_ship(was: Booking, now: Booking) -> Bool {
   now.agent_id == was.agent_id and now.ship_name == was.ship_name and now.stay.ship == was.stay.ship
+}
+
+// Whether a booking got another count of moves, and no more happened to it than a correction may
+// do, when the hour `current` is under way.
+pub fn only_corrected(was: Booking, now: Booking, current: Hour) -> Bool {
+  ship = Ship { ..was.stay.ship, moves: now.stay.ship.moves }
+  ship != was.stay.ship
+    and was.stay.berths > current
+    and now == Booking { ..was, stay: now.stay, promised_departs: now.promised_departs }
+    and now.stay == Stay { ..was.stay, ship, gangs: now.stay.gangs }
+    and now.promised_departs == was.promised_departs + (now.stay.departs() - was.stay.departs())
 }
 
 // Whether no more happened to a booking than may happen to a lender's.

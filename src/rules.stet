@@ -47,17 +47,23 @@ fn guard_agents_change(before: State, after: State, edit tx: Tx) {
 
   tx.guard_rule("an agent changes only their own bookings", only_own)
 
-  only_cancels_ahead = bookings.all_changes(before.bookings, (_, was, now) => {
-    if was is some(booking) { now is none and booking.stay.berths > current } else { true }
+  only_cancels_or_corrects = bookings.all_changes(before.bookings, (_, was, now) => {
+    booking = was else return true
+    if now is some(kept) {
+      only_corrected(booking, kept, current)
+    } else {
+      booking.stay.berths > current
+    }
   })
 
   tx.guard_rule(
     "only a planner reschedules a booking, or cancels one that has begun",
-    only_cancels_ahead,
+    only_cancels_or_corrects,
   )
 
-  none_firm = bookings.all_changes(before.bookings, (_, _, now) => now?.firm != true)
-  tx.guard_rule("only a planner makes a booking firm", none_firm)
+  none_made_firm =
+    bookings.all_changes(before.bookings, (_, was, now) => now?.firm != true or was?.firm == true)
+  tx.guard_rule("only a planner makes a booking firm", none_made_firm)
 }
 
 inline fn keep_each_booking(before: State, after: State, edit tx: Tx) {
@@ -68,10 +74,17 @@ inline fn keep_each_booking(before: State, after: State, edit tx: Tx) {
   proved require kept_none_ended
 
   same_ships = bookings.all_changes(before.bookings, (_, was, now) => {
-    if was is some(a) and now is some(b) { keeps_agent_and_ship(a, b) } else { true }
+    if was is some(a) and now is some(b) {
+      keeps_agent_and_ship(a, b) or only_corrected(a, b, current)
+    } else {
+      true
+    }
   })
 
-  kept_same_ships = tx.keeps_rule("a booking keeps its agent and its ship", same_ships)
+  kept_same_ships = tx.keeps_rule(
+    "a booking keeps its agent and its ship, unless its count is corrected",
+    same_ships,
+  )
   proved require kept_same_ships
 
   none_early = bookings.all_new_values(
@@ -87,9 +100,13 @@ inline fn keep_each_booking(before: State, after: State, edit tx: Tx) {
     booking = now else return true
     was?.promised_departs == booking.promised_departs
       or booking.promised_departs == booking.stay.departs()
+      or (was is some(estimated) and only_corrected(estimated, booking, current))
   })
 
-  kept_true_promises = tx.keeps_rule("a new promise is the booked departure", true_promises)
+  kept_true_promises = tx.keeps_rule(
+    "a new promise is the booked departure, or shifts with a correction",
+    true_promises,
+  )
   proved require kept_true_promises
 
   only_ahead = bookings.all_changes(before.bookings, (_, was, now) => {
@@ -123,6 +140,16 @@ inline fn keep_other_ships(before: State, after: State, edit tx: Tx) {
   kept_only_gives_way =
     tx.keeps_rule("one ship changes another's booking only by a loan or a push", only_gives_way)
   proved require kept_only_gives_way
+
+  corrects_alone = bookings.all_changes(before.bookings, (id, was, now) => {
+    was is none
+      or now is none
+      or was?.stay.ship.moves == now?.stay.ship.moves
+      or bookings.all_changes(before.bookings, (other_id, _, _) => other_id == id)
+  })
+
+  kept_corrects_alone = tx.keeps_rule("correcting a count changes no other booking", corrects_alone)
+  proved require kept_corrects_alone
 }
 
 // The booking's stay, unless it's history.

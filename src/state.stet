@@ -7,7 +7,8 @@ import server/saved_state { Tx }
 import server/store
 import ./access { Viewer }
 import ./changes {
-  berths_after_arriving, keeps_agent_and_ship, only_defers_cranes, only_lends, only_pushed,
+  berths_after_arriving, keeps_agent_and_ship, only_corrected, only_defers_cranes, only_lends,
+  only_pushed,
 }
 import ./hours
 import ./promises { never_meet }

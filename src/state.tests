@@ -131,7 +131,7 @@ fn rule_broken_by_editing(make_edit: fn(edit Booking)) -> Text? {
 }
 
 test "a booking keeps its agent and its ship" {
-  rule = "a booking keeps its agent and its ship"
+  rule = "a booking keeps its agent and its ship, unless its count is corrected"
   expect rule_broken_by_editing(it => it.agent_id = "bo") == rule
   expect rule_broken_by_editing(it => it.ship_name = "comet") == rule
   expect rule_broken_by_editing(it => it.stay.ship.depth_cm = 999) == rule
@@ -145,7 +145,7 @@ test "no ship berths before it arrives" {
 }
 
 test "a new promise is the booked departure" {
-  rule = "a new promise is the booked departure"
+  rule = "a new promise is the booked departure, or shifts with a correction"
   expect rule_broken_by_editing(it => it.promised_departs = each(729, 731)) == rule
   expect rule_broken_by_editing(it => it.stay.berths = 11) is none
   expect rule_broken_by_editing(it => {
@@ -257,6 +257,62 @@ test "a ship whose stay has begun can only lend, and gets back every crane hour"
   expect rule_broken_by_giving_bo_in(20, later) == rule
   expect rule_broken_by_giving_bo_in(20, stay_of(400, 200, 20, [(5, 6), (6, 6), (6, 6)])) is none
   expect rule_broken_by_giving_bo_in(20, stay_of(400, 200, 20, [(5, 6), (6, 6)])) is not none
+}
+
+// Ann's firm ship is booked for hours 10 and 11, and has lost an hour. Its count is corrected so
+// that it stays an hour longer, and then there's another edit.
+fn rule_broken_by_correcting(user_id: Str, hour: Int, make_edit: fn(edit Booking)) -> Text? {
+  booking = booking_of("ann", stay_of(0, 200, 10, [(1, 1), (1, 1)]))
+  var before = State { quay: sample_quay() }
+  before.put_booking("a", Booking { ..booking, promised_departs: 11, firm: true })
+  rule_broken_in(before, user_id, hour, state => state.change("a", it => {
+    it.stay = stay_of(0, 200, 10, [(1, 1), (1, 1), (1, 1)])
+    it.stay.ship.moves = 90
+    it.promised_departs = 12
+    make_edit(edit it)
+  }))
+}
+
+test "its agent or a planner can correct a count until the stay begins" {
+  user_id = each("ann", "pat")
+  expect rule_broken_by_correcting(user_id, 9, _ => {}) is none
+  expect rule_broken_by_correcting(user_id, 10, _ => {}) is not none
+  expect rule_broken_by_correcting("bo", 9, _ => {}) == "an agent changes only their own bookings"
+}
+
+fn is_allowed_in_a_correction(make_edit: fn(edit Booking)) -> Bool {
+  ["ann", "pat"].any(user_id => rule_broken_by_correcting(user_id, 5, make_edit) is none)
+}
+
+test "a correction changes only the count and the cranes, and shifts the promise with them" {
+  expect not is_allowed_in_a_correction(it => it.agent_id = "bo")
+  expect not is_allowed_in_a_correction(it => it.ship_name = "comet")
+  expect not is_allowed_in_a_correction(it => it.arrives += 1h)
+  expect not is_allowed_in_a_correction(it => it.firm = false)
+  expect not is_allowed_in_a_correction(it => it.stay.ship.length_m = 201)
+  expect not is_allowed_in_a_correction(it => it.stay.ship.depth_cm = 999)
+  expect not is_allowed_in_a_correction(it => it.stay.from_m = 1)
+  expect not is_allowed_in_a_correction(it => it.promised_departs = each(11, 13))
+  expect not is_allowed_in_a_correction(it => {
+    it.stay.berths = 11
+    it.promised_departs = 13
+  })
+
+  // With the count that it had, this would just be new cranes and a new promise.
+  expect not is_allowed_in_a_correction(it => it.stay.ship.moves = 1)
+}
+
+test "correcting a count changes no other booking, even by a loan or a push" {
+  var before = with_ann_booked()
+  before.put_booking("b", booking_of("bo", stay_of(400, 200, 20, [(5, 6), (5, 6)])))
+  lent = stay_of(400, 200, 20, [(6, 6), (5, 6), (5, 5)])
+  pushed = stay_of(400, 200, 21, [(5, 6), (5, 6)])
+  broken = rule_broken_in(before, "pat", 5, state => {
+    state.change("a", it => it.stay.ship.moves = 2)
+    state.change("b", it => it.stay = each(lent, pushed))
+  })
+
+  expect broken == "correcting a count changes no other booking"
 }
 
 test "a quota counts only the agent's own bookings that haven't ended" {
