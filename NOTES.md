@@ -77,7 +77,7 @@
 - A change to the quay is refused while a booking depends on the old one: that is, if a stay that hasn't ended would become unsafe. The message has the id of one such booking. Of two that would clash, it's the one that berths later, or either if they berth together.
 - Stays that have ended are kept as they were, but the plan can't be shown for hours before a change to the quay.
 - There's one crane rate, which also applies to the hours that an open stay has already had. A higher one takes no crane hours from a ship until that ship is itself rescheduled, pushed or given another count.
-- An agent can tell from the stay that they're given which space and cranes are taken, but not by whom.
+- An agent can tell from the stay that they're given or refused, by booking or correcting, which space and cranes are taken, but not by whom.
 - An agent can cancel until the stay begins, and a planner until it ends. A canceled booking is deleted.
 - An admin can do all that a planner can, and only an admin can change a planner's role.
 - An admin is never removed. One who leaves keeps full control, unless they hand over their password to be changed.

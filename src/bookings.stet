@@ -1,4 +1,4 @@
-// The routes by which agents book their ships, and a planner makes a booking firm.
+// The routes by which agents book their ships and correct them, and a planner makes a booking firm.
 import error
 import json { Json }
 import time
@@ -9,7 +9,7 @@ import ./hours
 import ./planning
 import ./quay { Centimeters, Length }
 import ./state { Booking, database, ShipName, State }
-import ./stay { Hour, Moves, Ship, Stay }
+import ./stay { Hour, longest_visit, Moves, Ship, Stay }
 import ./views { booking_view, BookingView }
 
 const furthest_ahead = 366 * 24h
@@ -20,6 +20,7 @@ pub fn add_routes(edit router: http.Router<Text>) {
   router.read("GET /bookings/:id", show)
   router.read("GET /bookings", list)
   router.write("DELETE /bookings/:id", cancel)
+  router.write("PUT /bookings/:id/moves", set_moves)
   router.write("PUT /bookings/:id/firm", set_firm)
 }
 
@@ -117,6 +118,37 @@ fn check_can_cancel(viewer: Viewer, stay: Stay, now: Hour) {
   if now >= stay.berths and not viewer.is_planner() {
     fail error.conflict("the stay has begun, so only a planner can cancel it", code: "berthed")
   }
+}
+
+data Correction is Json { moves: Moves }
+
+fn set_moves(agent: Agent, request: Request, id: Str, wanted: Correction) -> Response {
+  database.write(request, agent.caller, (state, tx) => {
+    viewer = access.as_agent(agent)
+    correct_count(edit state, viewer, id, wanted.moves, tx.now)
+    http.json_of(200, booking_view(id, state.booking(viewer, id)))
+  })
+}
+
+fn correct_count(edit state: State, viewer: Viewer, id: Str, moves: Moves, now: Moment) {
+  booking = state.booking(viewer, id)
+  (booked, current) = (booking.stay, state.current_hour(now))
+  check_not_departed(booked, current)
+  if current >= booked.berths { fail error.conflict("the stay has begun", code: "berthed") }
+
+  // Planning it again could give it other cranes, if a neighbor has gone since.
+  if moves == booked.ship.moves { return }
+
+  others = state.stays_during(booked.berths, booked.berths + longest_visit)
+    .filter_map(((other_id, other)) => if other_id == id { none } else { other })
+  stay = planning.stay_with_moves(state.current_quay(), booked, moves, others)
+    else fail error.conflict(
+      "the ship couldn't finish before its place is needed, or within 30 days of berthing",
+      code: "no_room",
+    )
+
+  promised_departs = booking.promised_departs + (stay.departs() - booked.departs())
+  state.put_booking(id, Booking { ..booking, stay, promised_departs })
 }
 
 data Firmness is Json { firm: Bool }

@@ -19,9 +19,14 @@ import ./state { database }
 // out.
 claim never uses state.State.remove_booking except [bookings.cancel, delays.take_option]
 
-// Only booking and rescheduling save one, and only its own route makes one firm. So changing a role
-// or a password changes no booking.
-claim never uses state.State.put_booking except [bookings.book, delays.take_option]
+// Only booking, correcting and rescheduling save one, and only its own route makes one firm. So
+// changing a role or a password changes no booking.
+claim never uses state.State.put_booking except [
+  bookings.book,
+  bookings.set_moves,
+  delays.take_option,
+]
+
 claim never uses state.State.set_firm except [bookings.set_firm]
 
 // No request makes an admin.

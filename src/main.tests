@@ -1175,6 +1175,167 @@ test "20 ships can be pushed, but not 21" {
   })
 }
 
+// ## Correcting a count
+
+fn set_moves(by: TestClient, booked: Reply, moves: Int) -> Reply {
+  by.put("{path_of(booked)}/moves", json.object().put("moves", moves).finish())
+}
+
+// It lies at 0 m from 06:00 to 08:00.
+fn book_kestrel(client: TestClient) -> Reply { book(client, tomorrow("06:00"), 300, 900, 360) }
+
+// It lies at 400 m from 08:00 to 18:00.
+fn book_meridian(client: TestClient) -> Reply { book(client, tomorrow("08:00"), 450, 1_500, 3_000) }
+
+fn seen(booking: Reply) -> Seen { json.decode<Seen>(booking.body) }
+
+fn cranes_of(booking: Reply) -> List<Int> { seen(booking).hours.map(hour => hour.cranes.size) }
+
+fn texts_of(booking: Reply, fields: [Str]) -> List<Text> {
+  fields.map(field => booking.text_at(field))
+}
+
+fn refusal(reply: Reply) -> (Int, Text) { (reply.status(), reply.text_at("error")) }
+
+test "a corrected ship keeps its id and its place, and its promise follows its departure" {
+  with_open_quay(() => {
+    (ann, bob) = (agent("ann"), agent("bob"))
+    (kestrel, meridian) = (book_kestrel(ann), book_meridian(bob))
+    fewer = set_moves(bob, meridian, 2_400)
+    expect fewer.status() == 200 and id_of(fewer) == id_of(meridian)
+    expect fewer.int_at("from_m") == 400 and cranes_of(fewer) == List.filled(8, 10)
+    expect times_of(meridian) == (tomorrow("08:00"), tomorrow("16:00"))
+
+    kill()
+    start([])
+    kept = bob.get(path_of(meridian))
+    expect kept.body == fewer.body and kept.int_at("moves") == 2_400
+    expect kept.text_at("promised_departs") == tomorrow("16:00")
+
+    more = set_moves(bob, meridian, 3_100)
+    expect cranes_of(more) == List.filled(10, 10) + [4]
+    expect texts_of(more, ["departs", "promised_departs"]) == [tomorrow("19:00"), tomorrow("19:00")]
+    expect ann.get(path_of(kestrel)).body == kestrel.body
+  })
+}
+
+test "a corrected ship takes only the cranes that it needs in its last hour" {
+  with_open_quay(() => {
+    ann = agent("ann")
+    kestrel = book_kestrel(ann)
+    exact = set_moves(ann, kestrel, 210)
+    expect cranes_of(exact) == [7] and exact.text_at("departs") == tomorrow("07:00")
+    over = set_moves(ann, kestrel, 211)
+    expect cranes_of(over) == [7, 1] and over.text_at("departs") == tomorrow("08:00")
+  })
+}
+
+test "a corrected ship takes only free cranes, and the same count doesn't plan it again" {
+  with_open_quay(() => {
+    ann = agent("ann")
+    (kestrel, meridian) = (book_kestrel(ann), book_meridian(ann))
+    longer = set_moves(ann, kestrel, 600)
+    expect cranes_of(longer) == [7, 7, 2, 2, 2] and longer.text_at("departs") == tomorrow("11:00")
+    expect ann.get(path_of(meridian)).body == meridian.body
+
+    expect ann.delete(path_of(meridian)).status() == 204
+    same = set_moves(ann, kestrel, 600)
+    expect same.status() == 200 and same.body == longer.body
+    sooner = set_moves(ann, kestrel, 601)
+    expect cranes_of(sooner) == [7, 7, 7] and sooner.text_at("departs") == tomorrow("09:00")
+  })
+}
+
+test "the hour that a push cost a corrected ship still counts, and what it gives back is free" {
+  with_open_quay(() => {
+    ann = agent("ann")
+    (a, b) = (book_liner(ann, "06:00", 720), book_liner(ann, "08:00", 3_600))
+    expect reschedule(a, push_request(a, tomorrow("07:00"))).status() == 200
+    fields: List<Str> = ["arrives", "berths", "departs", "promised_departs"]
+    expect texts_of(ann.get(path_of(b)), fields)
+      == ["08:00", "09:00", "19:00", "18:00"].map(clock => tomorrow(clock))
+    expect texts_of(set_moves(ann, b, 2_880), fields)
+      == ["08:00", "09:00", "17:00", "16:00"].map(clock => tomorrow(clock))
+    expect times_of(book_liner(ann, "12:00", 360)) == (tomorrow("17:00"), tomorrow("18:00"))
+  })
+}
+
+test "another count makes a loan stale, even if the ship's cranes stay the same" {
+  with_open_quay(() => {
+    ann = agent("ann")
+    (kestrel, meridian, choice) = offer_a_loan(ann)
+    shown = options_for(kestrel, "10:00")
+    expect shown.text_at("options.2.kind") == "borrow"
+    expect set_moves(ann, meridian, 3_000).body == meridian.body
+    expect options_for(kestrel, "10:00").body == shown.body
+
+    expect seen(set_moves(ann, meridian, 2_990)) == Seen { ..seen(meridian), moves: 2_990 }
+    expect refusal(reschedule(kestrel, choice)) == (409, "stale_option")
+  })
+}
+
+test "only its agent or a planner corrects a booking, which stays theirs and stays firm" {
+  with_open_quay(() => {
+    (pat, bob) = (planner(), agent("bob"))
+    meridian = book_meridian(bob)
+    expect set_firm(pat, meridian, true).status() == 200
+    corrected = set_moves(bob, meridian, 2_400)
+    expect corrected.status() == 200 and seen(corrected).firm
+
+    expect set_moves(agent("ann"), meridian, 2_700).status() == 404
+    expect set_moves(enter("/join", "cy"), meridian, 2_700).status() == 403
+    expect bob.put("/bookings/nothing/moves", `{"moves":2700}`).status() == 404
+    for body in [`{"moves":0}`, `{"moves":1000001}`, `{"moves":2.5}`, `{"moves":null}`, `{}`] {
+      expect bob.put("{path_of(meridian)}/moves", body).status() == 400
+    }
+
+    expect refusal(set_moves(bob, meridian, 1_000_000)) == (409, "no_room")
+    expect bob.get(path_of(meridian)).body == corrected.body and corrected.int_at("moves") == 2_400
+
+    by_planner = set_moves(pat, meridian, 2_700)
+    expect by_planner.text_at("departs") == tomorrow("17:00") and seen(by_planner).firm
+    expect by_planner.text_at("agent_id") == meridian.text_at("agent_id")
+    expect bob.get(path_of(meridian)).body == by_planner.body
+  })
+}
+
+test "nobody can correct a count once the stay has begun" {
+  with_open_quay(() => {
+    (pat, ann) = (planner(), agent("ann"))
+    kestrel = book_kestrel(ann)
+    wait(12h + 59m)
+    expect set_moves(ann, kestrel, 300).status() == 200
+    expect set_moves(ann, kestrel, 360).body == kestrel.body
+
+    // It's 06:00, then 06:30 and then 08:00.
+    for (later, code) in [(1m, "berthed"), (30m, "berthed"), (90m, "departed")] {
+      wait(later)
+      for client in [ann, pat] {
+        for moves in [300, 360] {
+          expect refusal(set_moves(client, kestrel, moves)) == (409, code)
+        }
+      }
+    }
+
+    expect ann.get(path_of(kestrel)).body == kestrel.body
+  })
+}
+
+test "a count is refused if the ship would still be there when the next one berths" {
+  with_open_quay(() => {
+    (ann, bob) = (agent("ann"), agent("bob"))
+    (a, b) = (book_liner(ann, "06:00", 720), book_liner(bob, "09:00", 3_600))
+    fits = set_moves(ann, a, 1_080)
+    expect fits.text_at("departs") == b.text_at("berths")
+
+    refused = set_moves(ann, a, 1_081)
+    expect refusal(refused) == (409, "no_room")
+    expect not refused.contains(id_of(b)) and not refused.contains("bob star")
+    expect refusal(set_moves(planner(), a, 1_081)) == (409, "no_room")
+    expect all_bookings(planner()) == [fits.body, b.body]
+  })
+}
+
 // ## The plan
 
 test "a planner sees where each ship and crane is in an hour" {
@@ -1475,6 +1636,7 @@ fn set_up_agent(name: Str) -> Customer {
   booked = book(owner, tomorrow("08:00"), 300, 900, 900)
   expect choose(booked, "10:00", options_for(booked, "10:00"), 0).status() == 200
   expect set_firm(planner(), booked, true).status() == 200
+  expect set_moves(owner, booked, 930).status() == 200
   Customer {
     people: [owner],
     staff: [planner(), admin()],
@@ -1614,7 +1776,7 @@ test "an agent can't tell that another has booked, except by asking for the same
       expect change_password(bo, "ann password", "a new secret").status() == 403
       worlds.also_get(["/bookings?departs_after=2027-01-01T00:00:00Z"])
     },
-    except: ["POST /bookings"],
+    except: ["POST /bookings", "PUT /bookings/:id/moves"],
   )
 }
 
@@ -1629,6 +1791,12 @@ test "asking for the same hours shows only the space and cranes that are taken" 
     )
 
     expect book(bo, tomorrow("12:00"), 600, 1_500, 360).text_at("berths") == tomorrow("13:00")
+
+    // One would stay on at that ship's place, and the other beside it.
+    ahead = book(bo, tomorrow("11:00"), 600, 1_500, 30)
+    expect refusal(set_moves(bo, ahead, 361)) == (409, "no_room")
+    beside = book(bo, tomorrow("10:00"), 200, 900, 30)
+    expect cranes_of(set_moves(bo, beside, 450))[2] == 0
     expect change_password(bo, "ann password", "a new secret").status() == 403
   })
 }
