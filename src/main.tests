@@ -222,6 +222,7 @@ test "someone who's set back has none of a planner's powers, even after a restar
     as_agent = [pat.get(path_of(neighbor)), pat.delete(path_of(neighbor)), pat.delete(path_of(own))]
     expect as_agent.map(reply => reply.status())
       == if role == "agent" { [404, 404, 409] } else { [403, 403, 403] }
+    expect set_moves(pat, neighbor, 2_400).status() == if role == "agent" { 404 } else { 403 }
     if role == "agent" { expect all_bookings(pat) == [own.body] }
     expect all_bookings(ada) == before
   })
@@ -1336,6 +1337,68 @@ test "a count is refused if the ship would still be there when the next one bert
   })
 }
 
+test "a correction makes just the options that show its ship stale, until it's undone" {
+  at = each(0..4)
+  with_open_quay(() => {
+    ann = agent("ann")
+    (a, b, c, d) = book_four_liners(ann)
+    choice = push_request(a, tomorrow("08:00"))  // It pushes the next two.
+    ship = [a, b, c, d][at]
+    moves = ship.int_at("moves")
+    expect cranes_of(set_moves(ann, ship, moves - 1)) == cranes_of(ship)
+    if at < 3 {
+      expect refusal(reschedule(a, choice)) == (409, "stale_option")
+      expect set_moves(ann, ship, moves).body == ship.body
+    }
+
+    expect reschedule(a, choice).status() == 200
+    expect ann.get(path_of(d)).int_at("moves") == if at < 3 { 360 } else { 359 }
+  })
+}
+
+test "a corrected lender doesn't get its cranes back, and the hour that it lost still counts" {
+  with_open_quay(() => {
+    ann = agent("ann")
+    (late, lender, choice) = offer_a_loan(ann)
+    borrower = reschedule(late, choice)
+    corrected = set_moves(ann, lender, 2_400)
+    expect cranes_of(corrected) == [10, 10, 6, 6, 10, 10, 10, 10, 8]
+    expect texts_of(corrected, ["departs", "promised_departs"])
+      == [tomorrow("17:00"), tomorrow("16:00")]
+    expect ann.get(path_of(late)).body == borrower.body
+  })
+}
+
+test "a ship that has lost 24 hours can't be pushed again, whatever its count is corrected to" {
+  (moves, promised) = each((360, tomorrow("09:00")), (7_200, day_after("04:00")))
+  with_open_quay(() => {
+    ann = agent("ann")
+    (a, b) = (book_liner(ann, "06:00", 720), book_liner(ann, "08:00", 3_600))
+    for arrives in [tomorrow("17:00"), day_after("04:00"), day_after("06:00")] {
+      expect reschedule(a, push_request(a, arrives)).status() == 200
+    }
+
+    corrected = set_moves(ann, b, moves)
+    expect texts_of(corrected, ["berths", "promised_departs"]) == [day_after("08:00"), promised]
+    expect not kinds(options_at(a, day_after("07:00"))).has("push")
+  })
+}
+
+test "a corrected ship is planned at the present rate, and has 30 days from its berthing" {
+  with_open_quay(() => {
+    ann = agent("ann")
+    (_, waiting) = (book_liner(ann, "06:00", 720), book_liner(ann, "06:00", 720))
+    expect waiting.text_at("berths") == tomorrow("08:00")
+    faster = Quay { ..sample_quay(), moves_per_crane_hour: 60 }
+    expect planner().put("/quay", json.encode(faster)).status() == 200
+
+    expect set_moves(ann, waiting, 720).body == waiting.body
+    expect cranes_of(set_moves(ann, waiting, 721)) == [12, 1]
+    expect refusal(set_moves(ann, waiting, 720 * 720 + 1)) == (409, "no_room")
+    expect set_moves(ann, waiting, 720 * 720).text_at("departs") == "2027-04-01T08:00:00+08:00"
+  })
+}
+
 // ## The plan
 
 test "a planner sees where each ship and crane is in an hour" {
@@ -1449,6 +1512,7 @@ test "a stay that had ended when the quay changed is still over if the clock is 
     move_clock(-10h)
     expect options_for(deep, "20:00").text_at("error") == "departed"
     expect ann.delete(path_of(deep)).text_at("error") == "departed"
+    expect set_moves(ann, deep, 20).text_at("error") == "departed"
     expect book(ann, tomorrow("12:00"), 200, 900, 10).text_at("error") == "in_the_past"
     expect book(ann, tomorrow("13:00"), 200, 900, 10).status() == 201
   })
@@ -1480,11 +1544,14 @@ table Class | length_m: Int | depth_cm: Int | moves: Int {
 
 type Few = Int where 0 <= it <= 7
 
+const counts: [Int; 8] = [1, 200, 360, 361, 900, 2_400, 3_000, 4_500]
+
 // A booking is named by its place in the list, and an option is counted from the last.
 type Action =
   | book(class: Class, hours_ahead: Few)
   | cancel(booking: Few)
   | delay(booking: Few, hours_ahead: Few, option: Few)
+  | set_moves(booking: Few, size: Few)
   | set_firm(booking: Few, firm: Bool)
   | set_rate(is_fast: Bool)
   | pass(hours: Few)
@@ -1548,6 +1615,25 @@ fn Terminal.delay(edit self, at: Int, arrives: Moment, from_last: Int) {
   @booked[lender_at] = lent
 }
 
+fn Terminal.set_moves(edit self, at: Int, moves: Int) {
+  was = copy @booked[at]
+  reply = @ann.put("/bookings/{was.id}/moves", json.object().put("moves", moves).finish())
+  if was.berths <= Clock.now() {
+    expect refusal(reply) == (409, if was.departs <= Clock.now() { "departed" } else { "berthed" })
+  } else if reply.status() == 200 {
+    @booked[at] = seen(reply)
+    observer.expect_only_corrected(was, @booked[at], moves)
+  } else {
+    // None of these counts takes 30 days, so a later ship has to need the place.
+    expect refusal(reply) == (409, "no_room") and moves > was.moves
+    expect @booked.any(
+      other => other.berths >= was.departs
+        and other.from_m < was.to_m + @quay.clearance_m
+        and was.from_m < other.to_m + @quay.clearance_m
+    )
+  }
+}
+
 fn Terminal.set_firm(edit self, at: Int, firm: Bool) {
   is_open = @booked[at].departs > Clock.now()
   reply = @pat.put("/bookings/{@booked[at].id}/firm", json.object().put("firm", firm).finish())
@@ -1570,6 +1656,7 @@ fn Terminal.act(edit self, action: Action) {
     :delay(n, hours, option) => if @booked.size > 0 {
       @delay(n % @booked.size, soon + hours * 1h, option)
     }
+    :set_moves(n, size) => if @booked.size > 0 { @set_moves(n % @booked.size, counts[size]) }
     :set_firm(n, firm) => if @booked.size > 0 { @set_firm(n % @booked.size, firm) }
     :set_rate(is_fast) => @set_rate(if is_fast { 45 } else { 30 })
     :pass(hours) => wait(hours * 1h)
@@ -1743,6 +1830,59 @@ test "of two pushes of the same ship at once, just one is taken" {
 
     expect statuses.sorted() == [200, 409]
     expect times_of(c).0 == tomorrow(if statuses[0] == 200 { "20:00" } else { "19:00" })
+  })
+}
+
+test "whatever fails, a count changes with its cranes and its promise, and does if confirmed" {
+  with_open_quay(() => {
+    bob = agent("bob")
+    meridian = book_meridian(bob)
+    reply = simulate(() => set_moves(bob, meridian, 3_100))
+    kept = bob.get(path_of(meridian))
+    if reply.end is :status(200) { expect kept.body == reply.body }
+    if kept.body != meridian.body {
+      expect kept.int_at("moves") == 3_100 and kept.int_at("crane_hours") == 104
+      expect kept.text_at("promised_departs") == tomorrow("19:00")
+    }
+
+    expect set_moves(bob, meridian, 3_100).text_at("promised_departs") == tomorrow("19:00")
+  })
+}
+
+test "a longer stay and a new booking that want the same hour at once don't both get it" {
+  with_open_quay(() => {
+    (ann, bob) = (agent("ann"), agent("bob"))
+    first = book(ann, tomorrow("08:00"), 600, 1_500, 360)
+    replies = simulate(only: [], () => tasks.map_index(2, i => if i == 0 {
+      set_moves(ann, first, 720)
+    } else {
+      book(bob, tomorrow("09:00"), 600, 1_500, 360)
+    }))
+
+    is_longer = replies[0].status() == 200
+    expect is_longer or refusal(replies[0]) == (409, "no_room")
+    handover = tomorrow(if is_longer { "10:00" } else { "09:00" })
+    expect times_of(first).1 == handover and times_of(replies[1]).0 == handover
+  })
+}
+
+test "a count that's corrected during a push is kept, whichever comes first" {
+  with_open_quay(() => {
+    (pat, ann) = (planner(), agent("ann"))
+    (a, b) = (book_liner(ann, "06:00", 720), book_liner(ann, "08:00", 3_600))
+    choice = push_request(a, tomorrow("07:00"))
+    replies = simulate(only: [], () => tasks.map_index(2, i => if i == 0 {
+      pat.post("{path_of(a)}/reschedule", choice)
+    } else {
+      set_moves(ann, b, 2_880)
+    }))
+
+    is_pushed = replies[0].status() == 200
+    expect is_pushed or refusal(replies[0]) == (409, "stale_option")
+    kept = ann.get(path_of(b))
+    expect kept.body == replies[1].body and kept.int_at("moves") == 2_880
+    expect texts_of(kept, ["departs", "promised_departs"])
+      == [tomorrow(if is_pushed { "17:00" } else { "16:00" }), tomorrow("16:00")]
   })
 }
 

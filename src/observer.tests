@@ -120,3 +120,18 @@ pub fn expect_only_pushed(was: Seen, now: Seen, at: Moment) {
   expect not was.firm and at < was.berths <= now.berths
   expect now.departs <= was.promised_departs + 24h
 }
+
+// Rule 18, for a count that was corrected to `moves`.
+pub fn expect_only_corrected(was: Seen, now: Seen, moves: Int) {
+  expect now == Seen {
+    ..was,
+    moves,
+    departs: now.departs,
+    promised_departs: was.promised_departs + (now.departs - was.departs),
+    crane_hours: now.crane_hours,
+    hours: now.hours,
+  }
+
+  if moves == was.moves { expect now == was }
+  if moves < was.moves { expect now.departs <= was.departs }
+}
