@@ -96,10 +96,24 @@ fn push_twenty_long_stays(api: web.Client, first: Moment) -> Booked {
   pushed[19]
 }
 
-// 50 ships hold every crane for 30 days, so another searches every place and hour in vain.
-fn fill_the_quay(api: web.Client, first: Moment) {
-  for _ in 0..50 { _ = book(api, first, 1, 0, 2 * 720) }
+fn correct(api: web.Client, ship: Booked, moves: Int) -> Booked {
+  call = web.Request { method: "PUT", body: :json(json.object().put("moves", moves).finish()) }
+  json.decode<Booked>(api.request("/bookings/{ship.id}/moves", call).body)
+}
+
+// 50 ships hold every crane for 30 days, so another searches every place and hour in vain. The last
+// is booked for an hour, and corrected to that.
+fn fill_the_quay(api: web.Client, first: Moment) -> Booked {
+  for _ in 0..49 { _ = book(api, first, 1, 0, 2 * 720) }
+  corrected = correct(api, book(api, first, 1, 0, 2), 2 * 720)
   expect_refusal(api, first, "no_room")
+  corrected
+}
+
+// The largest count takes all 100 cranes for nearly 30 days, at 14 moves an hour.
+fn correct_to_the_most(api: web.Client, giant: Booked, berths: Moment) {
+  corrected = correct(api, giant, 1_000_000)
+  if time.parse(corrected.departs) != berths + 715h { panic("it didn't get every crane") }
 }
 
 fn main() {
@@ -111,19 +125,21 @@ fn main() {
 
   tomorrow = Clock.now().round_up(1h) + 24h
   borrower = borrow_from_a_giant(api, tomorrow)
-  fill_the_quay(api, tomorrow + 60 * 24h)
+  corrected = fill_the_quay(api, tomorrow + 60 * 24h)
   move_a_slow_ship(api, tomorrow + 200 * 24h)
   pushed = push_twenty_long_stays(api, tomorrow + 250 * 24h)
+  giant = book(api, tomorrow + 300 * 24h, 5_000, 0, 1)
 
-  // With those 74, this reaches the quota.
+  // With those 75, this reaches the quota.
   quiet = tomorrow + 100 * 24h
-  for i in 0..1_926 { _ = book(api, quiet + (i / 20) * 1h, 1, 0, 10) }
+  for i in 0..1_925 { _ = book(api, quiet + (i / 20) * 1h, 1, 0, 10) }
   expect_refusal(api, quiet, "too_many_bookings")
-  describe_quay(api, 2)
+  describe_quay(api, 14)
+  correct_to_the_most(api, giant, tomorrow + 300 * 24h)
 
   _ = exec.stop(server, :kill, 0s)
   server = start()
-  for kept in [borrower, pushed] {
+  for kept in [borrower, pushed, corrected] {
     if api.get_json<Booked>("/bookings/{kept.id}") != kept { panic("a booking is lost") }
   }
 
