@@ -5,11 +5,12 @@ import time
 import server/http { Created, Reply, Request, Response }
 import server/verbs { Verbs }
 import ./access { Agent, Planner, Viewer }
+import ./changes { only_corrected }
 import ./hours
 import ./planning
 import ./quay { Centimeters, Length }
 import ./state { Booking, database, ShipName, State }
-import ./stay { Hour, longest_visit, Moves, Ship, Stay }
+import ./stay { crane_hours, Hour, longest_visit, Moves, Ship, Stay }
 import ./views { booking_view, BookingView }
 
 const furthest_ahead = 366 * 24h
@@ -131,6 +132,35 @@ fn set_moves(agent: Agent, request: Request, id: Str, wanted: Correction) -> Res
 }
 
 fn correct_count(edit state: State, viewer: Viewer, id: Str, moves: Moves, now: Moment) {
+  // The booking gets this count, and keeps all else but its cranes and its promise.
+  claim if succeeds {
+    (old state).saved(id) is some(was)
+      and state.saved(id) is some(kept)
+      and (was.agent_id == viewer.id or viewer.role >= access.planner_role)
+      and now.micros() < was.stay.berths * 3_600_000_000
+      and kept.stay.ship.moves == moves
+      and if moves == was.stay.ship.moves {
+        kept == was
+      } else {
+        only_corrected(was, kept, (old state).current_hour(now))
+      }
+  }
+
+  // What agents rely on. These call none of the tests in changes.stet. No other booking changes,
+  // the ship has cranes for its count, and it's as far behind its promise as it was.
+  claim every other_id: Text {
+    if fails or other_id != id { state.saved(other_id) == (old state).saved(other_id) }
+  }
+
+  claim if succeeds and (old state).is_safe() {
+    (old state).saved(id) is some(was)
+      and state.saved(id) is some(kept)
+      and state.quay is some(quay)
+      and crane_hours(kept.stay.gangs) * quay.moves_per_crane_hour >= moves
+      and kept.stay.berths + kept.stay.gangs.size - kept.promised_departs
+        == was.stay.berths + was.stay.gangs.size - was.promised_departs
+  }
+
   booking = state.booking(viewer, id)
   (booked, current) = (booking.stay, state.current_hour(now))
   check_not_departed(booked, current)

@@ -205,6 +205,13 @@ fn take_option(
     }
   }
 
+  // No ship's count changes. The store's rules would take that for a correction.
+  claim if succeeds {
+    every any_id: Text {
+      state.saved(any_id)?.stay.ship == (old state).saved(any_id)?.stay.ship
+    }
+  }
+
   claim if succeeds and (old state).keeps_ships_apart() { state.keeps_ships_apart() }
 
   booking = state.booking(viewer, id)
