@@ -30,6 +30,10 @@ Kestrel will be four hours late. Compare the options, and take the last one. It 
 
 Every booking shows `promised_departs`, and no push makes a ship leave more than 24 hours after that. A booking that a planner has made `firm` is never pushed and never lends.
 
+Until a stay begins, its agent or a planner can correct the count of moves. The ship keeps its place and berthing time, its cranes are planned again, and its promise shifts with its departure. That gets 409 `no_room` if it couldn't finish before another ship needs the place, or within 30 days of berthing.
+
+    api /bookings/$late/moves -X PUT -d '{"moves": 180}'
+
 Data from before there were promises opens as it is. Back it up first, since an older build can't open it afterward.
 
 ## Routes
@@ -45,6 +49,7 @@ Data from before there were promises opens as it is. Back it up first, since an 
 | `POST /bookings` | agent | Books a ship. Send an `Idempotency-Key` header to make a retry safe. |
 | `GET /bookings?departs_after=` | agent | Lists your bookings, or all for a planner. By default, those that haven't left. |
 | `GET`, `DELETE /bookings/:id` | its agent, planner | Shows a booking with its cranes for each hour, or cancels it. |
+| `PUT /bookings/:id/moves` | its agent, planner | Corrects `moves`, until the stay begins. Sending the count that it has changes nothing. |
 | `PUT /bookings/:id/firm` | planner | Sets `firm` to `true` or `false`, until the stay has ended. |
 | `GET /bookings/:id/options?arrives=` | planner | Lists the `wait`, `move`, `borrow` and `push` options for a new arrival, and changes nothing. Beside the `late_ship`, a loan shows its `lender`, and a push the ships that are `pushed`. |
 | `POST /bookings/:id/reschedule` | planner | Takes an `option` by its id, with the same `arrives`. It's refused if that option has changed. |
@@ -69,8 +74,9 @@ Older stays aren't held to the new quay. For those too it's proved that ships ne
 **Changes.** These are checked on every change, and it's **proved** that no route breaks them, even for a planner:
 
 - A ship is never booked to berth before it arrives, or in an hour that has begun.
-- A booking keeps its agent and its ship, and is never changed or removed once its stay has ended.
-- A new or changed promise is the departure that the booking has at that moment.
+- A booking keeps its agent and its ship's name and size, and is never changed or removed once its stay has ended.
+- A count of moves changes only before the stay begins, and then no other booking changes. The booking keeps its arrival, its place, its berthing time and `firm`, and its promise shifts by as many hours as its departure.
+- Any other new or changed promise is the departure that the booking has at that moment.
 - If two bookings change together, one of them isn't firm, and only lends cranes or is only pushed. Either way it keeps its arrival, its place and its promise.
   - A lender also keeps its berthing time and the hours that have begun, and has no fewer crane hours.
   - A pushed ship's stay hadn't begun. It berths no sooner, and leaves at most 24 hours after its promise.
@@ -84,12 +90,15 @@ Those rules can't see which ship a request named, or which kind of option it too
 - Each other ship in the option is saved with the stay that the option has for it, and no other booking changes.
 - Only `borrow` makes a ship lend, and only `push` pushes one. So no push leaves a ship departing more than 24 hours after its promise, whatever has happened to it before.
 - No firm booking changes, unless it's the late ship's own.
+- No ship's count of moves changes.
 
 Only that and canceling can call the function that removes a booking. That canceling removes the right one is only tested.
 
+**Corrections.** It's **proved** that one succeeds only for the booking's agent, a planner or an admin, and only before the stay begins. That trusts the handler to pass the real caller. It saves the count that it's given, and changes no other booking. If it's refused, or the count is the one that the ship has, no booking changes at all. That the crane hours cover the new count is checked as it's saved, like any stay's. Which cranes it gets, and which refusal, is only tested.
+
 **Options.** It's **proved** that a `move` is never to the booked place, and that if it doesn't leave sooner than the `wait` beside it, it shares no meter with that place. That it's the best such place, and is offered whenever there's one, is only tested. It's also proved that the search for a `push` keeps the late ship's place and pushes at most 20 ships. Which ships it pushes, and when it's offered, is only tested.
 
-**Accounts.** It's **proved** that no route sets anyone's role to `admin`. The compiler checks that only booking, rescheduling and canceling can call the functions that save or remove a booking, and only its own route the one that sets `firm`, so changing a role or a password changes none. The rest is up to the library that keeps the accounts, and is only tested.
+**Accounts.** It's **proved** that no route sets anyone's role to `admin`. The compiler checks that only booking, correcting, rescheduling and canceling can call the functions that save or remove a booking, and only its own route the one that sets `firm`, so changing a role or a password changes none. The rest is up to the library that keeps the accounts, and is only tested.
 
 **Privacy.** It's **proved** that looking up or listing bookings gives an agent only their own, and that nobody else's booking makes any difference to a lookup, even one that's refused. That trusts the handlers to pass the real caller. That a list's pages and the other replies give away no more than which space and cranes are taken is only tested, by comparing runs with and without another agent's booking.
 
@@ -98,14 +107,16 @@ Only that and canceling can call the function that removes a booking. That cance
 **Only tested:**
 
 - A new booking leaves as soon as any safe stay could, and ties go as NOTES.md says. That's compared with a brute-force search on small quays.
+- A corrected ship takes every crane that it safely can, is refused for lack of room only if it couldn't finish, and leaves no later with fewer moves. That's compared with trying every gang in each hour on small quays.
+- Another count makes the options that show that ship stale.
 - `move` is the best place that counts. That's compared with planning the ship at each place in turn.
 - `push` plans the ships that NOTES.md says, in that order. That's compared with a plain model, which shares the code that plans one ship's wait.
 - Which options a late ship gets, that each is safe before it's taken, and that a lender keeps a crane until it has finished. Taking one does just what it showed to every ship in it, or is refused.
-- Replies show what was saved. After random mixes of requests, a separate observer checks rules 1 to 5, 15 and 16 of NOTES.md from the replies alone.
+- Replies show what was saved. After random mixes of requests, a separate observer checks rules 1 to 5 and 15 to 18 of NOTES.md from the replies alone.
 - Roles keep people out of the other routes, and someone who's `pending` out of all but signing in and out and changing their password.
 - Only an admin sets a planner back, and nobody changes an admin's role. Someone who's set back loses a planner's powers at once, and a changed password ends the old one and its tokens. Both hold through restarts, races and faults.
 - A refused change to the quay gives the id of a booking that's in its way.
-- Confirmed bookings survive crashes, power cuts and a full disk, and a loan or a push changes all of its ships or none.
+- Confirmed bookings survive crashes, power cuts and a full disk, and a loan or a push changes all of its ships or none. A count is saved together with its cranes and its promise.
 - A booking from before there were promises is promised its departure, and isn't firm.
-- Requests that race don't get the same space, slip past a change to the quay, bring back a canceled ship, or push one that has just been made firm.
-- The largest quay, the longest stays, a push of 20 of them and a full quota work in the built program. Options are found in time among 2,000 ships in port.
+- Requests that race don't get the same space, slip past a change to the quay, bring back a canceled ship, lose a correction, or push one that has just been made firm.
+- The largest quay, the longest stays, a push of 20 of them, a correction to the largest count and a full quota work in the built program. Options are found in time among 2,000 ships in port.
