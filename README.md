@@ -58,18 +58,20 @@ Times are RFC 3339 with an offset, and come back in Singapore time. A list with 
 
 ## What's proved, checked and tested
 
-The proofs trust the store's library and the machine's clock. Those about the whole schedule start from an empty store, and show that every change keeps them true. They'd also hold if every request were refused, so that valid ones are accepted is only tested.
+The proofs trust the store's library and the machine's clock. Those about the whole schedule start from an empty store, and show that every change keeps them true. They're about what's booked: the service never learns where a ship really is.
 
-**The schedule.** The search for a stay isn't proved. **Each stay is checked as it's saved,** and so is each change to the quay. It's **proved** that no route gets around those checks, and that they're enough for every stay that hadn't ended when the quay was last described:
+All of them leave two things to the tests. One is that valid requests are accepted. The other is that each route acts on the caller, booking, count and time in the request, and that its reply shows the result.
+
+**The schedule.** The search for a stay isn't proved. **Each stay is checked as it's saved,** and so is each change to the quay. It's **proved** that no route gets around those checks, and that they guarantee these rules:
 
 - Ships in port together never overlap or lose their clearance.
 - Every meter of a ship is along the quay, with its depth and the under-keel margin beneath it.
 - No crane works two ships in an hour, and the cranes on different ships are in rail order.
 - A ship's booked cranes exist, and their hours cover its moves at the quay's present rate.
 
-Older stays aren't held to the new quay. For those too it's proved that ships never overlap and that their cranes are in order.
+Stays that had ended when the quay was last described aren't held to its new measurements. For those it's proved just that ships never overlap and that their cranes are in order.
 
-**The plan.** It's **proved** that `GET /quay/plan` places every crane on the rail, idle ones too, in order and properly spaced. A crane names the booking that it works in that hour and no other, and stands over that ship. The plan's list of ships, and the JSON, are only tested.
+**The plan.** It's **proved** that `GET /quay/plan` places every crane on the rail, idle ones too, in order and properly spaced. A working crane is shown with the booking that it works in that hour, and stands over that ship. An idle one is shown with no booking. The plan's list of ships is only tested.
 
 **Changes.** These are checked on every change, and it's **proved** that no route breaks them, even for a planner:
 
@@ -77,30 +79,31 @@ Older stays aren't held to the new quay. For those too it's proved that ships ne
 - A booking keeps its agent and its ship's name and size, and is never changed or removed once its stay has ended.
 - A count of moves changes only before the stay begins, and then no other booking changes. The booking keeps its arrival, its place, its berthing time and `firm`, and its promise shifts by as many hours as its departure.
 - Any other new or changed promise is the departure that the booking has at that moment.
-- If two bookings change together, one of them isn't firm, and only lends cranes or is only pushed. Either way it keeps its arrival, its place and its promise.
+- If a request changes several bookings, all but one of them only lend cranes or are only pushed. Those aren't firm, and each keeps its arrival, its place and its promise.
   - A lender also keeps its berthing time and the hours that have begun, and has no fewer crane hours.
   - A pushed ship's stay hadn't begun. It berths no sooner, and leaves at most 24 hours after its promise.
 - Describing the quay changes no booking, and takes effect from the present hour.
 
-They don't limit how late a lender leaves. Nor do they stop a planner from rescheduling or canceling a stay that's under way, which frees its place whether or not the ship is there.
+Those rules don't limit how late a lender leaves. Nor do they stop a planner from rescheduling or canceling a stay that's under way, which frees its place whether or not the ship is there.
 
-Those rules can't see which ship a request named, or which kind of option it took. So these are also **proved** of taking an option:
+**Taking an option.** A planner gets the option that they chose, just as it was shown, or is refused. That's only tested. What's **proved** is that whichever option is taken:
 
-- The late ship is saved with its new arrival and stay, and is promised that departure. It's firm just if it was.
+- The late ship is saved with its new arrival and stay, and is promised that departure. Its `firm` doesn't change.
 - Each other ship in the option is saved with the stay that the option has for it, and no other booking changes.
-- Only `borrow` makes a ship lend, and only `push` pushes one. So no push leaves a ship departing more than 24 hours after its promise, whatever has happened to it before.
+- Only `borrow` makes a ship lend, and only `push` pushes one.
+- A pushed ship leaves at most 24 hours after its promise, however often it has been pushed or has lent before.
 - No firm booking changes, unless it's the late ship's own.
 - No ship's count of moves changes.
 
-Only that and canceling can call the function that removes a booking. That canceling removes the right one is only tested.
+So taking an option loses no booking. The compiler checks that the only other route that could remove one is canceling. That it removes the right one is only tested.
 
-**Corrections.** It's **proved** that one succeeds only for the booking's agent, a planner or an admin, and only before the stay begins. That trusts the handler to pass the real caller. It saves the count that it's given, and changes no other booking. If it's refused, or the count is the one that the ship has, no booking changes at all. That the crane hours cover the new count is checked as it's saved, like any stay's. Which cranes it gets, and which refusal, is only tested.
+**Corrections.** It's **proved** that only the booking's agent, a planner or an admin can correct a count, and only before the stay begins. A correction saves the new count, and changes no other booking. If it's refused, or the ship already has that count, no booking changes at all. That the crane hours cover the new count is checked as it's saved, like any stay's. Which cranes the ship gets, and which error a refusal gives, are only tested.
 
-**Options.** It's **proved** that a `move` is never to the booked place, and that if it doesn't leave sooner than the `wait` beside it, it shares no meter with that place. That it's the best such place, and is offered whenever there's one, is only tested. It's also proved that the search for a `push` keeps the late ship's place and pushes at most 20 ships. Which ships it pushes, and when it's offered, is only tested.
+**Finding options.** It's **proved** that the search for a `move` never picks the booked place. If there's a `wait`, the move either leaves sooner or shares no meter with that place. It's also proved that the search for a `push` keeps the late ship's place and pushes at most 20 ships. The rest is only tested: when each option is offered, that `wait` and `borrow` keep the late ship's place, that `move` takes the best place, and which ships are pushed.
 
-**Accounts.** It's **proved** that no route sets anyone's role to `admin`. The compiler checks that only booking, correcting, rescheduling and canceling can call the functions that save or remove a booking, and only its own route the one that sets `firm`, so changing a role or a password changes none. The rest is up to the library that keeps the accounts, and is only tested.
+**Accounts.** It's **proved** that no route changes anyone's role to `admin`. The compiler checks that the routes which change a role or a password can't save a booking, remove one or set `firm`. The rest, including the role that someone gets on joining, is up to the library that keeps the accounts, and is only tested.
 
-**Privacy.** It's **proved** that looking up or listing bookings gives an agent only their own, and that nobody else's booking makes any difference to a lookup, even one that's refused. That trusts the handlers to pass the real caller. That a list's pages and the other replies give away no more than which space and cranes are taken is only tested, by comparing runs with and without another agent's booking.
+**Privacy.** It's **proved** that looking up or listing bookings gives an agent only their own, and that nobody else's booking makes any difference to a lookup, even one that's refused. A list's pages and the other replies give away no more than which space and cranes are taken. That's only tested, by comparing runs with and without another agent's booking.
 
 **Checked on every change, but not proved:** only a planner or an admin changes the quay or someone else's booking, reschedules a ship, sets or clears `firm`, or cancels a stay that has begun.
 
@@ -111,7 +114,7 @@ Only that and canceling can call the function that removes a booking. That cance
 - Another count makes the options that show that ship stale.
 - `move` is the best place that counts. That's compared with planning the ship at each place in turn.
 - `push` plans the ships that NOTES.md says, in that order. That's compared with a plain model, which shares the code that plans one ship's wait.
-- Which options a late ship gets, that each is safe before it's taken, and that a lender keeps a crane until it has finished. Taking one does just what it showed to every ship in it, or is refused.
+- Which options a late ship gets, that each is safe before it's taken, and that a lender keeps a crane until it has finished.
 - Replies show what was saved. After random mixes of requests, a separate observer checks rules 1 to 5 and 15 to 18 of NOTES.md from the replies alone.
 - Roles keep people out of the other routes, and someone who's `pending` out of all but signing in and out and changing their password.
 - Only an admin sets a planner back, and nobody changes an admin's role. Someone who's set back loses a planner's powers at once, and a changed password ends the old one and its tokens. Both hold through restarts, races and faults.
