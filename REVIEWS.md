@@ -24,3 +24,27 @@ These all follow the ticket or NOTES.md, but could hurt a user. I saw each on RE
 6. **Slower cranes can't be recorded.** With only Kestrel booked, lowering the rate from 30 to 29 gets 409 `quay_in_use`. Each ship without slack has to be canceled first, or have its count raised and put back afterward. Should a planner be able to have them planned again?
 7. **Sending the same quay again hides the past.** After a `PUT /quay` that changes nothing, `GET /quay/plan` for an earlier hour gets `in_the_past`, though it worked just before. Should an unchanged quay keep those hours?
 8. **Whoever has a leaked password can keep the account.** Once they change it, the owner's token and password both get 401. Nobody can reset it or hand over its bookings, and an admin's account can't even be set back. Should there be a reset?
+
+## 2027-01-09, at 8ec9723 (a second look, where the first didn't)
+
+**No bug found.**
+
+### What I tried
+All in the built program:
+- **Time passing.** About 170,000 random steps on 143 small quays, with the server's wall clock moved from outside to each side of an hour's start, 3,900 changes to the quay and 286 kills. The ship had already berthed in 5,400 reschedules, and the lender in 318 loans. A separate model agreed with every booking, correction, `wait`, cancellation, list and refused quay, and with the plan's ships and working cranes. The schedule stayed safe.
+- **Options that might be missing.** That model also worked out every ship of every push, and loans from all neighbors, in 62,000 requests for options. The pushes all matched. Two searches missed a loan, and both had nine neighbors, of which NOTES.md says that eight are tried.
+- **Several cores and accounts.** A count or a role that was changed on one connection showed at once on all twelve. A former planner's repeat of an `Idempotency-Key` is refused. I also tried 424 members in pages, look-alike names, wrong passwords and a token after 30 days.
+- **The data folder.** It works through a link, and a second server by the real path is refused. Removing, renaming or replacing it while in use soon makes writes get 503. Emptying the journal in use, or copying an old one over it, can lose writes that are then confirmed, but the next start refuses it as damaged. Nothing was lost in 12,000 corrections of month-long stays with four kills.
+- **Size and odd times.** Finding or taking a loan beside eight ships of 100 cranes in turn, with 685 ships in port, took at most 0.15 s. I also tried the years 0 and 9999, a leap second, and a quay described by a fast clock.
+
+### For the owner to decide
+These are in addition to the eight above. I saw each on README.md's quay.
+
+9. **A ship that's later than its stay is long drops out.** Kestrel is booked from 06:00 to 08:00. If the planner first asks at 08:00, its options get 409 `departed`, and the plan shows for good that it was there. If the planner books it again, the booking is the planner's, and its agent gets 404. Should a missed stay be open to rescheduling, or a planner be able to book for an agent?
+10. **A later ship can take the turn of one that's waiting at anchor.** Book two 600 m ships, A with 3,600 moves at 06:00 and B with 720 at 07:00, and cancel A at 08:30. B stays booked for 16:00, and a new ship gets 09:00. Options for B's true arrival get `in_the_past`, so a planner can bring it in only by overwriting that arrival. Should a past arrival be allowed when rescheduling?
+11. **Setting a planner back doesn't shut them out.** A planner joins under a second name and makes that a planner. After the admin sets the first account back, the second still cancels other people's bookings. `GET /members` doesn't show who appointed whom. Should only an admin appoint planners?
+12. **A stranger can join under a name that looks like an agent's.** With `ann` taken, `аnn` with a Cyrillic first letter is accepted. The name is all that a planner has to go on when letting someone in. Should such names be refused?
+13. **One agent can close the quay for a year.** Thirteen bookings of 1,000 m and 259,200 moves, 30 days apart, give everyone else `no_room`. Setting that agent to `pending` frees nothing until each is canceled. Should there be a quota of hours?
+14. **A retry after a day books the ship twice.** The same request and `Idempotency-Key` gave the first booking after 23 hours, and a second one after 25. README.md gives no limit. Is a day enough?
+15. **A crane can't be taken away because of an hour that's over.** A 600 m ship with 390 moves has all 12 cranes at 06:00, and only crane 4 at 07:00. At 07:30, describing the quay with 11 cranes gets 409 `quay_in_use`, though nothing still needs crane 12. Should only the hours to come be checked?
+16. **`/healthz` says 200 while nothing can be saved.** With the data folder removed, each booking gets 503, and a monitor wouldn't notice. A restart then begins with no bookings and only logs a warning, unless `DATA_THERE=1` is set, which README.md doesn't mention. Should the check cover saving?
