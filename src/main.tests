@@ -1399,6 +1399,83 @@ test "a corrected ship is planned at the present rate, and has 30 days from its 
   })
 }
 
+// ## Missed stays
+
+fn wait_until(moment: Str) {
+  wait((time.parse(moment) else panic("it isn't a time")) - Clock.now())
+}
+
+fn on_day_four(clock: Str) -> Text { "2027-03-05T{clock}:00+08:00" }
+
+test "a ship that has missed its whole stay is rescheduled, and is still its agent's and firm" {
+  with_open_quay(() => {
+    (pat, ann) = (planner(), agent("ann"))
+    kestrel = book_kestrel(ann)
+    expect set_firm(pat, kestrel, true).status() == 200
+
+    wait_until(tomorrow("08:30"))
+    for client in [ann, pat] {
+      expect refusal(client.delete(path_of(kestrel))) == (409, "departed")
+      expect refusal(set_moves(client, kestrel, 300)) == (409, "departed")
+    }
+
+    expect refusal(set_firm(pat, kestrel, false)) == (409, "departed")
+
+    options = options_for(kestrel, "10:00")
+    expect options.status() == 200
+    expect outlines(options)
+      == ["wait at 0 m, 10:00 to 12:00, [7, 5]", "move at 300 m, 10:00 to 12:00, [7, 5]"]
+    taken = choose(kestrel, "10:00", options, 0)
+    expect seen(taken).firm and taken.text_at("promised_departs") == tomorrow("12:00")
+    expect ann.get(path_of(kestrel)).body == taken.body
+
+    kill()
+    start([])
+    expect all_bookings(ann) == [taken.body] and id_of(taken) == id_of(kestrel)
+    expect pat.get("/quay/plan?at={tomorrow("06:00").percent_encode()}").int_at("ships.size") == 0
+  })
+}
+
+test "a missed ship whose place no longer suits it can only move, until 72 hours have passed" {
+  with_open_quay(() => {
+    kestrel = book_kestrel(agent("ann"))
+    wait_until(tomorrow("08:30"))
+    var silted = sample_quay()
+    silted.sections[0].depth_cm = 900
+    expect planner().put("/quay", json.encode(silted)).status() == 200
+
+    options = options_for(kestrel, "10:00")
+    expect options.status() == 200
+    expect outlines(options) == ["move at 400 m, 10:00 to 12:00, [7, 5]"]
+
+    wait_until(on_day_four("07:59"))
+    last = options_at(kestrel, on_day_four("10:00"))
+    expect outlines(last) == outlines(options)
+
+    wait_until(on_day_four("08:00"))
+    choice =
+      json.object().put("arrives", on_day_four("10:00")).put("option", last.text_at("options.0.id"))
+    expect refusal(options_at(kestrel, on_day_four("10:00"))) == (409, "departed")
+    expect refusal(reschedule(kestrel, choice.finish())) == (409, "departed")
+    expect planner().get(path_of(kestrel)).body == kestrel.body
+  })
+}
+
+test "a missed ship waits for a follower whose stay has begun, and pushes only the later ones" {
+  with_open_quay(() => {
+    ann = agent("ann")
+    (a, b, c, _) = book_four_liners(ann)
+    wait_until(tomorrow(each("08:00", "08:30")))
+    options = options_for(a, "09:00")
+    expect options.status() == 200
+    expect outlines(options)
+      == ["wait at 0 m, 20:00 to 22:00, [12, 12]", "push at 0 m, 18:00 to 20:00, [12, 12]"]
+    expect pushed_in(options) == [(id_of(c), tomorrow("20:00"), tomorrow("22:00"))]
+    expect choose(a, "09:00", options, 1).status() == 200
+    expect ann.get(path_of(b)).body == b.body
+  })
+}
+
 // ## The plan
 
 test "a planner sees where each ship and crane is in an hour" {
