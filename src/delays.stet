@@ -28,6 +28,13 @@ fn remedies_for(
   arrives: Moment,
   now: Moment,
 ) -> List<Remedy> {
+  // A planner can compare the options for any ship, until 72 hours after its booked departure.
+  claim if state.quay is not none
+      and state.first_open_hour(now) <= hours.next_from(arrives)
+      and arrives <= now + 366 * 24h {
+    succeeds == (state.current_hour(now) < booking.stay.departs() + 72)
+  }
+
   claim if succeeds {
     every remedy in result {
       remedy.stay.ship == booking.stay.ship

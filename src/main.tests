@@ -11,7 +11,7 @@ import server/two_worlds
 import ./access { Role }
 import ./hours
 import ./observer { Seen, SeenOption, SeenOptions }
-import ./quay { CraneRate, Quay, Section }
+import ./quay { Centimeters, CraneRate, Quay, Section }
 import ./samples { sample_quay }
 
 with scenarios
@@ -1631,6 +1631,7 @@ type Action =
   | set_moves(booking: Few, size: Few)
   | set_firm(booking: Few, firm: Bool)
   | set_rate(is_fast: Bool)
+  | set_depth(is_silted: Bool)
   | pass(hours: Few)
   | crash
 
@@ -1663,10 +1664,19 @@ fn Terminal.cancel(edit self, at: Int) {
 fn Terminal.delay(edit self, at: Int, arrives: Moment, from_last: Int) {
   (late, taken_at) = (@booked[at], Clock.now())
   reply = @pat.get("/bookings/{late.id}/options?arrives={time.format(arrives)}")
-  expect reply.status() == if late.departs > taken_at { 200 } else { 409 }
-  if late.departs <= taken_at { return }
+  if taken_at >= late.departs + 72h {
+    expect refusal(reply) == (409, "departed")
+    return
+  }
 
+  expect reply.status() == 200
   options = json.decode<SeenOptions>(reply.body).options.reversed()
+  if observer.is_afloat(@quay, late) {
+    expect options.last()?.kind == "wait"
+  } else {
+    expect options.map(offered => offered.kind) == ["move"]
+  }
+
   option = options[from_last % options.size]
   choice = json.object().put("arrives", time.format(arrives)).put("option", option.id)
   now = json.decode<Seen>(@pat.post("/bookings/{late.id}/reschedule", choice.finish()).body)
@@ -1718,9 +1728,13 @@ fn Terminal.set_firm(edit self, at: Int, firm: Bool) {
   if is_open { @booked[at].firm = firm }
 }
 
-fn Terminal.set_rate(edit self, rate: CraneRate) {
-  quay = Quay { ..@quay, moves_per_crane_hour: rate }
-  is_enough = @open().all(booking => booking.crane_hours * rate >= booking.moves)
+fn Terminal.describe(edit self, rate: CraneRate, first_depth_cm: Centimeters) {
+  var quay = Quay { ..@quay, moves_per_crane_hour: rate }
+  quay.sections[0].depth_cm = first_depth_cm
+  is_enough = @open().all(
+    booking => booking.crane_hours * rate >= booking.moves and observer.is_afloat(quay, booking)
+  )
+
   expect @pat.put("/quay", json.encode(quay)).status() == if is_enough { 200 } else { 409 }
   if is_enough { @quay = quay }
 }
@@ -1735,7 +1749,10 @@ fn Terminal.act(edit self, action: Action) {
     }
     :set_moves(n, size) => if @booked.size > 0 { @set_moves(n % @booked.size, counts[size]) }
     :set_firm(n, firm) => if @booked.size > 0 { @set_firm(n % @booked.size, firm) }
-    :set_rate(is_fast) => @set_rate(if is_fast { 45 } else { 30 })
+    :set_rate(is_fast) => @describe(if is_fast { 45 } else { 30 }, @quay.sections[0].depth_cm)
+    :set_depth(is_silted) => {
+      @describe(@quay.moves_per_crane_hour, if is_silted { 900 } else { 1_200 })
+    }
     :pass(hours) => wait(hours * 1h)
     :crash => {
       power_loss()
@@ -1769,6 +1786,29 @@ test "after any mix of requests, the schedule is safe and has changed only as th
     expect terminal.booked[2].berths > follower.berths
 
     for action in actions { terminal.act(action) }
+  })
+}
+
+const overdue: [Duration; 8] = [1m, 30m, 1h + 1m, 5h + 30m, 24h + 1m, 68h + 1m, 71h + 59m, 72h + 1m]
+
+test "whatever has been booked or changed since, a missed ship has safe options for just 72 hours" (
+  class: Class,
+  late_by: Few,
+  is_silted: Bool,
+  others: [(Class, Few); 4],
+  passed: Few,
+  hours_ahead: Few,
+  option: Few,
+) {
+  set_time_limit(2m)
+  with_open_quay(() => {
+    var terminal = Terminal { pat: planner(), ann: agent("ann"), quay: sample_quay() }
+    terminal.act(:book(class, 0))
+    wait(terminal.booked[0].departs + overdue[late_by] - Clock.now())
+    terminal.act(:set_depth(is_silted))
+    for (other, hours) in others { terminal.act(:book(other, hours)) }
+    terminal.act(:pass(passed))
+    terminal.act(:delay(0, hours_ahead, option))
   })
 }
 

@@ -57,13 +57,16 @@ pub fn expect_safe(quay: Quay, open: [Seen]) {
   }
 }
 
+pub fn is_afloat(quay: Quay, booking: Seen) -> Bool {
+  every meter in booking.from_m..booking.to_m {
+    quay.sections.first_where(section => meter < section.to_m) is some(water)
+      and water.depth_cm >= booking.depth_cm + quay.under_keel_cm
+  }
+}
+
 fn expect_sound(quay: Quay, booking: Seen) {
   expect booking.arrives <= booking.berths and booking.to_m == booking.from_m + booking.length_m
-  for meter in booking.from_m..booking.to_m {
-    depth_cm = quay.sections.first_where(section => meter < section.to_m)?.depth_cm
-    expect depth_cm is some(water) and water >= booking.depth_cm + quay.under_keel_cm
-  }
-
+  expect is_afloat(quay, booking)
   for i, hour in booking.hours {
     expect hour.starts == booking.berths + i * 1h
     expect hour.cranes.all(crane => 1 <= crane <= quay.cranes)
@@ -101,8 +104,9 @@ pub fn expect_as_shown(shown: SeenOutcome, was: Seen, now: Seen) {
   expect now.departs == was.departs + shown.hours_late * 1h
 }
 
-// Rules 5 and 16, for a loan that was taken at the time `at`.
+// Rules 5, 7 and 16, for a loan that was taken at the time `at`.
 pub fn expect_only_lent(was: Seen, now: Seen, at: Moment) {
+  expect at < was.departs
   expect not was.firm and now == Seen { ..was, departs: now.departs, hours: now.hours }
   expect now.hours.filter(hour => hour.starts < at) == was.hours.filter(hour => hour.starts < at)
 }
