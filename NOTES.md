@@ -10,7 +10,7 @@
 4. The crane hours booked for a ship cover all its container moves, as last corrected.
 5. Nobody else's ship changes my booking, unless a planner borrows my cranes or pushes my ship back. If I lend, I keep my place, my berthing time, my promise and the hours that have begun, and I get back every crane hour. If I'm pushed, I keep my arrival, my place and my promise, never berth sooner, and still get cranes for all my moves. A ship whose stay has begun is never pushed.
 6. No other agent can see or change my bookings.
-7. A booking that was confirmed is never lost. It keeps its agent and its ship's name and size, and never changes once its stay has ended.
+7. A booking that was confirmed is never lost. It keeps its agent and its ship's name and size. A stay that has ended changes only when a planner reschedules that very ship, less than 72 hours later.
 8. No ship is booked to berth before it arrives, or in an hour that has begun.
 9. Describing the quay changes no booking, and takes effect from the present hour. Its cranes always fit on its rail.
 10. A planner who takes an option gets what it showed, for every ship in it, or is refused. All of them change or none does, even in a crash.
@@ -48,7 +48,8 @@
 **Late ships**
 - Nobody confirms berthing or leaving. A planner who reschedules or cancels a stay that has begun is saying that the ship isn't there, so its hours so far are forgotten and its place is freed.
 - The new arrival may also be earlier than the booked one, so that a wrong estimate can be corrected.
-- A stay whose departure time has passed can't be rescheduled or canceled. A ship that has missed its whole stay is booked again, and the planner can compare options for the new booking.
+- A ship can be rescheduled until 72 hours after its booked departure, and gets 409 `departed` from then on. Rescheduling a stay that has ended says that the ship never came, so that stay is forgotten, even in the plan for past hours. The booking keeps its id, its agent and `firm`.
+- If the quay has changed so that a missed ship's place is too shallow or past its end, only `move` can be offered.
 - `wait` keeps the ship's place. An option that isn't possible is left out, so the list can be empty.
 - `move` takes the best of the other places that count, with the usual ties. A place counts if the ship would leave sooner there than by waiting, if there's no `wait`, or if it shares no meter with the booked place. Their ends may touch.
 - `borrow` keeps the place too, and is offered only if it beats waiting. One neighbor gives up a fixed number of cranes in its booked hours, while the late ship is alongside. It then stays on to make them up, and has to finish before its own place is needed.
@@ -58,7 +59,7 @@
 - Up to eight neighbors that aren't firm are tried as lenders. A loan is left out if another is as good for both ships.
 
 **Pushing**
-- One ship follows another if it's booked to berth later, their places are too close for both to be in port, and it isn't firm.
+- One ship follows another if it's booked to berth later, their places are too close for both to be in port, it isn't firm, and its stay hasn't begun.
 - `push` keeps the late ship's place, and plans it as for `wait`, as if its followers weren't there. Each follower that would then be in port with it is pushed, and its old stay is forgotten.
 - Pushed ships are planned one at a time, by booked berthing and then nearest the quay's start. Each keeps its place and is ready at its booked berthing, from which its 30 days count. It's planned as for `wait`, around the ships already planned, as if its own followers weren't there, so it may push them in turn. No other ship changes, not even its cranes.
 - A pushed ship takes the cranes that are free now, so it may leave as soon as it was booked to, or sooner.
@@ -75,7 +76,7 @@
 
 **The quay and accounts**
 - A change to the quay is refused while a booking depends on the old one: that is, if a stay that hasn't ended would become unsafe. The message has the id of one such booking. Of two that would clash, it's the one that berths later, or either if they berth together.
-- Stays that have ended are kept as they were, but the plan can't be shown for hours before a change to the quay.
+- A change to the quay leaves the stays that have ended as they were, but the plan can't be shown for hours before it.
 - There's one crane rate, which also applies to the hours that an open stay has already had. A higher one takes no crane hours from a ship until that ship is itself rescheduled, pushed or given another count.
 - An agent can tell from the stay that they're given or refused, by booking or correcting, which space and cranes are taken, but not by whom.
 - An agent can cancel until the stay begins, and a planner until it ends. A canceled booking is deleted.
@@ -90,5 +91,5 @@
 
 **Sizes**
 - A quay has up to 5,000 m, 100 sections, 100 cranes and 100 m of depth, and a crane makes up to 1,000 moves an hour.
-- A ship has 1 to 1,000,000 moves, and a name of up to 100 characters. An account has up to 2,000 bookings that haven't ended.
+- A ship has 1 to 1,000,000 moves, and a name of up to 100 characters. An account can't book while it has 2,000 bookings that haven't ended, but its missed ships can still be rescheduled.
 - Agents are let in by a planner and trusted, so there's no further quota and no least length.

@@ -28,6 +28,8 @@ Kestrel will be four hours late. Compare the options, and take the last one. It 
     api /bookings/$late/reschedule -d '{"arrives": "'$day'T10:00:00+08:00", "option": "'$option'"}'
     api "/quay/plan?at=${day}T10:00:00%2B08:00"
 
+A ship that has missed its whole stay can still be rescheduled, until 72 hours after its booked departure. That says that it never came, so its old stay is forgotten.
+
 Every booking shows `promised_departs`, and no push makes a ship leave more than 24 hours after that. A booking that a planner has made `firm` is never pushed and never lends.
 
 Until a stay begins, its agent or a planner can correct the count of moves. The ship keeps its place and berthing time, its cranes are planned again, and its promise shifts with its departure. That gets 409 `no_room` if it couldn't finish before another ship needs the place, or within 30 days of berthing.
@@ -51,7 +53,7 @@ Data from before there were promises opens as it is. Back it up first, since an 
 | `GET`, `DELETE /bookings/:id` | its agent, planner | Shows a booking with its cranes for each hour, or cancels it. |
 | `PUT /bookings/:id/moves` | its agent, planner | Corrects `moves`, until the stay begins. Sending the count that it has changes nothing. |
 | `PUT /bookings/:id/firm` | planner | Sets `firm` to `true` or `false`, until the stay has ended. |
-| `GET /bookings/:id/options?arrives=` | planner | Lists the `wait`, `move`, `borrow` and `push` options for a new arrival, and changes nothing. Beside the `late_ship`, a loan shows its `lender`, and a push the ships that are `pushed`. |
+| `GET /bookings/:id/options?arrives=` | planner | Lists the `wait`, `move`, `borrow` and `push` options for a new arrival, until 72 hours after the booked departure, and changes nothing. Beside the `late_ship`, a loan shows its `lender`, and a push the ships that are `pushed`. |
 | `POST /bookings/:id/reschedule` | planner | Takes an `option` by its id, with the same `arrives`. It's refused if that option has changed. |
 
 Times are RFC 3339 with an offset, and come back in Singapore time. A list with more pages has a `next`, to send as `?from=`. An error is `{"error": CODE, "message": …}`. NOTES.md has the finer rules and the limits.
@@ -76,7 +78,8 @@ Stays that had ended when the quay was last described aren't held to its new mea
 **Changes.** These are checked on every change, and it's **proved** that no route breaks them, even for a planner:
 
 - A ship is never booked to berth before it arrives, or in an hour that has begun.
-- A booking keeps its agent and its ship's name and size, and is never changed or removed once its stay has ended.
+- A booking keeps its agent and its ship's name and size.
+- A stay that has ended is never removed, and changes only by being rescheduled, less than 72 hours later. It then gets a new stay in hours that haven't begun, is promised that departure, and keeps `firm`.
 - A count of moves changes only before the stay begins, and then no other booking changes. The booking keeps its arrival, its place, its berthing time and `firm`, and its promise shifts by as many hours as its departure.
 - Any other new or changed promise is the departure that the booking has at that moment.
 - If a request changes several bookings, all but one of them only lend cranes or are only pushed. Those aren't firm, and each keeps its arrival, its place and its promise.
@@ -84,7 +87,7 @@ Stays that had ended when the quay was last described aren't held to its new mea
   - A pushed ship's stay hadn't begun. It berths no sooner, and leaves at most 24 hours after its promise.
 - Describing the quay changes no booking, and takes effect from the present hour.
 
-Those rules don't limit how late a lender leaves. Nor do they stop a planner from rescheduling or canceling a stay that's under way, which frees its place whether or not the ship is there.
+Those rules don't limit how late a lender leaves. Nor do they stop a planner from rescheduling or canceling a stay that's under way, or rescheduling one that has just ended, which forgets it whether or not the ship came.
 
 **Taking an option.** A planner gets the option that they chose, just as it was shown, or is refused. That's only tested. What's **proved** is that whichever option is taken:
 
@@ -92,14 +95,14 @@ Those rules don't limit how late a lender leaves. Nor do they stop a planner fro
 - Each other ship in the option is saved with the stay that the option has for it, and no other booking changes.
 - Only `borrow` makes a ship lend, and only `push` pushes one.
 - A pushed ship leaves at most 24 hours after its promise, however often it has been pushed or has lent before.
-- No firm booking changes, unless it's the late ship's own.
+- No booking that's firm or has ended changes, unless it's the late ship's own.
 - No ship's count of moves changes.
 
 So taking an option loses no booking. The compiler checks that the only other route that could remove one is canceling. That it removes the right one is only tested.
 
 **Corrections.** It's **proved** that only the booking's agent, a planner or an admin can correct a count, and only before the stay begins. A correction saves the new count, and changes no other booking. If it's refused, or the ship already has that count, no booking changes at all. That the crane hours cover the new count is checked as it's saved, like any stay's. Which cranes the ship gets, and which error a refusal gives, are only tested.
 
-**Finding options.** It's **proved** that the search for a `move` never picks the booked place. If there's a `wait`, the move either leaves sooner or shares no meter with that place. It's also proved that the search for a `push` keeps the late ship's place and pushes at most 20 ships. The rest is only tested: when each option is offered, that `wait` and `borrow` keep the late ship's place, that `move` takes the best place, and which ships are pushed.
+**Finding options.** It's **proved** that a search for an arrival in the coming year is refused just if the booked departure was 72 hours ago or more. It's proved that the search for a `move` never picks the booked place. If there's a `wait`, the move either leaves sooner or shares no meter with that place. It's also proved that the search for a `push` keeps the late ship's place and pushes at most 20 ships. The rest is only tested: when each option is offered, that none keeps a place which no longer suits the ship, that `wait` and `borrow` keep the late ship's place, that `move` takes the best place, and which ships are pushed.
 
 **Accounts.** It's **proved** that no route changes anyone's role to `admin`. The compiler checks that the routes which change a role or a password can't save a booking, remove one or set `firm`. The rest, including the role that someone gets on joining, is up to the library that keeps the accounts, and is only tested.
 

@@ -192,6 +192,6 @@ fn set_firm(planner: Planner, request: Request, id: Str, wanted: Firmness) -> Re
   })
 }
 
-pub fn check_not_departed(stay: Stay, now: Hour) {
+fn check_not_departed(stay: Stay, now: Hour) {
   if now >= stay.departs() { fail error.conflict("the stay is over", code: "departed") }
 }

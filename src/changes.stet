@@ -22,6 +22,19 @@ pub fn only_corrected(was: Booking, now: Booking, current: Hour) -> Bool {
     and now.promised_departs == was.promised_departs + (now.stay.departs() - was.stay.departs())
 }
 
+// Whether no more happened to a booking than may happen to the late ship's, when an option is
+// taken.
+pub fn only_rescheduled(was: Booking, now: Booking, first_open: Hour) -> Bool {
+  now == Booking {
+    ..was,
+    arrives: now.arrives,
+    stay: now.stay,
+    promised_departs: now.stay.departs(),
+  }
+    and now.stay.ship == was.stay.ship
+    and now.stay.berths >= first_open
+}
+
 // Whether no more happened to a booking than may happen to a lender's.
 pub fn only_lends(was: Booking, now: Booking, first_open: Hour) -> Bool {
   not was.firm

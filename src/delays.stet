@@ -7,7 +7,7 @@ import time
 import server/http { Request, Response }
 import server/verbs { Verbs }
 import ./access { Planner, Viewer }
-import ./bookings { check_not_departed, ready_hour }
+import ./bookings { ready_hour }
 import ./changes { berths_after_arriving, only_defers_cranes, only_lends, only_pushed }
 import ./hours
 import ./pushing { find_push, may_be_pushed_to }
@@ -15,6 +15,9 @@ import ./remedies { Delay, Kind, Remedy }
 import ./state { Booking, database, State }
 import ./stay { longest_visit, Stay }
 import ./views
+
+// A ship that has missed its whole stay can be rescheduled for this long after its departure.
+const hours_to_reschedule = 72
 
 pub fn add_routes(edit router: http.Router<Text>) {
   router.read("GET /bookings/:id/options", compare)
@@ -60,7 +63,11 @@ fn remedies_for(
     }
   }
 
-  check_not_departed(booking.stay, state.current_hour(now))
+  current = state.current_hour(now)
+  if current >= booking.stay.departs() + hours_to_reschedule {
+    fail error.conflict("the stay has been over for {hours_to_reschedule} hours", code: "departed")
+  }
+
   ready = ready_hour(state, arrives, now)
   others =
     state.stays_during(ready, ready + longest_visit).filter(((other_id, _)) => other_id != id)
@@ -69,7 +76,7 @@ fn remedies_for(
   var found = Delay { quay, booked: booking.stay, ready, others, firm }.remedies()
 
   to_beat = found.first_where(remedy => remedy.kind == :wait)?.stay.departs()
-  if find_push(state, quay, id, booking.stay, ready, to_beat) is some(push) {
+  if find_push(state, quay, id, booking.stay, ready, current, to_beat) is some(push) {
     found.push(Remedy { kind: :push, stay: push.stay, pushed: push.pushed })
   }
 
@@ -165,6 +172,7 @@ fn take_option(
 ) -> Remedy {
   claim if succeeds {
     (old state).saved(id) is some(was)
+      and now.micros() < (was.stay.berths + was.stay.gangs.size + 72) * 3_600_000_000
       and state.saved(id)
         == Booking { ..was, arrives, stay: result.stay, promised_departs: result.stay.departs() }
   }
@@ -203,6 +211,7 @@ fn take_option(
           and state.saved(other_id) is some(kept)
           and kept != was {
         not was.firm
+          and now.micros() < (was.stay.berths + was.stay.gangs.size) * 3_600_000_000
           and kept.promised_departs == was.promised_departs
           and if result.kind == :push {
             now.micros() < was.stay.berths * 3_600_000_000

@@ -643,8 +643,8 @@ test "a planner compares waiting with moving, and nothing changes until they cho
     expect ann.get(path_of(late)).body == moved.body
     expect planner().get(path_of(successor)).body == successor.body
 
-    wait(18h)
-    expect options_for(late, "12:00").text_at("error") == "departed"
+    wait(18h + 72h)
+    expect options_at(late, on_day_four("12:00")).text_at("error") == "departed"
   })
 }
 
@@ -1139,11 +1139,11 @@ test "a ship that's in port can push, and a firm one stays firm" {
     wait(14h + 30m)  // It's 07:30.
     choice = push_request(a, tomorrow("08:00"))
     is_over = each(false, true)
-    if is_over { wait(30m) }
+    if is_over { wait(30m) }  // The next ship's stay has now begun.
 
     reply = reschedule(a, choice)
     if is_over {
-      expect reply.text_at("error") == "departed" and planner().get(path_of(b)).body == b.body
+      expect reply.text_at("error") == "in_the_past" and planner().get(path_of(b)).body == b.body
     } else {
       expect reply.json_at("firm") == "true"
         and times_of(b) == (tomorrow("10:00"), tomorrow("20:00"))
@@ -1587,7 +1587,7 @@ test "a stay that had ended when the quay changed is still over if the clock is 
 
     // Its place is too shallow now, so waiting for it mustn't be offered.
     move_clock(-10h)
-    expect options_for(deep, "20:00").text_at("error") == "departed"
+    expect kinds(options_for(deep, "20:00")).is_empty()
     expect ann.delete(path_of(deep)).text_at("error") == "departed"
     expect set_moves(ann, deep, 20).text_at("error") == "departed"
     expect book(ann, tomorrow("12:00"), 200, 900, 10).text_at("error") == "in_the_past"

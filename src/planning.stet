@@ -3,12 +3,16 @@ import ./quay { Meters, Quay }
 import ./stay { crane_hours, Gang, Gangs, Hour, Moves, Ship, Stay }
 import ./timetable { free_cranes, FreeCranes, Timetable }
 
-// Every place where the ship would be along the quay, in deep enough water.
+// Whether the ship would be along the quay at this place, in deep enough water.
+pub fn place_suits(quay: Quay, ship: Ship, from_m: Int) -> Bool {
+  to_m = from_m + ship.length_m
+  to_m <= quay.length_m() and quay.least_depth(from_m, to_m) >= ship.depth_cm + quay.under_keel_cm
+}
+
 pub fn places_for(quay: Quay, ship: Ship) -> List<Meters> {
   var places = List<Meters>()
   for from_m in 0..=quay.length_m() - ship.length_m {
-    depth = quay.least_depth(from_m, from_m + ship.length_m)
-    if depth >= ship.depth_cm + quay.under_keel_cm { places.push(from_m) }
+    if place_suits(quay, ship, from_m) { places.push(from_m) }
   }
 
   places

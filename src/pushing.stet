@@ -1,6 +1,6 @@
 // Lets a late ship keep its turn at its booked place, by holding back the ships that follow it.
 import ./changes { only_pushed }
-import ./planning { soonest_stay }
+import ./planning { place_suits, soonest_stay }
 import ./quay { Quay }
 import ./state { Booking, State }
 import ./stay { Hour, longest_visit, Stay }
@@ -19,13 +19,15 @@ pub spec fn may_be_pushed_to(state: State, id: Str, stay: Stay, current: Hour) -
 }
 
 // Returns none unless the late ship leaves before the hour `to_beat`, if there is one. It's also
-// none if a ship can't be planned, too many would be pushed, or a promise would be broken.
+// none if its place no longer suits it, a ship can't be planned, too many would be pushed, or a
+// promise would be broken. `current` is the hour that's under way.
 pub fn find_push(
   state: State,
   quay: Quay,
   late_id: Str,
   booked: Stay,
   ready: Hour,
+  current: Hour,
   to_beat: Int?,
 ) -> Push? {
   claim if result is some(push) {
@@ -36,16 +38,13 @@ pub fn find_push(
       and push.pushed.size <= 20
   }
 
-  // The push is fair at any time until the late ship's booked stay ends.
   claim if result is some(push) {
-    every id, stay in push.pushed {
-      id != late_id and every current: Hour {
-        if current < booked.departs() { may_be_pushed_to(state, id, stay, current) }
-      }
-    }
+    every id, stay in push.pushed { id != late_id and may_be_pushed_to(state, id, stay, current) }
   }
 
-  var draft = Draft { quay, forgotten: Set.of([copy late_id]) }
+  if not place_suits(quay, booked.ship, booked.from_m) { return none }
+
+  var draft = Draft { quay, current, forgotten: Set.of([copy late_id]) }
   late = try draft.plan(state, booked, ready)
   if to_beat is some(hour) and late.departs() >= hour { return none }
 
@@ -53,7 +52,7 @@ pub fn find_push(
   while draft.unplanned.find_min_by(((_, stay)) => (stay.berths, stay.from_m)) is some(next) {
     invariant draft.forgotten.has(late_id)
     invariant every (id, was) in draft.unplanned {
-      id != late_id and is_movable(state, id, was) and was.berths >= booked.departs()
+      id != late_id and is_movable(state, id, was, current)
     }
 
     if pushed.size + draft.unplanned.size > most_ships_pushed { return none }
@@ -67,13 +66,17 @@ pub fn find_push(
   Push { stay: late, pushed }
 }
 
-spec fn is_movable(state: State, id: Str, booked: Stay) -> Bool {
-  state.saved(id) is some(booking) and booking.stay == booked and not booking.firm
+spec fn is_movable(state: State, id: Str, booked: Stay, current: Hour) -> Bool {
+  state.saved(id) is some(booking)
+    and booking.stay == booked
+    and not booking.firm
+    and booked.berths > current
 }
 
 // How a push that's being worked out differs from the saved schedule.
 type Draft {
   quay: Quay,
+  current: Hour,
   forgotten: Set<Text>,                // the ships whose booked stays no longer count
   planned: List<Stay> = [],            // the new stays so far
   unplanned: List<(Text, Stay)> = [],  // the booked stays of pushed ships that have no new one yet
@@ -92,22 +95,19 @@ fn Draft.plan(edit self, state: State, booked: Stay, ready: Hour) -> Stay? {
 
   claim every (id, was) in @unplanned {
     (old @unplanned).has((id, was))
-      or (not (old @forgotten).has(id)
-        and is_movable(state, id, was)
-        and was.berths >= booked.departs())
+      or (not (old @forgotten).has(id) and is_movable(state, id, was, @current))
   }
 
   var followers = List<(Text, Stay)>(), others = copy @planned
   for (id, other) in take state.stays_during(ready, ready + longest_visit) {
     invariant every (follower_id, follower) in followers {
-      not @forgotten.has(follower_id)
-        and is_movable(state, follower_id, follower)
-        and follower.berths >= booked.departs()
+      not @forgotten.has(follower_id) and is_movable(state, follower_id, follower, @current)
     }
 
     if @forgotten.has(id) { continue }
 
-    if comes_after(@quay, other, booked) and not state.is_firm(id) {
+    // If the late ship has missed its whole stay, one that comes after it may have berthed.
+    if comes_after(@quay, other, booked) and other.berths > @current and not state.is_firm(id) {
       followers.push((id, other))
     } else {
       others.push(other)
@@ -126,7 +126,7 @@ fn Draft.plan(edit self, state: State, booked: Stay, ready: Hour) -> Stay? {
 }
 
 // Whether `other` is too close for both to be in port, and is booked to berth later. It can then
-// only berth once the first has left, so its stay can't have begun.
+// only berth once the first has left.
 fn comes_after(quay: Quay, other: Stay, first: Stay) -> Bool {
   other.berths >= first.departs() and are_too_close(quay, other, first)
 }

@@ -23,7 +23,7 @@ fn numbered(bookings: [Booking]) -> Map<Text, Booking> {
 // The hours at which the first ship and those that it pushes would berth and leave.
 fn hours_after_push(bookings: [Booking], ready: Hour) -> List<(Int, Int)>? {
   state = state_with(sample_quay(), numbered(bookings))
-  push = try find_push(state, sample_quay(), "0", bookings[0].stay, ready, none)
+  push = try find_push(state, sample_quay(), "0", bookings[0].stay, ready, -1, none)
   ([copy push.stay] + push.pushed.values()).map(stay => (Int(stay.berths), stay.departs()))
 }
 
@@ -43,6 +43,15 @@ test "a ship that's booked to berth earlier is never pushed, even by one that co
 test "a pushed ship goes first if it can now finish before the late ship berths" {
   slow = steady(0, 600, 1, 6, (1, 2))
   expect hours_after_push([liner(0, 1), slow], 3) == [(3, 4), (1, 2)]
+}
+
+test "there's no push at a place that has become too shallow, or is past the quay's end" {
+  expect hours_after_push([liner(0, 1), liner(1, 1)], 1) is not none
+
+  var too_deep = liner(0, 1)
+  too_deep.stay.ship.depth_cm = 1_101
+  expect hours_after_push([too_deep, liner(1, 1)], 1) is none
+  expect hours_after_push([steady(401, 600, 0, 1, (1, 12)), liner(1, 1)], 1) is none
 }
 
 test "a promise is kept to the hour, counting what the ship has already lost" {
@@ -69,9 +78,12 @@ test "at most 20 ships are pushed, even if the late ship meets them all itself" 
 // ## A plain model
 // It follows NOTES.md word for word, with every booking in view at once.
 
-fn follows(quay: Quay, one: Booking, other: Booking) -> Bool {
+fn follows(quay: Quay, one: Booking, other: Booking, current: Hour) -> Bool {
   gap_m = max(one.stay.from_m - other.stay.to_m(), other.stay.from_m - one.stay.to_m())
-  one.stay.berths > other.stay.berths and gap_m < quay.clearance_m and not one.firm
+  one.stay.berths > other.stay.berths
+    and gap_m < quay.clearance_m
+    and not one.firm
+    and one.stay.berths > current
 }
 
 fn wait_among(quay: Quay, booked: Stay, ready: Hour, others: [Stay]) -> Stay? {
@@ -84,6 +96,7 @@ fn model_plan(
   booked: Map<Text, Booking>,
   late_id: Str,
   ready: Hour,
+  current: Hour,
 ) -> List<(Text, Stay)>? {
   var untouched = booked.filter((id, _) => id != late_id)
   var to_plan: List<Text> = [late_id], planned = List<(Text, Stay)>()
@@ -91,14 +104,14 @@ fn model_plan(
     to_plan.sort_by(id => (booked[id].stay.berths, booked[id].stay.from_m))
     id = to_plan.remove(0)
     ship = booked[id]
-    there = untouched.values().filter(other => not follows(quay, other, ship))
+    there = untouched.values().filter(other => not follows(quay, other, ship, current))
     stays = there.map(other => other.stay) + planned.map(((_, stay)) => stay)
     stay =
       try wait_among(quay, ship.stay, if id == late_id { ready } else { ship.stay.berths }, stays)
 
     for other_id, other in copy untouched {
       meets = any hour in stay.berths..stay.departs() { other.stay.is_in_port(hour) }
-      if meets and follows(quay, other, ship) {
+      if meets and follows(quay, other, ship, current) {
         untouched.swap_remove(other_id)
         to_plan.push(other_id)
       }
@@ -113,12 +126,18 @@ fn model_plan(
 type Outcome = no_sooner | over_a_limit | pushed_one | pushed_several
 
 // Makes one ship late, compares its push with the model's, and takes it.
-fn delay_one(quay: Quay, edit booked: Map<Text, Booking>, id: Str, ready: Hour) -> Outcome {
+fn delay_one(
+  quay: Quay,
+  edit booked: Map<Text, Booking>,
+  id: Str,
+  ready: Hour,
+  current: Hour,
+) -> Outcome {
   others = booked.filter((other_id, _) => other_id != id).values().map(other => other.stay)
   to_beat = wait_among(quay, booked[id].stay, ready, others)?.departs() else panic("no wait")
-  found = find_push(state_with(quay, booked), quay, id, booked[id].stay, ready, to_beat)
+  found = find_push(state_with(quay, booked), quay, id, booked[id].stay, ready, current, to_beat)
 
-  planned = model_plan(quay, booked, id, ready) else panic("a ship can't be planned")
+  planned = model_plan(quay, booked, id, ready, current) else panic("a ship can't be planned")
   (late, pushed) = (planned[0].1, planned[1..])
   is_sooner = late.departs() < to_beat
   keeps_promises =
@@ -148,6 +167,7 @@ fn book(quay: Quay, edit booked: Map<Text, Booking>, ship: Ship, ready: Hour, fi
 test "a push is just what the model gives, and is safe" (
   small: SmallQuay,
   calls: [(Call, Bool); 8],
+  is_last_minute: Bool,
 ) {
   var booked = Map<Text, Booking>()
   for (call, may_be_firm) in calls {
@@ -155,7 +175,8 @@ test "a push is just what the model gives, and is safe" (
   }
 
   for i, id in booked.keys() {
-    _ = delay_one(small.quay(), edit booked, id, calls[i].0.ready + calls[i].0.depth_cm)
+    ready = calls[i].0.ready + calls[i].0.depth_cm
+    _ = delay_one(small.quay(), edit booked, id, ready, if is_last_minute { ready - 1 } else { 0 })
   }
 }
 
@@ -175,7 +196,7 @@ test "so is each in a busy week of full-size ships, where all of the outcomes ar
 
     for id in booked.keys() {
       ready = max(booked[id].stay.berths - 3 + rng.below(16), 0)
-      outcomes.increment(delay_one(sample_quay(), edit booked, id, ready))
+      outcomes.increment(delay_one(sample_quay(), edit booked, id, ready, -1))
     }
   }
 
@@ -192,7 +213,7 @@ fn expect_pushed_quickly(late: Booking, followers: [Booking]) {
 
   state = state_with(largest_quay(), numbered([copy late] + followers + crowd))
   found = tasks.isolated(limits: tasks.Limits { cpu: :total(1s) }, () => {
-    find_push(state, largest_quay(), "0", late.stay, 1, none)
+    find_push(state, largest_quay(), "0", late.stay, 1, 0, none)
   })
 
   expect found?.pushed.size == 20

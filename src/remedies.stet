@@ -1,7 +1,7 @@
 // What a planner can do about a late ship.
 import json { Json }
 import ./borrowing { find_loans, is_fair_to_lender }
-import ./planning { places_for, soonest_stay }
+import ./planning { place_suits, places_for, soonest_stay }
 import ./quay { Quay }
 import ./stay { Hour, Stay }
 import ./timetable { Timetable }
@@ -62,12 +62,22 @@ pub fn Delay.remedies(self) -> List<Remedy> {
 
   timetable = Timetable(@quay, @ready, @others.map(((_, stay)) => stay))
   var found = List<Remedy>()
-  waiting = soonest_stay(timetable, @booked.ship, [@booked.from_m])
+
+  // Once a stay has ended, the quay may change so that its place no longer suits the ship.
+  can_keep_place = place_suits(@quay, @booked.ship, @booked.from_m)
+  waiting = if can_keep_place {
+    soonest_stay(timetable, @booked.ship, [@booked.from_m])
+  } else {
+    none
+  }
+
   if waiting is some(stay) { found.push(Remedy { kind: :wait, stay }) }
 
   if best_move(timetable, @booked, waiting?.departs()) is some(stay) {
     found.push(Remedy { kind: :move, stay })
   }
+
+  if not can_keep_place { return found }
 
   for loan in find_loans(timetable, @booked, @others, @firm, waiting?.departs()) {
     found.push(Remedy { kind: :borrow, stay: loan.borrower, lender: (loan.lender_id, loan.lender) })

@@ -79,6 +79,17 @@ test "a planner can choose between a larger loan and one that costs the neighbor
   expect loans_for(late, 0, [neighbor]) == [(4, 22), (10, 21)]
 }
 
+test "a ship whose place has become too shallow, or is past the quay's end, can only move" {
+  neighbor = busy(550, 450, 0, List.filled(10, (3, 12)))
+  var late = busy(0, 300, -2, [(1, 6), (1, 6)])
+  expect remedies_for(late, 2, [neighbor]).map(remedy => remedy.kind) == [:wait, :move, :borrow]
+  late.ship.depth_cm = 1_101
+  expect remedies_for(late, 2, [neighbor]).map(remedy => remedy.kind) == [:move]
+
+  cut_off = busy(701, 300, -2, [(7, 12), (7, 12)])
+  expect remedies_for(cut_off, 2, [big_neighbor()]).map(remedy => remedy.kind) == [:move]
+}
+
 test "a neighbor doesn't lend if its place is needed before it could finish" {
   successor = busy(0, 450, 10, [(1, 1)])
   expect loans_for(busy(700, 300, -2, [(7, 12), (7, 12)]), 2, [big_neighbor(), successor])

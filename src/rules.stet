@@ -69,9 +69,20 @@ fn guard_agents_change(before: State, after: State, edit tx: Tx) {
 inline fn keep_each_booking(before: State, after: State, edit tx: Tx) {
   bookings = after.bookings
   (current, first_open) = (before.current_hour(tx.now), before.first_open_hour(tx.now))
-  none_ended = bookings.all_old_rows(before.bookings, booking => booking.stay.departs() > current)
-  kept_none_ended = tx.keeps_rule("a stay that has ended never changes", none_ended)
-  proved require kept_none_ended
+  spares_ended = bookings.all_changes(before.bookings, (_, was, now) => {
+    booking = was else return true
+    departs = booking.stay.departs()
+    current < departs
+      or (current < departs + 72
+        and now is some(kept)
+        and only_rescheduled(booking, kept, first_open))
+  })
+
+  kept_spares_ended = tx.keeps_rule(
+    "a stay that has ended changes only by being rescheduled, within 72 hours",
+    spares_ended,
+  )
+  proved require kept_spares_ended
 
   same_ships = bookings.all_changes(before.bookings, (_, was, now) => {
     if was is some(a) and now is some(b) {

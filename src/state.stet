@@ -8,7 +8,7 @@ import server/store
 import ./access { Viewer }
 import ./changes {
   berths_after_arriving, keeps_agent_and_ship, only_corrected, only_defers_cranes, only_lends,
-  only_pushed,
+  only_pushed, only_rescheduled,
 }
 import ./hours
 import ./promises { never_meet }

@@ -115,11 +115,32 @@ test "only a planner makes a booking firm, or clears that" {
   expect rule_broken_in(firm, "ann", 0, state => state.remove_booking("a")) is none
 }
 
-test "a stay that has ended never changes" {
-  rule = "a stay that has ended never changes"
+// Ann's stay ends as hour 730 begins. It's rescheduled to berth in hour 900, and then there's
+// another edit.
+fn rule_broken_by_rescheduling(user_id: Str, hour: Int, make_edit: fn(edit Booking)) -> Text? {
+  rule_broken_by(user_id, hour, state => state.change("a", it => {
+    it.stay = stay_of(100, 200, 900, [(2, 2)])
+    it.arrives = hours.start(900)
+    it.promised_departs = 901
+    make_edit(edit it)
+  }))
+}
+
+test "a planner can reschedule a stay that has ended, for 72 hours" {
+  rule = "a stay that has ended changes only by being rescheduled, within 72 hours"
+  expect rule_broken_by_rescheduling("pat", each(730, 801), _ => {}) is none
+  expect rule_broken_by_rescheduling("pat", 802, _ => {}) == rule
+  expect rule_broken_by_rescheduling("ann", 730, _ => {}) is not none
+  expect rule_broken_by_rescheduling("pat", 730, it => it.firm = true) == rule
+  expect rule_broken_by_rescheduling("pat", 730, it => it.agent_id = "bo") == rule
+}
+
+test "nothing else changes a stay that has ended" {
+  rule = "a stay that has ended changes only by being rescheduled, within 72 hours"
   expect rule_broken_by("pat", 729, state => state.remove_booking("a")) is none
   expect rule_broken_by("pat", 730, state => state.remove_booking("a")) == rule
   expect rule_broken_by("pat", 730, state => state.change("a", it => it.stay.berths = 800)) == rule
+  expect rule_broken_by("pat", 730, state => state.change("a", it => it.stay.from_m = 1)) == rule
 
   // The clock has been set back since the quay was described.
   described_later = State { ..with_ann_booked(), quay_since: 730 }
