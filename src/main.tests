@@ -1476,6 +1476,83 @@ test "a missed ship waits for a follower whose stay has begun, and pushes only t
   })
 }
 
+// ## Options for another count
+
+fn options_with(booked: Reply, clock: Str, moves: Str) -> Reply {
+  planner()
+    .get("{path_of(booked)}/options?arrives={tomorrow(clock).percent_encode()}&moves={moves}")
+}
+
+fn choose_with(booked: Reply, clock: Str, options: Reply, index: Int, moves: Int) -> Reply {
+  choice = json.object()
+    .put("arrives", tomorrow(clock))
+    .put("option", options.text_at("options.{index}.id"))
+    .put("moves", moves)
+  reschedule(booked, choice.finish())
+}
+
+test "a count that's refused as a correction is recorded by taking an option for it" {
+  with_open_quay(() => {
+    ann = agent("ann")
+    (a, b) = (book_liner(ann, "06:00", 720), book_liner(ann, "08:00", 3_600))
+    expect refusal(set_moves(ann, a, 721)) == (409, "no_room")
+
+    options = options_with(a, "06:00", "721")
+    expect outlines(options)
+      == ["wait at 0 m, 18:00 to 21:00, [12, 12, 1]", "push at 0 m, 06:00 to 09:00, [12, 12, 1]"]
+    expect pushed_in(options) == [(id_of(b), tomorrow("09:00"), tomorrow("19:00"))]
+    expect refusal(choose_with(a, "06:00", options, 1, 722)) == (409, "stale_option")
+    expect refusal(choose(a, "06:00", options, 1)) == (409, "stale_option")
+    for moves in [0, 1_000_001] {
+      expect options_with(a, "06:00", "{moves}").status() == 400
+      expect choose_with(a, "06:00", options, 1, moves).status() == 400
+    }
+
+    expect all_bookings(ann) == [a.body, b.body]
+
+    expect choose_with(a, "06:00", options, 1, 721).status() == 200
+    kill()
+    start([])
+    saved = [a, b].map(booked => ann.get(path_of(booked)))
+    expect saved.map(ship => (ship.int_at("moves"), ship.text_at("promised_departs")))
+      == [(721, tomorrow("09:00")), (3_600, tomorrow("18:00"))]
+  })
+}
+
+test "leaving the count out is the same as giving the booked one" {
+  with_open_quay(() => {
+    kestrel = book_kestrel(agent("ann"))
+    options = options_for(kestrel, "10:00")
+    expect options_with(kestrel, "10:00", "360").body == options.body
+    expect refusal(choose_with(kestrel, "10:00", options, 0, 359)) == (409, "stale_option")
+    expect choose_with(kestrel, "10:00", options, 0, 360).status() == 200
+  })
+}
+
+test "a count that isn't a whole number is refused, and one that takes too long has no options" {
+  with_open_quay(() => {
+    kestrel = book_kestrel(agent("ann"))
+    for moves in ["-1", "2.5", "many"] {
+      expect options_with(kestrel, "10:00", moves).status() == 400
+    }
+
+    expect kinds(options_with(kestrel, "10:00", "1000000")).is_empty()
+  })
+}
+
+test "a ship can borrow for another count, before its stay, during it or after it" {
+  clock = each("05:30", "06:30", "08:30")
+  with_open_quay(() => {
+    ann = agent("ann")
+    (kestrel, meridian) = (book_kestrel(ann), book_meridian(ann))
+    wait_until(tomorrow(clock))
+    options = options_with(kestrel, "10:00", "180")
+    expect outlines(options).last() == "borrow at 0 m, 10:00 to 11:00, [6]"
+    expect choose_with(kestrel, "10:00", options, 2, 180).int_at("moves") == 180
+    observer.expect_only_lent(seen(meridian), seen(ann.get(path_of(meridian))), Clock.now())
+  })
+}
+
 // ## The plan
 
 test "a planner sees where each ship and crane is in an hour" {
