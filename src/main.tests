@@ -1705,6 +1705,7 @@ type Action =
   | book(class: Class, hours_ahead: Few)
   | cancel(booking: Few)
   | delay(booking: Few, hours_ahead: Few, option: Few)
+  | recount(booking: Few, hours_ahead: Few, option: Few, size: Few)
   | set_moves(booking: Few, size: Few)
   | set_firm(booking: Few, firm: Bool)
   | set_rate(is_fast: Bool)
@@ -1738,9 +1739,10 @@ fn Terminal.cancel(edit self, at: Int) {
   if is_ahead { @booked.remove(at) }
 }
 
-fn Terminal.delay(edit self, at: Int, arrives: Moment, from_last: Int) {
-  (late, taken_at) = (@booked[at], Clock.now())
-  reply = @pat.get("/bookings/{late.id}/options?arrives={time.format(arrives)}")
+fn Terminal.delay(edit self, at: Int, arrives: Moment, from_last: Int, moves: Int? = none) {
+  (late, taken_at) = (Seen { ..@booked[at], moves: moves else @booked[at].moves }, Clock.now())
+  with_count = moves.map(count => "&moves={count}") else ""
+  reply = @pat.get("/bookings/{late.id}/options?arrives={time.format(arrives)}{with_count}")
   if taken_at >= late.departs + 72h {
     expect refusal(reply) == (409, "departed")
     return
@@ -1748,6 +1750,8 @@ fn Terminal.delay(edit self, at: Int, arrives: Moment, from_last: Int) {
 
   expect reply.status() == 200
   options = json.decode<SeenOptions>(reply.body).options.reversed()
+  needed = late.moves.ceil_div(@quay.moves_per_crane_hour)
+  for offered in options { expect offered.late_ship.cranes_per_hour.sum() == needed }
   if observer.is_afloat(@quay, late) {
     expect options.last()?.kind == "wait"
   } else {
@@ -1755,7 +1759,8 @@ fn Terminal.delay(edit self, at: Int, arrives: Moment, from_last: Int) {
   }
 
   option = options[from_last % options.size]
-  choice = json.object().put("arrives", time.format(arrives)).put("option", option.id)
+  var choice = json.object().put("arrives", time.format(arrives)).put("option", option.id)
+  if moves is some(count) { choice = choice.put("moves", count) }
   now = json.decode<Seen>(@pat.post("/bookings/{late.id}/reschedule", choice.finish()).body)
   expect now.arrives == arrives and (now.from_m != late.from_m) == (option.kind == "move")
   expect now.promised_departs == now.departs
@@ -1824,6 +1829,9 @@ fn Terminal.act(edit self, action: Action) {
     :delay(n, hours, option) => if @booked.size > 0 {
       @delay(n % @booked.size, soon + hours * 1h, option)
     }
+    :recount(n, hours, option, size) => if @booked.size > 0 {
+      @delay(n % @booked.size, soon + hours * 1h, option, counts[size])
+    }
     :set_moves(n, size) => if @booked.size > 0 { @set_moves(n % @booked.size, counts[size]) }
     :set_firm(n, firm) => if @booked.size > 0 { @set_firm(n % @booked.size, firm) }
     :set_rate(is_fast) => @describe(if is_fast { 45 } else { 30 }, @quay.sections[0].depth_cm)
@@ -1886,6 +1894,23 @@ test "whatever has been booked or changed since, a missed ship has safe options 
     for (other, hours) in others { terminal.act(:book(other, hours)) }
     terminal.act(:pass(passed))
     terminal.act(:delay(0, hours_ahead, option))
+  })
+}
+
+test "any ship on a busy quay can be given any count, and no other ship's count changes" (
+  ships: [(Class, Few); 5],
+  passed: Few,
+  booking: Few,
+  hours_ahead: Few,
+  option: Few,
+  size: Few,
+) {
+  set_time_limit(2m)
+  with_open_quay(() => {
+    var terminal = Terminal { pat: planner(), ann: agent("ann"), quay: sample_quay() }
+    for (class, hours) in ships { terminal.act(:book(class, hours)) }
+    terminal.act(:pass(passed))
+    terminal.act(:recount(booking, hours_ahead, option, size))
   })
 }
 
