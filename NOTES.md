@@ -1,13 +1,10 @@
 # Notes
 
-## Open questions
-- **What should happen if a higher count would keep a ship at its place after another is booked to berth there, or within the clearance?** The ticket says that it stays on until it's done, and that no other booking changes. Both can't hold without breaking rule 1, so the correction is refused with 409 `no_room`, and the booking keeps its old count. A planner can first reschedule one of the two ships, or the agent can cancel and book again. Should a planner be offered a move or a push for the new count instead?
-
 ## Rules that must always hold
 1. Ships in port together never overlap or lose their clearance.
 2. Every ship lies along the quay, in water that's deep enough for its whole length.
 3. Cranes keep their order along the rail, and none works two ships in the same hour.
-4. The crane hours booked for a ship cover all its container moves, as last corrected.
+4. The crane hours booked for a ship cover all its container moves, as last corrected or rescheduled.
 5. Nobody else's ship changes my booking, unless a planner borrows my cranes or pushes my ship back. If I lend, I keep my place, my berthing time, my promise and the hours that have begun, and I get back every crane hour. If I'm pushed, I keep my arrival, my place and my promise, never berth sooner, and still get cranes for all my moves. A ship whose stay has begun is never pushed.
 6. No other agent can see or change my bookings.
 7. A booking that was confirmed is never lost. It keeps its agent and its ship's name and size. A stay that has ended changes only when a planner reschedules that very ship, less than 72 hours later.
@@ -20,7 +17,7 @@
 14. Changing a role or a password changes no booking.
 15. No push leaves a pushed ship departing more than 24 hours after its promise, however often it has been pushed or has lent cranes.
 16. Nobody else's ship changes a firm booking.
-17. Correcting a count of moves changes no other booking, and nothing else ever changes a count.
+17. Correcting a count of moves changes no other booking, and nothing else changes a count but a planner's rescheduling of that very ship. No loan or push changes another ship's count.
 18. A count is only corrected before its stay begins. The booking keeps its arrival, its place, its berthing time and `firm`, and its promise shifts by as many hours as its departure.
 
 ## Other rules
@@ -41,6 +38,7 @@
 
 **Correcting a count**
 - The ship's cranes are all planned again from its berthing time, at the present rate and with those that are free now. So it may leave sooner even with more moves, and never leaves later with fewer.
+- If the ship would still be at its place when another is booked to berth there, or within the clearance, the correction gets 409 `no_room`. A planner can record that count by taking an option for it.
 - Its 30 days count from its berthing, and not from its arrival.
 - Sending the count that it already has plans nothing again. Once the stay has begun, that's refused like any other count.
 - Any other count makes an option that shows the ship stale. If a later correction puts the booking back just as it was, that option can be taken again.
@@ -50,6 +48,7 @@
 - The new arrival may also be earlier than the booked one, so that a wrong estimate can be corrected.
 - A ship can be rescheduled until 72 hours after its booked departure, and gets 409 `departed` from then on. Rescheduling a stay that has ended says that the ship never came, so that stay is forgotten, even in the plan for past hours. The booking keeps its id, its agent and `firm`.
 - If the quay has changed so that a missed ship's place is too shallow or past its end, only `move` can be offered.
+- With `moves`, every option is worked out for that count, and taking one saves it. Leaving it out, empty or null means the booked count. An option is stale for any count but the one that it was listed for.
 - `wait` keeps the ship's place. An option that isn't possible is left out, so the list can be empty.
 - `move` takes the best of the other places that count, with the usual ties. A place counts if the ship would leave sooner there than by waiting, if there's no `wait`, or if it shares no meter with the booked place. Their ends may touch.
 - `borrow` keeps the place too, and is offered only if it beats waiting. One neighbor gives up a fixed number of cranes in its booked hours, while the late ship is alongside. It then stays on to make them up, and has to finish before its own place is needed.

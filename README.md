@@ -36,6 +36,8 @@ Until a stay begins, its agent or a planner can correct the count of moves. The 
 
     api /bookings/$late/moves -X PUT -d '{"moves": 180}'
 
+To record a count that's refused, or one that's learned after the stay has begun, a planner adds `moves` to the request for options, and to the reschedule. Every option is then worked out for that count.
+
 Data from before there were promises opens as it is. Back it up first, since an older build can't open it afterward.
 
 ## Routes
@@ -53,8 +55,8 @@ Data from before there were promises opens as it is. Back it up first, since an 
 | `GET`, `DELETE /bookings/:id` | its agent, planner | Shows a booking with its cranes for each hour, or cancels it. |
 | `PUT /bookings/:id/moves` | its agent, planner | Corrects `moves`, until the stay begins. Sending the count that it has changes nothing. |
 | `PUT /bookings/:id/firm` | planner | Sets `firm` to `true` or `false`, until the stay has ended. |
-| `GET /bookings/:id/options?arrives=` | planner | Lists the `wait`, `move`, `borrow` and `push` options for a new arrival, until 72 hours after the booked departure, and changes nothing. Beside the `late_ship`, a loan shows its `lender`, and a push the ships that are `pushed`. |
-| `POST /bookings/:id/reschedule` | planner | Takes an `option` by its id, with the same `arrives`. It's refused if that option has changed. |
+| `GET /bookings/:id/options?arrives=&moves=` | planner | Lists the `wait`, `move`, `borrow` and `push` options for a new arrival and an optional new count, until 72 hours after the booked departure, and changes nothing. Beside the `late_ship`, a loan shows its `lender`, and a push the ships that are `pushed`. |
+| `POST /bookings/:id/reschedule` | planner | Takes an `option` by its id, with the same `arrives` and `moves`. It's refused if that option has changed. |
 
 Times are RFC 3339 with an offset, and come back in Singapore time. A list with more pages has a `next`, to send as `?from=`. An error is `{"error": CODE, "message": …}`. NOTES.md has the finer rules and the limits.
 
@@ -80,9 +82,9 @@ Stays that had ended when the quay was last described aren't held to its new mea
 - A ship is never booked to berth before it arrives, or in an hour that has begun.
 - A booking keeps its agent and its ship's name and size.
 - A stay that has ended is never removed, and changes only by being rescheduled, less than 72 hours later. It then gets a new stay in hours that haven't begun, is promised that departure, and keeps `firm`.
-- A count of moves changes only before the stay begins, and then no other booking changes. The booking keeps its arrival, its place, its berthing time and `firm`, and its promise shifts by as many hours as its departure.
+- A count of moves changes only by a reschedule or a correction. A reschedule gives the ship a stay in hours that haven't begun, and promises that departure. A correction comes before the stay begins, and changes no other booking. The booking keeps its arrival, its place, its berthing time and `firm`, and its promise shifts by as many hours as its departure.
 - Any other new or changed promise is the departure that the booking has at that moment.
-- If a request changes several bookings, all but one of them only lend cranes or are only pushed. Those aren't firm, and each keeps its arrival, its place and its promise.
+- If a request changes several bookings, all but one of them only lend cranes or are only pushed. Those aren't firm, and each keeps its arrival, its place, its count and its promise.
   - A lender also keeps its berthing time and the hours that have begun, and has no fewer crane hours.
   - A pushed ship's stay hadn't begun. It berths no sooner, and leaves at most 24 hours after its promise.
 - Describing the quay changes no booking, and takes effect from the present hour.
@@ -96,7 +98,7 @@ Those rules don't limit how late a lender leaves. Nor do they stop a planner fro
 - Only `borrow` makes a ship lend, and only `push` pushes one.
 - A pushed ship leaves at most 24 hours after its promise, however often it has been pushed or has lent before.
 - No booking that's firm or has ended changes, unless it's the late ship's own.
-- No ship's count of moves changes.
+- The late ship gets the count that was given, or else keeps its own. No other ship's count changes.
 
 So taking an option loses no booking. The compiler checks that the only other route that could remove one is canceling. That it removes the right one is only tested.
 
@@ -114,7 +116,7 @@ So taking an option loses no booking. The compiler checks that the only other ro
 
 - A new booking leaves as soon as any safe stay could, and ties go as NOTES.md says. That's compared with a brute-force search on small quays.
 - A corrected ship takes every crane that it safely can, is refused for lack of room only if it couldn't finish, and leaves no later with fewer moves. That's compared with trying every gang in each hour on small quays.
-- Another count makes the options that show that ship stale.
+- Another count makes the options that show that ship stale, and an option can only be taken for the count that it was listed for.
 - `move` is the best place that counts. That's compared with planning the ship at each place in turn.
 - `push` plans the ships that NOTES.md says, in that order. That's compared with a plain model, which shares the code that plans one ship's wait.
 - Which options a late ship gets, that each is safe before it's taken, and that a lender keeps a crane until it has finished.

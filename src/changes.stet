@@ -31,7 +31,7 @@ pub fn only_rescheduled(was: Booking, now: Booking, first_open: Hour) -> Bool {
     stay: now.stay,
     promised_departs: now.stay.departs(),
   }
-    and now.stay.ship == was.stay.ship
+    and now.stay.ship == Ship { ..was.stay.ship, moves: now.stay.ship.moves }
     and now.stay.berths >= first_open
 }
 

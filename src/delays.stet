@@ -13,7 +13,7 @@ import ./hours
 import ./pushing { find_push, may_be_pushed_to }
 import ./remedies { Delay, Kind, Remedy }
 import ./state { Booking, database, State }
-import ./stay { longest_visit, Stay }
+import ./stay { longest_visit, Moves, Ship, Stay }
 import ./views
 
 // A ship that has missed its whole stay can be rescheduled for this long after its departure.
@@ -24,11 +24,13 @@ pub fn add_routes(edit router: http.Router<Text>) {
   router.write("POST /bookings/:id/reschedule", reschedule)
 }
 
+// Without `moves`, they're for the booked count.
 fn remedies_for(
   state: State,
   id: Str,
   booking: Booking,
   arrives: Moment,
+  moves: Moves?,
   now: Moment,
 ) -> List<Remedy> {
   // A planner can compare the options for any ship, until 72 hours after its booked departure.
@@ -40,7 +42,7 @@ fn remedies_for(
 
   claim if succeeds {
     every remedy in result {
-      remedy.stay.ship == booking.stay.ship
+      remedy.stay.ship == Ship { ..booking.stay.ship, moves: moves else booking.stay.ship.moves }
         and remedy.stay.berths >= max(hours.next_from(arrives), state.first_open_hour(now))
         and if remedy.lender is some((lender_id, lent)) {
           lender_id != id
@@ -73,10 +75,12 @@ fn remedies_for(
     state.stays_during(ready, ready + longest_visit).filter(((other_id, _)) => other_id != id)
   firm = Set.of(others.map(((other_id, _)) => other_id).filter(other_id => state.is_firm(other_id)))
   quay = state.current_quay()
-  var found = Delay { quay, booked: booking.stay, ready, others, firm }.remedies()
+  var booked = copy booking.stay
+  if moves is some(count) { booked.ship.moves = count }
+  var found = Delay { quay, booked, ready, others, firm }.remedies()
 
   to_beat = found.first_where(remedy => remedy.kind == :wait)?.stay.departs()
-  if find_push(state, quay, id, booking.stay, ready, current, to_beat) is some(push) {
+  if find_push(state, quay, id, booked, ready, current, to_beat) is some(push) {
     found.push(Remedy { kind: :push, stay: push.stay, pushed: push.pushed })
   }
 
@@ -123,14 +127,14 @@ data OptionView {
 }
 
 data Options is Json { options: List<OptionView> }
-data NewArrival is http.Query { arrives: time.Timestamp }
+data NewArrival is http.Query { arrives: time.Timestamp, moves: Moves? = none }
 
 fn compare(planner: Planner, request: Request, id: Str, new: NewArrival) -> Options {
   (arrives, now) = (new.arrives.moment(), Clock.now())
   database.read(request, state => {
     viewer = access.as_planner(planner)
     booking = state.booking(viewer, id)
-    options = remedies_for(state, id, booking, arrives, now).map(remedy => OptionView {
+    options = remedies_for(state, id, booking, arrives, new.moves, now).map(remedy => OptionView {
       id: option_id(state, viewer, booking, arrives, remedy),
       kind: remedy.kind,
       late_ship: outcome(id, booking, remedy.stay),
@@ -150,13 +154,13 @@ fn compare(planner: Planner, request: Request, id: Str, new: NewArrival) -> Opti
   })
 }
 
-data Choice is Json { arrives: time.Timestamp, option: Text }
+data Choice is Json { arrives: time.Timestamp, moves: Moves? = none, option: Text }
 
 fn reschedule(planner: Planner, request: Request, id: Str, choice: Choice) -> Response {
   arrives = choice.arrives.moment()
   database.write(request, planner, (state, tx) => {
     viewer = access.as_planner(planner)
-    _ = take_option(edit state, viewer, id, arrives, choice.option, tx.now)
+    _ = take_option(edit state, viewer, id, arrives, choice.moves, choice.option, tx.now)
     http.json_of(200, views.booking_view(id, state.booking(viewer, id)))
   })
 }
@@ -167,6 +171,7 @@ fn take_option(
   viewer: Viewer,
   id: Str,
   arrives: Moment,
+  moves: Moves?,
   option: Str,
   now: Moment,
 ) -> Remedy {
@@ -221,17 +226,22 @@ fn take_option(
     }
   }
 
-  // No ship's count changes. The store's rules would take that for a correction.
+  // The late ship gets the count that was given, if any, and no other ship's count changes.
   claim if succeeds {
     every any_id: Text {
-      state.saved(any_id)?.stay.ship == (old state).saved(any_id)?.stay.ship
+      state.saved(any_id)?.stay.ship.moves
+        == if any_id == id and moves is not none {
+          moves
+        } else {
+          (old state).saved(any_id)?.stay.ship.moves
+        }
     }
   }
 
   claim if succeeds and (old state).keeps_ships_apart() { state.keeps_ships_apart() }
 
   booking = state.booking(viewer, id)
-  offered = remedies_for(state, id, booking, arrives, now)
+  offered = remedies_for(state, id, booking, arrives, moves, now)
   remedy = offered.first_where(offer => option_id(state, viewer, booking, arrives, offer) == option)
     else fail error.conflict(
       "that option is no longer on offer, so compare again",

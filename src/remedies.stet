@@ -6,6 +6,7 @@ import ./quay { Quay }
 import ./stay { Hour, Stay }
 import ./timetable { Timetable }
 
+// `booked` is the late ship's stay, but with the count of moves that it's to be planned for.
 // `others` are the stays in the `longest_visit` hours from `ready`, apart from the late ship's own.
 // `firm` has the ids of those that mustn't lend.
 pub data Delay {

@@ -86,14 +86,16 @@ inline fn keep_each_booking(before: State, after: State, edit tx: Tx) {
 
   same_ships = bookings.all_changes(before.bookings, (_, was, now) => {
     if was is some(a) and now is some(b) {
-      keeps_agent_and_ship(a, b) or only_corrected(a, b, current)
+      keeps_agent_and_ship(a, b)
+        or only_corrected(a, b, current)
+        or only_rescheduled(a, b, first_open)
     } else {
       true
     }
   })
 
   kept_same_ships = tx.keeps_rule(
-    "a booking keeps its agent and its ship, unless its count is corrected",
+    "a booking keeps its agent and its ship, unless a correction or a reschedule changes its count",
     same_ships,
   )
   proved require kept_same_ships
@@ -153,9 +155,9 @@ inline fn keep_other_ships(before: State, after: State, edit tx: Tx) {
   proved require kept_only_gives_way
 
   corrects_alone = bookings.all_changes(before.bookings, (id, was, now) => {
-    was is none
-      or now is none
-      or was?.stay.ship.moves == now?.stay.ship.moves
+    (some(booking), some(kept)) = (was, now) else return true
+    kept.stay.ship.moves == booking.stay.ship.moves
+      or only_rescheduled(booking, kept, first_open)
       or bookings.all_changes(before.bookings, (other_id, _, _) => other_id == id)
   })
 

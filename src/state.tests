@@ -152,7 +152,8 @@ fn rule_broken_by_editing(make_edit: fn(edit Booking)) -> Text? {
 }
 
 test "a booking keeps its agent and its ship" {
-  rule = "a booking keeps its agent and its ship, unless its count is corrected"
+  rule =
+    "a booking keeps its agent and its ship, unless a correction or a reschedule changes its count"
   expect rule_broken_by_editing(it => it.agent_id = "bo") == rule
   expect rule_broken_by_editing(it => it.ship_name = "comet") == rule
   expect rule_broken_by_editing(it => it.stay.ship.depth_cm = 999) == rule
@@ -313,7 +314,7 @@ test "a correction changes only the count and the cranes, and shifts the promise
   expect not is_allowed_in_a_correction(it => it.stay.ship.length_m = 201)
   expect not is_allowed_in_a_correction(it => it.stay.ship.depth_cm = 999)
   expect not is_allowed_in_a_correction(it => it.stay.from_m = 1)
-  expect not is_allowed_in_a_correction(it => it.promised_departs = each(11, 13))
+  expect not is_allowed_in_a_correction(it => it.promised_departs = each(11, 14))
   expect not is_allowed_in_a_correction(it => {
     it.stay.berths = 11
     it.promised_departs = 13
@@ -323,9 +324,35 @@ test "a correction changes only the count and the cranes, and shifts the promise
   expect not is_allowed_in_a_correction(it => it.stay.ship.moves = 1)
 }
 
+test "only a planner gives a ship another count and promises its departure, at any time that it can be rescheduled" {
+  expect rule_broken_by_correcting("pat", 5, it => it.promised_departs = 13) is none
+  expect rule_broken_by_correcting("ann", 5, it => it.promised_departs = 13) is not none
+
+  hour = each(5, 10, 730)
+  expect rule_broken_by_rescheduling("pat", hour, it => it.stay.ship.moves = 2) is none
+  expect rule_broken_by_rescheduling("ann", hour, it => it.stay.ship.moves = 2) is not none
+  expect rule_broken_by_rescheduling("pat", hour, it => it.stay.ship.length_m = 201) is not none
+}
+
+test "a loan or a push may go with a new count for the late ship, but for no other" {
+  lent = stay_of(400, 200, 20, [(6, 6), (5, 6), (5, 5)])
+  pushed = stay_of(400, 200, 21, [(5, 6), (5, 6)])
+  (stay, moves) = (each(lent, pushed), each(1, 2))
+  broken = rule_broken_beside_a_move(state => {
+    state.change("a", it => it.stay.ship.moves = 2)
+    state.change("b", it => it.stay = stay)
+    state.change("b", it => it.stay.ship.moves = moves)
+  })
+
+  expect (broken is none) == (moves == 1)
+}
+
 test "correcting a count changes no other booking, even by a loan or a push" {
   var before = with_ann_booked()
   before.put_booking("b", booking_of("bo", stay_of(400, 200, 20, [(5, 6), (5, 6)])))
+
+  // If it were promised its departure, the correction would look just like a reschedule.
+  before.change("a", it => it.promised_departs -= 1)
   lent = stay_of(400, 200, 20, [(6, 6), (5, 6), (5, 5)])
   pushed = stay_of(400, 200, 21, [(5, 6), (5, 6)])
   broken = rule_broken_in(before, "pat", 5, state => {
