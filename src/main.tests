@@ -1553,6 +1553,64 @@ test "a ship can borrow for another count, before its stay, during it or after i
   })
 }
 
+// ## Ships at anchor
+
+test "a ship at anchor is brought in when its place comes free, and keeps its true arrival" {
+  with_open_quay(() => {
+    ann = agent("ann")
+    (a, b) = (book_liner(ann, "06:00", 3_600), book_liner(ann, "07:00", 720))
+    expect times_of(b) == (tomorrow("16:00"), tomorrow("18:00"))
+    wait_until(tomorrow("08:30"))
+    expect planner().delete(path_of(a)).status() == 204
+
+    options = options_for(b, "07:00")
+    expect options.status() == 200
+    expect outlines(options) == ["wait at 0 m, 09:00 to 11:00, [12, 12]"]
+    expect texts_of(choose(b, "07:00", options, 0), ["arrives", "promised_departs"])
+      == [tomorrow("07:00"), tomorrow("11:00")]
+
+    expect refusal(book_liner(ann, "07:00", 720)) == (400, "in_the_past")
+    expect book_liner(ann, "09:00", 720).text_at("berths") == tomorrow("11:00")
+    expect refusal(options_at(b, time.format(Clock.now() - 31 * 24h))) == (400, "in_the_past")
+  })
+}
+
+test "a ship may have arrived 30 days ago, and then still has 30 days to finish" {
+  with_open_quay(() => {
+    (fits, too_long) = (720 * 360, 720 * 360 + 1)
+    late = book_liner(agent("ann"), "06:00", 720)
+    wait_until(tomorrow("05:30"))
+    arrives = "2027-01-31T05:31:00+08:00"
+    path = "{path_of(late)}/options?arrives={arrives.percent_encode()}"
+    options = planner().get("{path}&moves={fits}")
+    expect options.status() == 200 and kinds(planner().get("{path}&moves={too_long}")).is_empty()
+
+    choice = json.object()
+      .put("arrives", arrives)
+      .put("moves", fits)
+      .put("option", options.text_at("options.0.id"))
+      .finish()
+    taken = reschedule(late, choice)
+    expect texts_of(taken, ["arrives", "berths", "departs"])
+      == [arrives, tomorrow("06:00"), "2027-04-01T06:00:00+08:00"]
+
+    wait(2m)
+    expect refusal(planner().get(path)) == (400, "in_the_past")
+    expect refusal(reschedule(late, choice)) == (400, "in_the_past")
+  })
+}
+
+test "an option for a ship at anchor is stale once its first hour has begun" {
+  with_open_quay(() => {
+    kestrel = book_kestrel(agent("ann"))
+    wait_until(tomorrow("08:30"))
+    options = options_for(kestrel, "07:00")
+    expect options.status() == 200
+    wait(31m)
+    expect refusal(choose(kestrel, "07:00", options, 0)) == (409, "stale_option")
+  })
+}
+
 // ## The plan
 
 test "a planner sees where each ship and crane is in an hour" {
