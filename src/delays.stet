@@ -33,12 +33,12 @@ fn remedies_for(
   moves: Moves?,
   now: Moment,
 ) -> List<Remedy> {
-  // A planner can compare the options for any ship, until 72 hours after its booked departure.
-  claim if state.quay is not none
-      and state.first_open_hour(now) <= hours.next_from(arrives)
-      and arrives <= now + 366 * 24h {
-    succeeds == (state.current_hour(now) < booking.stay.departs() + 72)
-  }
+  // A planner can compare the options for any ship until 72 hours after its booked departure, with
+  // any arrival from 30 days ago to a year ahead.
+  claim succeeds
+    == (state.quay is not none
+      and state.current_hour(now) < booking.stay.departs() + 72
+      and now - 30 * 24h <= arrives <= now + 366 * 24h)
 
   claim if succeeds {
     every remedy in result {

@@ -1797,6 +1797,13 @@ fn Terminal.cancel(edit self, at: Int) {
   if is_ahead { @booked.remove(at) }
 }
 
+// The options without their ids.
+fn Terminal.outcomes(self, at: Int, arrives: Moment) -> List<SeenOption> {
+  reply = @pat.get("/bookings/{@booked[at].id}/options?arrives={time.format(arrives)}")
+  expect reply.status() == 200
+  json.decode<SeenOptions>(reply.body).options.map(option => SeenOption { ..option, id: "" })
+}
+
 fn Terminal.delay(edit self, at: Int, arrives: Moment, from_last: Int, moves: Int? = none) {
   (late, taken_at) = (Seen { ..@booked[at], moves: moves else @booked[at].moves }, Clock.now())
   with_count = moves.map(count => "&moves={count}") else ""
@@ -1821,7 +1828,7 @@ fn Terminal.delay(edit self, at: Int, arrives: Moment, from_last: Int, moves: In
   if moves is some(count) { choice = choice.put("moves", count) }
   now = json.decode<Seen>(@pat.post("/bookings/{late.id}/reschedule", choice.finish()).body)
   expect now.arrives == arrives and (now.from_m != late.from_m) == (option.kind == "move")
-  expect now.promised_departs == now.departs
+  expect now.promised_departs == now.departs and now.berths >= taken_at
   observer.expect_as_shown(option.late_ship, late, now)
   @booked[at] = now
 
@@ -1903,6 +1910,10 @@ fn Terminal.act(edit self, action: Action) {
     }
   }
 
+  @expect_as_replied()
+}
+
+fn Terminal.expect_as_replied(self) {
   listed = @pat.get("/bookings?departs_after=2027-01-01T00:00:00Z")
   expect listed.int_at("bookings.size") == @booked.size
   for booking in @booked { expect @fetch(booking.id) == booking }
@@ -1969,6 +1980,29 @@ test "any ship on a busy quay can be given any count, and no other ship's count 
     for (class, hours) in ships { terminal.act(:book(class, hours)) }
     terminal.act(:pass(passed))
     terminal.act(:recount(booking, hours_ahead, option, size))
+  })
+}
+
+type SecondsAgo = Int where 0 <= it < 30 * 24 * 3_600
+
+test "a ship that has already arrived has the options of one that's ready next, and keeps its arrival" (
+  ships: [(Class, Few); 4],
+  passed: Few,
+  booking: Few,
+  ago: SecondsAgo,
+  option: Few,
+) {
+  set_time_limit(2m)
+  with_open_quay(() => {
+    var terminal = Terminal { pat: planner(), ann: agent("ann"), quay: sample_quay() }
+    for (class, hours) in ships { terminal.act(:book(class, hours)) }
+    terminal.act(:pass(passed))
+
+    (at, now) = (booking % ships.size, Clock.now())
+    (arrived, next_hour) = (now - ago * 1s, now.round_up(1h))
+    expect terminal.outcomes(at, arrived) == terminal.outcomes(at, next_hour)
+    terminal.delay(at, arrived, option)
+    terminal.expect_as_replied()
   })
 }
 
