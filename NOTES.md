@@ -23,8 +23,9 @@
 ## Other rules
 **Time**
 - The quay is planned in whole hours. A ship can berth at the first full hour from its arrival, and another can take its place in the hour that it leaves.
-- An arrival is refused if that first hour has already begun, or if it's more than 366 days away.
-- A ship is refused if it couldn't leave within 30 days of that hour.
+- A new booking is refused if that first hour has already begun. A ship that's rescheduled may have arrived up to 30 days ago, which is saved as given, and its first hour is then the first that hasn't begun.
+- An arrival is refused if it's more than 366 days away.
+- A ship is refused if it couldn't leave within 30 days of its first hour.
 - The machine's clock is trusted. If it's set back, the hours before the quay was last described still count as over. So if it was described by a clock that ran fast, describe it again once the clock is right, which checks the booked ships anew.
 
 **Places and cranes**

@@ -28,7 +28,7 @@ Kestrel will be four hours late. Compare the options, and take the last one. It 
     api /bookings/$late/reschedule -d '{"arrives": "'$day'T10:00:00+08:00", "option": "'$option'"}'
     api "/quay/plan?at=${day}T10:00:00%2B08:00"
 
-A ship that has missed its whole stay can still be rescheduled, until 72 hours after its booked departure. That says that it never came, so its old stay is forgotten.
+A ship that has missed its whole stay can still be rescheduled, until 72 hours after its booked departure. That says that it never came, so its old stay is forgotten. A ship that's waiting at anchor can be given its true arrival, up to 30 days ago, and is then planned from the first hour that hasn't begun.
 
 Every booking shows `promised_departs`, and no push makes a ship leave more than 24 hours after that. A booking that a planner has made `firm` is never pushed and never lends.
 
@@ -104,7 +104,7 @@ So taking an option loses no booking. The compiler checks that the only other ro
 
 **Corrections.** It's **proved** that only the booking's agent, a planner or an admin can correct a count, and only before the stay begins. A correction saves the new count, and changes no other booking. If it's refused, or the ship already has that count, no booking changes at all. That the crane hours cover the new count is checked as it's saved, like any stay's. Which cranes the ship gets, and which error a refusal gives, are only tested.
 
-**Finding options.** It's **proved** that a search for an arrival in the coming year is refused just if the booked departure was 72 hours ago or more. It's proved that the search for a `move` never picks the booked place. If there's a `wait`, the move either leaves sooner or shares no meter with that place. It's also proved that the search for a `push` keeps the late ship's place and pushes at most 20 ships. The rest is only tested: when each option is offered, that none keeps a place which no longer suits the ship, that `wait` and `borrow` keep the late ship's place, that `move` takes the best place, and which ships are pushed.
+**Finding options.** It's **proved** that the search is refused just if the booked departure was 72 hours ago or more, or the arrival is over 30 days ago or over 366 days away. It's proved that the search for a `move` never picks the booked place. If there's a `wait`, the move either leaves sooner or shares no meter with that place. It's also proved that the search for a `push` keeps the late ship's place and pushes at most 20 ships. The rest is only tested: when each option is offered, that none keeps a place which no longer suits the ship, that `wait` and `borrow` keep the late ship's place, that `move` takes the best place, and which ships are pushed.
 
 **Accounts.** It's **proved** that no route changes anyone's role to `admin`. The compiler checks that the routes which change a role or a password can't save a booking, remove one or set `firm`. The rest, including the role that someone gets on joining, is up to the library that keeps the accounts, and is only tested.
 
@@ -119,6 +119,7 @@ So taking an option loses no booking. The compiler checks that the only other ro
 - Another count makes the options that show that ship stale, and an option can only be taken for the count that it was listed for.
 - `move` is the best place that counts. That's compared with planning the ship at each place in turn.
 - `push` plans the ships that NOTES.md says, in that order. That's compared with a plain model, which shares the code that plans one ship's wait.
+- A ship that has already arrived gets the options of one that arrives at the next full hour.
 - Which options a late ship gets, that each is safe before it's taken, and that a lender keeps a crane until it has finished.
 - Replies show what was saved. After random mixes of requests, a separate observer checks rules 1 to 5 and 15 to 18 of NOTES.md from the replies alone.
 - Roles keep people out of the other routes, and someone who's `pending` out of all but signing in and out and changing their password.

@@ -60,20 +60,24 @@ fn book(agent: Agent, request: Request, new: NewBooking) -> Response {
   })
 }
 
-// The first hour in which a ship could berth.
-pub fn ready_hour(state: State, arrives: Moment, now: Moment) -> Hour {
+// The first hour in which a new booking could berth.
+fn ready_hour(state: State, arrives: Moment, now: Moment) -> Hour {
   ready = hours.next_from(arrives)
   error.check(
     ready >= state.first_open_hour(now),
     "that arrival is in the past",
     code: "in_the_past",
   )
+  check_within_a_year(arrives, now)
+  ready
+}
+
+pub fn check_within_a_year(arrives: Moment, now: Moment) {
   error.check(
     arrives <= now + furthest_ahead,
     "that arrival is over a year away",
     code: "too_far_ahead",
   )
-  ready
 }
 
 fn plan(state: State, ship: Ship, ready: Hour) -> Stay {

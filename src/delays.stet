@@ -7,7 +7,7 @@ import time
 import server/http { Request, Response }
 import server/verbs { Verbs }
 import ./access { Planner, Viewer }
-import ./bookings { ready_hour }
+import ./bookings { check_within_a_year }
 import ./changes { berths_after_arriving, only_defers_cranes, only_lends, only_pushed }
 import ./hours
 import ./pushing { find_push, may_be_pushed_to }
@@ -18,6 +18,8 @@ import ./views
 
 // A ship that has missed its whole stay can be rescheduled for this long after its departure.
 const hours_to_reschedule = 72
+
+const longest_at_anchor = 30 * 24h
 
 pub fn add_routes(edit router: http.Router<Text>) {
   router.read("GET /bookings/:id/options", compare)
@@ -70,7 +72,14 @@ fn remedies_for(
     fail error.conflict("the stay has been over for {hours_to_reschedule} hours", code: "departed")
   }
 
-  ready = ready_hour(state, arrives, now)
+  error.check(
+    arrives >= now - longest_at_anchor,
+    "that arrival was over 30 days ago",
+    code: "in_the_past",
+  )
+  check_within_a_year(arrives, now)
+
+  ready = max(hours.next_from(arrives), state.first_open_hour(now))
   others =
     state.stays_during(ready, ready + longest_visit).filter(((other_id, _)) => other_id != id)
   firm = Set.of(others.map(((other_id, _)) => other_id).filter(other_id => state.is_firm(other_id)))

@@ -1143,7 +1143,7 @@ test "a ship that's in port can push, and a firm one stays firm" {
 
     reply = reschedule(a, choice)
     if is_over {
-      expect reply.text_at("error") == "in_the_past" and planner().get(path_of(b)).body == b.body
+      expect reply.text_at("error") == "stale_option" and planner().get(path_of(b)).body == b.body
     } else {
       expect reply.json_at("firm") == "true"
         and times_of(b) == (tomorrow("10:00"), tomorrow("20:00"))
