@@ -1611,6 +1611,59 @@ test "an option for a ship at anchor is stale once its first hour has begun" {
   })
 }
 
+// ## Loans and promises
+
+fn on_day_three(clock: Str) -> Text { "2027-03-04T{clock}:00+08:00" }
+
+fn loans_in(options: Reply) -> List<SeenOption> {
+  json.decode<SeenOptions>(options.body).options.filter(option => option.kind == "borrow")
+}
+
+// Returns Kestrel and Meridian, which is promised 12:00 on the second day, and has been pushed by a
+// ship that arrives at `clock` that day.
+fn push_meridian(clock: Str) -> (Reply, Reply) {
+  ann = agent("ann")
+  kestrel = book(ann, tomorrow("02:00"), 300, 900, 360)
+  ahead = book(ann, tomorrow("06:00"), 450, 1_500, 6_000)
+  meridian = book(ann, day_after("02:00"), 450, 1_500, 3_000)
+  expect meridian.text_at("promised_departs") == day_after("12:00")
+  expect reschedule(ahead, push_request(ahead, day_after(clock))).status() == 200
+  (kestrel, meridian)
+}
+
+test "a ship that has been pushed can lend until it's just 24 hours behind its promise" {
+  with_open_quay(() => {
+    (kestrel, meridian) = push_meridian("05:00")
+    expect times_of(meridian).1 == on_day_three("11:00")
+    [loan] = loans_in(options_at(kestrel, on_day_three("03:00"))) else panic("not one loan")
+    choice = json.object().put("arrives", on_day_three("03:00")).put("option", loan.id)
+    expect reschedule(kestrel, choice.finish()).status() == 200
+    expect times_of(meridian).1 == on_day_three("12:00")
+  })
+}
+
+test "a ship that's already 24 hours behind its promise can't lend another hour" {
+  with_open_quay(() => {
+    (kestrel, meridian) = push_meridian("06:00")
+    expect times_of(meridian).1 == on_day_three("12:00")
+    expect kinds(options_at(kestrel, on_day_three("04:00"))) == ["wait", "move"]
+  })
+}
+
+test "loans that would cost the lender over 24 hours are left out, and the other options stay" {
+  with_open_quay(() => {
+    ann = agent("ann")
+    kestrel = book(ann, tomorrow("06:00"), 300, 900, 12_600)
+    meridian = book(ann, on_day_three("18:00"), 450, 1_500, 24_000)
+    options = options_at(kestrel, on_day_three("18:00"))
+    expect loans_in(options).map(loan => loan.lender?.hours_late else 0) == [23, 16]
+
+    expect set_firm(planner(), meridian, true).status() == 200
+    expect kinds(options) == ["wait", "move", "borrow", "borrow"]
+    expect outlines(options)[..2] == outlines(options_at(kestrel, on_day_three("18:00")))
+  })
+}
+
 // ## The plan
 
 test "a planner sees where each ship and crane is in an hour" {
