@@ -40,6 +40,7 @@ pub fn only_lends(was: Booking, now: Booking, first_open: Hour) -> Bool {
   not was.firm
     and now == Booking { ..was, stay: now.stay }
     and only_defers_cranes(was.stay, now.stay, first_open)
+    and now.stay.departs() - 24 <= was.promised_departs
 }
 
 // Whether no more happened to a booking than a push may do, when the hour `current` is under way.

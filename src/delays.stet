@@ -227,10 +227,8 @@ fn take_option(
         not was.firm
           and now.micros() < (was.stay.berths + was.stay.gangs.size) * 3_600_000_000
           and kept.promised_departs == was.promised_departs
-          and if result.kind == :push {
-            now.micros() < was.stay.berths * 3_600_000_000
-              and kept.stay.berths + kept.stay.gangs.size <= was.promised_departs + 24
-          }
+          and kept.stay.berths + kept.stay.gangs.size <= was.promised_departs + 24
+          and if result.kind == :push { now.micros() < was.stay.berths * 3_600_000_000 }
       }
     }
   }

@@ -104,9 +104,9 @@ pub fn expect_as_shown(shown: SeenOutcome, was: Seen, now: Seen) {
   expect now.departs == was.departs + shown.hours_late * 1h
 }
 
-// Rules 5, 7 and 16, for a loan that was taken at the time `at`.
+// Rules 5, 7, 15 and 16, for a loan that was taken at the time `at`.
 pub fn expect_only_lent(was: Seen, now: Seen, at: Moment) {
-  expect at < was.departs
+  expect at < was.departs and now.departs <= was.promised_departs + 24h
   expect not was.firm and now == Seen { ..was, departs: now.departs, hours: now.hours }
   expect now.hours.filter(hour => hour.starts < at) == was.hours.filter(hour => hour.starts < at)
 }

@@ -229,11 +229,6 @@ test "one ship changes another's booking only by a loan or a push" {
   expect rule_broken_by_giving_bo(stay_of(400, 200, 20, [(6, 6), (5, 6), (5, 5)]), is_firm: true)
     == rule
 
-  // It would leave too late for a push, so this has to be a loan, and it's a crane hour short.
-  idle = List.filled(30, (0, 0))
-  expect rule_broken_by_giving_bo(stay_of(400, 200, 20, idle + [(5, 6), (5, 6)])) is none
-  expect rule_broken_by_giving_bo(stay_of(400, 200, 20, idle + [(6, 6), (5, 6)])) == rule
-
   expect rule_broken_by_giving_bo(stay_of(401, 200, 20, [(5, 6), (5, 6)])) == rule
   expect rule_broken_beside_a_move(state => state.change("b", it => it.arrives += 1h)) == rule
   expect rule_broken_beside_a_move(state => state.remove_booking("b")) == rule
@@ -279,6 +274,13 @@ test "a ship whose stay has begun can only lend, and gets back every crane hour"
   expect rule_broken_by_giving_bo_in(20, later) == rule
   expect rule_broken_by_giving_bo_in(20, stay_of(400, 200, 20, [(5, 6), (6, 6), (6, 6)])) is none
   expect rule_broken_by_giving_bo_in(20, stay_of(400, 200, 20, [(5, 6), (6, 6)])) is not none
+}
+
+test "a lender leaves at most 24 hours after its promise, whether or not its stay has begun" {
+  (hour, idle_hours) = (each(19, 20), each(24, 25))
+  idle = List.filled(idle_hours, (0, 0))
+  broken = rule_broken_by_giving_bo_in(hour, stay_of(400, 200, 20, [(5, 6)] + idle + [(5, 6)]))
+  expect (broken is none) == (idle_hours == 24)
 }
 
 // Ann's firm ship is booked for hours 10 and 11, and has lost an hour. Its count is corrected so
