@@ -1,5 +1,8 @@
 # Notes
 
+## Open questions
+- **Should a neighbor whose loans would all break its promise still be one of the eight that are tried?** The ticket says that such a loan never crowds out another, and no loan is dropped in its favor. But its ship does count among the eight, like any neighbor that turns out to have nothing to lend, so a ninth isn't tried. That's only known after trying it, and the eight are what keeps the search quick.
+
 ## Rules that must always hold
 1. Ships in port together never overlap or lose their clearance.
 2. Every ship lies along the quay, in water that's deep enough for its whole length.
@@ -15,7 +18,7 @@
 12. Someone who has been set back has none of a planner's powers from their next request, even with an old token or after a restart.
 13. Once a password is changed, neither the old one nor an earlier token gets in, even after a restart.
 14. Changing a role or a password changes no booking.
-15. No push leaves a pushed ship departing more than 24 hours after its promise, however often it has been pushed or has lent cranes.
+15. No loan or push leaves another ship departing more than 24 hours after its promise, however often it has been pushed or has lent cranes.
 16. Nobody else's ship changes a firm booking.
 17. Correcting a count of moves changes no other booking, and nothing else changes a count but a planner's rescheduling of that very ship. No loan or push changes another ship's count.
 18. A count is only corrected before its stay begins. The booking keeps its arrival, its place, its berthing time and `firm`, and its promise shifts by as many hours as its departure.
@@ -56,7 +59,7 @@
 - The planner alone decides on a loan, and nobody is notified.
 - A lender keeps at least one crane until it has finished, unless the hour was booked as idle or third ships leave it none.
 - A loan is offered only if both ships would leave within 30 days of the late ship's first hour.
-- Up to eight neighbors that aren't firm are tried as lenders. A loan is left out if another is as good for both ships.
+- Up to eight neighbors that aren't firm are tried as lenders. A loan is left out if it would break rule 15, or if another that's allowed is as good for both ships.
 
 **Pushing**
 - One ship follows another if it's booked to berth later, their places are too close for both to be in port, it isn't firm, and its stay hasn't begun.
@@ -69,7 +72,7 @@
 **Promises and firm bookings**
 - A booking's promise is the departure that it got when booked, or when last rescheduled as the late ship, shifted by any corrections since. One that was saved before there were promises is promised the departure that it had then.
 - The hours that a ship has lost to a push or a loan still count after a correction, even if that wins them back. So a promise can be earlier than the ship's berthing, or even its arrival.
-- A loan may make its lender leave any time after its promise. Rule 15 can then keep that ship from being pushed at all.
+- A saved booking that an earlier loan left over 24 hours behind its promise stays as it is. It can lend or be pushed only if that would bring it back within 24 hours.
 - A booking isn't firm until a planner says so. They can set or clear that until its stay has ended, which changes nothing else about it.
 - A firm ship can still be canceled, or rescheduled by any option, and then stays firm.
 - Setting or clearing `firm` counts as a change to that ship, so an option that shows it goes stale, even if it's the late ship.

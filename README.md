@@ -30,7 +30,7 @@ Kestrel will be four hours late. Compare the options, and take the last one. It 
 
 A ship that has missed its whole stay can still be rescheduled, until 72 hours after its booked departure. That says that it never came, so its old stay is forgotten. A ship that's waiting at anchor can be given its true arrival, up to 30 days ago, and is then planned from the first hour that hasn't begun.
 
-Every booking shows `promised_departs`, and no push makes a ship leave more than 24 hours after that. A booking that a planner has made `firm` is never pushed and never lends.
+Every booking shows `promised_departs`, and no loan or push makes another ship leave more than 24 hours after that. A booking that a planner has made `firm` is never pushed and never lends.
 
 Until a stay begins, its agent or a planner can correct the count of moves. The ship keeps its place and berthing time, its cranes are planned again, and its promise shifts with its departure. That gets 409 `no_room` if it couldn't finish before another ship needs the place, or within 30 days of berthing.
 
@@ -84,19 +84,19 @@ Stays that had ended when the quay was last described aren't held to its new mea
 - A stay that has ended is never removed, and changes only by being rescheduled, less than 72 hours later. It then gets a new stay in hours that haven't begun, is promised that departure, and keeps `firm`.
 - A count of moves changes only by a reschedule or a correction. A reschedule gives the ship a stay in hours that haven't begun, and promises that departure. A correction comes before the stay begins, and changes no other booking. The booking keeps its arrival, its place, its berthing time and `firm`, and its promise shifts by as many hours as its departure.
 - Any other new or changed promise is the departure that the booking has at that moment.
-- If a request changes several bookings, all but one of them only lend cranes or are only pushed. Those aren't firm, and each keeps its arrival, its place, its count and its promise.
+- If a request changes several bookings, all but one of them only lend cranes or are only pushed. Those aren't firm, and each keeps its arrival, its place, its count and its promise, and leaves at most 24 hours after that promise.
   - A lender also keeps its berthing time and the hours that have begun, and has no fewer crane hours.
-  - A pushed ship's stay hadn't begun. It berths no sooner, and leaves at most 24 hours after its promise.
+  - A pushed ship's stay hadn't begun. It berths no sooner.
 - Describing the quay changes no booking, and takes effect from the present hour.
 
-Those rules don't limit how late a lender leaves. Nor do they stop a planner from rescheduling or canceling a stay that's under way, or rescheduling one that has just ended, which forgets it whether or not the ship came.
+Those rules don't stop a planner from rescheduling or canceling a stay that's under way, or rescheduling one that has just ended, which forgets it whether or not the ship came.
 
 **Taking an option.** A planner gets the option that they chose, just as it was shown, or is refused. That's only tested. What's **proved** is that whichever option is taken:
 
 - The late ship is saved with its new arrival and stay, and is promised that departure. Its `firm` doesn't change.
 - Each other ship in the option is saved with the stay that the option has for it, and no other booking changes.
 - Only `borrow` makes a ship lend, and only `push` pushes one.
-- A pushed ship leaves at most 24 hours after its promise, however often it has been pushed or has lent before.
+- A lender or a pushed ship leaves at most 24 hours after its promise, however often it has been pushed or has lent before.
 - No booking that's firm or has ended changes, unless it's the late ship's own.
 - The late ship gets the count that was given, or else keeps its own. No other ship's count changes.
 
@@ -119,6 +119,7 @@ So taking an option loses no booking. The compiler checks that the only other ro
 - Another count makes the options that show that ship stale, and an option can only be taken for the count that it was listed for.
 - `move` is the best place that counts. That's compared with planning the ship at each place in turn.
 - `push` plans the ships that NOTES.md says, in that order. That's compared with a plain model, which shares the code that plans one ship's wait.
+- A loan that would break a promise crowds out no other. That's compared with asking each neighbor alone.
 - A ship that has already arrived gets the options of one that arrives at the next full hour.
 - Which options a late ship gets, that each is safe before it's taken, and that a lender keeps a crane until it has finished.
 - Replies show what was saved. After random mixes of requests, a separate observer checks rules 1 to 5 and 15 to 18 of NOTES.md from the replies alone.

@@ -50,6 +50,7 @@ fn remedies_for(
           lender_id != id
             and state.saved(lender_id) is some(lender)
             and not lender.firm
+            and lent.departs() <= lender.promised_departs + 24
             and lender.stay.departs() > state.first_open_hour(now)
             and only_defers_cranes(lender.stay, lent, state.first_open_hour(now))
         }
@@ -82,11 +83,11 @@ fn remedies_for(
   ready = max(hours.next_from(arrives), state.first_open_hour(now))
   others =
     state.stays_during(ready, ready + longest_visit).filter(((other_id, _)) => other_id != id)
-  firm = Set.of(others.map(((other_id, _)) => other_id).filter(other_id => state.is_firm(other_id)))
+  promises = lenders_promises(state, others)
   quay = state.current_quay()
   var booked = copy booking.stay
   if moves is some(count) { booked.ship.moves = count }
-  var found = Delay { quay, booked, ready, others, firm }.remedies()
+  var found = Delay { quay, booked, ready, others, promises }.remedies()
 
   to_beat = found.first_where(remedy => remedy.kind == :wait)?.stay.departs()
   if find_push(state, quay, id, booked, ready, current, to_beat) is some(push) {
@@ -94,6 +95,20 @@ fn remedies_for(
   }
 
   found
+}
+
+// The promised departures of those ships that aren't firm.
+fn lenders_promises(state: State, ships: [(Text, Stay)]) -> Map<Text, Int> {
+  claim every id, promised in result {
+    state.saved(id) is some(booking) and not booking.firm and booking.promised_departs == promised
+  }
+
+  var promises = Map<Text, Int>()
+  for (id, _) in ships {
+    if not state.is_firm(id) { promises[id] = state.promised_departs(id) }
+  }
+
+  promises
 }
 
 // Options aren't stored. Each is named by a hash of all that it would change, both as it is now and

@@ -3,11 +3,10 @@ import ./changes { only_pushed }
 import ./planning { place_suits, soonest_stay }
 import ./quay { Quay }
 import ./state { Booking, State }
-import ./stay { Hour, longest_visit, Stay }
+import ./stay { Hour, longest_visit, most_hours_past_promise, Stay }
 import ./timetable { are_too_close, Timetable }
 
 const most_ships_pushed = 20
-const most_hours_past_promise = 24
 
 // The late ship's new stay, and the pushed ships' by their ids, in the order that they were
 // planned.

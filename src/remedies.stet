@@ -1,6 +1,6 @@
 // What a planner can do about a late ship.
 import json { Json }
-import ./borrowing { find_loans, is_fair_to_lender }
+import ./borrowing { find_loans, is_fair_to_lender, keeps_promise }
 import ./planning { place_suits, places_for, soonest_stay }
 import ./quay { Quay }
 import ./stay { Hour, Stay }
@@ -8,13 +8,13 @@ import ./timetable { Timetable }
 
 // `booked` is the late ship's stay, but with the count of moves that it's to be planned for.
 // `others` are the stays in the `longest_visit` hours from `ready`, apart from the late ship's own.
-// `firm` has the ids of those that mustn't lend.
+// `promises` has the promised departures of those that may lend, which leaves out the firm ones.
 pub data Delay {
   quay: Quay,
   booked: Stay,
   ready: Hour,
   others: List<(Text, Stay)>,
-  firm: Set<Text> = Set(),
+  promises: Map<Text, Int>,
 }
 
 pub type Kind = wait | move | borrow | push
@@ -45,7 +45,7 @@ pub fn Delay.remedies(self) -> List<Remedy> {
       and remedy.kind != :push
       and if remedy.lender is some((id, lent)) {
         remedy.kind == :borrow
-          and not @firm.has(id)
+          and keeps_promise(@promises, id, lent)
           and is_fair_to_lender(@others, @ready, id, lent)
       }
   }
@@ -80,7 +80,7 @@ pub fn Delay.remedies(self) -> List<Remedy> {
 
   if not can_keep_place { return found }
 
-  for loan in find_loans(timetable, @booked, @others, @firm, waiting?.departs()) {
+  for loan in find_loans(timetable, @booked, @others, @promises, waiting?.departs()) {
     found.push(Remedy { kind: :borrow, stay: loan.borrower, lender: (loan.lender_id, loan.lender) })
   }
 

@@ -11,10 +11,21 @@ fn busy(from_m: Int, length_m: Int, berths: Int, cranes: [(Int, Int)]) -> Stay {
   stay
 }
 
-// The others' ids are their positions.
+// Each of the others may lend, and is promised its departure.
+fn delay_of(quay: Quay, booked: Stay, ready: Hour, others: [(Text, Stay)]) -> Delay {
+  promises = Map.of(others, ((id, stay)) => (id, stay.departs()))
+  Delay { quay, booked, ready, others, promises }
+}
+
+// Their ids are their positions.
+fn numbered(stays: [Stay]) -> List<(Text, Stay)> {
+  List.filled_by(stays.size, i => ("{i}", stays[i]))
+}
+
 fn remedies_for(booked: Stay, ready: Hour, others: [Stay], firm: [Text] = []) -> List<Remedy> {
-  named = List.filled_by(others.size, i => ("{i}", others[i]))
-  Delay { quay: sample_quay(), booked, ready, others: named, firm: Set.of(firm) }.remedies()
+  var delay = delay_of(sample_quay(), booked, ready, numbered(others))
+  delay.promises.retain((id, _) => not firm.has(id))
+  delay.remedies()
 }
 
 test "a late ship can wait for its place, or move to one that's free" {
@@ -221,7 +232,7 @@ fn others_than(id: Str, booked: Map<Text, Stay>) -> List<(Text, Stay)> {
 fn delay_one(quay: Quay, edit booked: Map<Text, Stay>, id: Str, ready: Hour) -> Bool {
   late = copy booked.get(id) else return false
   others = others_than(id, booked)
-  delay = Delay { quay, booked: late, ready, others }
+  delay = delay_of(quay, late, ready, others)
   found = delay.remedies()
   expect_best_place_offered(delay, found)
   before = copy booked
@@ -300,6 +311,47 @@ test "so is every remedy in a busy week of full-size ships, many of which are lo
   expect loans >= 20
 }
 
+// Each loan's lender, the hour at which the late ship would leave, and the hours that the lender
+// would lose.
+fn loan_costs(delay: Delay) -> List<(Text, Int, Int)> {
+  booked = Map.of_pairs(delay.others)
+  delay.remedies().filter_map(remedy => {
+    (id, lent) = try remedy.lender
+    (id, remedy.stay.departs(), lent.departs() - booked[id].departs())
+  })
+}
+
+// Asks each ship in turn what it could lend if it had all the time in the world. Returns how many
+// of the loans on offer would have been crowded out by one that breaks a promise.
+fn expect_every_allowed_loan(delay: Delay, hours_left: Map<Text, Int>) -> Int {
+  possible = delay.others.flat_map(((id, _)) => {
+    loan_costs(Delay { ..delay, promises: Map.of_pairs([(id, 10_000)]) })
+  })
+
+  promises = Map.of(delay.others, ((id, stay)) => (id, stay.departs() + hours_left[id] - 24))
+  offered = loan_costs(Delay { ..delay, promises })
+  allowed = possible.filter(((id, _, lost)) => lost <= hours_left[id])
+  expect offered.all(loan => allowed.has(loan))
+  expect allowed.all(loan => offered.any(other => other.1 <= loan.1 and other.2 <= loan.2))
+
+  broken = possible.filter(loan => not allowed.has(loan))
+  offered.count(loan => broken.any(other => other.1 <= loan.1 and other.2 <= loan.2))
+}
+
+test "a loan that would break a promise is left out, and crowds out no other" {
+  var rng = random.new(1), spared = 0
+  for _ in 0..300 {
+    booked = book_at_random(edit rng, 6, 12)
+    hours_left = Map.of(booked.keys(), id => (id, rng.below(6) - 1))
+    for id, late in booked {
+      delay = delay_of(sample_quay(), late, rng.below(12), others_than(id, booked))
+      spared += expect_every_allowed_loan(delay, hours_left)
+    }
+  }
+
+  expect spared >= 10
+}
+
 // Closes the whole quay until hour 0, and has the ship ready so early that the remedy only just
 // fits.
 fn expect_offered_at_the_limit(delay: Delay, remedy: Remedy) {
@@ -314,7 +366,7 @@ test "every remedy is still offered if it ends just 30 days after the ship is re
   for _ in 0..20 {
     booked = book_at_random(edit rng, 5, 12)
     for id, late in booked {
-      delay = Delay { quay: sample_quay(), booked: late, ready: 0, others: others_than(id, booked) }
+      delay = delay_of(sample_quay(), late, 0, others_than(id, booked))
       for remedy in delay.remedies() { expect_offered_at_the_limit(delay, remedy) }
     }
   }
@@ -337,13 +389,12 @@ fn crowded_delay(crowd: Int, working: Int) -> Delay {
     stay_of(4_999 - 2 * i, 1, 0, cranes)
   })
 
-  others = lenders + tiny
-  Delay {
-    quay: largest_quay(),
-    booked: busy(0, 100, -30, List.filled(30, (1, 100))),
-    ready: 0,
-    others: List.filled_by(others.size, i => ("{i}", others[i])),
-  }
+  delay_of(
+    largest_quay(),
+    busy(0, 100, -30, List.filled(30, (1, 100))),
+    0,
+    numbered(lenders + tiny),
+  )
 }
 
 // Taking an option repeats this search inside a change, which the server stops after a second.
@@ -364,7 +415,7 @@ test "and among any crowd, up to a whole quota of ships that are idle or at work
 test "and when the best place doesn't count for a move" {
   crowd = crowded_delay(2_000, working: 0).others[8..]
   booked = busy(0, 2, -1, List.filled(720, (1, 3)))
-  delay = Delay { quay: largest_quay(), booked, ready: 0, others: crowd }
+  delay = delay_of(largest_quay(), booked, 0, crowd)
   found = tasks.isolated(limits: tasks.Limits { cpu: :total(2s) }, () => delay.remedies())
   expect found.map(remedy => (remedy.kind, remedy.stay.from_m)) == [(:wait, 0), (:move, 2)]
 }

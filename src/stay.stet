@@ -7,6 +7,9 @@ pub type Hour = Int where -200_000_000 <= it <= 200_000_000
 // A ship has to be able to leave within this many hours of arriving, which is 30 days.
 pub const longest_visit = 720
 
+// No loan or push may make another ship leave later than this.
+pub const most_hours_past_promise = 24
+
 pub type Moves = Int where 1 <= it <= 1_000_000
 
 pub data Ship { length_m: Length, depth_cm: Centimeters, moves: Moves }
