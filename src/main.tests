@@ -109,6 +109,26 @@ test "an admin sets a planner back, who keeps their token and their booking" {
   })
 }
 
+test "only an admin makes a planner" {
+  with_server(() => {
+    (pat, sam) = (planner(), enter("/join", "sam"))
+    expect set_role(pat, "sam", "planner").status() == 403 and account("sam", pat).role == "pending"
+    expect set_role(pat, "sam", "agent").status() == 204
+    expect set_role(pat, "sam", "planner").status() == 403 and sam.get("/members").status() == 403
+    expect set_role(admin(), "sam", "planner").status() == 204
+    expect sam.get("/members").status() == 200
+  })
+}
+
+test "a planner who's set back has no second account to cancel bookings with" {
+  with_open_quay(() => {
+    (booked, spare) = (book_kestrel(agent("ann")), agent("patricia"))
+    _ = set_role(planner(), "patricia", "planner")
+    expect set_role(admin(), "pat", "agent").status() == 204
+    expect spare.delete(path_of(booked)).status() == 404
+  })
+}
+
 test "an admin can do what a planner can" {
   with_server(() => {
     ada = admin()
