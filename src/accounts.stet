@@ -88,6 +88,11 @@ data NewRole is Json { role: Role }
 // The library only changes a role that's below the caller's. So it takes an admin to set a planner
 // back, and nobody can change an admin. But it would let an admin make another.
 fn set_role(planner: Planner, request: Request, id: Str, new: NewRole) -> Response {
+  claim before members.set_role(_, _, role, _, _) {
+    role < access.planner_role
+      or (role == access.planner_role and planner.role >= access.admin_role)
+  }
+
   database.write(request, planner, (_, tx) => {
     if new.role == :admin {
       fail error.forbidden("only the server's settings can add an admin", code: "outranked")

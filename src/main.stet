@@ -32,6 +32,9 @@ claim never uses state.State.set_firm except [bookings.set_firm]
 // No request makes an admin.
 claim before members.set_role(_, _, role, _, _) { role < access.admin_role }
 
+// Only one route changes a role, and it claims that only an admin makes a planner.
+claim never uses members.set_role except [accounts.set_role]
+
 fn add_routes(edit router: http.Router<Text>) {
   accounts.add_routes(edit router)
   bookings.add_routes(edit router)

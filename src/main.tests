@@ -49,7 +49,7 @@ fn set_role(by: TestClient, name: Str, role: Str) -> Reply {
 
 fn join_as(name: Str, role: Str) -> TestClient {
   client = enter("/join", name)
-  expect set_role(planner(), name, role).status() == 204
+  expect set_role(if role == "planner" { admin() } else { planner() }, name, role).status() == 204
   client
 }
 
@@ -155,11 +155,11 @@ test "an admin can do what a planner can" {
 
 // Who may give which role to whom. Nobody may change their own.
 table may_set_role(by: Role, was: Role, now: Role) -> Bool {
-  _        | _                  | :admin => false
-  _        | :admin             | _      => false
-  :admin   | _                  | _      => true
-  :planner | :pending or :agent | _      => true
-  _        | _                  | _      => false
+  _        | _                  | :admin             => false
+  _        | :admin             | _                  => false
+  :admin   | _                  | _                  => true
+  :planner | :pending or :agent | :pending or :agent => true
+  _        | _                  | _                  => false
 }
 
 // Only the settings can add an admin.
