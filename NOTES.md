@@ -14,7 +14,7 @@
 8. No ship is booked to berth before it arrives, or in an hour that has begun.
 9. Describing the quay changes no booking, and takes effect from the present hour. Its cranes always fit on its rail.
 10. A planner who takes an option gets what it showed, for every ship in it, or is refused. All of them change or none does, even in a crash.
-11. No request makes an admin or changes an admin's role.
+11. No request makes an admin or changes an admin's role, and none makes a planner unless an admin sent it.
 12. Someone who has been set back has none of a planner's powers from their next request, even with an old token or after a restart.
 13. Once a password is changed, neither the old one nor an earlier token gets in, even after a restart.
 14. Changing a role or a password changes no booking.
@@ -83,9 +83,9 @@
 - There's one crane rate, which also applies to the hours that an open stay has already had. A higher one takes no crane hours from a ship until that ship is itself rescheduled, pushed or given another count.
 - An agent can tell from the stay that they're given or refused, by booking or correcting, which space and cranes are taken, but not by whom.
 - An agent can cancel until the stay begins, and a planner until it ends. A canceled booking is deleted.
-- An admin can do all that a planner can, and only an admin can change a planner's role.
+- An admin can do all that a planner can, and only an admin can make a planner or change a planner's role.
 - An admin is never removed. One who leaves keeps full control, unless they hand over their password to be changed.
-- Whoever is set back keeps their bookings, which a planner can cancel. Anyone whom they let in or appointed keeps their role.
+- Whoever is set back keeps their bookings, which a planner can cancel. Anyone whom they let in keeps their role, and so does a planner whom they appointed before that took an admin.
 - The settings add an admin or a planner only under a name that's new. They never change an existing account's role or password.
 - Anyone who's signed in can change their password, which ends all of that account's earlier tokens. A wrong old password gets 403, a new one that joining would refuse gets 400, and neither changes anything. The new one may be the same as the old, which just ends the tokens.
 - There's no password reset, so whoever has a leaked password can change it first. Its owner then has to join under a new name and have the old account set to `pending`, and its bookings stay with it.

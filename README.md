@@ -38,6 +38,8 @@ Until a stay begins, its agent or a planner can correct the count of moves. The 
 
 To record a count that's refused, or one that's learned after the stay has begun, a planner adds `moves` to the request for options, and to the reschedule. Every option is then worked out for that count.
 
+Only an admin or the settings can add a planner. Planners could once appoint each other, and those keep their role, so look through `GET /members` for any that shouldn't.
+
 Data from before there were promises opens as it is. Back it up first, since an older build can't open it afterward.
 
 ## Routes
@@ -47,7 +49,7 @@ Data from before there were promises opens as it is. Back it up first, since an 
 | `POST /join`, `/login` | anyone | Takes a `name` and `password`, and gives a bearer `token`. `POST /logout` ends it. Whoever joins is `pending`. |
 | `POST /password` | anyone signed in | Takes an `old_password` and a `new_password`, and gives a new `token`. The account's earlier tokens stop working. |
 | `GET /members` | planner | Lists the accounts. |
-| `PUT /members/:id/role` | planner | Sets a `role`: `pending`, `agent` or `planner`. A planner can do all that an agent can, and an `admin` all that a planner can. Only an admin can set a planner back, and no request makes or changes an admin. |
+| `PUT /members/:id/role` | planner | Sets a `role`: `pending`, `agent` or `planner`. A planner can do all that an agent can, and an `admin` all that a planner can. Only an admin can make a planner or set one back, and no request makes or changes an admin. |
 | `GET /quay`, `PUT /quay` | agent, planner | Shows or describes the quay. Each section runs from the end of the one before. |
 | `GET /quay/plan?at=` | planner | Shows where each ship and crane is in an hour, by default this one. |
 | `POST /bookings` | agent | Books a ship. Send an `Idempotency-Key` header to make a retry safe. |
@@ -106,7 +108,7 @@ So taking an option loses no booking. The compiler checks that the only other ro
 
 **Finding options.** It's **proved** that the search is refused just if the booked departure was 72 hours ago or more, or the arrival is over 30 days ago or over 366 days away. It's proved that the search for a `move` never picks the booked place. If there's a `wait`, the move either leaves sooner or shares no meter with that place. It's also proved that the search for a `push` keeps the late ship's place and pushes at most 20 ships. The rest is only tested: when each option is offered, that none keeps a place which no longer suits the ship, that `wait` and `borrow` keep the late ship's place, that `move` takes the best place, and which ships are pushed.
 
-**Accounts.** It's **proved** that no route changes anyone's role to `admin`. The compiler checks that the routes which change a role or a password can't save a booking, remove one or set `firm`. The rest, including the role that someone gets on joining, is up to the library that keeps the accounts, and is only tested.
+**Accounts.** It's **proved** that no route changes anyone's role to `admin`, and that none changes it to `planner` unless its caller is an admin. The compiler checks that the routes which change a role or a password can't save a booking, remove one or set `firm`. The rest, including the role that someone gets on joining, is up to the library that keeps the accounts, and is only tested.
 
 **Privacy.** It's **proved** that looking up or listing bookings gives an agent only their own, and that nobody else's booking makes any difference to a lookup, even one that's refused. A list's pages and the other replies give away no more than which space and cranes are taken. That's only tested, by comparing runs with and without another agent's booking.
 

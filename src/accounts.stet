@@ -86,7 +86,7 @@ fn list(_: Planner, paging: Paging) -> MemberPage {
 data NewRole is Json { role: Role }
 
 // The library only changes a role that's below the caller's. So it takes an admin to set a planner
-// back, and nobody can change an admin. But it would let an admin make another.
+// back, and nobody can change an admin. But it would let an admin or a planner make another.
 fn set_role(planner: Planner, request: Request, id: Str, new: NewRole) -> Response {
   claim before members.set_role(_, _, role, _, _) {
     role < access.planner_role
@@ -96,6 +96,10 @@ fn set_role(planner: Planner, request: Request, id: Str, new: NewRole) -> Respon
   database.write(request, planner, (_, tx) => {
     if new.role == :admin {
       fail error.forbidden("only the server's settings can add an admin", code: "outranked")
+    }
+
+    if new.role == :planner and planner.role < access.admin_role {
+      fail error.forbidden("only an admin can make a planner", code: "outranked")
     }
 
     members.set_role(edit tx, id, Int(new.role), members.as_staff(planner), database)

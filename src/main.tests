@@ -84,10 +84,9 @@ test "someone who joins can do nothing until a planner lets them in" {
   })
 }
 
-test "a planner can appoint another, but can't demote one" {
+test "a planner can't demote another" {
   with_server(() => {
-    quinn = enter("/join", "quinn")
-    expect set_role(planner(), "quinn", "planner").status() == 204
+    quinn = join_as("quinn", "planner")
     expect account("quinn", quinn).role == "planner"
     expect set_role(quinn, "pat", "agent").status() == 403
     expect quinn.put("/members/nobody/role", `{"role":"agent"}`).status() == 404
@@ -229,6 +228,7 @@ test "someone who's set back has none of a planner's powers, even after a restar
         client.put("/quay", quay),
         client.get("/quay/plan"),
         client.get("/members"),
+        put_role(client, account("ann", ada).id, "pending"),
         put_role(client, account("ann", ada).id, "planner"),
         put_role(client, account("pat", ada).id, "planner"),
         client.get("{path_of(late)}/options?arrives=2027-03-02T02:00:00Z"),
