@@ -248,15 +248,14 @@ fn take_option(
     }
   }
 
-  // The late ship gets the count that was given, if any, and no other ship's count changes.
+  // The late ship gets the count that was given, if any. Nothing else about any ship changes.
   claim if succeeds {
     every any_id: Text {
-      state.saved(any_id)?.stay.ship.moves
-        == if any_id == id and moves is not none {
-          moves
-        } else {
-          (old state).saved(any_id)?.stay.ship.moves
-        }
+      if any_id == id and moves is some(count) and (old state).saved(id) is some(was) {
+        state.saved(id)?.stay.ship == Ship { ..was.stay.ship, moves: count }
+      } else {
+        state.saved(any_id)?.stay.ship == (old state).saved(any_id)?.stay.ship
+      }
     }
   }
 
