@@ -2270,6 +2270,49 @@ test "a count that's corrected during a push is kept, whichever comes first" {
   })
 }
 
+test "of a correction and an option for another count at once, the count that's saved has its cranes" {
+  with_open_quay(() => {
+    (pat, ann) = (planner(), agent("ann"))
+    (a, b) = (book_liner(ann, "06:00", 720), book_liner(ann, "08:00", 3_600))
+    choice = json.object()
+      .put("arrives", tomorrow("06:00"))
+      .put("moves", 721)
+      .put("option", push_in(options_with(a, "06:00", "721")).id)
+      .finish()
+    replies = simulate(only: [], () => tasks.map_index(2, i => if i == 0 {
+      pat.post("{path_of(a)}/reschedule", choice)
+    } else {
+      set_moves(ann, a, 360)
+    }))
+
+    is_pushed = replies[0].status() == 200
+    expect is_pushed or refusal(replies[0]) == (409, "stale_option")
+    kept = ann.get(path_of(a))
+    expect kept.body == replies[1].body and kept.int_at("moves") == 360 and cranes_of(kept) == [12]
+    expect times_of(b).0 == tomorrow(if is_pushed { "09:00" } else { "08:00" })
+  })
+}
+
+test "of a missed ship's wait and a shallower quay that are asked for at once, just one is accepted" {
+  with_open_quay(() => {
+    (pat, ada, kestrel) = (planner(), admin(), book_kestrel(agent("ann")))
+    wait_until(tomorrow("08:30"))
+    options = options_for(kestrel, "10:00")
+    shallow = json.encode(Quay { ..sample_quay(), under_keel_cm: 301 })
+    choice = json.object()
+      .put("arrives", tomorrow("10:00"))
+      .put("option", options.text_at("options.0.id"))
+      .finish()
+    statuses = simulate(only: [], () => tasks.map_index(2, i => if i == 0 {
+      pat.post("{path_of(kestrel)}/reschedule", choice).status()
+    } else {
+      ada.put("/quay", shallow).status()
+    }))
+
+    expect statuses == [200, 409] or statuses == [409, 200]
+  })
+}
+
 test "of a deep ship and a shallower quay that are asked for at once, just one is accepted" {
   with_open_quay(() => {
     (pat, ann) = (planner(), agent("ann"))

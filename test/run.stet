@@ -9,7 +9,7 @@ import web
 import ../src/quay { CraneRate, Quay, Section }
 
 data Joined is Json { token: Text }
-data Booked is Json { id: Text, from_m: Int, berths: Text, departs: Text }
+data Booked is Json { id: Text, moves: Int, from_m: Int, berths: Text, departs: Text }
 data Offer is Json { id: Text, kind: Text }
 data Offers is Json { options: List<Offer> }
 
@@ -63,10 +63,12 @@ fn expect_refusal(api: web.Client, arrives: Moment, code: Str) {
   if reply.status != 409 or not reply.body.contains(code) { panic("it wasn't refused as expected") }
 }
 
+// The option is for `late.moves`.
 fn take_option(api: web.Client, late: Booked, arrives: Moment, kind: Str) -> Booked {
-  offers = api.get_json<Offers>("/bookings/{late.id}/options?arrives={time.format(arrives)}")
+  at = time.format(arrives)
+  offers = api.get_json<Offers>("/bookings/{late.id}/options?arrives={at}&moves={late.moves}")
   option = offers.options.first_where(offer => offer.kind == kind) else panic("it isn't offered")
-  choice = json.object().put("arrives", time.format(arrives)).put("option", option.id)
+  choice = json.object().put("arrives", at).put("moves", late.moves).put("option", option.id)
   api.post_json<Booked>("/bookings/{late.id}/reschedule", choice.finish())
 }
 
@@ -76,7 +78,10 @@ fn borrow_from_a_giant(api: web.Client, first: Moment) -> Booked {
   arrives = first + 100h
   _ = book(api, arrives, 4_000, 1_010, 60_000)
 
-  take_option(api, late, arrives, "borrow")
+  // Each of those would cost the lender 100 hours, but for a smaller count it's just 24.
+  offers = api.get_json<Offers>("/bookings/{late.id}/options?arrives={time.format(arrives)}")
+  if offers.options.any(offer => offer.kind == "borrow") { panic("a loan breaks a promise") }
+  take_option(api, Booked { ..late, moves: 2_400 }, arrives, "borrow")
 }
 
 // A meter along is no sooner than waiting, so 30 days of every other place are searched twice.
@@ -116,11 +121,33 @@ fn correct_to_the_most(api: web.Client, giant: Booked, berths: Moment) {
   if time.parse(corrected.departs) != berths + 715h { panic("it didn't get every crane") }
 }
 
+// The ship has been at anchor for nearly 30 days, and turns out to have the largest count. It needs
+// the whole quay, so it pushes a ship that was booked to follow it.
+fn recount_at_anchor(api: web.Client) {
+  first = Clock.now().round_up(1h) + 2h
+  late = book(api, first, 5_000, 0, 1)
+  follower = book(api, first + 700h, 5_000, 0, 1)
+  recounted = take_option(api, Booked { ..late, moves: 1_000_000 }, Clock.now() - 719h, "push")
+  if time.parse(recounted.berths).map(berths => berths + 715h) != time.parse(recounted.departs) {
+    panic("it didn't get every crane")
+  }
+
+  if api.get_json<Booked>("/bookings/{follower.id}").berths != recounted.departs {
+    panic("its follower wasn't pushed")
+  }
+
+  for ship in [late, follower] {
+    _ = api.request("/bookings/{ship.id}", web.Request { method: "DELETE" })
+  }
+}
+
 fn main() {
   url = settings.url("URL") else panic("URL isn't set")
   var api = web.Client { site: web.site(url) }, server = start()
   login = json.object().put("name", "pat").put("password", password).finish()
   api.auth = web.bearer_from_secret(api.post_json<Joined>("/login", login).token, url)
+  describe_quay(api, 14)
+  recount_at_anchor(api)
   describe_quay(api, 1)
 
   tomorrow = Clock.now().round_up(1h) + 24h
