@@ -36,7 +36,7 @@ Until a stay begins, its agent or a planner can correct the count of moves. The 
 
     api /bookings/$late/moves -X PUT -d '{"moves": 180}'
 
-To record a count that's refused, or one that's learned after the stay has begun, a planner adds `moves` to the request for options, and to the reschedule. Every option is then worked out for that count.
+To record a count that's refused, a planner adds `moves` to the request for options, and to the reschedule. Every option is then worked out for that count. Like any reschedule, that plans the whole stay again, and forgets any hours that the ship has had.
 
 Only an admin or the settings can add a planner. Planners could once appoint each other, and those keep their role, so look through `GET /members` for any that shouldn't.
 
@@ -60,7 +60,7 @@ Data from before there were promises opens as it is. Back it up first, since an 
 | `GET /bookings/:id/options?arrives=&moves=` | planner | Lists the `wait`, `move`, `borrow` and `push` options for a new arrival and an optional new count, until 72 hours after the booked departure, and changes nothing. Beside the `late_ship`, a loan shows its `lender`, and a push the ships that are `pushed`. |
 | `POST /bookings/:id/reschedule` | planner | Takes an `option` by its id, with the same `arrives` and `moves`. It's refused if that option has changed. |
 
-Times are RFC 3339 with an offset, and come back in Singapore time. A list with more pages has a `next`, to send as `?from=`. An error is `{"error": CODE, "message": …}`. NOTES.md has the finer rules and the limits.
+Times are RFC 3339 with an offset, and come back in Singapore time. A list with more pages has a `next`, to send as `?from=`. An error is `{"error": CODE, "message": …}`. NOTES.md has the finer rules and the limits. The owner has accepted gaps 2, 4 to 8 and 12 to 16 in REVIEWS.md as limits too.
 
 ## What's proved, checked and tested
 
@@ -130,5 +130,5 @@ So taking an option loses no booking. The compiler checks that the only other ro
 - A refused change to the quay gives the id of a booking that's in its way.
 - Confirmed bookings survive crashes, power cuts and a full disk, and a loan or a push changes all of its ships or none. A count is saved together with its cranes and its promise.
 - A booking from before there were promises is promised its departure, and isn't firm.
-- Requests that race don't get the same space, slip past a change to the quay, bring back a canceled ship, lose a correction, or push one that has just been made firm.
-- The largest quay, the longest stays, a push of 20 of them, a correction to the largest count and a full quota work in the built program. Options are found in time among 2,000 ships in port.
+- Requests that race don't get the same space, slip past a change to the quay, bring back a canceled ship, lose a correction, return a missed ship to water that has become too shallow, or push one that has just been made firm.
+- The largest quay, the longest stays, a push of 20 of them, a correction or a reschedule to the largest count and a full quota work in the built program. Options are found in time among 2,000 ships in port.
