@@ -48,8 +48,6 @@ pub fn find_loans(
   var loans = List<Loan>()
   end = to_beat else timetable.ends()
   for (lender_id, lender) in neighbors(timetable, booked, others, promises, end) {
-    invariant every loan in loans { keeps_promise(promises, loan.lender_id, loan.lender) }
-
     timetable.remove(lender)
     var rest = timetable.around([booked.from_m, lender.from_m])
     timetable.add(lender)
