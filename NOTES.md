@@ -1,14 +1,13 @@
 # Notes
 
-## Open questions
-- **Should a neighbor whose loans would all break its promise still be one of the eight that are tried?** The ticket says that such a loan never crowds out another, and no loan is dropped in its favor. But its ship does count among the eight, like any neighbor that turns out to have nothing to lend, so a ninth isn't tried. That's only known after trying it, and the eight are what keeps the search quick.
-
 ## Rules that must always hold
 1. Ships in port together never overlap or lose their clearance.
 2. Every ship lies along the quay, in water that's deep enough for its whole length.
 3. Cranes keep their order along the rail, and none works two ships in the same hour.
 4. The crane hours booked for a ship cover all its container moves, as last corrected or rescheduled.
-5. Nobody else's ship changes my booking, unless a planner borrows my cranes or pushes my ship back. If I lend, I keep my place, my berthing time, my promise and the hours that have begun, and I get back every crane hour. If I'm pushed, I keep my arrival, my place and my promise, never berth sooner, and still get cranes for all my moves. A ship whose stay has begun is never pushed.
+5. Nobody else's ship changes my booking, unless a planner borrows my cranes or pushes my ship back, and not even then if it's firm. Either way I keep my arrival, my place, my count and my promise, and leave at most 24 hours after that promise, however often it has happened.
+   - If I lend, I keep my berthing time and the hours that have begun, and I get back every crane hour.
+   - I'm only pushed before my stay has begun, and never berth sooner.
 6. No other agent can see or change my bookings.
 7. A booking that was confirmed is never lost. It keeps its agent and its ship's name and size. A stay that has ended changes only when a planner reschedules that very ship, less than 72 hours later.
 8. No ship is booked to berth before it arrives, or in an hour that has begun.
@@ -18,10 +17,7 @@
 12. Someone who has been set back has none of a planner's powers from their next request, even with an old token or after a restart.
 13. Once a password is changed, neither the old one nor an earlier token gets in, even after a restart.
 14. Changing a role or a password changes no booking.
-15. No loan or push leaves another ship departing more than 24 hours after its promise, however often it has been pushed or has lent cranes.
-16. Nobody else's ship changes a firm booking.
-17. Correcting a count of moves changes no other booking, and nothing else changes a count but a planner's rescheduling of that very ship. No loan or push changes another ship's count.
-18. A count is only corrected before its stay begins. The booking keeps its arrival, its place, its berthing time and `firm`, and its promise shifts by as many hours as its departure.
+15. A count of moves changes only when a planner reschedules that very ship, or by a correction before its stay begins. A correction changes no other booking. The corrected one keeps its arrival, its place, its berthing time and `firm`, and its promise shifts by as many hours as its departure.
 
 ## Other rules
 **Time**
@@ -59,20 +55,20 @@
 - The planner alone decides on a loan, and nobody is notified.
 - A lender keeps at least one crane until it has finished, unless the hour was booked as idle or third ships leave it none.
 - A loan is offered only if both ships would leave within 30 days of the late ship's first hour.
-- Up to eight neighbors that aren't firm are tried as lenders. A loan is left out if it would break rule 15, or if another that's allowed is as good for both ships.
+- A loan is left out if its lender would leave later than rule 5 allows, or if another that's allowed is as good for both ships. The search doesn't try slowing the late ship to keep a lender within those 24 hours.
+- Up to eight neighbors that aren't firm are tried as lenders. One whose loans would all break its promise still counts among the eight.
 
 **Pushing**
 - One ship follows another if it's booked to berth later, their places are too close for both to be in port, it isn't firm, and its stay hasn't begun.
 - `push` keeps the late ship's place, and plans it as for `wait`, as if its followers weren't there. Each follower that would then be in port with it is pushed, and its old stay is forgotten.
 - Pushed ships are planned one at a time, by booked berthing and then nearest the quay's start. Each keeps its place and is ready at its booked berthing, from which its 30 days count. It's planned as for `wait`, around the ships already planned, as if its own followers weren't there, so it may push them in turn. No other ship changes, not even its cranes.
 - A pushed ship takes the cranes that are free now, so it may leave as soon as it was booked to, or sooner.
-- `push` is listed last, and only if the late ship leaves sooner than by waiting, or there's no `wait`. It's left out if a ship can't be planned, if it would push more than 20 ships, or if it would break a promise. No other option has `pushed`.
+- `push` is listed last, and only if the late ship leaves sooner than by waiting, or there's no `wait`. It's left out if a ship can't be planned, if it would push more than 20 ships, or if it would break a promise.
 - An agent isn't told which ship pushed theirs.
 
 **Promises and firm bookings**
 - A booking's promise is the departure that it got when booked, or when last rescheduled as the late ship, shifted by any corrections since. One that was saved before there were promises is promised the departure that it had then.
 - The hours that a ship has lost to a push or a loan still count after a correction, even if that wins them back. So a promise can be earlier than the ship's berthing, or even its arrival.
-- A saved booking that an earlier loan left over 24 hours behind its promise stays as it is. It can lend or be pushed only if that would bring it back within 24 hours.
 - A booking isn't firm until a planner says so. They can set or clear that until its stay has ended, which changes nothing else about it.
 - A firm ship can still be canceled, or rescheduled by any option, and then stays firm.
 - Setting or clearing `firm` counts as a change to that ship, so an option that shows it goes stale, even if it's the late ship.

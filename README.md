@@ -124,7 +124,7 @@ So taking an option loses no booking. The compiler checks that the only other ro
 - A loan that would break a promise crowds out no other. That's compared with asking each neighbor alone.
 - A ship that has already arrived gets the options of one that arrives at the next full hour.
 - Which options a late ship gets, that each is safe before it's taken, and that a lender keeps a crane until it has finished.
-- Replies show what was saved. After random mixes of requests, a separate observer checks rules 1 to 5 and 15 to 18 of NOTES.md from the replies alone.
+- Replies show what was saved. After random mixes of requests, a separate observer checks rules 1 to 5 and 15 of NOTES.md from the replies alone.
 - Roles keep people out of the other routes, and someone who's `pending` out of all but signing in and out and changing their password.
 - Only an admin sets a planner back, and nobody changes an admin's role. Someone who's set back loses a planner's powers at once, and a changed password ends the old one and its tokens. Both hold through restarts, races and faults.
 - A refused change to the quay gives the id of a booking that's in its way.

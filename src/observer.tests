@@ -104,14 +104,14 @@ pub fn expect_as_shown(shown: SeenOutcome, was: Seen, now: Seen) {
   expect now.departs == was.departs + shown.hours_late * 1h
 }
 
-// Rules 5, 7, 15 and 16, for a loan that was taken at the time `at`.
+// Rules 5 and 7, for a loan that was taken at the time `at`.
 pub fn expect_only_lent(was: Seen, now: Seen, at: Moment) {
   expect at < was.departs and now.departs <= was.promised_departs + 24h
   expect not was.firm and now == Seen { ..was, departs: now.departs, hours: now.hours }
   expect now.hours.filter(hour => hour.starts < at) == was.hours.filter(hour => hour.starts < at)
 }
 
-// Rules 5, 15 and 16, for a push that was taken at the time `at`.
+// Rule 5, for a push that was taken at the time `at`.
 pub fn expect_only_pushed(was: Seen, now: Seen, at: Moment) {
   expect now == Seen {
     ..was,
@@ -125,7 +125,7 @@ pub fn expect_only_pushed(was: Seen, now: Seen, at: Moment) {
   expect now.departs <= was.promised_departs + 24h
 }
 
-// Rule 18, for a count that was corrected to `moves`.
+// Rule 15, for a count that was corrected to `moves`.
 pub fn expect_only_corrected(was: Seen, now: Seen, moves: Int) {
   expect now == Seen {
     ..was,
