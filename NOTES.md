@@ -44,7 +44,8 @@
 - Any other count makes an option that shows the ship stale. If a later correction puts the booking back just as it was, that option can be taken again.
 
 **Late ships**
-- Nobody confirms berthing or leaving. A planner who reschedules or cancels a stay that has begun is saying that the ship isn't there, so its hours so far are forgotten and its place is freed.
+- Nobody confirms berthing or leaving. A planner who reschedules or cancels a stay that has begun is saying that the ship isn't there, so its hours so far are forgotten and its place is freed, even if it's really alongside.
+- A place is free from the booked departure, even if the count turns out too low once the ship has berthed.
 - The new arrival may also be earlier than the booked one, so that a wrong estimate can be corrected.
 - A ship can be rescheduled until 72 hours after its booked departure, and gets 409 `departed` from then on. Rescheduling a stay that has ended says that the ship never came, so that stay is forgotten, even in the plan for past hours. The booking keeps its id, its agent and `firm`.
 - If the quay has changed so that a missed ship's place is too shallow or past its end, only `move` can be offered.
@@ -70,18 +71,20 @@
 - A booking's promise is the departure that it got when booked, or when last rescheduled as the late ship, shifted by any corrections since. One that was saved before there were promises is promised the departure that it had then.
 - The hours that a ship has lost to a push or a loan still count after a correction, even if that wins them back. So a promise can be earlier than the ship's berthing, or even its arrival.
 - A booking isn't firm until a planner says so. They can set or clear that until its stay has ended, which changes nothing else about it.
-- A firm ship can still be canceled, or rescheduled by any option, and then stays firm.
+- `firm` only protects a booking from other ships. It can be canceled, and stays firm when it's rescheduled or corrected, so its agent can stretch it to 30 days without a planner.
 - Setting or clearing `firm` counts as a change to that ship, so an option that shows it goes stale, even if it's the late ship.
 
 **The quay and accounts**
 - A change to the quay is refused while a booking depends on the old one: that is, if a stay that hasn't ended would become unsafe. The message has the id of one such booking. Of two that would clash, it's the one that berths later, or either if they berth together.
-- A change to the quay leaves the stays that have ended as they were, but the plan can't be shown for hours before it.
-- There's one crane rate, which also applies to the hours that an open stay has already had. A higher one takes no crane hours from a ship until that ship is itself rescheduled, pushed or given another count.
+- All of such a stay's hours are checked, so a crane can't be taken away while a ship that it has worked is still in port.
+- The plan can't be shown for hours before the quay was last described, even if that changed nothing.
+- There's one crane rate, which also applies to the hours that an open stay has already had. A higher one takes no crane hours from a ship until that ship is itself rescheduled, pushed or given another count. A lower one plans no ship again, so each that it would leave short has to be canceled first, or have its count raised for the time being.
 - An agent can tell from the stay that they're given or refused, by booking or correcting, which space and cranes are taken, but not by whom.
 - An agent can cancel until the stay begins, and a planner until it ends. A canceled booking is deleted.
 - An admin can do all that a planner can, and only an admin can make a planner or change a planner's role.
 - An admin is never removed. One who leaves keeps full control, unless they hand over their password to be changed.
 - Whoever is set back keeps their bookings, which a planner can cancel. Anyone whom they let in keeps their role, and so does a planner whom they appointed before that took an admin.
+- Someone can join under a name that looks like another's, such as `ann` with a Cyrillic first letter, and the name is all that a planner has to go on.
 - The settings add an admin or a planner only under a name that's new. They never change an existing account's role or password.
 - Anyone who's signed in can change their password, which ends all of that account's earlier tokens. A wrong old password gets 403, a new one that joining would refuse gets 400, and neither changes anything. The new one may be the same as the old, which just ends the tokens.
 - There's no password reset, so whoever has a leaked password can change it first. Its owner then has to join under a new name and have the old account set to `pending`, and its bookings stay with it.
@@ -91,4 +94,4 @@
 **Sizes**
 - A quay has up to 5,000 m, 100 sections, 100 cranes and 100 m of depth, and a crane makes up to 1,000 moves an hour.
 - A ship has 1 to 1,000,000 moves, and a name of up to 100 characters. An account can't book while it has 2,000 bookings that haven't ended, but its missed ships can still be rescheduled.
-- Agents are let in by a planner and trusted, so there's no further quota and no least length.
+- Agents are let in by a planner and trusted, so there's no quota of hours and no least length. One agent can fill the quay for a year, until a planner cancels each booking.

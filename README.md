@@ -40,6 +40,8 @@ To record a count that's refused, a planner adds `moves` to the request for opti
 
 Only an admin or the settings can add a planner. Planners could once appoint each other, and those keep their role, so look through `GET /members` for any that shouldn't.
 
+`GET /healthz` doesn't cover saving, so it gives 200 even while nothing can be saved. If the data folder is empty or missing, the server starts with no bookings and only logs a warning. Once there's data, set `DATA_THERE=1`, which stops such a start.
+
 Data from before there were promises opens as it is. Back it up first, since an older build can't open it afterward.
 
 ## Routes
@@ -52,7 +54,7 @@ Data from before there were promises opens as it is. Back it up first, since an 
 | `PUT /members/:id/role` | planner | Sets a `role`: `pending`, `agent` or `planner`. A planner can do all that an agent can, and an `admin` all that a planner can. Only an admin can make a planner or set one back, and no request makes or changes an admin. |
 | `GET /quay`, `PUT /quay` | agent, planner | Shows or describes the quay. Each section runs from the end of the one before. |
 | `GET /quay/plan?at=` | planner | Shows where each ship and crane is in an hour, by default this one. |
-| `POST /bookings` | agent | Books a ship. Send an `Idempotency-Key` header to make a retry safe. |
+| `POST /bookings` | agent | Books a ship. An `Idempotency-Key` header makes a retry safe for a day. After that, the same request books a second ship. |
 | `GET /bookings?departs_after=` | agent | Lists your bookings, or all for a planner. By default, those that haven't left. |
 | `GET`, `DELETE /bookings/:id` | its agent, planner | Shows a booking with its cranes for each hour, or cancels it. |
 | `PUT /bookings/:id/moves` | its agent, planner | Corrects `moves`, until the stay begins. Sending the count that it has changes nothing. |
@@ -60,7 +62,7 @@ Data from before there were promises opens as it is. Back it up first, since an 
 | `GET /bookings/:id/options?arrives=&moves=` | planner | Lists the `wait`, `move`, `borrow` and `push` options for a new arrival and an optional new count, until 72 hours after the booked departure, and changes nothing. Beside the `late_ship`, a loan shows its `lender`, and a push the ships that are `pushed`. |
 | `POST /bookings/:id/reschedule` | planner | Takes an `option` by its id, with the same `arrives` and `moves`. It's refused if that option has changed. |
 
-Times are RFC 3339 with an offset, and come back in Singapore time. A list with more pages has a `next`, to send as `?from=`. An error is `{"error": CODE, "message": …}`. NOTES.md has the finer rules and the limits. The owner has accepted gaps 2, 4 to 8 and 12 to 16 in REVIEWS.md as limits too.
+Times are RFC 3339 with an offset, and come back in Singapore time. A list with more pages has a `next`, to send as `?from=`. An error is `{"error": CODE, "message": …}`. NOTES.md has the finer rules and the limits.
 
 ## What's proved, checked and tested
 
