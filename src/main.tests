@@ -98,7 +98,7 @@ test "a planner can't demote another" {
 test "an admin sets a planner back, who keeps their token and their booking" {
   with_open_quay(() => {
     sam = join_as("sam", "planner")
-    booked = book(sam, tomorrow("06:00"), 300, 900, 360)
+    booked = book(sam, on_day(1, "06:00"), 300, 900, 360)
     expect set_role(planner(), "sam", "agent").status() == 403
     expect set_role(admin(), "sam", "agent").status() == 204
 
@@ -134,17 +134,17 @@ test "an admin can do what a planner can" {
     expect account("ada", ada).role == "admin"
     expect ada.put("/quay", json.encode(sample_quay())).status() == 200
 
-    own = book(ada, tomorrow("06:00"), 300, 900, 360)
-    other = book(agent("ann"), tomorrow("20:00"), 300, 900, 360)
+    own = book(ada, on_day(1, "06:00"), 300, 900, 360)
+    other = book(agent("ann"), on_day(1, "20:00"), 300, 900, 360)
     expect ada.get("/bookings").int_at("bookings.size") == 2
     expect ada.get("/quay/plan?at=2027-03-02T12:00:00Z").text_at("ships.0.ship") == "ann star"
     for booked in [own, other] {
       options = ada.get("{path_of(booked)}/options?arrives=2027-03-02T02:00:00Z")
       choice = json.object()
-        .put("arrives", tomorrow("10:00"))
+        .put("arrives", on_day(1, "10:00"))
         .put("option", options.text_at("options.0.id"))
       expect ada.post("{path_of(booked)}/reschedule", choice.finish()).text_at("arrives")
-        == tomorrow("10:00")
+        == on_day(1, "10:00")
     }
 
     wait(19h)  // Ann's ship berthed at 12:00, after the admin's own.
@@ -211,7 +211,7 @@ test "someone who's set back has none of a planner's powers, even after a restar
     // The settings name Pat as a planner at every start.
     (pat, ada, quay) = (planner(), admin(), json.encode(sample_quay()))
     (late, neighbor, choice) = offer_a_loan(agent("ann"))
-    own = book(pat, "2027-03-01T18:00:00+08:00", 200, 900, 600)
+    own = book(pat, on_day(0, "18:00"), 200, 900, 600)
     keyed = pat.with_header("idempotency-key", "quay")
     expect keyed.put("/quay", quay).status() == 200
     wait(1h)  // Pat's own stay has begun.
@@ -251,7 +251,8 @@ test "someone who's set back has none of a planner's powers, even after a restar
 test "a planner who acts while being set back changes nothing once that's confirmed" {
   with_open_quay(() => {
     (pat, ada) = (planner(), admin())
-    (booked, pat_id) = (book(agent("ann"), tomorrow("08:00"), 200, 900, 10), account("pat", ada).id)
+    (booked, pat_id) =
+      (book(agent("ann"), on_day(1, "08:00"), 200, 900, 10), account("pat", ada).id)
     replies = simulate(only: [], () => tasks.map_index(2, i => if i == 0 {
       pat.delete(path_of(booked))
     } else {
@@ -294,7 +295,7 @@ fn holder_of(token: Reply) -> TestClient { as_user("holder").with_login(token) }
 test "a password changes only if the old one is right and the new one is good" {
   with_open_quay(() => {
     (ann, spare, bo) = (agent("ann"), enter("/login", "ann"), agent("bo"))
-    booked = book(ann, tomorrow("06:00"), 300, 900, 360)
+    booked = book(ann, on_day(1, "06:00"), 300, 900, 360)
     expect change_password(anonymous(), "ann password", "a new secret").status() == 401
     expect change_password(ann, "bo password", "a new secret").status() == 403
     expect change_password(ann, "", "a new secret").status() == 403
@@ -478,8 +479,8 @@ test "a quay that makes no sense is refused" {
 
 // ## Booking
 
-// A scene starts just after 17:00 on 1 March 2027, in Singapore.
-fn tomorrow(clock: Str) -> Text { "2027-03-02T{clock}:00+08:00" }
+// A time in Singapore. A scene starts just after 17:00 on day 0, which is 1 March 2027.
+fn on_day(day: Int, clock: Str) -> Text { "2027-03-{(day + 1).zero_pad(2)}T{clock}:00+08:00" }
 
 fn book(client: TestClient, arrives: Str, length_m: Int, depth_cm: Int, moves: Int) -> Reply {
   body = json.object()
@@ -499,17 +500,17 @@ test "a booking has a place, cranes for each hour and the departure that follows
     ann = agent("ann")
     first = book(ann, "2027-03-01T23:20:00Z", 400, 1_500, 1_000)
     expect first.status() == 201
-    expect first.text_at("arrives") == tomorrow("07:20")
-      and first.text_at("berths") == tomorrow("08:00")
+    expect first.text_at("arrives") == on_day(1, "07:20")
+      and first.text_at("berths") == on_day(1, "08:00")
     expect first.int_at("from_m") == 400 and first.int_at("to_m") == 800
     expect first.json_at("hours.0.cranes") == "[4,5,6,7,8,9,10,11,12]"
-    expect first.int_at("crane_hours") == 34 and first.text_at("departs") == tomorrow("12:00")
+    expect first.int_at("crane_hours") == 34 and first.text_at("departs") == on_day(1, "12:00")
     expect ann.get(path_of(first)).body == first.body
 
     // Alone, this ship would have seven cranes and leave at 10:00.
-    second = book(agent("bo"), tomorrow("08:00"), 300, 900, 360)
+    second = book(agent("bo"), on_day(1, "08:00"), 300, 900, 360)
     expect second.json_at("hours.0.cranes") == "[1,2,3]"
-      and second.text_at("departs") == tomorrow("12:00")
+      and second.text_at("departs") == on_day(1, "12:00")
     expect ann.get(path_of(second)).status() == 404
     expect planner().get(path_of(second)).body == second.body
   })
@@ -518,8 +519,8 @@ test "a booking has a place, cranes for each hour and the departure that follows
 test "an hour in which a ship lies idle shows no cranes" {
   with_open_quay(() => {
     ann = agent("ann")
-    _ = book(ann, tomorrow("09:00"), 600, 1_500, 360)
-    idle = book(ann, tomorrow("08:00"), 300, 900, 420)
+    _ = book(ann, on_day(1, "09:00"), 600, 1_500, 360)
+    idle = book(ann, on_day(1, "08:00"), 300, 900, 420)
     expect idle.int_at("hours.size") == 3 and idle.json_at("hours.1.cranes") == "[]"
   })
 }
@@ -527,11 +528,11 @@ test "an hour in which a ship lies idle shows no cranes" {
 test "a long stay is planned around a booking that's weeks away" {
   with_open_quay(() => {
     ann = agent("ann")
-    _ = book(ann, "2027-03-31T08:00:00+08:00", 600, 1_500, 360)
+    _ = book(ann, on_day(30, "08:00"), 600, 1_500, 360)
 
     // It needs 700 hours, and the other ship's is the 697th from 08:00 tomorrow.
-    expect book(ann, tomorrow("08:00"), 600, 1_500, 700 * 360).text_at("error") == "no_room"
-    long = book(ann, tomorrow("00:00"), 600, 1_500, 700 * 360)
+    expect book(ann, on_day(1, "08:00"), 600, 1_500, 700 * 360).text_at("error") == "no_room"
+    long = book(ann, on_day(1, "00:00"), 600, 1_500, 700 * 360)
     expect options_for(long, "04:00").int_at("options.size") == 1
     expect kinds(options_for(long, "05:00")) == ["push"]
   })
@@ -540,12 +541,12 @@ test "a long stay is planned around a booking that's weeks away" {
 test "a request that can't be met says why" {
   with_server(() => {
     ann = agent("ann")
-    expect book(ann, tomorrow("08:00"), 200, 900, 10).text_at("error") == "no_quay"
+    expect book(ann, on_day(1, "08:00"), 200, 900, 10).text_at("error") == "no_quay"
     open_quay()
-    expect book(ann, tomorrow("08:00"), 200, 1_701, 10).text_at("error") == "does_not_fit"
-    expect book(ann, tomorrow("08:00"), 601, 1_101, 10).text_at("error") == "does_not_fit"
-    expect book(ann, tomorrow("08:00"), 200, 900, 1_000_000).text_at("error") == "no_room"
-    expect book(ann, tomorrow("08:00"), 200, 900, 0).text_at("field") == "moves"
+    expect book(ann, on_day(1, "08:00"), 200, 1_701, 10).text_at("error") == "does_not_fit"
+    expect book(ann, on_day(1, "08:00"), 601, 1_101, 10).text_at("error") == "does_not_fit"
+    expect book(ann, on_day(1, "08:00"), 200, 900, 1_000_000).text_at("error") == "no_room"
+    expect book(ann, on_day(1, "08:00"), 200, 900, 0).text_at("field") == "moves"
     expect book(ann, "2027-03-02T08:00:00", 200, 900, 10).text_at("field") == "arrives"
     expect book(ann, "9999-12-31T23:00:00Z", 200, 900, 10).text_at("error") == "too_far_ahead"
 
@@ -553,9 +554,9 @@ test "a request that can't be met says why" {
     expect book(ann, "2028-03-01T17:00:00+08:00", 200, 900, 10).status() == 201
 
     wait(30m)
-    expect book(ann, "2027-03-01T17:00:00+08:00", 200, 900, 10).text_at("error") == "in_the_past"
-    just_arrived = book(ann, "2027-03-01T17:10:00+08:00", 200, 900, 10)
-    expect just_arrived.text_at("berths") == "2027-03-01T18:00:00+08:00"
+    expect book(ann, on_day(0, "17:00"), 200, 900, 10).text_at("error") == "in_the_past"
+    just_arrived = book(ann, on_day(0, "17:10"), 200, 900, 10)
+    expect just_arrived.text_at("berths") == on_day(0, "18:00")
   })
 }
 
@@ -565,10 +566,10 @@ test "agents who ask for the only deep berth at once get it one after another" {
     agents = [agent("ann"), agent("bo"), agent("cy")]
     replies = simulate(
       only: [],
-      () => tasks.map_index(3, i => book(agents[i], tomorrow("08:00"), 600, 1_500, 360)),
+      () => tasks.map_index(3, i => book(agents[i], on_day(1, "08:00"), 600, 1_500, 360)),
     )
     expect replies.map(reply => reply.text_at("berths")).sorted()
-      == [tomorrow("08:00"), tomorrow("09:00"), tomorrow("10:00")]
+      == [on_day(1, "08:00"), on_day(1, "09:00"), on_day(1, "10:00")]
   })
 }
 
@@ -578,9 +579,9 @@ test "agents list their own bookings in the order that they leave, and a planner
   with_server(() => {
     open_quay()
     (ann, bo) = (agent("ann"), agent("bo"))
-    later = book(ann, tomorrow("12:00"), 200, 900, 10)
-    _ = book(bo, tomorrow("10:00"), 200, 900, 10)
-    _ = book(ann, tomorrow("08:00"), 200, 900, 10)
+    later = book(ann, on_day(1, "12:00"), 200, 900, 10)
+    _ = book(bo, on_day(1, "10:00"), 200, 900, 10)
+    _ = book(ann, on_day(1, "08:00"), 200, 900, 10)
     expect ann.get("/bookings").int_at("bookings.size") == 2
     expect ann.get("/bookings").text_at("bookings.1.id") == later.text_at("id")
     expect planner().get("/bookings").text_at("bookings.1.ship") == "bo star"
@@ -597,7 +598,7 @@ test "a long list comes in pages" {
     open_quay()
     ann = agent("ann")
     for _ in 0..101 {
-      expect book(ann, tomorrow("08:00"), 200, 900, 10).status() == 201
+      expect book(ann, on_day(1, "08:00"), 200, 900, 10).status() == 201
     }
 
     for client in [ann, planner()] {
@@ -612,13 +613,13 @@ test "canceling frees the place, and gets harder once the stay has begun" {
   with_server(() => {
     open_quay()
     ann = agent("ann")
-    first = book(ann, tomorrow("08:00"), 600, 1_500, 720)
+    first = book(ann, on_day(1, "08:00"), 600, 1_500, 720)
     expect agent("bo").delete(path_of(first)).status() == 404
     expect ann.delete(path_of(first)).status() == 204
 
-    second = book(ann, tomorrow("08:00"), 600, 1_500, 720)
-    third = book(ann, tomorrow("08:00"), 600, 1_500, 720)
-    expect second.text_at("berths") == tomorrow("08:00")
+    second = book(ann, on_day(1, "08:00"), 600, 1_500, 720)
+    third = book(ann, on_day(1, "08:00"), 600, 1_500, 720)
+    expect second.text_at("berths") == on_day(1, "08:00")
 
     wait(15h)
     expect ann.delete(path_of(second)).text_at("error") == "berthed"
@@ -634,11 +635,11 @@ fn options_at(booked: Reply, arrives: Str) -> Reply {
   planner().get("{path_of(booked)}/options?arrives={arrives.percent_encode()}")
 }
 
-fn options_for(booked: Reply, clock: Str) -> Reply { options_at(booked, tomorrow(clock)) }
+fn options_for(booked: Reply, clock: Str) -> Reply { options_at(booked, on_day(1, clock)) }
 
 fn choose(booked: Reply, clock: Str, options: Reply, index: Int) -> Reply {
   choice = json.object()
-    .put("arrives", tomorrow(clock))
+    .put("arrives", on_day(1, clock))
     .put("option", options.text_at("options.{index}.id"))
   planner().post("{path_of(booked)}/reschedule", choice.finish())
 }
@@ -647,8 +648,8 @@ test "a planner compares waiting with moving, and nothing changes until they cho
   with_server(() => {
     open_quay()
     ann = agent("ann")
-    late = book(ann, tomorrow("08:00"), 200, 900, 300)
-    successor = book(agent("bo"), tomorrow("10:00"), 200, 900, 600)
+    late = book(ann, on_day(1, "08:00"), 200, 900, 300)
+    successor = book(agent("bo"), on_day(1, "10:00"), 200, 900, 600)
     options = options_for(late, "09:00")
     expect options.text_at("options.0.kind") == "wait"
       and options.int_at("options.0.late_ship.hours_late") == 6
@@ -657,14 +658,14 @@ test "a planner compares waiting with moving, and nothing changes until they cho
     expect ann.get(path_of(late)).body == late.body
 
     moved = choose(late, "09:00", options, 1)
-    expect moved.text_at("arrives") == tomorrow("09:00")
-      and moved.text_at("departs") == tomorrow("11:00")
+    expect moved.text_at("arrives") == on_day(1, "09:00")
+      and moved.text_at("departs") == on_day(1, "11:00")
     expect moved.int_at("from_m") == options.int_at("options.1.late_ship.from_m")
     expect ann.get(path_of(late)).body == moved.body
     expect planner().get(path_of(successor)).body == successor.body
 
     wait(18h + 72h)
-    expect options_at(late, on_day_four("12:00")).text_at("error") == "departed"
+    expect options_at(late, on_day(4, "12:00")).text_at("error") == "departed"
   })
 }
 
@@ -680,7 +681,7 @@ fn outlines(options: Reply) -> List<Text> {
 
 test "a move that's no sooner than waiting is to another berth" {
   with_open_quay(() => {
-    late = book(agent("ann"), tomorrow("06:00"), 300, 900, 360)
+    late = book(agent("ann"), on_day(1, "06:00"), 300, 900, 360)
     expect late.int_at("from_m") == 0
     expect outlines(options_for(late, "10:00"))
       == ["wait at 0 m, 10:00 to 12:00, [7, 5]", "move at 300 m, 10:00 to 12:00, [7, 5]"]
@@ -690,8 +691,8 @@ test "a move that's no sooner than waiting is to another berth" {
 test "a move to another berth is offered and can be taken, even if it's slower than waiting" {
   with_open_quay(() => {
     ann = agent("ann")
-    late = book(ann, tomorrow("06:00"), 300, 900, 360)
-    neighbor = book(ann, tomorrow("08:00"), 450, 1_500, 3_000)
+    late = book(ann, on_day(1, "06:00"), 300, 900, 360)
+    neighbor = book(ann, on_day(1, "08:00"), 450, 1_500, 3_000)
     options = options_for(late, "10:00")
     expect outlines(options) == [
       "wait at 0 m, 10:00 to 16:00, [2, 2, 2, 2, 2, 2]",
@@ -712,11 +713,11 @@ test "a move to another berth is offered and can be taken, even if it's slower t
 test "a ship that's too long for another berth can move only if it would leave sooner" {
   with_open_quay(() => {
     ann = agent("ann")
-    late = book(ann, tomorrow("06:00"), 600, 900, 360)
+    late = book(ann, on_day(1, "06:00"), 600, 900, 360)
     expect outlines(options_for(late, "10:00")) == ["wait at 0 m, 10:00 to 11:00, [12]"]
 
-    successor = book(ann, tomorrow("08:00"), 100, 900, 900)
-    expect successor.int_at("from_m") == 0 and successor.text_at("departs") == tomorrow("18:00")
+    successor = book(ann, on_day(1, "08:00"), 100, 900, 900)
+    expect successor.int_at("from_m") == 0 and successor.text_at("departs") == on_day(1, "18:00")
     expect outlines(options_for(late, "10:00")) == [
       "wait at 0 m, 18:00 to 19:00, [12]",
       "move at 120 m, 10:00 to 12:00, [9, 3]",
@@ -729,9 +730,9 @@ test "a late ship borrows from a neighbor that's already being worked" {
   with_server(() => {
     open_quay()
     (ann, bo) = (agent("ann"), agent("bo"))
-    late = book(ann, tomorrow("06:00"), 300, 900, 360)
-    neighbor = book(bo, tomorrow("08:00"), 450, 1_500, 3_000)
-    expect neighbor.text_at("departs") == tomorrow("18:00")
+    late = book(ann, on_day(1, "06:00"), 300, 900, 360)
+    neighbor = book(bo, on_day(1, "08:00"), 450, 1_500, 3_000)
+    expect neighbor.text_at("departs") == on_day(1, "18:00")
 
     options = options_for(late, "10:00")
     expect options.json_at("options.0.late_ship.cranes_per_hour") == "[2,2,2,2,2,2]"
@@ -741,9 +742,9 @@ test "a late ship borrows from a neighbor that's already being worked" {
     expect options.json_at("options.2.lender.cranes_per_hour") == "[10,10,6,6,10,10,10,10,10,10,8]"
     expect options.int_at("options.2.lender.hours_late") == 1
 
-    expect choose(late, "10:00", options, 2).text_at("departs") == tomorrow("12:00")
+    expect choose(late, "10:00", options, 2).text_at("departs") == on_day(1, "12:00")
     lent = bo.get(path_of(neighbor))
-    expect lent.text_at("departs") == tomorrow("19:00") and lent.int_at("crane_hours") == 100
+    expect lent.text_at("departs") == on_day(1, "19:00") and lent.int_at("crane_hours") == 100
     expect lent.json_at("hours.1") == neighbor.json_at("hours.1")
   })
 }
@@ -752,21 +753,21 @@ test "a ship is promised the departure that it's booked or rescheduled for, even
   with_open_quay(() => {
     ann = agent("ann")
     (late, neighbor, choice) = offer_a_loan(ann)
-    expect late.text_at("promised_departs") == tomorrow("08:00")
+    expect late.text_at("promised_departs") == on_day(1, "08:00")
     expect planner().post("{path_of(late)}/reschedule", choice).text_at("promised_departs")
-      == tomorrow("12:00")
+      == on_day(1, "12:00")
 
     lent = ann.get(path_of(neighbor))
-    expect lent.text_at("departs") == tomorrow("19:00")
-      and lent.text_at("promised_departs") == tomorrow("18:00")
-    expect ann.get("/bookings").text_at("bookings.1.promised_departs") == tomorrow("18:00")
+    expect lent.text_at("departs") == on_day(1, "19:00")
+      and lent.text_at("promised_departs") == on_day(1, "18:00")
+    expect ann.get("/bookings").text_at("bookings.1.promised_departs") == on_day(1, "18:00")
   })
 }
 
 test "a lender keeps a crane while it stays on to make up for the loan" {
   with_open_quay(() => {
-    _ = book(agent("bo"), tomorrow("08:00"), 150, 900, 1_440)  // It has four cranes until 20:00.
-    late = book(agent("ann"), tomorrow("08:00"), 550, 900, 1_650)
+    _ = book(agent("bo"), on_day(1, "08:00"), 150, 900, 1_440)  // It has four cranes until 20:00.
+    late = book(agent("ann"), on_day(1, "08:00"), 550, 900, 1_650)
 
     // The late ship is long enough to use all twelve cranes, and too long for another berth.
     options = options_for(late, "18:00")
@@ -781,8 +782,8 @@ test "a lender keeps a crane while it stays on to make up for the loan" {
 test "a lender gets back every crane hour, even if the cranes have become faster" {
   with_open_quay(() => {
     (ann, bo) = (agent("ann"), agent("bo"))
-    late = book(ann, tomorrow("20:00"), 300, 900, 720)
-    neighbor = book(bo, tomorrow("08:00"), 450, 1_500, 3_000)
+    late = book(ann, on_day(1, "20:00"), 300, 900, 720)
+    neighbor = book(bo, on_day(1, "08:00"), 450, 1_500, 3_000)
 
     // By 13:00 the lender has had 50 crane hours, which made only half of its moves.
     wait(19h + 30m)
@@ -799,11 +800,11 @@ test "an option is refused once it would no longer do what it showed" {
   with_server(() => {
     open_quay()
     ann = agent("ann")
-    late = book(ann, tomorrow("08:00"), 600, 1_500, 360)
+    late = book(ann, on_day(1, "08:00"), 600, 1_500, 360)
     options = options_for(late, "12:00")
     expect choose(late, "11:30", options, 0).text_at("error") == "stale_option"
 
-    rival = book(ann, tomorrow("12:00"), 600, 1_500, 360)
+    rival = book(ann, on_day(1, "12:00"), 600, 1_500, 360)
     expect choose(late, "12:00", options, 0).text_at("error") == "stale_option"
     expect ann.delete(path_of(rival)).status() == 204
     expect choose(late, "12:00", options, 0).status() == 200
@@ -814,7 +815,7 @@ test "two late ships that are offered the same hour can't both take it" {
   with_server(() => {
     open_quay()
     ann = agent("ann")
-    ships = List.filled_by(2, _ => book(ann, tomorrow("08:00"), 600, 1_500, 360))
+    ships = List.filled_by(2, _ => book(ann, on_day(1, "08:00"), 600, 1_500, 360))
     offers = ships.map(ship => options_for(ship, "12:00"))
     statuses = simulate(
       only: [],
@@ -827,12 +828,12 @@ test "two late ships that are offered the same hour can't both take it" {
 test "a loan is refused once it would cost the lender more than it showed" {
   with_open_quay(() => {
     (ann, bo) = (agent("ann"), agent("bo"))
-    late = book(ann, tomorrow("06:00"), 300, 900, 360)
-    neighbor = book(bo, tomorrow("08:00"), 450, 1_500, 3_000)
+    late = book(ann, on_day(1, "06:00"), 300, 900, 360)
+    neighbor = book(bo, on_day(1, "08:00"), 450, 1_500, 3_000)
     shown = options_for(late, "10:00")
 
     // This ship takes two cranes from the hour in which the lender would make up for the loan.
-    rival = book(ann, tomorrow("18:00"), 200, 900, 150)
+    rival = book(ann, on_day(1, "18:00"), 200, 900, 150)
     now = options_for(late, "10:00")
     expect now.json_at("options.2.late_ship") == shown.json_at("options.2.late_ship")
     expect shown.int_at("options.2.lender.hours_late") == 1
@@ -848,9 +849,9 @@ test "a loan is refused once it would cost the lender more than it showed" {
 test "a loan is refused once the lender's own booking has changed, even if it would end the same" {
   with_open_quay(() => {
     (ann, bo) = (agent("ann"), agent("bo"))
-    late = book(ann, tomorrow("06:00"), 300, 900, 360)
-    rival = book(ann, tomorrow("14:00"), 200, 900, 600)
-    neighbor = book(bo, tomorrow("08:00"), 450, 1_500, 3_000)
+    late = book(ann, on_day(1, "06:00"), 300, 900, 360)
+    rival = book(ann, on_day(1, "14:00"), 200, 900, 600)
+    neighbor = book(bo, on_day(1, "08:00"), 450, 1_500, 3_000)
     expect ann.delete(path_of(rival)).status() == 204
     shown = options_for(late, "10:00")
 
@@ -900,15 +901,15 @@ test "a firm ship doesn't lend until a planner clears that" {
     expect kinds(options) == ["wait", "move", "borrow"]
     expect choose(late, "10:00", options, 2).status() == 200
     lent = ann.get(path_of(neighbor))
-    expect lent.text_at("departs") == tomorrow("19:00")
-      and lent.text_at("promised_departs") == tomorrow("18:00")
+    expect lent.text_at("departs") == on_day(1, "19:00")
+      and lent.text_at("promised_departs") == on_day(1, "18:00")
   })
 }
 
 test "a booking can be made firm until its stay has ended" {
   with_open_quay(() => {
     (pat, ann) = (planner(), agent("ann"))
-    booked = book(ann, tomorrow("06:00"), 300, 900, 360)
+    booked = book(ann, on_day(1, "06:00"), 300, 900, 360)
     expect pat.put("/bookings/nothing/firm", `{"firm":true}`).status() == 404
     expect pat.put("{path_of(booked)}/firm", each(`{}`, `{"firm":null}`, `{"firm":"yes"}`)).status()
       == 400
@@ -941,7 +942,7 @@ test "a firm ship can be rescheduled by any option, stays firm, and can be cance
 
 // It's 600 m long, so it lies at 0 m with all twelve cranes, which make 360 moves an hour.
 fn book_liner(client: TestClient, clock: Str, moves: Int) -> Reply {
-  book(client, tomorrow(clock), 600, 900, moves)
+  book(client, on_day(1, clock), 600, 900, moves)
 }
 
 // They lie at one place, from 06:00 to 08:00, 08:00 to 18:00, 18:00 to 20:00 and 22:00 to 23:00.
@@ -953,8 +954,6 @@ fn book_four_liners(client: TestClient) -> (Reply, Reply, Reply, Reply) {
     book_liner(client, "22:00", 360),
   )
 }
-
-fn day_after(clock: Str) -> Text { "2027-03-03T{clock}:00+08:00" }
 
 fn push_in(options: Reply) -> SeenOption {
   last = json.decode<SeenOptions>(options.body).options.last() else panic("there's no option")
@@ -996,7 +995,7 @@ test "a late ship pushes back the next, whose agent sees only their own booking 
     options = options_for(a, "07:00")
     expect outlines(options)
       == ["wait at 0 m, 18:00 to 20:00, [12, 12]", "push at 0 m, 07:00 to 09:00, [12, 12]"]
-    expect pushed_in(options) == [(id_of(b), tomorrow("09:00"), tomorrow("19:00"))]
+    expect pushed_in(options) == [(id_of(b), on_day(1, "09:00"), on_day(1, "19:00"))]
     expect options.int_at("options.1.pushed.0.hours_late") == 1
     expect not options.json_at("options.0").contains("pushed")
     expect bob.get(path_of(b)).body == b.body
@@ -1004,10 +1003,10 @@ test "a late ship pushes back the next, whose agent sees only their own booking 
 
     kill()
     start([])
-    expect ann.get(path_of(a)).text_at("promised_departs") == tomorrow("09:00")
+    expect ann.get(path_of(a)).text_at("promised_departs") == on_day(1, "09:00")
     pushed = bob.get(path_of(b))
     expect ["arrives", "departs", "promised_departs"].map(field => pushed.text_at(field))
-      == [tomorrow("08:00"), tomorrow("19:00"), tomorrow("18:00")]
+      == [on_day(1, "08:00"), on_day(1, "19:00"), on_day(1, "18:00")]
     expect bob.get(path_of(a)).status() == 404
     for reply in [pushed, bob.get("/bookings")] {
       expect not reply.contains(id_of(a)) and not reply.contains("ann star")
@@ -1023,8 +1022,8 @@ test "a pushed ship pushes the next in turn, and the option is stale once that o
     expect outlines(options)
       == ["wait at 0 m, 20:00 to 22:00, [12, 12]", "push at 0 m, 08:00 to 10:00, [12, 12]"]
     expect pushed_in(options) == [
-      (id_of(b), tomorrow("10:00"), tomorrow("20:00")),
-      (id_of(c), tomorrow("20:00"), tomorrow("22:00")),
+      (id_of(b), on_day(1, "10:00"), on_day(1, "20:00")),
+      (id_of(c), on_day(1, "20:00"), on_day(1, "22:00")),
     ]
 
     expect ann.delete(path_of(c)).status() == 204
@@ -1042,15 +1041,15 @@ test "a push goes around a firm ship" {
     options = options_for(a, "08:00")
     expect outlines(options).last() == "push at 0 m, 08:00 to 10:00, [12, 12]"
     expect pushed_in(options) == [
-      (id_of(b), tomorrow("20:00"), day_after("06:00")),
-      (id_of(d), day_after("06:00"), day_after("07:00")),
+      (id_of(b), on_day(1, "20:00"), on_day(2, "06:00")),
+      (id_of(d), on_day(2, "06:00"), on_day(2, "07:00")),
     ]
 
     expect set_firm(pat, c, false).status() == 200 and set_firm(pat, b, true).status() == 200
     expect choose(a, "08:00", options, 1).text_at("error") == "stale_option"
     now = options_for(a, "08:00")
     expect outlines(now).last() == "push at 0 m, 18:00 to 20:00, [12, 12]"
-    expect pushed_in(now) == [(id_of(c), tomorrow("20:00"), tomorrow("22:00"))]
+    expect pushed_in(now) == [(id_of(c), on_day(1, "20:00"), on_day(1, "22:00"))]
   })
 }
 
@@ -1058,14 +1057,14 @@ test "however often a ship is pushed, it leaves within 24 hours of its promise" 
   with_open_quay(() => {
     ann = agent("ann")
     (a, b) = (book_liner(ann, "06:00", 720), book_liner(ann, "08:00", 3_600))
-    expect reschedule(a, push_request(a, tomorrow("17:00"))).status() == 200
-    expect times_of(b) == (tomorrow("19:00"), day_after("05:00"))
-    expect reschedule(a, push_request(a, day_after("04:00"))).status() == 200
-    expect times_of(b) == (day_after("06:00"), day_after("16:00"))
+    expect reschedule(a, push_request(a, on_day(1, "17:00"))).status() == 200
+    expect times_of(b) == (on_day(1, "19:00"), on_day(2, "05:00"))
+    expect reschedule(a, push_request(a, on_day(2, "04:00"))).status() == 200
+    expect times_of(b) == (on_day(2, "06:00"), on_day(2, "16:00"))
 
-    expect pushed_in(options_at(a, day_after("06:00")))
-      == [(id_of(b), day_after("08:00"), day_after("18:00"))]
-    expect outlines(options_at(a, day_after("07:00"))) == ["wait at 0 m, 16:00 to 18:00, [12, 12]"]
+    expect pushed_in(options_at(a, on_day(2, "06:00")))
+      == [(id_of(b), on_day(2, "08:00"), on_day(2, "18:00"))]
+    expect outlines(options_at(a, on_day(2, "07:00"))) == ["wait at 0 m, 16:00 to 18:00, [12, 12]"]
   })
 }
 
@@ -1073,15 +1072,15 @@ test "pushed ships that berth together are planned from the quay's start" {
   with_open_quay(() => {
     ann = agent("ann")
     a = book_liner(ann, "06:00", 720)
-    feeders = List.filled_by(2, _ => book(ann, tomorrow("08:00"), 200, 900, 600))
+    feeders = List.filled_by(2, _ => book(ann, on_day(1, "08:00"), 200, 900, 600))
     expect feeders.map(feeder => (feeder.int_at("from_m"), feeder.text_at("departs")))
-      == [(0, tomorrow("12:00")), (250, tomorrow("12:00"))]
+      == [(0, on_day(1, "12:00")), (250, on_day(1, "12:00"))]
 
     options = options_for(a, "07:00")
     expect outlines(options).first() == "wait at 0 m, 12:00 to 14:00, [12, 12]"
     expect outlines(options).last() == "push at 0 m, 07:00 to 09:00, [12, 12]"
     expect pushed_in(options)
-      == feeders.map(feeder => (id_of(feeder), tomorrow("09:00"), tomorrow("13:00")))
+      == feeders.map(feeder => (id_of(feeder), on_day(1, "09:00"), on_day(1, "13:00")))
     expect push_in(options).pushed?.map(ship => ship.cranes_per_hour)
       == [[5, 5, 5, 5], [5, 5, 5, 5]]
   })
@@ -1091,8 +1090,8 @@ test "a push is listed after the other options, and leaves a neighbor's cranes a
   with_open_quay(() => {
     ann = agent("ann")
     (late, neighbor, _) = offer_a_loan(ann)
-    third = book(ann, tomorrow("08:00"), 200, 900, 300)
-    expect third.int_at("from_m") == 0 and third.text_at("departs") == tomorrow("13:00")
+    third = book(ann, on_day(1, "08:00"), 200, 900, 300)
+    expect third.int_at("from_m") == 0 and third.text_at("departs") == on_day(1, "13:00")
 
     options = options_for(late, "10:00")
     expect outlines(options) == [
@@ -1102,10 +1101,10 @@ test "a push is listed after the other options, and leaves a neighbor's cranes a
       "push at 0 m, 10:00 to 16:00, [2, 2, 2, 2, 2, 2]",
     ]
 
-    expect pushed_in(options) == [(id_of(third), tomorrow("16:00"), tomorrow("20:00"))]
+    expect pushed_in(options) == [(id_of(third), on_day(1, "16:00"), on_day(1, "20:00"))]
     expect options.json_at("options.3.pushed.0.cranes_per_hour") == "[2,2,5,1]"
     expect choose(late, "10:00", options, 3).status() == 200
-    expect times_of(third) == (tomorrow("16:00"), tomorrow("20:00"))
+    expect times_of(third) == (on_day(1, "16:00"), on_day(1, "20:00"))
     expect ann.get(path_of(neighbor)).body == neighbor.body
   })
 }
@@ -1126,7 +1125,7 @@ test "a push is refused once it would push one more ship, but not for a booking 
   with_open_quay(() => {
     ann = agent("ann")
     (a, _, _, _) = book_four_liners(ann)
-    choice = push_request(a, tomorrow("08:00"))
+    choice = push_request(a, on_day(1, "08:00"))
     rival = book_liner(ann, "20:00", 360)
     expect reschedule(a, choice).text_at("error") == "stale_option"
 
@@ -1144,10 +1143,10 @@ test "the hours that a loan has cost a ship count against its promise" {
     expect reschedule(late, choice).status() == 200
 
     // The lender takes ten hours. It was promised 18:00, and now leaves at 19:00.
-    ahead = book(ann, "2027-03-01T18:00:00+08:00", 450, 1_500, 300 * 14)
-    expect times_of(ahead).1 == tomorrow("08:00")
-    expect reschedule(ahead, push_request(ahead, tomorrow("18:00"))).status() == 200
-    expect times_of(lender) == (day_after("08:00"), day_after("18:00"))
+    ahead = book(ann, on_day(0, "18:00"), 450, 1_500, 300 * 14)
+    expect times_of(ahead).1 == on_day(1, "08:00")
+    expect reschedule(ahead, push_request(ahead, on_day(1, "18:00"))).status() == 200
+    expect times_of(lender) == (on_day(2, "08:00"), on_day(2, "18:00"))
     expect kinds(options_for(ahead, "19:00")) == ["wait"]
   })
 }
@@ -1157,7 +1156,7 @@ test "a ship that's in port can push, and a firm one stays firm" {
     (a, b, _, _) = book_four_liners(agent("ann"))
     expect set_firm(planner(), a, true).status() == 200
     wait(14h + 30m)  // It's 07:30.
-    choice = push_request(a, tomorrow("08:00"))
+    choice = push_request(a, on_day(1, "08:00"))
     is_over = each(false, true)
     if is_over { wait(30m) }  // The next ship's stay has now begun.
 
@@ -1166,7 +1165,7 @@ test "a ship that's in port can push, and a firm one stays firm" {
       expect reply.text_at("error") == "stale_option" and planner().get(path_of(b)).body == b.body
     } else {
       expect reply.json_at("firm") == "true"
-        and times_of(b) == (tomorrow("10:00"), tomorrow("20:00"))
+        and times_of(b) == (on_day(1, "10:00"), on_day(1, "20:00"))
     }
   })
 }
@@ -1176,8 +1175,8 @@ test "a pushed ship gets the crane hours that its moves need at the present rate
     (a, b, _, _) = book_four_liners(agent("ann"))
     faster = Quay { ..sample_quay(), moves_per_crane_hour: 60 }
     expect planner().put("/quay", json.encode(faster)).status() == 200
-    expect reschedule(a, push_request(a, tomorrow("08:00"))).status() == 200
-    expect times_of(b) == (tomorrow("09:00"), tomorrow("14:00"))
+    expect reschedule(a, push_request(a, on_day(1, "08:00"))).status() == 200
+    expect times_of(b) == (on_day(1, "09:00"), on_day(1, "14:00"))
   })
 }
 
@@ -1188,7 +1187,7 @@ test "20 ships can be pushed, but not 21" {
     ships = List.filled_by(21, i => book_liner(ann, clock[i], 360))
     expect pushed_in(options_for(ships[0], "01:00")) == List.filled_by(
       20,
-      i => (id_of(ships[i + 1]), tomorrow(clock[i + 2]), tomorrow(clock[i + 3])),
+      i => (id_of(ships[i + 1]), on_day(1, clock[i + 2]), on_day(1, clock[i + 3])),
     )
 
     _ = book_liner(ann, "21:00", 360)
@@ -1203,10 +1202,12 @@ fn set_moves(by: TestClient, booked: Reply, moves: Int) -> Reply {
 }
 
 // It lies at 0 m from 06:00 to 08:00.
-fn book_kestrel(client: TestClient) -> Reply { book(client, tomorrow("06:00"), 300, 900, 360) }
+fn book_kestrel(client: TestClient) -> Reply { book(client, on_day(1, "06:00"), 300, 900, 360) }
 
 // It lies at 400 m from 08:00 to 18:00.
-fn book_meridian(client: TestClient) -> Reply { book(client, tomorrow("08:00"), 450, 1_500, 3_000) }
+fn book_meridian(client: TestClient) -> Reply {
+  book(client, on_day(1, "08:00"), 450, 1_500, 3_000)
+}
 
 fn seen(booking: Reply) -> Seen { json.decode<Seen>(booking.body) }
 
@@ -1225,17 +1226,18 @@ test "a corrected ship keeps its id and its place, and its promise follows its d
     fewer = set_moves(bob, meridian, 2_400)
     expect fewer.status() == 200 and id_of(fewer) == id_of(meridian)
     expect fewer.int_at("from_m") == 400 and cranes_of(fewer) == List.filled(8, 10)
-    expect times_of(meridian) == (tomorrow("08:00"), tomorrow("16:00"))
+    expect times_of(meridian) == (on_day(1, "08:00"), on_day(1, "16:00"))
 
     kill()
     start([])
     kept = bob.get(path_of(meridian))
     expect kept.body == fewer.body and kept.int_at("moves") == 2_400
-    expect kept.text_at("promised_departs") == tomorrow("16:00")
+    expect kept.text_at("promised_departs") == on_day(1, "16:00")
 
     more = set_moves(bob, meridian, 3_100)
     expect cranes_of(more) == List.filled(10, 10) + [4]
-    expect texts_of(more, ["departs", "promised_departs"]) == [tomorrow("19:00"), tomorrow("19:00")]
+    expect texts_of(more, ["departs", "promised_departs"])
+      == [on_day(1, "19:00"), on_day(1, "19:00")]
     expect ann.get(path_of(kestrel)).body == kestrel.body
   })
 }
@@ -1245,9 +1247,9 @@ test "a corrected ship takes only the cranes that it needs in its last hour" {
     ann = agent("ann")
     kestrel = book_kestrel(ann)
     exact = set_moves(ann, kestrel, 210)
-    expect cranes_of(exact) == [7] and exact.text_at("departs") == tomorrow("07:00")
+    expect cranes_of(exact) == [7] and exact.text_at("departs") == on_day(1, "07:00")
     over = set_moves(ann, kestrel, 211)
-    expect cranes_of(over) == [7, 1] and over.text_at("departs") == tomorrow("08:00")
+    expect cranes_of(over) == [7, 1] and over.text_at("departs") == on_day(1, "08:00")
   })
 }
 
@@ -1256,14 +1258,14 @@ test "a corrected ship takes only free cranes, and the same count doesn't plan i
     ann = agent("ann")
     (kestrel, meridian) = (book_kestrel(ann), book_meridian(ann))
     longer = set_moves(ann, kestrel, 600)
-    expect cranes_of(longer) == [7, 7, 2, 2, 2] and longer.text_at("departs") == tomorrow("11:00")
+    expect cranes_of(longer) == [7, 7, 2, 2, 2] and longer.text_at("departs") == on_day(1, "11:00")
     expect ann.get(path_of(meridian)).body == meridian.body
 
     expect ann.delete(path_of(meridian)).status() == 204
     same = set_moves(ann, kestrel, 600)
     expect same.status() == 200 and same.body == longer.body
     sooner = set_moves(ann, kestrel, 601)
-    expect cranes_of(sooner) == [7, 7, 7] and sooner.text_at("departs") == tomorrow("09:00")
+    expect cranes_of(sooner) == [7, 7, 7] and sooner.text_at("departs") == on_day(1, "09:00")
   })
 }
 
@@ -1271,13 +1273,13 @@ test "the hour that a push cost a corrected ship still counts, and what it gives
   with_open_quay(() => {
     ann = agent("ann")
     (a, b) = (book_liner(ann, "06:00", 720), book_liner(ann, "08:00", 3_600))
-    expect reschedule(a, push_request(a, tomorrow("07:00"))).status() == 200
+    expect reschedule(a, push_request(a, on_day(1, "07:00"))).status() == 200
     fields: List<Str> = ["arrives", "berths", "departs", "promised_departs"]
     expect texts_of(ann.get(path_of(b)), fields)
-      == ["08:00", "09:00", "19:00", "18:00"].map(clock => tomorrow(clock))
+      == ["08:00", "09:00", "19:00", "18:00"].map(clock => on_day(1, clock))
     expect texts_of(set_moves(ann, b, 2_880), fields)
-      == ["08:00", "09:00", "17:00", "16:00"].map(clock => tomorrow(clock))
-    expect times_of(book_liner(ann, "12:00", 360)) == (tomorrow("17:00"), tomorrow("18:00"))
+      == ["08:00", "09:00", "17:00", "16:00"].map(clock => on_day(1, clock))
+    expect times_of(book_liner(ann, "12:00", 360)) == (on_day(1, "17:00"), on_day(1, "18:00"))
   })
 }
 
@@ -1314,7 +1316,7 @@ test "only its agent or a planner corrects a booking, which stays theirs and sta
     expect bob.get(path_of(meridian)).body == corrected.body and corrected.int_at("moves") == 2_400
 
     by_planner = set_moves(pat, meridian, 2_700)
-    expect by_planner.text_at("departs") == tomorrow("17:00") and seen(by_planner).firm
+    expect by_planner.text_at("departs") == on_day(1, "17:00") and seen(by_planner).firm
     expect by_planner.text_at("agent_id") == meridian.text_at("agent_id")
     expect bob.get(path_of(meridian)).body == by_planner.body
   })
@@ -1362,7 +1364,7 @@ test "a correction makes just the options that show its ship stale, until it's u
   with_open_quay(() => {
     ann = agent("ann")
     (a, b, c, d) = book_four_liners(ann)
-    choice = push_request(a, tomorrow("08:00"))  // It pushes the next two.
+    choice = push_request(a, on_day(1, "08:00"))  // It pushes the next two.
     ship = [a, b, c, d][at]
     moves = ship.int_at("moves")
     expect cranes_of(set_moves(ann, ship, moves - 1)) == cranes_of(ship)
@@ -1384,23 +1386,23 @@ test "a corrected lender doesn't get its cranes back, and the hour that it lost 
     corrected = set_moves(ann, lender, 2_400)
     expect cranes_of(corrected) == [10, 10, 6, 6, 10, 10, 10, 10, 8]
     expect texts_of(corrected, ["departs", "promised_departs"])
-      == [tomorrow("17:00"), tomorrow("16:00")]
+      == [on_day(1, "17:00"), on_day(1, "16:00")]
     expect ann.get(path_of(late)).body == borrower.body
   })
 }
 
 test "a ship that has lost 24 hours can't be pushed again, whatever its count is corrected to" {
-  (moves, promised) = each((360, tomorrow("09:00")), (7_200, day_after("04:00")))
+  (moves, promised) = each((360, on_day(1, "09:00")), (7_200, on_day(2, "04:00")))
   with_open_quay(() => {
     ann = agent("ann")
     (a, b) = (book_liner(ann, "06:00", 720), book_liner(ann, "08:00", 3_600))
-    for arrives in [tomorrow("17:00"), day_after("04:00"), day_after("06:00")] {
+    for arrives in [on_day(1, "17:00"), on_day(2, "04:00"), on_day(2, "06:00")] {
       expect reschedule(a, push_request(a, arrives)).status() == 200
     }
 
     corrected = set_moves(ann, b, moves)
-    expect texts_of(corrected, ["berths", "promised_departs"]) == [day_after("08:00"), promised]
-    expect not kinds(options_at(a, day_after("07:00"))).has("push")
+    expect texts_of(corrected, ["berths", "promised_departs"]) == [on_day(2, "08:00"), promised]
+    expect not kinds(options_at(a, on_day(2, "07:00"))).has("push")
   })
 }
 
@@ -1408,7 +1410,7 @@ test "a corrected ship is planned at the present rate, and has 30 days from its 
   with_open_quay(() => {
     ann = agent("ann")
     (_, waiting) = (book_liner(ann, "06:00", 720), book_liner(ann, "06:00", 720))
-    expect waiting.text_at("berths") == tomorrow("08:00")
+    expect waiting.text_at("berths") == on_day(1, "08:00")
     faster = Quay { ..sample_quay(), moves_per_crane_hour: 60 }
     expect planner().put("/quay", json.encode(faster)).status() == 200
 
@@ -1425,15 +1427,13 @@ fn wait_until(moment: Str) {
   wait((time.parse(moment) else panic("it isn't a time")) - Clock.now())
 }
 
-fn on_day_four(clock: Str) -> Text { "2027-03-05T{clock}:00+08:00" }
-
 test "a ship that has missed its whole stay is rescheduled, and is still its agent's and firm" {
   with_open_quay(() => {
     (pat, ann) = (planner(), agent("ann"))
     kestrel = book_kestrel(ann)
     expect set_firm(pat, kestrel, true).status() == 200
 
-    wait_until(tomorrow("08:30"))
+    wait_until(on_day(1, "08:30"))
     for client in [ann, pat] {
       expect refusal(client.delete(path_of(kestrel))) == (409, "departed")
       expect refusal(set_moves(client, kestrel, 300)) == (409, "departed")
@@ -1446,20 +1446,20 @@ test "a ship that has missed its whole stay is rescheduled, and is still its age
     expect outlines(options)
       == ["wait at 0 m, 10:00 to 12:00, [7, 5]", "move at 300 m, 10:00 to 12:00, [7, 5]"]
     taken = choose(kestrel, "10:00", options, 0)
-    expect seen(taken).firm and taken.text_at("promised_departs") == tomorrow("12:00")
+    expect seen(taken).firm and taken.text_at("promised_departs") == on_day(1, "12:00")
     expect ann.get(path_of(kestrel)).body == taken.body
 
     kill()
     start([])
     expect all_bookings(ann) == [taken.body] and id_of(taken) == id_of(kestrel)
-    expect pat.get("/quay/plan?at={tomorrow("06:00").percent_encode()}").int_at("ships.size") == 0
+    expect pat.get("/quay/plan?at={on_day(1, "06:00").percent_encode()}").int_at("ships.size") == 0
   })
 }
 
 test "a missed ship whose place no longer suits it can only move, until 72 hours have passed" {
   with_open_quay(() => {
     kestrel = book_kestrel(agent("ann"))
-    wait_until(tomorrow("08:30"))
+    wait_until(on_day(1, "08:30"))
     var silted = sample_quay()
     silted.sections[0].depth_cm = 900
     expect planner().put("/quay", json.encode(silted)).status() == 200
@@ -1468,14 +1468,14 @@ test "a missed ship whose place no longer suits it can only move, until 72 hours
     expect options.status() == 200
     expect outlines(options) == ["move at 400 m, 10:00 to 12:00, [7, 5]"]
 
-    wait_until(on_day_four("07:59"))
-    last = options_at(kestrel, on_day_four("10:00"))
+    wait_until(on_day(4, "07:59"))
+    last = options_at(kestrel, on_day(4, "10:00"))
     expect outlines(last) == outlines(options)
 
-    wait_until(on_day_four("08:00"))
+    wait_until(on_day(4, "08:00"))
     choice =
-      json.object().put("arrives", on_day_four("10:00")).put("option", last.text_at("options.0.id"))
-    expect refusal(options_at(kestrel, on_day_four("10:00"))) == (409, "departed")
+      json.object().put("arrives", on_day(4, "10:00")).put("option", last.text_at("options.0.id"))
+    expect refusal(options_at(kestrel, on_day(4, "10:00"))) == (409, "departed")
     expect refusal(reschedule(kestrel, choice.finish())) == (409, "departed")
     expect planner().get(path_of(kestrel)).body == kestrel.body
   })
@@ -1485,12 +1485,12 @@ test "a missed ship waits for a follower whose stay has begun, and pushes only t
   with_open_quay(() => {
     ann = agent("ann")
     (a, b, c, _) = book_four_liners(ann)
-    wait_until(tomorrow(each("08:00", "08:30")))
+    wait_until(on_day(1, each("08:00", "08:30")))
     options = options_for(a, "09:00")
     expect options.status() == 200
     expect outlines(options)
       == ["wait at 0 m, 20:00 to 22:00, [12, 12]", "push at 0 m, 18:00 to 20:00, [12, 12]"]
-    expect pushed_in(options) == [(id_of(c), tomorrow("20:00"), tomorrow("22:00"))]
+    expect pushed_in(options) == [(id_of(c), on_day(1, "20:00"), on_day(1, "22:00"))]
     expect choose(a, "09:00", options, 1).status() == 200
     expect ann.get(path_of(b)).body == b.body
   })
@@ -1500,12 +1500,12 @@ test "a missed ship waits for a follower whose stay has begun, and pushes only t
 
 fn options_with(booked: Reply, clock: Str, moves: Str) -> Reply {
   planner()
-    .get("{path_of(booked)}/options?arrives={tomorrow(clock).percent_encode()}&moves={moves}")
+    .get("{path_of(booked)}/options?arrives={on_day(1, clock).percent_encode()}&moves={moves}")
 }
 
 fn choose_with(booked: Reply, clock: Str, options: Reply, index: Int, moves: Int) -> Reply {
   choice = json.object()
-    .put("arrives", tomorrow(clock))
+    .put("arrives", on_day(1, clock))
     .put("option", options.text_at("options.{index}.id"))
     .put("moves", moves)
   reschedule(booked, choice.finish())
@@ -1520,7 +1520,7 @@ test "a count that's refused as a correction is recorded by taking an option for
     options = options_with(a, "06:00", "721")
     expect outlines(options)
       == ["wait at 0 m, 18:00 to 21:00, [12, 12, 1]", "push at 0 m, 06:00 to 09:00, [12, 12, 1]"]
-    expect pushed_in(options) == [(id_of(b), tomorrow("09:00"), tomorrow("19:00"))]
+    expect pushed_in(options) == [(id_of(b), on_day(1, "09:00"), on_day(1, "19:00"))]
     expect refusal(choose_with(a, "06:00", options, 1, 722)) == (409, "stale_option")
     expect refusal(choose(a, "06:00", options, 1)) == (409, "stale_option")
     for moves in [0, 1_000_001] {
@@ -1535,7 +1535,7 @@ test "a count that's refused as a correction is recorded by taking an option for
     start([])
     saved = [a, b].map(booked => ann.get(path_of(booked)))
     expect saved.map(ship => (ship.int_at("moves"), ship.text_at("promised_departs")))
-      == [(721, tomorrow("09:00")), (3_600, tomorrow("18:00"))]
+      == [(721, on_day(1, "09:00")), (3_600, on_day(1, "18:00"))]
   })
 }
 
@@ -1565,7 +1565,7 @@ test "a ship can borrow for another count, before its stay, during it or after i
   with_open_quay(() => {
     ann = agent("ann")
     (kestrel, meridian) = (book_kestrel(ann), book_meridian(ann))
-    wait_until(tomorrow(clock))
+    wait_until(on_day(1, clock))
     options = options_with(kestrel, "10:00", "180")
     expect outlines(options).last() == "borrow at 0 m, 10:00 to 11:00, [6]"
     expect choose_with(kestrel, "10:00", options, 2, 180).int_at("moves") == 180
@@ -1579,18 +1579,18 @@ test "a ship at anchor is brought in when its place comes free, and keeps its tr
   with_open_quay(() => {
     ann = agent("ann")
     (a, b) = (book_liner(ann, "06:00", 3_600), book_liner(ann, "07:00", 720))
-    expect times_of(b) == (tomorrow("16:00"), tomorrow("18:00"))
-    wait_until(tomorrow("08:30"))
+    expect times_of(b) == (on_day(1, "16:00"), on_day(1, "18:00"))
+    wait_until(on_day(1, "08:30"))
     expect planner().delete(path_of(a)).status() == 204
 
     options = options_for(b, "07:00")
     expect options.status() == 200
     expect outlines(options) == ["wait at 0 m, 09:00 to 11:00, [12, 12]"]
     expect texts_of(choose(b, "07:00", options, 0), ["arrives", "promised_departs"])
-      == [tomorrow("07:00"), tomorrow("11:00")]
+      == [on_day(1, "07:00"), on_day(1, "11:00")]
 
     expect refusal(book_liner(ann, "07:00", 720)) == (400, "in_the_past")
-    expect book_liner(ann, "09:00", 720).text_at("berths") == tomorrow("11:00")
+    expect book_liner(ann, "09:00", 720).text_at("berths") == on_day(1, "11:00")
     expect refusal(options_at(b, time.format(Clock.now() - 31 * 24h))) == (400, "in_the_past")
   })
 }
@@ -1599,7 +1599,7 @@ test "a ship may have arrived 30 days ago, and then still has 30 days to finish"
   with_open_quay(() => {
     (fits, too_long) = (720 * 360, 720 * 360 + 1)
     late = book_liner(agent("ann"), "06:00", 720)
-    wait_until(tomorrow("05:30"))
+    wait_until(on_day(1, "05:30"))
     arrives = "2027-01-31T05:31:00+08:00"
     path = "{path_of(late)}/options?arrives={arrives.percent_encode()}"
     options = planner().get("{path}&moves={fits}")
@@ -1612,7 +1612,7 @@ test "a ship may have arrived 30 days ago, and then still has 30 days to finish"
       .finish()
     taken = reschedule(late, choice)
     expect texts_of(taken, ["arrives", "berths", "departs"])
-      == [arrives, tomorrow("06:00"), "2027-04-01T06:00:00+08:00"]
+      == [arrives, on_day(1, "06:00"), "2027-04-01T06:00:00+08:00"]
 
     wait(2m)
     expect refusal(planner().get(path)) == (400, "in_the_past")
@@ -1623,7 +1623,7 @@ test "a ship may have arrived 30 days ago, and then still has 30 days to finish"
 test "an option for a ship at anchor is stale once its first hour has begun" {
   with_open_quay(() => {
     kestrel = book_kestrel(agent("ann"))
-    wait_until(tomorrow("08:30"))
+    wait_until(on_day(1, "08:30"))
     options = options_for(kestrel, "07:00")
     expect options.status() == 200
     wait(31m)
@@ -1633,8 +1633,6 @@ test "an option for a ship at anchor is stale once its first hour has begun" {
 
 // ## Loans and promises
 
-fn on_day_three(clock: Str) -> Text { "2027-03-04T{clock}:00+08:00" }
-
 fn loans_in(options: Reply) -> List<SeenOption> {
   json.decode<SeenOptions>(options.body).options.filter(option => option.kind == "borrow")
 }
@@ -1643,44 +1641,44 @@ fn loans_in(options: Reply) -> List<SeenOption> {
 // ship that arrives at `clock` that day.
 fn push_meridian(clock: Str) -> (Reply, Reply) {
   ann = agent("ann")
-  kestrel = book(ann, tomorrow("02:00"), 300, 900, 360)
-  ahead = book(ann, tomorrow("06:00"), 450, 1_500, 6_000)
-  meridian = book(ann, day_after("02:00"), 450, 1_500, 3_000)
-  expect meridian.text_at("promised_departs") == day_after("12:00")
-  expect reschedule(ahead, push_request(ahead, day_after(clock))).status() == 200
+  kestrel = book(ann, on_day(1, "02:00"), 300, 900, 360)
+  ahead = book(ann, on_day(1, "06:00"), 450, 1_500, 6_000)
+  meridian = book(ann, on_day(2, "02:00"), 450, 1_500, 3_000)
+  expect meridian.text_at("promised_departs") == on_day(2, "12:00")
+  expect reschedule(ahead, push_request(ahead, on_day(2, clock))).status() == 200
   (kestrel, meridian)
 }
 
 test "a ship that has been pushed can lend until it's just 24 hours behind its promise" {
   with_open_quay(() => {
     (kestrel, meridian) = push_meridian("05:00")
-    expect times_of(meridian).1 == on_day_three("11:00")
-    [loan] = loans_in(options_at(kestrel, on_day_three("03:00"))) else panic("not one loan")
-    choice = json.object().put("arrives", on_day_three("03:00")).put("option", loan.id)
+    expect times_of(meridian).1 == on_day(3, "11:00")
+    [loan] = loans_in(options_at(kestrel, on_day(3, "03:00"))) else panic("not one loan")
+    choice = json.object().put("arrives", on_day(3, "03:00")).put("option", loan.id)
     expect reschedule(kestrel, choice.finish()).status() == 200
-    expect times_of(meridian).1 == on_day_three("12:00")
+    expect times_of(meridian).1 == on_day(3, "12:00")
   })
 }
 
 test "a ship that's already 24 hours behind its promise can't lend another hour" {
   with_open_quay(() => {
     (kestrel, meridian) = push_meridian("06:00")
-    expect times_of(meridian).1 == on_day_three("12:00")
-    expect kinds(options_at(kestrel, on_day_three("04:00"))) == ["wait", "move"]
+    expect times_of(meridian).1 == on_day(3, "12:00")
+    expect kinds(options_at(kestrel, on_day(3, "04:00"))) == ["wait", "move"]
   })
 }
 
 test "loans that would cost the lender over 24 hours are left out, and the other options stay" {
   with_open_quay(() => {
     ann = agent("ann")
-    kestrel = book(ann, tomorrow("06:00"), 300, 900, 12_600)
-    meridian = book(ann, on_day_three("18:00"), 450, 1_500, 24_000)
-    options = options_at(kestrel, on_day_three("18:00"))
+    kestrel = book(ann, on_day(1, "06:00"), 300, 900, 12_600)
+    meridian = book(ann, on_day(3, "18:00"), 450, 1_500, 24_000)
+    options = options_at(kestrel, on_day(3, "18:00"))
     expect loans_in(options).map(loan => loan.lender?.hours_late else 0) == [23, 16]
 
     expect set_firm(planner(), meridian, true).status() == 200
     expect kinds(options) == ["wait", "move", "borrow", "borrow"]
-    expect outlines(options)[..2] == outlines(options_at(kestrel, on_day_three("18:00")))
+    expect outlines(options)[..2] == outlines(options_at(kestrel, on_day(3, "18:00")))
   })
 }
 
@@ -1690,11 +1688,11 @@ test "a planner sees where each ship and crane is in an hour" {
   with_server(() => {
     open_quay()
     (pat, ann) = (planner(), agent("ann"))
-    deep = book(ann, tomorrow("08:00"), 400, 1_500, 270)
-    feeder = book(ann, tomorrow("08:00"), 100, 900, 60)
+    deep = book(ann, on_day(1, "08:00"), 400, 1_500, 270)
+    feeder = book(ann, on_day(1, "08:00"), 100, 900, 60)
 
     plan = pat.get("/quay/plan?at=2027-03-02T08:59:00%2B08:00")
-    expect plan.text_at("starts") == tomorrow("08:00")
+    expect plan.text_at("starts") == on_day(1, "08:00")
     expect plan.text_at("ships.0.id") == feeder.text_at("id")
     expect plan.text_at("cranes.0.booking_id") == feeder.text_at("id")
     expect plan.json_at("cranes.2") == `{"crane":3,"at_m":100}`
@@ -1712,8 +1710,8 @@ test "the quay can't change in a way that endangers a ship, until that ship has 
   with_server(() => {
     open_quay()
     (pat, ann) = (planner(), agent("ann"))
-    deep = book(ann, tomorrow("08:00"), 290, 1_700, 180)
-    expect book(ann, tomorrow("08:00"), 290, 1_700, 30).int_at("from_m") == 710
+    deep = book(ann, on_day(1, "08:00"), 290, 1_700, 180)
+    expect book(ann, on_day(1, "08:00"), 290, 1_700, 30).int_at("from_m") == 710
 
     quay = sample_quay()
     harmful = [
@@ -1745,7 +1743,7 @@ test "the quay can't change in a way that endangers a ship, until that ship has 
 
 test "a refused quay change names the ship in its way, in Singapore time" {
   with_open_quay(() => {
-    id = book(agent("ann"), tomorrow("09:00"), 290, 1_700, 180).text_at("id")
+    id = book(agent("ann"), on_day(1, "09:00"), 290, 1_700, 180).text_at("id")
     refused = planner().put("/quay", json.encode(Quay { ..sample_quay(), under_keel_cm: 101 }))
     expect refused.text_at("message")
       == `the ship that berths at 400 m at "2027-03-02T09:00:00+08:00" would no longer be safe`
@@ -1755,7 +1753,7 @@ test "a refused quay change names the ship in its way, in Singapore time" {
 
 test "a refused quay change gives the id of the booking in its way, and changes nothing" {
   with_open_quay(() => {
-    deep = book(agent("ann"), tomorrow("06:00"), 450, 1_500, 3_000)
+    deep = book(agent("ann"), on_day(1, "06:00"), 450, 1_500, 3_000)
     refused = planner().put("/quay", json.encode(Quay { ..sample_quay(), under_keel_cm: 400 }))
     expect refused.status() == 409 and refused.text_at("error") == "quay_in_use"
     expect refused.text_at("message").contains(deep.text_at("id"))
@@ -1766,10 +1764,10 @@ test "a refused quay change gives the id of the booking in its way, and changes 
 test "canceling just the bookings that are named lets a quay change through" {
   with_open_quay(() => {
     (pat, ann) = (planner(), agent("ann"))
-    harmless = book(ann, tomorrow("02:00"), 200, 900, 30)
-    too_deep = book(ann, tomorrow("20:00"), 200, 1_700, 30)
-    too_close = book(ann, tomorrow("09:00"), 200, 900, 30)
-    beside = book(ann, tomorrow("08:00"), 150, 900, 600)
+    harmless = book(ann, on_day(1, "02:00"), 200, 900, 30)
+    too_deep = book(ann, on_day(1, "20:00"), 200, 1_700, 30)
+    too_close = book(ann, on_day(1, "09:00"), 200, 900, 30)
+    beside = book(ann, on_day(1, "08:00"), 150, 900, 600)
     expect beside.int_at("from_m") == too_close.int_at("to_m") + 20
 
     stricter = json.encode(Quay { ..sample_quay(), clearance_m: 21, under_keel_cm: 101 })
@@ -1788,7 +1786,7 @@ test "canceling just the bookings that are named lets a quay change through" {
 test "a stay that had ended when the quay changed is still over if the clock is set back" {
   with_open_quay(() => {
     (pat, ann) = (planner(), agent("ann"))
-    deep = book(ann, tomorrow("08:00"), 200, 1_700, 10)
+    deep = book(ann, on_day(1, "08:00"), 200, 1_700, 10)
     wait(20h)  // It's 13:00.
     expect pat.put("/quay", json.encode(Quay { ..sample_quay(), under_keel_cm: 200 })).status()
       == 200
@@ -1798,24 +1796,25 @@ test "a stay that had ended when the quay changed is still over if the clock is 
     expect kinds(options_for(deep, "20:00")).is_empty()
     expect ann.delete(path_of(deep)).text_at("error") == "departed"
     expect set_moves(ann, deep, 20).text_at("error") == "departed"
-    expect book(ann, tomorrow("12:00"), 200, 900, 10).text_at("error") == "in_the_past"
-    expect book(ann, tomorrow("13:00"), 200, 900, 10).status() == 201
+    expect book(ann, on_day(1, "12:00"), 200, 900, 10).text_at("error") == "in_the_past"
+    expect book(ann, on_day(1, "13:00"), 200, 900, 10).status() == 201
   })
 }
 
 test "after a quay change by a fast clock, describing the quay again checks the ships anew" {
   with_open_quay(() => {
     (pat, ann) = (planner(), agent("ann"))
-    deep = book(ann, tomorrow("08:00"), 200, 1_700, 10)
+    deep = book(ann, on_day(1, "08:00"), 200, 1_700, 10)
     shallow = json.encode(Quay { ..sample_quay(), under_keel_cm: 200 })
     move_clock(48h)
     expect pat.put("/quay", shallow).status() == 200
 
     move_clock(-48h)
-    expect book(ann, tomorrow("08:00"), 600, 1_500, 10).text_at("error") == "in_the_past"
+    expect book(ann, on_day(1, "08:00"), 600, 1_500, 10).text_at("error") == "in_the_past"
     expect pat.put("/quay", shallow).text_at("error") == "quay_in_use"
     open_quay()
-    expect book(ann, tomorrow("08:00"), 600, 1_500, 10).text_at("berths") == deep.text_at("departs")
+    expect book(ann, on_day(1, "08:00"), 600, 1_500, 10).text_at("berths")
+      == deep.text_at("departs")
   })
 }
 
@@ -2082,7 +2081,7 @@ test "a ship that has already arrived has the options of one that's ready next, 
 // ## Failures and strangers
 
 fn book_with_key(client: TestClient, i: Int) -> Reply {
-  book(client.with_header("idempotency-key", "key-{i}"), tomorrow("08:00"), 200, 900, 100)
+  book(client.with_header("idempotency-key", "key-{i}"), on_day(1, "08:00"), 200, 900, 100)
 }
 
 test "whatever fails, a confirmed booking is kept and a retry doesn't book twice" {
@@ -2104,7 +2103,7 @@ fn set_up_agent(name: Str) -> Customer {
   password = "{name} password"
   owner = as_user(name).with_login(change_password(agent(name), password, password))
   spare = enter("/login", name)
-  booked = book(owner, tomorrow("08:00"), 300, 900, 900)
+  booked = book(owner, on_day(1, "08:00"), 300, 900, 900)
   expect choose(booked, "10:00", options_for(booked, "10:00"), 0).status() == 200
   expect set_firm(planner(), booked, true).status() == 200
   expect set_moves(owner, booked, 930).status() == 200
@@ -2124,10 +2123,10 @@ fn set_up_agent(name: Str) -> Customer {
 
 // A ship that's late until 10:00, a neighbor that can lend to it, and the request for that loan.
 fn offer_a_loan(ann: TestClient) -> (Reply, Reply, Text) {
-  late = book(ann, tomorrow("06:00"), 300, 900, 360)
-  neighbor = book(ann, tomorrow("08:00"), 450, 1_500, 3_000)
+  late = book(ann, on_day(1, "06:00"), 300, 900, 360)
+  neighbor = book(ann, on_day(1, "08:00"), 450, 1_500, 3_000)
   option = options_for(late, "10:00").text_at("options.2.id")
-  (late, neighbor, json.object().put("arrives", tomorrow("10:00")).put("option", option).finish())
+  (late, neighbor, json.object().put("arrives", on_day(1, "10:00")).put("option", option).finish())
 }
 
 test "whatever fails, a loan changes both ships or neither" {
@@ -2136,7 +2135,7 @@ test "whatever fails, a loan changes both ships or neither" {
     (late, neighbor, choice) = offer_a_loan(ann)
     reply = simulate(() => pat.post("{path_of(late)}/reschedule", choice))
     departures = [late, neighbor].map(booked => ann.get(path_of(booked)).text_at("departs"))
-    is_taken = departures == [tomorrow("12:00"), tomorrow("19:00")]
+    is_taken = departures == [on_day(1, "12:00"), on_day(1, "19:00")]
     expect is_taken or departures == [late.text_at("departs"), neighbor.text_at("departs")]
     if reply.end is :status(200) { expect is_taken }
   })
@@ -2166,13 +2165,13 @@ test "whatever fails, a push changes all of its ships or none" {
   with_open_quay(() => {
     (pat, ann) = (planner(), agent("ann"))
     (a, b, c, d) = book_four_liners(ann)
-    choice = push_request(a, tomorrow("08:00"))
+    choice = push_request(a, on_day(1, "08:00"))
     reply = simulate(() => pat.post("{path_of(a)}/reschedule", choice))
     if all_bookings(ann) == [a.body, b.body, c.body, d.body] {
       expect reply.end is not :status(200)
     } else {
       expect [a, b, c, d].map(booked => times_of(booked).1)
-        == ["10:00", "20:00", "22:00", "23:00"].map(clock => tomorrow(clock))
+        == ["10:00", "20:00", "22:00", "23:00"].map(clock => on_day(1, clock))
     }
   })
 }
@@ -2182,7 +2181,7 @@ test "a ship that's made firm or canceled during a push is either pushed first o
   with_open_quay(() => {
     (pat, ada, ann) = (planner(), admin(), agent("ann"))
     (a, b, c, _) = book_four_liners(ann)
-    choice = push_request(a, tomorrow("08:00"))
+    choice = push_request(a, on_day(1, "08:00"))
     replies = simulate(only: [], () => tasks.map_index(2, i => if i == 0 {
       pat.post("{path_of(a)}/reschedule", choice)
     } else if cancels {
@@ -2193,12 +2192,12 @@ test "a ship that's made firm or canceled during a push is either pushed first o
 
     is_taken = replies[0].status() == 200
     expect is_taken or replies[0].text_at("error") == "stale_option"
-    expect times_of(b).0 == tomorrow(if is_taken { "10:00" } else { "08:00" })
+    expect times_of(b).0 == on_day(1, if is_taken { "10:00" } else { "08:00" })
     if cancels {
       expect replies[1].status() == 204 and ann.get(path_of(c)).status() == 404
     } else {
       expect ann.get(path_of(c)).body == replies[1].body
-      expect times_of(c).0 == tomorrow(if is_taken { "20:00" } else { "18:00" })
+      expect times_of(c).0 == on_day(1, if is_taken { "20:00" } else { "18:00" })
     }
   })
 }
@@ -2207,13 +2206,13 @@ test "of two pushes of the same ship at once, just one is taken" {
   with_open_quay(() => {
     pat = planner()
     (a, b, c, _) = book_four_liners(agent("ann"))
-    requests = [(a, push_request(a, tomorrow("08:00"))), (b, push_request(b, tomorrow("09:00")))]
+    requests = [(a, push_request(a, on_day(1, "08:00"))), (b, push_request(b, on_day(1, "09:00")))]
     statuses = simulate(only: [], () => tasks.map_index(2, i => {
       pat.post("{path_of(requests[i].0)}/reschedule", requests[i].1).status()
     }))
 
     expect statuses.sorted() == [200, 409]
-    expect times_of(c).0 == tomorrow(if statuses[0] == 200 { "20:00" } else { "19:00" })
+    expect times_of(c).0 == on_day(1, if statuses[0] == 200 { "20:00" } else { "19:00" })
   })
 }
 
@@ -2226,26 +2225,26 @@ test "whatever fails, a count changes with its cranes and its promise, and does 
     if reply.end is :status(200) { expect kept.body == reply.body }
     if kept.body != meridian.body {
       expect kept.int_at("moves") == 3_100 and kept.int_at("crane_hours") == 104
-      expect kept.text_at("promised_departs") == tomorrow("19:00")
+      expect kept.text_at("promised_departs") == on_day(1, "19:00")
     }
 
-    expect set_moves(bob, meridian, 3_100).text_at("promised_departs") == tomorrow("19:00")
+    expect set_moves(bob, meridian, 3_100).text_at("promised_departs") == on_day(1, "19:00")
   })
 }
 
 test "a longer stay and a new booking that want the same hour at once don't both get it" {
   with_open_quay(() => {
     (ann, bob) = (agent("ann"), agent("bob"))
-    first = book(ann, tomorrow("08:00"), 600, 1_500, 360)
+    first = book(ann, on_day(1, "08:00"), 600, 1_500, 360)
     replies = simulate(only: [], () => tasks.map_index(2, i => if i == 0 {
       set_moves(ann, first, 720)
     } else {
-      book(bob, tomorrow("09:00"), 600, 1_500, 360)
+      book(bob, on_day(1, "09:00"), 600, 1_500, 360)
     }))
 
     is_longer = replies[0].status() == 200
     expect is_longer or refusal(replies[0]) == (409, "no_room")
-    handover = tomorrow(if is_longer { "10:00" } else { "09:00" })
+    handover = on_day(1, if is_longer { "10:00" } else { "09:00" })
     expect times_of(first).1 == handover and times_of(replies[1]).0 == handover
   })
 }
@@ -2254,7 +2253,7 @@ test "a count that's corrected during a push is kept, whichever comes first" {
   with_open_quay(() => {
     (pat, ann) = (planner(), agent("ann"))
     (a, b) = (book_liner(ann, "06:00", 720), book_liner(ann, "08:00", 3_600))
-    choice = push_request(a, tomorrow("07:00"))
+    choice = push_request(a, on_day(1, "07:00"))
     replies = simulate(only: [], () => tasks.map_index(2, i => if i == 0 {
       pat.post("{path_of(a)}/reschedule", choice)
     } else {
@@ -2266,7 +2265,7 @@ test "a count that's corrected during a push is kept, whichever comes first" {
     kept = ann.get(path_of(b))
     expect kept.body == replies[1].body and kept.int_at("moves") == 2_880
     expect texts_of(kept, ["departs", "promised_departs"])
-      == [tomorrow(if is_pushed { "17:00" } else { "16:00" }), tomorrow("16:00")]
+      == [on_day(1, if is_pushed { "17:00" } else { "16:00" }), on_day(1, "16:00")]
   })
 }
 
@@ -2275,7 +2274,7 @@ test "of a correction and an option for another count at once, the count that's 
     (pat, ann) = (planner(), agent("ann"))
     (a, b) = (book_liner(ann, "06:00", 720), book_liner(ann, "08:00", 3_600))
     choice = json.object()
-      .put("arrives", tomorrow("06:00"))
+      .put("arrives", on_day(1, "06:00"))
       .put("moves", 721)
       .put("option", push_in(options_with(a, "06:00", "721")).id)
       .finish()
@@ -2289,18 +2288,18 @@ test "of a correction and an option for another count at once, the count that's 
     expect is_pushed or refusal(replies[0]) == (409, "stale_option")
     kept = ann.get(path_of(a))
     expect kept.body == replies[1].body and kept.int_at("moves") == 360 and cranes_of(kept) == [12]
-    expect times_of(b).0 == tomorrow(if is_pushed { "09:00" } else { "08:00" })
+    expect times_of(b).0 == on_day(1, if is_pushed { "09:00" } else { "08:00" })
   })
 }
 
 test "of a missed ship's wait and a shallower quay that are asked for at once, just one is accepted" {
   with_open_quay(() => {
     (pat, ada, kestrel) = (planner(), admin(), book_kestrel(agent("ann")))
-    wait_until(tomorrow("08:30"))
+    wait_until(on_day(1, "08:30"))
     options = options_for(kestrel, "10:00")
     shallow = json.encode(Quay { ..sample_quay(), under_keel_cm: 301 })
     choice = json.object()
-      .put("arrives", tomorrow("10:00"))
+      .put("arrives", on_day(1, "10:00"))
       .put("option", options.text_at("options.0.id"))
       .finish()
     statuses = simulate(only: [], () => tasks.map_index(2, i => if i == 0 {
@@ -2318,7 +2317,7 @@ test "of a deep ship and a shallower quay that are asked for at once, just one i
     (pat, ann) = (planner(), agent("ann"))
     shallow = json.encode(Quay { ..sample_quay(), under_keel_cm: 101 })
     statuses = simulate(only: [], () => tasks.map_index(2, i => if i == 0 {
-      book(ann, tomorrow("08:00"), 200, 1_700, 10).status()
+      book(ann, on_day(1, "08:00"), 200, 1_700, 10).status()
     } else {
       pat.put("/quay", shallow).status()
     }))
@@ -2332,14 +2331,14 @@ test "an agent can't tell that another has booked, except by asking for the same
     with_open_quay,
     worlds => {
       (ann, bo) = (agent("ann"), agent("bo"))
-      _ = book(bo, tomorrow("08:00"), 200, 900, 10)
+      _ = book(bo, on_day(1, "08:00"), 200, 900, 10)
       _ = worlds.secretly(
         owner: ann,
         outsiders: [bo, anonymous()],
-        () => book(ann, tomorrow("12:00"), 600, 1_500, 360),
+        () => book(ann, on_day(1, "12:00"), 600, 1_500, 360),
       )
 
-      _ = book(bo, tomorrow("13:00"), 600, 1_500, 360)
+      _ = book(bo, on_day(1, "13:00"), 600, 1_500, 360)
       expect change_password(bo, "ann password", "a new secret").status() == 403
       worlds.also_get(["/bookings?departs_after=2027-01-01T00:00:00Z"])
     },
@@ -2353,16 +2352,16 @@ test "asking for the same hours shows only the space and cranes that are taken" 
     _ = worlds.secretly_either(
       owner: planner(),
       outsiders: [bo, anonymous()],
-      () => book(ann, tomorrow("12:00"), 600, 1_500, 360),
-      () => book(cy, tomorrow("11:20"), 600, 1_700, 331),
+      () => book(ann, on_day(1, "12:00"), 600, 1_500, 360),
+      () => book(cy, on_day(1, "11:20"), 600, 1_700, 331),
     )
 
-    expect book(bo, tomorrow("12:00"), 600, 1_500, 360).text_at("berths") == tomorrow("13:00")
+    expect book(bo, on_day(1, "12:00"), 600, 1_500, 360).text_at("berths") == on_day(1, "13:00")
 
     // One would stay on at that ship's place, and the other beside it.
-    ahead = book(bo, tomorrow("11:00"), 600, 1_500, 30)
+    ahead = book(bo, on_day(1, "11:00"), 600, 1_500, 30)
     expect refusal(set_moves(bo, ahead, 361)) == (409, "no_room")
-    beside = book(bo, tomorrow("10:00"), 200, 900, 30)
+    beside = book(bo, on_day(1, "10:00"), 200, 900, 30)
     expect cranes_of(set_moves(bo, beside, 450))[2] == 0
     expect change_password(bo, "ann password", "a new secret").status() == 403
   })
@@ -2371,7 +2370,7 @@ test "asking for the same hours shows only the space and cranes that are taken" 
 test "a cursor from a planner's list shows an agent nothing of the others" {
   with_open_quay(() => {
     (ann, bo) = (agent("ann"), agent("bo"))
-    for _ in 0..101 { _ = book(ann, tomorrow("08:00"), 200, 900, 10) }
+    for _ in 0..101 { _ = book(ann, on_day(1, "08:00"), 200, 900, 10) }
     for client in [ann, planner()] {
       page = bo.get("/bookings?from={client.get("/bookings").text_at("next")}")
       expect page.body == `{"bookings":[]}`
