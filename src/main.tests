@@ -55,8 +55,10 @@ fn join_as(name: Str, role: Str) -> TestClient {
 
 fn agent(name: Str) -> TestClient { join_as(name, "agent") }
 
+fn describe_quay(by: TestClient, quay: Quay) -> Reply { by.put("/quay", json.encode(quay)) }
+
 fn open_quay() {
-  expect planner().put("/quay", json.encode(sample_quay())).status() == 200
+  expect describe_quay(planner(), sample_quay()).status() == 200
 }
 
 fn with_open_quay(scene: fn()) {
@@ -69,8 +71,7 @@ fn with_open_quay(scene: fn()) {
 // ## Accounts
 
 test "someone who joins can do nothing until a planner lets them in" {
-  with_server(() => {
-    open_quay()
+  with_open_quay(() => {
     ann = enter("/join", "ann")
     expect ann.get("/quay").status() == 403
     expect set_role(ann, "ann", "agent").status() == 403
@@ -98,11 +99,11 @@ test "a planner can't demote another" {
 test "an admin sets a planner back, who keeps their token and their booking" {
   with_open_quay(() => {
     sam = join_as("sam", "planner")
-    booked = book(sam, on_day(1, "06:00"), 300, 900, 360)
+    booked = book_kestrel(sam)
     expect set_role(planner(), "sam", "agent").status() == 403
     expect set_role(admin(), "sam", "agent").status() == 204
 
-    expect sam.put("/quay", json.encode(sample_quay())).status() == 403
+    expect describe_quay(sam, sample_quay()).status() == 403
     expect sam.get("{path_of(booked)}/options?arrives=2027-03-02T02:00:00Z").status() == 403
     expect sam.get(path_of(booked)).body == booked.body
   })
@@ -132,9 +133,9 @@ test "an admin can do what a planner can" {
   with_server(() => {
     ada = admin()
     expect account("ada", ada).role == "admin"
-    expect ada.put("/quay", json.encode(sample_quay())).status() == 200
+    expect describe_quay(ada, sample_quay()).status() == 200
 
-    own = book(ada, on_day(1, "06:00"), 300, 900, 360)
+    own = book_kestrel(ada)
     other = book(agent("ann"), on_day(1, "20:00"), 300, 900, 360)
     expect ada.get("/bookings").int_at("bookings.size") == 2
     expect ada.get("/quay/plan?at=2027-03-02T12:00:00Z").text_at("ships.0.ship") == "ann star"
@@ -209,11 +210,11 @@ test "someone who's set back has none of a planner's powers, even after a restar
   (role, restarts) = (each("agent", "pending"), each(false, true))
   with_open_quay(() => {
     // The settings name Pat as a planner at every start.
-    (pat, ada, quay) = (planner(), admin(), json.encode(sample_quay()))
+    (pat, ada, quay) = (planner(), admin(), sample_quay())
     (late, neighbor, choice) = offer_a_loan(agent("ann"))
     own = book(pat, on_day(0, "18:00"), 200, 900, 600)
     keyed = pat.with_header("idempotency-key", "quay")
-    expect keyed.put("/quay", quay).status() == 200
+    expect describe_quay(keyed, quay).status() == 200
     wait(1h)  // Pat's own stay has begun.
 
     before = all_bookings(ada)
@@ -225,7 +226,7 @@ test "someone who's set back has none of a planner's powers, even after a restar
 
     for client in [pat, keyed, enter("/login", "pat")] {
       refused = [
-        client.put("/quay", quay),
+        describe_quay(client, quay),
         client.get("/quay/plan"),
         client.get("/members"),
         put_role(client, account("ann", ada).id, "pending"),
@@ -295,7 +296,7 @@ fn holder_of(token: Reply) -> TestClient { as_user("holder").with_login(token) }
 test "a password changes only if the old one is right and the new one is good" {
   with_open_quay(() => {
     (ann, spare, bo) = (agent("ann"), enter("/login", "ann"), agent("bo"))
-    booked = book(ann, on_day(1, "06:00"), 300, 900, 360)
+    booked = book_kestrel(ann)
     expect change_password(anonymous(), "ann password", "a new secret").status() == 401
     expect change_password(ann, "bo password", "a new secret").status() == 403
     expect change_password(ann, "", "a new secret").status() == 403
@@ -452,15 +453,15 @@ test "whatever fails, a password and its tokens end together, and do if that was
 
 test "only a planner describes the quay, and it survives a crash" {
   with_server(() => {
-    (pat, body) = (planner(), json.encode(sample_quay()))
-    expect pat.get("/quay").text_at("error") == "no_quay"
-    expect anonymous().put("/quay", body).status() == 401
-    expect agent("ann").put("/quay", body).status() == 403
-    expect pat.put("/quay", body).status() == 200
+    (pat, quay) = (planner(), sample_quay())
+    expect refusal(pat.get("/quay")) == (409, "no_quay")
+    expect describe_quay(anonymous(), quay).status() == 401
+    expect describe_quay(agent("ann"), quay).status() == 403
+    expect describe_quay(pat, quay).status() == 200
 
     kill()
     start([])
-    expect json.decode<Quay>(pat.get("/quay").body) == sample_quay()
+    expect json.decode<Quay>(pat.get("/quay").body) == quay
   })
 }
 
@@ -471,9 +472,9 @@ test "a quay that makes no sense is refused" {
     expect pat.put("/quay", body.replace(`"clearance_m":20`, `"clearance_m":0`)).status() == 400
 
     // 21 cranes that are 50 m apart just fit on 1,000 m.
-    expect pat.put("/quay", json.encode(Quay { ..sample_quay(), cranes: 21 })).status() == 200
-    too_many = pat.put("/quay", json.encode(Quay { ..sample_quay(), cranes: 22 }))
-    expect too_many.status() == 400 and too_many.text_at("error") == "rail_too_short"
+    expect describe_quay(pat, Quay { ..sample_quay(), cranes: 21 }).status() == 200
+    too_many = describe_quay(pat, Quay { ..sample_quay(), cranes: 22 })
+    expect refusal(too_many) == (400, "rail_too_short")
   })
 }
 
@@ -492,11 +493,10 @@ fn book(client: TestClient, arrives: Str, length_m: Int, depth_cm: Int, moves: I
   client.post("/bookings", body.finish())
 }
 
-fn path_of(booked: Reply) -> Text { "/bookings/{booked.text_at("id")}" }
+fn path_of(booked: Reply) -> Text { "/bookings/{id_of(booked)}" }
 
 test "a booking has a place, cranes for each hour and the departure that follows from them" {
-  with_server(() => {
-    open_quay()
+  with_open_quay(() => {
     ann = agent("ann")
     first = book(ann, "2027-03-01T23:20:00Z", 400, 1_500, 1_000)
     expect first.status() == 201
@@ -531,7 +531,7 @@ test "a long stay is planned around a booking that's weeks away" {
     _ = book(ann, on_day(30, "08:00"), 600, 1_500, 360)
 
     // It needs 700 hours, and the other ship's is the 697th from 08:00 tomorrow.
-    expect book(ann, on_day(1, "08:00"), 600, 1_500, 700 * 360).text_at("error") == "no_room"
+    expect refusal(book(ann, on_day(1, "08:00"), 600, 1_500, 700 * 360)) == (409, "no_room")
     long = book(ann, on_day(1, "00:00"), 600, 1_500, 700 * 360)
     expect options_for(long, "04:00").int_at("options.size") == 1
     expect kinds(options_for(long, "05:00")) == ["push"]
@@ -541,28 +541,27 @@ test "a long stay is planned around a booking that's weeks away" {
 test "a request that can't be met says why" {
   with_server(() => {
     ann = agent("ann")
-    expect book(ann, on_day(1, "08:00"), 200, 900, 10).text_at("error") == "no_quay"
+    expect refusal(book(ann, on_day(1, "08:00"), 200, 900, 10)) == (409, "no_quay")
     open_quay()
-    expect book(ann, on_day(1, "08:00"), 200, 1_701, 10).text_at("error") == "does_not_fit"
-    expect book(ann, on_day(1, "08:00"), 601, 1_101, 10).text_at("error") == "does_not_fit"
-    expect book(ann, on_day(1, "08:00"), 200, 900, 1_000_000).text_at("error") == "no_room"
+    expect refusal(book(ann, on_day(1, "08:00"), 200, 1_701, 10)) == (409, "does_not_fit")
+    expect refusal(book(ann, on_day(1, "08:00"), 601, 1_101, 10)) == (409, "does_not_fit")
+    expect refusal(book(ann, on_day(1, "08:00"), 200, 900, 1_000_000)) == (409, "no_room")
     expect book(ann, on_day(1, "08:00"), 200, 900, 0).text_at("field") == "moves"
     expect book(ann, "2027-03-02T08:00:00", 200, 900, 10).text_at("field") == "arrives"
-    expect book(ann, "9999-12-31T23:00:00Z", 200, 900, 10).text_at("error") == "too_far_ahead"
+    expect refusal(book(ann, "9999-12-31T23:00:00Z", 200, 900, 10)) == (400, "too_far_ahead")
 
-    expect book(ann, "2028-03-01T17:01:00+08:00", 200, 900, 10).text_at("error") == "too_far_ahead"
+    expect refusal(book(ann, "2028-03-01T17:01:00+08:00", 200, 900, 10)) == (400, "too_far_ahead")
     expect book(ann, "2028-03-01T17:00:00+08:00", 200, 900, 10).status() == 201
 
     wait(30m)
-    expect book(ann, on_day(0, "17:00"), 200, 900, 10).text_at("error") == "in_the_past"
+    expect refusal(book(ann, on_day(0, "17:00"), 200, 900, 10)) == (400, "in_the_past")
     just_arrived = book(ann, on_day(0, "17:10"), 200, 900, 10)
     expect just_arrived.text_at("berths") == on_day(0, "18:00")
   })
 }
 
 test "agents who ask for the only deep berth at once get it one after another" {
-  with_server(() => {
-    open_quay()
+  with_open_quay(() => {
     agents = [agent("ann"), agent("bo"), agent("cy")]
     replies = simulate(
       only: [],
@@ -576,14 +575,13 @@ test "agents who ask for the only deep berth at once get it one after another" {
 // ## Listing and canceling
 
 test "agents list their own bookings in the order that they leave, and a planner lists all" {
-  with_server(() => {
-    open_quay()
+  with_open_quay(() => {
     (ann, bo) = (agent("ann"), agent("bo"))
     later = book(ann, on_day(1, "12:00"), 200, 900, 10)
     _ = book(bo, on_day(1, "10:00"), 200, 900, 10)
     _ = book(ann, on_day(1, "08:00"), 200, 900, 10)
     expect ann.get("/bookings").int_at("bookings.size") == 2
-    expect ann.get("/bookings").text_at("bookings.1.id") == later.text_at("id")
+    expect ann.get("/bookings").text_at("bookings.1.id") == id_of(later)
     expect planner().get("/bookings").text_at("bookings.1.ship") == "bo star"
 
     wait(16h)  // The first ship has just left.
@@ -594,8 +592,7 @@ test "agents list their own bookings in the order that they leave, and a planner
 }
 
 test "a long list comes in pages" {
-  with_server(() => {
-    open_quay()
+  with_open_quay(() => {
     ann = agent("ann")
     for _ in 0..101 {
       expect book(ann, on_day(1, "08:00"), 200, 900, 10).status() == 201
@@ -610,8 +607,7 @@ test "a long list comes in pages" {
 }
 
 test "canceling frees the place, and gets harder once the stay has begun" {
-  with_server(() => {
-    open_quay()
+  with_open_quay(() => {
     ann = agent("ann")
     first = book(ann, on_day(1, "08:00"), 600, 1_500, 720)
     expect agent("bo").delete(path_of(first)).status() == 404
@@ -622,10 +618,10 @@ test "canceling frees the place, and gets harder once the stay has begun" {
     expect second.text_at("berths") == on_day(1, "08:00")
 
     wait(15h)
-    expect ann.delete(path_of(second)).text_at("error") == "berthed"
+    expect refusal(ann.delete(path_of(second))) == (409, "berthed")
     expect planner().delete(path_of(second)).status() == 204
     wait(4h)
-    expect planner().delete(path_of(third)).text_at("error") == "departed"
+    expect refusal(planner().delete(path_of(third))) == (409, "departed")
   })
 }
 
@@ -645,8 +641,7 @@ fn choose(booked: Reply, clock: Str, options: Reply, index: Int) -> Reply {
 }
 
 test "a planner compares waiting with moving, and nothing changes until they choose" {
-  with_server(() => {
-    open_quay()
+  with_open_quay(() => {
     ann = agent("ann")
     late = book(ann, on_day(1, "08:00"), 200, 900, 300)
     successor = book(agent("bo"), on_day(1, "10:00"), 200, 900, 600)
@@ -665,7 +660,7 @@ test "a planner compares waiting with moving, and nothing changes until they cho
     expect planner().get(path_of(successor)).body == successor.body
 
     wait(18h + 72h)
-    expect options_at(late, on_day(4, "12:00")).text_at("error") == "departed"
+    expect refusal(options_at(late, on_day(4, "12:00"))) == (409, "departed")
   })
 }
 
@@ -681,7 +676,7 @@ fn outlines(options: Reply) -> List<Text> {
 
 test "a move that's no sooner than waiting is to another berth" {
   with_open_quay(() => {
-    late = book(agent("ann"), on_day(1, "06:00"), 300, 900, 360)
+    late = book_kestrel(agent("ann"))
     expect late.int_at("from_m") == 0
     expect outlines(options_for(late, "10:00"))
       == ["wait at 0 m, 10:00 to 12:00, [7, 5]", "move at 300 m, 10:00 to 12:00, [7, 5]"]
@@ -691,8 +686,8 @@ test "a move that's no sooner than waiting is to another berth" {
 test "a move to another berth is offered and can be taken, even if it's slower than waiting" {
   with_open_quay(() => {
     ann = agent("ann")
-    late = book(ann, on_day(1, "06:00"), 300, 900, 360)
-    neighbor = book(ann, on_day(1, "08:00"), 450, 1_500, 3_000)
+    late = book_kestrel(ann)
+    neighbor = book_meridian(ann)
     options = options_for(late, "10:00")
     expect outlines(options) == [
       "wait at 0 m, 10:00 to 16:00, [2, 2, 2, 2, 2, 2]",
@@ -703,8 +698,8 @@ test "a move to another berth is offered and can be taken, even if it's slower t
     expect choose(late, "10:00", options, 1).status() == 200
     observer.expect_as_shown(
       json.decode<SeenOptions>(options.body).options[1].late_ship,
-      json.decode<Seen>(late.body),
-      json.decode<Seen>(ann.get(path_of(late)).body),
+      seen(late),
+      seen(ann.get(path_of(late))),
     )
     expect ann.get(path_of(neighbor)).body == neighbor.body
   })
@@ -727,18 +722,17 @@ test "a ship that's too long for another berth can move only if it would leave s
 }
 
 test "a late ship borrows from a neighbor that's already being worked" {
-  with_server(() => {
-    open_quay()
+  with_open_quay(() => {
     (ann, bo) = (agent("ann"), agent("bo"))
-    late = book(ann, on_day(1, "06:00"), 300, 900, 360)
-    neighbor = book(bo, on_day(1, "08:00"), 450, 1_500, 3_000)
+    late = book_kestrel(ann)
+    neighbor = book_meridian(bo)
     expect neighbor.text_at("departs") == on_day(1, "18:00")
 
     options = options_for(late, "10:00")
     expect options.json_at("options.0.late_ship.cranes_per_hour") == "[2,2,2,2,2,2]"
     expect options.text_at("options.2.kind") == "borrow"
     expect options.json_at("options.2.late_ship.cranes_per_hour") == "[6,6]"
-    expect options.text_at("options.2.lender.id") == neighbor.text_at("id")
+    expect options.text_at("options.2.lender.id") == id_of(neighbor)
     expect options.json_at("options.2.lender.cranes_per_hour") == "[10,10,6,6,10,10,10,10,10,10,8]"
     expect options.int_at("options.2.lender.hours_late") == 1
 
@@ -783,12 +777,12 @@ test "a lender gets back every crane hour, even if the cranes have become faster
   with_open_quay(() => {
     (ann, bo) = (agent("ann"), agent("bo"))
     late = book(ann, on_day(1, "20:00"), 300, 900, 720)
-    neighbor = book(bo, on_day(1, "08:00"), 450, 1_500, 3_000)
+    neighbor = book_meridian(bo)
 
     // By 13:00 the lender has had 50 crane hours, which made only half of its moves.
     wait(19h + 30m)
     faster = Quay { ..sample_quay(), moves_per_crane_hour: 60 }
-    expect planner().put("/quay", json.encode(faster)).status() == 200
+    expect describe_quay(planner(), faster).status() == 200
     options = options_for(late, "13:00")
     expect options.text_at("options.2.kind") == "borrow"
     expect choose(late, "13:00", options, 2).status() == 200
@@ -797,23 +791,21 @@ test "a lender gets back every crane hour, even if the cranes have become faster
 }
 
 test "an option is refused once it would no longer do what it showed" {
-  with_server(() => {
-    open_quay()
+  with_open_quay(() => {
     ann = agent("ann")
     late = book(ann, on_day(1, "08:00"), 600, 1_500, 360)
     options = options_for(late, "12:00")
-    expect choose(late, "11:30", options, 0).text_at("error") == "stale_option"
+    expect refusal(choose(late, "11:30", options, 0)) == (409, "stale_option")
 
     rival = book(ann, on_day(1, "12:00"), 600, 1_500, 360)
-    expect choose(late, "12:00", options, 0).text_at("error") == "stale_option"
+    expect refusal(choose(late, "12:00", options, 0)) == (409, "stale_option")
     expect ann.delete(path_of(rival)).status() == 204
     expect choose(late, "12:00", options, 0).status() == 200
   })
 }
 
 test "two late ships that are offered the same hour can't both take it" {
-  with_server(() => {
-    open_quay()
+  with_open_quay(() => {
     ann = agent("ann")
     ships = List.filled_by(2, _ => book(ann, on_day(1, "08:00"), 600, 1_500, 360))
     offers = ships.map(ship => options_for(ship, "12:00"))
@@ -828,8 +820,8 @@ test "two late ships that are offered the same hour can't both take it" {
 test "a loan is refused once it would cost the lender more than it showed" {
   with_open_quay(() => {
     (ann, bo) = (agent("ann"), agent("bo"))
-    late = book(ann, on_day(1, "06:00"), 300, 900, 360)
-    neighbor = book(bo, on_day(1, "08:00"), 450, 1_500, 3_000)
+    late = book_kestrel(ann)
+    neighbor = book_meridian(bo)
     shown = options_for(late, "10:00")
 
     // This ship takes two cranes from the hour in which the lender would make up for the loan.
@@ -838,7 +830,7 @@ test "a loan is refused once it would cost the lender more than it showed" {
     expect now.json_at("options.2.late_ship") == shown.json_at("options.2.late_ship")
     expect shown.int_at("options.2.lender.hours_late") == 1
       and now.int_at("options.2.lender.hours_late") == 2
-    expect choose(late, "10:00", shown, 2).text_at("error") == "stale_option"
+    expect refusal(choose(late, "10:00", shown, 2)) == (409, "stale_option")
     expect bo.get(path_of(neighbor)).body == neighbor.body
 
     expect ann.delete(path_of(rival)).status() == 204
@@ -849,9 +841,9 @@ test "a loan is refused once it would cost the lender more than it showed" {
 test "a loan is refused once the lender's own booking has changed, even if it would end the same" {
   with_open_quay(() => {
     (ann, bo) = (agent("ann"), agent("bo"))
-    late = book(ann, on_day(1, "06:00"), 300, 900, 360)
+    late = book_kestrel(ann)
     rival = book(ann, on_day(1, "14:00"), 200, 900, 600)
-    neighbor = book(bo, on_day(1, "08:00"), 450, 1_500, 3_000)
+    neighbor = book_meridian(bo)
     expect ann.delete(path_of(rival)).status() == 204
     shown = options_for(late, "10:00")
 
@@ -863,7 +855,7 @@ test "a loan is refused once the lender's own booking has changed, even if it wo
       == shown.json_at("options.2.lender.cranes_per_hour")
     expect shown.int_at("options.2.lender.hours_late") == -1
       and now.int_at("options.2.lender.hours_late") == 1
-    expect choose(late, "10:00", shown, 2).text_at("error") == "stale_option"
+    expect refusal(choose(late, "10:00", shown, 2)) == (409, "stale_option")
     expect choose(late, "10:00", now, 2).status() == 200
   })
 }
@@ -885,10 +877,9 @@ test "a firm ship doesn't lend until a planner clears that" {
     expect neighbor.json_at("firm") == "false" and set_firm(ann, neighbor, true).status() == 403
 
     firm = set_firm(pat, neighbor, true)
-    expect firm.status() == 200
-      and json.decode<Seen>(firm.body) == Seen { ..json.decode<Seen>(neighbor.body), firm: true }
+    expect firm.status() == 200 and seen(firm) == Seen { ..seen(neighbor), firm: true }
     expect kinds(options_for(late, "10:00")) == ["wait", "move"]
-    expect pat.post("{path_of(late)}/reschedule", choice).text_at("error") == "stale_option"
+    expect refusal(pat.post("{path_of(late)}/reschedule", choice)) == (409, "stale_option")
 
     kill()
     start([])
@@ -909,7 +900,7 @@ test "a firm ship doesn't lend until a planner clears that" {
 test "a booking can be made firm until its stay has ended" {
   with_open_quay(() => {
     (pat, ann) = (planner(), agent("ann"))
-    booked = book(ann, on_day(1, "06:00"), 300, 900, 360)
+    booked = book_kestrel(ann)
     expect pat.put("/bookings/nothing/firm", `{"firm":true}`).status() == 404
     expect pat.put("{path_of(booked)}/firm", each(`{}`, `{"firm":null}`, `{"firm":"yes"}`)).status()
       == 400
@@ -921,7 +912,7 @@ test "a booking can be made firm until its stay has ended" {
     wait(1h)
     for wanted in [true, false] {
       refused = set_firm(pat, booked, wanted)
-      expect refused.status() == 409 and refused.text_at("error") == "departed"
+      expect refusal(refused) == (409, "departed")
     }
 
     expect ann.get(path_of(booked)).body == firm.body
@@ -1028,7 +1019,7 @@ test "a pushed ship pushes the next in turn, and the option is stale once that o
 
     expect ann.delete(path_of(c)).status() == 204
     refused = choose(a, "08:00", options, 1)
-    expect refused.status() == 409 and refused.text_at("error") == "stale_option"
+    expect refusal(refused) == (409, "stale_option")
     expect all_bookings(ann) == [a.body, b.body, d.body]
   })
 }
@@ -1046,7 +1037,7 @@ test "a push goes around a firm ship" {
     ]
 
     expect set_firm(pat, c, false).status() == 200 and set_firm(pat, b, true).status() == 200
-    expect choose(a, "08:00", options, 1).text_at("error") == "stale_option"
+    expect refusal(choose(a, "08:00", options, 1)) == (409, "stale_option")
     now = options_for(a, "08:00")
     expect outlines(now).last() == "push at 0 m, 18:00 to 20:00, [12, 12]"
     expect pushed_in(now) == [(id_of(c), on_day(1, "20:00"), on_day(1, "22:00"))]
@@ -1117,7 +1108,7 @@ test "a push is refused once a pushed ship's own booking has changed, even if it
     // It still berths at 08:00.
     expect choose(b, "07:30", options_for(b, "07:30"), 0).status() == 200
     expect pushed_in(options_for(a, "08:00")) == pushed_in(shown)
-    expect choose(a, "08:00", shown, 1).text_at("error") == "stale_option"
+    expect refusal(choose(a, "08:00", shown, 1)) == (409, "stale_option")
   })
 }
 
@@ -1127,12 +1118,12 @@ test "a push is refused once it would push one more ship, but not for a booking 
     (a, _, _, _) = book_four_liners(ann)
     choice = push_request(a, on_day(1, "08:00"))
     rival = book_liner(ann, "20:00", 360)
-    expect reschedule(a, choice).text_at("error") == "stale_option"
+    expect refusal(reschedule(a, choice)) == (409, "stale_option")
 
     expect ann.delete(path_of(rival)).status() == 204
     _ = book_liner(ann, "23:00", 360)
     expect reschedule(a, choice).status() == 200
-    expect reschedule(a, choice).text_at("error") == "stale_option"
+    expect refusal(reschedule(a, choice)) == (409, "stale_option")
   })
 }
 
@@ -1162,7 +1153,7 @@ test "a ship that's in port can push, and a firm one stays firm" {
 
     reply = reschedule(a, choice)
     if is_over {
-      expect reply.text_at("error") == "stale_option" and planner().get(path_of(b)).body == b.body
+      expect refusal(reply) == (409, "stale_option") and planner().get(path_of(b)).body == b.body
     } else {
       expect reply.json_at("firm") == "true"
         and times_of(b) == (on_day(1, "10:00"), on_day(1, "20:00"))
@@ -1174,7 +1165,7 @@ test "a pushed ship gets the crane hours that its moves need at the present rate
   with_open_quay(() => {
     (a, b, _, _) = book_four_liners(agent("ann"))
     faster = Quay { ..sample_quay(), moves_per_crane_hour: 60 }
-    expect planner().put("/quay", json.encode(faster)).status() == 200
+    expect describe_quay(planner(), faster).status() == 200
     expect reschedule(a, push_request(a, on_day(1, "08:00"))).status() == 200
     expect times_of(b) == (on_day(1, "09:00"), on_day(1, "14:00"))
   })
@@ -1412,7 +1403,7 @@ test "a corrected ship is planned at the present rate, and has 30 days from its 
     (_, waiting) = (book_liner(ann, "06:00", 720), book_liner(ann, "06:00", 720))
     expect waiting.text_at("berths") == on_day(1, "08:00")
     faster = Quay { ..sample_quay(), moves_per_crane_hour: 60 }
-    expect planner().put("/quay", json.encode(faster)).status() == 200
+    expect describe_quay(planner(), faster).status() == 200
 
     expect set_moves(ann, waiting, 720).body == waiting.body
     expect cranes_of(set_moves(ann, waiting, 721)) == [12, 1]
@@ -1462,7 +1453,7 @@ test "a missed ship whose place no longer suits it can only move, until 72 hours
     wait_until(on_day(1, "08:30"))
     var silted = sample_quay()
     silted.sections[0].depth_cm = 900
-    expect planner().put("/quay", json.encode(silted)).status() == 200
+    expect describe_quay(planner(), silted).status() == 200
 
     options = options_for(kestrel, "10:00")
     expect options.status() == 200
@@ -1685,30 +1676,28 @@ test "loans that would cost the lender over 24 hours are left out, and the other
 // ## The plan
 
 test "a planner sees where each ship and crane is in an hour" {
-  with_server(() => {
-    open_quay()
+  with_open_quay(() => {
     (pat, ann) = (planner(), agent("ann"))
     deep = book(ann, on_day(1, "08:00"), 400, 1_500, 270)
     feeder = book(ann, on_day(1, "08:00"), 100, 900, 60)
 
     plan = pat.get("/quay/plan?at=2027-03-02T08:59:00%2B08:00")
     expect plan.text_at("starts") == on_day(1, "08:00")
-    expect plan.text_at("ships.0.id") == feeder.text_at("id")
-    expect plan.text_at("cranes.0.booking_id") == feeder.text_at("id")
+    expect plan.text_at("ships.0.id") == id_of(feeder)
+    expect plan.text_at("cranes.0.booking_id") == id_of(feeder)
     expect plan.json_at("cranes.2") == `{"crane":3,"at_m":100}`
-    expect plan.text_at("cranes.11.booking_id") == deep.text_at("id")
+    expect plan.text_at("cranes.11.booking_id") == id_of(deep)
       and plan.int_at("cranes.11.at_m") == 800
 
     expect pat.get("/quay/plan?at=2027-03-02T01:00:00Z").int_at("ships.size") == 0
-    expect pat.get("/quay/plan?at=2027-01-01T00:00:00Z").text_at("error") == "in_the_past"
+    expect refusal(pat.get("/quay/plan?at=2027-01-01T00:00:00Z")) == (400, "in_the_past")
   })
 }
 
 // ## Changing the quay
 
 test "the quay can't change in a way that endangers a ship, until that ship has left" {
-  with_server(() => {
-    open_quay()
+  with_open_quay(() => {
     (pat, ann) = (planner(), agent("ann"))
     deep = book(ann, on_day(1, "08:00"), 290, 1_700, 180)
     expect book(ann, on_day(1, "08:00"), 290, 1_700, 30).int_at("from_m") == 710
@@ -1724,18 +1713,16 @@ test "the quay can't change in a way that endangers a ship, until that ship has 
     ]
 
     for changed in harmful {
-      expect pat.put("/quay", json.encode(changed)).text_at("error") == "quay_in_use"
+      expect refusal(describe_quay(pat, changed)) == (409, "quay_in_use")
     }
 
     expect json.decode<Quay>(pat.get("/quay").body) == quay
-    expect pat.put("/quay", json.encode(Quay { ..quay, cranes: 13 })).status() == 200
+    expect describe_quay(pat, Quay { ..quay, cranes: 13 }).status() == 200
 
     wait(15h)  // The ships are in port.
-    expect pat.put("/quay", json.encode(harmful[0])).status() == 409
+    expect describe_quay(pat, harmful[0]).status() == 409
     wait(1h)
-    for changed in harmful {
-      expect pat.put("/quay", json.encode(changed)).status() == 200
-    }
+    for changed in harmful { expect describe_quay(pat, changed).status() == 200 }
 
     expect ann.get(path_of(deep)).body == deep.body
   })
@@ -1743,8 +1730,8 @@ test "the quay can't change in a way that endangers a ship, until that ship has 
 
 test "a refused quay change names the ship in its way, in Singapore time" {
   with_open_quay(() => {
-    id = book(agent("ann"), on_day(1, "09:00"), 290, 1_700, 180).text_at("id")
-    refused = planner().put("/quay", json.encode(Quay { ..sample_quay(), under_keel_cm: 101 }))
+    id = id_of(book(agent("ann"), on_day(1, "09:00"), 290, 1_700, 180))
+    refused = describe_quay(planner(), Quay { ..sample_quay(), under_keel_cm: 101 })
     expect refused.text_at("message")
       == `the ship that berths at 400 m at "2027-03-02T09:00:00+08:00" would no longer be safe`
         + " (booking {id})"
@@ -1754,9 +1741,9 @@ test "a refused quay change names the ship in its way, in Singapore time" {
 test "a refused quay change gives the id of the booking in its way, and changes nothing" {
   with_open_quay(() => {
     deep = book(agent("ann"), on_day(1, "06:00"), 450, 1_500, 3_000)
-    refused = planner().put("/quay", json.encode(Quay { ..sample_quay(), under_keel_cm: 400 }))
-    expect refused.status() == 409 and refused.text_at("error") == "quay_in_use"
-    expect refused.text_at("message").contains(deep.text_at("id"))
+    refused = describe_quay(planner(), Quay { ..sample_quay(), under_keel_cm: 400 })
+    expect refusal(refused) == (409, "quay_in_use")
+    expect refused.text_at("message").contains(id_of(deep))
     expect json.decode<Quay>(planner().get("/quay").body) == sample_quay()
   })
 }
@@ -1770,13 +1757,13 @@ test "canceling just the bookings that are named lets a quay change through" {
     beside = book(ann, on_day(1, "08:00"), 150, 900, 600)
     expect beside.int_at("from_m") == too_close.int_at("to_m") + 20
 
-    stricter = json.encode(Quay { ..sample_quay(), clearance_m: 21, under_keel_cm: 101 })
+    stricter = Quay { ..sample_quay(), clearance_m: 21, under_keel_cm: 101 }
     for in_the_way in [too_close, too_deep] {
-      expect pat.put("/quay", stricter).text_at("message").contains(in_the_way.text_at("id"))
+      expect describe_quay(pat, stricter).text_at("message").contains(id_of(in_the_way))
       expect pat.delete(path_of(in_the_way)).status() == 204
     }
 
-    expect pat.put("/quay", stricter).status() == 200
+    expect describe_quay(pat, stricter).status() == 200
     expect all_bookings(ann) == [harmless.body, beside.body]
   })
 }
@@ -1788,15 +1775,14 @@ test "a stay that had ended when the quay changed is still over if the clock is 
     (pat, ann) = (planner(), agent("ann"))
     deep = book(ann, on_day(1, "08:00"), 200, 1_700, 10)
     wait(20h)  // It's 13:00.
-    expect pat.put("/quay", json.encode(Quay { ..sample_quay(), under_keel_cm: 200 })).status()
-      == 200
+    expect describe_quay(pat, Quay { ..sample_quay(), under_keel_cm: 200 }).status() == 200
 
     // Its place is too shallow now, so waiting for it mustn't be offered.
     move_clock(-10h)
     expect kinds(options_for(deep, "20:00")).is_empty()
-    expect ann.delete(path_of(deep)).text_at("error") == "departed"
-    expect set_moves(ann, deep, 20).text_at("error") == "departed"
-    expect book(ann, on_day(1, "12:00"), 200, 900, 10).text_at("error") == "in_the_past"
+    expect refusal(ann.delete(path_of(deep))) == (409, "departed")
+    expect refusal(set_moves(ann, deep, 20)) == (409, "departed")
+    expect refusal(book(ann, on_day(1, "12:00"), 200, 900, 10)) == (400, "in_the_past")
     expect book(ann, on_day(1, "13:00"), 200, 900, 10).status() == 201
   })
 }
@@ -1805,13 +1791,13 @@ test "after a quay change by a fast clock, describing the quay again checks the 
   with_open_quay(() => {
     (pat, ann) = (planner(), agent("ann"))
     deep = book(ann, on_day(1, "08:00"), 200, 1_700, 10)
-    shallow = json.encode(Quay { ..sample_quay(), under_keel_cm: 200 })
+    shallow = Quay { ..sample_quay(), under_keel_cm: 200 }
     move_clock(48h)
-    expect pat.put("/quay", shallow).status() == 200
+    expect describe_quay(pat, shallow).status() == 200
 
     move_clock(-48h)
-    expect book(ann, on_day(1, "08:00"), 600, 1_500, 10).text_at("error") == "in_the_past"
-    expect pat.put("/quay", shallow).text_at("error") == "quay_in_use"
+    expect refusal(book(ann, on_day(1, "08:00"), 600, 1_500, 10)) == (400, "in_the_past")
+    expect refusal(describe_quay(pat, shallow)) == (409, "quay_in_use")
     open_quay()
     expect book(ann, on_day(1, "08:00"), 600, 1_500, 10).text_at("berths")
       == deep.text_at("departs")
@@ -1846,7 +1832,7 @@ type Action =
 // `booked` is what the server should hold, in the order that it was booked.
 data Terminal { pat: TestClient, ann: TestClient, quay: Quay, booked: List<Seen> = [] }
 
-fn Terminal.fetch(self, id: Str) -> Seen { json.decode<Seen>(@pat.get("/bookings/{id}").body) }
+fn Terminal.fetch(self, id: Str) -> Seen { seen(@pat.get("/bookings/{id}")) }
 
 fn Terminal.open(self) -> List<Seen> {
   now = Clock.now()
@@ -1856,7 +1842,7 @@ fn Terminal.open(self) -> List<Seen> {
 fn Terminal.book(edit self, class: Class, arrives: Moment) {
   reply = book(@ann, time.format(arrives), class.length_m, class.depth_cm, class.moves)
   expect reply.status() == 201
-  new = json.decode<Seen>(reply.body)
+  new = seen(reply)
   expect (new.length_m, new.depth_cm, new.moves, new.arrives)
     == (class.length_m, class.depth_cm, class.moves, arrives)
   expect new.promised_departs == new.departs and not new.firm
@@ -1898,7 +1884,7 @@ fn Terminal.delay(edit self, at: Int, arrives: Moment, from_last: Int, moves: In
   option = options[from_last % options.size]
   var choice = json.object().put("arrives", time.format(arrives)).put("option", option.id)
   if moves is some(count) { choice = choice.put("moves", count) }
-  now = json.decode<Seen>(@pat.post("/bookings/{late.id}/reschedule", choice.finish()).body)
+  now = seen(@pat.post("/bookings/{late.id}/reschedule", choice.finish()))
   expect now.arrives == arrives and (now.from_m != late.from_m) == (option.kind == "move")
   expect now.promised_departs == now.departs and now.berths >= taken_at
   observer.expect_as_shown(option.late_ship, late, now)
@@ -1954,7 +1940,7 @@ fn Terminal.describe(edit self, rate: CraneRate, first_depth_cm: Centimeters) {
     booking => booking.crane_hours * rate >= booking.moves and observer.is_afloat(quay, booking)
   )
 
-  expect @pat.put("/quay", json.encode(quay)).status() == if is_enough { 200 } else { 409 }
+  expect describe_quay(@pat, quay).status() == if is_enough { 200 } else { 409 }
   if is_enough { @quay = quay }
 }
 
@@ -2085,8 +2071,7 @@ fn book_with_key(client: TestClient, i: Int) -> Reply {
 }
 
 test "whatever fails, a confirmed booking is kept and a retry doesn't book twice" {
-  with_server(() => {
-    open_quay()
+  with_open_quay(() => {
     ann = agent("ann")
     replies = simulate(() => tasks.map_index(3, i => book_with_key(ann, i)))
     for reply in replies {
@@ -2123,8 +2108,8 @@ fn set_up_agent(name: Str) -> Customer {
 
 // A ship that's late until 10:00, a neighbor that can lend to it, and the request for that loan.
 fn offer_a_loan(ann: TestClient) -> (Reply, Reply, Text) {
-  late = book(ann, on_day(1, "06:00"), 300, 900, 360)
-  neighbor = book(ann, on_day(1, "08:00"), 450, 1_500, 3_000)
+  late = book_kestrel(ann)
+  neighbor = book_meridian(ann)
   option = options_for(late, "10:00").text_at("options.2.id")
   (late, neighbor, json.object().put("arrives", on_day(1, "10:00")).put("option", option).finish())
 }
@@ -2155,7 +2140,7 @@ test "a lender that cancels while its cranes are being borrowed stays canceled" 
     if replies[1].status() == 200 {
       expect ann.get(path_of(late)).body == replies[1].body
     } else {
-      expect replies[1].text_at("error") == "stale_option"
+      expect refusal(replies[1]) == (409, "stale_option")
       expect ann.get(path_of(late)).body == late.body
     }
   })
@@ -2191,7 +2176,7 @@ test "a ship that's made firm or canceled during a push is either pushed first o
     }))
 
     is_taken = replies[0].status() == 200
-    expect is_taken or replies[0].text_at("error") == "stale_option"
+    expect is_taken or refusal(replies[0]) == (409, "stale_option")
     expect times_of(b).0 == on_day(1, if is_taken { "10:00" } else { "08:00" })
     if cancels {
       expect replies[1].status() == 204 and ann.get(path_of(c)).status() == 404
@@ -2297,7 +2282,7 @@ test "of a missed ship's wait and a shallower quay that are asked for at once, j
     (pat, ada, kestrel) = (planner(), admin(), book_kestrel(agent("ann")))
     wait_until(on_day(1, "08:30"))
     options = options_for(kestrel, "10:00")
-    shallow = json.encode(Quay { ..sample_quay(), under_keel_cm: 301 })
+    shallow = Quay { ..sample_quay(), under_keel_cm: 301 }
     choice = json.object()
       .put("arrives", on_day(1, "10:00"))
       .put("option", options.text_at("options.0.id"))
@@ -2305,7 +2290,7 @@ test "of a missed ship's wait and a shallower quay that are asked for at once, j
     statuses = simulate(only: [], () => tasks.map_index(2, i => if i == 0 {
       pat.post("{path_of(kestrel)}/reschedule", choice).status()
     } else {
-      ada.put("/quay", shallow).status()
+      describe_quay(ada, shallow).status()
     }))
 
     expect statuses == [200, 409] or statuses == [409, 200]
@@ -2315,11 +2300,11 @@ test "of a missed ship's wait and a shallower quay that are asked for at once, j
 test "of a deep ship and a shallower quay that are asked for at once, just one is accepted" {
   with_open_quay(() => {
     (pat, ann) = (planner(), agent("ann"))
-    shallow = json.encode(Quay { ..sample_quay(), under_keel_cm: 101 })
+    shallow = Quay { ..sample_quay(), under_keel_cm: 101 }
     statuses = simulate(only: [], () => tasks.map_index(2, i => if i == 0 {
       book(ann, on_day(1, "08:00"), 200, 1_700, 10).status()
     } else {
-      pat.put("/quay", shallow).status()
+      describe_quay(pat, shallow).status()
     }))
 
     expect statuses == [201, 409] or statuses == [409, 200]
