@@ -104,7 +104,7 @@ test "an admin sets a planner back, who keeps their token and their booking" {
     expect set_role(admin(), "sam", "agent").status() == 204
 
     expect describe_quay(sam, sample_quay()).status() == 403
-    expect sam.get("{path_of(booked)}/options?arrives=2027-03-02T02:00:00Z").status() == 403
+    expect options_for(booked, on_day(1, "10:00"), by: sam).reply.status() == 403
     expect sam.get(path_of(booked)).body == booked.body
   })
 }
@@ -140,12 +140,9 @@ test "an admin can do what a planner can" {
     expect ada.get("/bookings").int_at("bookings.size") == 2
     expect ada.get("/quay/plan?at=2027-03-02T12:00:00Z").text_at("ships.0.ship") == "ann star"
     for booked in [own, other] {
-      options = ada.get("{path_of(booked)}/options?arrives=2027-03-02T02:00:00Z")
-      choice = json.object()
-        .put("arrives", on_day(1, "10:00"))
-        .put("option", options.text_at("options.0.id"))
-      expect ada.post("{path_of(booked)}/reschedule", choice.finish()).text_at("arrives")
-        == on_day(1, "10:00")
+      options = options_for(booked, "2027-03-02T02:00:00Z", by: ada)
+      choice = Choice { ..options.choice("wait"), arrives: on_day(1, "10:00") }
+      expect reschedule(booked, choice, by: ada).text_at("arrives") == on_day(1, "10:00")
     }
 
     wait(19h)  // Ann's ship berthed at 12:00, after the admin's own.
@@ -232,8 +229,8 @@ test "someone who's set back has none of a planner's powers, even after a restar
         put_role(client, account("ann", ada).id, "pending"),
         put_role(client, account("ann", ada).id, "planner"),
         put_role(client, account("pat", ada).id, "planner"),
-        client.get("{path_of(late)}/options?arrives=2027-03-02T02:00:00Z"),
-        client.post("{path_of(late)}/reschedule", choice),
+        options_for(late, on_day(1, "10:00"), by: client).reply,
+        reschedule(late, choice, by: client),
         set_firm(client, own, true),
       ]
 
@@ -533,8 +530,8 @@ test "a long stay is planned around a booking that's weeks away" {
     // It needs 700 hours, and the other ship's is the 697th from 08:00 tomorrow.
     expect refusal(book(ann, on_day(1, "08:00"), 600, 1_500, 700 * 360)) == (409, "no_room")
     long = book(ann, on_day(1, "00:00"), 600, 1_500, 700 * 360)
-    expect options_for(long, "04:00").int_at("options.size") == 1
-    expect kinds(options_for(long, "05:00")) == ["push"]
+    expect options_for(long, on_day(1, "04:00")).reply.int_at("options.size") == 1
+    expect options_for(long, on_day(1, "05:00")).kinds() == ["push"]
   })
 }
 
@@ -627,46 +624,37 @@ test "canceling frees the place, and gets harder once the stay has begun" {
 
 // ## Late ships
 
-fn options_at(booked: Reply, arrives: Str) -> Reply {
-  planner().get("{path_of(booked)}/options?arrives={arrives.percent_encode()}")
+// The body of a reschedule. `moves` is left out if it's none, and null if it's some(none).
+data Choice is Json { arrives: Text, moves: Int??, option: Text }
+
+// The reply to a request for a ship's options, and what they were asked for.
+data Options { reply: Reply, arrives: Text, moves: Int? }
+
+fn options_path(booked: Reply, arrives: Str) -> Text {
+  "{path_of(booked)}/options?arrives={arrives.percent_encode()}"
 }
 
-fn options_for(booked: Reply, clock: Str) -> Reply { options_at(booked, on_day(1, clock)) }
-
-fn choose(booked: Reply, clock: Str, options: Reply, index: Int) -> Reply {
-  choice = json.object()
-    .put("arrives", on_day(1, clock))
-    .put("option", options.text_at("options.{index}.id"))
-  planner().post("{path_of(booked)}/reschedule", choice.finish())
+fn options_for(booked: Reply, arrives: Str, moves: Int? = none, by: TestClient? = none) -> Options {
+  with_count = moves.map(count => "&moves={count}") else ""
+  reply = (by else planner()).get("{options_path(booked, arrives)}{with_count}")
+  Options { reply, arrives, moves }
 }
 
-test "a planner compares waiting with moving, and nothing changes until they choose" {
-  with_open_quay(() => {
-    ann = agent("ann")
-    late = book(ann, on_day(1, "08:00"), 200, 900, 300)
-    successor = book(agent("bo"), on_day(1, "10:00"), 200, 900, 600)
-    options = options_for(late, "09:00")
-    expect options.text_at("options.0.kind") == "wait"
-      and options.int_at("options.0.late_ship.hours_late") == 6
-    expect options.text_at("options.1.kind") == "move"
-      and options.int_at("options.1.late_ship.hours_late") == 1
-    expect ann.get(path_of(late)).body == late.body
-
-    moved = choose(late, "09:00", options, 1)
-    expect moved.text_at("arrives") == on_day(1, "09:00")
-      and moved.text_at("departs") == on_day(1, "11:00")
-    expect moved.int_at("from_m") == options.int_at("options.1.late_ship.from_m")
-    expect ann.get(path_of(late)).body == moved.body
-    expect planner().get(path_of(successor)).body == successor.body
-
-    wait(18h + 72h)
-    expect refusal(options_at(late, on_day(4, "12:00"))) == (409, "departed")
-  })
+// Every test that reads the options also checks the order of their kinds.
+fn Options.listed(self) -> List<SeenOption> {
+  expect @reply.status() == 200
+  options = json.decode<SeenOptions>(@reply.body).options
+  order: List<Text> = ["wait", "move", "borrow", "push"]
+  expect options.map(option => order.find(option.kind) else panic("an unknown kind")).is_sorted()
+  expect options.count(option => option.kind == "push") <= 1
+  options
 }
+
+fn Options.kinds(self) -> List<Text> { @listed().map(option => option.kind) }
 
 // Each option's kind, and the late ship's place, hours and cranes.
-fn outlines(options: Reply) -> List<Text> {
-  json.decode<SeenOptions>(options.body).options.map(option => {
+fn Options.outlines(self) -> List<Text> {
+  @listed().map(option => {
     ship = option.late_ship
     (berths, departs) =
       (hours.local_time(ship.berths)[11..16], hours.local_time(ship.departs)[11..16])
@@ -674,11 +662,59 @@ fn outlines(options: Reply) -> List<Text> {
   })
 }
 
+fn Options.first(self, kind: Str) -> SeenOption {
+  @listed().first_where(option => option.kind == kind) else panic("that kind isn't on offer")
+}
+
+// Each pushed ship's id, berthing and departure.
+fn Options.pushed(self) -> List<(Text, Text, Text)> {
+  pushed = @first("push").pushed else panic("a push lists its ships")
+  pushed.map(ship => (ship.id, hours.local_time(ship.berths), hours.local_time(ship.departs)))
+}
+
+// Asks for the first option of a kind, with the arrival and the count that it was listed for.
+fn Options.choice(self, kind: Str) -> Choice {
+  Choice { arrives: @arrives, moves: @moves.map(count => some(count)), option: @first(kind).id }
+}
+
+fn reschedule(booked: Reply, choice: Choice, by: TestClient? = none) -> Reply {
+  (by else planner()).post("{path_of(booked)}/reschedule", json.encode(choice))
+}
+
+// Takes the first option of a kind that's on offer now.
+fn take_option(booked: Reply, arrives: Str, kind: Str) -> Reply {
+  reschedule(booked, options_for(booked, arrives).choice(kind))
+}
+
+test "a planner compares waiting with moving, and nothing changes until they choose" {
+  with_open_quay(() => {
+    ann = agent("ann")
+    late = book(ann, on_day(1, "08:00"), 200, 900, 300)
+    successor = book(agent("bo"), on_day(1, "10:00"), 200, 900, 600)
+    options = options_for(late, on_day(1, "09:00"))
+    expect options.reply.text_at("options.0.kind") == "wait"
+      and options.reply.int_at("options.0.late_ship.hours_late") == 6
+    expect options.reply.text_at("options.1.kind") == "move"
+      and options.reply.int_at("options.1.late_ship.hours_late") == 1
+    expect ann.get(path_of(late)).body == late.body
+
+    moved = reschedule(late, options.choice("move"))
+    expect moved.text_at("arrives") == on_day(1, "09:00")
+      and moved.text_at("departs") == on_day(1, "11:00")
+    expect moved.int_at("from_m") == options.reply.int_at("options.1.late_ship.from_m")
+    expect ann.get(path_of(late)).body == moved.body
+    expect planner().get(path_of(successor)).body == successor.body
+
+    wait(18h + 72h)
+    expect refusal(options_for(late, on_day(4, "12:00")).reply) == (409, "departed")
+  })
+}
+
 test "a move that's no sooner than waiting is to another berth" {
   with_open_quay(() => {
     late = book_kestrel(agent("ann"))
     expect late.int_at("from_m") == 0
-    expect outlines(options_for(late, "10:00"))
+    expect options_for(late, on_day(1, "10:00")).outlines()
       == ["wait at 0 m, 10:00 to 12:00, [7, 5]", "move at 300 m, 10:00 to 12:00, [7, 5]"]
   })
 }
@@ -688,16 +724,16 @@ test "a move to another berth is offered and can be taken, even if it's slower t
     ann = agent("ann")
     late = book_kestrel(ann)
     neighbor = book_meridian(ann)
-    options = options_for(late, "10:00")
-    expect outlines(options) == [
+    options = options_for(late, on_day(1, "10:00"))
+    expect options.outlines() == [
       "wait at 0 m, 10:00 to 16:00, [2, 2, 2, 2, 2, 2]",
       "move at 300 m, 18:00 to 20:00, [7, 5]",
       "borrow at 0 m, 10:00 to 12:00, [6, 6]",
     ]
 
-    expect choose(late, "10:00", options, 1).status() == 200
+    expect reschedule(late, options.choice("move")).status() == 200
     observer.expect_as_shown(
-      json.decode<SeenOptions>(options.body).options[1].late_ship,
+      options.first("move").late_ship,
       seen(late),
       seen(ann.get(path_of(late))),
     )
@@ -709,11 +745,11 @@ test "a ship that's too long for another berth can move only if it would leave s
   with_open_quay(() => {
     ann = agent("ann")
     late = book(ann, on_day(1, "06:00"), 600, 900, 360)
-    expect outlines(options_for(late, "10:00")) == ["wait at 0 m, 10:00 to 11:00, [12]"]
+    expect options_for(late, on_day(1, "10:00")).outlines() == ["wait at 0 m, 10:00 to 11:00, [12]"]
 
     successor = book(ann, on_day(1, "08:00"), 100, 900, 900)
     expect successor.int_at("from_m") == 0 and successor.text_at("departs") == on_day(1, "18:00")
-    expect outlines(options_for(late, "10:00")) == [
+    expect options_for(late, on_day(1, "10:00")).outlines() == [
       "wait at 0 m, 18:00 to 19:00, [12]",
       "move at 120 m, 10:00 to 12:00, [9, 3]",
       "push at 0 m, 10:00 to 11:00, [12]",
@@ -728,15 +764,16 @@ test "a late ship borrows from a neighbor that's already being worked" {
     neighbor = book_meridian(bo)
     expect neighbor.text_at("departs") == on_day(1, "18:00")
 
-    options = options_for(late, "10:00")
-    expect options.json_at("options.0.late_ship.cranes_per_hour") == "[2,2,2,2,2,2]"
-    expect options.text_at("options.2.kind") == "borrow"
-    expect options.json_at("options.2.late_ship.cranes_per_hour") == "[6,6]"
-    expect options.text_at("options.2.lender.id") == id_of(neighbor)
-    expect options.json_at("options.2.lender.cranes_per_hour") == "[10,10,6,6,10,10,10,10,10,10,8]"
-    expect options.int_at("options.2.lender.hours_late") == 1
+    options = options_for(late, on_day(1, "10:00"))
+    expect options.reply.json_at("options.0.late_ship.cranes_per_hour") == "[2,2,2,2,2,2]"
+    expect options.reply.text_at("options.2.kind") == "borrow"
+    expect options.reply.json_at("options.2.late_ship.cranes_per_hour") == "[6,6]"
+    expect options.reply.text_at("options.2.lender.id") == id_of(neighbor)
+    expect options.reply.json_at("options.2.lender.cranes_per_hour")
+      == "[10,10,6,6,10,10,10,10,10,10,8]"
+    expect options.reply.int_at("options.2.lender.hours_late") == 1
 
-    expect choose(late, "10:00", options, 2).text_at("departs") == on_day(1, "12:00")
+    expect reschedule(late, options.choice("borrow")).text_at("departs") == on_day(1, "12:00")
     lent = bo.get(path_of(neighbor))
     expect lent.text_at("departs") == on_day(1, "19:00") and lent.int_at("crane_hours") == 100
     expect lent.json_at("hours.1") == neighbor.json_at("hours.1")
@@ -748,8 +785,7 @@ test "a ship is promised the departure that it's booked or rescheduled for, even
     ann = agent("ann")
     (late, neighbor, choice) = offer_a_loan(ann)
     expect late.text_at("promised_departs") == on_day(1, "08:00")
-    expect planner().post("{path_of(late)}/reschedule", choice).text_at("promised_departs")
-      == on_day(1, "12:00")
+    expect reschedule(late, choice).text_at("promised_departs") == on_day(1, "12:00")
 
     lent = ann.get(path_of(neighbor))
     expect lent.text_at("departs") == on_day(1, "19:00")
@@ -764,12 +800,12 @@ test "a lender keeps a crane while it stays on to make up for the loan" {
     late = book(agent("ann"), on_day(1, "08:00"), 550, 900, 1_650)
 
     // The late ship is long enough to use all twelve cranes, and too long for another berth.
-    options = options_for(late, "18:00")
-    expect options.int_at("options.size") == 2
-    expect options.json_at("options.1.lender.cranes_per_hour")
+    options = options_for(late, on_day(1, "18:00"))
+    expect options.reply.int_at("options.size") == 2
+    expect options.reply.json_at("options.1.lender.cranes_per_hour")
       == "[4,4,4,4,4,4,4,4,4,4,1,1,1,1,1,3]"
-    expect options.json_at("options.1.late_ship.cranes_per_hour") == "[11,11,11,11,11]"
-    expect choose(late, "18:00", options, 1).status() == 200
+    expect options.reply.json_at("options.1.late_ship.cranes_per_hour") == "[11,11,11,11,11]"
+    expect reschedule(late, options.choice("borrow")).status() == 200
   })
 }
 
@@ -783,9 +819,9 @@ test "a lender gets back every crane hour, even if the cranes have become faster
     wait(19h + 30m)
     faster = Quay { ..sample_quay(), moves_per_crane_hour: 60 }
     expect describe_quay(planner(), faster).status() == 200
-    options = options_for(late, "13:00")
-    expect options.text_at("options.2.kind") == "borrow"
-    expect choose(late, "13:00", options, 2).status() == 200
+    options = options_for(late, on_day(1, "13:00"))
+    expect options.reply.text_at("options.2.kind") == "borrow"
+    expect reschedule(late, options.choice("borrow")).status() == 200
     expect bo.get(path_of(neighbor)).int_at("crane_hours") == 100
   })
 }
@@ -794,24 +830,27 @@ test "an option is refused once it would no longer do what it showed" {
   with_open_quay(() => {
     ann = agent("ann")
     late = book(ann, on_day(1, "08:00"), 600, 1_500, 360)
-    options = options_for(late, "12:00")
-    expect refusal(choose(late, "11:30", options, 0)) == (409, "stale_option")
+    options = options_for(late, on_day(1, "12:00"))
+    expect refusal(reschedule(late, Choice {
+      ..options.choice("wait"),
+      arrives: on_day(1, "11:30"),
+    })) == (409, "stale_option")
 
     rival = book(ann, on_day(1, "12:00"), 600, 1_500, 360)
-    expect refusal(choose(late, "12:00", options, 0)) == (409, "stale_option")
+    expect refusal(reschedule(late, options.choice("wait"))) == (409, "stale_option")
     expect ann.delete(path_of(rival)).status() == 204
-    expect choose(late, "12:00", options, 0).status() == 200
+    expect reschedule(late, options.choice("wait")).status() == 200
   })
 }
 
 test "two late ships that are offered the same hour can't both take it" {
   with_open_quay(() => {
-    ann = agent("ann")
+    (pat, ann) = (planner(), agent("ann"))
     ships = List.filled_by(2, _ => book(ann, on_day(1, "08:00"), 600, 1_500, 360))
-    offers = ships.map(ship => options_for(ship, "12:00"))
+    choices = ships.map(ship => options_for(ship, on_day(1, "12:00")).choice("wait"))
     statuses = simulate(
       only: [],
-      () => tasks.map_index(2, i => choose(ships[i], "12:00", offers[i], 0).status()),
+      () => tasks.map_index(2, i => reschedule(ships[i], choices[i], by: pat).status()),
     )
     expect statuses.sorted() == [200, 409]
   })
@@ -822,19 +861,19 @@ test "a loan is refused once it would cost the lender more than it showed" {
     (ann, bo) = (agent("ann"), agent("bo"))
     late = book_kestrel(ann)
     neighbor = book_meridian(bo)
-    shown = options_for(late, "10:00")
+    shown = options_for(late, on_day(1, "10:00"))
 
     // This ship takes two cranes from the hour in which the lender would make up for the loan.
     rival = book(ann, on_day(1, "18:00"), 200, 900, 150)
-    now = options_for(late, "10:00")
-    expect now.json_at("options.2.late_ship") == shown.json_at("options.2.late_ship")
-    expect shown.int_at("options.2.lender.hours_late") == 1
-      and now.int_at("options.2.lender.hours_late") == 2
-    expect refusal(choose(late, "10:00", shown, 2)) == (409, "stale_option")
+    now = options_for(late, on_day(1, "10:00"))
+    expect now.reply.json_at("options.2.late_ship") == shown.reply.json_at("options.2.late_ship")
+    expect shown.reply.int_at("options.2.lender.hours_late") == 1
+      and now.reply.int_at("options.2.lender.hours_late") == 2
+    expect refusal(reschedule(late, shown.choice("borrow"))) == (409, "stale_option")
     expect bo.get(path_of(neighbor)).body == neighbor.body
 
     expect ann.delete(path_of(rival)).status() == 204
-    expect choose(late, "10:00", shown, 2).status() == 200
+    expect reschedule(late, shown.choice("borrow")).status() == 200
   })
 }
 
@@ -845,18 +884,18 @@ test "a loan is refused once the lender's own booking has changed, even if it wo
     rival = book(ann, on_day(1, "14:00"), 200, 900, 600)
     neighbor = book_meridian(bo)
     expect ann.delete(path_of(rival)).status() == 204
-    shown = options_for(late, "10:00")
+    shown = options_for(late, on_day(1, "10:00"))
 
     // With the rival gone, the lender can be booked to leave sooner. The same loan then delays it.
-    expect choose(neighbor, "08:00", options_for(neighbor, "08:00"), 0).status() == 200
-    now = options_for(late, "10:00")
-    expect now.json_at("options.2.late_ship") == shown.json_at("options.2.late_ship")
-    expect now.json_at("options.2.lender.cranes_per_hour")
-      == shown.json_at("options.2.lender.cranes_per_hour")
-    expect shown.int_at("options.2.lender.hours_late") == -1
-      and now.int_at("options.2.lender.hours_late") == 1
-    expect refusal(choose(late, "10:00", shown, 2)) == (409, "stale_option")
-    expect choose(late, "10:00", now, 2).status() == 200
+    expect take_option(neighbor, on_day(1, "08:00"), "wait").status() == 200
+    now = options_for(late, on_day(1, "10:00"))
+    expect now.reply.json_at("options.2.late_ship") == shown.reply.json_at("options.2.late_ship")
+    expect now.reply.json_at("options.2.lender.cranes_per_hour")
+      == shown.reply.json_at("options.2.lender.cranes_per_hour")
+    expect shown.reply.int_at("options.2.lender.hours_late") == -1
+      and now.reply.int_at("options.2.lender.hours_late") == 1
+    expect refusal(reschedule(late, shown.choice("borrow"))) == (409, "stale_option")
+    expect reschedule(late, now.choice("borrow")).status() == 200
   })
 }
 
@@ -864,10 +903,6 @@ test "a loan is refused once the lender's own booking has changed, even if it wo
 
 fn set_firm(by: TestClient, booked: Reply, firm: Bool) -> Reply {
   by.put("{path_of(booked)}/firm", json.object().put("firm", firm).finish())
-}
-
-fn kinds(options: Reply) -> List<Text> {
-  json.decode<SeenOptions>(options.body).options.map(option => option.kind)
 }
 
 test "a firm ship doesn't lend until a planner clears that" {
@@ -878,19 +913,19 @@ test "a firm ship doesn't lend until a planner clears that" {
 
     firm = set_firm(pat, neighbor, true)
     expect firm.status() == 200 and seen(firm) == Seen { ..seen(neighbor), firm: true }
-    expect kinds(options_for(late, "10:00")) == ["wait", "move"]
-    expect refusal(pat.post("{path_of(late)}/reschedule", choice)) == (409, "stale_option")
+    expect options_for(late, on_day(1, "10:00")).kinds() == ["wait", "move"]
+    expect refusal(reschedule(late, choice, by: pat)) == (409, "stale_option")
 
     kill()
     start([])
-    expect kinds(options_for(late, "10:00")) == ["wait", "move"]
+    expect options_for(late, on_day(1, "10:00")).kinds() == ["wait", "move"]
     expect ann.get(path_of(neighbor)).body == firm.body
     expect ann.get("/bookings").json_at("bookings.1.firm") == "true"
 
     expect set_firm(pat, neighbor, false).body == neighbor.body
-    options = options_for(late, "10:00")
-    expect kinds(options) == ["wait", "move", "borrow"]
-    expect choose(late, "10:00", options, 2).status() == 200
+    options = options_for(late, on_day(1, "10:00"))
+    expect options.kinds() == ["wait", "move", "borrow"]
+    expect reschedule(late, options.choice("borrow")).status() == 200
     lent = ann.get(path_of(neighbor))
     expect lent.text_at("departs") == on_day(1, "19:00")
       and lent.text_at("promised_departs") == on_day(1, "18:00")
@@ -924,7 +959,8 @@ test "a firm ship can be rescheduled by any option, stays firm, and can be cance
     ann = agent("ann")
     (late, _, _) = offer_a_loan(ann)
     expect set_firm(planner(), late, true).status() == 200
-    expect choose(late, "10:00", options_for(late, "10:00"), each(0..3)).json_at("firm") == "true"
+    expect take_option(late, on_day(1, "10:00"), each("wait", "move", "borrow")).json_at("firm")
+      == "true"
     expect ann.delete(path_of(late)).status() == 204
   })
 }
@@ -946,30 +982,6 @@ fn book_four_liners(client: TestClient) -> (Reply, Reply, Reply, Reply) {
   )
 }
 
-fn push_in(options: Reply) -> SeenOption {
-  last = json.decode<SeenOptions>(options.body).options.last() else panic("there's no option")
-  expect last.kind == "push"
-  last
-}
-
-// The request that takes the push that's on offer now.
-fn push_request(booked: Reply, arrives: Str) -> Text {
-  json.object()
-    .put("arrives", arrives)
-    .put("option", push_in(options_at(booked, arrives)).id)
-    .finish()
-}
-
-fn reschedule(booked: Reply, choice: Str) -> Reply {
-  planner().post("{path_of(booked)}/reschedule", choice)
-}
-
-// Each pushed ship's id, berthing and departure.
-fn pushed_in(options: Reply) -> List<(Text, Text, Text)> {
-  pushed = push_in(options).pushed else panic("a push lists its ships")
-  pushed.map(ship => (ship.id, hours.local_time(ship.berths), hours.local_time(ship.departs)))
-}
-
 fn id_of(booked: Reply) -> Text { booked.text_at("id") }
 
 fn times_of(booked: Reply) -> (Text, Text) {
@@ -981,16 +993,16 @@ test "a late ship pushes back the next, whose agent sees only their own booking 
   with_open_quay(() => {
     (ann, bob) = (agent("ann"), agent("bob"))
     (a, b) = (book_liner(ann, "06:00", 720), book_liner(bob, "08:00", 3_600))
-    expect kinds(options_for(a, "18:00")) == ["wait"]
+    expect options_for(a, on_day(1, "18:00")).kinds() == ["wait"]
 
-    options = options_for(a, "07:00")
-    expect outlines(options)
+    options = options_for(a, on_day(1, "07:00"))
+    expect options.outlines()
       == ["wait at 0 m, 18:00 to 20:00, [12, 12]", "push at 0 m, 07:00 to 09:00, [12, 12]"]
-    expect pushed_in(options) == [(id_of(b), on_day(1, "09:00"), on_day(1, "19:00"))]
-    expect options.int_at("options.1.pushed.0.hours_late") == 1
-    expect not options.json_at("options.0").contains("pushed")
+    expect options.pushed() == [(id_of(b), on_day(1, "09:00"), on_day(1, "19:00"))]
+    expect options.reply.int_at("options.1.pushed.0.hours_late") == 1
+    expect not options.reply.json_at("options.0").contains("pushed")
     expect bob.get(path_of(b)).body == b.body
-    expect choose(a, "07:00", options, 1).status() == 200
+    expect reschedule(a, options.choice("push")).status() == 200
 
     kill()
     start([])
@@ -1009,16 +1021,16 @@ test "a pushed ship pushes the next in turn, and the option is stale once that o
   with_open_quay(() => {
     ann = agent("ann")
     (a, b, c, d) = book_four_liners(ann)
-    options = options_for(a, "08:00")
-    expect outlines(options)
+    options = options_for(a, on_day(1, "08:00"))
+    expect options.outlines()
       == ["wait at 0 m, 20:00 to 22:00, [12, 12]", "push at 0 m, 08:00 to 10:00, [12, 12]"]
-    expect pushed_in(options) == [
+    expect options.pushed() == [
       (id_of(b), on_day(1, "10:00"), on_day(1, "20:00")),
       (id_of(c), on_day(1, "20:00"), on_day(1, "22:00")),
     ]
 
     expect ann.delete(path_of(c)).status() == 204
-    refused = choose(a, "08:00", options, 1)
+    refused = reschedule(a, options.choice("push"))
     expect refusal(refused) == (409, "stale_option")
     expect all_bookings(ann) == [a.body, b.body, d.body]
   })
@@ -1029,18 +1041,18 @@ test "a push goes around a firm ship" {
     pat = planner()
     (a, b, c, d) = book_four_liners(agent("ann"))
     expect set_firm(pat, c, true).status() == 200
-    options = options_for(a, "08:00")
-    expect outlines(options).last() == "push at 0 m, 08:00 to 10:00, [12, 12]"
-    expect pushed_in(options) == [
+    options = options_for(a, on_day(1, "08:00"))
+    expect options.outlines().last() == "push at 0 m, 08:00 to 10:00, [12, 12]"
+    expect options.pushed() == [
       (id_of(b), on_day(1, "20:00"), on_day(2, "06:00")),
       (id_of(d), on_day(2, "06:00"), on_day(2, "07:00")),
     ]
 
     expect set_firm(pat, c, false).status() == 200 and set_firm(pat, b, true).status() == 200
-    expect refusal(choose(a, "08:00", options, 1)) == (409, "stale_option")
-    now = options_for(a, "08:00")
-    expect outlines(now).last() == "push at 0 m, 18:00 to 20:00, [12, 12]"
-    expect pushed_in(now) == [(id_of(c), on_day(1, "20:00"), on_day(1, "22:00"))]
+    expect refusal(reschedule(a, options.choice("push"))) == (409, "stale_option")
+    now = options_for(a, on_day(1, "08:00"))
+    expect now.outlines().last() == "push at 0 m, 18:00 to 20:00, [12, 12]"
+    expect now.pushed() == [(id_of(c), on_day(1, "20:00"), on_day(1, "22:00"))]
   })
 }
 
@@ -1048,14 +1060,15 @@ test "however often a ship is pushed, it leaves within 24 hours of its promise" 
   with_open_quay(() => {
     ann = agent("ann")
     (a, b) = (book_liner(ann, "06:00", 720), book_liner(ann, "08:00", 3_600))
-    expect reschedule(a, push_request(a, on_day(1, "17:00"))).status() == 200
+    expect take_option(a, on_day(1, "17:00"), "push").status() == 200
     expect times_of(b) == (on_day(1, "19:00"), on_day(2, "05:00"))
-    expect reschedule(a, push_request(a, on_day(2, "04:00"))).status() == 200
+    expect take_option(a, on_day(2, "04:00"), "push").status() == 200
     expect times_of(b) == (on_day(2, "06:00"), on_day(2, "16:00"))
 
-    expect pushed_in(options_at(a, on_day(2, "06:00")))
+    expect options_for(a, on_day(2, "06:00")).pushed()
       == [(id_of(b), on_day(2, "08:00"), on_day(2, "18:00"))]
-    expect outlines(options_at(a, on_day(2, "07:00"))) == ["wait at 0 m, 16:00 to 18:00, [12, 12]"]
+    expect options_for(a, on_day(2, "07:00")).outlines()
+      == ["wait at 0 m, 16:00 to 18:00, [12, 12]"]
   })
 }
 
@@ -1067,12 +1080,12 @@ test "pushed ships that berth together are planned from the quay's start" {
     expect feeders.map(feeder => (feeder.int_at("from_m"), feeder.text_at("departs")))
       == [(0, on_day(1, "12:00")), (250, on_day(1, "12:00"))]
 
-    options = options_for(a, "07:00")
-    expect outlines(options).first() == "wait at 0 m, 12:00 to 14:00, [12, 12]"
-    expect outlines(options).last() == "push at 0 m, 07:00 to 09:00, [12, 12]"
-    expect pushed_in(options)
+    options = options_for(a, on_day(1, "07:00"))
+    expect options.outlines().first() == "wait at 0 m, 12:00 to 14:00, [12, 12]"
+    expect options.outlines().last() == "push at 0 m, 07:00 to 09:00, [12, 12]"
+    expect options.pushed()
       == feeders.map(feeder => (id_of(feeder), on_day(1, "09:00"), on_day(1, "13:00")))
-    expect push_in(options).pushed?.map(ship => ship.cranes_per_hour)
+    expect options.first("push").pushed?.map(ship => ship.cranes_per_hour)
       == [[5, 5, 5, 5], [5, 5, 5, 5]]
   })
 }
@@ -1084,17 +1097,17 @@ test "a push is listed after the other options, and leaves a neighbor's cranes a
     third = book(ann, on_day(1, "08:00"), 200, 900, 300)
     expect third.int_at("from_m") == 0 and third.text_at("departs") == on_day(1, "13:00")
 
-    options = options_for(late, "10:00")
-    expect outlines(options) == [
+    options = options_for(late, on_day(1, "10:00"))
+    expect options.outlines() == [
       "wait at 0 m, 13:00 to 19:00, [2, 2, 2, 2, 2, 2]",
       "move at 300 m, 18:00 to 20:00, [7, 5]",
       "borrow at 0 m, 13:00 to 15:00, [6, 6]",
       "push at 0 m, 10:00 to 16:00, [2, 2, 2, 2, 2, 2]",
     ]
 
-    expect pushed_in(options) == [(id_of(third), on_day(1, "16:00"), on_day(1, "20:00"))]
-    expect options.json_at("options.3.pushed.0.cranes_per_hour") == "[2,2,5,1]"
-    expect choose(late, "10:00", options, 3).status() == 200
+    expect options.pushed() == [(id_of(third), on_day(1, "16:00"), on_day(1, "20:00"))]
+    expect options.reply.json_at("options.3.pushed.0.cranes_per_hour") == "[2,2,5,1]"
+    expect reschedule(late, options.choice("push")).status() == 200
     expect times_of(third) == (on_day(1, "16:00"), on_day(1, "20:00"))
     expect ann.get(path_of(neighbor)).body == neighbor.body
   })
@@ -1103,12 +1116,12 @@ test "a push is listed after the other options, and leaves a neighbor's cranes a
 test "a push is refused once a pushed ship's own booking has changed, even if it would end the same" {
   with_open_quay(() => {
     (a, b, _, _) = book_four_liners(agent("ann"))
-    shown = options_for(a, "08:00")
+    shown = options_for(a, on_day(1, "08:00"))
 
     // It still berths at 08:00.
-    expect choose(b, "07:30", options_for(b, "07:30"), 0).status() == 200
-    expect pushed_in(options_for(a, "08:00")) == pushed_in(shown)
-    expect refusal(choose(a, "08:00", shown, 1)) == (409, "stale_option")
+    expect take_option(b, on_day(1, "07:30"), "wait").status() == 200
+    expect options_for(a, on_day(1, "08:00")).pushed() == shown.pushed()
+    expect refusal(reschedule(a, shown.choice("push"))) == (409, "stale_option")
   })
 }
 
@@ -1116,7 +1129,7 @@ test "a push is refused once it would push one more ship, but not for a booking 
   with_open_quay(() => {
     ann = agent("ann")
     (a, _, _, _) = book_four_liners(ann)
-    choice = push_request(a, on_day(1, "08:00"))
+    choice = options_for(a, on_day(1, "08:00")).choice("push")
     rival = book_liner(ann, "20:00", 360)
     expect refusal(reschedule(a, choice)) == (409, "stale_option")
 
@@ -1136,9 +1149,9 @@ test "the hours that a loan has cost a ship count against its promise" {
     // The lender takes ten hours. It was promised 18:00, and now leaves at 19:00.
     ahead = book(ann, on_day(0, "18:00"), 450, 1_500, 300 * 14)
     expect times_of(ahead).1 == on_day(1, "08:00")
-    expect reschedule(ahead, push_request(ahead, on_day(1, "18:00"))).status() == 200
+    expect take_option(ahead, on_day(1, "18:00"), "push").status() == 200
     expect times_of(lender) == (on_day(2, "08:00"), on_day(2, "18:00"))
-    expect kinds(options_for(ahead, "19:00")) == ["wait"]
+    expect options_for(ahead, on_day(1, "19:00")).kinds() == ["wait"]
   })
 }
 
@@ -1147,7 +1160,7 @@ test "a ship that's in port can push, and a firm one stays firm" {
     (a, b, _, _) = book_four_liners(agent("ann"))
     expect set_firm(planner(), a, true).status() == 200
     wait(14h + 30m)  // It's 07:30.
-    choice = push_request(a, on_day(1, "08:00"))
+    choice = options_for(a, on_day(1, "08:00")).choice("push")
     is_over = each(false, true)
     if is_over { wait(30m) }  // The next ship's stay has now begun.
 
@@ -1166,7 +1179,7 @@ test "a pushed ship gets the crane hours that its moves need at the present rate
     (a, b, _, _) = book_four_liners(agent("ann"))
     faster = Quay { ..sample_quay(), moves_per_crane_hour: 60 }
     expect describe_quay(planner(), faster).status() == 200
-    expect reschedule(a, push_request(a, on_day(1, "08:00"))).status() == 200
+    expect take_option(a, on_day(1, "08:00"), "push").status() == 200
     expect times_of(b) == (on_day(1, "09:00"), on_day(1, "14:00"))
   })
 }
@@ -1176,13 +1189,14 @@ test "20 ships can be pushed, but not 21" {
     ann = agent("ann")
     clock = List.filled_by(23, hour => "{hour.zero_pad(2)}:00")
     ships = List.filled_by(21, i => book_liner(ann, clock[i], 360))
-    expect pushed_in(options_for(ships[0], "01:00")) == List.filled_by(
+    expect options_for(ships[0], on_day(1, "01:00")).pushed() == List.filled_by(
       20,
       i => (id_of(ships[i + 1]), on_day(1, clock[i + 2]), on_day(1, clock[i + 3])),
     )
 
     _ = book_liner(ann, "21:00", 360)
-    expect outlines(options_for(ships[0], "01:00")) == ["wait at 0 m, 22:00 to 23:00, [12]"]
+    expect options_for(ships[0], on_day(1, "01:00")).outlines()
+      == ["wait at 0 m, 22:00 to 23:00, [12]"]
   })
 }
 
@@ -1264,7 +1278,7 @@ test "the hour that a push cost a corrected ship still counts, and what it gives
   with_open_quay(() => {
     ann = agent("ann")
     (a, b) = (book_liner(ann, "06:00", 720), book_liner(ann, "08:00", 3_600))
-    expect reschedule(a, push_request(a, on_day(1, "07:00"))).status() == 200
+    expect take_option(a, on_day(1, "07:00"), "push").status() == 200
     fields: List<Str> = ["arrives", "berths", "departs", "promised_departs"]
     expect texts_of(ann.get(path_of(b)), fields)
       == ["08:00", "09:00", "19:00", "18:00"].map(clock => on_day(1, clock))
@@ -1278,10 +1292,10 @@ test "another count makes a loan stale, even if the ship's cranes stay the same"
   with_open_quay(() => {
     ann = agent("ann")
     (kestrel, meridian, choice) = offer_a_loan(ann)
-    shown = options_for(kestrel, "10:00")
-    expect shown.text_at("options.2.kind") == "borrow"
+    shown = options_for(kestrel, on_day(1, "10:00"))
+    expect shown.reply.text_at("options.2.kind") == "borrow"
     expect set_moves(ann, meridian, 3_000).body == meridian.body
-    expect options_for(kestrel, "10:00").body == shown.body
+    expect options_for(kestrel, on_day(1, "10:00")).reply.body == shown.reply.body
 
     expect seen(set_moves(ann, meridian, 2_990)) == Seen { ..seen(meridian), moves: 2_990 }
     expect refusal(reschedule(kestrel, choice)) == (409, "stale_option")
@@ -1355,7 +1369,7 @@ test "a correction makes just the options that show its ship stale, until it's u
   with_open_quay(() => {
     ann = agent("ann")
     (a, b, c, d) = book_four_liners(ann)
-    choice = push_request(a, on_day(1, "08:00"))  // It pushes the next two.
+    choice = options_for(a, on_day(1, "08:00")).choice("push")  // It pushes the next two.
     ship = [a, b, c, d][at]
     moves = ship.int_at("moves")
     expect cranes_of(set_moves(ann, ship, moves - 1)) == cranes_of(ship)
@@ -1388,12 +1402,12 @@ test "a ship that has lost 24 hours can't be pushed again, whatever its count is
     ann = agent("ann")
     (a, b) = (book_liner(ann, "06:00", 720), book_liner(ann, "08:00", 3_600))
     for arrives in [on_day(1, "17:00"), on_day(2, "04:00"), on_day(2, "06:00")] {
-      expect reschedule(a, push_request(a, arrives)).status() == 200
+      expect take_option(a, arrives, "push").status() == 200
     }
 
     corrected = set_moves(ann, b, moves)
     expect texts_of(corrected, ["berths", "promised_departs"]) == [on_day(2, "08:00"), promised]
-    expect not kinds(options_at(a, on_day(2, "07:00"))).has("push")
+    expect not options_for(a, on_day(2, "07:00")).kinds().has("push")
   })
 }
 
@@ -1432,11 +1446,10 @@ test "a ship that has missed its whole stay is rescheduled, and is still its age
 
     expect refusal(set_firm(pat, kestrel, false)) == (409, "departed")
 
-    options = options_for(kestrel, "10:00")
-    expect options.status() == 200
-    expect outlines(options)
+    options = options_for(kestrel, on_day(1, "10:00"))
+    expect options.outlines()
       == ["wait at 0 m, 10:00 to 12:00, [7, 5]", "move at 300 m, 10:00 to 12:00, [7, 5]"]
-    taken = choose(kestrel, "10:00", options, 0)
+    taken = reschedule(kestrel, options.choice("wait"))
     expect seen(taken).firm and taken.text_at("promised_departs") == on_day(1, "12:00")
     expect ann.get(path_of(kestrel)).body == taken.body
 
@@ -1455,19 +1468,16 @@ test "a missed ship whose place no longer suits it can only move, until 72 hours
     silted.sections[0].depth_cm = 900
     expect describe_quay(planner(), silted).status() == 200
 
-    options = options_for(kestrel, "10:00")
-    expect options.status() == 200
-    expect outlines(options) == ["move at 400 m, 10:00 to 12:00, [7, 5]"]
+    options = options_for(kestrel, on_day(1, "10:00"))
+    expect options.outlines() == ["move at 400 m, 10:00 to 12:00, [7, 5]"]
 
     wait_until(on_day(4, "07:59"))
-    last = options_at(kestrel, on_day(4, "10:00"))
-    expect outlines(last) == outlines(options)
+    last = options_for(kestrel, on_day(4, "10:00"))
+    expect last.outlines() == options.outlines()
 
     wait_until(on_day(4, "08:00"))
-    choice =
-      json.object().put("arrives", on_day(4, "10:00")).put("option", last.text_at("options.0.id"))
-    expect refusal(options_at(kestrel, on_day(4, "10:00"))) == (409, "departed")
-    expect refusal(reschedule(kestrel, choice.finish())) == (409, "departed")
+    expect refusal(options_for(kestrel, on_day(4, "10:00")).reply) == (409, "departed")
+    expect refusal(reschedule(kestrel, last.choice("move"))) == (409, "departed")
     expect planner().get(path_of(kestrel)).body == kestrel.body
   })
 }
@@ -1477,30 +1487,16 @@ test "a missed ship waits for a follower whose stay has begun, and pushes only t
     ann = agent("ann")
     (a, b, c, _) = book_four_liners(ann)
     wait_until(on_day(1, each("08:00", "08:30")))
-    options = options_for(a, "09:00")
-    expect options.status() == 200
-    expect outlines(options)
+    options = options_for(a, on_day(1, "09:00"))
+    expect options.outlines()
       == ["wait at 0 m, 20:00 to 22:00, [12, 12]", "push at 0 m, 18:00 to 20:00, [12, 12]"]
-    expect pushed_in(options) == [(id_of(c), on_day(1, "20:00"), on_day(1, "22:00"))]
-    expect choose(a, "09:00", options, 1).status() == 200
+    expect options.pushed() == [(id_of(c), on_day(1, "20:00"), on_day(1, "22:00"))]
+    expect reschedule(a, options.choice("push")).status() == 200
     expect ann.get(path_of(b)).body == b.body
   })
 }
 
 // ## Options for another count
-
-fn options_with(booked: Reply, clock: Str, moves: Str) -> Reply {
-  planner()
-    .get("{path_of(booked)}/options?arrives={on_day(1, clock).percent_encode()}&moves={moves}")
-}
-
-fn choose_with(booked: Reply, clock: Str, options: Reply, index: Int, moves: Int) -> Reply {
-  choice = json.object()
-    .put("arrives", on_day(1, clock))
-    .put("option", options.text_at("options.{index}.id"))
-    .put("moves", moves)
-  reschedule(booked, choice.finish())
-}
 
 test "a count that's refused as a correction is recorded by taking an option for it" {
   with_open_quay(() => {
@@ -1508,20 +1504,22 @@ test "a count that's refused as a correction is recorded by taking an option for
     (a, b) = (book_liner(ann, "06:00", 720), book_liner(ann, "08:00", 3_600))
     expect refusal(set_moves(ann, a, 721)) == (409, "no_room")
 
-    options = options_with(a, "06:00", "721")
-    expect outlines(options)
+    options = options_for(a, on_day(1, "06:00"), 721)
+    expect options.outlines()
       == ["wait at 0 m, 18:00 to 21:00, [12, 12, 1]", "push at 0 m, 06:00 to 09:00, [12, 12, 1]"]
-    expect pushed_in(options) == [(id_of(b), on_day(1, "09:00"), on_day(1, "19:00"))]
-    expect refusal(choose_with(a, "06:00", options, 1, 722)) == (409, "stale_option")
-    expect refusal(choose(a, "06:00", options, 1)) == (409, "stale_option")
+    expect options.pushed() == [(id_of(b), on_day(1, "09:00"), on_day(1, "19:00"))]
+
+    choice = options.choice("push")
+    expect refusal(reschedule(a, Choice { ..choice, moves: 722 })) == (409, "stale_option")
+    expect refusal(reschedule(a, Choice { ..choice, moves: none })) == (409, "stale_option")
     for moves in [0, 1_000_001] {
-      expect options_with(a, "06:00", "{moves}").status() == 400
-      expect choose_with(a, "06:00", options, 1, moves).status() == 400
+      expect options_for(a, on_day(1, "06:00"), moves).reply.status() == 400
+      expect reschedule(a, Choice { ..choice, moves }).status() == 400
     }
 
     expect all_bookings(ann) == [a.body, b.body]
 
-    expect choose_with(a, "06:00", options, 1, 721).status() == 200
+    expect reschedule(a, choice).status() == 200
     kill()
     start([])
     saved = [a, b].map(booked => ann.get(path_of(booked)))
@@ -1533,10 +1531,12 @@ test "a count that's refused as a correction is recorded by taking an option for
 test "leaving the count out is the same as giving the booked one" {
   with_open_quay(() => {
     kestrel = book_kestrel(agent("ann"))
-    options = options_for(kestrel, "10:00")
-    expect options_with(kestrel, "10:00", "360").body == options.body
-    expect refusal(choose_with(kestrel, "10:00", options, 0, 359)) == (409, "stale_option")
-    expect choose_with(kestrel, "10:00", options, 0, 360).status() == 200
+    options = options_for(kestrel, on_day(1, "10:00"))
+    expect options_for(kestrel, on_day(1, "10:00"), 360).reply.body == options.reply.body
+
+    choice = options.choice("wait")
+    expect refusal(reschedule(kestrel, Choice { ..choice, moves: 359 })) == (409, "stale_option")
+    expect reschedule(kestrel, Choice { ..choice, moves: 360 }).status() == 200
   })
 }
 
@@ -1544,10 +1544,11 @@ test "a count that isn't a whole number is refused, and one that takes too long 
   with_open_quay(() => {
     kestrel = book_kestrel(agent("ann"))
     for moves in ["-1", "2.5", "many"] {
-      expect options_with(kestrel, "10:00", moves).status() == 400
+      expect planner().get("{options_path(kestrel, on_day(1, "10:00"))}&moves={moves}").status()
+        == 400
     }
 
-    expect kinds(options_with(kestrel, "10:00", "1000000")).is_empty()
+    expect options_for(kestrel, on_day(1, "10:00"), 1_000_000).kinds().is_empty()
   })
 }
 
@@ -1557,9 +1558,9 @@ test "a ship can borrow for another count, before its stay, during it or after i
     ann = agent("ann")
     (kestrel, meridian) = (book_kestrel(ann), book_meridian(ann))
     wait_until(on_day(1, clock))
-    options = options_with(kestrel, "10:00", "180")
-    expect outlines(options).last() == "borrow at 0 m, 10:00 to 11:00, [6]"
-    expect choose_with(kestrel, "10:00", options, 2, 180).int_at("moves") == 180
+    options = options_for(kestrel, on_day(1, "10:00"), 180)
+    expect options.outlines().last() == "borrow at 0 m, 10:00 to 11:00, [6]"
+    expect reschedule(kestrel, options.choice("borrow")).int_at("moves") == 180
     observer.expect_only_lent(seen(meridian), seen(ann.get(path_of(meridian))), Clock.now())
   })
 }
@@ -1574,15 +1575,15 @@ test "a ship at anchor is brought in when its place comes free, and keeps its tr
     wait_until(on_day(1, "08:30"))
     expect planner().delete(path_of(a)).status() == 204
 
-    options = options_for(b, "07:00")
-    expect options.status() == 200
-    expect outlines(options) == ["wait at 0 m, 09:00 to 11:00, [12, 12]"]
-    expect texts_of(choose(b, "07:00", options, 0), ["arrives", "promised_departs"])
+    options = options_for(b, on_day(1, "07:00"))
+    expect options.outlines() == ["wait at 0 m, 09:00 to 11:00, [12, 12]"]
+    expect texts_of(reschedule(b, options.choice("wait")), ["arrives", "promised_departs"])
       == [on_day(1, "07:00"), on_day(1, "11:00")]
 
     expect refusal(book_liner(ann, "07:00", 720)) == (400, "in_the_past")
     expect book_liner(ann, "09:00", 720).text_at("berths") == on_day(1, "11:00")
-    expect refusal(options_at(b, time.format(Clock.now() - 31 * 24h))) == (400, "in_the_past")
+    expect refusal(options_for(b, time.format(Clock.now() - 31 * 24h)).reply)
+      == (400, "in_the_past")
   })
 }
 
@@ -1592,21 +1593,15 @@ test "a ship may have arrived 30 days ago, and then still has 30 days to finish"
     late = book_liner(agent("ann"), "06:00", 720)
     wait_until(on_day(1, "05:30"))
     arrives = "2027-01-31T05:31:00+08:00"
-    path = "{path_of(late)}/options?arrives={arrives.percent_encode()}"
-    options = planner().get("{path}&moves={fits}")
-    expect options.status() == 200 and kinds(planner().get("{path}&moves={too_long}")).is_empty()
+    choice = options_for(late, arrives, fits).choice("wait")
+    expect options_for(late, arrives, too_long).kinds().is_empty()
 
-    choice = json.object()
-      .put("arrives", arrives)
-      .put("moves", fits)
-      .put("option", options.text_at("options.0.id"))
-      .finish()
     taken = reschedule(late, choice)
     expect texts_of(taken, ["arrives", "berths", "departs"])
       == [arrives, on_day(1, "06:00"), "2027-04-01T06:00:00+08:00"]
 
     wait(2m)
-    expect refusal(planner().get(path)) == (400, "in_the_past")
+    expect refusal(options_for(late, arrives).reply) == (400, "in_the_past")
     expect refusal(reschedule(late, choice)) == (400, "in_the_past")
   })
 }
@@ -1615,18 +1610,13 @@ test "an option for a ship at anchor is stale once its first hour has begun" {
   with_open_quay(() => {
     kestrel = book_kestrel(agent("ann"))
     wait_until(on_day(1, "08:30"))
-    options = options_for(kestrel, "07:00")
-    expect options.status() == 200
+    options = options_for(kestrel, on_day(1, "07:00"))
     wait(31m)
-    expect refusal(choose(kestrel, "07:00", options, 0)) == (409, "stale_option")
+    expect refusal(reschedule(kestrel, options.choice("wait"))) == (409, "stale_option")
   })
 }
 
 // ## Loans and promises
-
-fn loans_in(options: Reply) -> List<SeenOption> {
-  json.decode<SeenOptions>(options.body).options.filter(option => option.kind == "borrow")
-}
 
 // Returns Kestrel and Meridian, which is promised 12:00 on the second day, and has been pushed by a
 // ship that arrives at `clock` that day.
@@ -1636,7 +1626,7 @@ fn push_meridian(clock: Str) -> (Reply, Reply) {
   ahead = book(ann, on_day(1, "06:00"), 450, 1_500, 6_000)
   meridian = book(ann, on_day(2, "02:00"), 450, 1_500, 3_000)
   expect meridian.text_at("promised_departs") == on_day(2, "12:00")
-  expect reschedule(ahead, push_request(ahead, on_day(2, clock))).status() == 200
+  expect take_option(ahead, on_day(2, clock), "push").status() == 200
   (kestrel, meridian)
 }
 
@@ -1644,9 +1634,9 @@ test "a ship that has been pushed can lend until it's just 24 hours behind its p
   with_open_quay(() => {
     (kestrel, meridian) = push_meridian("05:00")
     expect times_of(meridian).1 == on_day(3, "11:00")
-    [loan] = loans_in(options_at(kestrel, on_day(3, "03:00"))) else panic("not one loan")
-    choice = json.object().put("arrives", on_day(3, "03:00")).put("option", loan.id)
-    expect reschedule(kestrel, choice.finish()).status() == 200
+    options = options_for(kestrel, on_day(3, "03:00"))
+    expect options.kinds().count(kind => kind == "borrow") == 1
+    expect reschedule(kestrel, options.choice("borrow")).status() == 200
     expect times_of(meridian).1 == on_day(3, "12:00")
   })
 }
@@ -1655,7 +1645,7 @@ test "a ship that's already 24 hours behind its promise can't lend another hour"
   with_open_quay(() => {
     (kestrel, meridian) = push_meridian("06:00")
     expect times_of(meridian).1 == on_day(3, "12:00")
-    expect kinds(options_at(kestrel, on_day(3, "04:00"))) == ["wait", "move"]
+    expect options_for(kestrel, on_day(3, "04:00")).kinds() == ["wait", "move"]
   })
 }
 
@@ -1664,12 +1654,12 @@ test "loans that would cost the lender over 24 hours are left out, and the other
     ann = agent("ann")
     kestrel = book(ann, on_day(1, "06:00"), 300, 900, 12_600)
     meridian = book(ann, on_day(3, "18:00"), 450, 1_500, 24_000)
-    options = options_at(kestrel, on_day(3, "18:00"))
-    expect loans_in(options).map(loan => loan.lender?.hours_late else 0) == [23, 16]
+    options = options_for(kestrel, on_day(3, "18:00"))
+    expect options.listed().filter_map(option => option.lender?.hours_late) == [23, 16]
 
     expect set_firm(planner(), meridian, true).status() == 200
-    expect kinds(options) == ["wait", "move", "borrow", "borrow"]
-    expect outlines(options)[..2] == outlines(options_at(kestrel, on_day(3, "18:00")))
+    expect options.kinds() == ["wait", "move", "borrow", "borrow"]
+    expect options.outlines()[..2] == options_for(kestrel, on_day(3, "18:00")).outlines()
   })
 }
 
@@ -1779,7 +1769,7 @@ test "a stay that had ended when the quay changed is still over if the clock is 
 
     // Its place is too shallow now, so waiting for it mustn't be offered.
     move_clock(-10h)
-    expect kinds(options_for(deep, "20:00")).is_empty()
+    expect options_for(deep, on_day(1, "20:00")).kinds().is_empty()
     expect refusal(ann.delete(path_of(deep))) == (409, "departed")
     expect refusal(set_moves(ann, deep, 20)) == (409, "departed")
     expect refusal(book(ann, on_day(1, "12:00"), 200, 900, 10)) == (400, "in_the_past")
@@ -1832,7 +1822,7 @@ type Action =
 // `booked` is what the server should hold, in the order that it was booked.
 data Terminal { pat: TestClient, ann: TestClient, quay: Quay, booked: List<Seen> = [] }
 
-fn Terminal.fetch(self, id: Str) -> Seen { seen(@pat.get("/bookings/{id}")) }
+fn Terminal.fetch(self, id: Str) -> Reply { @pat.get("/bookings/{id}") }
 
 fn Terminal.open(self) -> List<Seen> {
   now = Clock.now()
@@ -1857,22 +1847,20 @@ fn Terminal.cancel(edit self, at: Int) {
 
 // The options without their ids.
 fn Terminal.outcomes(self, at: Int, arrives: Moment) -> List<SeenOption> {
-  reply = @pat.get("/bookings/{@booked[at].id}/options?arrives={time.format(arrives)}")
-  expect reply.status() == 200
-  json.decode<SeenOptions>(reply.body).options.map(option => SeenOption { ..option, id: "" })
+  options = options_for(@fetch(@booked[at].id), time.format(arrives), by: @pat)
+  options.listed().map(option => SeenOption { ..option, id: "" })
 }
 
 fn Terminal.delay(edit self, at: Int, arrives: Moment, from_last: Int, moves: Int? = none) {
   (late, taken_at) = (Seen { ..@booked[at], moves: moves else @booked[at].moves }, Clock.now())
-  with_count = moves.map(count => "&moves={count}") else ""
-  reply = @pat.get("/bookings/{late.id}/options?arrives={time.format(arrives)}{with_count}")
+  booked = @fetch(late.id)
+  compared = options_for(booked, time.format(arrives), moves, by: @pat)
   if taken_at >= late.departs + 72h {
-    expect refusal(reply) == (409, "departed")
+    expect refusal(compared.reply) == (409, "departed")
     return
   }
 
-  expect reply.status() == 200
-  options = json.decode<SeenOptions>(reply.body).options.reversed()
+  options = compared.listed().reversed()
   needed = late.moves.ceil_div(@quay.moves_per_crane_hour)
   for offered in options { expect offered.late_ship.cranes_per_hour.sum() == needed }
   if observer.is_afloat(@quay, late) {
@@ -1882,9 +1870,8 @@ fn Terminal.delay(edit self, at: Int, arrives: Moment, from_last: Int, moves: In
   }
 
   option = options[from_last % options.size]
-  var choice = json.object().put("arrives", time.format(arrives)).put("option", option.id)
-  if moves is some(count) { choice = choice.put("moves", count) }
-  now = seen(@pat.post("/bookings/{late.id}/reschedule", choice.finish()))
+  choice = Choice { ..compared.choice(option.kind), option: option.id }
+  now = seen(reschedule(booked, choice, by: @pat))
   expect now.arrives == arrives and (now.from_m != late.from_m) == (option.kind == "move")
   expect now.promised_departs == now.departs and now.berths >= taken_at
   observer.expect_as_shown(option.late_ship, late, now)
@@ -1893,7 +1880,7 @@ fn Terminal.delay(edit self, at: Int, arrives: Moment, from_last: Int, moves: In
   expect (option.pushed is not none) == (option.kind == "push")
   for outcome in option.pushed else [] {
     pushed_at = @booked.find_where(booking => booking.id == outcome.id) else panic("no such ship")
-    pushed = @fetch(outcome.id)
+    pushed = seen(@fetch(outcome.id))
     observer.expect_as_shown(outcome, @booked[pushed_at], pushed)
     observer.expect_only_pushed(@booked[pushed_at], pushed, taken_at)
     @booked[pushed_at] = pushed
@@ -1901,7 +1888,7 @@ fn Terminal.delay(edit self, at: Int, arrives: Moment, from_last: Int, moves: In
 
   shown = option.lender else return
   lender_at = @booked.find_where(booking => booking.id == shown.id) else panic("no such lender")
-  lent = @fetch(shown.id)
+  lent = seen(@fetch(shown.id))
   observer.expect_as_shown(shown, @booked[lender_at], lent)
   observer.expect_only_lent(@booked[lender_at], lent, taken_at)
   @booked[lender_at] = lent
@@ -1909,7 +1896,7 @@ fn Terminal.delay(edit self, at: Int, arrives: Moment, from_last: Int, moves: In
 
 fn Terminal.set_moves(edit self, at: Int, moves: Int) {
   was = copy @booked[at]
-  reply = @ann.put("/bookings/{was.id}/moves", json.object().put("moves", moves).finish())
+  reply = set_moves(@ann, @fetch(was.id), moves)
   if was.berths <= Clock.now() {
     expect refusal(reply) == (409, if was.departs <= Clock.now() { "departed" } else { "berthed" })
   } else if reply.status() == 200 {
@@ -1928,7 +1915,7 @@ fn Terminal.set_moves(edit self, at: Int, moves: Int) {
 
 fn Terminal.set_firm(edit self, at: Int, firm: Bool) {
   is_open = @booked[at].departs > Clock.now()
-  reply = @pat.put("/bookings/{@booked[at].id}/firm", json.object().put("firm", firm).finish())
+  reply = set_firm(@pat, @fetch(@booked[at].id), firm)
   expect reply.status() == if is_open { 200 } else { 409 }
   if is_open { @booked[at].firm = firm }
 }
@@ -1974,7 +1961,7 @@ fn Terminal.act(edit self, action: Action) {
 fn Terminal.expect_as_replied(self) {
   listed = @pat.get("/bookings?departs_after=2027-01-01T00:00:00Z")
   expect listed.int_at("bookings.size") == @booked.size
-  for booking in @booked { expect @fetch(booking.id) == booking }
+  for booking in @booked { expect seen(@fetch(booking.id)) == booking }
   observer.expect_safe(@quay, @open())
 }
 
@@ -2089,7 +2076,7 @@ fn set_up_agent(name: Str) -> Customer {
   owner = as_user(name).with_login(change_password(agent(name), password, password))
   spare = enter("/login", name)
   booked = book(owner, on_day(1, "08:00"), 300, 900, 900)
-  expect choose(booked, "10:00", options_for(booked, "10:00"), 0).status() == 200
+  expect take_option(booked, on_day(1, "10:00"), "wait").status() == 200
   expect set_firm(planner(), booked, true).status() == 200
   expect set_moves(owner, booked, 930).status() == 200
   Customer {
@@ -2107,18 +2094,17 @@ fn set_up_agent(name: Str) -> Customer {
 }
 
 // A ship that's late until 10:00, a neighbor that can lend to it, and the request for that loan.
-fn offer_a_loan(ann: TestClient) -> (Reply, Reply, Text) {
+fn offer_a_loan(ann: TestClient) -> (Reply, Reply, Choice) {
   late = book_kestrel(ann)
   neighbor = book_meridian(ann)
-  option = options_for(late, "10:00").text_at("options.2.id")
-  (late, neighbor, json.object().put("arrives", on_day(1, "10:00")).put("option", option).finish())
+  (late, neighbor, options_for(late, on_day(1, "10:00")).choice("borrow"))
 }
 
 test "whatever fails, a loan changes both ships or neither" {
   with_open_quay(() => {
     (pat, ann) = (planner(), agent("ann"))
     (late, neighbor, choice) = offer_a_loan(ann)
-    reply = simulate(() => pat.post("{path_of(late)}/reschedule", choice))
+    reply = simulate(() => reschedule(late, choice, by: pat))
     departures = [late, neighbor].map(booked => ann.get(path_of(booked)).text_at("departs"))
     is_taken = departures == [on_day(1, "12:00"), on_day(1, "19:00")]
     expect is_taken or departures == [late.text_at("departs"), neighbor.text_at("departs")]
@@ -2133,7 +2119,7 @@ test "a lender that cancels while its cranes are being borrowed stays canceled" 
     replies = simulate(only: [], () => tasks.map_index(2, i => if i == 0 {
       ann.delete(path_of(neighbor))
     } else {
-      pat.post("{path_of(late)}/reschedule", choice)
+      reschedule(late, choice, by: pat)
     }))
 
     expect replies[0].status() == 204 and ann.get(path_of(neighbor)).status() == 404
@@ -2150,8 +2136,8 @@ test "whatever fails, a push changes all of its ships or none" {
   with_open_quay(() => {
     (pat, ann) = (planner(), agent("ann"))
     (a, b, c, d) = book_four_liners(ann)
-    choice = push_request(a, on_day(1, "08:00"))
-    reply = simulate(() => pat.post("{path_of(a)}/reschedule", choice))
+    choice = options_for(a, on_day(1, "08:00")).choice("push")
+    reply = simulate(() => reschedule(a, choice, by: pat))
     if all_bookings(ann) == [a.body, b.body, c.body, d.body] {
       expect reply.end is not :status(200)
     } else {
@@ -2166,9 +2152,9 @@ test "a ship that's made firm or canceled during a push is either pushed first o
   with_open_quay(() => {
     (pat, ada, ann) = (planner(), admin(), agent("ann"))
     (a, b, c, _) = book_four_liners(ann)
-    choice = push_request(a, on_day(1, "08:00"))
+    choice = options_for(a, on_day(1, "08:00")).choice("push")
     replies = simulate(only: [], () => tasks.map_index(2, i => if i == 0 {
-      pat.post("{path_of(a)}/reschedule", choice)
+      reschedule(a, choice, by: pat)
     } else if cancels {
       ann.delete(path_of(c))
     } else {
@@ -2191,9 +2177,12 @@ test "of two pushes of the same ship at once, just one is taken" {
   with_open_quay(() => {
     pat = planner()
     (a, b, c, _) = book_four_liners(agent("ann"))
-    requests = [(a, push_request(a, on_day(1, "08:00"))), (b, push_request(b, on_day(1, "09:00")))]
+    requests = [
+      (a, options_for(a, on_day(1, "08:00")).choice("push")),
+      (b, options_for(b, on_day(1, "09:00")).choice("push")),
+    ]
     statuses = simulate(only: [], () => tasks.map_index(2, i => {
-      pat.post("{path_of(requests[i].0)}/reschedule", requests[i].1).status()
+      reschedule(requests[i].0, requests[i].1, by: pat).status()
     }))
 
     expect statuses.sorted() == [200, 409]
@@ -2238,9 +2227,9 @@ test "a count that's corrected during a push is kept, whichever comes first" {
   with_open_quay(() => {
     (pat, ann) = (planner(), agent("ann"))
     (a, b) = (book_liner(ann, "06:00", 720), book_liner(ann, "08:00", 3_600))
-    choice = push_request(a, on_day(1, "07:00"))
+    choice = options_for(a, on_day(1, "07:00")).choice("push")
     replies = simulate(only: [], () => tasks.map_index(2, i => if i == 0 {
-      pat.post("{path_of(a)}/reschedule", choice)
+      reschedule(a, choice, by: pat)
     } else {
       set_moves(ann, b, 2_880)
     }))
@@ -2258,13 +2247,9 @@ test "of a correction and an option for another count at once, the count that's 
   with_open_quay(() => {
     (pat, ann) = (planner(), agent("ann"))
     (a, b) = (book_liner(ann, "06:00", 720), book_liner(ann, "08:00", 3_600))
-    choice = json.object()
-      .put("arrives", on_day(1, "06:00"))
-      .put("moves", 721)
-      .put("option", push_in(options_with(a, "06:00", "721")).id)
-      .finish()
+    choice = options_for(a, on_day(1, "06:00"), 721).choice("push")
     replies = simulate(only: [], () => tasks.map_index(2, i => if i == 0 {
-      pat.post("{path_of(a)}/reschedule", choice)
+      reschedule(a, choice, by: pat)
     } else {
       set_moves(ann, a, 360)
     }))
@@ -2281,14 +2266,10 @@ test "of a missed ship's wait and a shallower quay that are asked for at once, j
   with_open_quay(() => {
     (pat, ada, kestrel) = (planner(), admin(), book_kestrel(agent("ann")))
     wait_until(on_day(1, "08:30"))
-    options = options_for(kestrel, "10:00")
+    choice = options_for(kestrel, on_day(1, "10:00")).choice("wait")
     shallow = Quay { ..sample_quay(), under_keel_cm: 301 }
-    choice = json.object()
-      .put("arrives", on_day(1, "10:00"))
-      .put("option", options.text_at("options.0.id"))
-      .finish()
     statuses = simulate(only: [], () => tasks.map_index(2, i => if i == 0 {
-      pat.post("{path_of(kestrel)}/reschedule", choice).status()
+      reschedule(kestrel, choice, by: pat).status()
     } else {
       describe_quay(ada, shallow).status()
     }))
