@@ -1,5 +1,5 @@
 // These tests run the real server on a simulated network, disk and clock.
-import json { Json }
+import json
 import tasks
 import time
 import server/access_test { Customer }
@@ -9,64 +9,18 @@ import server/scenarios {
 }
 import server/two_worlds
 import ./access { Role }
-import ./hours
-import ./observer { Seen, SeenOption, SeenOptions }
+import ./observer { Seen, SeenOption }
 import ./quay { Centimeters, CraneRate, Quay, Section }
 import ./samples { sample_quay }
+import ./scenes/helpers {
+  account, admin, admin_settings, agent, all_bookings, book, book_four_liners, book_kestrel,
+  book_liner, book_meridian, change_password, Choice, cranes_of, describe_quay, enter, id_of,
+  join_as, offer_a_loan, on_day, open_quay, options_for, options_path, path_of, planner,
+  planner_settings, put_role, refusal, reschedule, seen, set_firm, set_moves, set_role, take_option,
+  texts_of, times_of, wait_until, with_open_quay, with_server,
+}
 
 with scenarios
-
-const planner_settings: List<Text> = ["PLANNER_NAME=pat", "PLANNER_PASSWORD=pat password"]
-const admin_settings: List<Text> = ["ADMIN_NAME=ada", "ADMIN_PASSWORD=ada password"]
-
-fn with_server(scene: fn()) {
-  scenarios.run(main, settings: planner_settings + admin_settings, scene)
-}
-
-fn enter(path: Str, name: Str) -> TestClient {
-  as_user(name).with_login(anonymous().post(path, "name={name}&password={name}+password", :form))
-}
-
-fn planner() -> TestClient { enter("/login", "pat") }
-
-fn admin() -> TestClient { enter("/login", "ada") }
-
-data Account { id: Text, name: Text, role: Text }
-data Accounts is Json { members: List<Account> }
-
-fn account(name: Str, seen_by: TestClient) -> Account {
-  listed = json.decode<Accounts>(seen_by.get("/members").body)
-  listed.members.first_where(member => member.name == name) else panic("nobody has that name")
-}
-
-fn put_role(by: TestClient, id: Str, role: Str) -> Reply {
-  by.put("/members/{id}/role", json.object().put("role", role).finish())
-}
-
-fn set_role(by: TestClient, name: Str, role: Str) -> Reply {
-  put_role(by, account(name, planner()).id, role)
-}
-
-fn join_as(name: Str, role: Str) -> TestClient {
-  client = enter("/join", name)
-  expect set_role(if role == "planner" { admin() } else { planner() }, name, role).status() == 204
-  client
-}
-
-fn agent(name: Str) -> TestClient { join_as(name, "agent") }
-
-fn describe_quay(by: TestClient, quay: Quay) -> Reply { by.put("/quay", json.encode(quay)) }
-
-fn open_quay() {
-  expect describe_quay(planner(), sample_quay()).status() == 200
-}
-
-fn with_open_quay(scene: fn()) {
-  with_server(() => {
-    open_quay()
-    scene()
-  })
-}
 
 // ## Accounts
 
@@ -198,11 +152,6 @@ test "an admin can be added to existing data, but not by promoting whoever has t
   })
 }
 
-fn all_bookings(client: TestClient) -> List<Text> {
-  listed = json.parse(client.get("/bookings").body)
-  listed.at("bookings").items().map(item => client.get("/bookings/{item.at("id").text()}").body)
-}
-
 test "someone who's set back has none of a planner's powers, even after a restart" {
   (role, restarts) = (each("agent", "pending"), each(false, true))
   with_open_quay(() => {
@@ -283,10 +232,6 @@ fn send_password(path: Str, name: Str, password: Str) -> Reply {
 }
 
 fn log_in(name: Str, password: Str) -> Reply { send_password("/login", name, password) }
-
-fn change_password(client: TestClient, was: Str, now: Str) -> Reply {
-  client.post("/password", json.object().put("old_password", was).put("new_password", now).finish())
-}
 
 fn holder_of(token: Reply) -> TestClient { as_user("holder").with_login(token) }
 
@@ -477,21 +422,6 @@ test "a quay that makes no sense is refused" {
 
 // ## Booking
 
-// A time in Singapore. A scene starts just after 17:00 on day 0, which is 1 March 2027.
-fn on_day(day: Int, clock: Str) -> Text { "2027-03-{(day + 1).zero_pad(2)}T{clock}:00+08:00" }
-
-fn book(client: TestClient, arrives: Str, length_m: Int, depth_cm: Int, moves: Int) -> Reply {
-  body = json.object()
-    .put("ship", "{client.name} star")
-    .put("arrives", arrives)
-    .put("length_m", length_m)
-    .put("depth_cm", depth_cm)
-    .put("moves", moves)
-  client.post("/bookings", body.finish())
-}
-
-fn path_of(booked: Reply) -> Text { "/bookings/{id_of(booked)}" }
-
 test "a booking has a place, cranes for each hour and the departure that follows from them" {
   with_open_quay(() => {
     ann = agent("ann")
@@ -623,68 +553,6 @@ test "canceling frees the place, and gets harder once the stay has begun" {
 }
 
 // ## Late ships
-
-// The body of a reschedule. `moves` is left out if it's none, and null if it's some(none).
-data Choice is Json { arrives: Text, moves: Int??, option: Text }
-
-// The reply to a request for a ship's options, and what they were asked for.
-data Options { reply: Reply, arrives: Text, moves: Int? }
-
-fn options_path(booked: Reply, arrives: Str) -> Text {
-  "{path_of(booked)}/options?arrives={arrives.percent_encode()}"
-}
-
-fn options_for(booked: Reply, arrives: Str, moves: Int? = none, by: TestClient? = none) -> Options {
-  with_count = moves.map(count => "&moves={count}") else ""
-  reply = (by else planner()).get("{options_path(booked, arrives)}{with_count}")
-  Options { reply, arrives, moves }
-}
-
-// Every test that reads the options also checks the order of their kinds.
-fn Options.listed(self) -> List<SeenOption> {
-  expect @reply.status() == 200
-  options = json.decode<SeenOptions>(@reply.body).options
-  order: List<Text> = ["wait", "move", "borrow", "push"]
-  expect options.map(option => order.find(option.kind) else panic("an unknown kind")).is_sorted()
-  expect options.count(option => option.kind == "push") <= 1
-  options
-}
-
-fn Options.kinds(self) -> List<Text> { @listed().map(option => option.kind) }
-
-// Each option's kind, and the late ship's place, hours and cranes.
-fn Options.outlines(self) -> List<Text> {
-  @listed().map(option => {
-    ship = option.late_ship
-    (berths, departs) =
-      (hours.local_time(ship.berths)[11..16], hours.local_time(ship.departs)[11..16])
-    "{option.kind} at {ship.from_m} m, {berths} to {departs}, {ship.cranes_per_hour}"
-  })
-}
-
-fn Options.first(self, kind: Str) -> SeenOption {
-  @listed().first_where(option => option.kind == kind) else panic("that kind isn't on offer")
-}
-
-// Each pushed ship's id, berthing and departure.
-fn Options.pushed(self) -> List<(Text, Text, Text)> {
-  pushed = @first("push").pushed else panic("a push lists its ships")
-  pushed.map(ship => (ship.id, hours.local_time(ship.berths), hours.local_time(ship.departs)))
-}
-
-// Asks for the first option of a kind, with the arrival and the count that it was listed for.
-fn Options.choice(self, kind: Str) -> Choice {
-  Choice { arrives: @arrives, moves: @moves.map(count => some(count)), option: @first(kind).id }
-}
-
-fn reschedule(booked: Reply, choice: Choice, by: TestClient? = none) -> Reply {
-  (by else planner()).post("{path_of(booked)}/reschedule", json.encode(choice))
-}
-
-// Takes the first option of a kind that's on offer now.
-fn take_option(booked: Reply, arrives: Str, kind: Str) -> Reply {
-  reschedule(booked, options_for(booked, arrives).choice(kind))
-}
 
 test "a planner compares waiting with moving, and nothing changes until they choose" {
   with_open_quay(() => {
@@ -901,10 +769,6 @@ test "a loan is refused once the lender's own booking has changed, even if it wo
 
 // ## Firm bookings
 
-fn set_firm(by: TestClient, booked: Reply, firm: Bool) -> Reply {
-  by.put("{path_of(booked)}/firm", json.object().put("firm", firm).finish())
-}
-
 test "a firm ship doesn't lend until a planner clears that" {
   with_open_quay(() => {
     (pat, ann) = (planner(), agent("ann"))
@@ -966,28 +830,6 @@ test "a firm ship can be rescheduled by any option, stays firm, and can be cance
 }
 
 // ## Pushing
-
-// It's 600 m long, so it lies at 0 m with all twelve cranes, which make 360 moves an hour.
-fn book_liner(client: TestClient, clock: Str, moves: Int) -> Reply {
-  book(client, on_day(1, clock), 600, 900, moves)
-}
-
-// They lie at one place, from 06:00 to 08:00, 08:00 to 18:00, 18:00 to 20:00 and 22:00 to 23:00.
-fn book_four_liners(client: TestClient) -> (Reply, Reply, Reply, Reply) {
-  (
-    book_liner(client, "06:00", 720),
-    book_liner(client, "08:00", 3_600),
-    book_liner(client, "18:00", 720),
-    book_liner(client, "22:00", 360),
-  )
-}
-
-fn id_of(booked: Reply) -> Text { booked.text_at("id") }
-
-fn times_of(booked: Reply) -> (Text, Text) {
-  now = planner().get(path_of(booked))
-  (now.text_at("berths"), now.text_at("departs"))
-}
 
 test "a late ship pushes back the next, whose agent sees only their own booking change" {
   with_open_quay(() => {
@@ -1202,28 +1044,6 @@ test "20 ships can be pushed, but not 21" {
 
 // ## Correcting a count
 
-fn set_moves(by: TestClient, booked: Reply, moves: Int) -> Reply {
-  by.put("{path_of(booked)}/moves", json.object().put("moves", moves).finish())
-}
-
-// It lies at 0 m from 06:00 to 08:00.
-fn book_kestrel(client: TestClient) -> Reply { book(client, on_day(1, "06:00"), 300, 900, 360) }
-
-// It lies at 400 m from 08:00 to 18:00.
-fn book_meridian(client: TestClient) -> Reply {
-  book(client, on_day(1, "08:00"), 450, 1_500, 3_000)
-}
-
-fn seen(booking: Reply) -> Seen { json.decode<Seen>(booking.body) }
-
-fn cranes_of(booking: Reply) -> List<Int> { seen(booking).hours.map(hour => hour.cranes.size) }
-
-fn texts_of(booking: Reply, fields: [Str]) -> List<Text> {
-  fields.map(field => booking.text_at(field))
-}
-
-fn refusal(reply: Reply) -> (Int, Text) { (reply.status(), reply.text_at("error")) }
-
 test "a corrected ship keeps its id and its place, and its promise follows its departure" {
   with_open_quay(() => {
     (ann, bob) = (agent("ann"), agent("bob"))
@@ -1427,10 +1247,6 @@ test "a corrected ship is planned at the present rate, and has 30 days from its 
 }
 
 // ## Missed stays
-
-fn wait_until(moment: Str) {
-  wait((time.parse(moment) else panic("it isn't a time")) - Clock.now())
-}
 
 test "a ship that has missed its whole stay is rescheduled, and is still its agent's and firm" {
   with_open_quay(() => {
@@ -2091,13 +1907,6 @@ fn set_up_agent(name: Str) -> Customer {
     ],
     leavers: [(spare, spare.new_request("POST", "/logout", ""))],
   }
-}
-
-// A ship that's late until 10:00, a neighbor that can lend to it, and the request for that loan.
-fn offer_a_loan(ann: TestClient) -> (Reply, Reply, Choice) {
-  late = book_kestrel(ann)
-  neighbor = book_meridian(ann)
-  (late, neighbor, options_for(late, on_day(1, "10:00")).choice("borrow"))
 }
 
 test "whatever fails, a loan changes both ships or neither" {
