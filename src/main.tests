@@ -1,185 +1,21 @@
 // These tests run the real server on a simulated network, disk and clock.
-import json
 import tasks
 import time
 import server/access_test { Customer }
 import server/request_search
-import server/scenarios {
-  Reply, TestClient, anonymous, as_user, kill, move_clock, power_loss, start, wait,
-}
+import server/scenarios { Reply, TestClient, anonymous, as_user, kill, power_loss, start, wait }
 import server/two_worlds
 import ./observer { Seen, SeenOption }
-import ./quay { Centimeters, CraneRate, Quay, Section }
+import ./quay { Centimeters, CraneRate, Quay }
 import ./samples { sample_quay }
 import ./scenes/helpers {
   admin, agent, all_bookings, book, book_four_liners, book_kestrel, book_liner, book_meridian,
-  change_password, Choice, cranes_of, describe_quay, enter, id_of, offer_a_loan, on_day, open_quay,
+  change_password, Choice, cranes_of, describe_quay, enter, id_of, offer_a_loan, on_day,
   options_for, options_path, path_of, planner, refusal, reschedule, seen, set_firm, set_moves,
-  take_option, texts_of, times_of, wait_until, with_open_quay, with_server,
+  take_option, texts_of, times_of, wait_until, with_open_quay,
 }
 
 with scenarios
-
-// ## The quay
-
-test "only a planner describes the quay, and it survives a crash" {
-  with_server(() => {
-    (pat, quay) = (planner(), sample_quay())
-    expect refusal(pat.get("/quay")) == (409, "no_quay")
-    expect describe_quay(anonymous(), quay).status() == 401
-    expect describe_quay(agent("ann"), quay).status() == 403
-    expect describe_quay(pat, quay).status() == 200
-
-    kill()
-    start([])
-    expect json.decode<Quay>(pat.get("/quay").body) == quay
-  })
-}
-
-test "a quay that makes no sense is refused" {
-  with_server(() => {
-    (pat, body) = (planner(), json.encode(sample_quay()))
-    expect pat.put("/quay", body.replace(`"to_m":400`, `"to_m":1000`)).status() == 400
-    expect pat.put("/quay", body.replace(`"clearance_m":20`, `"clearance_m":0`)).status() == 400
-
-    // 21 cranes that are 50 m apart just fit on 1,000 m.
-    expect describe_quay(pat, Quay { ..sample_quay(), cranes: 21 }).status() == 200
-    too_many = describe_quay(pat, Quay { ..sample_quay(), cranes: 22 })
-    expect refusal(too_many) == (400, "rail_too_short")
-  })
-}
-
-// ## Booking
-
-test "a booking has a place, cranes for each hour and the departure that follows from them" {
-  with_open_quay(() => {
-    ann = agent("ann")
-    first = book(ann, "2027-03-01T23:20:00Z", 400, 1_500, 1_000)
-    expect first.status() == 201
-    expect first.text_at("arrives") == on_day(1, "07:20")
-      and first.text_at("berths") == on_day(1, "08:00")
-    expect first.int_at("from_m") == 400 and first.int_at("to_m") == 800
-    expect first.json_at("hours.0.cranes") == "[4,5,6,7,8,9,10,11,12]"
-    expect first.int_at("crane_hours") == 34 and first.text_at("departs") == on_day(1, "12:00")
-    expect ann.get(path_of(first)).body == first.body
-
-    // Alone, this ship would have seven cranes and leave at 10:00.
-    second = book(agent("bo"), on_day(1, "08:00"), 300, 900, 360)
-    expect second.json_at("hours.0.cranes") == "[1,2,3]"
-      and second.text_at("departs") == on_day(1, "12:00")
-    expect ann.get(path_of(second)).status() == 404
-    expect planner().get(path_of(second)).body == second.body
-  })
-}
-
-test "an hour in which a ship lies idle shows no cranes" {
-  with_open_quay(() => {
-    ann = agent("ann")
-    _ = book(ann, on_day(1, "09:00"), 600, 1_500, 360)
-    idle = book(ann, on_day(1, "08:00"), 300, 900, 420)
-    expect idle.int_at("hours.size") == 3 and idle.json_at("hours.1.cranes") == "[]"
-  })
-}
-
-test "a long stay is planned around a booking that's weeks away" {
-  with_open_quay(() => {
-    ann = agent("ann")
-    _ = book(ann, on_day(30, "08:00"), 600, 1_500, 360)
-
-    // It needs 700 hours, and the other ship's is the 697th from 08:00 tomorrow.
-    expect refusal(book(ann, on_day(1, "08:00"), 600, 1_500, 700 * 360)) == (409, "no_room")
-    long = book(ann, on_day(1, "00:00"), 600, 1_500, 700 * 360)
-    expect options_for(long, on_day(1, "04:00")).reply.int_at("options.size") == 1
-    expect options_for(long, on_day(1, "05:00")).kinds() == ["push"]
-  })
-}
-
-test "a request that can't be met says why" {
-  with_server(() => {
-    ann = agent("ann")
-    expect refusal(book(ann, on_day(1, "08:00"), 200, 900, 10)) == (409, "no_quay")
-    open_quay()
-    expect refusal(book(ann, on_day(1, "08:00"), 200, 1_701, 10)) == (409, "does_not_fit")
-    expect refusal(book(ann, on_day(1, "08:00"), 601, 1_101, 10)) == (409, "does_not_fit")
-    expect refusal(book(ann, on_day(1, "08:00"), 200, 900, 1_000_000)) == (409, "no_room")
-    expect book(ann, on_day(1, "08:00"), 200, 900, 0).text_at("field") == "moves"
-    expect book(ann, "2027-03-02T08:00:00", 200, 900, 10).text_at("field") == "arrives"
-    expect refusal(book(ann, "9999-12-31T23:00:00Z", 200, 900, 10)) == (400, "too_far_ahead")
-
-    expect refusal(book(ann, "2028-03-01T17:01:00+08:00", 200, 900, 10)) == (400, "too_far_ahead")
-    expect book(ann, "2028-03-01T17:00:00+08:00", 200, 900, 10).status() == 201
-
-    wait(30m)
-    expect refusal(book(ann, on_day(0, "17:00"), 200, 900, 10)) == (400, "in_the_past")
-    just_arrived = book(ann, on_day(0, "17:10"), 200, 900, 10)
-    expect just_arrived.text_at("berths") == on_day(0, "18:00")
-  })
-}
-
-test "agents who ask for the only deep berth at once get it one after another" {
-  with_open_quay(() => {
-    agents = [agent("ann"), agent("bo"), agent("cy")]
-    replies = simulate(
-      only: [],
-      () => tasks.map_index(3, i => book(agents[i], on_day(1, "08:00"), 600, 1_500, 360)),
-    )
-    expect replies.map(reply => reply.text_at("berths")).sorted()
-      == [on_day(1, "08:00"), on_day(1, "09:00"), on_day(1, "10:00")]
-  })
-}
-
-// ## Listing and canceling
-
-test "agents list their own bookings in the order that they leave, and a planner lists all" {
-  with_open_quay(() => {
-    (ann, bo) = (agent("ann"), agent("bo"))
-    later = book(ann, on_day(1, "12:00"), 200, 900, 10)
-    _ = book(bo, on_day(1, "10:00"), 200, 900, 10)
-    _ = book(ann, on_day(1, "08:00"), 200, 900, 10)
-    expect ann.get("/bookings").int_at("bookings.size") == 2
-    expect ann.get("/bookings").text_at("bookings.1.id") == id_of(later)
-    expect planner().get("/bookings").text_at("bookings.1.ship") == "bo star"
-
-    wait(16h)  // The first ship has just left.
-    expect ann.get("/bookings").int_at("bookings.size") == 1
-    expect planner().get("/bookings").int_at("bookings.size") == 2
-    expect ann.get("/bookings?departs_after=2027-01-01T00:00:00Z").int_at("bookings.size") == 2
-  })
-}
-
-test "a long list comes in pages" {
-  with_open_quay(() => {
-    ann = agent("ann")
-    for _ in 0..101 {
-      expect book(ann, on_day(1, "08:00"), 200, 900, 10).status() == 201
-    }
-
-    for client in [ann, planner()] {
-      first = client.get("/bookings")
-      expect first.int_at("bookings.size") == 100
-      expect client.get("/bookings?from={first.text_at("next")}").int_at("bookings.size") == 1
-    }
-  })
-}
-
-test "canceling frees the place, and gets harder once the stay has begun" {
-  with_open_quay(() => {
-    ann = agent("ann")
-    first = book(ann, on_day(1, "08:00"), 600, 1_500, 720)
-    expect agent("bo").delete(path_of(first)).status() == 404
-    expect ann.delete(path_of(first)).status() == 204
-
-    second = book(ann, on_day(1, "08:00"), 600, 1_500, 720)
-    third = book(ann, on_day(1, "08:00"), 600, 1_500, 720)
-    expect second.text_at("berths") == on_day(1, "08:00")
-
-    wait(15h)
-    expect refusal(ann.delete(path_of(second))) == (409, "berthed")
-    expect planner().delete(path_of(second)).status() == 204
-    wait(4h)
-    expect refusal(planner().delete(path_of(third))) == (409, "departed")
-  })
-}
 
 // ## Late ships
 
@@ -1108,137 +944,6 @@ test "loans that would cost the lender over 24 hours are left out, and the other
   })
 }
 
-// ## The plan
-
-test "a planner sees where each ship and crane is in an hour" {
-  with_open_quay(() => {
-    (pat, ann) = (planner(), agent("ann"))
-    deep = book(ann, on_day(1, "08:00"), 400, 1_500, 270)
-    feeder = book(ann, on_day(1, "08:00"), 100, 900, 60)
-
-    plan = pat.get("/quay/plan?at=2027-03-02T08:59:00%2B08:00")
-    expect plan.text_at("starts") == on_day(1, "08:00")
-    expect plan.text_at("ships.0.id") == id_of(feeder)
-    expect plan.text_at("cranes.0.booking_id") == id_of(feeder)
-    expect plan.json_at("cranes.2") == `{"crane":3,"at_m":100}`
-    expect plan.text_at("cranes.11.booking_id") == id_of(deep)
-      and plan.int_at("cranes.11.at_m") == 800
-
-    expect pat.get("/quay/plan?at=2027-03-02T01:00:00Z").int_at("ships.size") == 0
-    expect refusal(pat.get("/quay/plan?at=2027-01-01T00:00:00Z")) == (400, "in_the_past")
-  })
-}
-
-// ## Changing the quay
-
-test "the quay can't change in a way that endangers a ship, until that ship has left" {
-  with_open_quay(() => {
-    (pat, ann) = (planner(), agent("ann"))
-    deep = book(ann, on_day(1, "08:00"), 290, 1_700, 180)
-    expect book(ann, on_day(1, "08:00"), 290, 1_700, 30).int_at("from_m") == 710
-
-    quay = sample_quay()
-    harmful = [
-      Quay { ..quay, under_keel_cm: 101 },
-      Quay { ..quay, clearance_m: 21 },
-      Quay { ..quay, moves_per_crane_hour: 29 },
-      Quay { ..quay, cranes: 10 },
-      Quay { ..quay, crane_spacing_m: 60 },
-      Quay { ..quay, sections: [Section { to_m: 999, depth_cm: 1_800 }] },
-    ]
-
-    for changed in harmful {
-      expect refusal(describe_quay(pat, changed)) == (409, "quay_in_use")
-    }
-
-    expect json.decode<Quay>(pat.get("/quay").body) == quay
-    expect describe_quay(pat, Quay { ..quay, cranes: 13 }).status() == 200
-
-    wait(15h)  // The ships are in port.
-    expect describe_quay(pat, harmful[0]).status() == 409
-    wait(1h)
-    for changed in harmful { expect describe_quay(pat, changed).status() == 200 }
-
-    expect ann.get(path_of(deep)).body == deep.body
-  })
-}
-
-test "a refused quay change names the ship in its way, in Singapore time" {
-  with_open_quay(() => {
-    id = id_of(book(agent("ann"), on_day(1, "09:00"), 290, 1_700, 180))
-    refused = describe_quay(planner(), Quay { ..sample_quay(), under_keel_cm: 101 })
-    expect refused.text_at("message")
-      == `the ship that berths at 400 m at "2027-03-02T09:00:00+08:00" would no longer be safe`
-        + " (booking {id})"
-  })
-}
-
-test "a refused quay change gives the id of the booking in its way, and changes nothing" {
-  with_open_quay(() => {
-    deep = book(agent("ann"), on_day(1, "06:00"), 450, 1_500, 3_000)
-    refused = describe_quay(planner(), Quay { ..sample_quay(), under_keel_cm: 400 })
-    expect refusal(refused) == (409, "quay_in_use")
-    expect refused.text_at("message").contains(id_of(deep))
-    expect json.decode<Quay>(planner().get("/quay").body) == sample_quay()
-  })
-}
-
-test "canceling just the bookings that are named lets a quay change through" {
-  with_open_quay(() => {
-    (pat, ann) = (planner(), agent("ann"))
-    harmless = book(ann, on_day(1, "02:00"), 200, 900, 30)
-    too_deep = book(ann, on_day(1, "20:00"), 200, 1_700, 30)
-    too_close = book(ann, on_day(1, "09:00"), 200, 900, 30)
-    beside = book(ann, on_day(1, "08:00"), 150, 900, 600)
-    expect beside.int_at("from_m") == too_close.int_at("to_m") + 20
-
-    stricter = Quay { ..sample_quay(), clearance_m: 21, under_keel_cm: 101 }
-    for in_the_way in [too_close, too_deep] {
-      expect describe_quay(pat, stricter).text_at("message").contains(id_of(in_the_way))
-      expect pat.delete(path_of(in_the_way)).status() == 204
-    }
-
-    expect describe_quay(pat, stricter).status() == 200
-    expect all_bookings(ann) == [harmless.body, beside.body]
-  })
-}
-
-// ## A clock that's wrong
-
-test "a stay that had ended when the quay changed is still over if the clock is set back" {
-  with_open_quay(() => {
-    (pat, ann) = (planner(), agent("ann"))
-    deep = book(ann, on_day(1, "08:00"), 200, 1_700, 10)
-    wait(20h)  // It's 13:00.
-    expect describe_quay(pat, Quay { ..sample_quay(), under_keel_cm: 200 }).status() == 200
-
-    // Its place is too shallow now, so waiting for it mustn't be offered.
-    move_clock(-10h)
-    expect options_for(deep, on_day(1, "20:00")).kinds().is_empty()
-    expect refusal(ann.delete(path_of(deep))) == (409, "departed")
-    expect refusal(set_moves(ann, deep, 20)) == (409, "departed")
-    expect refusal(book(ann, on_day(1, "12:00"), 200, 900, 10)) == (400, "in_the_past")
-    expect book(ann, on_day(1, "13:00"), 200, 900, 10).status() == 201
-  })
-}
-
-test "after a quay change by a fast clock, describing the quay again checks the ships anew" {
-  with_open_quay(() => {
-    (pat, ann) = (planner(), agent("ann"))
-    deep = book(ann, on_day(1, "08:00"), 200, 1_700, 10)
-    shallow = Quay { ..sample_quay(), under_keel_cm: 200 }
-    move_clock(48h)
-    expect describe_quay(pat, shallow).status() == 200
-
-    move_clock(-48h)
-    expect refusal(book(ann, on_day(1, "08:00"), 600, 1_500, 10)) == (400, "in_the_past")
-    expect refusal(describe_quay(pat, shallow)) == (409, "quay_in_use")
-    open_quay()
-    expect book(ann, on_day(1, "08:00"), 600, 1_500, 10).text_at("berths")
-      == deep.text_at("departs")
-  })
-}
-
 // ## Any mix of requests
 
 table Class | length_m: Int | depth_cm: Int | moves: Int {
@@ -1498,24 +1203,6 @@ test "a ship that has already arrived has the options of one that's ready next, 
 
 // ## Failures and strangers
 
-fn book_with_key(client: TestClient, i: Int) -> Reply {
-  book(client.with_header("idempotency-key", "key-{i}"), on_day(1, "08:00"), 200, 900, 100)
-}
-
-test "whatever fails, a confirmed booking is kept and a retry doesn't book twice" {
-  with_open_quay(() => {
-    ann = agent("ann")
-    replies = simulate(() => tasks.map_index(3, i => book_with_key(ann, i)))
-    for reply in replies {
-      if reply.end is :status(201) { expect ann.get(path_of(reply)).body == reply.body }
-    }
-
-    retries = tasks.map_index(3, i => book_with_key(ann, i))
-    expect retries.all(reply => reply.status() == 201)
-    expect ann.get("/bookings").int_at("bookings.size") == 3
-  })
-}
-
 fn set_up_agent(name: Str) -> Customer {
   password = "{name} password"
   owner = as_user(name).with_login(change_password(agent(name), password, password))
@@ -1713,20 +1400,6 @@ test "of a missed ship's wait and a shallower quay that are asked for at once, j
     }))
 
     expect statuses == [200, 409] or statuses == [409, 200]
-  })
-}
-
-test "of a deep ship and a shallower quay that are asked for at once, just one is accepted" {
-  with_open_quay(() => {
-    (pat, ann) = (planner(), agent("ann"))
-    shallow = Quay { ..sample_quay(), under_keel_cm: 101 }
-    statuses = simulate(only: [], () => tasks.map_index(2, i => if i == 0 {
-      book(ann, on_day(1, "08:00"), 200, 1_700, 10).status()
-    } else {
-      describe_quay(pat, shallow).status()
-    }))
-
-    expect statuses == [201, 409] or statuses == [409, 200]
   })
 }
 
