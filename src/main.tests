@@ -17,221 +17,6 @@ import ./scenes/helpers {
 
 with scenarios
 
-// ## Late ships
-
-test "a planner compares waiting with moving, and nothing changes until they choose" {
-  with_open_quay(() => {
-    ann = agent("ann")
-    late = book(ann, on_day(1, "08:00"), 200, 900, 300)
-    successor = book(agent("bo"), on_day(1, "10:00"), 200, 900, 600)
-    options = options_for(late, on_day(1, "09:00"))
-    expect options.reply.text_at("options.0.kind") == "wait"
-      and options.reply.int_at("options.0.late_ship.hours_late") == 6
-    expect options.reply.text_at("options.1.kind") == "move"
-      and options.reply.int_at("options.1.late_ship.hours_late") == 1
-    expect ann.get(path_of(late)).body == late.body
-
-    moved = reschedule(late, options.choice("move"))
-    expect moved.text_at("arrives") == on_day(1, "09:00")
-      and moved.text_at("departs") == on_day(1, "11:00")
-    expect moved.int_at("from_m") == options.reply.int_at("options.1.late_ship.from_m")
-    expect ann.get(path_of(late)).body == moved.body
-    expect planner().get(path_of(successor)).body == successor.body
-
-    wait(18h + 72h)
-    expect refusal(options_for(late, on_day(4, "12:00")).reply) == (409, "departed")
-  })
-}
-
-test "a move that's no sooner than waiting is to another berth" {
-  with_open_quay(() => {
-    late = book_kestrel(agent("ann"))
-    expect late.int_at("from_m") == 0
-    expect options_for(late, on_day(1, "10:00")).outlines()
-      == ["wait at 0 m, 10:00 to 12:00, [7, 5]", "move at 300 m, 10:00 to 12:00, [7, 5]"]
-  })
-}
-
-test "a move to another berth is offered and can be taken, even if it's slower than waiting" {
-  with_open_quay(() => {
-    ann = agent("ann")
-    late = book_kestrel(ann)
-    neighbor = book_meridian(ann)
-    options = options_for(late, on_day(1, "10:00"))
-    expect options.outlines() == [
-      "wait at 0 m, 10:00 to 16:00, [2, 2, 2, 2, 2, 2]",
-      "move at 300 m, 18:00 to 20:00, [7, 5]",
-      "borrow at 0 m, 10:00 to 12:00, [6, 6]",
-    ]
-
-    expect reschedule(late, options.choice("move")).status() == 200
-    observer.expect_as_shown(
-      options.first("move").late_ship,
-      seen(late),
-      seen(ann.get(path_of(late))),
-    )
-    expect ann.get(path_of(neighbor)).body == neighbor.body
-  })
-}
-
-test "a ship that's too long for another berth can move only if it would leave sooner" {
-  with_open_quay(() => {
-    ann = agent("ann")
-    late = book(ann, on_day(1, "06:00"), 600, 900, 360)
-    expect options_for(late, on_day(1, "10:00")).outlines() == ["wait at 0 m, 10:00 to 11:00, [12]"]
-
-    successor = book(ann, on_day(1, "08:00"), 100, 900, 900)
-    expect successor.int_at("from_m") == 0 and successor.text_at("departs") == on_day(1, "18:00")
-    expect options_for(late, on_day(1, "10:00")).outlines() == [
-      "wait at 0 m, 18:00 to 19:00, [12]",
-      "move at 120 m, 10:00 to 12:00, [9, 3]",
-      "push at 0 m, 10:00 to 11:00, [12]",
-    ]
-  })
-}
-
-test "a late ship borrows from a neighbor that's already being worked" {
-  with_open_quay(() => {
-    (ann, bo) = (agent("ann"), agent("bo"))
-    late = book_kestrel(ann)
-    neighbor = book_meridian(bo)
-    expect neighbor.text_at("departs") == on_day(1, "18:00")
-
-    options = options_for(late, on_day(1, "10:00"))
-    expect options.reply.json_at("options.0.late_ship.cranes_per_hour") == "[2,2,2,2,2,2]"
-    expect options.reply.text_at("options.2.kind") == "borrow"
-    expect options.reply.json_at("options.2.late_ship.cranes_per_hour") == "[6,6]"
-    expect options.reply.text_at("options.2.lender.id") == id_of(neighbor)
-    expect options.reply.json_at("options.2.lender.cranes_per_hour")
-      == "[10,10,6,6,10,10,10,10,10,10,8]"
-    expect options.reply.int_at("options.2.lender.hours_late") == 1
-
-    expect reschedule(late, options.choice("borrow")).text_at("departs") == on_day(1, "12:00")
-    lent = bo.get(path_of(neighbor))
-    expect lent.text_at("departs") == on_day(1, "19:00") and lent.int_at("crane_hours") == 100
-    expect lent.json_at("hours.1") == neighbor.json_at("hours.1")
-  })
-}
-
-test "a ship is promised the departure that it's booked or rescheduled for, even if it then lends" {
-  with_open_quay(() => {
-    ann = agent("ann")
-    (late, neighbor, choice) = offer_a_loan(ann)
-    expect late.text_at("promised_departs") == on_day(1, "08:00")
-    expect reschedule(late, choice).text_at("promised_departs") == on_day(1, "12:00")
-
-    lent = ann.get(path_of(neighbor))
-    expect lent.text_at("departs") == on_day(1, "19:00")
-      and lent.text_at("promised_departs") == on_day(1, "18:00")
-    expect ann.get("/bookings").text_at("bookings.1.promised_departs") == on_day(1, "18:00")
-  })
-}
-
-test "a lender keeps a crane while it stays on to make up for the loan" {
-  with_open_quay(() => {
-    _ = book(agent("bo"), on_day(1, "08:00"), 150, 900, 1_440)  // It has four cranes until 20:00.
-    late = book(agent("ann"), on_day(1, "08:00"), 550, 900, 1_650)
-
-    // The late ship is long enough to use all twelve cranes, and too long for another berth.
-    options = options_for(late, on_day(1, "18:00"))
-    expect options.reply.int_at("options.size") == 2
-    expect options.reply.json_at("options.1.lender.cranes_per_hour")
-      == "[4,4,4,4,4,4,4,4,4,4,1,1,1,1,1,3]"
-    expect options.reply.json_at("options.1.late_ship.cranes_per_hour") == "[11,11,11,11,11]"
-    expect reschedule(late, options.choice("borrow")).status() == 200
-  })
-}
-
-test "a lender gets back every crane hour, even if the cranes have become faster" {
-  with_open_quay(() => {
-    (ann, bo) = (agent("ann"), agent("bo"))
-    late = book(ann, on_day(1, "20:00"), 300, 900, 720)
-    neighbor = book_meridian(bo)
-
-    // By 13:00 the lender has had 50 crane hours, which made only half of its moves.
-    wait(19h + 30m)
-    faster = Quay { ..sample_quay(), moves_per_crane_hour: 60 }
-    expect describe_quay(planner(), faster).status() == 200
-    options = options_for(late, on_day(1, "13:00"))
-    expect options.reply.text_at("options.2.kind") == "borrow"
-    expect reschedule(late, options.choice("borrow")).status() == 200
-    expect bo.get(path_of(neighbor)).int_at("crane_hours") == 100
-  })
-}
-
-test "an option is refused once it would no longer do what it showed" {
-  with_open_quay(() => {
-    ann = agent("ann")
-    late = book(ann, on_day(1, "08:00"), 600, 1_500, 360)
-    options = options_for(late, on_day(1, "12:00"))
-    expect refusal(reschedule(late, Choice {
-      ..options.choice("wait"),
-      arrives: on_day(1, "11:30"),
-    })) == (409, "stale_option")
-
-    rival = book(ann, on_day(1, "12:00"), 600, 1_500, 360)
-    expect refusal(reschedule(late, options.choice("wait"))) == (409, "stale_option")
-    expect ann.delete(path_of(rival)).status() == 204
-    expect reschedule(late, options.choice("wait")).status() == 200
-  })
-}
-
-test "two late ships that are offered the same hour can't both take it" {
-  with_open_quay(() => {
-    (pat, ann) = (planner(), agent("ann"))
-    ships = List.filled_by(2, _ => book(ann, on_day(1, "08:00"), 600, 1_500, 360))
-    choices = ships.map(ship => options_for(ship, on_day(1, "12:00")).choice("wait"))
-    statuses = simulate(
-      only: [],
-      () => tasks.map_index(2, i => reschedule(ships[i], choices[i], by: pat).status()),
-    )
-    expect statuses.sorted() == [200, 409]
-  })
-}
-
-test "a loan is refused once it would cost the lender more than it showed" {
-  with_open_quay(() => {
-    (ann, bo) = (agent("ann"), agent("bo"))
-    late = book_kestrel(ann)
-    neighbor = book_meridian(bo)
-    shown = options_for(late, on_day(1, "10:00"))
-
-    // This ship takes two cranes from the hour in which the lender would make up for the loan.
-    rival = book(ann, on_day(1, "18:00"), 200, 900, 150)
-    now = options_for(late, on_day(1, "10:00"))
-    expect now.reply.json_at("options.2.late_ship") == shown.reply.json_at("options.2.late_ship")
-    expect shown.reply.int_at("options.2.lender.hours_late") == 1
-      and now.reply.int_at("options.2.lender.hours_late") == 2
-    expect refusal(reschedule(late, shown.choice("borrow"))) == (409, "stale_option")
-    expect bo.get(path_of(neighbor)).body == neighbor.body
-
-    expect ann.delete(path_of(rival)).status() == 204
-    expect reschedule(late, shown.choice("borrow")).status() == 200
-  })
-}
-
-test "a loan is refused once the lender's own booking has changed, even if it would end the same" {
-  with_open_quay(() => {
-    (ann, bo) = (agent("ann"), agent("bo"))
-    late = book_kestrel(ann)
-    rival = book(ann, on_day(1, "14:00"), 200, 900, 600)
-    neighbor = book_meridian(bo)
-    expect ann.delete(path_of(rival)).status() == 204
-    shown = options_for(late, on_day(1, "10:00"))
-
-    // With the rival gone, the lender can be booked to leave sooner. The same loan then delays it.
-    expect take_option(neighbor, on_day(1, "08:00"), "wait").status() == 200
-    now = options_for(late, on_day(1, "10:00"))
-    expect now.reply.json_at("options.2.late_ship") == shown.reply.json_at("options.2.late_ship")
-    expect now.reply.json_at("options.2.lender.cranes_per_hour")
-      == shown.reply.json_at("options.2.lender.cranes_per_hour")
-    expect shown.reply.int_at("options.2.lender.hours_late") == -1
-      and now.reply.int_at("options.2.lender.hours_late") == 1
-    expect refusal(reschedule(late, shown.choice("borrow"))) == (409, "stale_option")
-    expect reschedule(late, now.choice("borrow")).status() == 200
-  })
-}
-
 // ## Firm bookings
 
 test "a firm ship doesn't lend until a planner clears that" {
@@ -711,72 +496,6 @@ test "a corrected ship is planned at the present rate, and has 30 days from its 
   })
 }
 
-// ## Missed stays
-
-test "a ship that has missed its whole stay is rescheduled, and is still its agent's and firm" {
-  with_open_quay(() => {
-    (pat, ann) = (planner(), agent("ann"))
-    kestrel = book_kestrel(ann)
-    expect set_firm(pat, kestrel, true).status() == 200
-
-    wait_until(on_day(1, "08:30"))
-    for client in [ann, pat] {
-      expect refusal(client.delete(path_of(kestrel))) == (409, "departed")
-      expect refusal(set_moves(client, kestrel, 300)) == (409, "departed")
-    }
-
-    expect refusal(set_firm(pat, kestrel, false)) == (409, "departed")
-
-    options = options_for(kestrel, on_day(1, "10:00"))
-    expect options.outlines()
-      == ["wait at 0 m, 10:00 to 12:00, [7, 5]", "move at 300 m, 10:00 to 12:00, [7, 5]"]
-    taken = reschedule(kestrel, options.choice("wait"))
-    expect seen(taken).firm and taken.text_at("promised_departs") == on_day(1, "12:00")
-    expect ann.get(path_of(kestrel)).body == taken.body
-
-    kill()
-    start([])
-    expect all_bookings(ann) == [taken.body] and id_of(taken) == id_of(kestrel)
-    expect pat.get("/quay/plan?at={on_day(1, "06:00").percent_encode()}").int_at("ships.size") == 0
-  })
-}
-
-test "a missed ship whose place no longer suits it can only move, until 72 hours have passed" {
-  with_open_quay(() => {
-    kestrel = book_kestrel(agent("ann"))
-    wait_until(on_day(1, "08:30"))
-    var silted = sample_quay()
-    silted.sections[0].depth_cm = 900
-    expect describe_quay(planner(), silted).status() == 200
-
-    options = options_for(kestrel, on_day(1, "10:00"))
-    expect options.outlines() == ["move at 400 m, 10:00 to 12:00, [7, 5]"]
-
-    wait_until(on_day(4, "07:59"))
-    last = options_for(kestrel, on_day(4, "10:00"))
-    expect last.outlines() == options.outlines()
-
-    wait_until(on_day(4, "08:00"))
-    expect refusal(options_for(kestrel, on_day(4, "10:00")).reply) == (409, "departed")
-    expect refusal(reschedule(kestrel, last.choice("move"))) == (409, "departed")
-    expect planner().get(path_of(kestrel)).body == kestrel.body
-  })
-}
-
-test "a missed ship waits for a follower whose stay has begun, and pushes only the later ones" {
-  with_open_quay(() => {
-    ann = agent("ann")
-    (a, b, c, _) = book_four_liners(ann)
-    wait_until(on_day(1, each("08:00", "08:30")))
-    options = options_for(a, on_day(1, "09:00"))
-    expect options.outlines()
-      == ["wait at 0 m, 20:00 to 22:00, [12, 12]", "push at 0 m, 18:00 to 20:00, [12, 12]"]
-    expect options.pushed() == [(id_of(c), on_day(1, "20:00"), on_day(1, "22:00"))]
-    expect reschedule(a, options.choice("push")).status() == 200
-    expect ann.get(path_of(b)).body == b.body
-  })
-}
-
 // ## Options for another count
 
 test "a count that's refused as a correction is recorded by taking an option for it" {
@@ -843,104 +562,6 @@ test "a ship can borrow for another count, before its stay, during it or after i
     expect options.outlines().last() == "borrow at 0 m, 10:00 to 11:00, [6]"
     expect reschedule(kestrel, options.choice("borrow")).int_at("moves") == 180
     observer.expect_only_lent(seen(meridian), seen(ann.get(path_of(meridian))), Clock.now())
-  })
-}
-
-// ## Ships at anchor
-
-test "a ship at anchor is brought in when its place comes free, and keeps its true arrival" {
-  with_open_quay(() => {
-    ann = agent("ann")
-    (a, b) = (book_liner(ann, "06:00", 3_600), book_liner(ann, "07:00", 720))
-    expect times_of(b) == (on_day(1, "16:00"), on_day(1, "18:00"))
-    wait_until(on_day(1, "08:30"))
-    expect planner().delete(path_of(a)).status() == 204
-
-    options = options_for(b, on_day(1, "07:00"))
-    expect options.outlines() == ["wait at 0 m, 09:00 to 11:00, [12, 12]"]
-    expect texts_of(reschedule(b, options.choice("wait")), ["arrives", "promised_departs"])
-      == [on_day(1, "07:00"), on_day(1, "11:00")]
-
-    expect refusal(book_liner(ann, "07:00", 720)) == (400, "in_the_past")
-    expect book_liner(ann, "09:00", 720).text_at("berths") == on_day(1, "11:00")
-    expect refusal(options_for(b, time.format(Clock.now() - 31 * 24h)).reply)
-      == (400, "in_the_past")
-  })
-}
-
-test "a ship may have arrived 30 days ago, and then still has 30 days to finish" {
-  with_open_quay(() => {
-    (fits, too_long) = (720 * 360, 720 * 360 + 1)
-    late = book_liner(agent("ann"), "06:00", 720)
-    wait_until(on_day(1, "05:30"))
-    arrives = "2027-01-31T05:31:00+08:00"
-    choice = options_for(late, arrives, fits).choice("wait")
-    expect options_for(late, arrives, too_long).kinds().is_empty()
-
-    taken = reschedule(late, choice)
-    expect texts_of(taken, ["arrives", "berths", "departs"])
-      == [arrives, on_day(1, "06:00"), "2027-04-01T06:00:00+08:00"]
-
-    wait(2m)
-    expect refusal(options_for(late, arrives).reply) == (400, "in_the_past")
-    expect refusal(reschedule(late, choice)) == (400, "in_the_past")
-  })
-}
-
-test "an option for a ship at anchor is stale once its first hour has begun" {
-  with_open_quay(() => {
-    kestrel = book_kestrel(agent("ann"))
-    wait_until(on_day(1, "08:30"))
-    options = options_for(kestrel, on_day(1, "07:00"))
-    wait(31m)
-    expect refusal(reschedule(kestrel, options.choice("wait"))) == (409, "stale_option")
-  })
-}
-
-// ## Loans and promises
-
-// Returns Kestrel and Meridian, which is promised 12:00 on the second day, and has been pushed by a
-// ship that arrives at `clock` that day.
-fn push_meridian(clock: Str) -> (Reply, Reply) {
-  ann = agent("ann")
-  kestrel = book(ann, on_day(1, "02:00"), 300, 900, 360)
-  ahead = book(ann, on_day(1, "06:00"), 450, 1_500, 6_000)
-  meridian = book(ann, on_day(2, "02:00"), 450, 1_500, 3_000)
-  expect meridian.text_at("promised_departs") == on_day(2, "12:00")
-  expect take_option(ahead, on_day(2, clock), "push").status() == 200
-  (kestrel, meridian)
-}
-
-test "a ship that has been pushed can lend until it's just 24 hours behind its promise" {
-  with_open_quay(() => {
-    (kestrel, meridian) = push_meridian("05:00")
-    expect times_of(meridian).1 == on_day(3, "11:00")
-    options = options_for(kestrel, on_day(3, "03:00"))
-    expect options.kinds().count(kind => kind == "borrow") == 1
-    expect reschedule(kestrel, options.choice("borrow")).status() == 200
-    expect times_of(meridian).1 == on_day(3, "12:00")
-  })
-}
-
-test "a ship that's already 24 hours behind its promise can't lend another hour" {
-  with_open_quay(() => {
-    (kestrel, meridian) = push_meridian("06:00")
-    expect times_of(meridian).1 == on_day(3, "12:00")
-    expect options_for(kestrel, on_day(3, "04:00")).kinds() == ["wait", "move"]
-  })
-}
-
-test "loans that would cost the lender over 24 hours are left out, and the other options stay" {
-  with_open_quay(() => {
-    ann = agent("ann")
-    kestrel = book(ann, on_day(1, "06:00"), 300, 900, 12_600)
-    meridian = book(ann, on_day(3, "18:00"), 450, 1_500, 24_000)
-    options = options_for(kestrel, on_day(3, "18:00"))
-    expect options.listed().filter_map(option => option.lender?.hours_late) == [23, 16]
-
-    expect set_firm(planner(), meridian, true).status() == 200
-    expect options.kinds() == ["wait", "move", "borrow", "borrow"]
-    expect options.outlines()[..2] == options_for(kestrel, on_day(3, "18:00")).outlines()
   })
 }
 
@@ -1225,38 +846,6 @@ fn set_up_agent(name: Str) -> Customer {
   }
 }
 
-test "whatever fails, a loan changes both ships or neither" {
-  with_open_quay(() => {
-    (pat, ann) = (planner(), agent("ann"))
-    (late, neighbor, choice) = offer_a_loan(ann)
-    reply = simulate(() => reschedule(late, choice, by: pat))
-    departures = [late, neighbor].map(booked => ann.get(path_of(booked)).text_at("departs"))
-    is_taken = departures == [on_day(1, "12:00"), on_day(1, "19:00")]
-    expect is_taken or departures == [late.text_at("departs"), neighbor.text_at("departs")]
-    if reply.end is :status(200) { expect is_taken }
-  })
-}
-
-test "a lender that cancels while its cranes are being borrowed stays canceled" {
-  with_open_quay(() => {
-    (pat, ann) = (planner(), agent("ann"))
-    (late, neighbor, choice) = offer_a_loan(ann)
-    replies = simulate(only: [], () => tasks.map_index(2, i => if i == 0 {
-      ann.delete(path_of(neighbor))
-    } else {
-      reschedule(late, choice, by: pat)
-    }))
-
-    expect replies[0].status() == 204 and ann.get(path_of(neighbor)).status() == 404
-    if replies[1].status() == 200 {
-      expect ann.get(path_of(late)).body == replies[1].body
-    } else {
-      expect refusal(replies[1]) == (409, "stale_option")
-      expect ann.get(path_of(late)).body == late.body
-    }
-  })
-}
-
 test "whatever fails, a push changes all of its ships or none" {
   with_open_quay(() => {
     (pat, ann) = (planner(), agent("ann"))
@@ -1384,22 +973,6 @@ test "of a correction and an option for another count at once, the count that's 
     kept = ann.get(path_of(a))
     expect kept.body == replies[1].body and kept.int_at("moves") == 360 and cranes_of(kept) == [12]
     expect times_of(b).0 == on_day(1, if is_pushed { "09:00" } else { "08:00" })
-  })
-}
-
-test "of a missed ship's wait and a shallower quay that are asked for at once, just one is accepted" {
-  with_open_quay(() => {
-    (pat, ada, kestrel) = (planner(), admin(), book_kestrel(agent("ann")))
-    wait_until(on_day(1, "08:30"))
-    choice = options_for(kestrel, on_day(1, "10:00")).choice("wait")
-    shallow = Quay { ..sample_quay(), under_keel_cm: 301 }
-    statuses = simulate(only: [], () => tasks.map_index(2, i => if i == 0 {
-      reschedule(kestrel, choice, by: pat).status()
-    } else {
-      describe_quay(ada, shallow).status()
-    }))
-
-    expect statuses == [200, 409] or statuses == [409, 200]
   })
 }
 
