@@ -1,7 +1,6 @@
 // Booking a ship, listing bookings and canceling one.
 import tasks
 import server/scenarios { Reply, TestClient, wait }
-import ../hours
 import ./helpers {
   agent, book, id_of, on_day, open_quay, options_for, path_of, planner, refusal, with_open_quay,
   with_server,
@@ -76,6 +75,19 @@ test "a request that can't be met says why" {
   })
 }
 
+test "a ship's name has 1 to 100 characters, and isn't blank" {
+  with_open_quay(() => {
+    (ann, longest) = (agent("ann"), "é".repeat(100))
+    booked = book(ann, on_day(1, "06:00"), 300, 900, 360, name: longest)
+    expect booked.status() == 201 and booked.text_at("ship") == longest
+
+    for name in [longest + "é", "", "   "] {
+      refused = book(ann, on_day(1, "06:00"), 300, 900, 360, name)
+      expect refused.status() == 400 and refused.text_at("field") == "ship"
+    }
+  })
+}
+
 test "agents who ask for the only deep berth at once get it one after another" {
   with_open_quay(() => {
     agents = [agent("ann"), agent("bo"), agent("cy")]
@@ -105,6 +117,21 @@ test "whatever fails, a confirmed booking is kept and a retry doesn't book twice
     retries = tasks.map_index(3, i => book_with_key(ann, i))
     expect retries.all(reply => reply.status() == 201)
     expect ann.get("/bookings").int_at("bookings.size") == 3
+  })
+}
+
+test "an idempotency key lasts a day, and the same request then books a second ship" {
+  with_open_quay(() => {
+    keyed = agent("ann").with_header("idempotency-key", "kestrel")
+    first = book(keyed, on_day(3, "06:00"), 300, 900, 360)
+    wait(23h)
+    repeated = book(keyed, on_day(3, "06:00"), 300, 900, 360)
+    expect repeated.status() == 201 and repeated.body == first.body
+
+    wait(2h)
+    second = book(keyed, on_day(3, "06:00"), 300, 900, 360)
+    expect second.status() == 201 and second.int_at("from_m") == 320
+    expect keyed.get("/bookings").int_at("bookings.size") == 2
   })
 }
 

@@ -1,4 +1,5 @@
 // Changing a ship's count of moves, by a correction or by taking an option.
+import json
 import tasks
 import server/scenarios { kill, start, wait }
 import ../observer { Seen }
@@ -258,6 +259,20 @@ test "leaving the count out is the same as giving the booked one" {
     choice = options.choice("wait")
     expect refusal(reschedule(kestrel, Choice { ..choice, moves: 359 })) == (409, "stale_option")
     expect reschedule(kestrel, Choice { ..choice, moves: 360 }).status() == 200
+  })
+}
+
+test "an empty or null count means the booked one too" {
+  with_open_quay(() => {
+    kestrel = book_kestrel(agent("ann"))
+    options = options_for(kestrel, on_day(1, "10:00"))
+    expect planner().get("{options_path(kestrel, options.arrives)}&moves=").body
+      == options.reply.body
+
+    choice = Choice { ..options.choice("wait"), moves: some(none) }
+    expect json.encode(choice).contains(`"moves":null`)
+    taken = reschedule(kestrel, choice)
+    expect taken.status() == 200 and taken.int_at("moves") == 360
   })
 }
 

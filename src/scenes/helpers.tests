@@ -1,5 +1,5 @@
 // What the scenes share. A scene runs the real server on a simulated network, disk and clock, and
-// calls it as a client would.
+// calls it as a client would. Where `by` may be left out, Pat the planner signs in and asks.
 import json { Json }
 import time
 import server/scenarios { Reply, TestClient, anonymous, as_user, wait }
@@ -34,8 +34,8 @@ pub fn wait_until(moment: Str) {
 
 pub fn refusal(reply: Reply) -> (Int, Text) { (reply.status(), reply.text_at("error")) }
 
-pub fn texts_of(booking: Reply, fields: [Str]) -> List<Text> {
-  fields.map(field => booking.text_at(field))
+pub fn texts_of(reply: Reply, fields: [Str]) -> List<Text> {
+  fields.map(field => reply.text_at(field))
 }
 
 // ## People
@@ -85,11 +85,22 @@ pub fn open_quay() {
   expect describe_quay(planner(), sample_quay()).status() == 200
 }
 
+pub fn plan_at(moment: Str, by: TestClient? = none) -> Reply {
+  (by else planner()).get("/quay/plan?at={moment.percent_encode()}")
+}
+
 // ## Bookings
 
-pub fn book(client: TestClient, arrives: Str, length_m: Int, depth_cm: Int, moves: Int) -> Reply {
+pub fn book(
+  client: TestClient,
+  arrives: Str,
+  length_m: Int,
+  depth_cm: Int,
+  moves: Int,
+  name: Text? = none,
+) -> Reply {
   body = json.object()
-    .put("ship", "{client.name} star")
+    .put("ship", name else "{client.name} star")
     .put("arrives", arrives)
     .put("length_m", length_m)
     .put("depth_cm", depth_cm)
@@ -136,7 +147,6 @@ pub fn options_path(booked: Reply, arrives: Str) -> Text {
   "{path_of(booked)}/options?arrives={arrives.percent_encode()}"
 }
 
-// Here and in `reschedule`, Pat the planner signs in and asks, unless `by` is given.
 pub fn options_for(
   booked: Reply,
   arrives: Str,

@@ -7,8 +7,8 @@ import ../quay { Quay }
 import ../samples { sample_quay }
 import ./helpers {
   admin, agent, all_bookings, book, book_four_liners, book_kestrel, book_liner, book_meridian,
-  Choice, describe_quay, id_of, on_day, options_for, path_of, planner, refusal, reschedule, seen,
-  set_firm, set_moves, texts_of, times_of, wait_until, with_open_quay,
+  Choice, describe_quay, id_of, on_day, options_for, path_of, plan_at, planner, refusal, reschedule,
+  seen, set_firm, set_moves, take_option, texts_of, times_of, wait_until, with_open_quay,
 }
 
 with scenarios
@@ -86,6 +86,35 @@ test "a ship that's too long for another berth can move only if it would leave s
   })
 }
 
+test "rescheduling a ship that has berthed frees its place at once" {
+  with_open_quay(() => {
+    ann = agent("ann")
+    kestrel = book_kestrel(ann)
+    wait_until(on_day(1, "06:30"))
+    expect take_option(kestrel, on_day(1, "10:00"), "wait").status() == 200
+    expect planner().get("/quay/plan").int_at("ships.size") == 0
+
+    next = book(ann, on_day(1, "07:00"), 300, 900, 360)
+    expect next.int_at("from_m") == 0 and times_of(next) == (on_day(1, "07:00"), on_day(1, "09:00"))
+  })
+}
+
+test "an arrival over a year away is refused, but a stay that's long over is refused first" {
+  with_open_quay(() => {
+    kestrel = book_kestrel(agent("ann"))
+    too_far = time.format(Clock.now() + 367 * 24h)
+    choice = Choice { ..options_for(kestrel, on_day(1, "10:00")).choice("wait"), arrives: too_far }
+    expect refusal(options_for(kestrel, too_far).reply) == (400, "too_far_ahead")
+    expect refusal(reschedule(kestrel, choice)) == (400, "too_far_ahead")
+
+    wait_until(on_day(4, "08:00"))
+    now = Clock.now()
+    for arrives in [too_far, time.format(now + 367 * 24h), time.format(now - 31 * 24h)] {
+      expect refusal(options_for(kestrel, arrives).reply) == (409, "departed")
+    }
+  })
+}
+
 // ## Stale options
 
 test "an option is refused once it would no longer do what it showed" {
@@ -144,7 +173,7 @@ test "a ship that has missed its whole stay is rescheduled, and is still its age
     kill()
     start([])
     expect all_bookings(ann) == [taken.body] and id_of(taken) == id_of(kestrel)
-    expect pat.get("/quay/plan?at={on_day(1, "06:00").percent_encode()}").int_at("ships.size") == 0
+    expect plan_at(on_day(1, "06:00"), by: pat).int_at("ships.size") == 0
   })
 }
 

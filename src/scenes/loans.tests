@@ -5,7 +5,8 @@ import ../quay { Quay }
 import ../samples { sample_quay }
 import ./helpers {
   agent, book, book_kestrel, book_meridian, describe_quay, id_of, offer_a_loan, on_day, options_for,
-  path_of, planner, refusal, reschedule, set_firm, take_option, times_of, with_open_quay,
+  path_of, planner, refusal, reschedule, set_firm, set_moves, take_option, texts_of, times_of,
+  wait_until, with_open_quay,
 }
 
 with scenarios
@@ -64,6 +65,30 @@ test "a lender gets back every crane hour, even if the cranes have become faster
     expect options.reply.text_at("options.2.kind") == "borrow"
     expect reschedule(late, options.choice("borrow")).status() == 200
     expect bo.get(path_of(neighbor)).int_at("crane_hours") == 100
+  })
+}
+
+test "a missed ship borrows, and its lender gets nothing back when it's corrected or canceled" {
+  with_open_quay(() => {
+    ann = agent("ann")
+    (kestrel, meridian) = (book_kestrel(ann), book_meridian(agent("bo")))
+    wait_until(on_day(1, "08:30"))
+    options = options_for(kestrel, on_day(1, "07:00"))
+    expect options.outlines() == [
+      "wait at 0 m, 09:00 to 15:00, [2, 2, 2, 2, 2, 2]",
+      "move at 300 m, 18:00 to 20:00, [7, 5]",
+      "borrow at 0 m, 09:00 to 11:00, [6, 6]",
+    ]
+
+    expect reschedule(kestrel, options.choice("borrow")).status() == 200
+    lent = planner().get(path_of(meridian))
+    fields: List<Str> = ["departs", "promised_departs"]
+    expect texts_of(lent, fields) == [on_day(1, "19:00"), on_day(1, "18:00")]
+
+    expect texts_of(set_moves(ann, kestrel, 180), fields)
+      == [on_day(1, "10:00"), on_day(1, "10:00")]
+    expect ann.delete(path_of(kestrel)).status() == 204
+    expect planner().get(path_of(meridian)).body == lent.body
   })
 }
 

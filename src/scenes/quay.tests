@@ -5,8 +5,9 @@ import server/scenarios { anonymous, kill, move_clock, start, wait }
 import ../quay { Quay, Section }
 import ../samples { sample_quay }
 import ./helpers {
-  agent, all_bookings, book, describe_quay, id_of, on_day, open_quay, options_for, path_of, planner,
-  refusal, set_moves, with_open_quay, with_server,
+  agent, all_bookings, book, book_kestrel, book_liner, cranes_of, describe_quay, id_of, on_day,
+  open_quay, options_for, path_of, plan_at, planner, refusal, set_moves, texts_of, wait_until,
+  with_open_quay, with_server,
 }
 
 with scenarios
@@ -74,6 +75,17 @@ test "the quay can't change in a way that endangers a ship, until that ship has 
   })
 }
 
+test "a crane can't be taken away until the ship that it has worked has left" {
+  with_open_quay(() => {
+    expect cranes_of(book_liner(agent("ann"), "06:00", 390)) == [12, 1]
+    fewer = Quay { ..sample_quay(), cranes: 11 }
+    wait_until(on_day(1, "07:30"))
+    expect refusal(describe_quay(planner(), fewer)) == (409, "quay_in_use")
+    wait_until(on_day(1, "08:00"))
+    expect describe_quay(planner(), fewer).status() == 200
+  })
+}
+
 test "a refused quay change names the ship in its way, in Singapore time" {
   with_open_quay(() => {
     id = id_of(book(agent("ann"), on_day(1, "09:00"), 290, 1_700, 180))
@@ -132,11 +144,11 @@ test "of a deep ship and a shallower quay that are asked for at once, just one i
 
 test "a planner sees where each ship and crane is in an hour" {
   with_open_quay(() => {
-    (pat, ann) = (planner(), agent("ann"))
+    ann = agent("ann")
     deep = book(ann, on_day(1, "08:00"), 400, 1_500, 270)
     feeder = book(ann, on_day(1, "08:00"), 100, 900, 60)
 
-    plan = pat.get("/quay/plan?at=2027-03-02T08:59:00%2B08:00")
+    plan = plan_at(on_day(1, "08:59"))
     expect plan.text_at("starts") == on_day(1, "08:00")
     expect plan.text_at("ships.0.id") == id_of(feeder)
     expect plan.text_at("cranes.0.booking_id") == id_of(feeder)
@@ -144,8 +156,22 @@ test "a planner sees where each ship and crane is in an hour" {
     expect plan.text_at("cranes.11.booking_id") == id_of(deep)
       and plan.int_at("cranes.11.at_m") == 800
 
-    expect pat.get("/quay/plan?at=2027-03-02T01:00:00Z").int_at("ships.size") == 0
-    expect refusal(pat.get("/quay/plan?at=2027-01-01T00:00:00Z")) == (400, "in_the_past")
+    expect plan_at("2027-03-02T01:00:00Z").int_at("ships.size") == 0
+    expect refusal(plan_at("2027-01-01T00:00:00Z")) == (400, "in_the_past")
+  })
+}
+
+test "the plan is for this hour by default, and describing the quay again hides the earlier ones" {
+  with_open_quay(() => {
+    (pat, kestrel) = (planner(), book_kestrel(agent("ann")))
+    wait_until(on_day(1, "07:30"))
+    present = pat.get("/quay/plan")
+    expect texts_of(present, ["starts", "ships.0.id"]) == [on_day(1, "07:00"), id_of(kestrel)]
+    expect plan_at(on_day(1, "06:00")).text_at("ships.0.id") == id_of(kestrel)
+
+    expect describe_quay(pat, sample_quay()).status() == 200
+    expect refusal(plan_at(on_day(1, "06:00"))) == (400, "in_the_past")
+    expect pat.get("/quay/plan").body == present.body
   })
 }
 

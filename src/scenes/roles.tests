@@ -5,9 +5,10 @@ import ../access { Role }
 import ../main
 import ../samples { sample_quay }
 import ./helpers {
-  account, admin, admin_settings, agent, all_bookings, book, book_kestrel, Choice, describe_quay,
-  enter, join_as, offer_a_loan, on_day, options_for, path_of, planner, planner_settings, put_role,
-  reschedule, set_firm, set_moves, set_role, with_open_quay, with_server,
+  plan_at, account, admin, admin_settings, agent, all_bookings, book, book_kestrel, Choice,
+  describe_quay, enter, join_as, offer_a_loan, on_day, options_for, path_of, planner,
+  planner_settings, put_role, reschedule, set_firm, set_moves, set_role, with_open_quay,
+  with_server,
 }
 
 with scenarios
@@ -82,7 +83,7 @@ test "an admin can do what a planner can" {
     own = book_kestrel(ada)
     other = book(agent("ann"), on_day(1, "20:00"), 300, 900, 360)
     expect ada.get("/bookings").int_at("bookings.size") == 2
-    expect ada.get("/quay/plan?at=2027-03-02T12:00:00Z").text_at("ships.0.ship") == "ann star"
+    expect plan_at(on_day(1, "20:00"), by: ada).text_at("ships.0.ship") == "ann star"
     for booked in [own, other] {
       options = options_for(booked, "2027-03-02T02:00:00Z", by: ada)
       choice = Choice { ..options.choice("wait"), arrives: on_day(1, "10:00") }
