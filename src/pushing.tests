@@ -2,36 +2,30 @@ import random
 import tasks
 import ./planning { places_for }
 import ./safety { find_unsafe }
-import ./samples { Call, largest_quay, sample_quay, SmallQuay, stay_of }
-import ./state { Booking, booking_of, state_with }
+import ./samples {
+  busy, Call, largest_quay, numbered, random_ship, sample_quay, SmallQuay, stay_of,
+}
+import ./state { Booking, booking_of, bookings_of, state_with }
 import ./stay { Ship }
 
-// A stay with the same cranes in every hour, whose moves need them all.
-fn steady(from_m: Int, length_m: Int, berths: Int, hours: Int, cranes: (Int, Int)) -> Booking {
-  var stay = stay_of(from_m, length_m, berths, List.filled(hours, cranes))
-  stay.ship.moves = (cranes.1 - cranes.0 + 1) * hours * 30
-  booking_of("ann", stay)
-}
-
 // It has all twelve cranes.
-fn liner(berths: Int, hours: Int) -> Booking { steady(0, 600, berths, hours, (1, 12)) }
+fn liner(berths: Int, hours: Int) -> Stay { busy(0, 600, berths, List.filled(hours, (1, 12))) }
 
-fn numbered(bookings: [Booking]) -> Map<Text, Booking> {
-  Map.of_pairs(List.filled_by(bookings.size, i => ("{i}", bookings[i])))
-}
-
-// The hours at which the first ship and those that it pushes would berth and leave.
-fn hours_after_push(bookings: [Booking], ready: Hour) -> List<(Int, Int)>? {
-  state = state_with(sample_quay(), numbered(bookings))
-  push = try find_push(state, sample_quay(), "0", bookings[0].stay, ready, -1, none)
+// The hours at which the first ship and those that it pushes would berth and leave. Each ship is
+// already `hours_lost` behind its promise.
+fn hours_after_push(stays: [Stay], ready: Hour, hours_lost: Int = 0) -> List<(Int, Int)>? {
+  var bookings = bookings_of(numbered(stays))
+  for id in bookings.keys() { bookings[id].promised_departs -= hours_lost }
+  state = state_with(sample_quay(), bookings)
+  push = try find_push(state, sample_quay(), "0", stays[0], ready, -1, none)
   ([copy push.stay] + push.pushed.values()).map(stay => (Int(stay.berths), stay.departs()))
 }
 
 test "a ship follows another that's on either side of it, unless they'd have their clearance" {
-  late = steady(400, 200, 0, 1, (6, 6))
+  late = busy(400, 200, 0, [(6, 6)])
   for (from_m, is_pushed) in [(180, false), (181, true), (619, true), (620, false)] {
     crane = if from_m < 400 { 1 } else { 12 }
-    expect hours_after_push([late, steady(from_m, 200, 1, 1, (crane, crane))], 1)?.size
+    expect hours_after_push([late, busy(from_m, 200, 1, [(crane, crane)])], 1)?.size
       == if is_pushed { 2 } else { 1 }
   }
 }
@@ -41,7 +35,7 @@ test "a ship that's booked to berth earlier is never pushed, even by one that co
 }
 
 test "a pushed ship goes first if it can now finish before the late ship berths" {
-  slow = steady(0, 600, 1, 6, (1, 2))
+  slow = busy(0, 600, 1, List.filled(6, (1, 2)))
   expect hours_after_push([liner(0, 1), slow], 3) == [(3, 4), (1, 2)]
 }
 
@@ -49,18 +43,18 @@ test "there's no push at a place that has become too shallow, or is past the qua
   expect hours_after_push([liner(0, 1), liner(1, 1)], 1) is not none
 
   var too_deep = liner(0, 1)
-  too_deep.stay.ship.depth_cm = 1_101
+  too_deep.ship.depth_cm = 1_101
   expect hours_after_push([too_deep, liner(1, 1)], 1) is none
-  expect hours_after_push([steady(401, 600, 0, 1, (1, 12)), liner(1, 1)], 1) is none
+  expect hours_after_push([busy(401, 600, 0, [(1, 12)]), liner(1, 1)], 1) is none
 }
 
 test "a promise is kept to the hour, counting what the ship has already lost" {
   expect hours_after_push([liner(0, 24), liner(24, 1)], 24) == [(24, 48), (48, 49)]
   expect hours_after_push([liner(0, 25), liner(25, 1)], 25) is none
 
-  lender = Booking { ..liner(30, 1), promised_departs: 8 }
-  expect hours_after_push([liner(0, 1), lender], 30) == [(30, 31), (31, 32)]
-  expect hours_after_push([liner(0, 2), lender], 30) is none
+  lender = liner(30, 1)
+  expect hours_after_push([liner(0, 1), lender], 30, hours_lost: 23) == [(30, 31), (31, 32)]
+  expect hours_after_push([liner(0, 2), lender], 30, hours_lost: 23) is none
 }
 
 test "a push reaches ships that are months away, and each has 30 days from its booked berthing" {
@@ -185,12 +179,7 @@ test "so is each in a busy week of full-size ships, where all of the outcomes ar
   for _ in 0..10 {
     var booked = Map<Text, Booking>()
     for _ in 0..30 {
-      ship = Ship {
-        length_m: 100 + rng.below(300),
-        depth_cm: 800 + rng.below(800),
-        moves: 200 + rng.below(2_500),
-      }
-
+      ship = random_ship(edit rng)
       book(sample_quay(), edit booked, ship, 10 + rng.below(168), rng.below(8) == 0)
     }
 
@@ -206,14 +195,11 @@ test "so is each in a busy week of full-size ships, where all of the outcomes ar
 // ## A crowded quay
 
 // 2,000 tiny ships lie idle from 200 m on, for a month from hour 30.
-fn expect_pushed_quickly(late: Booking, followers: [Booking]) {
-  crowd = List.filled_by(2_000, i => {
-    booking_of("bo", stay_of(200 + 2 * i, 1, 30, List.filled(720, (0, 0))))
-  })
-
-  state = state_with(largest_quay(), numbered([copy late] + followers + crowd))
+fn expect_pushed_quickly(late: Stay, followers: [Stay]) {
+  crowd = List.filled_by(2_000, i => stay_of(200 + 2 * i, 1, 30, List.filled(720, (0, 0))))
+  state = state_with(largest_quay(), bookings_of(numbered([copy late] + followers + crowd)))
   found = tasks.isolated(limits: tasks.Limits { cpu: :total(1s) }, () => {
-    find_push(state, largest_quay(), "0", late.stay, 1, 0, none)
+    find_push(state, largest_quay(), "0", late, 1, 0, none)
   })
 
   expect found?.pushed.size == 20
@@ -221,11 +207,12 @@ fn expect_pushed_quickly(late: Booking, followers: [Booking]) {
 
 // Taking a push repeats this search inside a change, which the server stops after a second.
 test "20 long stays are pushed quickly beside 2,000 other ships" {
-  side_by_side = List.filled_by(20, i => steady(5 * i, 4, 1, 700, (5 * i + 1, 5 * i + 5)))
-  expect_pushed_quickly(steady(0, 100, 0, 1, (1, 100)), side_by_side)
+  side_by_side =
+    List.filled_by(20, i => busy(5 * i, 4, 1, List.filled(700, (5 * i + 1, 5 * i + 5))))
+  expect_pushed_quickly(busy(0, 100, 0, [(1, 100)]), side_by_side)
 }
 
 test "and so are 20 short ones, before 2,000 ships take their place" {
-  in_turn = List.filled_by(21, hour => steady(0, 5_000, hour, 1, (1, 100)))
+  in_turn = List.filled_by(21, hour => busy(0, 5_000, hour, [(1, 100)]))
   expect_pushed_quickly(in_turn[0], in_turn[1..])
 }

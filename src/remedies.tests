@@ -1,25 +1,16 @@
 import random
 import tasks
 import ./safety { are_compatible, is_sound }
-import ./samples { Call, largest_quay, sample_quay, SmallQuay, stay_of }
+import ./samples {
+  busy, Call, largest_quay, numbered, random_ship, sample_quay, SmallQuay, stay_of,
+}
 import ./stay { Gang, Ship, crane_hours }
 
-// A stay whose moves need all of its crane hours.
-fn busy(from_m: Int, length_m: Int, berths: Int, cranes: [(Int, Int)]) -> Stay {
-  var stay = stay_of(from_m, length_m, berths, cranes)
-  stay.ship.moves = crane_hours(stay.gangs) * 30
-  stay
-}
-
 // Each of the others may lend, and is promised its departure.
-fn delay_of(quay: Quay, booked: Stay, ready: Hour, others: [(Text, Stay)]) -> Delay {
+fn delay_of(quay: Quay, booked: Stay, ready: Hour, booked_by_id: Map<Text, Stay>) -> Delay {
+  others = booked_by_id.map((id, stay) => (id, stay))
   promises = Map.of(others, ((id, stay)) => (id, stay.departs()))
   Delay { quay, booked, ready, others, promises }
-}
-
-// Their ids are their positions.
-fn numbered(stays: [Stay]) -> List<(Text, Stay)> {
-  List.filled_by(stays.size, i => ("{i}", stays[i]))
 }
 
 fn remedies_for(booked: Stay, ready: Hour, others: [Stay], firm: [Text] = []) -> List<Remedy> {
@@ -223,8 +214,8 @@ fn expect_best_place_offered(delay: Delay, found: [Remedy]) {
     == move_by_trying_each_place(delay, timetable)
 }
 
-fn others_than(id: Str, booked: Map<Text, Stay>) -> List<(Text, Stay)> {
-  booked.map((other_id, stay) => (other_id, stay)).filter(((other_id, _)) => other_id != id)
+fn others_than(id: Str, booked: Map<Text, Stay>) -> Map<Text, Stay> {
+  booked.filter((other_id, _) => other_id != id)
 }
 
 // Makes one ship late, and checks every remedy. It then takes the last, which is a loan if there's
@@ -248,7 +239,7 @@ fn delay_one(quay: Quay, edit booked: Map<Text, Stay>, id: Str, ready: Hour) -> 
       expect now.ship == was.ship and now.from_m == was.from_m and now.berths == was.berths
       expect crane_hours(now.gangs) == crane_hours(was.gangs)
       for hour in was.berths..ready { expect now.gang_at(hour) == was.gang_at(hour) }
-      third_ships = others.filter(((other_id, _)) => other_id != lender_id).map(other => other.1)
+      third_ships = others_than(lender_id, others).values()
       expect_keeps_a_crane(quay, was, now, third_ships)
 
       expect found[0].kind == :wait and remedy.stay.departs() < found[0].stay.departs()
@@ -284,12 +275,7 @@ test "every remedy is safe, and touches only what it says" (small: SmallQuay, ca
 fn book_at_random(edit rng: random.Rng, ships: Int, hours: Int) -> Map<Text, Stay> {
   var booked = Map<Text, Stay>()
   for i in 0..ships {
-    ship = Ship {
-      length_m: 100 + rng.below(300),
-      depth_cm: 800 + rng.below(800),
-      moves: 200 + rng.below(2_500),
-    }
-
+    ship = random_ship(edit rng)
     timetable = Timetable(sample_quay(), rng.below(hours), booked.values())
     booked["{i}"] =
       soonest_stay(timetable, ship, places_for(sample_quay(), ship)) else panic("no stay")
@@ -413,7 +399,7 @@ test "and among any crowd, up to a whole quota of ships that are idle or at work
 
 // A meter along is no sooner than waiting, so a month of every other place is searched twice.
 test "and when the best place doesn't count for a move" {
-  crowd = crowded_delay(2_000, working: 0).others[8..]
+  crowd = Map.of_pairs(crowded_delay(2_000, working: 0).others[8..])
   booked = busy(0, 2, -1, List.filled(720, (1, 3)))
   delay = delay_of(largest_quay(), booked, 0, crowd)
   found = tasks.isolated(limits: tasks.Limits { cpu: :total(2s) }, () => delay.remedies())

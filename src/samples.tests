@@ -1,6 +1,7 @@
 // Values that several test files share.
+import random
 import ./quay { Quay, Section }
-import ./stay { Gang, Ship, Stay }
+import ./stay { crane_hours, Gang, Ship, Stay }
 
 // 1,000 m with 12 cranes. The first 400 m are 12 m deep, and the rest 18 m.
 pub fn sample_quay() -> Quay {
@@ -32,6 +33,27 @@ pub fn stay_of(from_m: Int, length_m: Int, berths: Int, cranes: [(Int, Int)]) ->
   gangs: List<Gang?> =
     cranes.map(((first, last)) => if first == 0 { none } else { some(Gang { first, last }) })
   Stay { ship: Ship { length_m, depth_cm: 1_000, moves: 1 }, from_m, berths, gangs }
+}
+
+// The same, but its moves need all of its crane hours.
+pub fn busy(from_m: Int, length_m: Int, berths: Int, cranes: [(Int, Int)]) -> Stay {
+  var stay = stay_of(from_m, length_m, berths, cranes)
+  stay.ship.moves = crane_hours(stay.gangs) * 30
+  stay
+}
+
+// Their ids are their positions.
+pub fn numbered<T: Copy>(items: [T]) -> Map<Text, T> {
+  Map.of_pairs(List.filled_by(items.size, i => ("{i}", items[i])))
+}
+
+// A full-size ship that fits the sample quay.
+pub fn random_ship(edit rng: random.Rng) -> Ship {
+  Ship {
+    length_m: 100 + rng.below(300),
+    depth_cm: 800 + rng.below(800),
+    moves: 200 + rng.below(2_500),
+  }
 }
 
 // ## Generated values

@@ -13,6 +13,11 @@ pub fn booking_of(agent_id: Str, stay: Stay) -> Booking {
   }
 }
 
+// They're all Ann's. None is firm, and each is promised its departure.
+pub fn bookings_of(stays: Map<Text, Stay>) -> Map<Text, Booking> {
+  Map.of(stays.keys(), id => (id, booking_of("ann", stays[id])))
+}
+
 // For other modules' tests. This doesn't check that the stays are safe.
 pub fn state_with(quay: Quay, bookings: Map<Text, Booking>) -> State {
   var state = State { quay }
