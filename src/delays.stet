@@ -46,24 +46,16 @@ fn remedies_for(
     every remedy in result {
       remedy.stay.ship == Ship { ..booking.stay.ship, moves: moves else booking.stay.ship.moves }
         and remedy.stay.berths >= max(hours.next_from(arrives), state.first_open_hour(now))
-        and if remedy.lender is some((lender_id, lent)) {
-          lender_id != id
-            and state.saved(lender_id) is some(lender)
-            and not lender.firm
-            and lent.departs() <= lender.promised_departs + 24
-            and lender.stay.departs() > state.first_open_hour(now)
-            and only_defers_cranes(lender.stay, lent, state.first_open_hour(now))
-        }
-    }
-  }
-
-  claim if succeeds {
-    every remedy in result {
-      (if remedy.lender is not none { remedy.kind == :borrow })
-        and every pushed_id, stay in remedy.pushed {
-          remedy.kind == :push
-            and pushed_id != id
-            and may_be_pushed_to(state, pushed_id, stay, state.current_hour(now))
+        and every other_id, stay in remedy.others {
+          other_id != id and match remedy.kind {
+            :wait | :move => false
+            :borrow => state.saved(other_id) is some(lender)
+              and not lender.firm
+              and stay.departs() <= lender.promised_departs + 24
+              and lender.stay.departs() > state.first_open_hour(now)
+              and only_defers_cranes(lender.stay, stay, state.first_open_hour(now))
+            :push => may_be_pushed_to(state, other_id, stay, state.current_hour(now))
+          }
         }
     }
   }
@@ -91,7 +83,7 @@ fn remedies_for(
 
   to_beat = found.first_where(remedy => remedy.kind == :wait)?.stay.departs()
   if find_push(state, quay, id, booked, ready, current, to_beat) is some(push) {
-    found.push(Remedy { kind: :push, stay: push.stay, pushed: push.pushed })
+    found.push(Remedy { kind: :push, stay: push.stay, others: push.pushed })
   }
 
   found
@@ -114,9 +106,8 @@ fn lenders_promises(state: State, ships: [(Text, Stay)]) -> Map<Text, Int> {
 // Options aren't stored. Each is named by a hash of all that it would change, both as it is now and
 // as it would be, so a planner either gets just what they were shown, or is refused.
 fn option_id(state: State, viewer: Viewer, late: Booking, arrives: Moment, remedy: Remedy) -> Text {
-  lender = remedy.lender.map(((id, _)) => "{state.booking(viewer, id)}") else ""
-  pushed = remedy.pushed.map((id, _) => state.booking(viewer, id))
-  codec.hex(sha256.sha256("{late} {lender} {pushed} {arrives} {remedy}")[..16])
+  others = remedy.others.map((id, _) => state.booking(viewer, id))
+  codec.hex(sha256.sha256("{late} {others} {arrives} {remedy}")[..16])
 }
 
 // What an option would do to one ship. `hours_late` compares its departure with the booked one.
@@ -158,20 +149,18 @@ fn compare(planner: Planner, request: Request, id: Str, new: NewArrival) -> Opti
   database.read(request, state => {
     viewer = access.as_planner(planner)
     booking = state.booking(viewer, id)
-    options = remedies_for(state, id, booking, arrives, new.moves, now).map(remedy => OptionView {
-      id: option_id(state, viewer, booking, arrives, remedy),
-      kind: remedy.kind,
-      late_ship: outcome(id, booking, remedy.stay),
-      lender: remedy.lender.map(
-        ((lender_id, stay)) => outcome(lender_id, state.booking(viewer, lender_id), stay)
-      ),
-      pushed: if remedy.kind == :push {
-        remedy.pushed.map(
-          (pushed_id, stay) => outcome(pushed_id, state.booking(viewer, pushed_id), stay)
-        )
-      } else {
-        none
-      },
+    options = remedies_for(state, id, booking, arrives, new.moves, now).map(remedy => {
+      others = remedy.others.map(
+        (other_id, stay) => outcome(other_id, state.booking(viewer, other_id), stay)
+      )
+
+      OptionView {
+        id: option_id(state, viewer, booking, arrives, remedy),
+        kind: remedy.kind,
+        late_ship: outcome(id, booking, remedy.stay),
+        lender: if remedy.kind == :borrow { others[0] } else { none },
+        pushed: if remedy.kind == :push { others } else { none },
+      }
     })
 
     Options { options }
@@ -210,7 +199,7 @@ fn take_option(
   claim if succeeds {
     every other_id: Text {
       if other_id != id {
-        if result.stay_for(other_id) is some(stay) {
+        if result.others.get(other_id) is some(stay) {
           (old state).saved(other_id) is some(was)
             and state.saved(other_id) == Booking { ..was, stay }
         } else {
@@ -269,15 +258,10 @@ fn take_option(
       code: "stale_option",
     )
 
-  pushed = with_new_stays(state, viewer, remedy.pushed)
-  prove every _, held_back in pushed { held_back.stay.berths >= state.quay_since }
-
   // The late ship's old stay goes first, since the others' new ones may use its space and cranes.
+  others = with_new_stays(state, viewer, remedy.others)
   state.remove_booking(id)
-  state.replace_bookings(pushed)
-  if remedy.lender is some((lender_id, stay)) {
-    state.put_booking(lender_id, Booking { ..state.booking(viewer, lender_id), stay })
-  }
+  state.replace_bookings(others)
 
   rescheduled = Booking {
     ..booking,

@@ -20,19 +20,9 @@ pub data Delay {
 pub type Kind = wait | move | borrow | push
 pub Kind is Json
 
-// The late ship's new stay. To borrow, there's also the lender's id and its new stay, and to push,
-// those of the pushed ships.
-pub data Remedy {
-  kind: Kind,
-  stay: Stay,
-  lender: (Text, Stay)? = none,
-  pushed: Map<Text, Stay> = Map(),
-}
-
-// The new stay of another ship than the late one, if this changes it.
-pub spec fn Remedy.stay_for(self, id: Str) -> Stay? {
-  if @lender is some((lender_id, lent)) and lender_id == id { lent } else { @pushed.get(id) }
-}
+// The late ship's new stay, and those of the other ships that change, by their ids. They're the one
+// lender of a loan, or the ships of a push in the order that they were planned.
+pub data Remedy { kind: Kind, stay: Stay, others: Map<Text, Stay> = Map() }
 
 // Waiting keeps the ship's place, and moving takes the best other one that counts. Neither changes
 // any other ship's stay. Borrowing has to beat waiting. Whatever isn't possible is left out. A push
@@ -41,12 +31,10 @@ pub fn Delay.remedies(self) -> List<Remedy> {
   claim every remedy in result {
     remedy.stay.ship == @booked.ship
       and remedy.stay.berths >= @ready
-      and remedy.pushed.is_empty()
       and remedy.kind != :push
-      and if remedy.lender is some((id, lent)) {
-        remedy.kind == :borrow
-          and keeps_promise(@promises, id, lent)
-          and is_fair_to_lender(@others, @ready, id, lent)
+      and remedy.others.size == (if remedy.kind == :borrow { 1 } else { 0 })
+      and every id, lent in remedy.others {
+        keeps_promise(@promises, id, lent) and is_fair_to_lender(@others, @ready, id, lent)
       }
   }
 
@@ -81,7 +69,9 @@ pub fn Delay.remedies(self) -> List<Remedy> {
   if not can_keep_place { return found }
 
   for loan in find_loans(timetable, @booked, @others, @promises, waiting?.departs()) {
-    found.push(Remedy { kind: :borrow, stay: loan.borrower, lender: (loan.lender_id, loan.lender) })
+    var lender = Map<Text, Stay>()
+    lender[loan.lender_id] = loan.lender
+    found.push(Remedy { kind: :borrow, stay: loan.borrower, others: lender })
   }
 
   found

@@ -19,6 +19,11 @@ fn remedies_for(booked: Stay, ready: Hour, others: [Stay], firm: [Text] = []) ->
   delay.remedies()
 }
 
+// The id and the new stay of the ship that lends, if it's a loan.
+fn Remedy.lender(self) -> (Text, Stay)? {
+  if @kind == :borrow { @others.map((id, stay) => (id, stay))[0] } else { none }
+}
+
 test "a late ship can wait for its place, or move to one that's free" {
   successor = busy(0, 300, 2, [(1, 5), (1, 5), (1, 5)])
   [waiting, moving] =
@@ -58,7 +63,7 @@ test "a ship that can't wait may move by a single meter" {
 // For each loan, the hours at which the late ship and its lender would leave.
 fn loans_for(booked: Stay, ready: Hour, others: [Stay]) -> List<(Int, Int)> {
   remedies_for(booked, ready, others).filter_map(remedy => {
-    (_, lender) = try remedy.lender
+    (_, lender) = try remedy.lender()
     (remedy.stay.departs(), lender.departs())
   })
 }
@@ -100,7 +105,7 @@ test "a neighbor doesn't lend if its place is needed before it could finish" {
 
 // Names each lender once, though it may offer loans of several sizes.
 fn lenders_for(booked: Stay, others: [Stay], firm: [Text] = []) -> List<Text> {
-  Set.of(remedies_for(booked, 0, others, firm).filter_map(remedy => remedy.lender?.0)).keys()
+  Set.of(remedies_for(booked, 0, others, firm).filter_map(remedy => remedy.lender()?.0)).keys()
 }
 
 test "a ship between two others can borrow from whichever is able to lend" {
@@ -176,7 +181,7 @@ fn expect_keeps_a_crane(quay: Quay, was: Stay, now: Stay, third_ships: [Stay]) {
 // No loan is as good as another for both ships.
 fn expect_no_needless_loan(found: [Remedy], booked: Map<Text, Stay>) {
   costs = found.filter_map(remedy => {
-    (id, lent) = try remedy.lender
+    (id, lent) = try remedy.lender()
     was = booked.get(id) else panic("the lender isn't booked")
     (remedy.stay.departs(), lent.departs() - was.departs())
   })
@@ -209,7 +214,7 @@ fn expect_best_place_offered(delay: Delay, found: [Remedy]) {
   timetable = Timetable(delay.quay, delay.ready, delay.others.map(other => other.1))
   ship = delay.booked.ship
   afresh = soonest_stay(timetable, ship, places_for(delay.quay, ship)) else panic("no stay")
-  expect found.any(remedy => remedy.lender is none and remedy.stay.departs() == afresh.departs())
+  expect found.any(remedy => remedy.others.is_empty() and remedy.stay.departs() == afresh.departs())
   expect found.first_where(remedy => remedy.kind == :move)?.stay
     == move_by_trying_each_place(delay, timetable)
 }
@@ -230,11 +235,11 @@ fn delay_one(quay: Quay, edit booked: Map<Text, Stay>, id: Str, ready: Hour) -> 
   for remedy in found {
     expect remedy.stay.ship == late.ship and remedy.stay.berths >= ready
     expect (remedy.stay.from_m != late.from_m) == (remedy.kind == :move)
-    expect (remedy.lender is not none) == (remedy.kind == :borrow)
+    expect remedy.others.size == if remedy.kind == :borrow { 1 } else { 0 }
 
     booked = before
     booked[id] = remedy.stay
-    if remedy.lender is some((lender_id, now)) {
+    if remedy.lender() is some((lender_id, now)) {
       was = before.get(lender_id) else panic("the lender isn't booked")
       expect now.ship == was.ship and now.from_m == was.from_m and now.berths == was.berths
       expect crane_hours(now.gangs) == crane_hours(was.gangs)
@@ -302,7 +307,7 @@ test "so is every remedy in a busy week of full-size ships, many of which are lo
 fn loan_costs(delay: Delay) -> List<(Text, Int, Int)> {
   booked = Map.of_pairs(delay.others)
   delay.remedies().filter_map(remedy => {
-    (id, lent) = try remedy.lender
+    (id, lent) = try remedy.lender()
     (id, remedy.stay.departs(), lent.departs() - booked[id].departs())
   })
 }
@@ -341,7 +346,7 @@ test "a loan that would break a promise is left out, and crowds out no other" {
 // Closes the whole quay until hour 0, and has the ship ready so early that the remedy only just
 // fits.
 fn expect_offered_at_the_limit(delay: Delay, remedy: Remedy) {
-  ready = max(remedy.stay.departs(), remedy.lender?.1.departs() else 0) - 720
+  ready = max(remedy.stay.departs(), remedy.lender()?.1.departs() else 0) - 720
   closed = stay_of(0, delay.quay.length_m(), ready, List.filled(-ready, (0, 0)))
   offered = Delay { ..delay, ready, others: delay.others + [("closed", closed)] }.remedies()
   expect offered.any(it => it.kind == remedy.kind and it.stay.departs() <= remedy.stay.departs())

@@ -259,7 +259,7 @@ pub fn State.remove_booking(edit self, id: Str) {
 pub fn State.replace_bookings(edit self, changed: Map<Text, Booking>) {
   claim if (old self).is_safe() { @is_safe() }
   claim if (old self).keeps_ships_apart()
-      and every _, booking in changed { booking.stay.berths >= @quay_since } {
+      and every id, booking in changed { (old self).spares_history(id, booking.stay) } {
     @keeps_ships_apart()
   }
 
