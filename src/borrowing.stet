@@ -2,6 +2,7 @@
 // longer to make up its crane hours, and no third ship is touched.
 import ./changes { only_defers_cranes }
 import ./planning { finish_stay, soonest_stay }
+import ./state { State }
 import ./stay { crane_hours, Gang, Gangs, Hour, most_hours_past_promise, Stay }
 import ./timetable { free_cranes, Timetable }
 
@@ -23,40 +24,41 @@ pub spec fn is_fair_to_lender(
   }
 }
 
-pub spec fn keeps_promise(promises: Map<Text, Int>, lender_id: Str, lent: Stay) -> Bool {
-  promises.get(lender_id) is some(promised) and lent.departs() <= promised + 24
+// Whether a saved booking isn't firm, and would be within its promise's limit if it left then.
+pub spec fn may_be_delayed_until(state: State, id: Str, departs: Int) -> Bool {
+  state.saved(id) is some(booking) and not booking.firm and departs <= booking.promised_departs + 24
 }
 
 // Returns loans that get the ship away before the hour `to_beat`, if there is one, soonest first.
 // One is left out if its lender would leave too long after its promise, or if another that's
-// allowed is as good for both ships. The timetable has to hold just the `others`, and `promises`
-// has the promised departures of those that may lend.
+// allowed is as good for both ships. The timetable has to hold just the `others`.
 pub fn find_loans(
+  state: State,
   take timetable: Timetable,
   booked: Stay,
   others: [(Text, Stay)],
-  promises: Map<Text, Int>,
   to_beat: Int?,
 ) -> List<Loan> {
   claim every loan in result {
     loan.borrower.ship == booked.ship
       and loan.borrower.berths >= (old timetable).starts
-      and keeps_promise(promises, loan.lender_id, loan.lender)
+      and may_be_delayed_until(state, loan.lender_id, loan.lender.departs())
       and is_fair_to_lender(others, (old timetable).starts, loan.lender_id, loan.lender)
   }
 
   var loans = List<Loan>()
   end = to_beat else timetable.ends()
-  for (lender_id, lender) in neighbors(timetable, booked, others, promises, end) {
+  for (lender_id, lender) in neighbors(state, timetable, booked, others, end) {
     timetable.remove(lender)
     var rest = timetable.around([booked.from_m, lender.from_m])
     timetable.add(lender)
 
+    latest = state.promised_departs(lender_id) + most_hours_past_promise
     largest_gang =
       lender.gangs.map(gang => gang?.size() else 0).max() else panic("a stay has an hour")
     for count in 1..largest_gang {
       (borrower, made_up) = borrow(edit rest, booked, lender, count, to_beat) else continue
-      if made_up.departs() > promises[lender_id] + most_hours_past_promise { continue }
+      if made_up.departs() > latest { continue }
 
       loans.push(Loan {
         borrower,
@@ -71,15 +73,15 @@ pub fn find_loans(
 }
 
 // The ships whose cranes are next to those that the late ship could have, for the most hours.
-// Those that may not lend don't count.
+// Firm ones don't count.
 fn neighbors(
+  state: State,
   timetable: Timetable,
   booked: Stay,
   others: [(Text, Stay)],
-  promises: Map<Text, Int>,
   end: Int,
 ) -> List<(Text, Stay)> {
-  claim every neighbor in result { others.has(neighbor) and promises.has(neighbor.0) }
+  claim every neighbor in result { others.has(neighbor) and not state.is_firm(neighbor.0) }
 
   free_by_hour = List.filled_by(end - timetable.starts, i => {
     free_cranes(timetable.quay, timetable.gaps(timetable.starts + i), booked.from_m, booked.to_m())
@@ -87,7 +89,7 @@ fn neighbors(
 
   var found = List<(Int, (Text, Stay))>()
   for (id, other) in others {
-    if not promises.has(id) { continue }
+    if state.is_firm(id) { continue }
 
     var hours = 0
     for hour in max(other.berths, timetable.starts)..min(other.departs(), end) {

@@ -8,12 +8,11 @@ import server/http { Request, Response }
 import server/verbs { Verbs }
 import ./access { Planner, Viewer }
 import ./bookings { check_within_a_year }
-import ./changes { berths_after_arriving, only_defers_cranes, only_lends, only_pushed }
+import ./changes { berths_after_arriving, only_lends, only_pushed }
 import ./hours
-import ./pushing { find_push, may_be_pushed_to }
 import ./remedies { Delay, Kind, Remedy }
 import ./state { Booking, database, State }
-import ./stay { longest_visit, Moves, Ship, Stay }
+import ./stay { Moves, Ship, Stay }
 import ./views
 
 // A ship that has missed its whole stay can be rescheduled for this long after its departure.
@@ -46,17 +45,8 @@ fn remedies_for(
     every remedy in result {
       remedy.stay.ship == Ship { ..booking.stay.ship, moves: moves else booking.stay.ship.moves }
         and remedy.stay.berths >= max(hours.next_from(arrives), state.first_open_hour(now))
-        and every other_id, stay in remedy.others {
-          other_id != id and match remedy.kind {
-            :wait | :move => false
-            :borrow => state.saved(other_id) is some(lender)
-              and not lender.firm
-              and stay.departs() <= lender.promised_departs + 24
-              and lender.stay.departs() > state.first_open_hour(now)
-              and only_defers_cranes(lender.stay, stay, state.first_open_hour(now))
-            :push => may_be_pushed_to(state, other_id, stay, state.current_hour(now))
-          }
-        }
+        and not remedy.others.has(id)
+        and remedy.is_fair(state, state.first_open_hour(now), state.current_hour(now))
     }
   }
 
@@ -73,34 +63,9 @@ fn remedies_for(
   check_within_a_year(arrives, now)
 
   ready = max(hours.next_from(arrives), state.first_open_hour(now))
-  others =
-    state.stays_during(ready, ready + longest_visit).filter(((other_id, _)) => other_id != id)
-  promises = lenders_promises(state, others)
-  quay = state.current_quay()
   var booked = copy booking.stay
   if moves is some(count) { booked.ship.moves = count }
-  var found = Delay { quay, booked, ready, others, promises }.remedies()
-
-  to_beat = found.first_where(remedy => remedy.kind == :wait)?.stay.departs()
-  if find_push(state, quay, id, booked, ready, current, to_beat) is some(push) {
-    found.push(Remedy { kind: :push, stay: push.stay, others: push.pushed })
-  }
-
-  found
-}
-
-// The promised departures of those ships that aren't firm.
-fn lenders_promises(state: State, ships: [(Text, Stay)]) -> Map<Text, Int> {
-  claim every id, promised in result {
-    state.saved(id) is some(booking) and not booking.firm and booking.promised_departs == promised
-  }
-
-  var promises = Map<Text, Int>()
-  for (id, _) in ships {
-    if not state.is_firm(id) { promises[id] = state.promised_departs(id) }
-  }
-
-  promises
+  Delay { quay: state.current_quay(), id, booked, ready, current }.remedies(state)
 }
 
 // Options aren't stored. Each is named by a hash of all that it would change, both as it is now and

@@ -1,6 +1,6 @@
 // Lets a late ship keep its turn at its booked place, by holding back the ships that follow it.
 import ./changes { only_pushed }
-import ./planning { place_suits, soonest_stay }
+import ./planning { soonest_stay }
 import ./quay { Quay }
 import ./state { Booking, State }
 import ./stay { Hour, longest_visit, most_hours_past_promise, Stay }
@@ -18,8 +18,8 @@ pub spec fn may_be_pushed_to(state: State, id: Str, stay: Stay, current: Hour) -
 }
 
 // Returns none unless the late ship leaves before the hour `to_beat`, if there is one. It's also
-// none if its place no longer suits it, a ship can't be planned, too many would be pushed, or a
-// promise would be broken. `current` is the hour that's under way.
+// none if a ship can't be planned, too many would be pushed, or a promise would be broken. The late
+// ship's place has to suit it, and `current` is the hour that's under way.
 pub fn find_push(
   state: State,
   quay: Quay,
@@ -40,8 +40,6 @@ pub fn find_push(
   claim if result is some(push) {
     every id, stay in push.pushed { id != late_id and may_be_pushed_to(state, id, stay, current) }
   }
-
-  if not place_suits(quay, booked.ship, booked.from_m) { return none }
 
   var draft = Draft { quay, current, forgotten: Set.of([copy late_id]) }
   late = try draft.plan(state, booked, ready)

@@ -39,15 +39,6 @@ test "a pushed ship goes first if it can now finish before the late ship berths"
   expect hours_after_push([liner(0, 1), slow], 3) == [(3, 4), (1, 2)]
 }
 
-test "there's no push at a place that has become too shallow, or is past the quay's end" {
-  expect hours_after_push([liner(0, 1), liner(1, 1)], 1) is not none
-
-  var too_deep = liner(0, 1)
-  too_deep.ship.depth_cm = 1_101
-  expect hours_after_push([too_deep, liner(1, 1)], 1) is none
-  expect hours_after_push([busy(401, 600, 0, [(1, 12)]), liner(1, 1)], 1) is none
-}
-
 test "a promise is kept to the hour, counting what the ship has already lost" {
   expect hours_after_push([liner(0, 24), liner(24, 1)], 24) == [(24, 48), (48, 49)]
   expect hours_after_push([liner(0, 25), liner(25, 1)], 25) is none

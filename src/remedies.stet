@@ -1,21 +1,17 @@
 // What a planner can do about a late ship.
 import json { Json }
-import ./borrowing { find_loans, is_fair_to_lender, keeps_promise }
+import ./borrowing { find_loans, may_be_delayed_until }
+import ./changes { only_defers_cranes }
 import ./planning { place_suits, places_for, soonest_stay }
+import ./pushing { find_push, may_be_pushed_to }
 import ./quay { Quay }
-import ./stay { Hour, Stay }
+import ./state { State }
+import ./stay { Hour, longest_visit, Stay }
 import ./timetable { Timetable }
 
-// `booked` is the late ship's stay, but with the count of moves that it's to be planned for.
-// `others` are the stays in the `longest_visit` hours from `ready`, apart from the late ship's own.
-// `promises` has the promised departures of those that may lend, which leaves out the firm ones.
-pub data Delay {
-  quay: Quay,
-  booked: Stay,
-  ready: Hour,
-  others: List<(Text, Stay)>,
-  promises: Map<Text, Int>,
-}
+// The late ship's id and stay, but with the count of moves that it's to be planned for. It can
+// berth from the hour `ready`, and `current` is the hour that's under way.
+pub data Delay { quay: Quay, id: Text, booked: Stay, ready: Hour, current: Hour }
 
 pub type Kind = wait | move | borrow | push
 pub Kind is Json
@@ -24,18 +20,28 @@ pub Kind is Json
 // lender of a loan, or the ships of a push in the order that they were planned.
 pub data Remedy { kind: Kind, stay: Stay, others: Map<Text, Stay> = Map() }
 
-// Waiting keeps the ship's place, and moving takes the best other one that counts. Neither changes
-// any other ship's stay. Borrowing has to beat waiting. Whatever isn't possible is left out. A push
-// can reach far beyond the `others`, so pushing.stet finds that.
-pub fn Delay.remedies(self) -> List<Remedy> {
+// Whether a remedy asks no more of the other ships than its kind may.
+pub spec fn Remedy.is_fair(self, state: State, first_open: Hour, current: Hour) -> Bool {
+  (if @kind == :borrow { @others.size == 1 }) and every id, stay in @others {
+    match @kind {
+      :wait | :move => false
+      :borrow => may_be_delayed_until(state, id, stay.departs())
+        and state.saved(id) is some(lender)
+        and lender.stay.departs() > first_open
+        and only_defers_cranes(lender.stay, stay, first_open)
+      :push => may_be_pushed_to(state, id, stay, current)
+    }
+  }
+}
+
+// Waiting keeps the ship's place, and moving takes the best other one that counts. Borrowing and
+// pushing keep the place too, and have to beat waiting. Whatever isn't possible is left out.
+pub fn Delay.remedies(self, state: State) -> List<Remedy> {
   claim every remedy in result {
     remedy.stay.ship == @booked.ship
       and remedy.stay.berths >= @ready
-      and remedy.kind != :push
-      and remedy.others.size == (if remedy.kind == :borrow { 1 } else { 0 })
-      and every id, lent in remedy.others {
-        keeps_promise(@promises, id, lent) and is_fair_to_lender(@others, @ready, id, lent)
-      }
+      and not remedy.others.has(@id)
+      and remedy.is_fair(state, @ready, @current)
   }
 
   // A move is never just waiting, a little further along.
@@ -49,7 +55,8 @@ pub fn Delay.remedies(self) -> List<Remedy> {
     }
   }
 
-  timetable = Timetable(@quay, @ready, @others.map(((_, stay)) => stay))
+  others = state.stays_during(@ready, @ready + longest_visit).filter(((id, _)) => id != @id)
+  timetable = Timetable(@quay, @ready, others.map(((_, stay)) => stay))
   var found = List<Remedy>()
 
   // Once a stay has ended, the quay may change so that its place no longer suits the ship.
@@ -60,18 +67,22 @@ pub fn Delay.remedies(self) -> List<Remedy> {
     none
   }
 
+  to_beat = waiting?.departs()
   if waiting is some(stay) { found.push(Remedy { kind: :wait, stay }) }
-
-  if best_move(timetable, @booked, waiting?.departs()) is some(stay) {
+  if best_move(timetable, @booked, to_beat) is some(stay) {
     found.push(Remedy { kind: :move, stay })
   }
 
   if not can_keep_place { return found }
 
-  for loan in find_loans(timetable, @booked, @others, @promises, waiting?.departs()) {
+  for loan in find_loans(state, timetable, @booked, others, to_beat) {
     var lender = Map<Text, Stay>()
     lender[loan.lender_id] = loan.lender
     found.push(Remedy { kind: :borrow, stay: loan.borrower, others: lender })
+  }
+
+  if find_push(state, @quay, @id, @booked, @ready, @current, to_beat) is some(push) {
+    found.push(Remedy { kind: :push, stay: push.stay, others: push.pushed })
   }
 
   found

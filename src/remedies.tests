@@ -4,19 +4,26 @@ import ./safety { are_compatible, is_sound }
 import ./samples {
   busy, Call, largest_quay, numbered, random_ship, sample_quay, SmallQuay, stay_of,
 }
+import ./state { Booking, booking_of, bookings_of, state_with }
 import ./stay { Gang, Ship, crane_hours }
 
-// Each of the others may lend, and is promised its departure.
-fn delay_of(quay: Quay, booked: Stay, ready: Hour, booked_by_id: Map<Text, Stay>) -> Delay {
-  others = booked_by_id.map((id, stay) => (id, stay))
-  promises = Map.of(others, ((id, stay)) => (id, stay.departs()))
-  Delay { quay, booked, ready, others, promises }
+// A late ship, and the other ships' bookings.
+data Setting { quay: Quay, booked: Stay, ready: Hour, others: Map<Text, Booking> }
+
+fn setting_of(quay: Quay, booked: Stay, ready: Hour, others: Map<Text, Stay>) -> Setting {
+  Setting { quay, booked, ready, others: bookings_of(others) }
 }
 
-fn remedies_for(booked: Stay, ready: Hour, others: [Stay], firm: [Text] = []) -> List<Remedy> {
-  var delay = delay_of(sample_quay(), booked, ready, numbered(others))
-  delay.promises.retain((id, _) => not firm.has(id))
-  delay.remedies()
+fn Setting.delay(self) -> Delay {
+  Delay { quay: @quay, id: "late", booked: @booked, ready: @ready, current: -1 }
+}
+
+fn Setting.remedies(self) -> List<Remedy> { @delay().remedies(state_with(@quay, @others)) }
+
+fn remedies_among(booked: Stay, ready: Hour, others: [Stay], firm: [Text] = []) -> List<Remedy> {
+  var setting = setting_of(sample_quay(), booked, ready, numbered(others))
+  for id in firm { setting.others[id].firm = true }
+  setting.remedies()
 }
 
 // The id and the new stay of the ship that lends, if it's a loan.
@@ -24,21 +31,22 @@ fn Remedy.lender(self) -> (Text, Stay)? {
   if @kind == :borrow { @others.map((id, stay) => (id, stay))[0] } else { none }
 }
 
-test "a late ship can wait for its place, or move to one that's free" {
+test "a late ship can wait for its place, move to one that's free, or push the ship that follows it" {
   successor = busy(0, 300, 2, [(1, 5), (1, 5), (1, 5)])
-  [waiting, moving] =
-    remedies_for(busy(0, 200, 0, [(1, 5), (1, 5)]), 1, [successor]) else panic("not two")
+  [waiting, moving, pushing] =
+    remedies_among(busy(0, 200, 0, [(1, 5), (1, 5)]), 1, [successor]) else panic("not three")
   expect waiting.kind == :wait and waiting.stay.from_m == 0 and waiting.stay.berths == 5
   expect moving.kind == :move and moving.stay.from_m == 320 and moving.stay.departs() == 3
+  expect pushing.kind == :push and pushing.stay.berths == 1
 }
 
 test "a ship that fits in only one place can't move" {
-  expect remedies_for(busy(0, 1_000, 0, [(1, 12)]), 1, []).map(remedy => remedy.kind) == [:wait]
+  expect remedies_among(busy(0, 1_000, 0, [(1, 12)]), 1, []).map(remedy => remedy.kind) == [:wait]
 }
 
 // Where the ship would lie if it moved, and the hour at which it would leave.
 fn move_for(booked: Stay, ready: Hour, others: [Stay]) -> (Int, Int)? {
-  moving = try remedies_for(booked, ready, others).first_where(remedy => remedy.kind == :move)
+  moving = try remedies_among(booked, ready, others).first_where(remedy => remedy.kind == :move)
   (moving.stay.from_m, moving.stay.departs())
 }
 
@@ -56,13 +64,13 @@ test "a move may overlap the booked place if it leaves sooner, but not if it onl
 
 test "a ship that can't wait may move by a single meter" {
   squatter = busy(0, 100, 0, List.filled(720, (1, 1)))
-  found = remedies_for(busy(119, 600, -1, [(6, 6)]), 0, [squatter])
-  expect found.map(remedy => (remedy.kind, remedy.stay.from_m)) == [(:move, 120)]
+  found = remedies_among(busy(119, 600, -1, [(6, 6)]), 0, [squatter])
+  expect found.map(remedy => (remedy.kind, remedy.stay.from_m)) == [(:move, 120), (:push, 119)]
 }
 
 // For each loan, the hours at which the late ship and its lender would leave.
 fn loans_for(booked: Stay, ready: Hour, others: [Stay]) -> List<(Int, Int)> {
-  remedies_for(booked, ready, others).filter_map(remedy => {
+  remedies_among(booked, ready, others).filter_map(remedy => {
     (_, lender) = try remedy.lender()
     (remedy.stay.departs(), lender.departs())
   })
@@ -89,12 +97,22 @@ test "a planner can choose between a larger loan and one that costs the neighbor
 test "a ship whose place has become too shallow, or is past the quay's end, can only move" {
   neighbor = busy(550, 450, 0, List.filled(10, (3, 12)))
   var late = busy(0, 300, -2, [(1, 6), (1, 6)])
-  expect remedies_for(late, 2, [neighbor]).map(remedy => remedy.kind) == [:wait, :move, :borrow]
+  expect remedies_among(late, 2, [neighbor]).map(remedy => remedy.kind) == [:wait, :move, :borrow]
   late.ship.depth_cm = 1_101
-  expect remedies_for(late, 2, [neighbor]).map(remedy => remedy.kind) == [:move]
+  expect remedies_among(late, 2, [neighbor]).map(remedy => remedy.kind) == [:move]
 
   cut_off = busy(701, 300, -2, [(7, 12), (7, 12)])
-  expect remedies_for(cut_off, 2, [big_neighbor()]).map(remedy => remedy.kind) == [:move]
+  expect remedies_among(cut_off, 2, [big_neighbor()]).map(remedy => remedy.kind) == [:move]
+}
+
+test "so it can't push either" {
+  (late, follower) = (busy(0, 600, 0, [(1, 12)]), busy(0, 600, 1, [(1, 12)]))
+  expect remedies_among(late, 1, [follower]).any(remedy => remedy.kind == :push)
+
+  too_deep = Stay { ..late, ship: Ship { ..late.ship, depth_cm: 1_101 } }
+  cut_off = Stay { ..late, from_m: 401 }
+  expect remedies_among(each(too_deep, cut_off), 1, [follower]).map(remedy => remedy.kind)
+    == [:move]
 }
 
 test "a neighbor doesn't lend if its place is needed before it could finish" {
@@ -105,7 +123,7 @@ test "a neighbor doesn't lend if its place is needed before it could finish" {
 
 // Names each lender once, though it may offer loans of several sizes.
 fn lenders_for(booked: Stay, others: [Stay], firm: [Text] = []) -> List<Text> {
-  Set.of(remedies_for(booked, 0, others, firm).filter_map(remedy => remedy.lender()?.0)).keys()
+  Set.of(remedies_among(booked, 0, others, firm).filter_map(remedy => remedy.lender()?.0)).keys()
 }
 
 test "a ship between two others can borrow from whichever is able to lend" {
@@ -139,8 +157,8 @@ test "a firm ship doesn't lend, and isn't among the eight" {
 test "a ship that couldn't finish by waiting can still borrow" {
   neighbor = busy(0, 600, 0, List.filled(3, (1, 12)))
   successor = busy(700, 300, 2, List.filled(720, (12, 12)))
-  found = remedies_for(busy(700, 300, -1, [(9, 12)]), 0, [neighbor, successor])
-  expect found.filter(remedy => remedy.kind != :move).map(remedy => remedy.kind) == [:borrow]
+  found = remedies_among(busy(700, 300, -1, [(9, 12)]), 0, [neighbor, successor])
+  expect found.filter(remedy => remedy.kind != :move).map(remedy => remedy.kind) == [:borrow, :push]
 }
 
 test "a loan is offered if the late ship would leave just 30 days after it's ready" {
@@ -192,9 +210,10 @@ fn expect_no_needless_loan(found: [Remedy], booked: Map<Text, Stay>) {
 }
 
 // Plans the ship at each place alone, and picks the move from those as NOTES.md says.
-fn move_by_trying_each_place(delay: Delay, timetable: Timetable) -> Stay? {
-  (booked, ship) = (delay.booked, delay.booked.ship)
-  stays = places_for(delay.quay, ship).filter_map(from_m => soonest_stay(timetable, ship, [from_m]))
+fn move_by_trying_each_place(setting: Setting, timetable: Timetable) -> Stay? {
+  (booked, ship) = (setting.booked, setting.booked.ship)
+  stays =
+    places_for(setting.quay, ship).filter_map(from_m => soonest_stay(timetable, ship, [from_m]))
   waiting = stays.first_where(stay => stay.from_m == booked.from_m)
   counted = stays.filter(stay => {
     shared_m = min(stay.to_m(), booked.to_m()) - max(stay.from_m, booked.from_m)
@@ -205,32 +224,32 @@ fn move_by_trying_each_place(delay: Delay, timetable: Timetable) -> Stay? {
   })
 
   counted.min_by(stay => {
-    (stay.departs(), stay.berths, delay.quay.total_depth(stay.from_m, stay.to_m()), stay.from_m)
+    (stay.departs(), stay.berths, setting.quay.total_depth(stay.from_m, stay.to_m()), stay.from_m)
   })
 }
 
 // Between them, waiting and moving get the ship away as soon as booking it afresh would.
-fn expect_best_place_offered(delay: Delay, found: [Remedy]) {
-  timetable = Timetable(delay.quay, delay.ready, delay.others.map(other => other.1))
-  ship = delay.booked.ship
-  afresh = soonest_stay(timetable, ship, places_for(delay.quay, ship)) else panic("no stay")
+fn expect_best_place_offered(setting: Setting, found: [Remedy]) {
+  timetable = Timetable(setting.quay, setting.ready, setting.others.map((_, other) => other.stay))
+  ship = setting.booked.ship
+  afresh = soonest_stay(timetable, ship, places_for(setting.quay, ship)) else panic("no stay")
   expect found.any(remedy => remedy.others.is_empty() and remedy.stay.departs() == afresh.departs())
   expect found.first_where(remedy => remedy.kind == :move)?.stay
-    == move_by_trying_each_place(delay, timetable)
+    == move_by_trying_each_place(setting, timetable)
 }
 
 fn others_than(id: Str, booked: Map<Text, Stay>) -> Map<Text, Stay> {
   booked.filter((other_id, _) => other_id != id)
 }
 
-// Makes one ship late, and checks every remedy. It then takes the last, which is a loan if there's
-// one, and returns whether there was.
+// Makes one ship late, and checks every remedy but a push, which pushing.tests compares with a
+// model. It then takes the last, which is a loan if there's one, and returns whether there was.
 fn delay_one(quay: Quay, edit booked: Map<Text, Stay>, id: Str, ready: Hour) -> Bool {
   late = copy booked.get(id) else return false
   others = others_than(id, booked)
-  delay = delay_of(quay, late, ready, others)
-  found = delay.remedies()
-  expect_best_place_offered(delay, found)
+  setting = setting_of(quay, late, ready, others)
+  found = setting.remedies().filter(remedy => remedy.kind != :push)
+  expect_best_place_offered(setting, found)
   before = copy booked
   for remedy in found {
     expect remedy.stay.ship == late.ship and remedy.stay.berths >= ready
@@ -304,23 +323,26 @@ test "so is every remedy in a busy week of full-size ships, many of which are lo
 
 // Each loan's lender, the hour at which the late ship would leave, and the hours that the lender
 // would lose.
-fn loan_costs(delay: Delay) -> List<(Text, Int, Int)> {
-  booked = Map.of_pairs(delay.others)
-  delay.remedies().filter_map(remedy => {
+fn loan_costs(setting: Setting) -> List<(Text, Int, Int)> {
+  setting.remedies().filter_map(remedy => {
     (id, lent) = try remedy.lender()
-    (id, remedy.stay.departs(), lent.departs() - booked[id].departs())
+    (id, remedy.stay.departs(), lent.departs() - setting.others[id].stay.departs())
   })
 }
 
 // Asks each ship in turn what it could lend if it had all the time in the world. Returns how many
 // of the loans on offer would have been crowded out by one that breaks a promise.
-fn expect_every_allowed_loan(delay: Delay, hours_left: Map<Text, Int>) -> Int {
-  possible = delay.others.flat_map(((id, _)) => {
-    loan_costs(Delay { ..delay, promises: Map.of_pairs([(id, 10_000)]) })
+fn expect_every_allowed_loan(take setting: Setting, hours_left: Map<Text, Int>) -> Int {
+  ids = setting.others.keys()
+  possible = ids.flat_map(lender_id => {
+    var alone = copy setting
+    for id in ids { alone.others[id].firm = id != lender_id }
+    alone.others[lender_id].promised_departs = 10_000
+    loan_costs(alone)
   })
 
-  promises = Map.of(delay.others, ((id, stay)) => (id, stay.departs() + hours_left[id] - 24))
-  offered = loan_costs(Delay { ..delay, promises })
+  for id in ids { setting.others[id].promised_departs += hours_left[id] - 24 }
+  offered = loan_costs(setting)
   allowed = possible.filter(((id, _, lost)) => lost <= hours_left[id])
   expect offered.all(loan => allowed.has(loan))
   expect allowed.all(loan => offered.any(other => other.1 <= loan.1 and other.2 <= loan.2))
@@ -335,8 +357,8 @@ test "a loan that would break a promise is left out, and crowds out no other" {
     booked = book_at_random(edit rng, 6, 12)
     hours_left = Map.of(booked.keys(), id => (id, rng.below(6) - 1))
     for id, late in booked {
-      delay = delay_of(sample_quay(), late, rng.below(12), others_than(id, booked))
-      spared += expect_every_allowed_loan(delay, hours_left)
+      setting = setting_of(sample_quay(), late, rng.below(12), others_than(id, booked))
+      spared += expect_every_allowed_loan(setting, hours_left)
     }
   }
 
@@ -345,10 +367,12 @@ test "a loan that would break a promise is left out, and crowds out no other" {
 
 // Closes the whole quay until hour 0, and has the ship ready so early that the remedy only just
 // fits.
-fn expect_offered_at_the_limit(delay: Delay, remedy: Remedy) {
+fn expect_offered_at_the_limit(setting: Setting, remedy: Remedy) {
   ready = max(remedy.stay.departs(), remedy.lender()?.1.departs() else 0) - 720
-  closed = stay_of(0, delay.quay.length_m(), ready, List.filled(-ready, (0, 0)))
-  offered = Delay { ..delay, ready, others: delay.others + [("closed", closed)] }.remedies()
+  closed = stay_of(0, setting.quay.length_m(), ready, List.filled(-ready, (0, 0)))
+  var early = Setting { ..setting, ready }
+  early.others["closed"] = Booking { ..booking_of("bo", closed), firm: true }
+  offered = early.remedies()
   expect offered.any(it => it.kind == remedy.kind and it.stay.departs() <= remedy.stay.departs())
 }
 
@@ -357,8 +381,8 @@ test "every remedy is still offered if it ends just 30 days after the ship is re
   for _ in 0..20 {
     booked = book_at_random(edit rng, 5, 12)
     for id, late in booked {
-      delay = delay_of(sample_quay(), late, 0, others_than(id, booked))
-      for remedy in delay.remedies() { expect_offered_at_the_limit(delay, remedy) }
+      setting = setting_of(sample_quay(), late, 0, others_than(id, booked))
+      for remedy in setting.remedies() { expect_offered_at_the_limit(setting, remedy) }
     }
   }
 }
@@ -367,7 +391,7 @@ test "every remedy is still offered if it ends just 30 days after the ship is re
 
 // Eight neighbors in turn begin with all 100 cranes, so there are 792 loans to try. The `crowd` are
 // tiny ships that stay all month, and the first `working` of them have a crane when there is one.
-fn crowded_delay(crowd: Int, working: Int) -> Delay {
+fn crowded_setting(crowd: Int, working: Int) -> Setting {
   gangs = List.filled_by(80, hour => (1, if hour == 0 { 100 } else { 100 - working }))
   lenders = List.filled_by(8, i => busy(101, 500, 85 * i, gangs))
   tiny = List.filled_by(crowd, i => {
@@ -380,7 +404,7 @@ fn crowded_delay(crowd: Int, working: Int) -> Delay {
     stay_of(4_999 - 2 * i, 1, 0, cranes)
   })
 
-  delay_of(
+  setting_of(
     largest_quay(),
     busy(0, 100, -30, List.filled(30, (1, 100))),
     0,
@@ -388,25 +412,28 @@ fn crowded_delay(crowd: Int, working: Int) -> Delay {
   )
 }
 
+fn remedies_within(limit: Duration, setting: Setting) -> List<Remedy> {
+  (delay, state) = (setting.delay(), state_with(setting.quay, setting.others))
+  tasks.isolated(limits: tasks.Limits { cpu: :total(limit) }, () => delay.remedies(state))
+}
+
 // Taking an option repeats this search inside a change, which the server stops after a second.
 test "a late ship's options are found quickly among 1,000 other ships" {
-  delay = crowded_delay(1_000, working: 0)
-  found = tasks.isolated(limits: tasks.Limits { cpu: :total(1s) }, () => delay.remedies())
+  found = remedies_within(1s, crowded_setting(1_000, working: 0))
   expect found.map(remedy => remedy.kind) == [:wait, :move, :borrow]
 }
 
 // A test counts CPU time in steps, which here comes to about twice what the built program takes.
 test "and among any crowd, up to a whole quota of ships that are idle or at work" {
-  delay = crowded_delay(each(100, 1_000, 2_000), working: each(0, 50))
-  found = tasks.isolated(limits: tasks.Limits { cpu: :total(2s) }, () => delay.remedies())
+  found = remedies_within(2s, crowded_setting(each(100, 1_000, 2_000), working: each(0, 50)))
   expect found.map(remedy => remedy.kind) == [:wait, :move, :borrow]
 }
 
 // A meter along is no sooner than waiting, so a month of every other place is searched twice.
 test "and when the best place doesn't count for a move" {
-  crowd = Map.of_pairs(crowded_delay(2_000, working: 0).others[8..])
-  booked = busy(0, 2, -1, List.filled(720, (1, 3)))
-  delay = delay_of(largest_quay(), booked, 0, crowd)
-  found = tasks.isolated(limits: tasks.Limits { cpu: :total(2s) }, () => delay.remedies())
+  var setting = crowded_setting(2_000, working: 0)
+  for lender in 0..8 { setting.others.swap_remove("{lender}") }
+  setting.booked = busy(0, 2, -1, List.filled(720, (1, 3)))
+  found = remedies_within(2s, setting)
   expect found.map(remedy => (remedy.kind, remedy.stay.from_m)) == [(:wait, 0), (:move, 2)]
 }

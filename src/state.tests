@@ -18,9 +18,10 @@ pub fn bookings_of(stays: Map<Text, Stay>) -> Map<Text, Booking> {
   Map.of(stays.keys(), id => (id, booking_of("ann", stays[id])))
 }
 
-// For other modules' tests. This doesn't check that the stays are safe.
+// For other modules' tests. This doesn't check that the stays are safe. The quay was described long
+// ago, so that a stay before hour 0 isn't history.
 pub fn state_with(quay: Quay, bookings: Map<Text, Booking>) -> State {
-  var state = State { quay }
+  var state = State { quay, quay_since: -1_000 }
   for id, booking in bookings { state.bookings.put(id, booking) }
   state
 }
