@@ -5,6 +5,7 @@ import time
 import server/http { Created, Reply, Request, Response }
 import server/verbs { Verbs }
 import ./access { Agent, Planner, Viewer }
+import ./arrivals
 import ./changes { only_corrected }
 import ./hours
 import ./planning
@@ -13,7 +14,6 @@ import ./state { Booking, database, ShipName, State }
 import ./stay { crane_hours, Hour, longest_visit, Moves, Ship, Stay }
 import ./views { booking_view, BookingView }
 
-const furthest_ahead = 366 * 24h
 const most_open_bookings = 2_000  // for each agent
 
 pub fn add_routes(edit router: http.Router<Text>) {
@@ -45,7 +45,7 @@ fn book(agent: Agent, request: Request, new: NewBooking) -> Response {
       )
     }
 
-    stay = plan(state, ship, ready_hour(state, arrives, tx.now))
+    stay = plan(state, ship, arrivals.ready_when_booked(state, arrives, tx.now))
     booking = Booking {
       agent_id: tx.user_id,
       ship_name: new.ship,
@@ -58,26 +58,6 @@ fn book(agent: Agent, request: Request, new: NewBooking) -> Response {
     state.add_booking(id, booking)
     Created(booking_view(id, booking)).respond()
   })
-}
-
-// The first hour in which a new booking could berth.
-fn ready_hour(state: State, arrives: Moment, now: Moment) -> Hour {
-  ready = hours.next_from(arrives)
-  error.check(
-    ready >= state.first_open_hour(now),
-    "that arrival is in the past",
-    code: "in_the_past",
-  )
-  check_within_a_year(arrives, now)
-  ready
-}
-
-pub fn check_within_a_year(arrives: Moment, now: Moment) {
-  error.check(
-    arrives <= now + furthest_ahead,
-    "that arrival is over a year away",
-    code: "too_far_ahead",
-  )
 }
 
 fn plan(state: State, ship: Ship, ready: Hour) -> Stay {

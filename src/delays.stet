@@ -7,7 +7,7 @@ import time
 import server/http { Request, Response }
 import server/verbs { Verbs }
 import ./access { Planner, Viewer }
-import ./bookings { check_within_a_year }
+import ./arrivals
 import ./changes { berths_after_arriving, only_lends, only_pushed }
 import ./hours
 import ./remedies { Delay, Kind, Remedy }
@@ -17,8 +17,6 @@ import ./views
 
 // A ship that has missed its whole stay can be rescheduled for this long after its departure.
 const hours_to_reschedule = 72
-
-const longest_at_anchor = 30 * 24h
 
 pub fn add_routes(edit router: http.Router<Text>) {
   router.read("GET /bookings/:id/options", compare)
@@ -55,14 +53,7 @@ fn remedies_for(
     fail error.conflict("the stay has been over for {hours_to_reschedule} hours", code: "departed")
   }
 
-  error.check(
-    arrives >= now - longest_at_anchor,
-    "that arrival was over 30 days ago",
-    code: "in_the_past",
-  )
-  check_within_a_year(arrives, now)
-
-  ready = max(hours.next_from(arrives), state.first_open_hour(now))
+  ready = arrivals.ready_when_rescheduled(state, arrives, now)
   var booked = copy booking.stay
   if moves is some(count) { booked.ship.moves = count }
   Delay { quay: state.current_quay(), id, booked, ready, current }.remedies(state)
