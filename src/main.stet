@@ -13,18 +13,19 @@ import ./accounts
 import ./bookings
 import ./delays
 import ./quay_routes
+import ./rescheduling
 import ./state { database }
 
 // Only canceling removes a booking. `take_option` claims that it puts back those that it takes
 // out.
-claim never uses state.State.remove_booking except [bookings.cancel, delays.take_option]
+claim never uses state.State.remove_booking except [bookings.cancel, rescheduling.take_option]
 
 // Only booking, correcting and rescheduling save one, and only its own route makes one firm. So
 // changing a role or a password changes no booking.
 claim never uses state.State.put_booking except [
   bookings.book,
   bookings.set_moves,
-  delays.take_option,
+  rescheduling.take_option,
 ]
 
 claim never uses state.State.set_firm except [bookings.set_firm]

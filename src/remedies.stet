@@ -1,17 +1,23 @@
 // What a planner can do about a late ship.
+import error
 import json { Json }
+import ./arrivals
 import ./borrowing { find_loans, may_be_delayed_until }
 import ./changes { only_defers_cranes }
+import ./hours
 import ./planning { place_suits, places_for, soonest_stay }
 import ./pushing { find_push, may_be_pushed_to }
 import ./quay { Quay }
-import ./state { State }
-import ./stay { Hour, longest_visit, Stay }
+import ./state { Booking, State }
+import ./stay { Hour, longest_visit, Moves, Ship, Stay }
 import ./timetable { Timetable }
+
+// A ship that has missed its whole stay can be rescheduled for this long after its departure.
+const hours_to_reschedule = 72
 
 // The late ship's id and stay, but with the count of moves that it's to be planned for. It can
 // berth from the hour `ready`, and `current` is the hour that's under way.
-pub data Delay { quay: Quay, id: Text, booked: Stay, ready: Hour, current: Hour }
+data Delay { quay: Quay, id: Text, booked: Stay, ready: Hour, current: Hour }
 
 pub type Kind = wait | move | borrow | push
 pub Kind is Json
@@ -34,9 +40,46 @@ pub spec fn Remedy.is_fair(self, state: State, first_open: Hour, current: Hour) 
   }
 }
 
+// The remedies for a ship's new arrival, in the order that they're listed. Without `moves`, they're
+// for the booked count.
+pub fn remedies_for(
+  state: State,
+  id: Str,
+  booking: Booking,
+  arrives: Moment,
+  moves: Moves?,
+  now: Moment,
+) -> List<Remedy> {
+  // A planner can compare the options for any ship until 72 hours after its booked departure, with
+  // any arrival from 30 days ago to a year ahead.
+  claim succeeds
+    == (state.quay is not none
+      and state.current_hour(now) < booking.stay.departs() + 72
+      and now - 30 * 24h <= arrives <= now + 366 * 24h)
+
+  claim if succeeds {
+    every remedy in result {
+      remedy.stay.ship == Ship { ..booking.stay.ship, moves: moves else booking.stay.ship.moves }
+        and remedy.stay.berths >= max(hours.next_from(arrives), state.first_open_hour(now))
+        and not remedy.others.has(id)
+        and remedy.is_fair(state, state.first_open_hour(now), state.current_hour(now))
+    }
+  }
+
+  current = state.current_hour(now)
+  if current >= booking.stay.departs() + hours_to_reschedule {
+    fail error.conflict("the stay has been over for {hours_to_reschedule} hours", code: "departed")
+  }
+
+  ready = arrivals.ready_when_rescheduled(state, arrives, now)
+  var booked = copy booking.stay
+  if moves is some(count) { booked.ship.moves = count }
+  Delay { quay: state.current_quay(), id, booked, ready, current }.remedies(state)
+}
+
 // Waiting keeps the ship's place, and moving takes the best other one that counts. Borrowing and
 // pushing keep the place too, and have to beat waiting. Whatever isn't possible is left out.
-pub fn Delay.remedies(self, state: State) -> List<Remedy> {
+fn Delay.remedies(self, state: State) -> List<Remedy> {
   claim every remedy in result {
     remedy.stay.ship == @booked.ship
       and remedy.stay.berths >= @ready

@@ -1,8 +1,10 @@
-// How bookings appear in replies. Every time is in Singapore's.
+// How bookings and options appear in replies. Every time is in Singapore's.
 import json { Json }
+import ./access { Viewer }
 import ./hours
 import ./quay { Crane }
-import ./state { Booking }
+import ./remedies { Kind, Remedy }
+import ./state { Booking, State }
 import ./stay { crane_hours, Stay }
 
 // An idle hour has no cranes.
@@ -61,4 +63,53 @@ fn hour_view(stay: Stay, hour: Int) -> HourView {
   }
 
   HourView { starts: hours.local_start(hour), cranes }
+}
+
+// What an option would do to one ship. `hours_late` compares its departure with the booked one.
+pub data Outcome {
+  id: Text,
+  ship: Text,
+  from_m: Int,
+  berths: Text,
+  departs: Text,
+  hours_late: Int,
+  cranes_per_hour: List<Int>,
+}
+
+pub data OptionView {
+  id: Text,
+  kind: Kind,
+  late_ship: Outcome,
+  lender: Outcome?,
+  pushed: List<Outcome>?,
+}
+
+pub fn option_view(
+  state: State,
+  viewer: Viewer,
+  late_id: Str,
+  remedy: Remedy,
+  option_id: Str,
+) -> OptionView {
+  others =
+    remedy.others.map((other_id, stay) => outcome(other_id, state.booking(viewer, other_id), stay))
+  OptionView {
+    id: option_id,
+    kind: remedy.kind,
+    late_ship: outcome(late_id, state.booking(viewer, late_id), remedy.stay),
+    lender: if remedy.kind == :borrow { others[0] } else { none },
+    pushed: if remedy.kind == :push { others } else { none },
+  }
+}
+
+fn outcome(id: Str, booking: Booking, stay: Stay) -> Outcome {
+  Outcome {
+    id,
+    ship: booking.ship_name,
+    from_m: stay.from_m,
+    berths: hours.local_start(stay.berths),
+    departs: hours.local_start(stay.departs()),
+    hours_late: stay.departs() - booking.stay.departs(),
+    cranes_per_hour: stay.gangs.map(gang => gang?.size() else 0),
+  }
 }
