@@ -31,66 +31,17 @@ pub fn take_option(
   option: Str,
   now: Moment,
 ) -> Remedy {
-  claim if succeeds {
-    (old state).saved(id) is some(was)
-      and now.micros() < (was.stay.berths + was.stay.gangs.size + 72) * 3_600_000_000
-      and state.saved(id)
-        == Booking { ..was, arrives, stay: result.stay, promised_departs: result.stay.departs() }
-  }
+  // Rule 10 of NOTES.md. The next three say what such an option may hold.
+  claim if succeeds { saves_just_the_option(old state, state, id, arrives, result) }
 
-  // Each other ship in the option gets the stay that it names, and no other booking changes.
-  claim if succeeds {
-    every other_id: Text {
-      if other_id != id {
-        if result.others.get(other_id) is some(stay) {
-          (old state).saved(other_id) is some(was)
-            and state.saved(other_id) == Booking { ..was, stay }
-        } else {
-          state.saved(other_id) == (old state).saved(other_id)
-        }
-      }
-    }
-  }
+  // Rules 7 and 15, for the late ship.
+  claim if succeeds { is_same_ship_in_time(old state, id, moves, result, now) }
 
-  // No other booking is lost, or changes by more than that kind of option may change it.
-  claim if succeeds {
-    every other_id: Text {
-      if other_id != id and (old state).saved(other_id) is some(was) {
-        state.saved(other_id) is some(kept)
-          and (kept == was
-            or (result.kind == :borrow and only_lends(was, kept, (old state).first_open_hour(now)))
-            or (result.kind == :push and only_pushed(was, kept, (old state).current_hour(now))))
-      }
-    }
-  }
+  // Rule 5, for the other ships: first by the store's tests, and then in an agent's own words.
+  claim if succeeds { others_only_give_way(old state, result, now) }
+  claim if succeeds { harms_no_other_ship(old state, result, now) }
 
-  // What an agent relies on. This calls none of the tests in changes.stet.
-  claim if succeeds {
-    every other_id: Text {
-      if other_id != id
-          and (old state).saved(other_id) is some(was)
-          and state.saved(other_id) is some(kept)
-          and kept != was {
-        not was.firm
-          and now.micros() < (was.stay.berths + was.stay.gangs.size) * 3_600_000_000
-          and kept.promised_departs == was.promised_departs
-          and kept.stay.berths + kept.stay.gangs.size <= was.promised_departs + 24
-          and if result.kind == :push { now.micros() < was.stay.berths * 3_600_000_000 }
-      }
-    }
-  }
-
-  // The late ship gets the count that was given, if any. Nothing else about any ship changes.
-  claim if succeeds {
-    every any_id: Text {
-      if any_id == id and moves is some(count) and (old state).saved(id) is some(was) {
-        state.saved(id)?.stay.ship == Ship { ..was.stay.ship, moves: count }
-      } else {
-        state.saved(any_id)?.stay.ship == (old state).saved(any_id)?.stay.ship
-      }
-    }
-  }
-
+  // Rules 1 and 3, even beside the stays that are history.
   claim if succeeds and (old state).keeps_ships_apart() { state.keeps_ships_apart() }
 
   booking = state.booking(viewer, id)
@@ -144,4 +95,67 @@ fn with_new_stays(state: State, viewer: Viewer, stays: Map<Text, Stay>) -> Map<T
   }
 
   changed
+}
+
+// ## What `take_option` claims
+
+// The late ship gets its new arrival and stay, and is promised that departure. Each other ship in
+// the option gets the stay that it names, and nothing else changes.
+spec fn saves_just_the_option(
+  before: State,
+  after: State,
+  late_id: Str,
+  arrives: Moment,
+  remedy: Remedy,
+) -> Bool {
+  before.saved(late_id) is some(late)
+    and after.saved(late_id)
+      == Booking { ..late, arrives, stay: remedy.stay, promised_departs: remedy.stay.departs() }
+    and not remedy.others.has(late_id)
+    and every id: Text {
+      if remedy.others.get(id) is some(stay) {
+        before.saved(id) is some(was) and after.saved(id) == Booking { ..was, stay }
+      } else {
+        id == late_id or after.saved(id) == before.saved(id)
+      }
+    }
+}
+
+// The late ship keeps its size, and its count unless another was given. Its booked departure was
+// less than 72 hours ago, if it has passed at all.
+spec fn is_same_ship_in_time(
+  before: State,
+  late_id: Str,
+  moves: Moves?,
+  remedy: Remedy,
+  now: Moment,
+) -> Bool {
+  before.saved(late_id) is some(was)
+    and remedy.stay.ship == Ship { ..was.stay.ship, moves: moves else was.stay.ship.moves }
+    and now.micros() < (was.stay.berths + was.stay.gangs.size + 72) * 3_600_000_000
+}
+
+// Only a loan makes a ship lend, and only a push pushes one.
+spec fn others_only_give_way(before: State, remedy: Remedy, now: Moment) -> Bool {
+  every id, stay in remedy.others {
+    before.saved(id) is some(was) and match remedy.kind {
+      :wait | :move => false
+      :borrow => only_lends(was, Booking { ..was, stay }, before.first_open_hour(now))
+      :push => only_pushed(was, Booking { ..was, stay }, before.current_hour(now))
+    }
+  }
+}
+
+// Each other ship isn't firm and hasn't left, keeps its size and its count, and leaves at most 24
+// hours after its promise. One that's pushed hasn't berthed. This calls none of the tests in
+// changes.stet, so that a slip there can't make it true.
+spec fn harms_no_other_ship(before: State, remedy: Remedy, now: Moment) -> Bool {
+  every id, stay in remedy.others {
+    before.saved(id) is some(was)
+      and not was.firm
+      and now.micros() < (was.stay.berths + was.stay.gangs.size) * 3_600_000_000
+      and stay.ship == was.stay.ship
+      and stay.berths + stay.gangs.size <= was.promised_departs + 24
+      and if remedy.kind == :push { now.micros() < was.stay.berths * 3_600_000_000 }
+  }
 }
