@@ -29,6 +29,19 @@ pub spec fn may_be_delayed_until(state: State, id: Str, departs: Int) -> Bool {
   state.saved(id) is some(booking) and not booking.firm and departs <= booking.promised_departs + 24
 }
 
+pub spec fn Loan.is_allowed(
+  self,
+  state: State,
+  booked: Stay,
+  others: [(Text, Stay)],
+  ready: Hour,
+) -> Bool {
+  @borrower.ship == booked.ship
+    and @borrower.berths >= ready
+    and may_be_delayed_until(state, @lender_id, @lender.departs())
+    and is_fair_to_lender(others, ready, @lender_id, @lender)
+}
+
 // Returns loans that get the ship away before the hour `to_beat`, if there is one, soonest first.
 // One is left out if its lender would leave too long after its promise, or if another that's
 // allowed is as good for both ships. The timetable has to hold just the `others`.
@@ -40,15 +53,17 @@ pub fn find_loans(
   to_beat: Int?,
 ) -> List<Loan> {
   claim every loan in result {
-    loan.borrower.ship == booked.ship
-      and loan.borrower.berths >= (old timetable).starts
-      and may_be_delayed_until(state, loan.lender_id, loan.lender.departs())
-      and is_fair_to_lender(others, (old timetable).starts, loan.lender_id, loan.lender)
+    loan.is_allowed(state, booked, others, (old timetable).starts)
   }
 
   var loans = List<Loan>()
   end = to_beat else timetable.ends()
   for (lender_id, lender) in neighbors(state, timetable, booked, others, end) {
+    invariant timetable.starts == (old timetable).starts
+    invariant every loan in loans {
+      loan.is_allowed(state, booked, others, (old timetable).starts)
+    }
+
     timetable.remove(lender)
     var rest = timetable.around([booked.from_m, lender.from_m])
     timetable.add(lender)
@@ -57,6 +72,11 @@ pub fn find_loans(
     largest_gang =
       lender.gangs.map(gang => gang?.size() else 0).max() else panic("a stay has an hour")
     for count in 1..largest_gang {
+      invariant rest.starts == (old timetable).starts
+      invariant every loan in loans {
+        loan.is_allowed(state, booked, others, (old timetable).starts)
+      }
+
       (borrower, made_up) = borrow(edit rest, booked, lender, count, to_beat) else continue
       if made_up.departs() > latest { continue }
 

@@ -31,7 +31,7 @@ pub fn take_option(
   option: Str,
   now: Moment,
 ) -> Remedy {
-  // Rule 10 of NOTES.md. The next three say what such an option may hold.
+  // Rule 10 of NOTES.md. The others say what such an option may hold.
   claim if succeeds { saves_just_the_option(old state, state, id, arrives, result) }
 
   // Rules 7 and 15, for the late ship.
@@ -40,6 +40,9 @@ pub fn take_option(
   // Rule 5, for the other ships: first by the store's tests, and then in an agent's own words.
   claim if succeeds { others_only_give_way(old state, result, now) }
   claim if succeeds { harms_no_other_ship(old state, result, now) }
+
+  // Rule 8, for every ship in the option.
+  claim if succeeds { none_berths_early(old state, arrives, result) }
 
   // Rules 1 and 3, even beside the stays that are history.
   claim if succeeds and (old state).keeps_ships_apart() { state.keeps_ships_apart() }
@@ -55,6 +58,9 @@ pub fn take_option(
   // The late ship's old stay goes first, since the others' new ones may use its space and cranes.
   others = with_new_stays(state, viewer, remedy.others)
   state.remove_booking(id)
+
+  // For rules 1 and 3: a pushed ship hadn't berthed, and a lender keeps the hours that have begun.
+  prove state.all_spare_history(others)
   state.replace_bookings(others)
 
   rescheduled = Booking {
@@ -64,6 +70,7 @@ pub fn take_option(
     promised_departs: remedy.stay.departs(),
   }
 
+  prove state.meets_no_history(id, rescheduled.stay)
   state.put_booking(id, rescheduled)
   remedy
 }
@@ -157,5 +164,11 @@ spec fn harms_no_other_ship(before: State, remedy: Remedy, now: Moment) -> Bool 
       and stay.ship == was.stay.ship
       and stay.berths + stay.gangs.size <= was.promised_departs + 24
       and if remedy.kind == :push { now.micros() < was.stay.berths * 3_600_000_000 }
+  }
+}
+
+spec fn none_berths_early(before: State, arrives: Moment, remedy: Remedy) -> Bool {
+  berths_after_arriving(arrives, remedy.stay.berths) and every id, stay in remedy.others {
+    before.saved(id) is some(was) and berths_after_arriving(was.arrives, stay.berths)
   }
 }

@@ -203,3 +203,35 @@ spec fn State.spares_history(self, id: Str, stay: Stay) -> Bool {
   stay.berths >= @quay_since
     or (@current_stay(id) is some(was) and only_defers_cranes(was, stay, @quay_since))
 }
+
+pub spec fn State.all_spare_history(self, changed: Map<Text, Booking>) -> Bool {
+  every id, booking in changed { @spares_history(id, booking.stay) }
+}
+
+// Whether this stay never meets another that's history. `put_booking` doesn't look at those.
+pub spec fn State.meets_no_history(self, id: Str, stay: Stay) -> Bool {
+  every other_id: Text {
+    if other_id != id and @saved(other_id) is some(other) and other.stay.departs() <= @quay_since {
+      never_meet(stay, other.stay)
+    }
+  }
+}
+
+proof fn history_is_spared(
+  before: State,
+  after: State,
+  changed: Map<Text, Booking>,
+  id: Text,
+  stay: Stay,
+) {
+  require after.quay_since == before.quay_since, changed.get(id)?.stay == stay
+  require every other_id: Text {
+    if after.saved(other_id) is some(other) {
+      before.saved(other_id) == other or changed.get(other_id) == other
+    }
+  }
+
+  claim if before.keeps_ships_apart() and before.all_spare_history(changed) {
+    after.meets_no_history(id, stay)
+  }
+}

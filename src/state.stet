@@ -240,7 +240,7 @@ pub fn State.add_booking(edit self, id: Str, take booking: Booking) {
 // One that's unsafe is a bug, and gets 500.
 pub fn State.put_booking(edit self, id: Str, take booking: Booking) {
   claim if (old self).is_safe() { @is_safe() }
-  claim if (old self).keeps_ships_apart() and (old self).spares_history(id, (old booking).stay) {
+  claim if (old self).keeps_ships_apart() and (old self).meets_no_history(id, (old booking).stay) {
     @keeps_ships_apart()
   }
 
@@ -258,8 +258,7 @@ pub fn State.remove_booking(edit self, id: Str) {
 // All of the old stays go first, since one's new stay may use another's space and cranes.
 pub fn State.replace_bookings(edit self, changed: Map<Text, Booking>) {
   claim if (old self).is_safe() { @is_safe() }
-  claim if (old self).keeps_ships_apart()
-      and every id, booking in changed { (old self).spares_history(id, booking.stay) } {
+  claim if (old self).keeps_ships_apart() and (old self).all_spare_history(changed) {
     @keeps_ships_apart()
   }
 
@@ -269,8 +268,43 @@ pub fn State.replace_bookings(edit self, changed: Map<Text, Booking>) {
     }
   }
 
-  for id, _ in changed { @remove_booking(id) }
-  for id, booking in changed { @put_booking(id, booking) }
+  for id, _ in changed {
+    invariant @quay_since == (old self).quay_since
+    invariant every any_id: Text {
+      @saved(any_id)
+        == if changed.has(any_id) and not _rest.has(any_id) {
+          none
+        } else {
+          (old self).saved(any_id)
+        }
+    }
+
+    @remove_booking(id)
+  }
+
+  for id, booking in changed {
+    invariant @quay_since == (old self).quay_since
+    invariant every any_id: Text {
+      @saved(any_id)
+        == if _rest.has(any_id) {
+          none
+        } else if changed.has(any_id) {
+          changed.get(any_id)
+        } else {
+          (old self).saved(any_id)
+        }
+    }
+
+    invariant if (old self).is_safe() { @is_safe() }
+    invariant if (old self).keeps_ships_apart() and (old self).all_spare_history(changed) {
+      @keeps_ships_apart()
+    }
+
+    // A lender may have been in port beside ships that are now history, and its old stay is gone.
+    proof history_is_spared(old self, self, changed, id, booking.stay)
+
+    @put_booking(id, booking)
+  }
 }
 
 pub fn State.set_firm(edit self, id: Str, firm: Bool) {
