@@ -12,7 +12,8 @@ import ./state { Booking, State }
 import ./stay { Hour, longest_visit, Moves, Ship, Stay }
 import ./timetable { Timetable }
 
-// A ship that has missed its whole stay can be rescheduled for this long after its departure.
+// A ship that has missed its whole stay can be rescheduled for this long after its departure. The
+// rules and claims that check this spell the number out, on purpose.
 const hours_to_reschedule = 72
 
 // The late ship's id and stay, but with the count of moves that it's to be planned for. It can

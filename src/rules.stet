@@ -1,4 +1,9 @@
-// The rules that every change to the stored data has to pass, whichever route made it.
+// The rules that every change to the stored data has to pass, whichever route made it. Their
+// numbers are those in NOTES.md. `was` and `new` are a booking before and after the change, and are
+// none if it didn't exist, or no longer does.
+//
+// The 72 hours are spelled out on purpose, as are the 24 in changes.stet and both in the claims. If
+// these used the code's constants, a slip in one of those would change its check too.
 part of state
 
 pub State is saved_state.Stored {
@@ -6,30 +11,25 @@ pub State is saved_state.Stored {
 
   fn rules(before: State, after: State, edit tx: Tx) {
     // A new field won't compile until it's listed here.
-    State { quay, quay_since, bookings } = after
+    State { quay, quay_since, bookings: _ } = after
     is_same_quay = quay == before.quay and quay_since == before.quay_since
     if tx.role < access.planner_role {
       tx.guard_rule("only a planner changes the quay", is_same_quay)
       guard_agents_change(before, after, edit tx)
     }
 
-    // A later hour would make history of stays that are still to come, and nothing checks those.
-    is_dated_now = tx.keeps_rule(
-      "a quay is described as of the present hour",
-      is_same_quay or quay_since == hours.containing(tx.now),
-    )
-    proved require is_dated_now
-
-    spares_bookings = tx.keeps_rule(
-      "describing the quay changes no booking",
-      is_same_quay or bookings.all_changes(before.bookings, (_, _, _) => false),
-    )
-    proved require spares_bookings
-
-    keep_each_booking(before, after, edit tx)
+    keep_quay_dated_now(after, is_same_quay, edit tx)
+    keep_bookings_when_describing(before, after, is_same_quay, edit tx)
+    keep_ended_stays(before, after, edit tx)
+    keep_agents_and_ships(before, after, edit tx)
+    keep_berthing_after_arrival(before, after, edit tx)
+    keep_promises_true(before, after, edit tx)
+    keep_begun_hours(before, after, edit tx)
     keep_other_ships(before, after, edit tx)
+    keep_corrections_alone(before, after, edit tx)
 
-    // `set_quay` and `put_booking` test this, and the proof shows that no route gets around them.
+    // Rules 1 to 4. `set_quay` and `put_booking` test this, and the proof shows that no route gets
+    // around them.
     if not tx.skips_proof {
       proved require if before.is_safe() { after.is_safe() }
       proved require if before.is_safe() and before.keeps_ships_apart() {
@@ -39,18 +39,19 @@ pub State is saved_state.Stored {
   }
 }
 
+// Rule 6, and what else is left to planners. These are checked, but not proved.
 fn guard_agents_change(before: State, after: State, edit tx: Tx) {
   (bookings, current) = (after.bookings, before.current_hour(tx.now))
-  only_own = bookings.all_changes(before.bookings, (_, was, now) => {
-    (was is none or was?.agent_id == tx.user_id) and (now is none or now?.agent_id == tx.user_id)
+  only_own = bookings.all_changes(before.bookings, (_, was, new) => {
+    (was is none or was?.agent_id == tx.user_id) and (new is none or new?.agent_id == tx.user_id)
   })
 
   tx.guard_rule("an agent changes only their own bookings", only_own)
 
-  only_cancels_or_corrects = bookings.all_changes(before.bookings, (_, was, now) => {
+  only_cancels_or_corrects = bookings.all_changes(before.bookings, (_, was, new) => {
     booking = was else return true
-    if now is some(kept) {
-      only_corrected(booking, kept, current)
+    if new is some(changed) {
+      only_corrected(booking, changed, current)
     } else {
       booking.stay.berths > current
     }
@@ -62,85 +63,113 @@ fn guard_agents_change(before: State, after: State, edit tx: Tx) {
   )
 
   none_made_firm =
-    bookings.all_changes(before.bookings, (_, was, now) => now?.firm != true or was?.firm == true)
+    bookings.all_changes(before.bookings, (_, was, new) => new?.firm != true or was?.firm == true)
   tx.guard_rule("only a planner makes a booking firm", none_made_firm)
 }
 
-inline fn keep_each_booking(before: State, after: State, edit tx: Tx) {
-  bookings = after.bookings
+// Rule 9. A later hour would make history of stays that are still to come, and nothing checks
+// those.
+inline fn keep_quay_dated_now(after: State, is_same_quay: Bool, edit tx: Tx) {
+  holds = is_same_quay or after.quay_since == hours.containing(tx.now)
+  is_kept = tx.keeps_rule("a quay is described as of the present hour", holds)
+  proved require is_kept
+}
+
+// Rule 9.
+inline fn keep_bookings_when_describing(
+  before: State,
+  after: State,
+  is_same_quay: Bool,
+  edit tx: Tx,
+) {
+  holds = is_same_quay or after.bookings.all_changes(before.bookings, (_, _, _) => false)
+  is_kept = tx.keeps_rule("describing the quay changes no booking", holds)
+  proved require is_kept
+}
+
+// Rule 7.
+inline fn keep_ended_stays(before: State, after: State, edit tx: Tx) {
   (current, first_open) = (before.current_hour(tx.now), before.first_open_hour(tx.now))
-  spares_ended = bookings.all_changes(before.bookings, (_, was, now) => {
+  holds = after.bookings.all_changes(before.bookings, (_, was, new) => {
     booking = was else return true
     departs = booking.stay.departs()
     current < departs
       or (current < departs + 72
-        and now is some(kept)
-        and only_rescheduled(booking, kept, first_open))
+        and new is some(changed)
+        and only_rescheduled(booking, changed, first_open))
   })
 
-  kept_spares_ended = tx.keeps_rule(
-    "a stay that has ended changes only by being rescheduled, within 72 hours",
-    spares_ended,
-  )
-  proved require kept_spares_ended
+  is_kept =
+    tx.keeps_rule("a stay that has ended changes only by being rescheduled, within 72 hours", holds)
+  proved require is_kept
+}
 
-  same_ships = bookings.all_changes(before.bookings, (_, was, now) => {
-    if was is some(a) and now is some(b) {
-      keeps_agent_and_ship(a, b)
-        or only_corrected(a, b, current)
-        or only_rescheduled(a, b, first_open)
-    } else {
-      true
-    }
+// Rules 7 and 15.
+inline fn keep_agents_and_ships(before: State, after: State, edit tx: Tx) {
+  (current, first_open) = (before.current_hour(tx.now), before.first_open_hour(tx.now))
+  holds = after.bookings.all_changes(before.bookings, (_, was, new) => {
+    (some(booking), some(changed)) = (was, new) else return true
+    keeps_agent_and_ship(booking, changed)
+      or only_corrected(booking, changed, current)
+      or only_rescheduled(booking, changed, first_open)
   })
 
-  kept_same_ships = tx.keeps_rule(
+  is_kept = tx.keeps_rule(
     "a booking keeps its agent and its ship, unless a correction or a reschedule changes its count",
-    same_ships,
+    holds,
   )
-  proved require kept_same_ships
+  proved require is_kept
+}
 
-  none_early = bookings.all_new_values(
+// Rule 8.
+inline fn keep_berthing_after_arrival(before: State, after: State, edit tx: Tx) {
+  holds = after.bookings.all_new_values(
     before.bookings,
     booking => (booking.arrives, booking.stay.berths),
     ((arrives, berths)) => berths_after_arriving(arrives, berths),
   )
 
-  kept_none_early = tx.keeps_rule("no ship berths before it arrives", none_early)
-  proved require kept_none_early
-
-  true_promises = bookings.all_changes(before.bookings, (_, was, now) => {
-    booking = now else return true
-    was?.promised_departs == booking.promised_departs
-      or booking.promised_departs == booking.stay.departs()
-      or (was is some(estimated) and only_corrected(estimated, booking, current))
-  })
-
-  kept_true_promises = tx.keeps_rule(
-    "a new promise is the booked departure, or shifts with a correction",
-    true_promises,
-  )
-  proved require kept_true_promises
-
-  only_ahead = bookings.all_changes(before.bookings, (_, was, now) => {
-    booking = now else return true
-    booking.stay.berths >= first_open
-      or was?.stay == booking.stay
-      or (was is some(lender) and only_lends(lender, booking, first_open))
-  })
-
-  kept_only_ahead = tx.keeps_rule("no hour that has begun is planned", only_ahead)
-  proved require kept_only_ahead
+  is_kept = tx.keeps_rule("no ship berths before it arrives", holds)
+  proved require is_kept
 }
 
-// A rule can't see which ship a request is about. So of any two that change, one may only lend or
-// be pushed.
+// Rule 5's 24 hours count from the promise, so a change can't just set that as it likes.
+inline fn keep_promises_true(before: State, after: State, edit tx: Tx) {
+  current = before.current_hour(tx.now)
+  holds = after.bookings.all_changes(before.bookings, (_, was, new) => {
+    changed = new else return true
+    was?.promised_departs == changed.promised_departs
+      or changed.promised_departs == changed.stay.departs()
+      or (was is some(booking) and only_corrected(booking, changed, current))
+  })
+
+  is_kept =
+    tx.keeps_rule("a new promise is the booked departure, or shifts with a correction", holds)
+  proved require is_kept
+}
+
+// Rule 8. A lender may already have berthed, and keeps the hours that it has had.
+inline fn keep_begun_hours(before: State, after: State, edit tx: Tx) {
+  first_open = before.first_open_hour(tx.now)
+  holds = after.bookings.all_changes(before.bookings, (_, was, new) => {
+    changed = new else return true
+    changed.stay.berths >= first_open
+      or was?.stay == changed.stay
+      or (was is some(booking) and only_lends(booking, changed, first_open))
+  })
+
+  is_kept = tx.keeps_rule("no hour that has begun is planned", holds)
+  proved require is_kept
+}
+
+// Rule 5. This can't see which ship a request is about. So of any two that change, one may only
+// lend or be pushed.
 inline fn keep_other_ships(before: State, after: State, edit tx: Tx) {
   bookings = after.bookings
   (current, first_open) = (before.current_hour(tx.now), before.first_open_hour(tx.now))
-  only_gives_way = bookings.all_changes(before.bookings, (id, was, now) => {
-    bookings.all_changes(before.bookings, (other_id, other_was, other_now) => {
-      id == other_id or match (was, now, other_was, other_now) {
+  holds = bookings.all_changes(before.bookings, (id, was, new) => {
+    bookings.all_changes(before.bookings, (other_id, other_was, other_new) => {
+      id == other_id or match (was, new, other_was, other_new) {
         (some(a), some(new_a), some(b), some(new_b)) => only_lends(a, new_a, first_open)
           or only_lends(b, new_b, first_open)
           or only_pushed(a, new_a, current)
@@ -150,20 +179,25 @@ inline fn keep_other_ships(before: State, after: State, edit tx: Tx) {
     })
   })
 
-  kept_only_gives_way =
-    tx.keeps_rule("one ship changes another's booking only by a loan or a push", only_gives_way)
-  proved require kept_only_gives_way
+  is_kept = tx.keeps_rule("one ship changes another's booking only by a loan or a push", holds)
+  proved require is_kept
+}
 
-  corrects_alone = bookings.all_changes(before.bookings, (id, was, now) => {
-    (some(booking), some(kept)) = (was, now) else return true
-    kept.stay.ship.moves == booking.stay.ship.moves
-      or only_rescheduled(booking, kept, first_open)
+// Rule 15.
+inline fn keep_corrections_alone(before: State, after: State, edit tx: Tx) {
+  (bookings, first_open) = (after.bookings, before.first_open_hour(tx.now))
+  holds = bookings.all_changes(before.bookings, (id, was, new) => {
+    (some(booking), some(changed)) = (was, new) else return true
+    changed.stay.ship.moves == booking.stay.ship.moves
+      or only_rescheduled(booking, changed, first_open)
       or bookings.all_changes(before.bookings, (other_id, _, _) => other_id == id)
   })
 
-  kept_corrects_alone = tx.keeps_rule("correcting a count changes no other booking", corrects_alone)
-  proved require kept_corrects_alone
+  is_kept = tx.keeps_rule("correcting a count changes no other booking", holds)
+  proved require is_kept
 }
+
+// ## What the proofs say of the whole state
 
 // The booking's stay, unless it's history.
 spec fn State.current_stay(self, id: Str) -> Stay? {

@@ -7,7 +7,8 @@ pub type Hour = Int where -200_000_000 <= it <= 200_000_000
 // A ship has to be able to leave within this many hours of arriving, which is 30 days.
 pub const longest_visit = 720
 
-// No loan or push may make another ship leave later than this.
+// No loan or push may make another ship leave later than this. Only the search uses it. The rules
+// and claims that check the search spell the number out, on purpose.
 pub const most_hours_past_promise = 24
 
 pub type Moves = Int where 1 <= it <= 1_000_000
