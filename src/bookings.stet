@@ -98,9 +98,9 @@ fn cancel(agent: Agent, request: Request, id: Str) -> Response {
 }
 
 // Once its stay has begun, a ship may be lying there, so only a planner can free its place.
-fn check_can_cancel(viewer: Viewer, stay: Stay, now: Hour) {
-  check_not_departed(stay, now)
-  if now >= stay.berths and not viewer.is_planner() {
+fn check_can_cancel(viewer: Viewer, stay: Stay, current: Hour) {
+  check_not_departed(stay, current)
+  if current >= stay.berths and not viewer.is_planner() {
     fail error.conflict("the stay has begun, so only a planner can cancel it", code: "berthed")
   }
 }
@@ -176,6 +176,6 @@ fn set_firm(planner: Planner, request: Request, id: Str, wanted: Firmness) -> Re
   })
 }
 
-fn check_not_departed(stay: Stay, now: Hour) {
-  if now >= stay.departs() { fail error.conflict("the stay is over", code: "departed") }
+fn check_not_departed(stay: Stay, current: Hour) {
+  if current >= stay.departs() { fail error.conflict("the stay is over", code: "departed") }
 }

@@ -86,56 +86,56 @@ fn expect_in_order(quay: Quay, left: Seen, right: Seen) {
 }
 
 // A booking became just what an option showed.
-pub fn expect_as_shown(shown: SeenOutcome, was: Seen, now: Seen) {
-  expect now == Seen {
+pub fn expect_as_shown(shown: SeenOutcome, was: Seen, new: Seen) {
+  expect new == Seen {
     ..was,
     ship: shown.ship,
     from_m: shown.from_m,
     to_m: shown.from_m + was.length_m,
     berths: shown.berths,
     departs: shown.departs,
-    arrives: now.arrives,
-    promised_departs: now.promised_departs,
-    crane_hours: now.crane_hours,
-    hours: now.hours,
+    arrives: new.arrives,
+    promised_departs: new.promised_departs,
+    crane_hours: new.crane_hours,
+    hours: new.hours,
   }
 
-  expect now.hours.map(hour => hour.cranes.size) == shown.cranes_per_hour
-  expect now.departs == was.departs + shown.hours_late * 1h
+  expect new.hours.map(hour => hour.cranes.size) == shown.cranes_per_hour
+  expect new.departs == was.departs + shown.hours_late * 1h
 }
 
 // Rules 5 and 7, for a loan that was taken at the time `at`.
-pub fn expect_only_lent(was: Seen, now: Seen, at: Moment) {
-  expect at < was.departs and now.departs <= was.promised_departs + 24h
-  expect not was.firm and now == Seen { ..was, departs: now.departs, hours: now.hours }
-  expect now.hours.filter(hour => hour.starts < at) == was.hours.filter(hour => hour.starts < at)
+pub fn expect_only_lent(was: Seen, new: Seen, at: Moment) {
+  expect at < was.departs and new.departs <= was.promised_departs + 24h
+  expect not was.firm and new == Seen { ..was, departs: new.departs, hours: new.hours }
+  expect new.hours.filter(hour => hour.starts < at) == was.hours.filter(hour => hour.starts < at)
 }
 
 // Rule 5, for a push that was taken at the time `at`.
-pub fn expect_only_pushed(was: Seen, now: Seen, at: Moment) {
-  expect now == Seen {
+pub fn expect_only_pushed(was: Seen, new: Seen, at: Moment) {
+  expect new == Seen {
     ..was,
-    berths: now.berths,
-    departs: now.departs,
-    crane_hours: now.crane_hours,
-    hours: now.hours,
+    berths: new.berths,
+    departs: new.departs,
+    crane_hours: new.crane_hours,
+    hours: new.hours,
   }
 
-  expect not was.firm and at < was.berths <= now.berths
-  expect now.departs <= was.promised_departs + 24h
+  expect not was.firm and at < was.berths <= new.berths
+  expect new.departs <= was.promised_departs + 24h
 }
 
 // Rule 15, for a count that was corrected to `moves`.
-pub fn expect_only_corrected(was: Seen, now: Seen, moves: Int) {
-  expect now == Seen {
+pub fn expect_only_corrected(was: Seen, new: Seen, moves: Int) {
+  expect new == Seen {
     ..was,
     moves,
-    departs: now.departs,
-    promised_departs: was.promised_departs + (now.departs - was.departs),
-    crane_hours: now.crane_hours,
-    hours: now.hours,
+    departs: new.departs,
+    promised_departs: was.promised_departs + (new.departs - was.departs),
+    crane_hours: new.crane_hours,
+    hours: new.hours,
   }
 
-  if moves == was.moves { expect now == was }
-  if moves < was.moves { expect now.departs <= was.departs }
+  if moves == was.moves { expect new == was }
+  if moves < was.moves { expect new.departs <= was.departs }
 }

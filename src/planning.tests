@@ -214,9 +214,9 @@ test "a corrected stay is safe, has every crane that it could, and is no later f
       expect corrected is some(stay) and stay.departs() <= was.departs()
     }
 
-    now = corrected else continue
-    expect now == Stay { ..was, ship: Ship { ..was.ship, moves }, gangs: now.gangs }
-    expect is_sound(quay, now) and others.all(other => are_compatible(quay, now, other))
-    booked[at].0 = now
+    new = corrected else continue
+    expect new == Stay { ..was, ship: Ship { ..was.ship, moves }, gangs: new.gangs }
+    expect is_sound(quay, new) and others.all(other => are_compatible(quay, new, other))
+    booked[at].0 = new
   }
 }

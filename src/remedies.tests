@@ -180,16 +180,16 @@ fn expect_safe(quay: Quay, stays: [Stay]) {
 
 // A loan never makes its lender lie idle. It only does so in an hour that was booked that way, or
 // when no crane could work it even if the late ship weren't there.
-fn expect_keeps_a_crane(quay: Quay, was: Stay, now: Stay, third_ships: [Stay]) {
-  for hour in now.berths..now.departs() {
-    if now.gang_at(hour) is not none { continue }
+fn expect_keeps_a_crane(quay: Quay, was: Stay, new: Stay, third_ships: [Stay]) {
+  for hour in new.berths..new.departs() {
+    if new.gang_at(hour) is not none { continue }
 
     expect was.gang_at(hour) is none
     if was.is_in_port(hour) { continue }
 
     for crane in 1..=quay.cranes {
       gangs: List<Gang?> = [Gang { first: crane, last: crane }]
-      trial = Stay { ship: Ship { ..now.ship, moves: 1 }, from_m: now.from_m, berths: hour, gangs }
+      trial = Stay { ship: Ship { ..new.ship, moves: 1 }, from_m: new.from_m, berths: hour, gangs }
       expect not is_sound(quay, trial)
         or third_ships.any(other => not are_compatible(quay, trial, other))
     }
@@ -258,16 +258,16 @@ fn delay_one(quay: Quay, edit booked: Map<Text, Stay>, id: Str, ready: Hour) -> 
 
     booked = before
     booked[id] = remedy.stay
-    if remedy.lender() is some((lender_id, now)) {
+    if remedy.lender() is some((lender_id, new)) {
       was = before.get(lender_id) else panic("the lender isn't booked")
-      expect now.ship == was.ship and now.from_m == was.from_m and now.berths == was.berths
-      expect crane_hours(now.gangs) == crane_hours(was.gangs)
-      for hour in was.berths..ready { expect now.gang_at(hour) == was.gang_at(hour) }
+      expect new.ship == was.ship and new.from_m == was.from_m and new.berths == was.berths
+      expect crane_hours(new.gangs) == crane_hours(was.gangs)
+      for hour in was.berths..ready { expect new.gang_at(hour) == was.gang_at(hour) }
       third_ships = others_than(lender_id, others).values()
-      expect_keeps_a_crane(quay, was, now, third_ships)
+      expect_keeps_a_crane(quay, was, new, third_ships)
 
       expect found[0].kind == :wait and remedy.stay.departs() < found[0].stay.departs()
-      booked[lender_id] = now
+      booked[lender_id] = new
     }
 
     expect_safe(quay, booked.values())

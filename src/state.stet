@@ -133,8 +133,8 @@ pub fn State.booking_page(
   })
 }
 
-pub fn State.open_bookings(self, agent_id: Str, now: Hour) -> Size {
-  @bookings.all_by(it => it.agent).under(agent_id).after((agent_id, now)).count()
+pub fn State.open_bookings(self, agent_id: Str, current: Hour) -> Size {
+  @bookings.all_by(it => it.agent).under(agent_id).after((agent_id, current)).count()
 }
 
 // For claims about any booking, whoever it belongs to.
@@ -209,7 +209,7 @@ pub fn State.timetable(self, starts: Hour) -> Timetable {
 // ## Changing
 
 // Fails if the cranes don't fit, or a stay that hasn't ended would no longer be safe.
-pub fn State.set_quay(edit self, take quay: Quay, now: Hour) {
+pub fn State.set_quay(edit self, take quay: Quay, current: Hour) {
   claim if succeeds { @is_safe() }
 
   error.check(
@@ -218,7 +218,7 @@ pub fn State.set_quay(edit self, take quay: Quay, now: Hour) {
     code: "rail_too_short",
   )
   @quay = quay
-  @quay_since = now
+  @quay_since = current
   if @find_unsafe_stay() is some((id, stay)) {
     // A Moment would be shown in UTC. The server made both of these texts, so they're safe to log.
     berths = error.any_text("{hours.local_start(stay.berths)}")
@@ -316,9 +316,9 @@ pub fn State.set_firm(edit self, id: Str, firm: Bool) {
 
 fn State.has_room_for(self, id: Str, stay: Stay) -> Bool {
   claim if result {
-    @quay is some(current) and is_sound(current, stay) and every other_id: Text {
+    @quay is some(described) and is_sound(described, stay) and every other_id: Text {
       if other_id != id and @current_stay(other_id) is some(other) {
-        are_compatible(current, stay, other) and are_compatible(current, other, stay)
+        are_compatible(described, stay, other) and are_compatible(described, other, stay)
       }
     }
   }
@@ -331,7 +331,7 @@ fn State.has_room_for(self, id: Str, stay: Stay) -> Bool {
 
 // Looks at every stay that isn't history.
 fn State.find_unsafe_stay(self) -> (Text, Stay)? {
-  claim if result is none and @quay is some(current) and current.has_room_for_cranes() {
+  claim if result is none and @quay is some(described) and described.has_room_for_cranes() {
     @is_safe()
   }
 

@@ -86,11 +86,11 @@ fn Terminal.delay(edit self, at: Int, arrives: Moment, from_last: Int, moves: In
 
   option = options[from_last % options.size]
   choice = Choice { ..compared.choice(option.kind), option: option.id }
-  now = seen(reschedule(booked, choice, by: @pat))
-  expect now.arrives == arrives and (now.from_m != late.from_m) == (option.kind == "move")
-  expect now.promised_departs == now.departs and now.berths >= taken_at
-  observer.expect_as_shown(option.late_ship, late, now)
-  @booked[at] = now
+  new = seen(reschedule(booked, choice, by: @pat))
+  expect new.arrives == arrives and (new.from_m != late.from_m) == (option.kind == "move")
+  expect new.promised_departs == new.departs and new.berths >= taken_at
+  observer.expect_as_shown(option.late_ship, late, new)
+  @booked[at] = new
 
   expect (option.pushed is not none) == (option.kind == "push")
   for outcome in option.pushed else [] {

@@ -73,8 +73,8 @@ pub fn join_as(name: Str, role: Str) -> TestClient {
 
 pub fn agent(name: Str) -> TestClient { join_as(name, "agent") }
 
-pub fn change_password(client: TestClient, was: Str, now: Str) -> Reply {
-  client.post("/password", json.object().put("old_password", was).put("new_password", now).finish())
+pub fn change_password(client: TestClient, was: Str, new: Str) -> Reply {
+  client.post("/password", json.object().put("old_password", was).put("new_password", new).finish())
 }
 
 // ## The quay
@@ -118,8 +118,8 @@ pub fn cranes_of(booking: Reply) -> List<Int> { seen(booking).hours.map(hour => 
 
 // The berthing and departure that the booking has now.
 pub fn times_of(booked: Reply) -> (Text, Text) {
-  now = planner().get(path_of(booked))
-  (now.text_at("berths"), now.text_at("departs"))
+  booking = planner().get(path_of(booked))
+  (booking.text_at("berths"), booking.text_at("departs"))
 }
 
 pub fn all_bookings(client: TestClient) -> List<Text> {

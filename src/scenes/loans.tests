@@ -103,10 +103,10 @@ test "a loan is refused once it would cost the lender more than it showed" {
 
     // This ship takes two cranes from the hour in which the lender would make up for the loan.
     rival = book(ann, on_day(1, "18:00"), 200, 900, 150)
-    now = options_for(late, on_day(1, "10:00"))
-    expect now.reply.json_at("options.2.late_ship") == shown.reply.json_at("options.2.late_ship")
+    again = options_for(late, on_day(1, "10:00"))
+    expect again.reply.json_at("options.2.late_ship") == shown.reply.json_at("options.2.late_ship")
     expect shown.reply.int_at("options.2.lender.hours_late") == 1
-      and now.reply.int_at("options.2.lender.hours_late") == 2
+      and again.reply.int_at("options.2.lender.hours_late") == 2
     expect refusal(reschedule(late, shown.choice("borrow"))) == (409, "stale_option")
     expect bo.get(path_of(neighbor)).body == neighbor.body
 
@@ -126,14 +126,14 @@ test "a loan is refused once the lender's own booking has changed, even if it wo
 
     // With the rival gone, the lender can be booked to leave sooner. The same loan then delays it.
     expect take_option(neighbor, on_day(1, "08:00"), "wait").status() == 200
-    now = options_for(late, on_day(1, "10:00"))
-    expect now.reply.json_at("options.2.late_ship") == shown.reply.json_at("options.2.late_ship")
-    expect now.reply.json_at("options.2.lender.cranes_per_hour")
+    again = options_for(late, on_day(1, "10:00"))
+    expect again.reply.json_at("options.2.late_ship") == shown.reply.json_at("options.2.late_ship")
+    expect again.reply.json_at("options.2.lender.cranes_per_hour")
       == shown.reply.json_at("options.2.lender.cranes_per_hour")
     expect shown.reply.int_at("options.2.lender.hours_late") == -1
-      and now.reply.int_at("options.2.lender.hours_late") == 1
+      and again.reply.int_at("options.2.lender.hours_late") == 1
     expect refusal(reschedule(late, shown.choice("borrow"))) == (409, "stale_option")
-    expect reschedule(late, now.choice("borrow")).status() == 200
+    expect reschedule(late, again.choice("borrow")).status() == 200
   })
 }
 

@@ -74,9 +74,9 @@ test "a push goes around a firm ship" {
 
     expect set_firm(pat, c, false).status() == 200 and set_firm(pat, b, true).status() == 200
     expect refusal(reschedule(a, options.choice("push"))) == (409, "stale_option")
-    now = options_for(a, on_day(1, "08:00"))
-    expect now.outlines().last() == "push at 0 m, 18:00 to 20:00, [12, 12]"
-    expect now.pushed() == [(id_of(c), on_day(1, "20:00"), on_day(1, "22:00"))]
+    again = options_for(a, on_day(1, "08:00"))
+    expect again.outlines().last() == "push at 0 m, 18:00 to 20:00, [12, 12]"
+    expect again.pushed() == [(id_of(c), on_day(1, "20:00"), on_day(1, "22:00"))]
   })
 }
 

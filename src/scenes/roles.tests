@@ -96,7 +96,7 @@ test "an admin can do what a planner can" {
 }
 
 // Who may give which role to whom. Nobody may change their own.
-table may_set_role(by: Role, was: Role, now: Role) -> Bool {
+table may_set_role(by: Role, was: Role, new: Role) -> Bool {
   _        | _                  | :admin             => false
   _        | :admin             | _                  => false
   :admin   | _                  | _                  => true
@@ -118,12 +118,12 @@ test "each role can set just the roles that it should, and no request makes or c
     (caller, _) = (someone_with(by, "cy"), someone_with(was, "bo"))
     ada = admin()
     (cy, bo) = (account("cy", ada), account("bo", ada))
-    for now in Role.all {
-      expect put_role(caller, cy.id, now.name).status() == 403
+    for new in Role.all {
+      expect put_role(caller, cy.id, new.name).status() == 403
 
-      is_allowed = may_set_role(by, was, now)
-      expect put_role(caller, bo.id, now.name).status() == if is_allowed { 204 } else { 403 }
-      expect account("bo", ada).role == if is_allowed { now.name } else { was.name }
+      is_allowed = may_set_role(by, was, new)
+      expect put_role(caller, bo.id, new.name).status() == if is_allowed { 204 } else { 403 }
+      expect account("bo", ada).role == if is_allowed { new.name } else { was.name }
       expect account("cy", ada).role == by.name
       if is_allowed { expect put_role(ada, bo.id, was.name).status() == 204 }
     }
