@@ -178,8 +178,8 @@ test "a corrected ship has to be able to leave within 30 days of berthing" {
   expect stay_with_moves(sample_quay(), booked, 720 * 30 + 1, []) is none
 }
 
-// The ticket's words: from its berthing time, the ship takes every crane that it safely can, and in
-// its last hour only as many as it needs.
+// A plain model of a correction: from its berthing time, the ship takes every crane that it safely
+// can, and in its last hour only as many as it needs.
 fn corrected_sizes(quay: Quay, others: [Stay], booked: Stay, moves: Int) -> List<Int>? {
   var taken = List<Int>()
   while taken.sum() * quay.moves_per_crane_hour < moves {

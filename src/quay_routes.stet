@@ -6,7 +6,7 @@ import server/http { Request, Response }
 import server/verbs { Verbs }
 import ./access { Agent, Planner, Viewer }
 import ./hours
-import ./promises { works }
+import ./safety_proofs { works }
 import ./quay { Quay }
 import ./rail { are_in_rail_order, PlacedCrane }
 import ./state { database, State }

@@ -1,5 +1,5 @@
 // Where the cranes stand along the rail.
-import ./promises { works }
+import ./safety_proofs { works }
 import ./quay { Crane, Quay }
 import ./safety { are_all_safe, are_compatible, is_sound }
 import ./stay { Hour, Stay }

@@ -11,7 +11,7 @@ import ./changes {
   only_pushed, only_rescheduled,
 }
 import ./hours
-import ./promises { never_meet }
+import ./safety_proofs { never_meet }
 import ./quay { Quay }
 import ./safety { are_compatible, is_sound }
 import ./stay { Hour, longest_visit, Stay }
@@ -26,7 +26,8 @@ pub data Booking {
   arrives: Moment,
   stay: Stay,
 
-  // The hour of the departure that it got when booked, or when last rescheduled as the late ship.
+  // The hour of the departure that it got when booked, or when last rescheduled as the late ship,
+  // shifted by as much as corrections have moved its departure since. No loan or push changes it.
   promised_departs: Int,
   firm: Bool = false,  // No other ship may change a firm booking.
 }

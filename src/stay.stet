@@ -4,7 +4,8 @@ import ./quay { Centimeters, Crane, Length, Meters }
 // Hours since 1970 began, in UTC. The range holds every Moment, and a stay that follows it.
 pub type Hour = Int where -200_000_000 <= it <= 200_000_000
 
-// A ship has to be able to leave within this many hours of arriving, which is 30 days.
+// A ship has to be able to leave within this many hours, or 30 days, of the first hour that it's
+// planned from. For a ship that's corrected or pushed, that's its booked berthing.
 pub const longest_visit = 720
 
 // No loan or push may make another ship leave later than this. Only the search uses it. The rules

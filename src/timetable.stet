@@ -22,8 +22,9 @@ pub fn Timetable.new(quay: Quay, starts: Hour, take stays: List<Stay>) -> Timeta
   timetable
 }
 
-// Leaves out the ships that don't limit one at the place of `booked`, so at most one in each hour
-// is idle. It has the same room and cranes there, but is wrong anywhere else.
+// A timetable for planning one ship once, at the place of `booked`, as a correction or a push does.
+// It has the same room and cranes there, but is wrong anywhere else. It leaves out the idle ships
+// that don't limit that place, and so saves building the whole timetable, which `around` needs.
 pub fn Timetable.at_place(
   quay: Quay,
   starts: Hour,
@@ -75,8 +76,9 @@ pub fn Timetable.remove(edit self, stay: Stay) {
   }
 }
 
-// A copy with only the few ships in each hour that limit a ship at one of these places. It leaves
-// the same room and cranes there, however many ships are in port, but is wrong anywhere else.
+// A copy for planning at a few places many times over, as the search for a loan does at two. It
+// has the same room and cranes there, but is wrong anywhere else. Unlike `at_place`, it also leaves
+// out most ships that are at work, so each plan is quick however many are in port.
 pub fn Timetable.around(self, places: [Int]) -> Timetable {
   claim result.starts == @starts
 
