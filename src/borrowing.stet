@@ -59,7 +59,6 @@ pub fn find_loans(
   var loans = List<Loan>()
   end = to_beat else timetable.ends()
   for (lender_id, lender) in neighbors(state, timetable, booked, others, end) {
-    invariant timetable.starts == (old timetable).starts
     invariant every loan in loans {
       loan.is_allowed(state, booked, others, (old timetable).starts)
     }
@@ -72,7 +71,6 @@ pub fn find_loans(
     largest_gang =
       lender.gangs.map(gang => gang?.size() else 0).max() else panic("a stay has an hour")
     for count in 1..largest_gang {
-      invariant rest.starts == (old timetable).starts
       invariant every loan in loans {
         loan.is_allowed(state, booked, others, (old timetable).starts)
       }

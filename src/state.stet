@@ -270,7 +270,6 @@ pub fn State.replace_bookings(edit self, changed: Map<Text, Booking>) {
   }
 
   for id, _ in changed {
-    invariant @quay_since == (old self).quay_since
     invariant every any_id: Text {
       @saved(any_id)
         == if changed.has(any_id) and not _rest.has(any_id) {
@@ -284,23 +283,6 @@ pub fn State.replace_bookings(edit self, changed: Map<Text, Booking>) {
   }
 
   for id, booking in changed {
-    invariant @quay_since == (old self).quay_since
-    invariant every any_id: Text {
-      @saved(any_id)
-        == if _rest.has(any_id) {
-          none
-        } else if changed.has(any_id) {
-          changed.get(any_id)
-        } else {
-          (old self).saved(any_id)
-        }
-    }
-
-    invariant if (old self).is_safe() { @is_safe() }
-    invariant if (old self).keeps_ships_apart() and (old self).all_spare_history(changed) {
-      @keeps_ships_apart()
-    }
-
     // A lender may have been in port beside ships that are now history, and its old stay is gone.
     proof history_is_spared(old self, self, changed, id, booking.stay)
 
