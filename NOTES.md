@@ -37,10 +37,10 @@
 - A ship waits at anchor until it has a crane. Once berthed, it may lie idle for some hours.
 
 **Correcting a count**
-- The ship's cranes are all planned again from its berthing time, at the present rate and with those that are free now. So it may leave sooner even with more moves, and never leaves later with fewer.
+- A correction plans the ship at the present rate, and with the cranes that are free now. So it may leave sooner even with more moves, and never leaves later with fewer.
 - If the ship would still be at its place when another is booked to berth there, or within the clearance, the correction gets 409 `no_room`. A planner can record that count by taking an option for it.
-- Its 30 days count from its berthing, and not from its arrival.
-- Sending the count that it already has plans nothing again. Once the stay has begun, that's refused like any other count.
+- It also gets `no_room` if the ship couldn't finish within 30 days of its berthing.
+- Sending the count that it already has changes nothing. Once the stay has begun, that's refused like any other count.
 - Any other count makes an option that shows the ship stale. If a later correction puts the booking back just as it was, that option can be taken again.
 
 **Late ships**
@@ -49,7 +49,7 @@
 - The new arrival may also be earlier than the booked one, so that a wrong estimate can be corrected.
 - A ship can be rescheduled until 72 hours after its booked departure, and gets 409 `departed` from then on. Rescheduling a stay that has ended says that the ship never came, so that stay is forgotten, even in the plan for past hours. The booking keeps its id, its agent and `firm`.
 - If the quay has changed so that a missed ship's place is too shallow or past its end, only `move` can be offered.
-- With `moves`, every option is worked out for that count, and taking one saves it. Leaving it out, empty or null means the booked count. An option is stale for any count but the one that it was listed for.
+- With `moves`, every option is worked out for that count, and taking one saves it. Like any reschedule, that forgets the hours that the ship has had. Leaving `moves` out, empty or null means the booked count. An option is stale for any count but the one that it was listed for.
 - `wait` keeps the ship's place. An option that isn't possible is left out, so the list can be empty.
 - `move` takes the best of the other places that count, with the usual ties. A place counts if the ship would leave sooner there than by waiting, if there's no `wait`, or if it shares no meter with the booked place. Their ends may touch.
 - `borrow` keeps the place too, and is offered only if it beats waiting. One neighbor gives up a fixed number of cranes in its booked hours, while the late ship is alongside. It then stays on to make them up, and has to finish before its own place is needed.
@@ -70,7 +70,7 @@
 **Promises and firm bookings**
 - A booking's promise is the departure that it got when booked, or when last rescheduled as the late ship, shifted by any corrections since. One that was saved before there were promises is promised the departure that it had then.
 - The hours that a ship has lost to a push or a loan still count after a correction, even if that wins them back. So a promise can be earlier than the ship's berthing, or even its arrival.
-- A booking isn't firm until a planner says so. They can set or clear that until its stay has ended, which changes nothing else about it.
+- A booking isn't firm until a planner says so, which changes nothing else about it.
 - `firm` only protects a booking from other ships. It can be canceled, and stays firm when it's rescheduled or corrected, so its agent can stretch it to 30 days without a planner.
 - Setting or clearing `firm` counts as a change to that ship, so an option that shows it goes stale, even if it's the late ship.
 
@@ -81,17 +81,15 @@
 - There's one crane rate, which also applies to the hours that an open stay has already had. A higher one takes no crane hours from a ship until that ship is itself rescheduled, pushed or given another count. A lower one plans no ship again, so each that it would leave short has to be canceled first, or have its count raised for the time being.
 - An agent can tell from the stay that they're given or refused, by booking or correcting, which space and cranes are taken, but not by whom.
 - An agent can cancel until the stay begins, and a planner until it ends. A canceled booking is deleted.
-- An admin can do all that a planner can, and only an admin can make a planner or change a planner's role.
 - An admin is never removed. One who leaves keeps full control, unless they hand over their password to be changed.
-- Whoever is set back keeps their bookings, which a planner can cancel. Anyone whom they let in keeps their role, and so does a planner whom they appointed before that took an admin.
+- Whoever is set back keeps their bookings, which a planner can cancel. Anyone whom they let in keeps their role.
 - Someone can join under a name that looks like another's, such as `ann` with a Cyrillic first letter, and the name is all that a planner has to go on.
-- The settings add an admin or a planner only under a name that's new. They never change an existing account's role or password.
-- Anyone who's signed in can change their password, which ends all of that account's earlier tokens. A wrong old password gets 403, a new one that joining would refuse gets 400, and neither changes anything. The new one may be the same as the old, which just ends the tokens.
+- In a change of password, a wrong old one gets 403, a new one that joining would refuse gets 400, and neither changes anything. The new one may be the same as the old, which just ends the tokens.
 - There's no password reset, so whoever has a leaked password can change it first. Its owner then has to join under a new name and have the old account set to `pending`, and its bookings stay with it.
 - A password has at least 8 characters and at most 4,096 bytes, and can't be a common one or the account's name.
 - After ten wrong old passwords, an account gets one try every 30 seconds, whichever of its tokens is used. One that comes sooner waits or gets 429.
 
 **Sizes**
 - A quay has up to 5,000 m, 100 sections, 100 cranes and 100 m of depth, and a crane makes up to 1,000 moves an hour.
-- A ship has 1 to 1,000,000 moves, and a name of up to 100 characters. An account can't book while it has 2,000 bookings that haven't ended, but its missed ships can still be rescheduled.
+- A ship has 1 to 1,000,000 moves, and a name of up to 100 characters that isn't blank. An account can't book while it has 2,000 bookings that haven't ended, but its missed ships can still be rescheduled.
 - Agents are let in by a planner and trusted, so there's no quota of hours and no least length. One agent can fill the quay for a year, until a planner cancels each booking.
