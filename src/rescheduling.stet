@@ -31,7 +31,7 @@ pub fn take_option(
   option: Str,
   now: Moment,
 ) -> Remedy {
-  // Rule 10 of NOTES.md. The others say what such an option may hold.
+  // Rule 10 of NOTES.md. The next four claims say what such an option may hold.
   claim if succeeds { saves_just_the_option(old state, state, id, arrives, result) }
 
   // Rules 7 and 15, for the late ship.
@@ -70,6 +70,7 @@ pub fn take_option(
     promised_departs: remedy.stay.departs(),
   }
 
+  // For rules 1 and 3 again: the late ship berths after every stay that's history has ended.
   prove state.meets_no_history(id, rescheduled.stay)
   state.put_booking(id, rescheduled)
   remedy

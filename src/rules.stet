@@ -251,6 +251,8 @@ pub spec fn State.meets_no_history(self, id: Str, stay: Stay) -> Bool {
   }
 }
 
+// `after` is the state partway through `replace_bookings`. A new stay that spares history has only
+// hours before `quay_since` that its old one had, and that one met no other ship.
 proof fn history_is_spared(
   before: State,
   after: State,
